@@ -1,0 +1,47 @@
+# Notes
+
+## Open questions about the spec
+
+- **Is the target one color, or one for each light?** A real standard reads differently under each light, so the buyer enters three readings, and a lot is compared with the one for the same light. A buyer who has only one color can copy it to all three.
+- **What are the three numbers?** They're taken to be CIELAB's L\*, a\* and b\*, so the straight-line distance is ΔE\*ab (CIE 1976).
+- **Can an approval be taken back?** The spec has a lock and no unlock, so it can't.
+- **Which standards may a dye house see?** All of them. The spec hides only other houses' lots.
+
+## Rules that always hold
+
+### Who may see and do what
+
+| Person | Sees | Does |
+|-|-|-|
+| Someone who has just joined | Only their own account | Waits for an admin to give them a role |
+| A dyer, who works for one dye house | Every style's standard, and their own house's lots | Enters, corrects and withdraws their own house's lots |
+| A colorist | Every style, lot and set | Picks a lot for each part, sends the set to the buyer, and can take it back until it's decided |
+| A buyer | Every style, lot and set | Adds styles. Changes their own styles, and approves or declines those styles' sets |
+| An admin | Every style, lot and set, and everyone's account | Adds dye houses, gives out roles, and hands a style to another buyer |
+
+### Matching
+
+1. A set has exactly one lot for each part of its style.
+2. A set passes only when every lot is within tolerance of the target and of every other lot, under all three lights. A distance that equals the tolerance is within it.
+3. Only a set that passes can be sent or approved.
+4. A distance on the screen never looks within tolerance when it isn't, or outside when it's within.
+
+### Approving
+
+5. Only a colorist sends a set, and only the style's own buyer approves or declines it.
+6. The buyer approves just what the colorist sent. If a lot or the standard has changed since, the set can't be approved.
+7. A decision is final, and no set is ever removed.
+8. Once a lot is in an approved set, nobody can change or withdraw it.
+9. Once a style has an approved set, nobody can change its target, tolerance or parts.
+
+### Dye houses
+
+10. A dye house sees only its own lots. It sees no sets, since those hold other houses' readings.
+11. Only a dye house can enter or change its lots.
+
+## Other rules that a user would notice
+
+- L\* runs from 0 to 100, a\* and b\* from -128 to 127, and a tolerance from 0.01 to 20. Each has up to two decimal places.
+- Distances are compared exactly, and shown rounded up to the next hundredth.
+- A style has at least two parts, out of body, sleeves, collar, cuffs, hem, pockets and zipper tape.
+- A style can have several approved sets, as for several production runs, and they can share lots.
