@@ -26,3 +26,36 @@ pub fn Readings.under(self, light: Light) -> Lab {
     :home => @home
   }
 }
+
+// ## Distances
+
+// The square of the straight-line distance, written out by Pythagoras for claims to use.
+pub spec fn gap_squared(one: Lab, other: Lab) -> Int {
+  (one.l.units - other.l.units) * (one.l.units - other.l.units)
+    + (one.a.units - other.a.units) * (one.a.units - other.a.units)
+    + (one.b.units - other.b.units) * (one.b.units - other.b.units)
+}
+
+// The straight-line distance, which colorists call ΔE. It's rounded up, because 1.004 shown as 1.00
+// would look as if it were within a tolerance of 1.00.
+pub fn distance(one: Lab, other: Lab) -> Hundredths {
+  claim result >= 0 and result.units * result.units >= gap_squared(one, other)
+  claim result == 0 or (result.units - 1) * (result.units - 1) < gap_squared(one, other)
+
+  (l, a, b) = ((one.l - other.l).units, (one.a - other.a).units, (one.b - other.b).units)
+  squared = l * l + a * a + b * b
+  root = squared.isqrt()
+  Hundredths.units(if root * root == squared { root } else { root + 1 })
+}
+
+// Rounding never carries a distance across a limit, in either direction.
+pub proof fn rounding_is_fair(one: Lab, other: Lab, limit: Hundredths) {
+  require limit >= 0
+  claim (distance(one, other) <= limit) == (gap_squared(one, other) <= limit.units * limit.units)
+}
+
+// The distance under whichever light shows the two furthest apart.
+pub fn worst_distance(one: Readings, other: Readings) -> Hundredths {
+  daylight = distance(one.daylight, other.daylight)
+  max(daylight, max(distance(one.shop, other.shop), distance(one.home, other.home)))
+}
