@@ -6,6 +6,9 @@
 :root { --font-heading: "Iowan Old Style", "Palatino Linotype", Palatino, Georgia, serif }
 
 .me { display: flex; align-items: center; gap: .5rem; color: inherit; text-decoration: none }
+.me small { display: block; line-height: 1.1; color: var(--muted-foreground) }
+.two-lines small { display: block; color: var(--muted-foreground) }
+.notice { font-size: 1.25rem }
 
 .doorway { display: grid; gap: 2rem; align-content: center; min-height: 100dvh; max-width: 26rem; margin-inline: auto; padding: 2rem 1rem }
 .doorway-brand { display: grid; gap: .5rem; justify-items: center; text-align: center }

@@ -19,7 +19,9 @@ pub data Style { name: Label, color_name: Label, standard: Standard, buyer_id: T
 pub type State {
   // By user id. Show these to others, and not email addresses.
   pub names: store.Table<Text, UserName> = store.Table(),
-  pub styles: store.Table<Int, Style> = store.Table(),  // by number, from 1
+  pub houses: store.Table<Text, Label> = store.Table(),    // each dye house's name, by its id
+  pub employers: store.Table<Text, Text> = store.Table(),  // each dyer's house id, by user id
+  pub styles: store.Table<Int, Style> = store.Table(),     // by number, from 1
 }
 
 pub State is store.Tables
@@ -32,7 +34,7 @@ pub const store_options: saved_state.Options = saved_state.Options {
     token_transport: :cookie,
     names: :confirmed_emails,
     // So that an admin who leaves can be removed by another. Any admin can then demote or disable
-    // the rest, so say that in your README.
+    // the rest.
     top_role: Role.admin.rank(),
   },
 }
@@ -40,17 +42,21 @@ pub const store_options: saved_state.Options = saved_state.Options {
 pub State is saved_state.Stored {
   keeps_members = true
   keeps_jobs = true
-  staff_role = Role.staff.rank()  // The lowest rank for an export that takes `Staff`.
+  staff_role = Role.admin.rank()  // The lowest rank for an export that takes `Staff`.
 
   // This runs after every change, whichever mutation, job or sign-up made it. If a rule is broken,
   // nothing is saved.
   fn rules(before: State, after: State, edit tx: saved_state.Tx) {
-    State { names, styles: _ } = after
+    State { names, houses, employers, styles: _ } = after
+    is_admin = tx.role >= Role.admin.rank()
 
     only_own_name = names.all_changes(before.names, (member_id, _, _) => member_id == tx.user_id)
-    tx.guard_rule(
-      "only staff can set someone else's name",
-      only_own_name or tx.role >= Role.staff.rank(),
-    )
+    tx.guard_rule("only an admin can set someone else's name", only_own_name or is_admin)
+
+    same_houses = houses.all_changes(before.houses, (_, _, _) => false)
+      and employers.all_changes(before.employers, (_, _, _) => false)
+    kept_houses =
+      tx.keeps_rule("only an admin says who works for which dye house", same_houses or is_admin)
+    proved require kept_houses
   }
 }

@@ -2,16 +2,22 @@
 // would notice if a rule were weakened or removed.
 
 // Returns whether the rules let `user_id` make this edit, starting from an empty State.
-fn is_allowed(user_id: Str, role: Int = 0, make_edit: fn(edit State)) -> Bool {
+fn is_allowed(user_id: Str, role: Role, make_edit: fn(edit State)) -> Bool {
   before = State {}
-  var after = copy before, tx = saved_state.fake_tx(user_id, Moment.epoch(), role)
+  var after = copy before, tx = saved_state.fake_tx(user_id, Moment.epoch(), role.rank())
   make_edit(edit after)
   saved_state.run_rules(before, after, edit tx)
   tx.broken_rule is none  // It's an Error, whose text() is the rule's message, or else its name.
 }
 
-test "only staff can set someone else's name" {
-  expect is_allowed("ann", current => current.names.put("ann", "Ann"))
-  expect not is_allowed("bo", current => current.names.put("ann", "Ann"))
-  expect is_allowed("bo", Role.staff.rank(), current => current.names.put("ann", "Ann"))
+test "only an admin can set someone else's name" {
+  expect is_allowed("ann", :buyer, db => db.names.put("ann", "Ann"))
+  expect not is_allowed("bo", :buyer, db => db.names.put("ann", "Ann"))
+  expect is_allowed("bo", :admin, db => db.names.put("ann", "Ann"))
+}
+
+test "only an admin says who works for which dye house" {
+  role = each(Role.all)
+  expect is_allowed("dev", role, db => db.employers.put("dev", "H2")) == (role == :admin)
+  expect is_allowed("dev", role, db => db.houses.put("H3", "Dyeworks")) == (role == :admin)
 }

@@ -1,12 +1,13 @@
 import test_tabs { open_tab }
 import server/scenarios { anonymous }
-import ./account { join_by_form }
+import ./account { sign_in_by_form }
 import ./main { play }
+import ./people { invited }
 
 test "a new book has no styles, and a sign-out clears every tab" with scenarios, test_tabs {
   play(() => {
-    tab = open_tab("/")
-    join_by_form(tab, "ann")
+    (_, tab) = (invited("ann", :buyer), open_tab("/"))
+    sign_in_by_form(tab, "ann", "a-password")
     expect tab.is_visible("No styles yet")
     open_tab("/").click("Sign out")
     expect tab.is_visible("Sign in") and not tab.is_visible("No styles yet")

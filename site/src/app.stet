@@ -19,8 +19,13 @@ view ErrorPage(error: CallError) at else in Layout {
     if error.kind is :signed_out and not Server.session_ended {
       <SignInForm/>
     } else {
-      <h1>{error.message}</h1>
-      <a href="/">"Go to the styles"</a>
+      <div class="card stack">
+        <h1 class="notice">{error.message}</h1>
+        <div class="row">
+          <a class="button" href="/" rel="external">"Go to the styles"</a>
+          <button class="ghost" on.click={Server.sign_out("/")}>"Sign out"</button>
+        </div>
+      </div>
     }
   </Doorway>
 }

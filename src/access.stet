@@ -1,0 +1,43 @@
+// Who may see and do what. Queries and mutations get their rows from these functions, and don't
+// test the user themselves.
+import calls
+import server/backend { User }
+import ./roles { Role }
+import ./state { State }
+
+pub type Action = see_styles | add_styles | enter_lots | see_all_lots | send_sets | manage_people
+
+// The first row that matches wins.
+pub table may(role: Role, action: Action) -> Bool {
+  :waiting                      | _              => false
+  _                             | :see_styles    => true
+  :colorist or :buyer or :admin | :see_all_lots  => true
+  :dyer                         | :enter_lots    => true
+  :colorist                     | :send_sets     => true
+  :buyer                        | :add_styles    => true
+  :admin                        | :manage_people => true
+  _                             | _              => false
+}
+
+pub fn allows(user: User, action: Action) -> Bool { may(roles.with_rank(user.role), action) }
+
+pub fn permit(user: User, action: Action) {
+  if not allows(user, :see_styles) {
+    fail calls.forbidden("You've joined. Now ask an admin to give you a role.")
+  }
+
+  if not allows(user, action) { fail calls.forbidden(refusal(action)) }
+}
+
+table refusal(action: Action) -> Str {
+  :add_styles                   => "Only a buyer can add a style."
+  :enter_lots                   => "Only a dye house can enter or change its lots."
+  :see_all_lots                 => "A dye house sees only its own lots."
+  :send_sets                    => "Only a colorist can send a set or take it back."
+  :see_styles or :manage_people => "You aren't allowed to do that."
+}
+
+// The id of the dye house that the user works for, if they're a dyer.
+pub fn house_of(db: State, user: User) -> Text? {
+  if allows(user, :enter_lots) { db.employers.get(user.id) } else { none }
+}

@@ -1,0 +1,39 @@
+// The dye houses, which an admin adds. people.stet says who works for each.
+import calls { Edit }
+import unicode
+import server/backend { Staff }
+import ./state { Label, State }
+
+pub type HouseName = state.Label
+pub data House { key id: Text, name: HouseName }
+
+pub fn name_of(db: State, house_id: Str) -> Text { db.houses.get(house_id) else "" }
+
+export query list(_: Staff, db: State) -> List<House> {
+  db.houses.all()
+    .map(row => House { id: row.key(), name: row.value() })
+    .sorted_by(it => it.name[..])
+}
+
+export mutation add(_: Staff, edit db: State, name: HouseName) -> Text {
+  id = "H{db.houses.size() + 1}"
+  check_name_is_free(db, id, name)
+  db.houses.insert(id, name)
+  id
+}
+
+export mutation rename(_: Staff, edit db: State, id: Text, change: Edit<HouseName>) -> HouseName {
+  name = change.over(db.houses.get(id) else fail calls.not_found("There's no such dye house."))
+  check_name_is_free(db, id, name)
+  db.houses.put(id, name)
+  name
+}
+
+// With two houses of one name, an admin could easily show a dyer a competitor's lots.
+fn check_name_is_free(db: State, id: Str, name: Label) {
+  for row in db.houses.all() {
+    if row.key() != id and unicode.name_key(row.value()) == unicode.name_key(name) {
+      fail calls.invalid("There's already a dye house with that name.")
+    }
+  }
+}
