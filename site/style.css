@@ -8,6 +8,8 @@
 .me { display: flex; align-items: center; gap: .5rem; color: inherit; text-decoration: none }
 .me small { display: block; line-height: 1.1; color: var(--muted-foreground) }
 .two-lines small { display: block; color: var(--muted-foreground) }
+.sheet { width: 100%; max-width: 42rem; margin-inline: auto }
+input.short { max-width: 8rem }
 .notice { font-size: 1.25rem }
 
 .doorway { display: grid; gap: 2rem; align-content: center; min-height: 100dvh; max-width: 26rem; margin-inline: auto; padding: 2rem 1rem }

@@ -3,7 +3,7 @@
 import calls
 import server/backend { User }
 import ./roles { Role }
-import ./state { State }
+import ./state { State, Style }
 
 pub type Action = see_styles | add_styles | enter_lots | see_all_lots | send_sets | manage_people
 
@@ -40,4 +40,22 @@ table refusal(action: Action) -> Str {
 // The id of the dye house that the user works for, if they're a dyer.
 pub fn house_of(db: State, user: User) -> Text? {
   if allows(user, :enter_lots) { db.employers.get(user.id) } else { none }
+}
+
+// ## Styles
+
+pub fn style(db: State, user: User, id: Int) -> Style {
+  permit(user, :see_styles)
+  db.styles.get(id) else fail calls.not_found("There's no such style.")
+}
+
+pub fn is_buyer_of(user: User, saved: Style) -> Bool {
+  allows(user, :add_styles) and saved.buyer_id == user.id
+}
+
+// A style that the user may change, and whose sets they may decide on.
+pub fn own_style(db: State, user: User, id: Int) -> Style {
+  saved = style(db, user, id)
+  if not is_buyer_of(user, saved) { fail calls.forbidden("Only this style's buyer can do that.") }
+  saved
 }

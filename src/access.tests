@@ -4,7 +4,9 @@ import server/two_worlds
 import ./account { joined, signed_in }
 import ./main { play }
 import ./people { Job, invited, invited_dyer }
+import ./team { cardigan }
 import ./houses
+import ./styles
 
 // This fails if a dye house can see or change what's another's, or use what isn't for dyers. It
 // finds each export by itself.
@@ -14,6 +16,7 @@ test "each route keeps dye houses apart" with scenarios {
     :shared("/_calls/account/join"),
     :shared("/_calls/reset/*"),
     :shared("/_calls/styles/list"),
+    :shared("/_calls/styles/one"),
   ])
 }
 
@@ -40,10 +43,14 @@ fn set_up_house(name: Str) -> Customer {
   (dyer, _) = invited_dyer(name, house_id)
   (leaver, leaver_id) = invited_dyer("left-{name}", house_id)
   (buyer, _) = invited("buyer-{name}", :buyer)
+  style_id = buyer.send(Server.styles.add(cardigan))
+  _ = buyer.send(Server.styles.update(style_id, calls.Edit.of(cardigan, cardigan)))
   Customer {
     people: [dyer],
     staff: [copy admin, copy buyer],  // They may see every house's data.
-    staff_only: ["/_calls/people/*", "/_calls/houses/*"],
+    staff_only: [
+      "/_calls/people/*", "/_calls/houses/*", "/_calls/styles/add", "/_calls/styles/update",
+    ],
     refused: [
       (signed_out, "/_calls/account/me"),
       (waiting, "/_calls/styles/* /_calls/people/* /_calls/houses/*"),

@@ -16,14 +16,14 @@ pub fn invited_dyer(name: Str, house_id: Str) -> (TestClient, Text) {
 
 fn invited_as(name: Str, job: Job) -> (TestClient, Text) {
   (admin, since) = (signed_in("admin"), checkpoint())
-  admin.send(Server.people.invite(name, "{name}@example.com", job))
+  admin.send(Server.people.invite(name, "{name.lower_ascii()}@example.com", job))
   anonymous().send(Server.reset.set_password(mailed_code(name, since), "a-password"))
   (signed_in(name), id_of(admin, name))
 }
 
 pub fn id_of(staff: TestClient, name: Str) -> Text {
   everyone = staff.send(Server.people.list())
-  copy (everyone.first_where(it => it.email == "{name}@example.com") else panic("not listed")).id
+  copy (everyone.first_where(it => it.name == name) else panic("not listed")).id
 }
 
 test "an admin adds a dye house, invites its dyer, moves them, and disables them"
@@ -95,7 +95,7 @@ test "a dye house can be renamed, but not to another's name" with scenarios, tes
 test "an admin can disable another, even the first, but not themselves" with scenarios {
   play(() => {
     ((ann, ann_id), first) = (invited("ann", :admin), signed_in("admin"))
-    ann.send(Server.people.set_disabled(id_of(ann, "admin"), true))
+    ann.send(Server.people.set_disabled(id_of(ann, "Admin"), true))
     expect first.send(Server.people.list()) fails e and e.kind is :signed_out
     expect ann.send(Server.people.set_disabled(ann_id, true)) fails e and e.kind is :forbidden
   })

@@ -47,7 +47,7 @@ pub State is saved_state.Stored {
   // This runs after every change, whichever mutation, job or sign-up made it. If a rule is broken,
   // nothing is saved.
   fn rules(before: State, after: State, edit tx: saved_state.Tx) {
-    State { names, houses, employers, styles: _ } = after
+    State { names, houses, employers, styles } = after
     is_admin = tx.role >= Role.admin.rank()
 
     only_own_name = names.all_changes(before.names, (member_id, _, _) => member_id == tx.user_id)
@@ -58,5 +58,15 @@ pub State is saved_state.Stored {
     kept_houses =
       tx.keeps_rule("only an admin says who works for which dye house", same_houses or is_admin)
     proved require kept_houses
+
+    is_buyer = tx.role == Role.buyer.rank()
+    only_own_styles = styles.all_changes(before.styles, (_, old_style, new_style) => {
+      is_buyer
+        and new_style?.buyer_id == tx.user_id
+        and (old_style is none or old_style?.buyer_id == tx.user_id)
+    })
+
+    kept_styles = tx.keeps_rule("only its buyer adds or changes a style", only_own_styles)
+    proved require kept_styles
   }
 }

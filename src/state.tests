@@ -1,9 +1,19 @@
 // These tests break each rule in `State.rules` on purpose. The mutations never do, so nothing else
 // would notice if a rule were weakened or removed.
+import ../share/samples { teal_standard }
 
-// Returns whether the rules let `user_id` make this edit, starting from an empty State.
+const beas_style = Style {
+  name: "Harbor",
+  color_name: "Teal",
+  standard: teal_standard,
+  buyer_id: "bea",
+}
+
+// Returns whether the rules let `user_id` make this edit, starting from a State in which Bea
+// has one style.
 fn is_allowed(user_id: Str, role: Role, make_edit: fn(edit State)) -> Bool {
-  before = State {}
+  var before = State {}
+  before.styles.insert(1, beas_style)
   var after = copy before, tx = saved_state.fake_tx(user_id, Moment.epoch(), role.rank())
   make_edit(edit after)
   saved_state.run_rules(before, after, edit tx)
@@ -20,4 +30,14 @@ test "only an admin says who works for which dye house" {
   role = each(Role.all)
   expect is_allowed("dev", role, db => db.employers.put("dev", "H2")) == (role == :admin)
   expect is_allowed("dev", role, db => db.houses.put("H3", "Dyeworks")) == (role == :admin)
+}
+
+test "only a buyer adds a style, in their own name, and only they change it" {
+  role = each(Role.all)
+  renamed = Style { ..beas_style, name: "Dock" }
+  expect is_allowed("bea", role, db => db.styles.put(2, beas_style)) == (role == :buyer)
+  expect is_allowed("bea", role, db => db.styles.put(1, renamed)) == (role == :buyer)
+  expect not is_allowed("bob", role, db => db.styles.put(each(1, 2), renamed))
+  expect not is_allowed("bob", :buyer, db => db.styles.put(1, Style { ..renamed, buyer_id: "bob" }))
+  expect not is_allowed("bea", role, db => db.styles.remove(1))
 }

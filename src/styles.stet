@@ -1,23 +1,54 @@
 // Styles, each with the standard that its parts have to match.
+import calls { Edit }
 import server/backend { User }
 import ../share/standard { Standard }
 import ./access
 import ./account
-import ./state { State }
+import ./state { Label, State }
 
-pub data ListedStyle { key id: Int, name: Text, color_name: Text, standard: Standard, buyer: Text }
+// What a buyer enters.
+pub data Details { name: Label, color_name: Label, standard: Standard }
+
+pub data Style { key id: Int, details: Details, buyer: Text, is_mine: Bool }
+
+fn Details.new(saved: state.Style) -> Details {
+  Details { name: saved.name, color_name: saved.color_name, standard: saved.standard }
+}
+
+fn shown(db: State, user: User, id: Int, saved: state.Style) -> Style {
+  Style {
+    id,
+    details: Details(saved),
+    buyer: account.name_of(db, saved.buyer_id),
+    is_mine: access.is_buyer_of(user, saved),
+  }
+}
 
 // Gives the newest first.
-export query list(user: User, db: State) -> List<ListedStyle> {
+export query list(user: User, db: State) -> List<Style> {
   access.permit(user, :see_styles)
-  db.styles.all().reversed().map(row => {
-    style = row.value()
-    ListedStyle {
-      id: row.key(),
-      name: style.name,
-      color_name: style.color_name,
-      standard: style.standard,
-      buyer: account.name_of(db, style.buyer_id),
-    }
-  })
+  db.styles.all().reversed().map(row => shown(db, user, row.key(), row.value()))
+}
+
+export query one(user: User, db: State, id: Int) -> Style {
+  shown(db, user, id, access.style(db, user, id))
+}
+
+export mutation add(user: User, edit db: State, details: Details) -> Int {
+  access.permit(user, :add_styles)
+  Details { name, color_name, .. } = details
+  standard = details.standard.with_parts_in_order()
+  id = db.styles.size() + 1
+  db.styles.insert(id, state.Style { name, color_name, standard, buyer_id: user.id })
+  id
+}
+
+export mutation update(user: User, edit db: State, id: Int, change: Edit<Details>) -> Details {
+  var saved = access.own_style(db, user, id)
+  details = change.over(Details(saved))
+  saved.name = details.name
+  saved.color_name = details.color_name
+  saved.standard = details.standard.with_parts_in_order()
+  db.styles.put(id, saved)
+  Details(saved)
 }

@@ -7,6 +7,8 @@ import ./account_screen
 import ./people_screen
 import ./reset_screens
 import ./sign_in { SignInForm }
+import ./style_form
+import ./style_screen
 import ./styles_screen
 
 const config = site.Config {}

@@ -1,0 +1,35 @@
+// The nine numbers of a target or a lot, as a row for each light.
+import editing { Draft }
+import ../../share/color { Lab, Light, Readings }
+import ./swatches { Swatch }
+
+pub view ReadingsFields(edit readings: Draft<Readings>) {
+  <div class="readings">
+    <div class="reading headings" aria-hidden="true">
+      <span></span>
+      <span>"L* " <small>"lightness"</small></span>
+      <span>"a* " <small>"green–red"</small></span>
+      <span>"b* " <small>"blue–yellow"</small></span>
+    </div>
+    <LabFields light={:daylight} lab={edit @readings.daylight}/>
+    <LabFields light={:shop} lab={edit @readings.shop}/>
+    <LabFields light={:home} lab={edit @readings.home}/>
+  </div>
+}
+
+// A phone's decimal keypad may have no minus sign, so only L* asks for it.
+view LabFields(light: Light, edit lab: Draft<Lab>) {
+  <div class="reading">
+    <span class="light">
+      <span class="preview">
+        if @lab.value() is some(entered) { <Swatch lab={entered}/> }
+      </span>
+      {light.label}
+    </span>
+    <div>
+      <input aria-label="{light.label} L*" inputmode="decimal" value={edit @lab.l} required/>
+    </div>
+    <div><input aria-label="{light.label} a*" value={edit @lab.a} required/></div>
+    <div><input aria-label="{light.label} b*" value={edit @lab.b} required/></div>
+  </div>
+}
