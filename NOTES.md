@@ -45,3 +45,5 @@
 - Distances are compared exactly, and shown rounded up to the next hundredth.
 - A style has at least two parts, out of body, sleeves, collar, cuffs, hem, pockets and zipper tape.
 - A style can have several approved sets, as for several production runs, and they can share lots.
+- A dye house can't enter the same lot number twice for one part of a style.
+- A lot is never deleted. Its dye house can withdraw it, so that it can't be picked, and restore it.

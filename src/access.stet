@@ -2,8 +2,9 @@
 // test the user themselves.
 import calls
 import server/backend { User }
+import server/private_rows { Private }
 import ./roles { Role }
-import ./state { State, Style }
+import ./state { Lot, State, Style }
 
 pub type Action = see_styles | add_styles | enter_lots | see_all_lots | send_sets | manage_people
 
@@ -58,4 +59,33 @@ pub fn own_style(db: State, user: User, id: Int) -> Style {
   saved = style(db, user, id)
   if not is_buyer_of(user, saved) { fail calls.forbidden("Only this style's buyer can do that.") }
   saved
+}
+
+// ## Lots
+
+// Returns none if the user may not see this lot. main.stet claims that there's no other way to one.
+pub fn read_lot(db: State, user: User, stored: Private<Lot>) -> Lot? {
+  spec role = roles.with_rank(user.role)
+  claim (result is not none)
+    == (role is :colorist | :buyer | :admin
+      or (role is :dyer and db.employers.row(user.id) == stored.owner))
+
+  if not allows(user, :see_all_lots) and house_of(db, user) != stored.owner { return none }
+  stored.read(private_rows.read_as(stored.owner))
+}
+
+pub fn own_house(db: State, user: User) -> Text {
+  permit(user, :enter_lots)
+  house_of(db, user) else fail calls.forbidden("Ask an admin to say which dye house you work for.")
+}
+
+// Returns the user's house and one of its lots. Another house's gets the same refusal as one that
+// doesn't exist.
+pub fn lot_to_change(db: State, user: User, id: Str) -> (Text, Lot) {
+  house_id = own_house(db, user)
+  if db.lots.get(id) is some(stored) and read_lot(db, user, stored) is some(saved) {
+    return (house_id, saved)
+  }
+
+  fail calls.not_found("Your dye house has no such lot.")
 }

@@ -1,9 +1,11 @@
 // What the server saves, and the rules that it follows. Rows are held in memory, and each change is
 // synced to a log on disk before the reply is sent.
 import server/members
+import server/private_rows { Private }
 import server/saved_state
 import server/store
-import ../share/standard { Standard }
+import ../share/color { Readings }
+import ../share/standard { Part, Standard }
 import ./roles { Role }
 
 // A form shows the message that follows each `where`.
@@ -13,8 +15,31 @@ pub type UserName = Text
 pub type Label = Text
   where not it.is_blank() and it.char_count() <= 60, "Enter up to 60 characters."
 
+pub type Note = Text where it.char_count() <= 500, "Keep the note to 500 characters."
+
 // One sweater in one color.
 pub data Style { name: Label, color_name: Label, standard: Standard, buyer_id: Text }
+
+// Yarn or tape that was dyed for one part of a style. It's saved as private to its dye house.
+pub data Lot {
+  style_id: Int,
+  code: Label,
+  part: Part,
+  readings: Readings,
+  note: Note = "",
+  is_withdrawn: Bool = false,
+  entered_at: Moment,
+}
+
+pub data LotIndexes { style: store.Index<Int>, house: store.Index<Text> }
+
+pub LotIndexes is store.Indexes<Text, Private<Lot>> {
+  fn add_keys(edit self, _id: Text, stored: Private<Lot>) {
+    style_id = stored.read_for_index(@style).style_id
+    @style.add(style_id)
+    @house.add(stored.owner)
+  }
+}
 
 pub type State {
   // By user id. Show these to others, and not email addresses.
@@ -22,6 +47,7 @@ pub type State {
   pub houses: store.Table<Text, Label> = store.Table(),    // each dye house's name, by its id
   pub employers: store.Table<Text, Text> = store.Table(),  // each dyer's house id, by user id
   pub styles: store.Table<Int, Style> = store.Table(),     // by number, from 1
+  pub lots: store.Table<Text, Private<Lot>, store.InMemory, LotIndexes> = store.Table(),
 }
 
 pub State is store.Tables
@@ -47,7 +73,7 @@ pub State is saved_state.Stored {
   // This runs after every change, whichever mutation, job or sign-up made it. If a rule is broken,
   // nothing is saved.
   fn rules(before: State, after: State, edit tx: saved_state.Tx) {
-    State { names, houses, employers, styles } = after
+    State { names, houses, employers, styles, lots } = after
     is_admin = tx.role >= Role.admin.rank()
 
     only_own_name = names.all_changes(before.names, (member_id, _, _) => member_id == tx.user_id)
@@ -68,5 +94,15 @@ pub State is saved_state.Stored {
 
     kept_styles = tx.keeps_rule("only its buyer adds or changes a style", only_own_styles)
     proved require kept_styles
+
+    house_id = if tx.role == Role.dyer.rank() { before.employers.get(tx.user_id) } else { none }
+    only_own_lots = lots.all_changes(before.lots, (_, old_lot, new_lot) => {
+      new_lot is some(lot)
+        and lot.owner == house_id
+        and (old_lot is none or old_lot?.owner == house_id)
+    })
+
+    kept_lots = tx.keeps_rule("only its dye house enters or changes a lot", only_own_lots)
+    proved require kept_lots
   }
 }

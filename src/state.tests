@@ -1,6 +1,6 @@
 // These tests break each rule in `State.rules` on purpose. The mutations never do, so nothing else
 // would notice if a rule were weakened or removed.
-import ../share/samples { teal_standard }
+import ../share/samples { teal, teal_standard }
 
 const beas_style = Style {
   name: "Harbor",
@@ -9,11 +9,18 @@ const beas_style = Style {
   buyer_id: "bea",
 }
 
+fn lot_for(part: Part) -> Lot {
+  Lot { style_id: 1, code: "A-1", part, readings: teal, entered_at: Moment.epoch() }
+}
+
 // Returns whether the rules let `user_id` make this edit, starting from a State in which Bea
-// has one style.
+// has one style, and Ines's house has one lot.
 fn is_allowed(user_id: Str, role: Role, make_edit: fn(edit State)) -> Bool {
   var before = State {}
   before.styles.insert(1, beas_style)
+  before.employers.insert("ines", "H1")
+  before.employers.insert("matt", "H2")
+  before.lots.insert("H1-1", Private("H1", lot_for(:body)))
   var after = copy before, tx = saved_state.fake_tx(user_id, Moment.epoch(), role.rank())
   make_edit(edit after)
   saved_state.run_rules(before, after, edit tx)
@@ -40,4 +47,13 @@ test "only a buyer adds a style, in their own name, and only they change it" {
   expect not is_allowed("bob", role, db => db.styles.put(each(1, 2), renamed))
   expect not is_allowed("bob", :buyer, db => db.styles.put(1, Style { ..renamed, buyer_id: "bob" }))
   expect not is_allowed("bea", role, db => db.styles.remove(1))
+}
+
+test "only its dye house enters or changes a lot, and none is removed" {
+  (role, id) = (each(Role.all), each("H1-1", "H1-2"))
+  lot = Private("H1", lot_for(:cuffs))
+  expect is_allowed("ines", role, db => db.lots.put(id, lot)) == (role == :dyer)
+  expect not is_allowed("matt", role, db => db.lots.put(id, lot))
+  expect not is_allowed("matt", role, db => db.lots.put("H1-1", Private("H2", lot_for(:body))))
+  expect not is_allowed("ines", role, db => db.lots.remove("H1-1"))
 }

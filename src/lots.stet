@@ -1,0 +1,98 @@
+// Dyed lots. A dye house enters its own, and access.stet keeps them from other houses.
+import calls { Edit, Seen }
+import unicode
+import server/backend { Tx, User }
+import server/private_rows { Private }
+import ../share/color { Readings }
+import ../share/standard { Part }
+import ./access
+import ./houses
+import ./state { Label, Note, State }
+
+// What a dyer enters. `code` is the lot number on the dye house's own ticket.
+pub data Entry { code: Label, part: Part, readings: Readings, note: Note = "" }
+
+pub data Lot {
+  key id: Text,
+  style_id: Int,
+  house: Text,
+  entry: Entry,
+  is_withdrawn: Bool,
+  entered_at: Moment,
+}
+
+fn Entry.new(saved: state.Lot) -> Entry {
+  Entry { code: saved.code, part: saved.part, readings: saved.readings, note: saved.note }
+}
+
+fn shown(db: State, id: Str, house_id: Str, saved: state.Lot) -> Lot {
+  Lot {
+    id,
+    style_id: saved.style_id,
+    house: houses.name_of(db, house_id),
+    entry: Entry(saved),
+    is_withdrawn: saved.is_withdrawn,
+    entered_at: saved.entered_at,
+  }
+}
+
+// Those of a style's lots that the user may see, oldest first.
+pub fn visible(db: State, user: User, style_id: Int) -> List<Lot> {
+  var found = List<Lot>()
+  for row in db.lots.all_with_key(it => it.style, style_id) {
+    stored = row.value()
+    saved = access.read_lot(db, user, stored) else continue
+    found.push(shown(db, row.key(), stored.owner, saved))
+  }
+
+  found.sorted_by(lot => lot.entered_at)
+}
+
+export query of_style(user: User, db: State, style_id: Int) -> List<Lot> {
+  _ = access.style(db, user, style_id)
+  visible(db, user, style_id)
+}
+
+export mutation add(user: User, edit db: State, edit tx: Tx, style_id: Int, entry: Entry) -> Text {
+  house_id = access.own_house(db, user)
+
+  // Each house has its own count, so that a gap in the ids can't tell it of another's lots.
+  id = "{house_id}-{db.lots.count_by(it => it.house, house_id) + 1}"
+  check_entry(db, user, style_id, id, entry)
+  Entry { code, part, readings, note } = entry
+  lot = state.Lot { style_id, code, part, readings, note, entered_at: tx.now }
+  db.lots.insert(id, Private(house_id, lot))
+  id
+}
+
+export mutation correct(user: User, edit db: State, id: Text, change: Edit<Entry>) -> Entry {
+  (house_id, saved) = access.lot_to_change(db, user, id)
+  entry = change.over(Entry(saved))
+  check_entry(db, user, saved.style_id, id, entry)
+  Entry { code, part, readings, note } = entry
+  db.lots.put(id, Private(house_id, state.Lot { ..saved, code, part, readings, note }))
+  entry
+}
+
+// A lot that has been withdrawn stays in the book, but can't be picked until it's restored.
+export mutation set_withdrawn(user: User, edit db: State, seen: Seen<Lot>, is_withdrawn: Bool) {
+  id = seen.value.id
+  (house_id, saved) = access.lot_to_change(db, user, id)
+  seen.check_unchanged(shown(db, id, house_id, saved))
+  db.lots.put(id, Private(house_id, state.Lot { ..saved, is_withdrawn }))
+}
+
+// Only the user's own lots are compared, since a refusal would tell them of anyone else's.
+fn check_entry(db: State, user: User, style_id: Int, id: Str, entry: Entry) {
+  if not access.style(db, user, style_id).standard.parts.has(entry.part) {
+    fail calls.invalid("This style doesn't need that part. Choose another.")
+  }
+
+  for other in visible(db, user, style_id) {
+    is_same_code = unicode.name_key(other.entry.code) == unicode.name_key(entry.code)
+    if other.id != id and other.entry.part == entry.part and is_same_code {
+      advice = if other.is_withdrawn { "Restore" } else { "Correct" }
+      fail calls.invalid("You've already entered that lot for this part. {advice} it instead.")
+    }
+  }
+}
