@@ -10,6 +10,8 @@
 .two-lines small { display: block; color: var(--muted-foreground) }
 .sheet { width: 100%; max-width: 42rem; margin-inline: auto }
 input.short { max-width: 8rem }
+.with-swatches { display: inline-flex; align-items: center; gap: .625rem; overflow-wrap: anywhere }
+dialog.roomy { width: 40rem }
 .notice { font-size: 1.25rem }
 
 .doorway { display: grid; gap: 2rem; align-content: center; min-height: 100dvh; max-width: 26rem; margin-inline: auto; padding: 2rem 1rem }

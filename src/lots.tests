@@ -1,8 +1,10 @@
-import server/scenarios { TestClient }
-import ../share/samples { red_at_home, teal }
+import test_tabs { BrowserTab, css }
+import server/scenarios { TestClient, wait }
+import ../share/samples { Shift, off_teal, red_at_home, teal }
 import ./account { signed_in }
 import ./main { play }
 import ./people { Job, id_of, invited_dyer }
+import ./styles { type_lab }
 import ./team { set_up }
 
 // Adds a lot to style 1, and returns its id.
@@ -89,5 +91,79 @@ test "a lot has to be for a style that exists, and one of its parts" with scenar
     expect add_lot(dyer, "A-1", :collar) fails e and e.message.contains("doesn't need that part")
     entry = Entry { code: "A-1", part: :body, readings: teal }
     expect dyer.send(Server.lots.add(2, entry)) fails e and e.kind is :not_found
+  })
+}
+
+// ## Through the page
+
+// These are 0.50, 1.00 and 1.30 from the target.
+fn type_lot(tab: BrowserTab, code: Str) {
+  tab.click("Enter a lot")
+  tab.type("Lot number", code)
+  tab.type("For part", "cuffs")
+  type_lab(tab, "Daylight", "45.3", "-25.4", "-10")
+  type_lab(tab, "Shop light", "44", "-22", "-14")
+  type_lab(tab, "Home light", "41.5", "-25.8", "-17")
+}
+
+test "a dyer sees how far off a lot is, before and after saving it" with scenarios, test_tabs {
+  play(() => {
+    tab = set_up().indigo.open_tab("/styles/1")
+    type_lot(tab, "I-7")
+    expect tab.texts(css(".against dd"))
+      == ["0.50", "greener and lighter", "1.00", "bluer", "1.30", "redder"]
+    tab.click("Save lot")
+    expect tab.texts(css(".lots .amount")) == ["0.50", "1.00", "1.30"]
+    expect tab.texts(css(".lots .over")) == ["1.30"]
+    expect tab.is_visible("Off target") and tab.is_visible("redder in home light")
+    tab.click("Readings of Cuffs lot I-7")
+    expect tab.texts(css(".lot-readings .lab-numbers"))[2] == "L* 41.50 a* -25.80 b* -17.00"
+  })
+}
+
+test "a dyer corrects a lot, withdraws it and restores it" with scenarios, test_tabs {
+  play(() => {
+    team = set_up()
+    _ = add_lot(team.indigo, "I-1", :body, red_at_home(2))
+    tab = team.indigo.open_tab("/styles/1")
+    tab.click("Change Body lot I-1")
+    tab.click("Correct")
+    tab.type("Home light a*", "-26.75")
+    tab.click("Save lot")
+    expect tab.texts(css(".lots .amount")) == ["0.00", "0.00", "0.25"]
+    for (button, status) in [("Withdraw", "Withdrawn"), ("Restore", "On target")] {
+      tab.click("Change Body lot I-1")
+      tab.click(button)
+      expect tab.texts(css(".lots .status")) == [status]
+    }
+  })
+}
+
+test "the colorist's table follows each house's new lots, with no way to change them"
+    with scenarios, test_tabs {
+  play(() => {
+    team = set_up()
+    (colorist, dyer) = (team.colorist.open_tab("/styles/1"), team.madder.open_tab("/styles/1"))
+    expect colorist.is_visible("No dye house has entered a lot yet.")
+    _ = add_lot(team.madder, "M-1", :cuffs, off_teal(shop: Shift { b: 0.7 }))
+    _ = add_lot(team.indigo, "I-1", :body, off_teal(daylight: Shift { l: -0.2 }))
+    wait(15s)
+    expect colorist.texts(css(".lots strong")) == ["I-1", "M-1"]
+    expect colorist.texts(css(".lots .amount")) == ["0.20", "0.00", "0.00", "0.00", "0.70", "0.00"]
+    expect colorist.has_text(css("tbody tr", showing: "M-1"), "Madder Mill")
+    expect not colorist.is_visible("Change Body lot I-1") and not colorist.is_visible("Enter a lot")
+    expect dyer.texts(css(".lots strong")) == ["M-1"]
+  })
+}
+
+test "a lot is saved once, whatever the network does" with scenarios, test_tabs {
+  play(() => {
+    dyer = set_up().indigo
+    tab = dyer.open_tab("/styles/1")
+    type_lot(tab, "I-7")
+    tab.set_network(each(:lost_request(1), :lost_reply(1), :repeat(5s)))
+    tab.click("Save lot")
+    wait(45s)
+    expect codes_seen_by(dyer) == ["I-7"] and not tab.is_visible("Save lot")
   })
 }

@@ -16,7 +16,7 @@ test "a new book has no styles, and a sign-out clears every tab" with scenarios,
   })
 }
 
-fn type_lab(tab: BrowserTab, light: Str, l: Str, a: Str, b: Str) {
+pub fn type_lab(tab: BrowserTab, light: Str, l: Str, a: Str, b: Str) {
   tab.type("{light} L*", l)
   tab.type("{light} a*", a)
   tab.type("{light} b*", b)

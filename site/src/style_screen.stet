@@ -1,13 +1,19 @@
-// One style, with its standard.
+// One style, with its standard and its lots.
 import icons { Icon }
 import ../../share/color { Light }
 import ../../share/standard { Standard }
-import ../../src/styles
+import ../../src/account
+import ../../src/lots { Lot }
+import ../../src/styles { Style }
 import ./layout { Shell }
+import ./lot_dialog { NewLotDialog }
+import ./lot_table { LotTable }
 import ./swatches { LabNumbers, Swatch }
 
 view StyleScreen(id: Int) at "/styles/{id}" in Shell {
+  live me = await Server.account.me()
   live style = await Server.styles.one(id)
+  live style_lots = await Server.lots.of_style(id)
   live details = @style.details
 
   <title>"{@details.name}, {@details.color_name}"</title>
@@ -21,6 +27,37 @@ view StyleScreen(id: Int) at "/styles/{id}" in Shell {
     }
   </header>
   <StandardCard wanted={@details.standard}/>
+  <LotsSection style={@style} style_lots={@style_lots} is_dyer={@me.allowed.has(:enter_lots)}/>
+}
+
+view LotsSection(style: Style, style_lots: List<Lot>, is_dyer: Bool) {
+  live wanted = style.details.standard
+  var is_adding = false
+
+  <section>
+    <header>
+      <h2>
+        if is_dyer { "Your lots" } else { "Lots" }
+      </h2>
+      if is_dyer {
+        <button class="primary" on.click={@is_adding = true}>
+          <Icon name={icons.plus}/>"Enter a lot"
+        </button>
+      }
+    </header>
+    if not style_lots.is_empty() {
+      <LotTable style_lots={style_lots} wanted={@wanted} is_dyer={is_dyer}/>
+    } else if is_dyer {
+      <p class="empty">
+        "Enter a lot's readings to see how close it is. Other dye houses can't see it."
+      </p>
+    } else {
+      <p class="empty">"No dye house has entered a lot yet."</p>
+    }
+    if @is_adding {
+      <NewLotDialog style_id={style.id} wanted={@wanted} on.close={@is_adding = false}/>
+    }
+  </section>
 }
 
 view StandardCard(wanted: Standard) {
