@@ -19,13 +19,15 @@ pub table Role.rank(self) -> Int {
   :admin    => 50
 }
 
-// A rank that this build doesn't know is allowed nothing.
-pub table with_rank(rank: Int) -> Role {
-  10   => :dyer
-  20   => :colorist
-  30   => :buyer
-  50   => :admin
-  else => :waiting
+// `Staff` lets in every rank from the admin's up, so this does too. Any other rank that this build
+// doesn't know is allowed nothing.
+pub fn with_rank(rank: Int) -> Role {
+  match rank {
+    10 => :dyer
+    20 => :colorist
+    30 => :buyer
+    else => if rank >= 50 { :admin } else { :waiting }
+  }
 }
 
 claim every role: Role { with_rank(role.rank()) == role }

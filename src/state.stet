@@ -7,6 +7,7 @@ import server/store
 import ../share/color { Readings }
 import ../share/standard { Part, Standard }
 import ./roles { Role }
+import ./rules
 
 // A form shows the message that follows each `where`.
 pub type UserName = Text
@@ -73,36 +74,28 @@ pub State is saved_state.Stored {
   // This runs after every change, whichever mutation, job or sign-up made it. If a rule is broken,
   // nothing is saved.
   fn rules(before: State, after: State, edit tx: saved_state.Tx) {
-    State { names, houses, employers, styles, lots } = after
-    is_admin = tx.role >= Role.admin.rank()
+    State { names, houses: _, employers: _, styles: _, lots: _ } = after
+    role = roles.with_rank(tx.role)
 
     only_own_name = names.all_changes(before.names, (member_id, _, _) => member_id == tx.user_id)
-    tx.guard_rule("only an admin can set someone else's name", only_own_name or is_admin)
+    tx.guard_rule("only an admin can set someone else's name", only_own_name or role is :admin)
 
-    same_houses = houses.all_changes(before.houses, (_, _, _) => false)
-      and employers.all_changes(before.employers, (_, _, _) => false)
-    kept_houses =
-      tx.keeps_rule("only an admin says who works for which dye house", same_houses or is_admin)
+    kept_houses = tx.keeps_rule(
+      "only an admin says who works for which dye house",
+      role is :admin or rules.same_houses(before, after),
+    )
     proved require kept_houses
 
-    is_buyer = tx.role == Role.buyer.rank()
-    only_own_styles = styles.all_changes(before.styles, (_, old_style, new_style) => {
-      is_buyer
-        and new_style?.buyer_id == tx.user_id
-        and (old_style is none or old_style?.buyer_id == tx.user_id)
-    })
-
-    kept_styles = tx.keeps_rule("only its buyer adds or changes a style", only_own_styles)
+    kept_styles = tx.keeps_rule(
+      "only its buyer adds or changes a style",
+      rules.only_own_styles(before, after, tx.user_id, role),
+    )
     proved require kept_styles
 
-    house_id = if tx.role == Role.dyer.rank() { before.employers.get(tx.user_id) } else { none }
-    only_own_lots = lots.all_changes(before.lots, (_, old_lot, new_lot) => {
-      new_lot is some(lot)
-        and lot.owner == house_id
-        and (old_lot is none or old_lot?.owner == house_id)
-    })
-
-    kept_lots = tx.keeps_rule("only its dye house enters or changes a lot", only_own_lots)
+    kept_lots = tx.keeps_rule(
+      "only its dye house enters or changes a lot",
+      rules.only_own_lots(before, after, tx.user_id, role),
+    )
     proved require kept_lots
   }
 }
