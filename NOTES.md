@@ -47,3 +47,4 @@
 - A style can have several approved sets, as for several production runs, and they can share lots.
 - A dye house can't enter the same lot number twice for one part of a style.
 - A lot is never deleted. Its dye house can withdraw it, so that it can't be picked, and restore it.
+- The same lots can't be sent again while their set is waiting or approved, but can be once it's declined or taken back.

@@ -2,8 +2,8 @@
 import ./color { Lab, Light, Readings, gap_squared, rounding_is_fair, worst_distance }
 import ./standard { Part, Standard, Tolerance }
 
-// A lot that has been picked for a part, with its readings at the time.
-pub data Pick { part: Part, lot_id: Text, readings: Readings }
+// A lot that has been picked for a part, with its number and readings at the time.
+pub data Pick { part: Part, lot_id: Text, code: Text, readings: Readings }
 
 pub spec fn is_near(one: Lab, other: Lab, tolerance: Tolerance) -> Bool {
   gap_squared(one, other) <= tolerance.units * tolerance.units

@@ -2,9 +2,9 @@ import ./samples { Shift, off_teal, red_at_home, teal, teal_standard }
 
 fn set_of(body: Readings, cuffs: Readings, tape: Readings) -> List<Pick> {
   [
-    Pick { part: :body, lot_id: "1", readings: body },
-    Pick { part: :cuffs, lot_id: "2", readings: cuffs },
-    Pick { part: :zipper_tape, lot_id: "3", readings: tape },
+    Pick { part: :body, lot_id: "1", code: "A", readings: body },
+    Pick { part: :cuffs, lot_id: "2", code: "A", readings: cuffs },
+    Pick { part: :zipper_tape, lot_id: "3", code: "A", readings: tape },
   ]
 }
 
@@ -28,7 +28,7 @@ test "a distance that equals the tolerance passes, and the least bit more doesn'
 
 test "a set needs one lot for each part, and no others" {
   [body, cuffs, tape] = set_of(teal, teal, teal) else panic("it has three")
-  hem = Pick { part: :hem, lot_id: "4", readings: teal }
+  hem = Pick { part: :hem, lot_id: "4", code: "A", readings: teal }
   expect not passes(teal_standard, [])
   expect not passes(teal_standard, [copy body, copy cuffs])
   expect not passes(teal_standard, [copy body, copy cuffs, copy cuffs])

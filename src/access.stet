@@ -4,7 +4,7 @@ import calls
 import server/backend { User }
 import server/private_rows { Private }
 import ./roles { Role }
-import ./state { Lot, State, Style }
+import ./state { Lot, LotSet, State, Style }
 
 pub type Action = see_styles | add_styles | enter_lots | see_all_lots | send_sets | manage_people
 
@@ -88,4 +88,19 @@ pub fn lot_to_change(db: State, user: User, id: Str) -> (Text, Lot) {
   }
 
   fail calls.not_found("Your dye house has no such lot.")
+}
+
+// ## Sets
+
+// A set has copies of several houses' readings, so no dyer may read one.
+pub fn read_set(user: User, stored: Private<LotSet>) -> LotSet {
+  claim succeeds == (roles.with_rank(user.role) is :colorist | :buyer | :admin)
+
+  permit(user, :see_all_lots)
+  stored.read(private_rows.read_as(stored.owner)) else never
+}
+
+pub fn lot_set(db: State, user: User, style_id: Int, number: Int) -> LotSet {
+  permit(user, :see_all_lots)  // This comes first, so that a dyer can't tell which sets exist.
+  read_set(user, db.sets.get((style_id, number)) else fail calls.not_found("There's no such set."))
 }

@@ -75,11 +75,12 @@ fn set_up_house(name: Str) -> Customer {
     people: [dyer],
     staff: [copy admin, copy buyer],  // They may see every house's data.
     staff_only: [
-      "/_calls/people/*", "/_calls/houses/*", "/_calls/styles/add", "/_calls/styles/update",
+      "/_calls/people/*", "/_calls/houses/*", "/_calls/sets/*", "/_calls/styles/add",
+      "/_calls/styles/update",
     ],
     refused: [
       (signed_out, "/_calls/account/me"),
-      (waiting, "/_calls/styles/* /_calls/lots/* /_calls/people/* /_calls/houses/*"),
+      (waiting, "/_calls/styles/* /_calls/sets/* /_calls/lots/* /_calls/people/* /_calls/houses/*"),
       (buyer, "/_calls/people/* /_calls/houses/* /_calls/lots/* except /_calls/lots/of_style"),
     ],
     leavers: [(leaver, admin.new_call(Server.people.set_disabled(leaver_id, true)))],

@@ -17,8 +17,8 @@ import ./people
 import ./routes
 import ./state { database }
 
-// Only these can look inside a saved lot.
-claim never uses private_rows.read_as except [access.read_lot]
+// Only these can look inside a saved lot or set.
+claim never uses private_rows.read_as except [access.read_lot, access.read_set, state.State.rules]
 
 fn main() {
   system.private_file_modes()  // so that this machine's other users can't read what it saves

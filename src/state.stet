@@ -5,6 +5,7 @@ import server/private_rows { Private }
 import server/saved_state
 import server/store
 import ../share/color { Readings }
+import ../share/matching { Pick, passes }
 import ../share/standard { Part, Standard }
 import ./roles { Role }
 import ./rules
@@ -32,6 +33,10 @@ pub data Lot {
   entered_at: Moment,
 }
 
+pub fn Lot.as_pick(self, id: Str) -> Pick {
+  Pick { part: @part, lot_id: id, code: @code, readings: @readings }
+}
+
 pub data LotIndexes { style: store.Index<Int>, house: store.Index<Text> }
 
 pub LotIndexes is store.Indexes<Text, Private<Lot>> {
@@ -42,6 +47,20 @@ pub LotIndexes is store.Indexes<Text, Private<Lot>> {
   }
 }
 
+// Who did something, when, and what they said about it.
+pub data Stamp { user_id: Text, at: Moment, note: Note }
+
+pub type Outcome = approved | declined | taken_back
+pub data Decision { outcome: Outcome, stamp: Stamp }
+
+// One lot for each part. It has its own copies of the standard and the readings, so it always shows
+// what was sent and decided on. A set that doesn't pass can't even be built.
+pub data LotSet { standard: Standard, picks: List<Pick>, sent: Stamp, decision: Decision? = none }
+  where passes(standard, picks)
+
+// No dye house owns a set.
+pub fn private_set(take lot_set: LotSet) -> Private<LotSet> { Private("factory", lot_set) }
+
 pub type State {
   // By user id. Show these to others, and not email addresses.
   pub names: store.Table<Text, UserName> = store.Table(),
@@ -49,6 +68,7 @@ pub type State {
   pub employers: store.Table<Text, Text> = store.Table(),  // each dyer's house id, by user id
   pub styles: store.Table<Int, Style> = store.Table(),     // by number, from 1
   pub lots: store.Table<Text, Private<Lot>, store.InMemory, LotIndexes> = store.Table(),
+  pub sets: store.Table<(Int, Int), Private<LotSet>> = store.Table(),  // by style and number
 }
 
 pub State is store.Tables
@@ -74,7 +94,7 @@ pub State is saved_state.Stored {
   // This runs after every change, whichever mutation, job or sign-up made it. If a rule is broken,
   // nothing is saved.
   fn rules(before: State, after: State, edit tx: saved_state.Tx) {
-    State { names, houses: _, employers: _, styles: _, lots: _ } = after
+    State { names, houses: _, employers: _, styles: _, lots: _, sets: _ } = after
     role = roles.with_rank(tx.role)
 
     only_own_name = names.all_changes(before.names, (member_id, _, _) => member_id == tx.user_id)
@@ -97,5 +117,11 @@ pub State is saved_state.Stored {
       rules.only_own_lots(before, after, tx.user_id, role),
     )
     proved require kept_lots
+
+    kept_sending = tx.keeps_rule(
+      "only a colorist sends a set, with the book's own standard and lots",
+      rules.sets_are_sent_by_colorists(before, after, tx.user_id, role),
+    )
+    proved require kept_sending
   }
 }

@@ -1,6 +1,7 @@
 // These tests break each rule in `State.rules` on purpose. The mutations never do, so nothing else
 // would notice if a rule were weakened or removed.
 import ../share/samples { teal, teal_standard }
+import ../share/standard { Tolerance }
 
 const beas_style = Style {
   name: "Harbor",
@@ -14,13 +15,15 @@ fn lot_for(part: Part) -> Lot {
 }
 
 // Returns whether the rules let `user_id` make this edit, starting from a State in which Bea
-// has one style, and Ines's house has one lot.
+// has one style, and two dye houses have a lot for each part.
 fn is_allowed(user_id: Str, role: Role, make_edit: fn(edit State)) -> Bool {
   var before = State {}
   before.styles.insert(1, beas_style)
   before.employers.insert("ines", "H1")
   before.employers.insert("matt", "H2")
   before.lots.insert("H1-1", Private("H1", lot_for(:body)))
+  before.lots.insert("H2-1", Private("H2", lot_for(:cuffs)))
+  before.lots.insert("H2-2", Private("H2", lot_for(:zipper_tape)))
   var after = copy before, tx = saved_state.fake_tx(user_id, Moment.epoch(), role.rank())
   make_edit(edit after)
   saved_state.run_rules(before, after, edit tx)
@@ -56,4 +59,32 @@ test "only its dye house enters or changes a lot, and none is removed" {
   expect not is_allowed("matt", role, db => db.lots.put(id, lot))
   expect not is_allowed("matt", role, db => db.lots.put("H1-1", Private("H2", lot_for(:body))))
   expect not is_allowed("ines", role, db => db.lots.remove("H1-1"))
+}
+
+fn stamp_of(user_id: Str) -> Stamp { Stamp { user_id, at: Moment.epoch(), note: "" } }
+
+fn coles_set(body: Pick = lot_for(:body).as_pick("H1-1"), tolerance: Tolerance = 1) -> LotSet {
+  LotSet {
+    standard: Standard { ..teal_standard, tolerance },
+    picks: [copy body, lot_for(:cuffs).as_pick("H2-1"), lot_for(:zipper_tape).as_pick("H2-2")],
+    sent: stamp_of("cole"),
+  }
+}
+
+fn may_send(user_id: Str, role: Role, lot_set: LotSet) -> Bool {
+  is_allowed(user_id, role, db => db.sets.put((1, 9), private_set(lot_set)))
+}
+
+test "only a colorist sends a set, with the book's own standard and lots" {
+  role = each(Role.all)
+  expect may_send("cole", role, coles_set()) == (role == :colorist)
+  expect not may_send("cora", :colorist, coles_set())
+  expect not may_send("cole", :colorist, coles_set(tolerance: 2))
+  expect not may_send(
+    "cole",
+    :colorist,
+    coles_set(body: lot_for(:body).as_pick(each("H1-9", "H2-1"))),
+  )
+  approval = Decision { outcome: :approved, stamp: stamp_of("cole") }
+  expect not may_send("cole", :colorist, LotSet { ..coles_set(), decision: approval })
 }

@@ -1,0 +1,132 @@
+// Sets of lots, which a colorist sends to the buyer.
+import calls
+import server/backend { Tx, User }
+import ../share/matching { Pick }
+import ../share/standard { Standard }
+import ./access
+import ./account
+import ./houses
+import ./state { LotSet, Note, State }
+
+pub type Outcome = state.Outcome
+
+pub data Signature { name: Text, at: Moment, note: Text }
+pub data Decision { outcome: Outcome, signature: Signature }
+
+pub data ShownSet {
+  key id: Text,
+  style_id: Int,
+  number: Int,
+  standard: Standard,
+  picks: List<Pick>,
+  houses: List<Text>,  // The name of each pick's dye house.
+  sent: Signature,
+  decision: Decision?,
+  // What has changed under a set that's still waiting, so that it can't be approved.
+  change: Text?,
+}
+
+fn shown(db: State, user: User, style_id: Int, number: Int, saved: LotSet) -> ShownSet {
+  is_waiting = saved.decision is none
+  ShownSet {
+    id: "{style_id}-{number}",
+    style_id,
+    number,
+    standard: saved.standard,
+    picks: saved.picks,
+    houses: saved.picks.map(pick => houses.name_of(db, db.lots.get(pick.lot_id)?.owner else "")),
+    sent: signature(db, saved.sent),
+    decision: saved.decision.map(it => Decision {
+      outcome: it.outcome,
+      signature: signature(db, it.stamp),
+    }),
+    change: if is_waiting {
+      change_since(db, user, style_id, saved.standard, saved.picks)
+    } else {
+      none
+    },
+  }
+}
+
+fn signature(db: State, stamp: state.Stamp) -> Signature {
+  Signature { name: account.name_of(db, stamp.user_id), at: stamp.at, note: stamp.note }
+}
+
+// Gives the newest first.
+pub fn newest(db: State, user: User, style_id: Int) -> List<ShownSet> {
+  access.permit(user, :see_all_lots)
+  var found = List<ShownSet>()
+  for row in db.sets.all().under(style_id).reversed() {
+    found.push(shown(db, user, style_id, row.key().1, access.read_set(user, row.value())))
+  }
+
+  found
+}
+
+export query of_style(user: User, db: State, style_id: Int) -> List<ShownSet> {
+  newest(db, user, style_id)
+}
+
+export query one(user: User, db: State, style_id: Int, number: Int) -> ShownSet {
+  shown(db, user, style_id, number, access.lot_set(db, user, style_id, number))
+}
+
+// Says how the book differs from these copies of a standard and of lots, or none if it doesn't.
+pub fn change_since(
+  db: State,
+  user: User,
+  style_id: Int,
+  wanted: Standard,
+  picks: [Pick],
+) -> Text? {
+  if db.styles.get(style_id)?.standard != wanted { return "The buyer has changed the standard." }
+  for pick in picks {
+    name = "{pick.part.label} lot {pick.code}"
+    stored = db.lots.get(pick.lot_id) else return "{name} isn't in the book."
+    lot = access.read_lot(db, user, stored) else return "{name} isn't in the book."
+    if lot.style_id != style_id { return "{name} is for another style." }
+    if lot.is_withdrawn { return "{name} has been withdrawn." }
+    if lot.as_pick(pick.lot_id) != pick { return "{name} has been corrected." }
+  }
+
+  none
+}
+
+// The standard and the picks are as the colorist saw them, and have to be what the book has now.
+// Returns the set's number.
+export mutation send(
+  user: User,
+  edit db: State,
+  edit tx: Tx,
+  style_id: Int,
+  standard: Standard,
+  picks: List<Pick>,
+  note: Note = "",
+) -> Int {
+  access.permit(user, :send_sets)
+  _ = access.style(db, user, style_id)
+  if not matching.is_complete(standard, picks) { fail calls.invalid("Pick one lot for each part.") }
+  if change_since(db, user, style_id, standard, picks) is some(change) {
+    fail calls.invalid("{change} Check the set again.")
+  }
+
+  if not matching.passes(standard, picks) {
+    fail calls.invalid("These lots aren't all within tolerance, so they can't be sent.")
+  }
+
+  check_is_new(db, user, style_id, standard, picks)
+  number = db.sets.count_under(style_id) + 1
+  sent = state.Stamp { user_id: user.id, at: tx.now, note }
+  db.sets.insert((style_id, number), state.private_set(LotSet { standard, picks, sent }))
+  number
+}
+
+// A set that was declined or taken back may be sent again.
+fn check_is_new(db: State, user: User, style_id: Int, standard: Standard, picks: List<Pick>) {
+  for other in newest(db, user, style_id) {
+    is_standing = other.decision?.outcome is none | some(:approved)
+    if is_standing and other.standard == standard and other.picks == picks {
+      fail calls.invalid("These lots have already been sent, as set {other.number}.")
+    }
+  }
+}
