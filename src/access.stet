@@ -79,11 +79,15 @@ pub fn own_house(db: State, user: User) -> Text {
   house_of(db, user) else fail calls.forbidden("Ask an admin to say which dye house you work for.")
 }
 
-// Returns the user's house and one of its lots. Another house's gets the same refusal as one that
-// doesn't exist.
+// Returns the user's house and one of its unlocked lots. Another house's gets the same refusal as
+// one that doesn't exist.
 pub fn lot_to_change(db: State, user: User, id: Str) -> (Text, Lot) {
   house_id = own_house(db, user)
   if db.lots.get(id) is some(stored) and read_lot(db, user, stored) is some(saved) {
+    if db.locks.has(id) {
+      fail calls.invalid("This lot is locked, since it's in an approved set.")
+    }
+
     return (house_id, saved)
   }
 

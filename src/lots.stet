@@ -18,6 +18,7 @@ pub data Lot {
   house: Text,
   entry: Entry,
   is_withdrawn: Bool,
+  is_locked: Bool,
   entered_at: Moment,
 }
 
@@ -32,6 +33,7 @@ fn shown(db: State, id: Str, house_id: Str, saved: state.Lot) -> Lot {
     house: houses.name_of(db, house_id),
     entry: Entry(saved),
     is_withdrawn: saved.is_withdrawn,
+    is_locked: db.locks.has(id),
     entered_at: saved.entered_at,
   }
 }

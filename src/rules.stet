@@ -1,7 +1,7 @@
-// The tests behind `State.rules`. Each compares the State before a change with the State after it.
-// None lets a style or a lot be removed.
+// The tests behind `State.rules` and `State.invariants`. Each compares the State before a change
+// with the State after it. None lets a style, a lot or a set be removed.
 import server/private_rows { Private }
-import ../share/matching { Pick }
+import ../share/matching { Pick, passes }
 import ./roles { Role }
 import ./state { LotSet, State }
 
@@ -49,7 +49,79 @@ pub fn sets_are_sent_by_colorists(before: State, after: State, user_id: Str, rol
   })
 }
 
-// A rule has to see every row. main.stet lets only `State.rules` reach this.
+pub fn sets_are_decided_once(before: State, after: State, user_id: Str, role: Role) -> Bool {
+  after.sets.all_changes(before.sets, ((style_id, _), old_set, new_set) => {
+    earlier = opened(old_set else return true)
+    later = opened(new_set else return false)
+    decision = later.decision else return false
+    may_decide = match decision.outcome {
+      :approved | :declined => role is :buyer and before.styles.get(style_id)?.buyer_id == user_id
+      :taken_back => role is :colorist
+    }
+
+    may_decide
+      and decision.stamp.user_id == user_id
+      and earlier == LotSet { ..later, decision: none }
+  })
+}
+
+// ## Locks
+
+pub fn approvals_lock(before: State, after: State) -> Bool {
+  after.sets.all_changes(before.sets, ((style_id, _), _, new_set) => {
+    lot_set = opened(new_set else return true)
+    if lot_set.decision?.outcome != :approved { return true }
+    is_current(after, style_id, lot_set)
+      and after.styles.get(style_id)?.is_locked == true
+      and lot_set.picks.all(pick => after.locks.has(pick.lot_id))
+  })
+}
+
+pub fn locks_hold(before: State, after: State) -> Bool {
+  after.locks.all_old_rows(before.locks, _ => false)
+    and after.lots.all_changes(
+      before.lots,
+      (id, old_lot, _) => old_lot is none or not before.locks.has(id),
+    )
+    and after.styles.all_changes(before.styles, (_, old_style, new_style) => {
+      old_style?.is_locked != true
+        or (new_style?.is_locked == true and new_style?.standard == old_style?.standard)
+    })
+}
+
+pub fn locks_have_approvals(before: State, after: State) -> Bool {
+  after.locks.all_changes(before.locks, (lot_id, _, new_lock) => {
+    lock = new_lock else return true
+    lot_set = opened(after.sets.get((lock.style_id, lock.number)) else return false)
+    lot_set.decision?.outcome == :approved and lot_set.picks.any(pick => pick.lot_id == lot_id)
+  })
+}
+
+// The harm that the locks are there to prevent is that production runs on an approval which is no
+// longer true. So this is proved to hold after every change, however many have come before it.
+pub spec fn approvals_are_true(db: State) -> Bool {
+  every key: (Int, Int) { is_true_if_approved(db, key) }
+}
+
+spec fn is_true_if_approved(db: State, key: (Int, Int)) -> Bool {
+  stored = db.sets.row(key) else return true
+  lot_set = opened(stored)
+  if lot_set.decision?.outcome != :approved { return true }
+  db.styles.row(key.0) is some(style)
+    and style.is_locked
+    and passes(style.standard, lot_set.picks)
+    and every pick in lot_set.picks { is_locked_as_picked(db, pick) }
+}
+
+spec fn is_locked_as_picked(db: State, pick: Pick) -> Bool {
+  stored = db.lots.row(pick.lot_id) else return false
+  lot = opened(stored)
+  db.locks.row(pick.lot_id) is not none and lot.readings == pick.readings and not lot.is_withdrawn
+}
+
+pub proof fn a_new_book_is_true() { claim approvals_are_true(State {}) }
+
+// A rule has to see every row. main.stet lets only `State.rules` and `invariants` reach this.
 fn opened<T: Copy>(stored: Private<T>) -> T {
   stored.read(private_rows.read_as(stored.owner)) else never
 }

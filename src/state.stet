@@ -19,8 +19,14 @@ pub type Label = Text
 
 pub type Note = Text where it.char_count() <= 500, "Keep the note to 500 characters."
 
-// One sweater in one color.
-pub data Style { name: Label, color_name: Label, standard: Standard, buyer_id: Text }
+// One sweater in one color. Its standard locks when its first set is approved.
+pub data Style {
+  name: Label,
+  color_name: Label,
+  standard: Standard,
+  buyer_id: Text,
+  is_locked: Bool = false,
+}
 
 // Yarn or tape that was dyed for one part of a style. It's saved as private to its dye house.
 pub data Lot {
@@ -50,13 +56,21 @@ pub LotIndexes is store.Indexes<Text, Private<Lot>> {
 // Who did something, when, and what they said about it.
 pub data Stamp { user_id: Text, at: Moment, note: Note }
 
-pub type Outcome = approved | declined | taken_back
+pub table Outcome | label: Str {
+  approved        | "Approved"
+  declined        | "Declined"
+  taken_back      | "Taken back"
+}
+
 pub data Decision { outcome: Outcome, stamp: Stamp }
 
 // One lot for each part. It has its own copies of the standard and the readings, so it always shows
 // what was sent and decided on. A set that doesn't pass can't even be built.
 pub data LotSet { standard: Standard, picks: List<Pick>, sent: Stamp, decision: Decision? = none }
   where passes(standard, picks)
+
+// The approved set that first locked a lot.
+pub data Lock { style_id: Int, number: Int }
 
 // No dye house owns a set.
 pub fn private_set(take lot_set: LotSet) -> Private<LotSet> { Private("factory", lot_set) }
@@ -69,6 +83,7 @@ pub type State {
   pub styles: store.Table<Int, Style> = store.Table(),     // by number, from 1
   pub lots: store.Table<Text, Private<Lot>, store.InMemory, LotIndexes> = store.Table(),
   pub sets: store.Table<(Int, Int), Private<LotSet>> = store.Table(),  // by style and number
+  pub locks: store.Table<Text, Lock> = store.Table(),                  // by lot id
 }
 
 pub State is store.Tables
@@ -94,7 +109,7 @@ pub State is saved_state.Stored {
   // This runs after every change, whichever mutation, job or sign-up made it. If a rule is broken,
   // nothing is saved.
   fn rules(before: State, after: State, edit tx: saved_state.Tx) {
-    State { names, houses: _, employers: _, styles: _, lots: _, sets: _ } = after
+    State { names, houses: _, employers: _, styles: _, lots: _, sets: _, locks: _ } = after
     role = roles.with_rank(tx.role)
 
     only_own_name = names.all_changes(before.names, (member_id, _, _) => member_id == tx.user_id)
@@ -123,5 +138,34 @@ pub State is saved_state.Stored {
       rules.sets_are_sent_by_colorists(before, after, tx.user_id, role),
     )
     proved require kept_sending
+
+    kept_deciding = tx.keeps_rule(
+      "a set only changes by being decided, once, by the right person",
+      rules.sets_are_decided_once(before, after, tx.user_id, role),
+    )
+    proved require kept_deciding
+
+    // Only the tests that break a rule on purpose skip this.
+    if not tx.skips_proof {
+      proved require if rules.approvals_are_true(before) { rules.approvals_are_true(after) }
+    }
+  }
+
+  // These hold of all the rows, so they're also tested when a new release starts.
+  fn invariants(before: State, after: State, edit checks: saved_state.Checks) {
+    kept_approving = checks.keeps_rule(
+      "an approved set has the book's own standard and lots, and locks them",
+      rules.approvals_lock(before, after),
+    )
+    proved require kept_approving
+
+    kept_locks = checks.keeps_rule("what's locked never changes", rules.locks_hold(before, after))
+    proved require kept_locks
+
+    kept_unlocked = checks.keeps_rule(
+      "only an approved set locks a lot",
+      rules.locks_have_approvals(before, after),
+    )
+    proved require kept_unlocked
   }
 }

@@ -1,6 +1,6 @@
 // These tests break each rule in `State.rules` on purpose. The mutations never do, so nothing else
 // would notice if a rule were weakened or removed.
-import ../share/samples { teal, teal_standard }
+import ../share/samples { red_at_home, teal, teal_standard }
 import ../share/standard { Tolerance }
 
 const beas_style = Style {
@@ -14,20 +14,29 @@ fn lot_for(part: Part) -> Lot {
   Lot { style_id: 1, code: "A-1", part, readings: teal, entered_at: Moment.epoch() }
 }
 
-// Returns whether the rules let `user_id` make this edit, starting from a State in which Bea
-// has one style, and two dye houses have a lot for each part.
+// Bea has one style, two dye houses have a lot for each part, and Cole has sent those as set 1.
+fn book() -> State {
+  var db = State {}
+  db.styles.insert(1, beas_style)
+  db.employers.insert("ines", "H1")
+  db.employers.insert("matt", "H2")
+  db.lots.insert("H1-1", Private("H1", lot_for(:body)))
+  db.lots.insert("H2-1", Private("H2", lot_for(:cuffs)))
+  db.lots.insert("H2-2", Private("H2", lot_for(:zipper_tape)))
+  db.sets.insert((1, 1), private_set(coles_set()))
+  db
+}
+
+// Returns whether the rules let `user_id` make this edit.
 fn is_allowed(user_id: Str, role: Role, make_edit: fn(edit State)) -> Bool {
-  var before = State {}
-  before.styles.insert(1, beas_style)
-  before.employers.insert("ines", "H1")
-  before.employers.insert("matt", "H2")
-  before.lots.insert("H1-1", Private("H1", lot_for(:body)))
-  before.lots.insert("H2-1", Private("H2", lot_for(:cuffs)))
-  before.lots.insert("H2-2", Private("H2", lot_for(:zipper_tape)))
+  is_allowed_in(book(), user_id, role, make_edit)
+}
+
+fn is_allowed_in(before: State, user_id: Str, role: Role, make_edit: fn(edit State)) -> Bool {
   var after = copy before, tx = saved_state.fake_tx(user_id, Moment.epoch(), role.rank())
   make_edit(edit after)
   saved_state.run_rules(before, after, edit tx)
-  tx.broken_rule is none  // It's an Error, whose text() is the rule's message, or else its name.
+  tx.broken_rule is none
 }
 
 test "only an admin can set someone else's name" {
@@ -87,4 +96,83 @@ test "only a colorist sends a set, with the book's own standard and lots" {
   )
   approval = Decision { outcome: :approved, stamp: stamp_of("cole") }
   expect not may_send("cole", :colorist, LotSet { ..coles_set(), decision: approval })
+}
+
+fn decide(edit db: State, user_id: Str, outcome: Outcome, lot_set: LotSet = coles_set()) {
+  decision = Decision { outcome, stamp: stamp_of(user_id) }
+  db.sets.put((1, 1), private_set(LotSet { ..lot_set, decision }))
+}
+
+fn approve(edit db: State, user_id: Str = "bea") {
+  decide(edit db, user_id, :approved)
+  db.styles.put(1, Style { ..beas_style, is_locked: true })
+  for id in ["H1-1", "H2-1", "H2-2"] { db.locks.put(id, Lock { style_id: 1, number: 1 }) }
+}
+
+test "a set only changes by being decided, by the right person" {
+  role = each(Role.all)
+  expect is_allowed("bea", role, db => approve(edit db)) == (role == :buyer)
+  expect is_allowed("bea", role, db => decide(edit db, "bea", :declined)) == (role == :buyer)
+  expect is_allowed("cora", role, db => decide(edit db, "cora", :taken_back)) == (role == :colorist)
+  expect not is_allowed("bob", role, db => decide(edit db, "bob", :declined))
+  expect not is_allowed("bea", role, db => decide(edit db, "bob", :declined))
+  expect not is_allowed(
+    "bea",
+    role,
+    db => decide(edit db, "bea", :declined, coles_set(tolerance: 2)),
+  )
+  expect not is_allowed("bea", role, db => db.sets.remove((1, 1)))
+}
+
+test "a decision is final" {
+  var declined = book()
+  decide(edit declined, "bea", :declined)
+  expect not is_allowed_in(declined, "bea", :buyer, db => approve(edit db))
+  expect not is_allowed_in(
+    declined,
+    "bea",
+    :buyer,
+    db => db.sets.put((1, 1), private_set(coles_set())),
+  )
+}
+
+test "an approval has to lock the standard and every lot, and no other lot" {
+  expect not is_allowed("bea", :buyer, db => {
+    approve(edit db)
+    match each(1, 2, 3) {
+      1 => db.locks.remove("H2-2")
+      2 => db.styles.put(1, beas_style)
+      else => db.locks.put("H2-9", Lock { style_id: 1, number: 1 })
+    }
+  })
+
+  expect not is_allowed("bea", :buyer, db => db.locks.put("H1-1", Lock { style_id: 1, number: 1 }))
+}
+
+test "a set isn't approved once one of its lots has changed" {
+  var changed = book()
+  body = lot_for(:body)
+  lot = each(Lot { ..body, readings: red_at_home(0.1) }, Lot { ..body, is_withdrawn: true })
+  changed.lots.put("H1-1", Private("H1", lot))
+  expect not is_allowed_in(changed, "bea", :buyer, db => approve(edit db))
+}
+
+test "what's locked never changes" {
+  var approved = book()
+  approve(edit approved)
+  corrected = Private("H1", Lot { ..lot_for(:body), readings: red_at_home(0.01) })
+  looser = Style {
+    ..beas_style,
+    standard: Standard { ..teal_standard, tolerance: 2 },
+    is_locked: true,
+  }
+
+  expect not is_allowed_in(approved, "ines", :dyer, db => db.lots.put("H1-1", corrected))
+  expect not is_allowed_in(approved, "bea", :buyer, db => db.locks.remove("H1-1"))
+  expect not is_allowed_in(
+    approved,
+    "bea",
+    :buyer,
+    db => db.styles.put(1, each(looser, beas_style)),
+  )
 }

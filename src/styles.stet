@@ -9,7 +9,8 @@ import ./state { Label, State }
 // What a buyer enters.
 pub data Details { name: Label, color_name: Label, standard: Standard }
 
-pub data Style { key id: Int, details: Details, buyer: Text, is_mine: Bool }
+// A dyer isn't told of a lock, which would reveal that other houses' lots had been approved.
+pub data Style { key id: Int, details: Details, buyer: Text, is_mine: Bool, is_locked: Bool }
 
 fn Details.new(saved: state.Style) -> Details {
   Details { name: saved.name, color_name: saved.color_name, standard: saved.standard }
@@ -21,6 +22,7 @@ fn shown(db: State, user: User, id: Int, saved: state.Style) -> Style {
     details: Details(saved),
     buyer: account.name_of(db, saved.buyer_id),
     is_mine: access.is_buyer_of(user, saved),
+    is_locked: saved.is_locked and access.allows(user, :see_all_lots),
   }
 }
 
@@ -46,9 +48,14 @@ export mutation add(user: User, edit db: State, details: Details) -> Int {
 export mutation update(user: User, edit db: State, id: Int, change: Edit<Details>) -> Details {
   var saved = access.own_style(db, user, id)
   details = change.over(Details(saved))
+  standard = details.standard.with_parts_in_order()
+  if saved.is_locked and standard != saved.standard {
+    fail calls.invalid("The standard is locked, since a set has been approved against it.")
+  }
+
   saved.name = details.name
   saved.color_name = details.color_name
-  saved.standard = details.standard.with_parts_in_order()
+  saved.standard = standard
   db.styles.put(id, saved)
   Details(saved)
 }

@@ -1,0 +1,85 @@
+// What becomes of a set that's waiting. A set never changes until it's decided, so its number is
+// enough to say what the person saw.
+import calls
+import server/backend { Tx, User }
+import server/private_rows { Private }
+import server/store
+import ../share/matching { Pick }
+import ./access
+import ./sets
+import ./state { Decision, Lock, LotSet, Note, Outcome, Stamp, State }
+
+export mutation approve(
+  user: User,
+  edit db: State,
+  edit tx: Tx,
+  style_id: Int,
+  number: Int,
+  note: Note = "",
+) {
+  var style = access.own_style(db, user, style_id)
+  lot_set = waiting_set(db, user, style_id, number)
+  if sets.change_since(db, user, style_id, lot_set.standard, lot_set.picks) is some(change) {
+    fail calls.invalid("{change} The colorist has to send the set again.")
+  }
+
+  lock_lots(edit db.locks, lot_set.picks, Lock { style_id, number })
+  style.is_locked = true
+  db.styles.put(style_id, style)
+  db.sets.put((style_id, number), decided(lot_set, :approved, Stamp {
+    user_id: user.id,
+    at: tx.now,
+    note,
+  }))
+}
+
+// A lot that an earlier set has locked keeps that lock.
+fn lock_lots(edit locks: store.Table<Text, Lock>, picks: [Pick], lock: Lock) {
+  claim every id: Text {
+    locks.row(id)
+      == if (old locks).row(id) is none and picks.any(pick => pick.lot_id == id) {
+        some(lock)
+      } else {
+        (old locks).row(id)
+      }
+  }
+
+  for pick in picks {
+    if not locks.has(pick.lot_id) { locks.insert(pick.lot_id, lock) }
+  }
+}
+
+export mutation decline(
+  user: User,
+  edit db: State,
+  edit tx: Tx,
+  style_id: Int,
+  number: Int,
+  note: Note,
+) {
+  _ = access.own_style(db, user, style_id)
+  lot_set = waiting_set(db, user, style_id, number)
+  if note.is_blank() { fail calls.invalid("Tell the colorist why.", field: "note") }
+  db.sets.put((style_id, number), decided(lot_set, :declined, Stamp {
+    user_id: user.id,
+    at: tx.now,
+    note,
+  }))
+}
+
+export mutation take_back(user: User, edit db: State, edit tx: Tx, style_id: Int, number: Int) {
+  access.permit(user, :send_sets)
+  lot_set = waiting_set(db, user, style_id, number)
+  stamp = Stamp { user_id: user.id, at: tx.now, note: "" }
+  db.sets.put((style_id, number), decided(lot_set, :taken_back, stamp))
+}
+
+fn waiting_set(db: State, user: User, style_id: Int, number: Int) -> LotSet {
+  lot_set = access.lot_set(db, user, style_id, number)
+  decision = lot_set.decision else return lot_set
+  fail calls.invalid("This set has already been {decision.outcome.label.lower_ascii()}.")
+}
+
+fn decided(lot_set: LotSet, outcome: Outcome, stamp: Stamp) -> Private<LotSet> {
+  state.private_set(LotSet { ..lot_set, decision: Decision { outcome, stamp } })
+}
