@@ -1,6 +1,6 @@
 // Colors for tests. Each lot is written as how far it is from the target, so that its distances can
 // be worked out by hand.
-import ./color { Axis, Hundredths, Lab, Lightness, Readings }
+import ./color { Axis, Hundredths, Lab, Light, Lightness, Readings }
 import ./standard { Standard }
 
 // The target differs under each light, so a test notices if two lights are mixed up.
@@ -40,3 +40,21 @@ pub fn off_teal(
 
 // Teal that's redder by `amount` under home light, or greener if that's negative.
 pub fn red_at_home(amount: Hundredths) -> Readings { off_teal(home: Shift { a: amount }) }
+
+// A lot for a generated test. It's close enough to teal that some sets pass and some don't.
+pub type Nudge = Int where -6 <= it <= 6
+pub data NearTeal { light: Light, l: Nudge, a: Nudge, b: Nudge }
+
+pub fn NearTeal.readings(self) -> Readings {
+  shift = Shift {
+    l: Hundredths.units(@l * 10),
+    a: Hundredths.units(@a * 10),
+    b: Hundredths.units(@b * 10),
+  }
+
+  match @light {
+    :daylight => off_teal(daylight: shift)
+    :shop => off_teal(shop: shift)
+    :home => off_teal(home: shift)
+  }
+}

@@ -12,6 +12,8 @@
 input.short { max-width: 8rem }
 .with-swatches { display: inline-flex; align-items: center; gap: .625rem; overflow-wrap: anywhere }
 dialog.roomy { width: 40rem }
+h1 .badge { vertical-align: middle; font-family: var(--font-sans); letter-spacing: 0 }
+@media print { .screen-only { display: none } }
 .notice { font-size: 1.25rem }
 
 .doorway { display: grid; gap: 2rem; align-content: center; min-height: 100dvh; max-width: 26rem; margin-inline: auto; padding: 2rem 1rem }

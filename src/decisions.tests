@@ -1,6 +1,7 @@
 import calls { Edit }
+import test_tabs { css, wait }
 import server/scenarios
-import ../share/samples { red_at_home, teal }
+import ../share/samples { Shift, off_teal, red_at_home, teal }
 import ./account { signed_in }
 import ./lots { add_lot, correct_readings, lot_as_seen, withdraw_lot }
 import ./main { play }
@@ -102,5 +103,82 @@ test "a decision is final, and only an approval locks anything" with scenarios {
       expect team.colorist.send(Server.decisions.take_back(1, number)) fails e
         and e.message == refusal
     }
+  })
+}
+
+// ## Through the page
+
+test "the buyer reads every distance and reading of a set, and approves it"
+    with scenarios, test_tabs {
+  play(() => {
+    team = set_up()
+    ids = add_matching_lots(team)
+    correct_readings(team.indigo, ids[1], off_teal(daylight: Shift { l: 0.2 }, shop: Shift {
+      b: -0.6,
+    }))
+
+    _ = send_set(team, ids)
+    tab = team.buyer.open_tab("/styles/1")
+    expect tab.texts(css(".sets .amount")) == ["0.70"] and tab.is_visible("B-1, C-1, Z-1")
+    tab.click("Set 1")
+    expect tab.texts(css(".distances tbody td")).chunks(5).map(cells => cells.join(" | ")) == [
+      "Body to target | 0.00 | 0.00 | 0.30 | redder in home light",
+      "Cuffs to target | 0.20 | 0.60 | 0.00 | bluer in shop light",
+      "Zipper tape to target | 0.00 | 0.00 | 0.40 | greener in home light",
+      "Cuffs to body | 0.20 | 0.60 | 0.30 | bluer in shop light",
+      "Zipper tape to body | 0.00 | 0.00 | 0.70 | greener in home light",
+      "Zipper tape to cuffs | 0.20 | 0.60 | 0.40 | yellower in shop light",
+    ]
+    expect tab.texts(css(".summary dd"))[..2] == ["ΔE 0.70 of 1.00 allowed", "Zipper tape to body"]
+    expect tab.texts(css(".readings-table .number"))[6..9]
+      == ["45.20, -25.00, -10.00", "44.00, -22.00, -13.60", "42.00, -27.00, -17.00"]
+    expect tab.texts(css(".readings-table small")).last() == "Madder Mill"
+
+    tab.click("Approve…")
+    tab.type("Note", "Go ahead.")
+    tab.click("Approve and lock")
+    expect tab.texts(css("h1")) == ["Set 1 Approved"] and tab.is_visible("“Go ahead.”")
+    expect not tab.is_visible("Decline…") and not tab.is_visible("Approve and lock")
+  })
+}
+
+test "the colorist sees why a set was declined, and takes another back" with scenarios, test_tabs {
+  play(() => {
+    team = set_up()
+    ids = add_matching_lots(team)
+    buyer = team.buyer.open_tab("/styles/1/sets/{send_set(team, ids)}")
+    expect not buyer.is_visible("Take back…")
+    buyer.click("Decline…")
+    buyer.type("Tell the colorist why", "The tape looks flat.")
+    buyer.click("Decline set")
+
+    colorist = team.colorist.open_tab("/styles/1/sets/1")
+    expect colorist.is_visible("Declined by") and colorist.is_visible("“The tape looks flat.”")
+    colorist.visit("/styles/1/sets/{send_set(team, ids)}")
+    expect not colorist.is_visible("Approve…")
+    colorist.click("Take back…")
+    colorist.click("Take it back")
+    colorist.click("Harbor cardigan, Teal")
+    expect colorist.texts(css(".sets .badge")) == ["Taken back", "Declined"]
+  })
+}
+
+test "an approval that's overtaken by a correction is refused, and says why"
+    with scenarios, test_tabs {
+  play(() => {
+    team = set_up()
+    ids = add_matching_lots(team)
+    tab = team.buyer.open_tab("/styles/1/sets/{send_set(team, ids)}")
+    tab.click("Approve…")
+    tab.set_network(:late_request(2s))
+    tab.click("Approve and lock")
+    correct_readings(team.madder, ids[2], red_at_home(-3))
+    tab.set_network(:ok)
+    wait(15s)
+    expect tab.is_visible(
+      "Zipper tape lot Z-1 has been corrected. The colorist has to send the set again."
+    )
+    tab.click("Cancel")
+    expect tab.texts(css("h1")) == ["Set 1 Out of date"] and not tab.is_visible("Approve…")
   })
 }

@@ -6,6 +6,7 @@ import ./layout { Doorway, Layout }
 import ./account_screen
 import ./people_screen
 import ./reset_screens
+import ./set_screen
 import ./sign_in { SignInForm }
 import ./style_form
 import ./style_screen

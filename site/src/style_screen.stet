@@ -1,13 +1,15 @@
-// One style, with its standard and its lots.
+// One style, with its standard, its sets and its lots.
 import icons { Icon }
 import ../../share/color { Light }
 import ../../share/standard { Standard }
 import ../../src/account
 import ../../src/lots { Lot }
+import ../../src/sets
 import ../../src/styles { Style }
 import ./layout { Shell }
 import ./lot_dialog { NewLotDialog }
 import ./lot_table { LotTable }
+import ./set_table { SetTable }
 import ./swatches { LabNumbers, Swatch }
 
 view StyleScreen(id: Int) at "/styles/{id}" in Shell {
@@ -27,7 +29,24 @@ view StyleScreen(id: Int) at "/styles/{id}" in Shell {
     }
   </header>
   <StandardCard wanted={@details.standard}/>
+  if @me.allowed.has(:see_all_lots) { <SetsSection style_id={id}/> }
   <LotsSection style={@style} style_lots={@style_lots} is_dyer={@me.allowed.has(:enter_lots)}/>
+}
+
+// The screen can't await this query, since it would be refused for a dyer.
+view SetsSection(style_id: Int) {
+  live found = Server.sets.of_style(style_id)
+
+  <section>
+    <header><h2>"Sets"</h2></header>
+    if @found is some(all_sets) {
+      if all_sets.is_empty() {
+        <p class="muted">"The colorist hasn't sent a set yet."</p>
+      } else {
+        <SetTable all_sets={all_sets}/>
+      }
+    }
+  </section>
 }
 
 view LotsSection(style: Style, style_lots: List<Lot>, is_dyer: Bool) {

@@ -1,0 +1,75 @@
+// One set, as it was sent. The buyer decides here, and it prints as the record of an approval.
+import icons { Icon }
+import locale
+import ../../share/comparisons { widest }
+import ../../src/account
+import ../../src/sets { ShownSet, Signature }
+import ../../src/styles
+import ./decision_buttons { BuyerButtons, TakeBackButton }
+import ./distance_table { DistanceTable }
+import ./layout { Shell }
+import ./readings_table { ReadingsTable }
+import ./set_table { StatusBadge }
+
+view SetScreen(style_id: Int, number: Int) at "/styles/{style_id}/sets/{number}" in Shell {
+  live me = await Server.account.me()
+  live style = await Server.styles.one(style_id)
+  live lot_set = await Server.sets.one(style_id, number)
+  live is_waiting = @lot_set.decision is none
+
+  <title>"Set {number}, {@style.details.name}"</title>
+  <header>
+    <hgroup>
+      <h1>"Set {number} " <StatusBadge lot_set={@lot_set}/></h1>
+      <p><a href="/styles/{style_id}">"{@style.details.name}, {@style.details.color_name}"</a></p>
+    </hgroup>
+    <div class="row screen-only">
+      <button class="ghost" on.click={Window.print()}><Icon name={icons.printer}/>"Print"</button>
+      if @is_waiting and @me.allowed.has(:send_sets) { <TakeBackButton lot_set={@lot_set}/> }
+      if @is_waiting and @style.is_mine { <BuyerButtons lot_set={@lot_set}/> }
+    </div>
+  </header>
+  if @lot_set.change is some(change) {
+    <p class="alert warning">
+      "{change} This set can't be approved, so the colorist has to send another."
+    </p>
+  }
+  <Summary lot_set={@lot_set} buyer={@style.buyer}/>
+  <section>
+    <h2>"Distances"</h2>
+    <DistanceTable wanted={@lot_set.standard} picks={@lot_set.picks}/>
+  </section>
+  <section>
+    <h2>"Readings " <small>"L*, a*, b*"</small></h2>
+    <ReadingsTable lot_set={@lot_set}/>
+  </section>
+}
+
+view Summary(lot_set: ShownSet, buyer: Str) {
+  <dl class="summary">
+    if widest(lot_set.standard.target, lot_set.picks) is some(gap) {
+      <div>
+        <dt>"Widest gap"</dt>
+        <dd class="figure">
+          "ΔE {gap.worst()} " <small>"of {lot_set.standard.tolerance} allowed"</small>
+        </dd>
+        <dd class="muted">{gap.name()}</dd>
+      </div>
+    }
+    <Signed verb="Sent" signature={lot_set.sent}/>
+    if lot_set.decision is some(decision) {
+      <Signed verb={decision.outcome.label} signature={decision.signature}/>
+    } else {
+      <div><dt>"To be decided by"</dt><dd class="figure">{buyer}</dd></div>
+    }
+  </dl>
+}
+
+view Signed(verb: Str, signature: Signature) {
+  <div>
+    <dt>"{verb} by"</dt>
+    <dd class="figure">{signature.name}</dd>
+    <dd class="muted">{locale.date_time(signature.at)}</dd>
+    if not signature.note.is_blank() { <dd class="note">"“{signature.note}”"</dd> }
+  </div>
+}
