@@ -1,7 +1,7 @@
 @import "stet/look";
 
 /* Color is judged against neutral gray, so the page keeps its own color to a minimum. */
-@palette { color: #3b4a8c; gray: neutral; buttons: ink }
+@palette { color: #27609e; gray: neutral; buttons: ink }
 
 :root { --font-heading: "Iowan Old Style", "Palatino Linotype", Palatino, Georgia, serif }
 
@@ -10,7 +10,7 @@
 .two-lines small { display: block; color: var(--muted-foreground) }
 .sheet { width: 100%; max-width: 42rem; margin-inline: auto }
 input.short { max-width: 8rem }
-.with-swatches { display: inline-flex; align-items: center; gap: .625rem; overflow-wrap: anywhere }
+.with-swatches { display: inline-flex; align-items: center; gap: .625rem; vertical-align: middle; overflow-wrap: anywhere }
 dialog.roomy { width: 40rem }
 h1 .badge { vertical-align: middle; font-family: var(--font-sans); letter-spacing: 0 }
 @media print { .screen-only { display: none } }

@@ -44,7 +44,9 @@ pub view ReadingsTable(lot_set: ShownSet) {
         lab = row.readings.under(light)
         <span class="with-swatches number"><Swatch lab={lab}/>"{lab.l}, {lab.a}, {lab.b}"</span>
       } else if field == "code" {
-        <span class="two-lines"><strong>{row.code}</strong><small>{row.house}</small></span>
+        if not row.code.is_empty() {
+          <span class="two-lines"><strong>{row.code}</strong><small>{row.house}</small></span>
+        }
       } else {
         "{row.part}"
       }

@@ -3,5 +3,5 @@
 .summary dt { color: var(--muted-foreground) }
 .summary dd { margin: 0; overflow-wrap: anywhere }
 .figure { font: 600 1.5rem/1.3 var(--font-heading) }
-.figure small, h2 small { font: 400 1rem var(--font-sans); color: var(--muted-foreground) }
+.summary .figure small, h2 small { display: inline; font: 400 .875rem var(--font-sans); color: var(--muted-foreground) }
 .summary .note { margin-top: .375rem; white-space: pre-line }

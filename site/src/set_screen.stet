@@ -5,6 +5,7 @@ import ../../share/comparisons { widest }
 import ../../src/account
 import ../../src/sets { ShownSet, Signature }
 import ../../src/styles
+import ./bench_screen { ids_of }
 import ./decision_buttons { BuyerButtons, TakeBackButton }
 import ./distance_table { DistanceTable }
 import ./layout { Shell }
@@ -25,6 +26,10 @@ view SetScreen(style_id: Int, number: Int) at "/styles/{style_id}/sets/{number}"
     </hgroup>
     <div class="row screen-only">
       <button class="ghost" on.click={Window.print()}><Icon name={icons.printer}/>"Print"</button>
+      <a class="button ghost" href="/styles/{style_id}/bench?picked={ids_of(@lot_set.picks)}">
+        <Icon name={icons.pipette}/>
+        "Open on the bench"
+      </a>
       if @is_waiting and @me.allowed.has(:send_sets) { <TakeBackButton lot_set={@lot_set}/> }
       if @is_waiting and @style.is_mine { <BuyerButtons lot_set={@lot_set}/> }
     </div>

@@ -29,16 +29,23 @@ view StyleScreen(id: Int) at "/styles/{id}" in Shell {
     }
   </header>
   <StandardCard wanted={@details.standard}/>
-  if @me.allowed.has(:see_all_lots) { <SetsSection style_id={id}/> }
+  if @me.allowed.has(:see_all_lots) {
+    <SetsSection style_id={id} may_send={@me.allowed.has(:send_sets)}/>
+  }
   <LotsSection style={@style} style_lots={@style_lots} is_dyer={@me.allowed.has(:enter_lots)}/>
 }
 
 // The screen can't await this query, since it would be refused for a dyer.
-view SetsSection(style_id: Int) {
+view SetsSection(style_id: Int, may_send: Bool) {
   live found = Server.sets.of_style(style_id)
 
   <section>
-    <header><h2>"Sets"</h2></header>
+    <header>
+      <h2>"Sets"</h2>
+      <a class="button" class.primary={may_send} href="/styles/{style_id}/bench">
+        <Icon name={icons.pipette}/>"Match lots"
+      </a>
+    </header>
     if @found is some(all_sets) {
       if all_sets.is_empty() {
         <p class="muted">"The colorist hasn't sent a set yet."</p>

@@ -1,0 +1,127 @@
+// The matching bench, where a colorist picks a lot for each part and sends the set to the buyer.
+// Buyers and admins can try lots here too, but can't send them.
+import icons { Icon }
+import router
+import ../../share/comparisons { compare_all, widest }
+import ../../share/drift { worst_drift }
+import ../../share/matching { Pick, passes }
+import ../../share/standard { Standard }
+import ../../src/account
+import ../../src/lots { Lot }
+import ../../src/sets { ShownSet }
+import ../../src/styles
+import ./distance_table { DistanceTable }
+import ./layout { Field, Shell }
+import ./lot_picker { LotPicker, as_pick }
+
+// `picked` has the lots' ids, separated by commas. It's in the address, so a set can be shared by a
+// link before it's sent.
+view BenchScreen(id: Int, edit picked: Text = "") at "/styles/{id}/bench" in Shell {
+  live me = await Server.account.me()
+  live style = await Server.styles.one(id)
+  live style_lots = await Server.lots.of_style(id)
+  live all_sets = await Server.sets.of_style(id)
+  live wanted = @style.details.standard
+  live available = @style_lots.filter(lot => not lot.is_withdrawn)
+  live picks = picks_among(@available, @wanted, @picked)
+
+  fn choose(pick: Pick) {
+    @picked = ids_of(@picks.filter(other => other.part != pick.part) + [copy pick])
+  }
+
+  <title>"Match lots, {@style.details.name}"</title>
+  <header>
+    <hgroup>
+      <h1>"Match lots"</h1>
+      <p>
+        <a href="/styles/{id}">"{@style.details.name}, {@style.details.color_name}"</a>
+        " · Tolerance ΔE {@wanted.tolerance}"
+      </p>
+    </hgroup>
+  </header>
+  <div class="bench">
+    <div class="pickers">
+      for part in @wanted.parts {
+        <LotPicker
+          part={part}
+          available={@available}
+          picks={@picks}
+          wanted={@wanted}
+          on.pick={choose(value)}
+        />
+      }
+    </div>
+    <div class="results">
+      <Verdict wanted={@wanted} picks={@picks}/>
+      if earlier_set(@all_sets, @wanted, @picks) is some(earlier) {
+        <p class="alert">
+          <span>
+            "These lots were sent as "
+            <a href="/styles/{id}/sets/{earlier.number}">"set {earlier.number}"</a>
+            ", which is {earlier.decision?.outcome.label.lower_ascii() else "waiting"}."
+          </span>
+        </p>
+      }
+      if @me.allowed.has(:send_sets) {
+        <SendForm style_id={id} wanted={@wanted} picks={@picks}/>
+      }
+      <DistanceTable wanted={@wanted} picks={@picks}/>
+    </div>
+  </div>
+}
+
+pub fn ids_of(picks: [Pick]) -> Text { picks.map(pick => copy pick.lot_id).join(",") }
+
+// At most one lot for each part, in the standard's order. Ids that no longer fit are left out.
+fn picks_among(available: [Lot], wanted: Standard, picked: Str) -> List<Pick> {
+  ids = picked.split(',').list()
+  wanted.parts.filter_map(part => {
+    available
+      .first_where(lot => lot.entry.part == part and ids.has(lot.id))
+      .map(lot => as_pick(lot))
+  })
+}
+
+fn earlier_set(all_sets: [ShownSet], wanted: Standard, picks: List<Pick>) -> ShownSet? {
+  all_sets.first_where(it => it.standard == wanted and it.picks == picks)
+}
+
+view Verdict(wanted: Standard, picks: [Pick]) {
+  live gap = widest(wanted.target, picks)
+  live failures = compare_all(wanted.target, picks).count(it => it.worst() > wanted.tolerance)
+  live missing = wanted.parts.filter(part => not picks.any(pick => pick.part == part))
+  live is_passing = passes(wanted, picks)
+
+  <div class="verdict" class.passes={@is_passing} class.fails={@failures > 0} role="status">
+    if @gap is some(gap) and @is_passing {
+      <Icon name={icons.circle_check}/>
+      <strong>"This set passes"</strong>
+      <p>"The widest gap is {gap.name().lower_ascii()}, at ΔE {gap.worst()}."</p>
+    } else if @gap is some(gap) and @failures > 0 {
+      <Icon name={icons.circle_x}/>
+      <strong>"{@failures.with_noun("comparison is", "comparisons are")} out of tolerance"</strong>
+      <p>
+        "The widest gap is {gap.name().lower_ascii()}, at ΔE {gap.worst()}: {worst_drift(gap.reference, gap.readings)}."
+      </p>
+    } else {
+      <Icon name={icons.circle_dashed}/>
+      <strong>"Pick a lot for each part"</strong>
+      <p>"Still to pick: {@missing.map(part => part.label.lower_ascii()).join(", ")}."</p>
+    }
+  </div>
+}
+
+view SendForm(style_id: Int, wanted: Standard, picks: List<Pick>) {
+  <form
+    class="send"
+    on.submit={
+      number = await Server.sets.send(style_id, wanted, picks, form)
+      router.push("/styles/{style_id}/sets/{number}")
+    }
+  >
+    <Field label="Note for the buyer" name="note" placeholder="Optional" autocomplete="off"/>
+    <button class="primary" disabled={not passes(wanted, picks)}>
+      <Icon name={icons.send}/>"Send to buyer"
+    </button>
+  </form>
+}

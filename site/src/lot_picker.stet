@@ -1,0 +1,60 @@
+// The lots that could be picked for one part, closest to the target first.
+import ../../share/color { worst_distance }
+import ../../share/matching { Pick, matches }
+import ../../share/standard { Part, Standard }
+import ../../src/lots { Lot }
+import ./gauge { Distance }
+import ./swatches { Swatch }
+
+pub fn as_pick(lot: Lot) -> Pick {
+  Pick { part: lot.entry.part, lot_id: lot.id, code: lot.entry.code, readings: lot.entry.readings }
+}
+
+pub view LotPicker(part: Part, available: [Lot], picks: [Pick], wanted: Standard, on.pick: Pick) {
+  live candidates = available
+    .filter(lot => lot.entry.part == part)
+    .sorted_by(lot => worst_distance(wanted.target, lot.entry.readings))
+
+  <fieldset class="picker">
+    <legend><strong>{part.label}</strong><small>"ΔE to target, in the worst light"</small></legend>
+    if @candidates.is_empty() {
+      <p class="muted">"No dye house has a lot for this part yet."</p>
+    }
+    <div class="candidates">
+      for lot in @candidates {
+        <Candidate lot={lot} picks={picks} wanted={wanted} on.pick={on.pick(as_pick(lot))}/>
+      }
+    </div>
+  </fieldset>
+}
+
+view Candidate(lot: Lot, picks: [Pick], wanted: Standard, on.pick) {
+  live entry = lot.entry
+  live clashes = picks
+    .filter(
+      pick => pick.part != @entry.part
+        and not matches(pick.readings, @entry.readings, wanted.tolerance)
+    )
+    .map(pick => pick.part.label.lower_ascii())
+
+  <label class="candidate">
+    <input
+      type="radio"
+      name="part-{@entry.part.name}"
+      aria-label="{@entry.part.label} lot {@entry.code} from {lot.house}"
+      checked={picks.any(pick => pick.lot_id == lot.id)}
+      on.change={on.pick()}
+    />
+    <Swatch lab={@entry.readings.daylight} class="sample"/>
+    <strong>{@entry.code}</strong>
+    <Distance amount={worst_distance(wanted.target, @entry.readings)} tolerance={wanted.tolerance}/>
+    <span class="about">
+      <small>{lot.house}</small>
+      match @clashes {
+        [] => {}
+        [only] => <small class="clash">"Clashes with {only}"</small>
+        else => <small class="clash">"Clashes with {@clashes.size} parts"</small>
+      }
+    </span>
+  </label>
+}
