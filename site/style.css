@@ -3,7 +3,10 @@
 /* Color is judged against neutral gray, so the page keeps its own color to a minimum. */
 @palette { color: #27609e; gray: neutral; buttons: ink }
 
-:root { --font-heading: "Iowan Old Style", "Palatino Linotype", Palatino, Georgia, serif }
+:root {
+  --font-heading: "Iowan Old Style", "Palatino Linotype", Palatino, Georgia, serif;
+  --selected: light-dark(#eaf1fb, #1c2a3d);
+}
 
 .me { display: flex; align-items: center; gap: .5rem; color: inherit; text-decoration: none }
 .me small { display: block; line-height: 1.1; color: var(--muted-foreground) }

@@ -1,7 +1,7 @@
 // The colorist's matching bench, through the page.
 import test_tabs { BrowserTab, css, wait }
 import server/scenarios
-import ../share/samples { red_at_home }
+import ../share/samples { Shift, off_teal, red_at_home }
 import ./lots { add_lot, correct_readings, withdraw_lot }
 import ./main { play }
 import ./sets { add_matching_lots, send_set }
@@ -67,5 +67,36 @@ test "a set opens on the bench, where a buyer can't send it and a dyer can't loo
     expect tab.is_visible("These lots were sent as set 1, which is waiting.")
     expect not tab.is_visible("Send to buyer")
     expect team.indigo.open_tab(tab.address()).is_visible("A dye house sees only its own lots.")
+  })
+}
+
+test "the booth draws each part in its own color, under each light" with scenarios, test_tabs {
+  play(() => {
+    team = set_up()
+    body = add_lot(team.indigo, "B-1", :body, off_teal(shop: Shift { l: 0.5, b: -0.25 }))
+    tape = add_lot(team.madder, "Z-1", :zipper_tape, red_at_home(0.5))
+    tab = team.colorist.open_tab("/styles/1/bench?picked={body},{tape}")
+    expect tab.texts(css("figcaption .amount")) == ["0.00", "0.56", "0.50"]
+    expect tab.attribute(css(".light-shop .part-body"), "fill") == "lab(44.5 -22 -13.25)"
+    expect tab.attribute(css(".light-shop .part-sleeves"), "fill") == "lab(44.5 -22 -13.25)"
+    expect tab.attribute(css(".light-home .part-zipper_tape"), "fill") == "lab(42 -26.5 -17)"
+    expect tab.count(css(".unpicked")) == 3 and tab.count(css(".part-cuffs.unpicked")) == 3
+    tab.click("Exaggerate differences")
+    expect tab.attribute(css(".light-shop .part-body"), "fill") == "lab(48 -22 -15)"
+  })
+}
+
+test "the plot puts a lot on the right side of the target, to scale" with scenarios, test_tabs {
+  play(() => {
+    team = set_up()
+
+    // This is 3.00 from the target, which is drawn as 60, so the tolerance is drawn as 20.
+    body = add_lot(team.indigo, "B-1", :body, off_teal(home: Shift { l: -1, a: 2, b: 2 }))
+    tab = team.colorist.open_tab("/styles/1/bench?picked={body}")
+    expect tab.attribute(css(".light-home circle.limit"), "r") == "20"
+    expect tab.attribute(css(".light-home circle.lot"), "cx") == "40"
+    expect tab.attribute(css(".light-home circle.lot"), "cy") == "-40"
+    expect tab.attribute(css(".light-home .level"), "y1") == "20"
+    expect tab.count(css(".too-wide")) == 1 and tab.count(css(".light-home .too-wide")) == 1
   })
 }

@@ -12,6 +12,7 @@ import ../../src/sets { ShownSet }
 import ../../src/styles
 import ./distance_table { DistanceTable }
 import ./layout { Field, Shell }
+import ./light_booth { LightBooth }
 import ./lot_picker { LotPicker, as_pick }
 
 // `picked` has the lots' ids, separated by commas. It's in the address, so a set can be shared by a
@@ -65,6 +66,7 @@ view BenchScreen(id: Int, edit picked: Text = "") at "/styles/{id}/bench" in She
       if @me.allowed.has(:send_sets) {
         <SendForm style_id={id} wanted={@wanted} picks={@picks}/>
       }
+      <LightBooth wanted={@wanted} picks={@picks}/>
       <DistanceTable wanted={@wanted} picks={@picks}/>
     </div>
   </div>

@@ -9,6 +9,7 @@ import ./bench_screen { ids_of }
 import ./decision_buttons { BuyerButtons, TakeBackButton }
 import ./distance_table { DistanceTable }
 import ./layout { Shell }
+import ./light_booth { LightBooth }
 import ./readings_table { ReadingsTable }
 import ./set_table { StatusBadge }
 
@@ -40,6 +41,7 @@ view SetScreen(style_id: Int, number: Int) at "/styles/{style_id}/sets/{number}"
     </p>
   }
   <Summary lot_set={@lot_set} buyer={@style.buyer}/>
+  <LightBooth wanted={@lot_set.standard} picks={@lot_set.picks}/>
   <section>
     <h2>"Distances"</h2>
     <DistanceTable wanted={@lot_set.standard} picks={@lot_set.picks}/>
