@@ -100,3 +100,20 @@ test "the plot puts a lot on the right side of the target, to scale" with scenar
     expect tab.count(css(".too-wide")) == 1 and tab.count(css(".light-home .too-wide")) == 1
   })
 }
+
+test "the bench finds the closest set, and never uses a withdrawn lot" with scenarios, test_tabs {
+  play(() => {
+    team = set_up()
+    tab = team.colorist.open_tab("/styles/1/bench")
+    tab.click("Find the closest set")
+    expect tab.is_visible("No set of these lots passes. You need more lots.")
+
+    _ = (add_matching_lots(team), add_lot(team.madder, "Z-2", :zipper_tape, red_at_home(0.45)))
+    withdraw_lot(team.madder, add_lot(team.madder, "Z-3", :zipper_tape, red_at_home(0.2)))
+    wait(15s)
+    tab.click("Find the closest set")
+    expect tab.is_checked("Zipper tape lot Z-2 from Madder Mill")
+    expect verdict(tab)
+      == ["This set passes", "The widest gap is zipper tape to target, at ΔE 0.45."]
+  })
+}

@@ -2,9 +2,11 @@
 // Buyers and admins can try lots here too, but can't send them.
 import icons { Icon }
 import router
+import widgets/toasts
 import ../../share/comparisons { compare_all, widest }
 import ../../share/drift { worst_drift }
 import ../../share/matching { Pick, passes }
+import ../../share/search { suggest }
 import ../../share/standard { Standard }
 import ../../src/account
 import ../../src/lots { Lot }
@@ -30,6 +32,19 @@ view BenchScreen(id: Int, edit picked: Text = "") at "/styles/{id}/bench" in She
     @picked = ids_of(@picks.filter(other => other.part != pick.part) + [copy pick])
   }
 
+  fn pick_best() {
+    found = suggest(@wanted, @available.map(lot => as_pick(lot)))
+    if found.best is some(best) { @picked = ids_of(best) }
+    if found.was_cut_short {
+      toasts.show(
+        "There were too many sets to try them all, so a better one may have been missed.",
+        kind: :warning,
+      )
+    } else if found.best is none {
+      toasts.show("No set of these lots passes. You need more lots.", kind: :warning)
+    }
+  }
+
   <title>"Match lots, {@style.details.name}"</title>
   <header>
     <hgroup>
@@ -39,6 +54,7 @@ view BenchScreen(id: Int, edit picked: Text = "") at "/styles/{id}/bench" in She
         " · Tolerance ΔE {@wanted.tolerance}"
       </p>
     </hgroup>
+    <button on.click={pick_best()}><Icon name={icons.wand_sparkles}/>"Find the closest set"</button>
   </header>
   <div class="bench">
     <div class="pickers">
