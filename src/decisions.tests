@@ -182,3 +182,38 @@ test "an approval that's overtaken by a correction is refused, and says why"
     expect tab.texts(css("h1")) == ["Set 1 Out of date"] and not tab.is_visible("Approve…")
   })
 }
+
+test "a dyer who is correcting a lot as it's approved is told that it's locked"
+    with scenarios, test_tabs {
+  play(() => {
+    team = set_up()
+    ids = add_matching_lots(team)
+    tab = team.madder.open_tab("/styles/1")
+    tab.click("Change Zipper tape lot Z-1")
+    tab.click("Correct")
+    tab.type("Home light a*", "-20")
+    team.buyer.send(Server.decisions.approve(1, send_set(team, ids)))
+    tab.click("Save lot")
+    expect tab.is_visible("This lot is locked, since it's in an approved set.")
+    tab.click("Cancel")
+    wait(15s)
+    expect tab.texts(css(".lots .status")) == ["Approved"]
+    expect tab.texts(css(".lots .amount")) == ["0.00", "0.00", "0.40"]
+    expect not tab.is_visible("Change Zipper tape lot Z-1")
+  })
+}
+
+test "a buyer who is editing a style as it locks can still rename it" with scenarios, test_tabs {
+  play(() => {
+    team = set_up()
+    tab = team.buyer.open_tab("/styles/1/edit")
+    tab.type("Style", "Dock cardigan")
+    tab.type("Tolerance", "3")
+    team.buyer.send(Server.decisions.approve(1, send_set(team, add_matching_lots(team))))
+    wait(15s)
+    expect tab.is_visible("The standard is locked, since a set has been approved against it.")
+    tab.click("Save")
+    expect tab.texts(css("h1")) == ["Dock cardigan"] and tab.is_visible("ΔE 1.00")
+    expect tab.is_visible("Locked by an approved set")
+  })
+}

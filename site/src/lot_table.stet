@@ -15,6 +15,7 @@ import ./lot_dialog { CorrectLotDialog }
 import ./swatches { LabNumbers, Swatches }
 
 table LotStatus | label: Str     | tone: Literal {
+  locked        | "Approved"     | "primary"
   on_target     | "On target"    | "success"
   off_target    | "Off target"   | "danger"
   not_needed    | "Part dropped" | "muted"
@@ -22,6 +23,7 @@ table LotStatus | label: Str     | tone: Literal {
 }
 
 fn status_of(lot: Lot, wanted: Standard) -> LotStatus {
+  if lot.is_locked { return :locked }
   if lot.is_withdrawn { return :withdrawn }
   if not wanted.parts.has(lot.entry.part) { return :not_needed }
   if matches(lot.entry.readings, wanted.target, wanted.tolerance) {
@@ -118,6 +120,9 @@ view Status(lot: Lot, wanted: Standard) {
 
   <span class="two-lines">
     <span class="status {@status.tone}">{@status.label}</span>
+    if @status is :locked {
+      <small><Icon name={icons.lock}/>" Readings are locked"</small>
+    }
     if @status is :off_target {
       <small>{worst_drift(wanted.target, lot.entry.readings)}</small>
     }
@@ -140,7 +145,7 @@ view LotButtons(lot: Lot, is_dyer: Bool, on.correct) {
         <dd>{locale.date_time(lot.entered_at)}</dd>
       </dl>
     </menus.Popover>
-    if is_dyer {
+    if is_dyer and not lot.is_locked {
       <menus.Menu class="ghost icon small" aria-label="Change {@name}">
         view label() { <Icon name={icons.ellipsis}/> }
         <menus.MenuItem on.click={on.correct()}>"Correct"</menus.MenuItem>

@@ -23,7 +23,8 @@ view NewStyleScreen() at "/new-style" in Shell {
     }
   >
     <h1>"New style"</h1>
-    <StyleFields details={edit @draft}/>
+    <NameFields details={edit @draft}/>
+    <StandardFields wanted={edit @draft.standard}/>
     <footer>
       <button type="button" on.click={router.push("/")}>"Cancel"</button>
       <button class="primary">"Add style"</button>
@@ -34,6 +35,14 @@ view NewStyleScreen() at "/new-style" in Shell {
 view EditStyleScreen(id: Int) at "/styles/{id}/edit" in Shell {
   live style = await Server.styles.one(id)
   var draft = Draft.of(@style.details)
+
+  // A set may be approved while this is open. What was typed in the standard then has to go, or the
+  // rest of the form couldn't be saved.
+  task drop_typing {
+    restart on @style.is_locked
+
+    if @style.is_locked { @draft.standard.set(@style.details.standard) }
+  }
 
   <title>"Edit {@style.details.name}"</title>
   <form
@@ -46,7 +55,15 @@ view EditStyleScreen(id: Int) at "/styles/{id}/edit" in Shell {
     }
   >
     <h1>"Edit style"</h1>
-    <StyleFields details={edit @draft}/>
+    <NameFields details={edit @draft}/>
+    if @style.is_locked {
+      <p class="alert">"The standard is locked, since a set has been approved against it."</p>
+    } else {
+      <StandardFields wanted={edit @draft.standard}/>
+      <p class="muted">
+        "If you change the standard, any set that's waiting has to be sent again."
+      </p>
+    }
     <footer>
       <button type="button" on.click={router.push("/styles/{id}")}>"Cancel"</button>
       <button class="primary">"Save"</button>
@@ -54,12 +71,11 @@ view EditStyleScreen(id: Int) at "/styles/{id}/edit" in Shell {
   </form>
 }
 
-view StyleFields(edit details: Draft<Details>) {
+view NameFields(edit details: Draft<Details>) {
   <div class="columns">
     <Field label="Style" placeholder="Harbor zip cardigan" value={edit @details.name} required/>
     <Field label="Color" placeholder="Deep teal" value={edit @details.color_name} required/>
   </div>
-  <StandardFields wanted={edit @details.standard}/>
 }
 
 view StandardFields(edit wanted: Draft<Standard>) {
@@ -97,7 +113,7 @@ view StandardFields(edit wanted: Draft<Standard>) {
   </div>
   <fieldset>
     <legend>"Parts that have to match"</legend>
-    <div class="row">
+    <div class="row" style.gap="0.5rem 1.25rem">
       for part in Part.all {
         <label>
           <input type="checkbox" value={part.name} checked={edit @wanted.parts}/>{part.label}

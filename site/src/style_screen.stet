@@ -28,7 +28,7 @@ view StyleScreen(id: Int) at "/styles/{id}" in Shell {
       <a class="button" href="/styles/{id}/edit"><Icon name={icons.pencil}/>"Edit"</a>
     }
   </header>
-  <StandardCard wanted={@details.standard}/>
+  <StandardCard wanted={@details.standard} is_locked={@style.is_locked}/>
   if @me.allowed.has(:see_all_lots) {
     <SetsSection style_id={id} may_send={@me.allowed.has(:send_sets)}/>
   }
@@ -86,7 +86,7 @@ view LotsSection(style: Style, style_lots: List<Lot>, is_dyer: Bool) {
   </section>
 }
 
-view StandardCard(wanted: Standard) {
+view StandardCard(wanted: Standard, is_locked: Bool) {
   <div class="standard">
     for light in Light.all {
       <div class="target">
@@ -100,6 +100,9 @@ view StandardCard(wanted: Standard) {
       <dd class="tolerance">"ΔE {wanted.tolerance}"</dd>
       <dt>"Parts"</dt>
       <dd>{wanted.parts.map(part => part.label).join(", ")}</dd>
+      if is_locked {
+        <dd class="muted"><Icon name={icons.lock}/>" Locked by an approved set"</dd>
+      }
     </dl>
   </div>
 }
