@@ -24,7 +24,8 @@ test "each route keeps dye houses apart" with scenarios {
     :shared("/_calls/reset/*"),
 
     // Every dye house may read any style, and enter lots for it.
-    :shared("/_calls/styles/list"),
+    // The tests below show that it counts no other house's lots.
+    :shared_reply("/_calls/overview/list"),
     :shared("/_calls/styles/one"),
     :shared_input("/_calls/lots/*", "style_id"),
   ])
@@ -107,7 +108,10 @@ fn set_up_house(name: Str) -> Customer {
     ],
     refused: [
       (signed_out, "/_calls/account/me"),
-      (waiting, "{for_admins} /_calls/styles/* /_calls/lots/* /_calls/sets/* /_calls/decisions/*"),
+      (
+        waiting,
+        "{for_admins} /_calls/overview/* /_calls/styles/* /_calls/lots/* /_calls/sets/* /_calls/decisions/*",
+      ),
       (buyer, "{for_admins} {for_dyers} {for_colorists}"),
       (colorist, "{for_admins} {for_dyers} {for_buyers}"),
       (copy admin, "{for_dyers} {for_buyers} {for_colorists}"),

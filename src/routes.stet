@@ -6,6 +6,7 @@ import ./account_mail
 import ./decisions
 import ./houses
 import ./lots
+import ./overview
 import ./people
 import ./reset
 import ./sets
@@ -25,6 +26,7 @@ pub fn add(edit router: backend.Router) {
   decisions.add_routes(edit router)
   houses.add_routes(edit router)
   lots.add_routes(edit router)
+  overview.add_routes(edit router)
   people.add_routes(edit router)
   reset.add_routes(edit router)
   sets.add_routes(edit router)

@@ -16,7 +16,7 @@ fn Details.new(saved: state.Style) -> Details {
   Details { name: saved.name, color_name: saved.color_name, standard: saved.standard }
 }
 
-fn shown(db: State, user: User, id: Int, saved: state.Style) -> Style {
+pub fn shown(db: State, user: User, id: Int, saved: state.Style) -> Style {
   Style {
     id,
     details: Details(saved),
@@ -24,12 +24,6 @@ fn shown(db: State, user: User, id: Int, saved: state.Style) -> Style {
     is_mine: access.is_buyer_of(user, saved),
     is_locked: saved.is_locked and access.allows(user, :see_all_lots),
   }
-}
-
-// Gives the newest first.
-export query list(user: User, db: State) -> List<Style> {
-  access.permit(user, :see_styles)
-  db.styles.all().reversed().map(row => shown(db, user, row.key(), row.value()))
 }
 
 export query one(user: User, db: State, id: Int) -> Style {

@@ -2,6 +2,7 @@ import test_tabs { BrowserTab, css, open_tab }
 import server/scenarios { anonymous }
 import ./account { sign_in_by_form, signed_in }
 import ./main { play }
+import ./overview
 import ./people { invited }
 import ./team { cardigan, set_up }
 
@@ -12,7 +13,7 @@ test "a new book has no styles, and a sign-out clears every tab" with scenarios,
     expect tab.is_visible("No styles yet")
     open_tab("/").click("Sign out")
     expect tab.is_visible("Sign in") and not tab.is_visible("No styles yet")
-    expect anonymous().send(Server.styles.list()) fails e and e.kind is :signed_out
+    expect anonymous().send(Server.overview.list()) fails e and e.kind is :signed_out
   })
 }
 

@@ -6,3 +6,5 @@
 .style-cards h2 { font-size: 1.125rem }
 .style-cards p { font-size: .875rem }
 .bands { display: grid; grid-template-columns: repeat(3, 1fr); gap: 1px; height: 7rem; margin-bottom: .625rem }
+.style-cards .badges { gap: .375rem; margin-top: auto; padding-top: .375rem }
+header input { width: 14rem }

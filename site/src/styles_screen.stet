@@ -3,14 +3,16 @@ import icons { Icon }
 import text_search
 import ../../share/color { Light }
 import ../../src/account
-import ../../src/styles { Style }
+import ../../src/overview { Progress }
 import ./layout { Shell }
 import ./swatches { Swatch }
+import ./waiting_list { WaitingList }
 
 view StylesScreen(edit search: Text = "") at "/" in Shell {
   live me = await Server.account.me()
-  live all_styles = await Server.styles.list()
-  live found = @all_styles.filter(style => {
+  live all_styles = await Server.overview.list()
+  live found = @all_styles.filter(progress => {
+    style = progress.style
     text_search.contains("{style.details.name} {style.details.color_name} {style.buyer}", @search)
   })
 
@@ -24,6 +26,9 @@ view StylesScreen(edit search: Text = "") at "/" in Shell {
       <a class="button primary" href="/new-style"><Icon name={icons.plus}/>"New style"</a>
     }
   </header>
+  if @search.is_blank() {
+    <WaitingList overview={@all_styles} is_buyer={@me.allowed.has(:add_styles)}/>
+  }
   if @all_styles.is_empty() {
     <div class="empty">
       <Icon name={icons.shirt}/>
@@ -34,22 +39,52 @@ view StylesScreen(edit search: Text = "") at "/" in Shell {
     <p class="empty">"No style matches that."</p>
   }
   <ul class="style-cards">
-    for style in @found { <StyleCard style={style}/> }
+    for progress in @found key progress.style.id {
+      <StyleCard progress={progress} is_dyer={@me.allowed.has(:enter_lots)}/>
+    }
   </ul>
 }
 
-view StyleCard(style: Style) {
-  live details = style.details
+view StyleCard(progress: Progress, is_dyer: Bool) {
+  live details = progress.style.details
 
   <li>
-    <a href="/styles/{style.id}" aria-label="{@details.name}, {@details.color_name}">
+    <a href="/styles/{progress.style.id}" aria-label="{@details.name}, {@details.color_name}">
       <span class="bands">
         for light in Light.all { <Swatch lab={@details.standard.target.under(light)}/> }
       </span>
       <h2>{@details.name}</h2>
       <p class="muted">
-        "{@details.color_name} · ΔE {@details.standard.tolerance} · {style.buyer}"
+        "{@details.color_name} · ΔE {@details.standard.tolerance} · {progress.style.buyer}"
+      </p>
+      <p class="row badges">
+        if is_dyer { <DyerBadges progress={progress}/> } else { <Badges progress={progress}/> }
       </p>
     </a>
   </li>
+}
+
+view Badges(progress: Progress) {
+  <span class="badge">
+    if progress.lots == 0 { "No lots yet" } else { "{progress.lots.with_noun("lot", "lots")}" }
+  </span>
+  if not progress.waiting.is_empty() {
+    <span class="badge primary">"{progress.waiting.size.with_noun("set", "sets")} waiting"</span>
+  }
+  if progress.approved_sets > 0 {
+    <span class="badge success">"{progress.approved_sets.with_noun("set", "sets")} approved"</span>
+  }
+}
+
+view DyerBadges(progress: Progress) {
+  <span class="badge">
+    if progress.lots == 0 {
+      "No lots of yours"
+    } else {
+      "{progress.lots.with_noun("lot", "lots")} of yours"
+    }
+  </span>
+  if progress.approved_lots > 0 {
+    <span class="badge success">"{progress.approved_lots} approved"</span>
+  }
 }
