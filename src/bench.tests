@@ -2,6 +2,7 @@
 import test_tabs { BrowserTab, css, wait }
 import server/scenarios
 import ../share/samples { Shift, off_teal, red_at_home }
+import ./decisions
 import ./lots { add_lot, correct_readings, withdraw_lot }
 import ./main { play }
 import ./sets { add_matching_lots, send_set }
@@ -66,6 +67,11 @@ test "a set opens on the bench, where a buyer can't send it and a dyer can't loo
     tab.click("Open on the bench")
     expect tab.is_visible("These lots were sent as set 1, which is waiting.")
     expect not tab.is_visible("Send to buyer")
+    colorist = team.colorist.open_tab(tab.address())
+    expect not colorist.is_visible("Send to buyer")
+    team.buyer.send(Server.decisions.decline(1, 1, "No."))
+    wait(15s)
+    expect colorist.is_enabled("Send to buyer") and not tab.is_visible("Send to buyer")
     expect team.indigo.open_tab(tab.address()).is_visible("A dye house sees only its own lots.")
   })
 }
@@ -115,5 +121,24 @@ test "the bench finds the closest set, and never uses a withdrawn lot" with scen
     expect tab.is_checked("Zipper tape lot Z-2 from Madder Mill")
     expect verdict(tab)
       == ["This set passes", "The widest gap is zipper tape to target, at ΔE 0.45."]
+  })
+}
+
+test "the bench completes a set around the lots that are picked" with scenarios, test_tabs {
+  play(() => {
+    team = set_up()
+    _ = (add_matching_lots(team), add_lot(team.madder, "Z-2", :zipper_tape, red_at_home(0.45)))
+    _ = add_lot(team.indigo, "B-2", :body, red_at_home(-0.8))
+    _ = add_lot(team.indigo, "B-3", :body, red_at_home(-1))
+    tab = team.colorist.open_tab("/styles/1/bench")
+    tab.click("Body lot B-3 from Indigo Works")
+    tab.click("Complete the set")
+    expect tab.is_visible("No set with your picks passes.")
+    tab.click("Body lot B-2 from Indigo Works")
+    tab.click("Complete the set")
+    expect tab.is_checked("Body lot B-2 from Indigo Works")
+    expect tab.is_checked("Zipper tape lot Z-1 from Madder Mill")
+    tab.click("Clear")
+    expect not tab.is_checked("Body lot B-2 from Indigo Works")
   })
 }

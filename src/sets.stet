@@ -22,6 +22,7 @@ pub data ShownSet {
   houses: List<Text>,  // The name of each pick's dye house.
   sent: Signature,
   decision: Decision?,
+  is_standing: Bool,  // It's waiting or approved, so the same lots can't be sent again.
   // What has changed under a set that's still waiting, so that it can't be approved.
   change: Text?,
 }
@@ -40,6 +41,7 @@ fn shown(db: State, user: User, style_id: Int, number: Int, saved: LotSet) -> Sh
       outcome: it.outcome,
       signature: signature(db, it.stamp),
     }),
+    is_standing: is_waiting or saved.decision?.outcome == :approved,
     change: if is_waiting {
       change_since(db, user, style_id, saved.standard, saved.picks)
     } else {
@@ -117,15 +119,15 @@ export mutation send(
   check_is_new(db, user, style_id, standard, picks)
   number = db.sets.count_under(style_id) + 1
   sent = state.Stamp { user_id: user.id, at: tx.now, note }
+
+  // allow(slow-guard): a set has at most seven lots, and testing it again costs nothing.
   db.sets.insert((style_id, number), state.private_set(LotSet { standard, picks, sent }))
   number
 }
 
-// A set that was declined or taken back may be sent again.
 fn check_is_new(db: State, user: User, style_id: Int, standard: Standard, picks: List<Pick>) {
   for other in newest(db, user, style_id) {
-    is_standing = other.decision?.outcome is none | some(:approved)
-    if is_standing and other.standard == standard and other.picks == picks {
+    if other.is_standing and other.standard == standard and other.picks == picks {
       fail calls.invalid("These lots have already been sent, as set {other.number}.")
     }
   }

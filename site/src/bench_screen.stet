@@ -27,13 +27,19 @@ view BenchScreen(id: Int, edit picked: Text = "") at "/styles/{id}/bench" in She
   live wanted = @style.details.standard
   live available = @style_lots.filter(lot => not lot.is_withdrawn)
   live picks = picks_among(@available, @wanted, @picked)
+  live is_partly_picked = 0 < @picks.size < @wanted.parts.size
+  live earlier = earlier_set(@all_sets, @wanted, @picks)
 
   fn choose(pick: Pick) {
     @picked = ids_of(@picks.filter(other => other.part != pick.part) + [copy pick])
   }
 
+  // For a second run, a colorist picks the new body lot and lets the search find the rest.
   fn pick_best() {
-    found = suggest(@wanted, @available.map(lot => as_pick(lot)))
+    kept: List<Pick> = if @is_partly_picked { @picks } else { [] }
+    others =
+      @available.map(lot => as_pick(lot)).filter(lot => not kept.any(it => it.part == lot.part))
+    found = suggest(@wanted, kept + others)
     if found.best is some(best) { @picked = ids_of(best) }
     if found.was_cut_short {
       toasts.show(
@@ -41,7 +47,13 @@ view BenchScreen(id: Int, edit picked: Text = "") at "/styles/{id}/bench" in She
         kind: :warning,
       )
     } else if found.best is none {
-      toasts.show("No set of these lots passes. You need more lots.", kind: :warning)
+      message = if kept.is_empty() {
+        "No set of these lots passes. You need more lots."
+      } else {
+        "No set with your picks passes."
+      }
+
+      toasts.show(message, kind: :warning)
     }
   }
 
@@ -54,7 +66,13 @@ view BenchScreen(id: Int, edit picked: Text = "") at "/styles/{id}/bench" in She
         " · Tolerance ΔE {@wanted.tolerance}"
       </p>
     </hgroup>
-    <button on.click={pick_best()}><Icon name={icons.wand_sparkles}/>"Find the closest set"</button>
+    if not @picks.is_empty() {
+      <button class="ghost" on.click={@picked = ""}>"Clear"</button>
+    }
+    <button on.click={pick_best()}>
+      <Icon name={icons.wand_sparkles}/>
+      if @is_partly_picked { "Complete the set" } else { "Find the closest set" }
+    </button>
   </header>
   <div class="bench">
     <div class="pickers">
@@ -70,16 +88,8 @@ view BenchScreen(id: Int, edit picked: Text = "") at "/styles/{id}/bench" in She
     </div>
     <div class="results">
       <Verdict wanted={@wanted} picks={@picks}/>
-      if earlier_set(@all_sets, @wanted, @picks) is some(earlier) {
-        <p class="alert">
-          <span>
-            "These lots were sent as "
-            <a href="/styles/{id}/sets/{earlier.number}">"set {earlier.number}"</a>
-            ", which is {earlier.decision?.outcome.label.lower_ascii() else "waiting"}."
-          </span>
-        </p>
-      }
-      if @me.allowed.has(:send_sets) {
+      if @earlier is some(earlier) { <AlreadySent lot_set={earlier}/> }
+      if @me.allowed.has(:send_sets) and @earlier?.is_standing != true {
         <SendForm style_id={id} wanted={@wanted} picks={@picks}/>
       }
       <LightBooth wanted={@wanted} picks={@picks}/>
@@ -126,6 +136,20 @@ view Verdict(wanted: Standard, picks: [Pick]) {
       <strong>"Pick a lot for each part"</strong>
       <p>"Still to pick: {@missing.map(part => part.label.lower_ascii()).join(", ")}."</p>
     }
+  </div>
+}
+
+view AlreadySent(lot_set: ShownSet) {
+  <div class="alert">
+    <span>
+      "These lots were sent as "
+      <a href="/styles/{lot_set.style_id}/sets/{lot_set.number}">"set {lot_set.number}"</a>
+      if lot_set.decision is some(decision) {
+        ", which was {decision.outcome.label.lower_ascii()}."
+      } else {
+        ", which is waiting."
+      }
+    </span>
   </div>
 }
 
