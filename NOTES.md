@@ -49,3 +49,4 @@
 - A lot is never deleted. Its dye house can withdraw it, so that it can't be picked, and restore it.
 - The same lots can't be sent again while their set is waiting or approved, but can be once it's declined or taken back.
 - A buyer who declines a set has to say why. Any colorist can take back a set that's waiting.
+- Nine readings can be pasted at once. Any extra decimal places are then rounded off, and a table with headings is refused.

@@ -167,3 +167,17 @@ test "a lot is saved once, whatever the network does" with scenarios, test_tabs 
     expect codes_seen_by(dyer) == ["I-7"] and not tab.is_visible("Save lot")
   })
 }
+
+test "a dyer pastes all nine readings at once" with scenarios, test_tabs {
+  play(() => {
+    dyer = set_up().indigo
+    tab = dyer.open_tab("/styles/1")
+    tab.click("Enter a lot")
+    tab.type("Lot number", "I-7")
+    tab.paste("Daylight L*", "45 -25 -10")
+    expect tab.is_visible("That wasn't nine readings. Copy just the numbers, in the order above.")
+    tab.paste("Shop light a*", "45\t-25\t-10\n44\t-22\t-13\n42\t-26.5\t-17")
+    tab.click("Save lot")
+    expect lot_as_seen(dyer, "H1-1").entry.readings == red_at_home(0.5)
+  })
+}

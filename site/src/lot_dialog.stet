@@ -1,6 +1,7 @@
-// The form where a dyer enters a lot or corrects one.
+// The form where a dyer enters a lot or corrects one. These dialogs ignore a click outside them,
+// which would otherwise throw away nine numbers.
 import editing { Draft }
-import widgets/dialog { Dialog }
+import widgets/dialog { AlertDialog }
 import widgets/toasts
 import ../../share/color { Light, Readings, distance }
 import ../../share/drift { drift }
@@ -14,7 +15,7 @@ pub view NewLotDialog(style_id: Int, wanted: Standard, on.close) {
   var draft =
     Draft<Entry>.blank().preset((edit new) => new.part.set(wanted.parts.first() else Part.body))
 
-  <Dialog class="roomy" aria-label="Enter a lot" on.close={on.close()}>
+  <AlertDialog class="roomy" aria-label="Enter a lot" on.close={on.close()}>
     <h2>"Enter a lot"</h2>
     <form
       edits={edit @draft}
@@ -31,13 +32,13 @@ pub view NewLotDialog(style_id: Int, wanted: Standard, on.close) {
         <button class="primary">"Save lot"</button>
       </footer>
     </form>
-  </Dialog>
+  </AlertDialog>
 }
 
 pub view CorrectLotDialog(lot: Lot, wanted: Standard, on.close) {
   var draft = Draft.of(lot.entry)
 
-  <Dialog class="roomy" aria-label="Correct a lot" on.close={on.close()}>
+  <AlertDialog class="roomy" aria-label="Correct a lot" on.close={on.close()}>
     <h2>"Correct lot {lot.entry.code}"</h2>
     <form
       edits={edit @draft}
@@ -53,7 +54,7 @@ pub view CorrectLotDialog(lot: Lot, wanted: Standard, on.close) {
         <button class="primary">"Save lot"</button>
       </footer>
     </form>
-  </Dialog>
+  </AlertDialog>
 }
 
 view LotFields(edit entry: Draft<Entry>, wanted: Standard) {
