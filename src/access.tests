@@ -84,7 +84,7 @@ test "no request breaks a rule or panics" (seed: request_search.Seed) with scena
 
 fn label(text: Str) -> state.Label { state.Label.of(Text(text)) else panic("it's too long") }
 
-const for_admins = "/_calls/people/* /_calls/houses/*"
+const for_admins = "/_calls/people/* /_calls/houses/* /_calls/styles/hand_over"
 const for_dyers = "/_calls/lots/add /_calls/lots/correct /_calls/lots/set_withdrawn"
 const for_buyers = "/_calls/styles/add /_calls/decisions/approve /_calls/decisions/decline"
 const for_colorists = "/_calls/sets/send /_calls/decisions/take_back"
@@ -96,15 +96,15 @@ fn set_up_house(name: Str) -> Customer {
   house_id = admin.send(Server.houses.add(label("{name} dyeworks")))
   (dyer, _) = invited_dyer(name, house_id)
   (leaver, leaver_id) = invited_dyer("left-{name}", house_id)
-  ((buyer, _), (colorist, _)) =
+  ((buyer, buyer_id), (colorist, _)) =
     (invited("buyer-{name}", :buyer), invited("colorist-{name}", :colorist))
-  work_on_a_style(name, dyer, colorist, buyer)
+  admin.send(Server.styles.hand_over(work_on_a_style(name, dyer, colorist, buyer), buyer_id))
   Customer {
     people: [dyer],
     staff: [copy admin, copy buyer, copy colorist],  // They may see every house's data.
     staff_only: [
       "/_calls/people/*", "/_calls/houses/*", "/_calls/sets/*", "/_calls/decisions/*",
-      "/_calls/styles/add", "/_calls/styles/update",
+      "/_calls/styles/add", "/_calls/styles/update", "/_calls/styles/hand_over",
     ],
     refused: [
       (signed_out, "/_calls/account/me"),
@@ -120,8 +120,8 @@ fn set_up_house(name: Str) -> Customer {
   }
 }
 
-// Sends a request that works to each route, and leaves one lot unlocked.
-fn work_on_a_style(name: Str, dyer: TestClient, colorist: TestClient, buyer: TestClient) {
+// Sends a request that works to each route, and leaves one lot unlocked. Returns the style's id.
+fn work_on_a_style(name: Str, dyer: TestClient, colorist: TestClient, buyer: TestClient) -> Int {
   style_id = buyer.send(Server.styles.add(cardigan))
   _ = buyer.send(Server.styles.update(style_id, Edit.of(cardigan, cardigan)))
   spare = Entry { code: label("{name} spare"), part: :body, readings: teal }
@@ -138,4 +138,5 @@ fn work_on_a_style(name: Str, dyer: TestClient, colorist: TestClient, buyer: Tes
   colorist.send(Server.decisions.take_back(style_id, colorist.send(sending)))
   buyer.send(Server.decisions.decline(style_id, colorist.send(sending), "Too flat."))
   buyer.send(Server.decisions.approve(style_id, colorist.send(sending)))
+  style_id
 }

@@ -5,7 +5,7 @@ import ../share/samples { Shift, off_teal, red_at_home, teal }
 import ./account { signed_in }
 import ./lots { add_lot, correct_readings, lot_as_seen, withdraw_lot }
 import ./main { play }
-import ./people { invited }
+import ./people { id_of, invited }
 import ./sets { add_matching_lots, send_set, set_tolerance }
 import ./styles { Details }
 import ./team { Team, cardigan, set_up }
@@ -215,5 +215,24 @@ test "a buyer who is editing a style as it locks can still rename it" with scena
     tab.click("Save")
     expect tab.texts(css("h1")) == ["Dock cardigan"] and tab.is_visible("ΔE 1.00")
     expect tab.is_visible("Locked by an approved set")
+  })
+}
+
+test "an admin hands a style to another buyer, who then decides on its sets"
+    with scenarios, test_tabs {
+  play(() => {
+    (team, admin, (bob, bob_id)) = (set_up(), signed_in("admin"), invited("Bob", :buyer))
+    _ = send_set(team, add_matching_lots(team))
+    expect bob.send(Server.styles.hand_over(1, bob_id)) fails e and e.kind is :forbidden
+    expect admin.send(Server.styles.hand_over(1, id_of(admin, "Cole"))) fails e
+      and e.message == "Choose someone who is a buyer now."
+
+    tab = admin.open_tab("/styles/1")
+    tab.click("Change buyer…")
+    tab.type("New buyer", bob_id)
+    tab.click("Hand over")
+    expect tab.is_visible("Teal · Buyer: Bob")
+    expect team.buyer.send(Server.decisions.approve(1, 1)) fails e and e.kind is :forbidden
+    bob.send(Server.decisions.approve(1, 1))
   })
 }

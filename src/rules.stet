@@ -3,7 +3,7 @@
 import server/private_rows { Private }
 import ../share/matching { Pick, passes }
 import ./roles { Role }
-import ./state { LotSet, State }
+import ./state { LotSet, State, Style }
 
 pub fn same_houses(before: State, after: State) -> Bool {
   after.houses.all_changes(before.houses, (_, _, _) => false)
@@ -13,6 +13,10 @@ pub fn same_houses(before: State, after: State) -> Bool {
 pub fn only_own_styles(before: State, after: State, user_id: Str, role: Role) -> Bool {
   after.styles.all_changes(before.styles, (_, old_style, new_style) => {
     style = new_style else return false
+    if role is :admin and old_style is some(earlier) {
+      return style == Style { ..earlier, buyer_id: style.buyer_id }
+    }
+
     was_theirs = old_style is none or old_style?.buyer_id == user_id
     role is :buyer and was_theirs and style.buyer_id == user_id
   })

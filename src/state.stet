@@ -122,7 +122,7 @@ pub State is saved_state.Stored {
     proved require kept_houses
 
     kept_styles = tx.keeps_rule(
-      "only its buyer adds or changes a style",
+      "only its buyer adds or changes a style, though an admin can hand it over",
       rules.only_own_styles(before, after, tx.user_id, role),
     )
     proved require kept_styles

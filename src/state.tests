@@ -61,6 +61,13 @@ test "only a buyer adds a style, in their own name, and only they change it" {
   expect not is_allowed("bea", role, db => db.styles.remove(1))
 }
 
+test "an admin can hand a style over, but can't change anything else in it" {
+  role = each(Role.all)
+  handed_over = Style { ..beas_style, buyer_id: "bob" }
+  expect is_allowed("ada", role, db => db.styles.put(1, handed_over)) == (role == :admin)
+  expect not is_allowed("ada", role, db => db.styles.put(1, Style { ..handed_over, name: "Dock" }))
+}
+
 test "only its dye house enters or changes a lot, and none is removed" {
   (role, id) = (each(Role.all), each("H1-1", "H1-2"))
   lot = Private("H1", lot_for(:cuffs))

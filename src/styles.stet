@@ -1,9 +1,10 @@
 // Styles, each with the standard that its parts have to match.
 import calls { Edit }
-import server/backend { User }
+import server/backend { Staff, Tx, User }
 import ../share/standard { Standard }
 import ./access
 import ./account
+import ./roles { Role }
 import ./state { Label, State }
 
 // What a buyer enters.
@@ -52,4 +53,17 @@ export mutation update(user: User, edit db: State, id: Int, change: Edit<Details
   saved.standard = standard
   db.styles.put(id, saved)
   Details(saved)
+}
+
+export mutation hand_over(_: Staff, edit db: State, edit tx: Tx, id: Int, buyer_id: Text) {
+  var saved = db.styles.get(id) else fail calls.not_found("There's no such style.")
+  is_buyer = tx.members.get(buyer_id) is some(member)
+    and member.role == Role.buyer.rank()
+    and not member.disabled
+  if not is_buyer {
+    fail calls.invalid("Choose someone who is a buyer now.", field: "buyer_id")
+  }
+
+  saved.buyer_id = buyer_id
+  db.styles.put(id, saved)
 }

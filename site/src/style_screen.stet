@@ -6,6 +6,7 @@ import ../../src/account
 import ../../src/lots { Lot }
 import ../../src/sets
 import ../../src/styles { Style }
+import ./hand_over { HandOverButton }
 import ./layout { Shell }
 import ./lot_dialog { NewLotDialog }
 import ./lot_table { LotTable }
@@ -24,6 +25,7 @@ view StyleScreen(id: Int) at "/styles/{id}" in Shell {
       <h1>{@details.name}</h1>
       <p>"{@details.color_name} · Buyer: {@style.buyer}"</p>
     </hgroup>
+    if @me.allowed.has(:manage_people) { <HandOverButton style={@style}/> }
     if @style.is_mine {
       <a class="button" href="/styles/{id}/edit"><Icon name={icons.pencil}/>"Edit"</a>
     }

@@ -1,0 +1,43 @@
+// How an admin gives a style to another buyer, as when its own has left.
+import widgets/dialog { Dialog }
+import ../../src/people
+import ../../src/styles { Style }
+
+pub view HandOverButton(style: Style) {
+  var is_open = false
+
+  <button on.click={@is_open = true}>"Change buyer…"</button>
+  if @is_open {
+    <HandOverDialog style={style} on.close={@is_open = false}/>
+  }
+}
+
+view HandOverDialog(style: Style, on.close) {
+  live everyone = Server.people.list()
+  live buyers = (@everyone else []).filter(it => it.job.role is :buyer and not it.is_disabled)
+
+  <Dialog aria-label="Change buyer" on.close={on.close()}>
+    <h2>"Change buyer"</h2>
+    <p>"They'll take {style.buyer}'s place in editing this style and deciding on its sets."</p>
+    <form
+      on.submit={
+        await Server.styles.hand_over(style.id, form)
+        on.close()
+      }
+    >
+      <label>
+        "New buyer"
+        <select name="buyer_id" required>
+          <option value="">"Choose one"</option>
+          for buyer in @buyers {
+            <option value={buyer.id}>"{buyer.name} ({buyer.email})"</option>
+          }
+        </select>
+      </label>
+      <footer>
+        <button type="button" on.click={on.close()}>"Cancel"</button>
+        <button class="primary">"Hand over"</button>
+      </footer>
+    </form>
+  </Dialog>
+}
