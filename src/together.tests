@@ -1,0 +1,136 @@
+// What happens when people act at the same moment, or the server or the network fails.
+import calls { Edit }
+import tasks
+import test_tabs { css }
+import server/scenarios { anonymous, kill, start, wait }
+import ../share/samples { red_at_home, teal_standard }
+import ./decisions { outcome_of }
+import ./lots { Entry, correct_readings, lot_as_seen }
+import ./main { play }
+import ./overview
+import ./sets { add_matching_lots, picks_of, send_set }
+import ./team { set_up }
+
+test "of an approval and a correction that race, exactly one wins" with scenarios {
+  set_time_limit(5m)
+  play(() => {
+    team = set_up()
+    ids = add_matching_lots(team)
+    _ = send_set(team, ids)
+    tape = lot_as_seen(team.madder, ids[2]).entry
+    correcting =
+      Server.lots.correct(ids[2], Edit.of(tape, Entry { ..tape, readings: red_at_home(-4) }))
+    simulate(only: [], () => {
+      replies = tasks.map_index(2, i => {
+        if i == 0 {
+          team.buyer.post_call(Server.decisions.approve(1, 1))
+        } else {
+          team.madder.post_call(correcting)
+        }
+      })
+
+      is_approved = outcome_of(team, 1) == :approved
+      expect replies.map(reply => reply.status())
+        == if is_approved { [200, 400] } else { [400, 200] }
+      expect (lot_as_seen(team.madder, ids[2]).entry == tape) == is_approved
+    })
+  })
+}
+
+test "of an approval and a taking back that race, exactly one wins" with scenarios {
+  set_time_limit(5m)
+  play(() => {
+    team = set_up()
+    ids = add_matching_lots(team)
+    _ = send_set(team, ids)
+    simulate(only: [], () => {
+      replies = tasks.map_index(2, i => {
+        if i == 0 {
+          team.buyer.post_call(Server.decisions.approve(1, 1))
+        } else {
+          team.colorist.post_call(Server.decisions.take_back(1, 1))
+        }
+      })
+
+      is_approved = outcome_of(team, 1) == :approved
+      expect replies.map(reply => reply.status())
+        == if is_approved { [200, 400] } else { [400, 200] }
+      expect lot_as_seen(team.indigo, ids[0]).is_locked == is_approved
+    })
+  })
+}
+
+test "lots that are sent three times at once make one set" with scenarios {
+  set_time_limit(5m)
+  play(() => {
+    team = set_up()
+    sending = Server.sets.send(1, teal_standard, picks_of(team, add_matching_lots(team)))
+    simulate(only: [], () => {
+      replies = tasks.map_index(3, _ => team.colorist.post_call(sending))
+      expect replies.count(reply => reply.status() == 200) == 1
+      expect team.buyer.send(Server.sets.of_style(1)).size == 1
+    })
+  })
+}
+
+test "an approval and its locks outlast a crash, and a retry isn't refused" with scenarios {
+  play(() => {
+    team = set_up()
+    ids = add_matching_lots(team)
+    same_call = team.buyer.with_header("idempotency-key", "k1")
+    same_call.send(Server.decisions.approve(1, send_set(team, ids)))
+    kill()
+    start([])
+    same_call.send(Server.decisions.approve(1, 1))
+    expect outcome_of(team, 1) == :approved
+    expect correct_readings(team.indigo, ids[0], red_at_home(0)) fails e
+      and e.message.contains("is locked")
+    expect team.madder.send(Server.lots.of_style(1)).size == 1
+  })
+}
+
+test "a set is sent once and approved once, whatever the network does" with scenarios, test_tabs {
+  play(() => {
+    team = set_up()
+    colorist = team.colorist.open_tab("/styles/1/bench?picked={add_matching_lots(team).join(",")}")
+    colorist.set_network(each(:lost_request(1), :lost_reply(1), :repeat(5s)))
+    colorist.click("Send to buyer")
+    wait(45s)
+    expect colorist.address() == "/styles/1/sets/1"
+    expect team.buyer.send(Server.sets.of_style(1)).size == 1
+
+    buyer = team.buyer.open_tab("/styles/1/sets/1")
+    buyer.click("Approve…")
+    buyer.set_network(:lost_reply(1))
+    buyer.click("Approve and lock")
+    wait(45s)
+    expect buyer.texts(css("h1")) == ["Set 1 Approved"] and buyer.count(css(".form-error")) == 0
+    expect colorist.texts(css("h1")) == ["Set 1 Approved"]
+  })
+}
+
+test "a stranger who calls the server gets nothing" with scenarios {
+  play(() => {
+    team = set_up()
+    _ = send_set(team, add_matching_lots(team))
+    expect anonymous().send(Server.overview.list()) fails e and e.kind is :signed_out
+    expect anonymous().send(Server.lots.of_style(1)) fails e and e.kind is :signed_out
+    expect anonymous().send(Server.sets.one(1, 1)) fails e and e.kind is :signed_out
+    expect anonymous().send(Server.decisions.approve(1, 1)) fails e and e.kind is :signed_out
+  })
+}
+
+test "no screen breaks, whatever people click" with scenarios, test_tabs {
+  set_time_limit(5m)
+  play(() => {
+    team = set_up()
+    _ = send_set(team, add_matching_lots(team))
+    tab = match each(1, 2, 3) {
+      1 => team.buyer.open_tab("/styles/1/sets/1")
+      2 => team.colorist.open_tab("/styles/1/bench")
+      else => team.indigo.open_tab("/styles/1")
+    }
+
+    tab.run_random_steps(60)
+  })
+}
