@@ -17,14 +17,19 @@ input.short { max-width: 8rem }
 dialog.roomy { width: 40rem }
 h1 .badge { vertical-align: middle; font-family: var(--font-sans); letter-spacing: 0 }
 @media print { .screen-only { display: none } }
+.password { max-width: 28rem }
 .notice { font-size: 1.25rem }
 
 .doorway { display: grid; gap: 2rem; align-content: center; min-height: 100dvh; max-width: 26rem; margin-inline: auto; padding: 2rem 1rem }
 .doorway-brand { display: grid; gap: .5rem; justify-items: center; text-align: center }
-.doorway-brand svg { width: 2.5rem; height: 2.5rem; color: var(--primary-text) }
+.color-card { display: flex; gap: .375rem; margin-bottom: .75rem }
+
+/* The stripes are strands of yarn, wound round a card. */
+.color-card span { width: 2.5rem; height: 4rem; border-radius: .5rem; background-image: repeating-linear-gradient(174deg, transparent 0 4px, rgb(0 0 0 / 18%) 5px 6px) }
 .doorway-brand strong { font: 600 1.75rem var(--font-heading) }
 .doorway-brand p { color: var(--muted-foreground) }
 
+.sign-in h1 { font-size: 1.25rem }
 .sign-in { width: 100%; max-width: 24rem; margin-inline: auto }
 .signed-out { visibility: hidden }
 .sign-in-again { width: 26rem; border: 0; background: none; box-shadow: none }

@@ -87,6 +87,7 @@ test "the booth draws each part in its own color, under each light" with scenari
     expect tab.attribute(css(".light-shop .part-sleeves"), "fill") == "lab(44.5 -22 -13.25)"
     expect tab.attribute(css(".light-home .part-zipper_tape"), "fill") == "lab(42 -26.5 -17)"
     expect tab.count(css(".unpicked")) == 3 and tab.count(css(".part-cuffs.unpicked")) == 3
+    expect tab.texts(css(".light-shop .level-mark")) == ["B", "Z"]
     tab.click("Exaggerate differences")
     expect tab.attribute(css(".light-shop .part-body"), "fill") == "lab(48 -22 -15)"
   })

@@ -15,7 +15,7 @@ pub type UserName = Text
   where not it.is_blank() and it.char_count() <= 100, "Enter a name of up to 100 characters."
 
 pub type Label = Text
-  where not it.is_blank() and it.char_count() <= 60, "Enter up to 60 characters."
+  where not it.is_blank() and it.char_count() <= 60, "Fill this in, with up to 60 characters."
 
 pub type Note = Text where it.char_count() <= 500, "Keep the note to 500 characters."
 

@@ -12,6 +12,11 @@
 .send button { align-self: end }
 .send :global(.form-error) { grid-column: 1 / -1 }
 
+/* The lots scroll by themselves, so that the verdict stays in view while they're picked. */
+@media (width >= 62rem) {
+  .pickers { position: sticky; top: 4rem; max-height: calc(100dvh - 5rem); overflow-y: auto }
+}
+
 @media (width < 62rem) {
   .bench { grid-template-columns: minmax(0, 1fr) }
 }

@@ -5,6 +5,6 @@ text { font-size: 9.5px; fill: var(--muted-foreground); text-anchor: middle; dom
 .gap { stroke: var(--muted-foreground); stroke-width: .75 }
 .too-wide { stroke: var(--destructive); stroke-width: 2.25 }
 .lot { fill: var(--foreground); stroke: var(--background); stroke-width: 1 }
-.mark { font-size: 8.5px; font-weight: 600; fill: var(--background) }
+.mark { font-size: 8px; font-weight: 600; fill: var(--background) }
 .level { stroke: var(--foreground); stroke-width: 1.5 }
-.level-mark { font-size: 8.5px; font-weight: 600; fill: var(--foreground) }
+.level-mark { font-size: 8.5px; font-weight: 600; fill: var(--foreground); text-anchor: start }

@@ -43,10 +43,11 @@ pub view ColorPlot(wanted: Standard, picks: [Pick], light: Light) {
   live scale = radius / F64(reach(wanted, picks))
   live limit = (F64(wanted.tolerance) * @scale).round()
   live target = wanted.target.under(light)
+  live by_lightness = picks.sorted_by(pick => pick.readings.under(light).l)
 
   <svg
     class="plot"
-    viewBox="-106 -84 250 168"
+    viewBox="-106 -84 255 168"
     role="img"
     aria-label="The lots around the target in {light.label.lower_ascii()}"
   >
@@ -61,16 +62,21 @@ pub view ColorPlot(wanted: Standard, picks: [Pick], light: Light) {
         <line class="gap" class.too-wide={is_over} x1={from.x} y1={from.y} x2={to.x} y2={to.y}/>
       }
     }
-    for i, pick in picks key pick.part {
+    for pick in picks key pick.part {
       at = spot(pick.readings.under(light), @target, @scale)
-      <circle class="lot" cx={at.x} cy={at.y} r="8"/>
+      <circle class="lot" cx={at.x} cy={at.y} r="7"/>
       <text class="mark" x={at.x} y={at.y}>{mark(pick.part)}</text>
-
-      // Neighbors go on opposite sides of the bar, so that their marks are less likely to overlap.
       <line class="level" x1="112" x2="132" y1={at.bar_y} y2={at.bar_y}/>
-      <text class="level-mark" x={if i % 2 == 0 { 138 } else { 105 }} y={at.bar_y}>
-        {mark(pick.part)}
-      </text>
+    }
+
+    // Marks on the bar would overlap, so only the lightest and the darkest lots are named.
+    if @by_lightness.last() is some(lightest) {
+      y = spot(lightest.readings.under(light), @target, @scale).bar_y
+      <text class="level-mark" x="135" y={y - 4.0}>{mark(lightest.part)}</text>
+    }
+    if @by_lightness is [darkest, _, ..] {
+      y = spot(darkest.readings.under(light), @target, @scale).bar_y
+      <text class="level-mark" x="135" y={y + 4.0}>{mark(darkest.part)}</text>
     }
   </svg>
 }

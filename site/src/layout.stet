@@ -32,7 +32,8 @@ pub view Shell(children: view()) in Layout {
   <div class="shell">
     <header>
       <a class="brand" href="/"><Icon name={icons.swatch_book}/>"Yarn Color Approval"</a>
-      <nav>
+      // On a phone, a bar with one link isn't worth its room.
+      <nav class.wide-only={not @me.allowed.has(:manage_people)}>
         <a href="/" aria-current={if @section == "styles" { "page" }}>
           <Icon name={icons.shirt}/>
           "Styles"
@@ -44,7 +45,7 @@ pub view Shell(children: view()) in Layout {
           </a>
         }
       </nav>
-      <div class="row">
+      <div class="row screen-only">
         <a class="me" href="/account" aria-label="Your account">
           <Avatar name={@me.name}/>
           <span class="wide-only">{@me.name}<small>{@me.title}</small></span>
@@ -61,11 +62,15 @@ pub view Shell(children: view()) in Layout {
 // Goes around the screens that a visitor can use.
 pub view SignedOut(children: view()) in Layout { <Doorway>children()</Doorway> }
 
+const yarn_colors: [Literal] = ["#1f7478", "#27609e", "#563048", "#a85330", "#cf9f2c", "#d3c4b0"]
+
 // A plain page that says what the app is.
 pub view Doorway(children: view()) {
   <main class="doorway">
     <div class="doorway-brand">
-      <Icon name={icons.swatch_book}/>
+      <div class="color-card">
+        for color in yarn_colors { <span style.background-color={color}></span> }
+      </div>
       <strong>"Yarn Color Approval"</strong>
       <p>"Every part of the sweater, matched under every light."</p>
     </div>

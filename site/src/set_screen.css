@@ -5,3 +5,7 @@
 .figure { font: 600 1.5rem/1.3 var(--font-heading) }
 .summary .figure small, h2 small { display: inline; font: 400 .875rem var(--font-sans); color: var(--muted-foreground) }
 .summary .note { margin-top: .375rem; white-space: pre-line }
+
+@media print {
+  section :global(td) { font-size: .75rem }
+}

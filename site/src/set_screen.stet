@@ -26,7 +26,9 @@ view SetScreen(style_id: Int, number: Int) at "/styles/{style_id}/sets/{number}"
       <p><a href="/styles/{style_id}">"{@style.details.name}, {@style.details.color_name}"</a></p>
     </hgroup>
     <div class="row screen-only">
-      <button class="ghost" on.click={Window.print()}><Icon name={icons.printer}/>"Print"</button>
+      <button class="ghost wide-only" on.click={Window.print()}>
+        <Icon name={icons.printer}/>"Print"
+      </button>
       <a class="button ghost" href="/styles/{style_id}/bench?picked={ids_of(@lot_set.picks)}">
         <Icon name={icons.pipette}/>
         "Open on the bench"
@@ -41,7 +43,7 @@ view SetScreen(style_id: Int, number: Int) at "/styles/{style_id}/sets/{number}"
     </p>
   }
   <Summary lot_set={@lot_set} buyer={@style.buyer}/>
-  <LightBooth wanted={@lot_set.standard} picks={@lot_set.picks}/>
+  <section><LightBooth wanted={@lot_set.standard} picks={@lot_set.picks}/></section>
   <section>
     <h2>"Distances"</h2>
     <DistanceTable wanted={@lot_set.standard} picks={@lot_set.picks}/>

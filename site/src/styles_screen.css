@@ -7,4 +7,4 @@
 .style-cards p { font-size: .875rem }
 .bands { display: grid; grid-template-columns: repeat(3, 1fr); gap: 1px; height: 7rem; margin-bottom: .625rem }
 .style-cards .badges { gap: .375rem; margin-top: auto; padding-top: .375rem }
-header input { width: 14rem }
+.search input { width: 16rem }

@@ -20,7 +20,9 @@ view StylesScreen(edit search: Text = "") at "/" in Shell {
   <header>
     <h1>"Styles"</h1>
     if not @all_styles.is_empty() {
-      <input type="search" aria-label="Search" placeholder="Search" value={edit @search}/>
+      <div class="search">
+        <input type="search" aria-label="Search" placeholder="Search" value={edit @search}/>
+      </div>
     }
     if @me.allowed.has(:add_styles) {
       <a class="button primary" href="/new-style"><Icon name={icons.plus}/>"New style"</a>
