@@ -26,11 +26,7 @@ export mutation approve(
   lock_lots(edit db.locks, lot_set.picks, Lock { style_id, number })
   style.is_locked = true
   db.styles.put(style_id, style)
-  db.sets.put((style_id, number), decided(lot_set, :approved, Stamp {
-    user_id: user.id,
-    at: tx.now,
-    note,
-  }))
+  db.sets.put((style_id, number), decided(lot_set, :approved, tx, note))
 }
 
 // A lot that an earlier set has locked keeps that lock.
@@ -60,18 +56,13 @@ export mutation decline(
   _ = access.own_style(db, user, style_id)
   lot_set = waiting_set(db, user, style_id, number)
   if note.is_blank() { fail calls.invalid("Tell the colorist why.", field: "note") }
-  db.sets.put((style_id, number), decided(lot_set, :declined, Stamp {
-    user_id: user.id,
-    at: tx.now,
-    note,
-  }))
+  db.sets.put((style_id, number), decided(lot_set, :declined, tx, note))
 }
 
 export mutation take_back(user: User, edit db: State, edit tx: Tx, style_id: Int, number: Int) {
   access.permit(user, :send_sets)
   lot_set = waiting_set(db, user, style_id, number)
-  stamp = Stamp { user_id: user.id, at: tx.now, note: "" }
-  db.sets.put((style_id, number), decided(lot_set, :taken_back, stamp))
+  db.sets.put((style_id, number), decided(lot_set, :taken_back, tx, ""))
 }
 
 fn waiting_set(db: State, user: User, style_id: Int, number: Int) -> LotSet {
@@ -80,6 +71,7 @@ fn waiting_set(db: State, user: User, style_id: Int, number: Int) -> LotSet {
   fail calls.invalid("This set has already been {decision.outcome.label.lower_ascii()}.")
 }
 
-fn decided(lot_set: LotSet, outcome: Outcome, stamp: Stamp) -> Private<LotSet> {
+fn decided(lot_set: LotSet, outcome: Outcome, tx: Tx, note: Note) -> Private<LotSet> {
+  stamp = Stamp { user_id: tx.user_id, at: tx.now, note }
   state.private_set(LotSet { ..lot_set, decision: Decision { outcome, stamp } })
 }
