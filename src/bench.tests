@@ -98,12 +98,12 @@ test "the plot puts a lot on the right side of the target, to scale" with scenar
     team = set_up()
 
     // This is 3.00 from the target, which is drawn as 60, so the tolerance is drawn as 20.
-    body = add_lot(team.indigo, "B-1", :body, off_teal(home: Shift { l: -1, a: 2, b: 2 }))
+    body = add_lot(team.indigo, "B-1", :body, off_teal(home: Shift { l: -2, a: 1, b: 2 }))
     tab = team.colorist.open_tab("/styles/1/bench?picked={body}")
     expect tab.attribute(css(".light-home circle.limit"), "r") == "20"
-    expect tab.attribute(css(".light-home circle.lot"), "cx") == "40"
+    expect tab.attribute(css(".light-home circle.lot"), "cx") == "20"
     expect tab.attribute(css(".light-home circle.lot"), "cy") == "-40"
-    expect tab.attribute(css(".light-home .level"), "y1") == "20"
+    expect tab.attribute(css(".light-home .level"), "y1") == "40"
     expect tab.count(css(".too-wide")) == 1 and tab.count(css(".light-home .too-wide")) == 1
   })
 }

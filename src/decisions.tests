@@ -236,3 +236,15 @@ test "an admin hands a style to another buyer, who then decides on its sets"
     bob.send(Server.decisions.approve(1, 1))
   })
 }
+
+test "a declined set still shows the numbers that it was judged on" with scenarios, test_tabs {
+  play(() => {
+    team = set_up()
+    ids = add_matching_lots(team)
+    team.buyer.send(Server.decisions.decline(1, send_set(team, ids), "No."))
+    set_tolerance(team, 0.2)
+    correct_readings(team.madder, ids[2], red_at_home(-5))
+    tab = team.buyer.open_tab("/styles/1/sets/1")
+    expect tab.is_visible("ΔE 0.70 of 1.00 allowed") and tab.count(css(".over")) == 0
+  })
+}

@@ -115,6 +115,7 @@ test "a dyer sees how far off a lot is, before and after saving it" with scenari
     tab.click("Save lot")
     expect tab.texts(css(".lots .amount")) == ["0.50", "1.00", "1.30"]
     expect tab.texts(css(".lots .over")) == ["1.30"]
+    expect tab.attribute(css(".lots .over .gauge span"), "style")?.contains("width: 100%") == true
     expect tab.is_visible("Off target") and tab.is_visible("redder in home light")
     tab.click("Readings of Cuffs lot I-7")
     expect tab.texts(css(".lot-readings .lab-numbers"))[2] == "L* 41.50 a* -25.80 b* -17.00"
@@ -179,5 +180,17 @@ test "a dyer pastes all nine readings at once" with scenarios, test_tabs {
     tab.paste("Shop light a*", "45\t-25\t-10\n44\t-22\t-13\n42\t-26.5\t-17")
     tab.click("Save lot")
     expect lot_as_seen(dyer, "H1-1").entry.readings == red_at_home(0.5)
+  })
+}
+
+test "a lot says so when the buyer has dropped its part" with scenarios, test_tabs {
+  play(() => {
+    team = set_up()
+    _ = (add_lot(team.indigo, "I-1", :body), add_lot(team.indigo, "I-2", :cuffs))
+    buyer = team.buyer.open_tab("/styles/1/edit")
+    buyer.click("Cuffs")
+    buyer.click("Save")
+    expect team.indigo.open_tab("/styles/1").texts(css(".lots .status"))
+      == ["On target", "Part dropped"]
   })
 }

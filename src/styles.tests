@@ -46,6 +46,8 @@ test "a buyer adds a style, and a dyer reads back its standard" with scenarios, 
     expect dyer.texts(css(".target .lab-numbers"))
       == ["L* 48.20 a* 31.00 b* 35.55", "L* 48.20 a* 31.00 b* 35.55", "L* 48.20 a* 34.00 b* 35.55"]
     expect dyer.texts(css(".standard dd")) == ["ΔE 0.80", "Body, Collar, Cuffs"]
+    home_swatch = dyer.attribute(css(".target:nth-child(3) .swatch"), "style")
+    expect home_swatch?.contains("lab(48.2 34 35.55)") == true
     expect not dyer.is_visible("Edit")
   })
 }
