@@ -1,12 +1,15 @@
 // The colorist's matching bench, through the page.
+import calls { Edit }
 import test_tabs { BrowserTab, css, wait }
 import server/scenarios
-import ../share/samples { Shift, off_teal, red_at_home }
+import ../share/samples { Shift, off_teal, red_at_home, teal, teal_standard }
+import ../share/standard { Part, Parts, Standard }
 import ./decisions
 import ./lots { add_lot, correct_readings, withdraw_lot }
 import ./main { play }
 import ./sets { add_matching_lots, send_set }
-import ./team { set_up }
+import ./styles { Details }
+import ./team { cardigan, set_up }
 
 fn verdict(tab: BrowserTab) -> List<Text> { tab.texts(css(".verdict strong, .verdict p")) }
 
@@ -41,6 +44,28 @@ test "a colorist finds that two good lots clash, picks another, and sends the se
     tab.click("Send to buyer")
     expect tab.texts(css("h1")) == ["Set 1 Waiting"] and tab.is_visible("“First run”")
     expect tab.texts(css(".readings-table strong")) == ["B-1", "C-1", "Z-1"]
+  })
+}
+
+test "all 28 distances of a seven-part set are shown, even if only the last one fails"
+    with scenarios, test_tabs {
+  play(() => {
+    team = set_up()
+    parts = Parts.of(copy Part.all) else panic("they're all different")
+    details = Details { ..cardigan, standard: Standard { ..teal_standard, parts } }
+    _ = team.buyer.send(Server.styles.update(1, Edit.of(cardigan, details)))
+    ids = parts.map(part => add_lot(team.indigo, "A-1", part, match part {
+      :pockets => off_teal(shop: Shift { b: 0.5 })
+      :zipper_tape => off_teal(shop: Shift { b: -0.5, l: 0.01 })
+      else => teal
+    }))
+
+    tab = team.colorist.open_tab("/styles/1/bench?picked={ids.join(",")}")
+    rows = tab.texts(css(".distances tbody td")).chunks(5).map(cells => cells[..4].join(" | "))
+    expect rows.size == 28 and rows.last() == "Zipper tape to pockets | 0.00 | 1.01 | 0.00"
+    expect tab.texts(css(".distances .over")) == ["1.01"]
+    expect verdict(tab)[0] == "1 comparison is out of tolerance"
+      and tab.is_disabled("Send to buyer")
   })
 }
 
