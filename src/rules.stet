@@ -31,6 +31,15 @@ pub fn only_own_lots(before: State, after: State, user_id: Str, role: Role) -> B
   })
 }
 
+// A lot that moved would drop out of its style's lists, and out of any set that's waiting on it.
+pub fn lots_stay_with_their_styles(before: State, after: State) -> Bool {
+  after.lots.all_changes(before.lots, (_, old_lot, new_lot) => {
+    style_id = opened(new_lot else return true).style_id
+    earlier = opened(old_lot else return after.styles.has(style_id))
+    style_id == earlier.style_id
+  })
+}
+
 // Whether a set's copies of the standard and of its lots are just what the book has.
 fn is_current(db: State, style_id: Int, lot_set: LotSet) -> Bool {
   db.styles.get(style_id)?.standard == lot_set.standard
@@ -99,6 +108,23 @@ pub fn locks_have_approvals(before: State, after: State) -> Bool {
     lot_set = opened(after.sets.get((lock.style_id, lock.number)) else return false)
     lot_set.decision?.outcome == :approved and lot_set.picks.any(pick => pick.lot_id == lot_id)
   })
+}
+
+pub fn locked_styles_have_approvals(before: State, after: State) -> Bool {
+  after.styles.all_changes(before.styles, (style_id, old_style, new_style) => {
+    is_newly_locked = new_style?.is_locked == true and old_style?.is_locked != true
+    not is_newly_locked or has_approved_set(after, style_id)
+  })
+}
+
+fn has_approved_set(db: State, style_id: Int) -> Bool {
+  claim result == any key: (Int, Int) { key.0 == style_id and is_approved(db.sets.row(key)) }
+
+  db.sets.all().under(style_id).keys().any(key => is_approved(db.sets.get(key)))
+}
+
+fn is_approved(stored: Private<LotSet>?) -> Bool {
+  opened(stored else return false).decision?.outcome == :approved
 }
 
 // The harm that the locks are there to prevent is that production runs on an approval which is no

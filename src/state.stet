@@ -133,6 +133,12 @@ pub State is saved_state.Stored {
     )
     proved require kept_lots
 
+    kept_in_style = tx.keeps_rule(
+      "a lot is entered for a style that exists, and stays with it",
+      rules.lots_stay_with_their_styles(before, after),
+    )
+    proved require kept_in_style
+
     kept_sending = tx.keeps_rule(
       "only a colorist sends a set, with the book's own standard and lots",
       rules.sets_are_sent_by_colorists(before, after, tx.user_id, role),
@@ -167,5 +173,11 @@ pub State is saved_state.Stored {
       rules.locks_have_approvals(before, after),
     )
     proved require kept_unlocked
+
+    kept_standards_open = checks.keeps_rule(
+      "only an approved set locks a standard",
+      rules.locked_styles_have_approvals(before, after),
+    )
+    proved require kept_standards_open
   }
 }

@@ -77,6 +77,15 @@ test "only its dye house enters or changes a lot, and none is removed" {
   expect not is_allowed("ines", role, db => db.lots.remove("H1-1"))
 }
 
+test "a lot is entered for a style that exists, and stays with it" {
+  var two_styles = book()
+  two_styles.styles.insert(2, beas_style)
+  moved = Private("H1", Lot { ..lot_for(:body), style_id: 2 })
+  expect is_allowed_in(two_styles, "ines", :dyer, db => db.lots.put("H1-2", moved))
+  expect not is_allowed_in(two_styles, "ines", :dyer, db => db.lots.put("H1-1", moved))
+  expect not is_allowed("ines", :dyer, db => db.lots.put("H1-2", moved))
+}
+
 fn stamp_of(user_id: Str) -> Stamp { Stamp { user_id, at: Moment.epoch(), note: "" } }
 
 fn coles_set(body: Pick = lot_for(:body).as_pick("H1-1"), tolerance: Tolerance = 1) -> LotSet {
@@ -154,6 +163,20 @@ test "an approval has to lock the standard and every lot, and no other lot" {
   })
 
   expect not is_allowed("bea", :buyer, db => db.locks.put("H1-1", Lock { style_id: 1, number: 1 }))
+}
+
+test "only a style's own approved set locks its standard" {
+  locked = Style { ..beas_style, is_locked: true }
+  expect not is_allowed("bea", :buyer, db => db.styles.put(each(1, 2), locked))
+  expect not is_allowed("bea", :buyer, db => {
+    decide(edit db, "bea", :declined)
+    db.styles.put(1, locked)
+  })
+
+  expect not is_allowed("bea", :buyer, db => {
+    approve(edit db)
+    db.styles.put(each(0, 2), locked)
+  })
 }
 
 test "a set isn't approved once one of its lots has changed" {
