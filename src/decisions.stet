@@ -6,6 +6,7 @@ import server/private_rows { Private }
 import server/store
 import ../share/matching { Pick }
 import ./access
+import ./meaning { has_role, is_buyer_of, is_current, is_waiting, set_at, was_decided }
 import ./sets
 import ./state { Decision, Lock, LotSet, Note, Outcome, Stamp, State }
 
@@ -17,6 +18,19 @@ export mutation approve(
   number: Int,
   note: Note = "",
 ) {
+  spec key = (style_id, number)
+  claim succeeds
+    == (is_buyer_of(old db, user, style_id)
+      and is_waiting(old db, key)
+      and set_at(old db, key) is some(sent)
+      and is_current(old db, style_id, sent.standard, sent.picks))
+  claim if succeeds {
+    was_decided(old db, db, key, Decision {
+      outcome: :approved,
+      stamp: Stamp { user_id: tx.user_id, at: tx.now, note },
+    })
+  }
+
   var style = access.own_style(db, user, style_id)
   lot_set = waiting_set(db, user, style_id, number)
   if sets.change_since(db, user, style_id, lot_set.standard, lot_set.picks) is some(change) {
@@ -53,6 +67,16 @@ export mutation decline(
   number: Int,
   note: Note,
 ) {
+  spec key = (style_id, number)
+  claim succeeds
+    == (is_buyer_of(old db, user, style_id) and is_waiting(old db, key) and not note.is_blank())
+  claim if succeeds {
+    was_decided(old db, db, key, Decision {
+      outcome: :declined,
+      stamp: Stamp { user_id: tx.user_id, at: tx.now, note },
+    })
+  }
+
   _ = access.own_style(db, user, style_id)
   lot_set = waiting_set(db, user, style_id, number)
   if note.is_blank() { fail calls.invalid("Tell the colorist why.", field: "note") }
@@ -60,6 +84,15 @@ export mutation decline(
 }
 
 export mutation take_back(user: User, edit db: State, edit tx: Tx, style_id: Int, number: Int) {
+  spec key = (style_id, number)
+  claim succeeds == (has_role(user, :colorist) and is_waiting(old db, key))
+  claim if succeeds {
+    was_decided(old db, db, key, Decision {
+      outcome: :taken_back,
+      stamp: Stamp { user_id: tx.user_id, at: tx.now, note: "" },
+    })
+  }
+
   access.permit(user, :send_sets)
   lot_set = waiting_set(db, user, style_id, number)
   db.sets.put((style_id, number), decided(lot_set, :taken_back, tx, ""))

@@ -6,6 +6,7 @@ import ../share/standard { Standard }
 import ./access
 import ./account
 import ./houses
+import ./meaning { has_role, is_current, is_standing, set_at }
 import ./state { LotSet, Note, State }
 
 pub type Outcome = state.Outcome
@@ -27,7 +28,18 @@ pub data ShownSet {
   change: Text?,
 }
 
+// Whether this has the numbers and the outcome that were saved, which are what the buyer judges by.
+spec fn ShownSet.is_true_to(self, db: State) -> Bool {
+  set_at(db, (@style_id, @number)) is some(saved)
+    and (@standard, @picks) == (saved.standard, saved.picks)
+    and @decision?.outcome == saved.decision?.outcome
+    and @is_standing == (saved.decision is none or saved.decision?.outcome == :approved)
+}
+
 fn shown(db: State, user: User, style_id: Int, number: Int, saved: LotSet) -> ShownSet {
+  claim (result.style_id, result.number) == (style_id, number)
+  claim if set_at(db, (style_id, number)) == saved { result.is_true_to(db) }
+
   is_waiting = saved.decision is none
   ShownSet {
     id: "{style_id}-{number}",
@@ -56,9 +68,27 @@ fn signature(db: State, stamp: state.Stamp) -> Signature {
 
 // Gives the newest first.
 pub fn newest(db: State, user: User, style_id: Int) -> List<ShownSet> {
+  claim succeeds == access.allows(user, :see_all_lots)
+  claim if succeeds {
+    every it in result { it.style_id == style_id and it.is_true_to(db) }
+  }
+
+  claim if succeeds {
+    every key: (Int, Int) {
+      if key.0 == style_id and db.sets.row(key) is not none { result.any(it => it.number == key.1) }
+    }
+  }
+
   access.permit(user, :see_all_lots)
   var found = List<ShownSet>()
   for row in db.sets.all().under(style_id).reversed() {
+    invariant every it in found { it.style_id == style_id and it.is_true_to(db) }
+    invariant every key: (Int, Int) {
+      if key.0 == style_id and db.sets.row(key) is not none and _rest.rows_left().get(key) is none {
+        found.any(it => it.number == key.1)
+      }
+    }
+
     found.push(shown(db, user, style_id, row.key().1, access.read_set(user, row.value())))
   }
 
@@ -70,6 +100,10 @@ export query of_style(user: User, db: State, style_id: Int) -> List<ShownSet> {
 }
 
 export query one(user: User, db: State, style_id: Int, number: Int) -> ShownSet {
+  claim if succeeds {
+    (result.style_id, result.number) == (style_id, number) and result.is_true_to(db)
+  }
+
   shown(db, user, style_id, number, access.lot_set(db, user, style_id, number))
 }
 
@@ -81,6 +115,10 @@ pub fn change_since(
   wanted: Standard,
   picks: [Pick],
 ) -> Text? {
+  claim if access.allows(user, :see_all_lots) {
+    (result is none) == is_current(db, style_id, wanted, picks)
+  }
+
   if db.styles.get(style_id)?.standard != wanted { return "The buyer has changed the standard." }
   for pick in picks {
     name = "{pick.part.label} lot {pick.code}"
@@ -105,6 +143,18 @@ export mutation send(
   picks: List<Pick>,
   note: Note = "",
 ) -> Int {
+  claim succeeds
+    == (has_role(user, :colorist)
+      and is_current(old db, style_id, standard, picks)
+      and matching.passes(standard, picks)
+      and not is_standing(old db, style_id, standard, picks))
+  claim if succeeds {
+    set_at(db, (style_id, result)) is some(saved)
+      and (saved.standard, saved.picks) == (standard, picks)
+      and saved.sent == state.Stamp { user_id: user.id, at: tx.now, note }
+      and saved.decision is none
+  }
+
   access.permit(user, :send_sets)
   _ = access.style(db, user, style_id)
   if not matching.is_complete(standard, picks) { fail calls.invalid("Pick one lot for each part.") }
@@ -126,6 +176,8 @@ export mutation send(
 }
 
 fn check_is_new(db: State, user: User, style_id: Int, standard: Standard, picks: List<Pick>) {
+  claim if has_role(user, :colorist) { fails == is_standing(db, style_id, standard, picks) }
+
   for other in newest(db, user, style_id) {
     if other.is_standing and other.standard == standard and other.picks == picks {
       fail calls.invalid("These lots have already been sent, as set {other.number}.")

@@ -1,0 +1,62 @@
+// What the words in NOTES.md mean, for the routes' claims. None of this is built, and it calls none
+// of the routes' helpers, so that a slip in one can't change what it's judged by.
+import server/backend { User }
+import server/private_rows { Private }
+import ../share/matching { Pick }
+import ../share/standard { Standard }
+import ./roles { Role }
+import ./state { Decision, Lot, LotSet, State }
+
+pub spec fn has_role(user: User, role: Role) -> Bool { roles.with_rank(user.role) == role }
+
+pub spec fn is_buyer_of(db: State, user: User, style_id: Int) -> Bool {
+  has_role(user, :buyer) and db.styles.row(style_id)?.buyer_id == user.id
+}
+
+pub spec fn lot_at(db: State, id: Str) -> Lot? {
+  stored = try db.lots.row(id)
+  stored.read(private_rows.read_as(stored.owner))
+}
+
+pub spec fn set_at(db: State, key: (Int, Int)) -> LotSet? {
+  stored = try db.sets.row(key)
+  stored.read(private_rows.read_as(stored.owner))
+}
+
+// ## Sets
+
+// The book has this standard for the style, and these lots with just these readings.
+pub spec fn is_current(db: State, style_id: Int, standard: Standard, picks: [Pick]) -> Bool {
+  db.styles.row(style_id)?.standard == standard and every pick in picks {
+    lot_at(db, pick.lot_id) is some(lot)
+      and lot.style_id == style_id
+      and not lot.is_withdrawn
+      and lot.part == pick.part
+      and lot.code == pick.code
+      and lot.readings == pick.readings
+  }
+}
+
+// The same lots are in a set of this style that's waiting or approved.
+pub spec fn is_standing(db: State, style_id: Int, standard: Standard, picks: [Pick]) -> Bool {
+  any key: (Int, Int) {
+    key.0 == style_id
+      and set_at(db, key) is some(other)
+      and (other.decision is none or other.decision?.outcome == :approved)
+      and other.standard == standard
+      and other.picks == picks
+  }
+}
+
+pub spec fn is_waiting(db: State, key: (Int, Int)) -> Bool {
+  set_at(db, key) is some(lot_set) and lot_set.decision is none
+}
+
+// The set is as it was, but now has this decision, and no other set has changed.
+pub spec fn was_decided(before: State, after: State, key: (Int, Int), decision: Decision) -> Bool {
+  set_at(before, key) is some(sent)
+    and set_at(after, key) is some(saved)
+    and saved.decision == decision
+    and (saved.standard, saved.picks, saved.sent) == (sent.standard, sent.picks, sent.sent)
+    and after.sets.differs_only_at(before.sets, key)
+}
