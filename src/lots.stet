@@ -7,6 +7,7 @@ import ../share/color { Readings }
 import ../share/standard { Part }
 import ./access
 import ./houses
+import ./meaning { has_role, is_own_lot, lot_at, may_see_lot }
 import ./state { Label, Note, State }
 
 // What a dyer enters. `code` is the lot number on the dye house's own ticket.
@@ -38,17 +39,79 @@ fn shown(db: State, id: Str, house_id: Str, saved: state.Lot) -> Lot {
   }
 }
 
+// A lot as it belongs in the user's list for a style, or none if it doesn't.
+pub spec fn as_listed(db: State, user: User, style_id: Int, id: Str) -> Lot? {
+  (stored, saved) = (try db.lots.row(id), try lot_at(db, id))
+  if saved.style_id != style_id or not may_see_lot(db, user, id) { return none }
+  Lot {
+    id,
+    style_id,
+    house: db.houses.row(stored.owner) else "",
+    entry: Entry { code: saved.code, part: saved.part, readings: saved.readings, note: saved.note },
+    is_withdrawn: saved.is_withdrawn,
+    is_locked: db.locks.row(id) is not none,
+    entered_at: saved.entered_at,
+  }
+}
+
+// All of them, in the order of their ids.
+pub spec fn all_listed(db: State, user: User, style_id: Int) -> [Lot] {
+  claim are_listed_in_order(db, user, style_id, result)
+
+  rows = db.lots.entries()
+  prove rows.strictly_sorted((one, other) => one.0 < other.0)
+  proof listed_in_order(db, user, style_id, rows)
+  rows.filter_map(row => as_listed(db, user, style_id, row.0))
+}
+
+proof fn listed_in_order(db: State, user: User, style_id: Int, rows: [(Text, Private<state.Lot>)]) {
+  require rows.strictly_sorted((one, other) => one.0 < other.0)
+  claim rows
+    .filter_map(row => as_listed(db, user, style_id, row.0))
+    .strictly_sorted((one, other) => one.id < other.id)
+
+  if rows.size > 0 { listed_in_order(db, user, style_id, rows[..rows.size - 1]) }
+}
+
+pub spec fn are_listed_in_order(db: State, user: User, style_id: Int, all: [Lot]) -> Bool {
+  all.strictly_sorted((one, other) => one.id < other.id)
+    and every lot in all { as_listed(db, user, style_id, lot.id) == lot }
+    and every id: Text {
+      if as_listed(db, user, style_id, id) is some(lot) { all.has(lot) }
+    }
+}
+
 // Those of a style's lots that the user may see, oldest first.
 pub fn visible(db: State, user: User, style_id: Int) -> List<Lot> {
+  claim result == oldest_first(all_listed(db, user, style_id))
+  claim is_permutation(result, all_listed(db, user, style_id))
+
   var found = List<Lot>()
   for row in db.lots.all_with_key(it => it.style, style_id) {
+    invariant every it in found { as_listed(db, user, style_id, it.id) == it }
+    invariant every id: Text {
+      if as_listed(db, user, style_id, id) is some(it) and _rest.rows_left().get(id) is none {
+        found.has(it)
+      }
+    }
+
     stored = row.value()
     saved = access.read_lot(db, user, stored) else continue
-    found.push(shown(db, row.key(), stored.owner, saved))
+    lot = shown(db, row.key(), stored.owner, saved)
+    prove as_listed(db, user, style_id, lot.id) == lot  // This saves the prover a long search.
+    found.push(lot)
   }
 
-  found.sorted_by(lot => lot.entered_at)
+  prove are_listed_in_order(db, user, style_id, found)
+  proof same_members_sorted(
+    found,
+    all_listed(db, user, style_id),
+    (one, other) => one.id < other.id,
+  )
+  oldest_first(found)
 }
+
+pub fn oldest_first(all: [Lot]) -> List<Lot> { all.sorted_by(lot => lot.entered_at) }
 
 export query of_style(user: User, db: State, style_id: Int) -> List<Lot> {
   _ = access.style(db, user, style_id)

@@ -23,6 +23,17 @@ pub spec fn set_at(db: State, key: (Int, Int)) -> LotSet? {
   stored.read(private_rows.read_as(stored.owner))
 }
 
+// ## Lots
+
+// The user is a dyer at the house whose lot this is.
+pub spec fn is_own_lot(db: State, user: User, id: Str) -> Bool {
+  has_role(user, :dyer) and db.lots.row(id) is some(stored) and db.employers.row(user.id) == stored.owner
+}
+
+pub spec fn may_see_lot(db: State, user: User, id: Str) -> Bool {
+  roles.with_rank(user.role) is :colorist | :buyer | :admin or is_own_lot(db, user, id)
+}
+
 // ## Sets
 
 // The book has this standard for the style, and these lots with just these readings.

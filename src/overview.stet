@@ -2,6 +2,7 @@
 import server/backend { User }
 import ./access
 import ./lots
+import ./meaning { has_role }
 import ./sets { ShownSet }
 import ./state { State }
 import ./styles { Style }
@@ -15,21 +16,62 @@ pub data Progress {
   waiting: List<ShownSet>,
 }
 
-// Gives the newest style first.
+pub spec fn Progress.is_true_to(self, db: State, user: User) -> Bool {
+  style_lots = lots.all_listed(db, user, @style.id)
+  db.styles.row(@style.id) is some(saved)
+    and @style == styles.shown(db, user, @style.id, saved)
+    and @lots == style_lots.count(lot => not lot.is_withdrawn)
+    and @approved_lots == style_lots.count(lot => lot.is_locked)
+    and if has_role(user, :dyer) { @approved_sets == 0 and @waiting.is_empty() }
+}
+
+fn progress(db: State, user: User, id: Int, saved: state.Style) -> Progress {
+  proved require db.styles.row(id) == saved
+  claim succeeds and result.style.id == id and result.is_true_to(db, user)
+
+  style_lots = lots.visible(db, user, id)
+  style_sets = if access.allows(user, :see_all_lots) { sets.newest(db, user, id) } else { [] }
+  Progress {
+    style: styles.shown(db, user, id, saved),
+    lots: style_lots.count(lot => not lot.is_withdrawn),
+    approved_lots: style_lots.count(lot => lot.is_locked),
+    approved_sets: style_sets.count(it => it.decision?.outcome == :approved),
+    waiting: style_sets.filter(it => it.decision is none),
+  }
+}
+
+// Whether this has each style's progress, with the newest style first, and nothing else.
+pub spec fn lists_each_style(db: State, user: User, all: [Progress]) -> Bool {
+  all.strictly_sorted((one, other) => one.style.id > other.style.id)
+    and every it in all { it.is_true_to(db, user) }
+    and every id: Int {
+      if db.styles.row(id) is not none { all.any(it => it.style.id == id) }
+    }
+}
+
 export query list(user: User, db: State) -> List<Progress> {
+  claim succeeds == access.allows(user, :see_styles)
+  claim if succeeds { lists_each_style(db, user, result) }
+
   access.permit(user, :see_styles)
   var all = List<Progress>()
   for row in db.styles.all().reversed() {
-    id = row.key()
-    style_lots = lots.visible(db, user, id)
-    style_sets = if access.allows(user, :see_all_lots) { sets.newest(db, user, id) } else { [] }
-    all.push(Progress {
-      style: styles.shown(db, user, id, row.value()),
-      lots: style_lots.count(lot => not lot.is_withdrawn),
-      approved_lots: style_lots.count(lot => lot.is_locked),
-      approved_sets: style_sets.count(it => it.decision?.outcome == :approved),
-      waiting: style_sets.filter(it => it.decision is none),
-    })
+    invariant all.strictly_sorted((one, other) => one.style.id > other.style.id)
+    invariant every it in all {
+      every id: Int {
+        if _rest.rows_left().get(id) is not none { id < it.style.id }
+      }
+    }
+
+    invariant every it in all { it.is_true_to(db, user) }
+
+    invariant every id: Int {
+      if db.styles.row(id) is not none and _rest.rows_left().get(id) is none {
+        all.any(it => it.style.id == id)
+      }
+    }
+
+    all.push(progress(db, user, row.key(), row.value()))
   }
 
   all
