@@ -153,7 +153,11 @@ fn check_entry(db: State, user: User, style_id: Int, id: Str, entry: Entry) {
     fail calls.invalid("This style doesn't need that part. Choose another.")
   }
 
-  for other in visible(db, user, style_id) {
+  check_code_is_free(visible(db, user, style_id), id, entry)
+}
+
+fn check_code_is_free(own_lots: [Lot], id: Str, entry: Entry) {
+  for other in own_lots {
     is_same_code = unicode.name_key(other.entry.code) == unicode.name_key(entry.code)
     if other.id != id and other.entry.part == entry.part and is_same_code {
       advice = if other.is_withdrawn { "Restore" } else { "Correct" }

@@ -1,13 +1,18 @@
 // Proves that no reply to a dyer depends on another house's lots, or on any set. Nothing calls this
 // code. It makes each call in two books, which may differ in all that's hidden from the dyer.
+import calls { Edit, Seen }
 import server/backend { Tx, User }
+import server/private_rows { Private }
+import ../share/matching { Pick }
+import ../share/standard { Standard }
 import ./account
-import ./lots
-import ./meaning { has_role, is_own_lot }
+import ./decisions
+import ./lots { Entry }
+import ./meaning { has_role, is_own_lot, lot_at }
 import ./overview
 import ./sets
-import ./state { State, Style }
-import ./styles
+import ./state { Lock, Lot, LotSet, Note, State, Style }
+import ./styles { Details }
 
 // The two books agree on all that this dyer may know. That leaves out every set, whether a standard
 // is locked, and other houses' lots and their locks.
@@ -20,7 +25,8 @@ pub spec fn look_alike(one: State, other: State, dyer: User) -> Bool {
       unlocked(one.styles.row(id)) == unlocked(other.styles.row(id))
     }
     and every id: Text {
-      if is_own_lot(one, dyer, id) or is_own_lot(other, dyer, id) {
+      is_unused = one.lots.row(id) is none and other.lots.row(id) is none
+      if is_own_lot(one, dyer, id) or is_own_lot(other, dyer, id) or is_unused {
         one.lots.row(id) == other.lots.row(id)
           and (one.locks.row(id) is none) == (other.locks.row(id) is none)
       }
@@ -29,13 +35,29 @@ pub spec fn look_alike(one: State, other: State, dyer: User) -> Bool {
 
 spec fn unlocked(style: Style?) -> Style? { Style { ..try style, is_locked: false } }
 
+// If `look_alike` asked for too much, the proofs below would hide less, and still pass. So this shows
+// that a book looks the same whatever becomes of another house's lot, a set or a standard's lock.
+pub fn secrets_are_left_out(edit db: State, dyer: User, lot_id: Text, lot: Private<Lot>, lock: Lock?, key: (Int, Int), lot_set: Private<LotSet>, is_locked: Bool) -> ProofOnly<Bool> fails nothing {
+  proved require has_role(dyer, :dyer) and not is_own_lot(db, dyer, lot_id)
+  proved require db.employers.row(dyer.id) != lot.owner
+  claim result
+
+  db.lots.put(lot_id, lot)
+  if lock is some(taken) { db.locks.put(lot_id, taken) }
+  db.sets.put(key, lot_set)
+  _ = db.styles.update(key.0, style => { style.is_locked = is_locked })
+  proof_only(look_alike(old db, db, dyer))
+}
+
 type Reply<T, E> = answered(T) | refused(E)
 
 fn reply<T, E>(call: fn() -> T fails E) -> Reply<T, E> {
   :answered(call() catch refusal { return :refused(refusal) })
 }
 
-// Every query that a dyer can call. Add a case for each new one.
+// ## Queries
+
+// Every query that doesn't take `Staff`. Add a case for each new one.
 pub type Query =
   | me
   | overview
@@ -81,6 +103,135 @@ pub fn queries_reveal_nothing(one: State, other: State, dyer: User, query: Query
   proof_only(identical(first, second))
 }
 
+// ## Mutations
+
+// Whether a call gets the same reply in both books, and leaves them looking alike. What's proved of
+// one call then holds for any series of them.
+fn is_same_in_both<T, E>(
+  edit one: State,
+  edit other: State,
+  dyer: User,
+  call: fn(edit State) -> T fails E,
+) -> ProofOnly<Bool> {
+  first = reply(() => call(edit one))
+  second = reply(() => call(edit other))
+  proof_only(identical(first, second) and look_alike(one, other, dyer))
+}
+
+pub fn entering_reveals_nothing(
+  edit one: State,
+  edit other: State,
+  edit tx: Tx,
+  dyer: User,
+  style_id: Int,
+  entry: Entry,
+) -> ProofOnly<Bool> fails nothing {
+  proved require look_alike(one, other, dyer)
+  claim result
+
+  proof same_lots(one, other, dyer, style_id)
+  proof same_count(one, other, dyer)
+  is_same_in_both(
+    edit one,
+    edit other,
+    dyer,
+    db => lots.add(dyer, edit db, edit tx, style_id, entry),
+  )
+}
+
+pub fn correcting_reveals_nothing(
+  edit one: State,
+  edit other: State,
+  dyer: User,
+  id: Text,
+  change: Edit<Entry>,
+) -> ProofOnly<Bool> fails nothing {
+  proved require look_alike(one, other, dyer)
+  claim result
+
+  proof same_lots(one, other, dyer, lot_at(one, id)?.style_id else 0)
+  first = reply(() => lots.correct(dyer, edit one, id, change))
+  second = reply(() => lots.correct(dyer, edit other, id, change))
+
+  // With `is_same_in_both` there'd be nowhere for these steps, which the prover needs.
+  proof {
+    prove (first is :answered(_)) == (second is :answered(_))
+    prove identical(first, second)
+  }
+  proof_only(identical(first, second) and look_alike(one, other, dyer))
+}
+
+pub fn withdrawing_reveals_nothing(
+  edit one: State,
+  edit other: State,
+  dyer: User,
+  seen: Seen<lots.Lot>,
+  is_withdrawn: Bool,
+) -> ProofOnly<Bool> fails nothing {
+  proved require look_alike(one, other, dyer)
+  claim result
+
+  is_same_in_both(
+    edit one,
+    edit other,
+    dyer,
+    db => lots.set_withdrawn(dyer, edit db, seen, is_withdrawn),
+  )
+}
+
+// The book's other mutations, apart from those that take `Staff`. Add a case for each new one.
+pub type NotForDyers =
+  | add_style(Details)
+  | update_style(id: Int, change: Edit<Details>)
+  | send(style_id: Int, standard: Standard, picks: List<Pick>, note: Note)
+  | approve(style_id: Int, number: Int, note: Note)
+  | decline(style_id: Int, number: Int, note: Note)
+  | take_back(style_id: Int, number: Int)
+
+pub fn refusals_reveal_nothing(
+  edit one: State,
+  edit other: State,
+  edit tx: Tx,
+  dyer: User,
+  mutation: NotForDyers,
+) -> ProofOnly<Bool> fails nothing {
+  proved require look_alike(one, other, dyer)
+  claim result
+
+  match mutation {
+    :add_style(details) =>
+      is_same_in_both(edit one, edit other, dyer, db => styles.add(dyer, edit db, details))
+    :update_style(id, change) =>
+      is_same_in_both(edit one, edit other, dyer, db => styles.update(dyer, edit db, id, change))
+    :send(style_id, standard, picks, note) => is_same_in_both(
+      edit one,
+      edit other,
+      dyer,
+      db => sets.send(dyer, edit db, edit tx, style_id, standard, picks, note),
+    )
+    :approve(style_id, number, note) => is_same_in_both(
+      edit one,
+      edit other,
+      dyer,
+      db => decisions.approve(dyer, edit db, edit tx, style_id, number, note),
+    )
+    :decline(style_id, number, note) => is_same_in_both(
+      edit one,
+      edit other,
+      dyer,
+      db => decisions.decline(dyer, edit db, edit tx, style_id, number, note),
+    )
+    :take_back(style_id, number) => is_same_in_both(
+      edit one,
+      edit other,
+      dyer,
+      db => decisions.take_back(dyer, edit db, edit tx, style_id, number),
+    )
+  }
+}
+
+// ## Lemmas
+
 proof fn same_lots(one: State, other: State, dyer: User, style_id: Int) {
   require look_alike(one, other, dyer)
   claim lots.all_listed(one, dyer, style_id) == lots.all_listed(other, dyer, style_id)
@@ -89,7 +240,35 @@ proof fn same_lots(one: State, other: State, dyer: User, style_id: Int) {
     lots.as_listed(one, dyer, style_id, id) == lots.as_listed(other, dyer, style_id, id)
   }
 
-  same_members_sorted(lots.all_listed(one, dyer, style_id), lots.all_listed(other, dyer, style_id), (a, b) => a.id < b.id)
+  same_members_sorted(
+    lots.all_listed(one, dyer, style_id),
+    lots.all_listed(other, dyer, style_id),
+    (a, b) => a.id < b.id,
+  )
+}
+
+// A new lot's id comes from this count.
+proof fn same_count(one: State, other: State, dyer: User) {
+  require look_alike(one, other, dyer)
+  claim if one.employers.row(dyer.id) is some(house_id) {
+    one.lots.rows_with(it => it.house, house_id).size()
+      == other.lots.rows_with(it => it.house, house_id).size()
+  }
+
+  house_id = one.employers.row(dyer.id) else return
+  first = one.lots.rows_with(it => it.house, house_id)
+  second = other.lots.rows_with(it => it.house, house_id)
+  prove every id: Text {
+    if first.has(id) { is_own_lot(one, dyer, id) }
+  }
+
+  prove every id: Text {
+    if second.has(id) { is_own_lot(other, dyer, id) }
+  }
+
+  prove every id: Text { first.get(id) == second.get(id) }
+  pigeonhole(first.keys(), id => id, second.keys())
+  pigeonhole(second.keys(), id => id, first.keys())
 }
 
 proof fn same_progress(
