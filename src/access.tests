@@ -1,4 +1,4 @@
-import calls { Edit }
+import calls { Edit, Seen }
 import server/access_test { Customer }
 import server/request_search
 import server/scenarios { TestClient, anonymous }
@@ -6,12 +6,12 @@ import server/two_worlds
 import ../share/matching { Pick }
 import ../share/samples { teal, teal_standard }
 import ./account { joined, signed_in }
-import ./lots { Entry, add_lot }
+import ./lots { Entry, add_lot, lot_as_seen, withdraw_lot }
 import ./main { play }
 import ./people { Job, invited, invited_dyer }
-import ./team { cardigan, set_up }
+import ./team { Team, cardigan, set_up }
 import ./houses
-import ./sets { send_set }
+import ./sets { add_matching_lots, picks_of, send_set }
 import ./styles
 import ./decisions
 
@@ -58,6 +58,7 @@ test "a dye house can't tell that another has entered a lot" with scenarios {
     )
     _ = team.madder.post_call(Server.lots.add(1, entry))
     _ = team.madder.post_call(Server.lots.correct("H1-1", Edit.of(entry, entry)))
+    try_others_work(team, [])
   })
 }
 
@@ -71,8 +72,75 @@ test "a dye house can't tell that others' lots have been approved" with scenario
       team.buyer.post_call(Server.decisions.approve(1, send_set(team, ids)))
     })
 
-    _ = team.madder.post_call(Server.styles.update(1, Edit.of(cardigan, cardigan)))
-    _ = team.madder.post_call(Server.sets.send(1, teal_standard, []))
+    try_others_work(team, [])
+  })
+}
+
+// Sends Madder Mill's dyer to the routes whose arguments have to agree, and which two_worlds
+// therefore can't make up. Each call names what Indigo Works' dyer saw, so it's a right guess.
+fn pry(team: Team, seen: lots.Lot, picks: List<Pick>) {
+  own = lot_as_seen(team.madder, add_lot(team.madder, "M-9", seen.entry.part))
+  for id in [copy seen.id, copy own.id] {
+    entry = if id == own.id { own.entry } else { seen.entry }
+    _ = team.madder.post_call(Server.lots.correct(id, Edit.of(entry, seen.entry)))
+  }
+
+  _ = team.madder.post_call(Server.lots.set_withdrawn(Seen.of(seen), true))
+  try_others_work(team, picks)
+}
+
+fn try_others_work(team: Team, picks: List<Pick>) {
+  _ = team.madder.post_call(Server.styles.add(cardigan))
+  _ = team.madder.post_call(Server.styles.update(1, Edit.of(cardigan, cardigan)))
+  _ = team.madder.post_call(Server.sets.send(1, teal_standard, picks))
+}
+
+test "a dye house can't tell that another has corrected or withdrawn a lot" with scenarios {
+  set_time_limit(5m)
+  is_withdrawal = each(false, true)
+  two_worlds.run(play, worlds => {
+    team = set_up()
+
+    // Madder Mill has a lot in this set too, and the secret puts the set out of date.
+    ids = add_matching_lots(team)
+    (picks, body) = (picks_of(team, ids), lot_as_seen(team.indigo, ids[0]))
+    _ = send_set(team, ids)
+    corrected = Entry { code: "B-2", part: :zipper_tape, readings: teal, note: "Redyed." }
+    _ = worlds.secretly(owner: team.indigo, outsiders: [copy team.madder, anonymous()], () => {
+      if is_withdrawal {
+        team.indigo.post_call(Server.lots.set_withdrawn(Seen.of(body), true))
+      } else {
+        team.indigo.post_call(Server.lots.correct(body.id, Edit.of(body.entry, corrected)))
+      }
+    })
+
+    pry(team, body, picks)
+  })
+}
+
+type SetSecret = waiting | declined | taken_back
+
+test "a dye house can't tell that a set with its own lot is waiting, declined or taken back"
+    with scenarios {
+  set_time_limit(5m)
+  secret = each(SetSecret.all)
+  two_worlds.run(play, worlds => {
+    team = set_up()
+    ids = add_matching_lots(team)
+    (picks, body) = (picks_of(team, ids), lot_as_seen(team.indigo, ids[0]))
+    if secret != :waiting { _ = send_set(team, ids) }
+    _ = worlds.secretly(
+      owner: team.buyer,
+      outsiders: [copy team.madder, anonymous()],
+      () => match secret {
+        :waiting => team.colorist.post_call(Server.sets.send(1, teal_standard, picks))
+        :declined => team.buyer.post_call(Server.decisions.decline(1, 1, "The tape looks flat."))
+        :taken_back => team.colorist.post_call(Server.decisions.take_back(1, 1))
+      },
+    )
+
+    pry(team, body, picks)
+    withdraw_lot(team.madder, ids[2])
   })
 }
 
