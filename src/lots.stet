@@ -118,7 +118,33 @@ export query of_style(user: User, db: State, style_id: Int) -> List<Lot> {
   visible(db, user, style_id)
 }
 
+// The style needs this part, and none of the user's lots for it has this number, apart from `id`.
+spec fn fits(db: State, user: User, style_id: Int, entry: Entry, id: Text?) -> Bool {
+  db.styles.row(style_id) is some(style)
+    and style.standard.parts.has(entry.part)
+    and every other in all_listed(db, user, style_id) {
+      other.id == id
+        or other.entry.part != entry.part
+        or unicode.name_key(other.entry.code) != unicode.name_key(entry.code)
+    }
+}
+
+spec fn may_change(db: State, user: User, id: Str) -> Bool {
+  is_own_lot(db, user, id) and db.locks.row(id) is none
+}
+
 export mutation add(user: User, edit db: State, edit tx: Tx, style_id: Int, entry: Entry) -> Text {
+  claim succeeds
+    == (has_role(user, :dyer)
+      and (old db).employers.row(user.id) is not none
+      and fits(old db, user, style_id, entry, none))
+  claim if succeeds {
+    as_listed(db, user, style_id, result) is some(listed)
+      and listed.entry == entry
+      and not listed.is_withdrawn
+      and db.lots.differs_only_at((old db).lots, result)
+  }
+
   house_id = access.own_house(db, user)
 
   // Each house has its own count, so that a gap in the ids can't tell it of another's lots.
@@ -131,6 +157,20 @@ export mutation add(user: User, edit db: State, edit tx: Tx, style_id: Int, entr
 }
 
 export mutation correct(user: User, edit db: State, id: Text, change: Edit<Entry>) -> Entry {
+  claim if succeeds { may_change(old db, user, id) }
+  claim if lot_at(old db, id) is some(was) and change.over(Entry(was)) returns typed {
+    succeeds == (may_change(old db, user, id) and fits(old db, user, was.style_id, typed, id))
+      and if succeeds {
+        lot_at(db, id) == state.Lot {
+          ..was,
+          code: typed.code,
+          part: typed.part,
+          readings: typed.readings,
+          note: typed.note,
+        } and db.lots.differs_only_at((old db).lots, id)
+      }
+  }
+
   (house_id, saved) = access.lot_to_change(db, user, id)
   entry = change.over(Entry(saved))
   check_entry(db, user, saved.style_id, id, entry)
@@ -141,6 +181,16 @@ export mutation correct(user: User, edit db: State, id: Text, change: Edit<Entry
 
 // A lot that has been withdrawn stays in the book, but can't be picked until it's restored.
 export mutation set_withdrawn(user: User, edit db: State, seen: Seen<Lot>, is_withdrawn: Bool) {
+  spec lot_id = seen.value.id
+  claim succeeds
+    == (may_change(old db, user, lot_id)
+      and as_listed(old db, user, seen.value.style_id, lot_id) == seen.value)
+  claim if succeeds {
+    lot_at(old db, lot_id) is some(was)
+      and lot_at(db, lot_id) == state.Lot { ..was, is_withdrawn }
+      and db.lots.differs_only_at((old db).lots, lot_id)
+  }
+
   id = seen.value.id
   (house_id, saved) = access.lot_to_change(db, user, id)
   seen.check_unchanged(shown(db, id, house_id, saved))
@@ -149,6 +199,8 @@ export mutation set_withdrawn(user: User, edit db: State, seen: Seen<Lot>, is_wi
 
 // Only the user's own lots are compared, since a refusal would tell them of anyone else's.
 fn check_entry(db: State, user: User, style_id: Int, id: Str, entry: Entry) {
+  claim if has_role(user, :dyer) { succeeds == fits(db, user, style_id, entry, id) }
+
   if not access.style(db, user, style_id).standard.parts.has(entry.part) {
     fail calls.invalid("This style doesn't need that part. Choose another.")
   }

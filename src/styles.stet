@@ -1,9 +1,10 @@
 // Styles, each with the standard that its parts have to match.
 import calls { Edit }
 import server/backend { Staff, Tx, User }
-import ../share/standard { Standard }
+import ../share/standard { Part, Standard }
 import ./access
 import ./account
+import ./meaning { has_role, is_buyer_of }
 import ./roles { Role }
 import ./state { Label, State }
 
@@ -31,7 +32,21 @@ export query one(user: User, db: State, id: Int) -> Style {
   shown(db, user, id, access.style(db, user, id))
 }
 
+// Whether the style has what the buyer typed. Its parts may be in another order.
+spec fn has_details(style: state.Style?, typed: Details) -> Bool {
+  style is some(saved)
+    and (saved.name, saved.color_name) == (typed.name, typed.color_name)
+    and saved.standard.target == typed.standard.target
+    and saved.standard.tolerance == typed.standard.tolerance
+    and every part: Part {
+      saved.standard.parts.has(part) == typed.standard.parts.has(part)
+    }
+}
+
 export mutation add(user: User, edit db: State, details: Details) -> Int {
+  claim succeeds == has_role(user, :buyer)
+  claim if succeeds { has_details(db.styles.row(result), details) }
+
   access.permit(user, :add_styles)
   Details { name, color_name, .. } = details
   standard = details.standard.with_parts_in_order()
@@ -41,6 +56,13 @@ export mutation add(user: User, edit db: State, details: Details) -> Int {
 }
 
 export mutation update(user: User, edit db: State, id: Int, change: Edit<Details>) -> Details {
+  claim if (old db).styles.row(id) is some(was) and change.over(Details(was)) returns typed {
+    if is_buyer_of(old db, user, id)
+        and (not was.is_locked or typed.standard.with_parts_in_order() == was.standard) {
+      succeeds
+    } and if succeeds { has_details(db.styles.row(id), typed) }
+  }
+
   var saved = access.own_style(db, user, id)
   details = change.over(Details(saved))
   standard = details.standard.with_parts_in_order()
