@@ -149,6 +149,25 @@ spec fn is_locked_as_picked(db: State, pick: Pick) -> Bool {
   db.locks.row(pick.lot_id) is not none and lot.readings == pick.readings and not lot.is_withdrawn
 }
 
+// This walks every set, so it's only for a start.
+pub fn check_approvals(db: State) -> Bool {
+  claim result == approvals_are_true(db)
+
+  db.sets.all().keys().all(key => check_approval(db, key))
+}
+
+fn check_approval(db: State, key: (Int, Int)) -> Bool {
+  claim result == is_true_if_approved(db, key)
+
+  lot_set = opened(db.sets.get(key) else return true)
+  if lot_set.decision?.outcome != :approved { return true }
+  style = db.styles.get(key.0) else return false
+  style.is_locked and passes(style.standard, lot_set.picks) and lot_set.picks.all(pick => {
+    lot = opened(db.lots.get(pick.lot_id) else return false)
+    db.locks.has(pick.lot_id) and lot.readings == pick.readings and not lot.is_withdrawn
+  })
+}
+
 pub proof fn a_new_book_is_true() { claim approvals_are_true(State {}) }
 
 // A rule has to see every row. main.stet lets only `State.rules` and `invariants` reach this.

@@ -113,7 +113,9 @@ pub State is saved_state.Stored {
     role = roles.with_rank(tx.role)
 
     only_own_name = names.all_changes(before.names, (member_id, _, _) => member_id == tx.user_id)
-    tx.guard_rule("only an admin can set someone else's name", only_own_name or role is :admin)
+    kept_names =
+      tx.keeps_rule("only an admin can set someone else's name", only_own_name or role is :admin)
+    proved require kept_names
 
     kept_houses = tx.keeps_rule(
       "only an admin says who works for which dye house",
@@ -150,11 +152,6 @@ pub State is saved_state.Stored {
       rules.sets_are_decided_once(before, after, tx.user_id, role),
     )
     proved require kept_deciding
-
-    // Only the tests that break a rule on purpose skip this.
-    if not tx.skips_proof {
-      proved require if rules.approvals_are_true(before) { rules.approvals_are_true(after) }
-    }
   }
 
   // These hold of all the rows, so they're also tested when a new release starts.
@@ -179,5 +176,15 @@ pub State is saved_state.Stored {
       rules.locked_styles_have_approvals(before, after),
     )
     proved require kept_standards_open
+
+    // At a start `before` is empty, and the saved rows may have come from any release or backup.
+    are_true = before.sets.size() > 0 or rules.check_approvals(after)
+    kept_true = checks.keeps_rule("every saved approval is still true", are_true)
+    proved require kept_true
+
+    // This only leaves out a start that's refused, and the tests that break a rule on purpose.
+    if are_true and checks.have_passed() {
+      proved require if rules.approvals_are_true(before) { rules.approvals_are_true(after) }
+    }
   }
 }

@@ -206,3 +206,19 @@ test "what's locked never changes" {
     db => db.styles.put(1, each(looser, beas_style)),
   )
 }
+
+test "the test at a start finds a saved approval that is no longer true" {
+  var saved = book()
+  approve(edit saved)
+  expect rules.check_approvals(saved)
+  body = lot_for(:body)
+  match each(1, 2, 3, 4, 5) {
+    1 => saved.lots.put("H1-1", Private("H1", Lot { ..body, readings: red_at_home(0.01) }))
+    2 => saved.lots.put("H1-1", Private("H1", Lot { ..body, is_withdrawn: true }))
+    3 => saved.lots.remove("H1-1")
+    4 => saved.locks.remove("H1-1")
+    else => saved.styles.put(1, beas_style)
+  }
+
+  expect not rules.check_approvals(saved)
+}
