@@ -27,7 +27,9 @@ pub spec fn set_at(db: State, key: (Int, Int)) -> LotSet? {
 
 // The user is a dyer at the house whose lot this is.
 pub spec fn is_own_lot(db: State, user: User, id: Str) -> Bool {
-  has_role(user, :dyer) and db.lots.row(id) is some(stored) and db.employers.row(user.id) == stored.owner
+  has_role(user, :dyer)
+    and db.lots.row(id) is some(stored)
+    and db.employers.row(user.id) == stored.owner
 }
 
 pub spec fn may_see_lot(db: State, user: User, id: Str) -> Bool {

@@ -35,9 +35,19 @@ pub spec fn look_alike(one: State, other: State, dyer: User) -> Bool {
 
 spec fn unlocked(style: Style?) -> Style? { Style { ..try style, is_locked: false } }
 
-// If `look_alike` asked for too much, the proofs below would hide less, and still pass. So this shows
-// that a book looks the same whatever becomes of another house's lot, a set or a standard's lock.
-pub fn secrets_are_left_out(edit db: State, dyer: User, lot_id: Text, lot: Private<Lot>, lock: Lock?, key: (Int, Int), lot_set: Private<LotSet>, is_locked: Bool) -> ProofOnly<Bool> fails nothing {
+// If `look_alike` asked for too much, the proofs below would hide less, and still pass. So this
+// shows that a book looks the same whatever becomes of another house's lot, a set or a standard's
+// lock.
+pub fn secrets_are_left_out(
+  edit db: State,
+  dyer: User,
+  lot_id: Text,
+  lot: Private<Lot>,
+  lock: Lock?,
+  key: (Int, Int),
+  lot_set: Private<LotSet>,
+  is_locked: Bool,
+) -> ProofOnly<Bool> fails nothing {
   proved require has_role(dyer, :dyer) and not is_own_lot(db, dyer, lot_id)
   proved require db.employers.row(dyer.id) != lot.owner
   claim result
@@ -158,6 +168,7 @@ pub fn correcting_reveals_nothing(
     prove (first is :answered(_)) == (second is :answered(_))
     prove identical(first, second)
   }
+
   proof_only(identical(first, second) and look_alike(one, other, dyer))
 }
 
