@@ -5,6 +5,7 @@
 - **Is the target one color, or one for each light?** A real standard reads differently under each light, so the buyer enters three readings, and a lot is compared with the one for the same light. A buyer who has only one color can copy it to all three.
 - **What are the three numbers?** They're taken to be CIELAB's L\*, a\* and b\*, so the straight-line distance is ΔE\*ab (CIE 1976).
 - **Can an approval be taken back?** The spec has a lock and no unlock, so it can't.
+- **Does a change that's been undone stop an approval?** It's taken not to. If a lot is corrected back or restored, the book again has just what the colorist sent, so the waiting set can be approved.
 - **Which standards may a dye house see?** All of them. The spec hides only other houses' lots.
 
 ## Rules that always hold
@@ -31,13 +32,14 @@
 5. Only a colorist sends a set, and only the style's own buyer approves or declines it.
 6. The buyer approves just what the colorist sent. If a lot or the standard has changed since, the set can't be approved.
 7. A decision is final, and no set is ever removed.
-8. Once a lot is in an approved set, nobody can change or withdraw it.
-9. Once a style has an approved set, nobody can change its target, tolerance or parts.
+8. Once a lot is in an approved set, nobody can change or withdraw it. Nothing else locks a lot.
+9. Once a style has an approved set, nobody can change its target, tolerance or parts. Nothing else locks them.
 
 ### Dye houses
 
 10. A dye house sees only its own lots. It sees no sets, since those hold other houses' readings.
 11. Only a dye house can enter or change its lots.
+12. A lot is entered for a style that exists, and stays with that style.
 
 ## Other rules that a user would notice
 

@@ -84,6 +84,19 @@ test "a set can't be approved once anything in it has changed, even for the bett
   })
 }
 
+test "a set can be approved once the change to it has been undone" with scenarios {
+  play(() => {
+    team = set_up()
+    ids = add_matching_lots(team)
+    _ = send_set(team, ids)
+    correct_readings(team.madder, ids[2], teal)
+    expect team.buyer.send(Server.sets.one(1, 1)).change is not none
+    correct_readings(team.madder, ids[2], red_at_home(-0.4))
+    team.buyer.send(Server.decisions.approve(1, 1))
+    expect outcome_of(team, 1) == :approved
+  })
+}
+
 test "a decision is final, and only an approval locks anything" with scenarios {
   play(() => {
     team = set_up()
