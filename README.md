@@ -23,21 +23,49 @@ Open http://127.0.0.1:8081 and sign in. Under People, add a dye house, and invit
 
 ## What's proved
 
-- A set passes exactly when it has one lot for each part, and each is within tolerance of the target and of every other under all three lights. That a saved set passes is also checked whenever one is built.
-- Rounding a distance to hundredths never carries it across the tolerance.
-- No call can change a lot that's in an approved set, or the standard that it was approved against. So an approved set always still passes on the book's own readings.
-- Only a lot's dye house can change it. Only a colorist can send a set, and only with the book's current numbers. Only the style's buyer can approve or decline it, and a decision is final.
-- Only its buyer can change a style, though an admin can hand it over. Only an admin can say who works for which dye house.
+**Matching** (share/)
+
+- A set passes exactly when it has one lot for each part, and each is within tolerance of the target and of every other under all three lights.
+- The list of distances compares each lot with the target, and each pair once, and has nothing else. A set with all its parts passes exactly when every listed distance is within tolerance, and exactly when the widest is. Rounding to hundredths never carries a distance across the tolerance.
+- For any number of parts, a set that the search finds is made of the lots that it was given, and passes. Unless it says that it was cut short, no set of those lots is closer, and if it finds none then none passes.
+
+These stop at the functions' answers. What the page passes to them, and how it draws their answers, is only tested.
+
+**What no call can do** (src/state.stet), including any that's added later
+
+- Change a lot that's in an approved set, or the standard that it was approved against. So an approved set always still passes on the book's own readings.
+- Lock a lot or a standard, other than by an approved set that has it.
+- Enter or change a lot, except for a dyer of its house, or move it to another style.
+- Send a set, except for a colorist and with the book's current numbers. Approve or decline it, except for the style's buyer. Change a decision.
+- Change a style, except for its buyer, though an admin can hand it over. Say who works for which dye house, or set someone else's name, except for an admin.
+
+**What's accepted** (the claims on each mutation)
+
+- A colorist can send any current, passing set that isn't already waiting or approved. The style's buyer can approve any waiting set that's still current, and decline any waiting set with a reason. A colorist can take any waiting set back. What's saved is the set or the decision that was asked for.
+- A dyer who has a house can enter a lot for any part that a style needs, unless the house already has that number for it. They can correct an unlocked lot on the same terms, and withdraw or restore one. A buyer can add a style and change their own, apart from a locked standard. Each is saved as it was typed.
+
+An edit is still refused if someone else changed the row first. These proofs leave out a call that panics, and whether two spellings of a lot number are the same.
+
+**What a dyer can learn** (src/privacy.stet)
+
+- Take two books that differ in any way in other houses' lots, in those lots' locks, in sets, and in which standards are locked. A dyer gets the same answer or refusal from both, for any series of calls about styles, lots and sets. So no count, id, order or message gives those away. A dyer is meant to learn that their own lot has been approved.
 - The one function that opens a saved lot for a user gives it just to colorists, buyers, admins and that house's dyers. The one that opens a set refuses every dyer.
 
-These take the word of Stet's store and sign-in for what's saved and who is calling.
+The first covers the exports that privacy.stet lists, which are all but those for admins and for signing in. It doesn't cover one that's added later, a panic, or how long a reply takes.
+
+All of the server's proofs take the word of Stet's store and sign-in for what's saved and who is calling.
+
+## What's checked as it runs
+
+- A set is tested against its standard whenever one is built, and so is the search's answer.
+- Rows that another release or a backup saved are tested when the server starts, and it won't start if an approval is no longer true or something is locked without one. Who saved those rows isn't checked.
 
 ## What's only tested
 
-- That a proper request is accepted, and saves what was typed.
-- That a dye house learns nothing of another's lots from a count, an id or a refusal. How long a reply takes isn't tested.
-- Everything on the page, including which distances are listed, the drawings and pasting.
-- That the bench's search finds the closest set. It's compared with trying every set, and that its answer passes is checked on every call.
+- Everything on the page, including the tables, the drawings, pasting, and which lots the bench gives the search.
+- That the search finishes in time, on seven parts with forty lots each.
+- That no request panics, and that an admin's proper requests are accepted.
+- That the running server tells a dyer nothing more, on any route, when another house enters, corrects or withdraws a lot, or a set is sent, approved, declined or taken back. How long a reply takes is neither proved nor tested.
 - Accounts, races between people, lost replies and restarts. test/season.py also runs 8,400 lots through the built server, and compares its verdicts with its own.
 
 A screen can't show a dyed color exactly, so judge by the numbers and not by the swatches.
@@ -45,7 +73,7 @@ A screen can't show a dyed color exactly, so judge by the numbers and not by the
 ## The code
 
 - share/ has the color arithmetic, which both sides use. Start at matching.stet.
-- src/ is the server. state.stet and rules.stet have the data and its rules, and access.stet says who may see and do what.
+- src/ is the server. state.stet and rules.stet have the data and its rules, and access.stet says who may see and do what. meaning.stet and privacy.stet are only for proofs.
 - site/ is the page, which starts in site/src/app.stet.
 
 The page uses Stet's look, data tables, dialogs, menus, toasts and icons. It leaves out three parts that might have fitted. The combobox would hide the lots that a colorist needs to compare side by side, and the lists of parts, houses and buyers are short. The data table's grid edits saved rows, while the nine readings are one form. The plots scale themselves to fit, so they aren't zoomable.

@@ -128,7 +128,7 @@ fn is_approved(stored: Private<LotSet>?) -> Bool {
 }
 
 // The harm that the locks are there to prevent is that production runs on an approval which is no
-// longer true. So this is proved to hold after every change, however many have come before it.
+// longer true. So this is proved to hold at a start, and after every change.
 pub spec fn approvals_are_true(db: State) -> Bool {
   every key: (Int, Int) { is_true_if_approved(db, key) }
 }
@@ -149,7 +149,7 @@ spec fn is_locked_as_picked(db: State, pick: Pick) -> Bool {
   db.locks.row(pick.lot_id) is not none and lot.readings == pick.readings and not lot.is_withdrawn
 }
 
-// This walks every set, so it's only for a start.
+// This walks every set, so it's only run at a start, and while the book has no sets.
 pub fn check_approvals(db: State) -> Bool {
   claim result == approvals_are_true(db)
 
