@@ -88,6 +88,13 @@ pub fn visible(db: State, user: User, style_id: Int) -> List<Lot> {
 
   var found = List<Lot>()
   for row in db.lots.all_with_key(it => it.style, style_id) {
+    invariant found.strictly_sorted((one, other) => one.id < other.id)
+    invariant every it in found {
+      every id: Text {
+        if _rest.rows_left().get(id) is not none { it.id < id }
+      }
+    }
+
     invariant every it in found { as_listed(db, user, style_id, it.id) == it }
     invariant every id: Text {
       if as_listed(db, user, style_id, id) is some(it) and _rest.rows_left().get(id) is none {
