@@ -64,7 +64,7 @@ All of the server's proofs take the word of Stet's store and sign-in for what's 
 
 - Everything on the page, including the tables, the drawings, pasting, and which lots the bench gives the search.
 - That the search finishes in time, on seven parts with forty lots each.
-- That no request panics, and that an admin's proper requests are accepted.
+- That an admin's proper requests are accepted, and that no request panics. The random search for a panic doesn't get every route to save a change, and `stet test` lists those that it misses.
 - That the running server tells a dyer nothing more, on any route, when another house enters, corrects or withdraws a lot, or a set is sent, approved, declined or taken back. How long a reply takes is neither proved nor tested.
 - Accounts, races between people, lost replies and restarts. test/season.py also runs 8,400 lots through the built server, and compares its verdicts with its own.
 
