@@ -164,9 +164,7 @@ const for_colorists = "/_calls/sets/send /_calls/decisions/take_back"
 fn set_up_house(name: Str) -> Customer {
   (admin, waiting, signed_out) = (signed_in("admin"), joined("new-{name}"), joined("old-{name}"))
   expect signed_out.post("/_calls/sign_out", "").status() == 204
-  (first_name, house_name) = (label("{name} mill"), label("{name} dyeworks"))
-  house_id = admin.send(Server.houses.add(first_name))
-  _ = admin.send(Server.houses.rename(house_id, Edit.of(first_name, house_name)))
+  house_id = admin.send(Server.houses.add(label("{name} dyeworks")))
   (dyer, _) = invited_dyer(name, house_id)
   (leaver, leaver_id) = invited_dyer("left-{name}", house_id)
   ((buyer, buyer_id), (colorist, _)) =
@@ -200,10 +198,6 @@ fn work_on_a_style(name: Str, dyer: TestClient, colorist: TestClient, buyer: Tes
   spare = Entry { code: label("{name} spare"), part: :body, readings: teal }
   spare_id = dyer.send(Server.lots.add(style_id, spare))
   _ = dyer.send(Server.lots.correct(spare_id, Edit.of(spare, Entry { ..spare, part: :cuffs })))
-  for is_withdrawn in [true, false] {
-    seen = Seen.of(dyer.send(Server.lots.of_style(style_id))[0])
-    dyer.send(Server.lots.set_withdrawn(seen, is_withdrawn))
-  }
 
   code = label("{name} 1")
   picks = teal_standard.parts.map(part => {
