@@ -2,8 +2,10 @@ import test_tabs { BrowserTab, css }
 import server/scenarios { TestClient, wait }
 import ../share/samples { Shift, off_teal, red_at_home, teal }
 import ./account { signed_in }
+import ./decisions
 import ./main { play }
 import ./people { Job, id_of, invited_dyer }
+import ./sets { add_matching_lots, send_set }
 import ./styles { type_lab }
 import ./team { set_up }
 
@@ -82,6 +84,17 @@ test "a house can't enter a lot twice for one part, but others can use its numbe
       and e.message.ends_with("Correct it instead.")
     withdraw_lot(team.indigo, id)
     expect add_lot(team.indigo, "A-1", :body) fails e and e.message.ends_with("Restore it instead.")
+  })
+}
+
+test "an approved lot can't be entered again under a number that only looks the same"
+    with scenarios {
+  play(() => {
+    team = set_up()
+    team.buyer.send(Server.decisions.approve(1, send_set(team, add_matching_lots(team))))
+    code: Label = each("B-1\u{200b}", "B\u{2011}1", "Ｂ－１")
+    expect add_lot(team.indigo, code, :body, red_at_home(4)) fails e
+      and e.message.starts_with("You've already entered that lot")
   })
 }
 

@@ -92,6 +92,15 @@ test "a dye house can be renamed, but not to another's name" with scenarios, tes
   })
 }
 
+test "a second dye house can't have a name that only looks the same" with scenarios {
+  play(() => {
+    admin = signed_in("admin")
+    _ = admin.send(Server.houses.add("Indigo Works"))
+    expect admin.send(Server.houses.add(each("Indigo  Works", "Indigo\u{a0}Works"))) fails e
+      and e.message == "There's already a dye house with that name."
+  })
+}
+
 test "an admin can disable another, even the first, but not themselves" with scenarios {
   play(() => {
     ((ann, ann_id), first) = (invited("ann", :admin), signed_in("admin"))
