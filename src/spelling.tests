@@ -1,0 +1,75 @@
+// Names that people have to tell apart, which are lot numbers and the dye houses' names.
+import calls { Edit }
+import server/scenarios
+import ../share/samples { teal }
+import ./account { signed_in }
+import ./houses
+import ./lots { Entry, add_lot }
+import ./main { play }
+import ./state { Label }
+import ./team { set_up }
+
+type Symbol = letter | accented | digit | dash | space | nothing
+
+// What a keyboard, a spreadsheet or a word processor may give for each.
+fn spellings(symbol: Symbol) -> List<Text> {
+  match symbol {
+    :letter => ["k", "K", "Ｋ"]
+    :accented => ["é", "É", "e\u{301}"]
+    :digit => ["7", "７"]
+    :dash => ["-", "\u{2010}", "\u{2011}", "–", "—", "−", "－"]
+    :space => [" ", "  ", "\t", "\n", "\u{a0}", "\u{3000}", " \u{200b} "]
+    :nothing => ["", "\u{ad}", "\u{200b}", "\u{200e}", "\u{2060}", "\u{feff}", "\u{1}"]
+  }
+}
+
+// One symbol, and which of its spellings each of two people uses.
+data Typed { symbol: Symbol, first: u8, second: u8 }
+type Name = List<Typed> where it.size <= 12
+
+fn spelled(name: Name, choice: fn(Typed) -> u8) -> Label {
+  pieces = name.map(typed => {
+    all = spellings(typed.symbol)
+    copy all[Int(choice(typed)) % all.size]
+  })
+
+  Label.of("{pieces.join("")}x") else panic("it's short, and isn't blank")
+}
+
+test "however a name is spelled, it can't be entered twice or given to another" (name: Name)
+    with scenarios {
+  set_time_limit(5m)
+  (first, second) = (spelled(name, it => it.first), spelled(name, it => it.second))
+  play(() => {
+    (dyer, admin) = (set_up().indigo, signed_in("admin"))
+    _ = (add_lot(dyer, first, :body), admin.send(Server.houses.add(first)))
+
+    other = Entry { code: "Other", part: :body, readings: teal }
+    renumbering = Edit.of(other, Entry { ..other, code: second })
+    other_id = dyer.send(Server.lots.add(1, other))
+    expect add_lot(dyer, second, :body) fails e and e.message.contains("already entered")
+    expect dyer.send(Server.lots.correct(other_id, renumbering)) fails e
+      and e.message.contains("already entered")
+
+    expect admin.send(Server.houses.add(second)) fails e and e.message.contains("already a dye")
+    expect admin.send(Server.houses.rename("H1", Edit.of("Indigo Works", second))) fails e
+      and e.message.contains("already a dye")
+  })
+}
+
+test "names that can be told apart are all accepted, and are kept as they were typed"
+    with scenarios {
+  play(() => {
+    (dyer, admin) = (set_up().indigo, signed_in("admin"))
+    names: List<Label> = [
+      "A-1", "A 1", "A1", "A--1", "A/1", "A-01", "Á-1", "Ａ－２", "靛蓝", "靛青", "か", "が",
+    ]
+    for name in names {
+      _ = (add_lot(dyer, name, :body), admin.send(Server.houses.add(name)))
+    }
+
+    codes = dyer.send(Server.lots.of_style(1)).map(lot => copy lot.entry.code)
+    house_names = admin.send(Server.houses.list()).map(house => copy house.name)
+    expect names.all(name => codes.has(name) and house_names.has(name))
+  })
+}
