@@ -47,7 +47,7 @@
 - Distances are compared exactly, and shown rounded up to the next hundredth.
 - A style has at least two parts, out of body, sleeves, collar, cuffs, hem, pockets and zipper tape.
 - A style can have several approved sets, as for several production runs, and they can share lots.
-- A dye house can't enter the same lot number twice for one part of a style.
+- A dye house can't enter the same lot number twice for one part of a style, and two dye houses can't have the same name. Case, full-width letters, the kind of a dash, the kind or length of a space, and invisible characters make no difference. Letters of different alphabets do, even if they look alike.
 - A lot is never deleted. Its dye house can withdraw it, so that it can't be picked, and restore it.
 - The same lots can't be sent again while their set is waiting or approved, but can be once it's declined or taken back.
 - A buyer who declines a set has to say why. Any colorist can take back a set that's waiting.

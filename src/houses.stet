@@ -1,7 +1,7 @@
 // The dye houses, which an admin adds. people.stet says who works for each.
 import calls { Edit }
-import unicode
 import server/backend { Staff }
+import ./spelling
 import ./state { Label, State }
 
 pub type HouseName = state.Label
@@ -32,7 +32,7 @@ export mutation rename(_: Staff, edit db: State, id: Text, change: Edit<HouseNam
 // With two houses of one name, an admin could easily show a dyer a competitor's lots.
 fn check_name_is_free(db: State, id: Str, name: Label) {
   for row in db.houses.all() {
-    if row.key() != id and unicode.name_key(row.value()) == unicode.name_key(name) {
+    if row.key() != id and spelling.key(row.value()) == spelling.key(name) {
       fail calls.invalid("There's already a dye house with that name.")
     }
   }

@@ -1,6 +1,5 @@
 // Dyed lots. A dye house enters its own, and access.stet keeps them from other houses.
 import calls { Edit, Seen }
-import unicode
 import server/backend { Tx, User }
 import server/private_rows { Private }
 import ../share/color { Readings }
@@ -8,6 +7,7 @@ import ../share/standard { Part }
 import ./access
 import ./houses
 import ./meaning { has_role, is_own_lot, lot_at, may_see_lot }
+import ./spelling
 import ./state { Label, Note, State }
 
 // What a dyer enters. `code` is the lot number on the dye house's own ticket.
@@ -132,7 +132,7 @@ spec fn fits(db: State, user: User, style_id: Int, entry: Entry, id: Text?) -> B
     and every other in all_listed(db, user, style_id) {
       other.id == id
         or other.entry.part != entry.part
-        or unicode.name_key(other.entry.code) != unicode.name_key(entry.code)
+        or spelling.key(other.entry.code) != spelling.key(entry.code)
     }
 }
 
@@ -216,9 +216,11 @@ fn check_entry(db: State, user: User, style_id: Int, id: Str, entry: Entry) {
 }
 
 fn check_code_is_free(own_lots: [Lot], id: Str, entry: Entry) {
+  code = spelling.key(entry.code)
   for other in own_lots {
-    is_same_code = unicode.name_key(other.entry.code) == unicode.name_key(entry.code)
-    if other.id != id and other.entry.part == entry.part and is_same_code {
+    if other.id != id
+        and other.entry.part == entry.part
+        and spelling.key(other.entry.code) == code {
       advice = if other.is_withdrawn { "Restore" } else { "Correct" }
       fail calls.invalid("You've already entered that lot for this part. {advice} it instead.")
     }
