@@ -3,6 +3,8 @@
 import calls
 import server/backend { User }
 import server/private_rows { Private }
+import server/store
+import ./meaning { lot_at, may_see_lot }
 import ./roles { Role }
 import ./state { Lot, LotSet, State, Style }
 
@@ -72,6 +74,22 @@ pub fn read_lot(db: State, user: User, stored: Private<Lot>) -> Lot? {
 
   if not allows(user, :see_all_lots) and house_of(db, user) != stored.owner { return none }
   stored.read(private_rows.read_as(stored.owner))
+}
+
+pub type LotWalk = store.Iter<Text, Private<Lot>, store.InMemory, store.ByIndex<Text>>
+
+// Walks just those of a style's lots that the user may see. If a dyer's walk passed over the
+// others, the time that it took would tell them how many there are. It's none if they may see none.
+pub fn lots_of(db: State, user: User, style_id: Int) -> LotWalk? {
+  from db
+
+  claim every id: Text {
+    (result is some(walk) and walk.rows_left().get(id) is not none)
+      == (lot_at(db, id)?.style_id == style_id and may_see_lot(db, user, id))
+  }
+
+  if allows(user, :see_all_lots) { return db.lots.all_with_key(it => it.style, style_id) }
+  db.lots.all_with_key(it => it.house_and_style, (try house_of(db, user), style_id))
 }
 
 pub fn own_house(db: State, user: User) -> Text {

@@ -86,8 +86,9 @@ pub fn visible(db: State, user: User, style_id: Int) -> List<Lot> {
   claim result == oldest_first(all_listed(db, user, style_id))
   claim is_permutation(result, all_listed(db, user, style_id))
 
+  rows = access.lots_of(db, user, style_id) else return []
   var found = List<Lot>()
-  for row in db.lots.all_with_key(it => it.style, style_id) {
+  for row in rows {
     invariant found.strictly_sorted((one, other) => one.id < other.id)
     invariant every it in found {
       every id: Text {
@@ -103,7 +104,7 @@ pub fn visible(db: State, user: User, style_id: Int) -> List<Lot> {
     }
 
     stored = row.value()
-    saved = access.read_lot(db, user, stored) else continue
+    saved = access.read_lot(db, user, stored) else never
     lot = shown(db, row.key(), stored.owner, saved)
     prove as_listed(db, user, style_id, lot.id) == lot  // This saves the prover a long search.
     found.push(lot)

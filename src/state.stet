@@ -43,13 +43,18 @@ pub fn Lot.as_pick(self, id: Str) -> Pick {
   Pick { part: @part, lot_id: id, code: @code, readings: @readings }
 }
 
-pub data LotIndexes { style: store.Index<Int>, house: store.Index<Text> }
+pub data LotIndexes {
+  style: store.Index<Int>,
+  house: store.Index<Text>,
+  house_and_style: store.Index<(Text, Int)>,
+}
 
 pub LotIndexes is store.Indexes<Text, Private<Lot>> {
   fn add_keys(edit self, _id: Text, stored: Private<Lot>) {
     style_id = stored.read_for_index(@style).style_id
     @style.add(style_id)
     @house.add(stored.owner)
+    @house_and_style.add((stored.owner, style_id))
   }
 }
 
