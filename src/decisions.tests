@@ -176,6 +176,22 @@ test "the colorist sees why a set was declined, and takes another back" with sce
   })
 }
 
+test "a stray click outside the dialog doesn't lose the buyer's reason" with scenarios, test_tabs {
+  play(() => {
+    team = set_up()
+    tab = team.buyer.open_tab("/styles/1/sets/{send_set(team, add_matching_lots(team))}")
+    tab.click("Decline…")
+    tab.type("Tell the colorist why", "The tape looks flat.")
+    tab.point_at(css("dialog"), -50.0, -50.0)
+    tab.pointer_down()
+    tab.pointer_up()
+    expect tab.is_visible("Decline set")
+    expect tab.value("Tell the colorist why") == "The tape looks flat."
+    tab.press_in("Tell the colorist why", "escape")
+    expect not tab.is_visible("Decline set")
+  })
+}
+
 test "an approval that's overtaken by a correction is refused, and says why"
     with scenarios, test_tabs {
   play(() => {
