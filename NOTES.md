@@ -56,4 +56,5 @@
 - If the buyer drops a part from a style, its lots stay in the book but can't be picked.
 - Lots belong to the dye house and not to the dyer, so colleagues share them, and a dyer who moves leaves them behind. A dyer is told when one of their lots is approved, and nothing else about any set.
 - An admin can't enter lots, send sets or approve them, and can't change their own role.
+- A click outside a form's dialog doesn't close it. Cancel and Escape do, and discard what was typed.
 - The closest set is the one whose widest gap is smallest. If there are too many sets to try, the bench says so.

@@ -1,6 +1,6 @@
 // What the buyer and the colorist can do to a set that's waiting.
 import icons { Icon }
-import widgets/dialog { Dialog }
+import widgets/dialog { AlertDialog }
 import ../../src/decisions
 import ../../src/sets { ShownSet }
 
@@ -23,7 +23,7 @@ pub view BuyerButtons(lot_set: ShownSet) {
 }
 
 view ApproveDialog(lot_set: ShownSet, on.close) {
-  <Dialog aria-label="Approve this set?" on.close={on.close()}>
+  <AlertDialog aria-label="Approve this set?" on.close={on.close()}>
     <h2>"Approve set {lot_set.number}?"</h2>
     <p>"This locks its {lot_set.picks.size} lots and the style's standard. It can't be undone."</p>
     <form on.submit={await Server.decisions.approve(lot_set.style_id, lot_set.number, form)}>
@@ -33,11 +33,11 @@ view ApproveDialog(lot_set: ShownSet, on.close) {
         <button class="primary">"Approve and lock"</button>
       </footer>
     </form>
-  </Dialog>
+  </AlertDialog>
 }
 
 view DeclineDialog(lot_set: ShownSet, on.close) {
-  <Dialog aria-label="Decline this set?" on.close={on.close()}>
+  <AlertDialog aria-label="Decline this set?" on.close={on.close()}>
     <h2>"Decline set {lot_set.number}?"</h2>
     <form on.submit={await Server.decisions.decline(lot_set.style_id, lot_set.number, form)}>
       <div><label>"Tell the colorist why" <textarea name="note" required></textarea></label></div>
@@ -46,7 +46,7 @@ view DeclineDialog(lot_set: ShownSet, on.close) {
         <button class="danger">"Decline set"</button>
       </footer>
     </form>
-  </Dialog>
+  </AlertDialog>
 }
 
 pub view TakeBackButton(lot_set: ShownSet) {

@@ -1,5 +1,5 @@
 // How an admin gives a style to another buyer, as when its own has left.
-import widgets/dialog { Dialog }
+import widgets/dialog { AlertDialog }
 import ../../src/people
 import ../../src/styles { Style }
 
@@ -16,7 +16,7 @@ view HandOverDialog(style: Style, on.close) {
   live everyone = Server.people.list()
   live buyers = (@everyone else []).filter(it => it.job.role is :buyer and not it.is_disabled)
 
-  <Dialog aria-label="Change buyer" on.close={on.close()}>
+  <AlertDialog aria-label="Change buyer" on.close={on.close()}>
     <h2>"Change buyer"</h2>
     <p>"They'll take {style.buyer}'s place in editing this style and deciding on its sets."</p>
     <form
@@ -39,5 +39,5 @@ view HandOverDialog(style: Style, on.close) {
         <button class="primary">"Hand over"</button>
       </footer>
     </form>
-  </Dialog>
+  </AlertDialog>
 }

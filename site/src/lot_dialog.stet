@@ -1,5 +1,4 @@
-// The form where a dyer enters a lot or corrects one. These dialogs ignore a click outside them,
-// which would otherwise throw away nine numbers.
+// The form where a dyer enters a lot or corrects one.
 import editing { Draft }
 import widgets/dialog { AlertDialog }
 import widgets/toasts

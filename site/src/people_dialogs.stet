@@ -1,6 +1,6 @@
 // Inviting someone, and changing what they do.
 import editing { Draft }
-import widgets/dialog { Dialog }
+import widgets/dialog { AlertDialog }
 import widgets/toasts
 import ../../src/houses { House }
 import ../../src/people { Job, Person }
@@ -10,7 +10,7 @@ import ./layout { Field }
 pub view InviteDialog(all_houses: [House], on.close) {
   var draft = Draft.of(Job { role: :colorist })
 
-  <Dialog aria-label="Invite someone" on.close={on.close()}>
+  <AlertDialog aria-label="Invite someone" on.close={on.close()}>
     <h2>"Invite someone"</h2>
     <form
       edits={edit @draft}
@@ -29,13 +29,13 @@ pub view InviteDialog(all_houses: [House], on.close) {
         <button class="primary">"Invite"</button>
       </footer>
     </form>
-  </Dialog>
+  </AlertDialog>
 }
 
 pub view JobDialog(person: Person, all_houses: [House], on.close) {
   var draft = Draft.of(person.job)
 
-  <Dialog aria-label="Change role" on.close={on.close()}>
+  <AlertDialog aria-label="Change role" on.close={on.close()}>
     <h2>"{person.name}'s role"</h2>
     <form
       edits={edit @draft}
@@ -51,7 +51,7 @@ pub view JobDialog(person: Person, all_houses: [House], on.close) {
         <button class="primary">"Save"</button>
       </footer>
     </form>
-  </Dialog>
+  </AlertDialog>
 }
 
 view JobFields(edit job: Draft<Job>, all_houses: [House]) {
