@@ -23,6 +23,15 @@ test "anything else is refused, and not guessed at" {
   expect parse_readings(text) is none
 }
 
+test "a row of whole numbers from a CSV file is read" {
+  text = each("45,-25,-10,44,-22,-13,42,-27,-17", "45,-25,-10\n44,-22,-13\n42,-27,-17")
+  expect parse_readings(text) == teal
+}
+
+test "a number with a decimal comma isn't taken for two, when another has a point" {
+  expect parse_readings("45,2\t25\t10\n44\t22\t13\n42.5\t1") is none
+}
+
 test "any readings can be pasted exactly" (readings: Readings) {
   rows = color.Light.all.map(light => {
     lab = readings.under(light)
