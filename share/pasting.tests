@@ -40,3 +40,41 @@ test "any readings can be pasted exactly" (readings: Readings) {
 
   expect parse_readings(rows.join("\n")) == readings
 }
+
+type Mark = no_decimals | point | comma
+type Whole = Int where 0 <= it <= 99
+type Digit = Int where 0 <= it <= 9
+data Written { whole: Whole, tenths: Digit, mark: Mark }
+
+// What goes between the numbers of a row, and between the rows.
+const layouts: [(Str, Str)] = [
+  ("\t", "\r\n"), (" ", " "), (";", "\n"), (", ", ",\n"), (",", "\n"), (",", ","),
+]
+
+test "a paste gives just the numbers that were written, if there are nine" (
+  written: [Written; 12],
+) {
+  ((between, row_end), count) = (each(layouts), each(1..=12))
+  var text = "", numbers = List<Hundredths>()
+  for at, Written { whole, tenths, mark } in written[..count] {
+    if at > 0 {
+      text.add(if at % 3 == 0 { row_end } else { between })
+    }
+
+    // A file that has bare commas between its numbers can't have them inside too.
+    text.add(match mark {
+      :no_decimals => "{whole}"
+      :comma if between != "," => "{whole},{tenths}"
+      else => "{whole}.{tenths}"
+    })
+
+    numbers.push(Hundredths.units(whole * 100 + if mark is :no_decimals { 0 } else { tenths * 10 }))
+  }
+
+  read = parse_readings(text).map(readings => color.Light.all.flat_map(light => {
+    lab = readings.under(light)
+    List<Hundredths>() + [lab.l, lab.a, lab.b]
+  }))
+
+  expect read == if count == 9 { some(numbers) } else { none }
+}
