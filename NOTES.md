@@ -51,7 +51,7 @@
 - A lot is never deleted. Its dye house can withdraw it, so that it can't be picked, and restore it.
 - The same lots can't be sent again while their set is waiting or approved, but can be once it's declined or taken back.
 - A buyer who declines a set has to say why. Any colorist can take back a set that's waiting.
-- Nine readings can be pasted at once. Any extra decimal places are then rounded off, and a table with headings is refused.
+- Nine readings can be pasted at once, with decimal points or decimal commas. Any extra decimal places are then rounded off, and a table with headings is refused.
 - A waiting set is out of date once the standard changes, or one of its lots is withdrawn or has its readings, part or number corrected. A change to a lot's note doesn't count.
 - If the buyer drops a part from a style, its lots stay in the book but can't be picked.
 - Lots belong to the dye house and not to the dyer, so colleagues share them, and a dyer who moves leaves them behind. A dyer is told when one of their lots is approved, and nothing else about any set.

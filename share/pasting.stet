@@ -14,11 +14,16 @@ pub fn parse_readings(text: Str) -> Readings? {
   }
 }
 
-// Where a text has no decimal points, its commas are taken for them, as in 45,20.
 pub fn cells(text: Str) -> List<Text> {
-  spaced =
-    text.replace(",", if text.has('.') { " " } else { "." }).replace(";", " ").replace("−", "-")
-  spaced.words().list().map(word => Text(word))
+  spaced = text.replace(";", " ").replace("−", "-")
+  spaced.words().list().flat_map(word => cells_in(word.strip_suffix(",") else word))
+}
+
+// A lone comma is a decimal point, as in 45,20. It can't be a row of two, since rows are of three.
+fn cells_in(word: Str) -> List<Text> {
+  pieces = word.split(',').list()
+  if pieces is [whole, decimals] and not word.has('.') { return ["{whole}.{decimals}"] }
+  pieces.filter(piece => not piece.is_empty()).map(piece => Text(piece))
 }
 
 // An instrument may give more places than the book keeps.
