@@ -176,6 +176,22 @@ test "the colorist sees why a set was declined, and takes another back" with sce
   })
 }
 
+test "a long lot number doesn't break up the readings on the printed record"
+    with scenarios, test_tabs {
+  play(() => {
+    team = set_up()
+    var ids = add_matching_lots(team)
+    ids[0] =
+      add_lot(team.indigo, "INDIGOWORKS_2027_SPRING_HARBORCARDIGAN_TEAL_BODY_BATCH_00417", :body)
+    team.buyer.send(Server.decisions.approve(1, send_set(team, ids)))
+    tab = team.buyer.open_tab("/styles/1/sets/1")
+    tab.resize(700, 1000)  // This is about what A4 leaves between its margins.
+    tab.set_printing(true)
+    expect not tab.overflows_horizontally(css("html"))
+    expect tab.bounding_boxes(css(".readings-table .number")).all(box => box.height < 30.0)
+  })
+}
+
 test "a stray click outside the dialog doesn't lose the buyer's reason" with scenarios, test_tabs {
   play(() => {
     team = set_up()
