@@ -1,0 +1,58 @@
+// The screens with the longest names and the widest numbers that the book takes.
+import calls { Edit }
+import test_tabs { css }
+import server/scenarios
+import ../share/color { Lab, Readings }
+import ../share/samples { teal_standard }
+import ../share/standard { Standard }
+import ./account { signed_in }
+import ./decisions
+import ./houses
+import ./lots { add_lot }
+import ./main { play }
+import ./sets { picks_of }
+import ./state { Label, Note }
+import ./styles { Details }
+import ./team { Team, cardigan, set_up }
+
+const widest_lab = Lab { l: 100, a: -128, b: -128 }
+const widest = Readings { daylight: widest_lab, shop: widest_lab, home: widest_lab }
+
+// Set 1 is approved and set 2 is waiting.
+fn fill_book(team: Team, word: Str) {
+  name = Label.of(word.repeat(60 / word.size)) else panic("it fits")
+  note = Note.of(word.repeat(500 / word.size)) else panic("it fits")
+  standard = Standard { ..teal_standard, target: widest }
+  details = Details { name, color_name: name, standard }
+  _ = team.buyer.send(Server.styles.update(1, Edit.of(cardigan, details)))
+  _ = signed_in("admin").send(Server.houses.rename("H1", Edit.of("Indigo Works", name)))
+  for dyer in [copy team.indigo, copy team.madder] {
+    ids = standard.parts.map(part => add_lot(dyer, name, part, widest))
+    _ = team.colorist.send(Server.sets.send(1, standard, picks_of(team, ids), note))
+  }
+
+  team.buyer.send(Server.decisions.approve(1, 1, note))
+}
+
+table Medium | width: Int {
+  phone      | 390
+  paper      | 700
+  desktop    | 1280
+}
+
+test "no name makes a screen too wide, or breaks up a reading" with scenarios, test_tabs {
+  set_time_limit(5m)
+  (word, medium) = (each("W", "Wool "), each(Medium.all))
+  play(() => {
+    team = set_up()
+    fill_book(team, word)
+    tab = team.buyer.open_tab("/styles/1/sets/1")
+    tab.resize(medium.width, 1000)
+    tab.set_printing(medium is :paper)
+    expect tab.bounding_boxes(css(".readings-table .number")).all(box => box.height < 30.0)
+    for address in ["/styles/1/sets/1", "/styles/1", "/styles/1/bench?picked=H1-1,H1-2,H1-3", "/"] {
+      tab.visit(address)
+      expect not tab.overflows_horizontally(css("html"))
+    }
+  })
+}
