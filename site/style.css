@@ -10,6 +10,11 @@
 
 .me { display: flex; align-items: center; gap: .5rem; color: inherit; text-decoration: none }
 .me small { display: block; line-height: 1.1; color: var(--muted-foreground) }
+
+/* A name may be one long word, which has to give way. A reading never breaks. */
+hgroup, .wrap { overflow-wrap: anywhere }
+.with-swatches.number { white-space: nowrap }
+
 .two-lines small { display: block; color: var(--muted-foreground) }
 .sheet { width: 100%; max-width: 42rem; margin-inline: auto }
 input.short { max-width: 8rem }

@@ -50,7 +50,9 @@ test "no name makes a screen too wide, or breaks up a reading" with scenarios, t
     tab.resize(medium.width, 1000)
     tab.set_printing(medium is :paper)
     expect tab.bounding_boxes(css(".readings-table .number")).all(box => box.height < 30.0)
-    for address in ["/styles/1/sets/1", "/styles/1", "/styles/1/bench?picked=H1-1,H1-2,H1-3", "/"] {
+    expect not tab.overflows_horizontally(css("html"))
+    if medium is :paper { return }  // Only a set's record is made to be printed.
+    for address in ["/styles/1", "/styles/1/bench?picked=H1-1,H1-2,H1-3", "/"] {
       tab.visit(address)
       expect not tab.overflows_horizontally(css("html"))
     }

@@ -70,7 +70,7 @@ fn columns_for(is_dyer: Bool) -> List<data_table.Column> {
   ]
 
   if not is_dyer {
-    columns.push(data_table.column("house", "Dye house", filter: true))
+    columns.push(data_table.column("house", "Dye house", filter: true, cell_class: "wrap"))
   }
 
   for light in Light.all {

@@ -8,4 +8,5 @@
 
 @media print {
   section :global(td) { font-size: .75rem }
+  section :global(.wrap) { min-width: 4rem }
 }
