@@ -122,6 +122,9 @@ pub fn visible(db: State, user: User, style_id: Int) -> List<Lot> {
 pub fn oldest_first(all: [Lot]) -> List<Lot> { all.sorted_by(lot => lot.entered_at) }
 
 export query of_style(user: User, db: State, style_id: Int) -> List<Lot> {
+  claim succeeds == (not has_role(user, :waiting) and db.styles.row(style_id) is not none)
+  claim if succeeds { is_permutation(result, all_listed(db, user, style_id)) }
+
   _ = access.style(db, user, style_id)
   visible(db, user, style_id)
 }
@@ -150,6 +153,7 @@ export mutation add(user: User, edit db: State, edit tx: Tx, style_id: Int, entr
     as_listed(db, user, style_id, result) is some(listed)
       and listed.entry == entry
       and not listed.is_withdrawn
+      and (old db).lots.row(result) is none
       and db.lots.differs_only_at((old db).lots, result)
   }
 
@@ -165,7 +169,12 @@ export mutation add(user: User, edit db: State, edit tx: Tx, style_id: Int, entr
 }
 
 export mutation correct(user: User, edit db: State, id: Text, change: Edit<Entry>) -> Entry {
-  claim if succeeds { may_change(old db, user, id) }
+  claim if succeeds {
+    may_change(old db, user, id)
+      and lot_at(old db, id) is some(was)
+      and change.over(Entry(was)) returns _
+  }
+
   claim if lot_at(old db, id) is some(was) and change.over(Entry(was)) returns typed {
     succeeds == (may_change(old db, user, id) and fits(old db, user, was.style_id, typed, id))
       and if succeeds {

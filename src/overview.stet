@@ -50,7 +50,7 @@ pub spec fn lists_each_style(db: State, user: User, all: [Progress]) -> Bool {
 }
 
 export query list(user: User, db: State) -> List<Progress> {
-  claim succeeds == access.allows(user, :see_styles)
+  claim succeeds == not has_role(user, :waiting)
   claim if succeeds { lists_each_style(db, user, result) }
 
   access.permit(user, :see_styles)

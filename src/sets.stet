@@ -28,15 +28,25 @@ pub data ShownSet {
   change: Text?,
 }
 
-// Whether this has the numbers and the outcome that were saved, which are what the buyer judges by.
+// Whether this has what the buyer judges by: the numbers and the outcome that were saved, whose
+// each lot is, and a warning just when it's waiting and out of date.
 spec fn ShownSet.is_true_to(self, db: State) -> Bool {
   set_at(db, (@style_id, @number)) is some(saved)
     and (@standard, @picks) == (saved.standard, saved.picks)
     and @decision?.outcome == saved.decision?.outcome
     and @is_standing == (saved.decision is none or saved.decision?.outcome == :approved)
+    and (@change is not none)
+      == (saved.decision is none and not is_current(db, @style_id, saved.standard, saved.picks))
+    and @houses.size == @picks.size
+    and every i in 0..@picks.size {
+      if db.lots.row(@picks[i].lot_id) is some(lot) and db.houses.row(lot.owner) is some(name) {
+        @houses[i] == name
+      }
+    }
 }
 
 fn shown(db: State, user: User, style_id: Int, number: Int, saved: LotSet) -> ShownSet {
+  proved require access.allows(user, :see_all_lots)
   claim (result.style_id, result.number) == (style_id, number)
   claim if set_at(db, (style_id, number)) == saved { result.is_true_to(db) }
 
@@ -153,6 +163,7 @@ export mutation send(
       and (saved.standard, saved.picks) == (standard, picks)
       and saved.sent == state.Stamp { user_id: user.id, at: tx.now, note }
       and saved.decision is none
+      and db.sets.differs_only_at((old db).sets, (style_id, result))
   }
 
   access.permit(user, :send_sets)

@@ -29,6 +29,13 @@ pub fn shown(db: State, user: User, id: Int, saved: state.Style) -> Style {
 }
 
 export query one(user: User, db: State, id: Int) -> Style {
+  claim succeeds == (not has_role(user, :waiting) and db.styles.row(id) is not none)
+  claim if succeeds {
+    db.styles.row(id) is some(saved)
+      and (result.details.name, result.details.color_name) == (saved.name, saved.color_name)
+      and result.details.standard == saved.standard
+  }
+
   shown(db, user, id, access.style(db, user, id))
 }
 
@@ -45,7 +52,11 @@ spec fn has_details(style: state.Style?, typed: Details) -> Bool {
 
 export mutation add(user: User, edit db: State, details: Details) -> Int {
   claim succeeds == has_role(user, :buyer)
-  claim if succeeds { has_details(db.styles.row(result), details) }
+  claim if succeeds {
+    has_details(db.styles.row(result), details)
+      and (old db).styles.row(result) is none
+      and db.styles.differs_only_at((old db).styles, result)
+  }
 
   access.permit(user, :add_styles)
   Details { name, color_name, .. } = details
@@ -56,6 +67,12 @@ export mutation add(user: User, edit db: State, details: Details) -> Int {
 }
 
 export mutation update(user: User, edit db: State, id: Int, change: Edit<Details>) -> Details {
+  claim if succeeds {
+    (old db).styles.row(id) is some(was)
+      and change.over(Details(was)) returns _
+      and db.styles.differs_only_at((old db).styles, id)
+  }
+
   claim if (old db).styles.row(id) is some(was) and change.over(Details(was)) returns typed {
     if is_buyer_of(old db, user, id)
         and (not was.is_locked or typed.standard.with_parts_in_order() == was.standard) {
@@ -78,6 +95,15 @@ export mutation update(user: User, edit db: State, id: Int, change: Edit<Details
 }
 
 export mutation hand_over(_: Staff, edit db: State, edit tx: Tx, id: Int, buyer_id: Text) {
+  claim succeeds
+    == ((old db).styles.row(id) is not none
+      and (old tx).members.get(buyer_id) is some(member)
+      and member.role == Role.buyer.rank()
+      and not member.disabled)
+  claim if succeeds {
+    db.styles.row(id)?.buyer_id == buyer_id and db.styles.differs_only_at((old db).styles, id)
+  }
+
   var saved = db.styles.get(id) else fail calls.not_found("There's no such style.")
   is_buyer = tx.members.get(buyer_id) is some(member)
     and member.role == Role.buyer.rank()
