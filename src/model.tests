@@ -1,0 +1,183 @@
+// Runs a series of changes against the server, and against a plain model that's written from
+// NOTES.md. The search in access.tests can't make up some of these requests, such as a withdrawal.
+import calls { Edit, Seen }
+import server/scenarios { TestClient, kill, start }
+import ../share/color { Hundredths }
+import ../share/samples { red_at_home }
+import ../share/standard { Tolerance }
+import ./account { signed_in }
+import ./decisions
+import ./houses
+import ./lots { add_lot, correct_readings, lot_as_seen }
+import ./main { play }
+import ./people { Job }
+import ./sets { picks_of, set_tolerance }
+import ./state { Outcome }
+import ./styles
+import ./team { Team, set_up }
+
+// Lots differ only in how red they are at home, so a distance is a subtraction.
+table Shade | redness: Hundredths {
+  green     | -0.6
+  exact     | 0
+  red       | 0.6
+}
+
+type Which = Int where 0 <= it <= 3
+
+// Lots 0 and 1 are bodies, 2 is the cuffs and 3 the tape. The even ones are Indigo Works'.
+const lot_ids: List<Text> = ["H1-1", "H2-1", "H1-2", "H2-2"]
+
+type Step =
+  | correct(lot: Which, shade: Shade)
+  | set_withdrawn(lot: Which, is_withdrawn: Bool)
+  | set_tolerance(is_loose: Bool)
+  | send(has_second_body: Bool)
+  | decide(age: Which, outcome: Outcome)
+  | swap_dyers
+  | rename_house
+  | restart
+
+data ModelLot { shade: Shade = :exact, is_withdrawn: Bool = false }
+data ModelSet { lots: List<Int>, shades: List<Shade>, is_loose: Bool, outcome: Outcome? = none }
+
+type Model {
+  lots: List<ModelLot> = List.filled(4, ModelLot {}),
+  sets: List<ModelSet> = [],
+  is_loose: Bool = false,
+  are_dyers_swapped: Bool = false,
+}
+
+fn tolerance_of(is_loose: Bool) -> Tolerance {
+  if is_loose { 1.2 } else { 1 }
+}
+
+fn lots_with(has_second_body: Bool) -> List<Int> {
+  [if has_second_body { 1 } else { 0 }, 2, 3]
+}
+
+fn Model.is_locked(self, lot: Int) -> Bool {
+  @sets.any(it => it.outcome == :approved and it.lots.has(lot))
+}
+
+// The set that these lots would make now, unless one is withdrawn.
+fn Model.set_of(self, lots: List<Int>) -> ModelSet? {
+  if lots.any(lot => @lots[lot].is_withdrawn) { return none }
+  ModelSet { lots, shades: lots.map(lot => @lots[lot].shade), is_loose: @is_loose }
+}
+
+// Returns whether the step is allowed, and makes it if it is.
+fn Model.apply(edit self, step: Step) -> Bool {
+  match step {
+    :correct(lot, _) | :set_withdrawn(lot, _) if @is_locked(lot) => return false
+    :correct(lot, shade) => @lots[lot].shade = shade
+    :set_withdrawn(lot, is_withdrawn) => @lots[lot].is_withdrawn = is_withdrawn
+    :set_tolerance(is_loose) => {
+      if is_loose != @is_loose and @sets.any(it => it.outcome == :approved) { return false }
+      @is_loose = is_loose
+    }
+    :send(has_second_body) => {
+      sent = @set_of(lots_with(has_second_body)) else return false
+      if sent.shades.has(:green) and sent.shades.has(:red) and not @is_loose { return false }
+      if @sets.has(sent) or @sets.has(ModelSet { ..sent, outcome: :approved }) { return false }
+      @sets.push(sent)
+    }
+    :decide(age, outcome) => {
+      at = @sets.size - 1 - age
+      if at < 0 or @sets[at].outcome is not none { return false }
+      if outcome is :approved and @set_of(@sets[at].lots) != @sets[at] { return false }
+      @sets[at].outcome = outcome
+    }
+    :swap_dyers => @are_dyers_swapped = not @are_dyers_swapped
+    :rename_house | :restart => {}
+  }
+
+  true
+}
+
+fn Model.dyer_of(self, team: Team, lot: Int) -> TestClient {
+  if (lot % 2 == 0) != @are_dyers_swapped { team.indigo } else { team.madder }
+}
+
+// `model` is the book before the step.
+fn send_step(team: Team, admin: TestClient, model: Model, step: Step) {
+  match step {
+    :correct(lot, shade) =>
+      correct_readings(model.dyer_of(team, lot), lot_ids[lot], red_at_home(shade.redness))
+    :set_withdrawn(lot, is_withdrawn) => {
+      dyer = model.dyer_of(team, lot)
+      dyer.send(Server.lots.set_withdrawn(Seen.of(lot_as_seen(dyer, lot_ids[lot])), is_withdrawn))
+    }
+    :set_tolerance(is_loose) => set_tolerance(team, tolerance_of(is_loose))
+    :send(has_second_body) => {
+      picks = picks_of(team, lots_with(has_second_body).map(lot => copy lot_ids[lot]))
+      standard = team.colorist.send(Server.styles.one(1)).details.standard
+      _ = team.colorist.send(Server.sets.send(1, standard, picks))
+    }
+    :decide(age, outcome) => {
+      number = model.sets.size - age
+      match outcome {
+        :approved => team.buyer.send(Server.decisions.approve(1, number))
+        :declined => team.buyer.send(Server.decisions.decline(1, number, "No."))
+        :taken_back => team.colorist.send(Server.decisions.take_back(1, number))
+      }
+    }
+    :swap_dyers => for person in admin.send(Server.people.list()) {
+      if person.job.role is not :dyer { continue }
+      house_id = if person.job.house_id == "H1" { "H2" } else { "H1" }
+      _ = admin.send(Server.people.set_job(person.id, Edit.of(person.job, Job {
+        role: :dyer,
+        house_id,
+      })))
+    }
+    :rename_house => {
+      house = copy admin.send(Server.houses.list())[0]
+      name: houses.HouseName = if house.name == "Alder" { "Birch" } else { "Alder" }
+      _ = admin.send(Server.houses.rename(house.id, Edit.of(house.name, name)))
+    }
+    :restart => {
+      kill()
+      start([])
+    }
+  }
+}
+
+fn is_accepted(team: Team, admin: TestClient, model: Model, step: Step) -> Bool {
+  send_step(team, admin, model, step) catch calls.CallError(refusal) {
+    expect refusal.kind is :invalid | :not_found
+    return false
+  }
+
+  true
+}
+
+fn expect_same_book(team: Team, model: Model) {
+  for lot, wanted in model.lots {
+    own_lots = model.dyer_of(team, lot).send(Server.lots.of_style(1))
+    expect own_lots.map(it => copy it.id) == [copy lot_ids[lot % 2], copy lot_ids[lot % 2 + 2]]
+    seen = own_lots[lot / 2]
+    expect seen.entry.readings == red_at_home(wanted.shade.redness)
+    expect (seen.is_withdrawn, seen.is_locked) == (wanted.is_withdrawn, model.is_locked(lot))
+  }
+
+  expect team.buyer.send(Server.sets.of_style(1)).reversed().map(it => it.decision?.outcome)
+    == model.sets.map(it => it.outcome)
+}
+
+test "a series of changes is accepted and saved just as the model says" (steps: [Step; 24])
+    with scenarios {
+  set_time_limit(5m)
+  play(() => {
+    (team, admin) = (set_up(), signed_in("admin"))
+    _ = (add_lot(team.indigo, "B-1", :body), add_lot(team.madder, "B-2", :body))
+    _ = (add_lot(team.indigo, "C-1", :cuffs), add_lot(team.madder, "Z-1", :zipper_tape))
+    var model = Model {}
+
+    // Without a set to begin with, few series would get as far as an approval.
+    for step in List<Step>() + [Step.send(false), Step.send(true)] + steps {
+      was_accepted = is_accepted(team, admin, model, step)
+      expect was_accepted == model.apply(step)
+      expect_same_book(team, model)
+    }
+  })
+}
