@@ -5,8 +5,14 @@
 - **Is the target one color, or one for each light?** A real standard reads differently under each light, so the buyer enters three readings, and a lot is compared with the one for the same light. A buyer who has only one color can copy it to all three.
 - **What are the three numbers?** They're taken to be CIELAB's L\*, a\* and b\*, so the straight-line distance is ΔE\*ab (CIE 1976).
 - **Can an approval be taken back?** The spec has a lock and no unlock, so it can't.
-- **Does a change that's been undone stop an approval?** It's taken not to. If a lot is corrected back or restored, the book again has just what the colorist sent, so the waiting set can be approved.
+- **Does a change that's been undone stop an approval?** It's taken not to. If a lot is corrected back or restored, the book again has just what the colorist sent, so the waiting set can be approved. The buyer isn't told that it was changed, and nor does a set show a lot's note, which its dye house can change while the set waits.
 - **Which standards may a dye house see?** All of them. The spec hides only other houses' lots.
+- **May one buyer see another's styles, lots and sets?** They can. That suits buyers of one company, and not competing brands.
+- **Should an approval freeze the names on its record?** It doesn't. The buyer can rename an approved "Harbor cardigan, Teal" to "Moor, Rust", and an admin can rename a dye house. The record then prints the new names over the old signatures. The alternative is to copy the names into the set.
+- **Is a lot number one lot across parts and styles?** It's taken not to be. So a house whose lot A-1 is locked as one style's body can enter A-1 with other readings for the cuffs, or for another style. The alternative is one set of readings for each number.
+- **May one person both send and approve a set?** They can, if an admin makes the colorist a buyer and hands them the style. An admin can also invite a second address of their own in any role.
+- **What happens to a style whose buyer leaves?** Its sets wait until an admin hands it over, and nobody is prompted to. It still names the old buyer, or nobody if their invitation was withdrawn.
+- **Should a dye house be limited in how many lots it enters?** It isn't, and none can be deleted. Each new lot is compared with the house's others for that style while everyone's saves wait, which takes about 30 ms at 4,000. The first screen reads every lot that its user may see, which takes about 1 ms for each thousand.
 
 ## Rules that always hold
 
@@ -30,7 +36,7 @@
 ### Approving
 
 5. Only a colorist sends a set, and only the style's own buyer approves or declines it.
-6. The buyer approves just what the colorist sent. If a lot or the standard has changed since, the set can't be approved.
+6. The buyer approves just what the colorist sent. While a lot or the standard differs from that, the set can't be approved.
 7. A decision is final, and no set is ever removed.
 8. Once a lot is in an approved set, nobody can change or withdraw it. Nothing else locks a lot.
 9. Once a style has an approved set, nobody can change its target, tolerance or parts. Nothing else locks them.

@@ -42,14 +42,21 @@ These stop at the functions' answers. What the page passes to them, and how it d
 **What's accepted** (the claims on each mutation)
 
 - A colorist can send any current, passing set that isn't already waiting or approved. The style's buyer can approve any waiting set that's still current, and decline any waiting set with a reason. A colorist can take any waiting set back. What's saved is the set or the decision that was asked for.
-- A dyer who has a house can enter a lot for any part that a style needs, unless the house already has that number for it. They can correct an unlocked lot on the same terms, and withdraw or restore one. A buyer can add a style and change their own, apart from a locked standard. Each is saved as it was typed.
+- A dyer who has a house can enter a lot for any part that a style needs, unless the house already has that number for it. They can correct an unlocked lot on the same terms, and withdraw or restore one. A buyer can add a style and change their own, apart from a locked standard. Each is saved as it was typed, and no other lot or style is overwritten.
+- An admin can hand a style to any buyer who isn't disabled, and to nobody else.
 
-An edit is still refused if someone else changed the row first. These proofs leave out a call that panics, and whether two spellings of a lot number are the same.
+An edit is still refused if someone else changed the row first. These proofs leave out a call that panics. Whether two spellings of a lot number are the same is only tested.
+
+**What's sent to the page** (the claims on the queries)
+
+- Someone with no role is refused the styles and their lots. Anyone else who asks for a style gets its saved standard.
+- Whoever is given a set gets its saved numbers and outcome, and each lot's dye house. It has a warning just when it's waiting and out of date.
 
 **What a dyer can learn** (src/privacy.stet)
 
 - Take two books that differ in any way in other houses' lots, in those lots' locks, in sets, and in which standards are locked. A dyer gets the same answer or refusal from both, for any series of calls about styles, lots and sets. So no count, id, order or message gives those away. A dyer is meant to learn that their own lot has been approved.
 - The one function that opens a saved lot for a user gives it just to colorists, buyers, admins and that house's dyers. The one that opens a set refuses every dyer.
+- A dyer's list of lots is found without passing over any other house's.
 
 The first covers the exports that privacy.stet lists, which are all but those for admins and for signing in. It doesn't cover one that's added later, a panic, or how long a reply takes.
 
@@ -62,10 +69,11 @@ All of the server's proofs take the word of Stet's store and sign-in for what's 
 
 ## What's only tested
 
-- Everything on the page, including the tables, the drawings, pasting, and which lots the bench gives the search.
+- Everything on the page, including the tables, the drawings, pasting, printing, and which lots the bench gives the search.
 - That the search finishes in time, on seven parts with forty lots each.
-- That an admin's proper requests are accepted, and that no request panics. The random search for a panic doesn't get every route to save a change, and `stet test` lists those that it misses.
-- That the running server tells a dyer nothing more, on any route, when another house enters, corrects or withdraws a lot, or a set is sent, approved, declined or taken back. How long a reply takes is neither proved nor tested.
+- That an admin's proper requests are accepted, and that no request panics. The random search for a panic doesn't get every route to save a change, and `stet test` lists those that it misses. src/model.tests covers withdrawing a lot, renaming a house and moving a dyer, against a plain model.
+- That the running server tells a dyer nothing more, on any route, when another house enters, corrects or withdraws a lot, or a set is sent, approved, declined or taken back.
+- That a dyer's calls don't slow down beside a rival's 4,000 lots and their sets (test/timing.py). That only finds a call that takes twice as long. Finer timing isn't ruled out, as when a guess at a rival's lot id takes under a microsecond longer if it's right, or a save waits behind a rival's.
 - Accounts, races between people, lost replies and restarts. test/season.py also runs 8,400 lots through the built server, and compares its verdicts with its own.
 
 A screen can't show a dyed color exactly, so judge by the numbers and not by the swatches.
