@@ -2,17 +2,8 @@
 
 ## Open questions about the spec
 
-- **Is the target one color, or one for each light?** A real standard reads differently under each light, so the buyer enters three readings, and a lot is compared with the one for the same light. A buyer who has only one color can copy it to all three.
-- **What are the three numbers?** They're taken to be CIELAB's L\*, a\* and b\*, so the straight-line distance is ΔE\*ab (CIE 1976).
-- **Can an approval be taken back?** The spec has a lock and no unlock, so it can't.
-- **Does a change that's been undone stop an approval?** It's taken not to. If a lot is corrected back or restored, the book again has just what the colorist sent, so the waiting set can be approved. The buyer isn't told that it was changed, and nor does a set show a lot's note, which its dye house can change while the set waits.
-- **Which standards may a dye house see?** All of them. The spec hides only other houses' lots.
-- **May one buyer see another's styles, lots and sets?** They can. That suits buyers of one company, and not competing brands.
 - **Should an approval freeze the names on its record?** It doesn't. The buyer can rename an approved "Harbor cardigan, Teal" to "Moor, Rust", and an admin can rename a dye house. The record then prints the new names over the old signatures. The alternative is to copy the names into the set.
-- **Is a lot number one lot across parts and styles?** It's taken not to be. So a house whose lot A-1 is locked as one style's body can enter A-1 with other readings for the cuffs, or for another style. The alternative is one set of readings for each number.
 - **May one person both send and approve a set?** They can, if an admin makes the colorist a buyer and hands them the style. An admin can also invite a second address of their own in any role.
-- **What happens to a style whose buyer leaves?** Its sets wait until an admin hands it over, and nobody is prompted to. It still names the old buyer, or nobody if their invitation was withdrawn.
-- **Should a dye house be limited in how many lots it enters?** It isn't, and none can be deleted. Each new lot is compared with the house's others for that style while everyone's saves wait, which takes about 30 ms at 4,000. The first screen reads every lot that its user may see, which takes about 1 ms for each thousand.
 
 ## Rules that always hold
 
@@ -23,7 +14,7 @@
 | Someone who has just joined | Only their own account | Waits for an admin to give them a role |
 | A dyer, who works for one dye house | Every style's standard, and their own house's lots | Enters, corrects and withdraws their own house's lots |
 | A colorist | Every style, lot and set | Picks a lot for each part, sends the set to the buyer, and can take it back until it's decided |
-| A buyer | Every style, lot and set | Adds styles. Changes their own styles, and approves or declines those styles' sets |
+| A buyer | Every style, lot and set, including other buyers' | Adds styles. Changes their own styles, and approves or declines those styles' sets |
 | An admin | Every style, lot and set, and everyone's account | Adds dye houses, gives out roles, and hands a style to another buyer |
 
 ### Matching
@@ -37,28 +28,36 @@
 
 5. Only a colorist sends a set, and only the style's own buyer approves or declines it.
 6. The buyer approves just what the colorist sent. While a lot or the standard differs from that, the set can't be approved.
-7. A decision is final, and no set is ever removed.
+7. A decision is final, even an approval, and no set is ever removed.
 8. Once a lot is in an approved set, nobody can change or withdraw it. Nothing else locks a lot.
 9. Once a style has an approved set, nobody can change its target, tolerance or parts. Nothing else locks them.
 
 ### Dye houses
 
-10. A dye house sees only its own lots. It sees no sets, since those hold other houses' readings.
+10. A dye house sees only its own lots. It learns nothing about sets, since those hold other houses' readings, not even that one has no buyer.
 11. Only a dye house can enter or change its lots.
 12. A lot is entered for a style that exists, and stays with that style.
 
 ## Other rules that a user would notice
 
+- A style has a target for each light, and a lot is compared with the one for the same light. A buyer who has only one color can copy it to all three.
+- A reading is CIELAB's L\*, a\* and b\*, so the straight-line distance is ΔE\*ab (CIE 1976).
 - L\* runs from 0 to 100, a\* and b\* from -128 to 127, and a tolerance from 0.01 to 20. Each has up to two decimal places.
 - Distances are compared exactly, and shown rounded up to the next hundredth.
 - A style has at least two parts, out of body, sleeves, collar, cuffs, hem, pockets and zipper tape.
 - A style can have several approved sets, as for several production runs, and they can share lots.
+- A lot is one part's readings for one style, since yarn reads differently when it's knitted differently. Its number may be used for another part or style, even once it's locked.
+- There's no limit on lots.
 - A dye house can't enter the same lot number twice for one part of a style, and two dye houses can't have the same name. Case, full-width letters, the kind of a dash, the kind or length of a space, and invisible characters make no difference. Letters of different alphabets do, even if they look alike.
 - A lot is never deleted. Its dye house can withdraw it, so that it can't be picked, and restore it.
 - The same lots can't be sent again while their set is waiting or approved, but can be once it's declined or taken back.
 - A buyer who declines a set has to say why. Any colorist can take back a set that's waiting.
 - Nine readings can be pasted at once, with decimal points or decimal commas. Any extra decimal places are then rounded off, and a table with headings is refused.
-- A waiting set is out of date once the standard changes, or one of its lots is withdrawn or has its readings, part or number corrected. A change to a lot's note doesn't count.
+- A waiting set is out of date once the standard changes, or one of its lots is withdrawn or has its readings, part or number corrected. A change that's been undone doesn't stop an approval. A set doesn't show a lot's note, so a change to that doesn't count.
+- A style has no buyer while its buyer is disabled or has another role, or once their invitation has been withdrawn. Someone who is invited as a buyer and hasn't yet accepted counts as a buyer.
+- Each waiting set of a style with no buyer says "No buyer can decide this set. An admin has to hand the style over." It says so on its own screen, which then names no buyer, and in the first screen's list. A colorist can still send and take back its sets.
+- The first screen lists the set that has waited longest first. In an admin's list those with no buyer come before the rest, and each has "Change buyer…".
+- A style itself goes on naming a buyer who has left, or nobody if their invitation was withdrawn, until it's handed over.
 - If the buyer drops a part from a style, its lots stay in the book but can't be picked.
 - Lots belong to the dye house and not to the dyer, so colleagues share them, and a dyer who moves leaves them behind. A dyer is told when one of their lots is approved, and nothing else about any set.
 - An admin can't enter lots, send sets or approve them, and can't change their own role.
