@@ -78,6 +78,21 @@ pub fn sets_are_decided_once(before: State, after: State, user_id: Str, role: Ro
   })
 }
 
+pub fn decisions_keep_names(before: State, after: State) -> Bool {
+  after.sets.all_changes(before.sets, ((style_id, _), _, new_set) => {
+    lot_set = opened(new_set else return true)
+    decision = lot_set.decision else return true
+    kept = decision.names else return false
+    style = before.styles.get(style_id) else return false
+    (kept.style, kept.color) == (style.name, style.color_name)
+      and kept.houses == lot_set.picks.map(pick => house_name(before, pick))
+  })
+}
+
+fn house_name(db: State, pick: Pick) -> Text {
+  db.houses.get(db.lots.get(pick.lot_id)?.owner else "") else ""
+}
+
 // ## Locks
 
 pub fn approvals_lock(before: State, after: State) -> Bool {

@@ -38,9 +38,11 @@ spec fn ShownSet.is_true_to(self, db: State) -> Bool {
     and (@change is not none)
       == (saved.decision is none and not is_current(db, @style_id, saved.standard, saved.picks))
     and @houses.size == @picks.size
-    and every i in 0..@picks.size {
-      if db.lots.row(@picks[i].lot_id) is some(lot) and db.houses.row(lot.owner) is some(name) {
-        @houses[i] == name
+    and if saved.decision?.names is some(kept) { @houses == kept.houses } else {
+      every i in 0..@picks.size {
+        if db.lots.row(@picks[i].lot_id) is some(lot) and db.houses.row(lot.owner) is some(name) {
+          @houses[i] == name
+        }
       }
     }
 }

@@ -67,7 +67,11 @@ pub table Outcome | label: Str {
   taken_back      | "Taken back"
 }
 
-pub data Decision { outcome: Outcome, stamp: Stamp }
+// The names on a set that can be changed in the book. `houses` has one for each pick.
+pub data Names { style: Label, color: Label, houses: List<Text> }
+
+// `names` are as they were when it was made. A decision that an earlier release saved has none.
+pub data Decision { outcome: Outcome, stamp: Stamp, names: Names? = none }
 
 // One lot for each part. It has its own copies of the standard and the readings, so it always shows
 // what was sent and decided on. A set that doesn't pass can't even be built.
@@ -157,6 +161,13 @@ pub State is saved_state.Stored {
       rules.sets_are_decided_once(before, after, tx.user_id, role),
     )
     proved require kept_deciding
+
+    // This isn't an invariant, since a decision that an earlier release saved would break it.
+    kept_naming = tx.keeps_rule(
+      "a decision keeps the names that the book has at that moment",
+      rules.decisions_keep_names(before, after),
+    )
+    proved require kept_naming
   }
 
   // These hold of all the rows, so they're also tested when a new release starts.

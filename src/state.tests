@@ -18,6 +18,8 @@ fn lot_for(part: Part) -> Lot {
 fn book() -> State {
   var db = State {}
   db.styles.insert(1, beas_style)
+  db.houses.insert("H1", "Indigo")
+  db.houses.insert("H2", "Madder")
   db.employers.insert("ines", "H1")
   db.employers.insert("matt", "H2")
   db.lots.insert("H1-1", Private("H1", lot_for(:body)))
@@ -114,8 +116,16 @@ test "only a colorist sends a set, with the book's own standard and lots" {
   expect not may_send("cole", :colorist, LotSet { ..coles_set(), decision: approval })
 }
 
-fn decide(edit db: State, user_id: Str, outcome: Outcome, lot_set: LotSet = coles_set()) {
-  decision = Decision { outcome, stamp: stamp_of(user_id) }
+const books_names = Names { style: "Harbor", color: "Teal", houses: ["Indigo", "Madder", "Madder"] }
+
+fn decide(
+  edit db: State,
+  user_id: Str,
+  outcome: Outcome,
+  lot_set: LotSet = coles_set(),
+  names: Names? = books_names,
+) {
+  decision = Decision { outcome, stamp: stamp_of(user_id), names }
   db.sets.put((1, 1), private_set(LotSet { ..lot_set, decision }))
 }
 
@@ -150,6 +160,32 @@ test "a decision is final" {
     :buyer,
     db => db.sets.put((1, 1), private_set(coles_set())),
   )
+}
+
+test "a decision has to keep the book's names" {
+  (user_id, role, outcome) =
+    each(("bea", Role.buyer, Outcome.declined), ("cole", Role.colorist, Outcome.taken_back))
+  for names in [
+    none,
+    some(Names { ..books_names, style: "Moor" }),
+    some(Names { ..books_names, color: "Rust" }),
+    some(Names { ..books_names, houses: ["Madder", "Indigo", "Madder"] }),
+    some(Names { ..books_names, houses: ["Indigo", "Madder"] }),
+    some(books_names),
+  ] {
+    expect is_allowed(user_id, role, db => decide(edit db, user_id, outcome, names: names))
+      == (names == books_names)
+  }
+}
+
+test "kept names can't be brought up to date, and an old decision can't be given any" {
+  var declined = book()
+  decide(edit declined, "bea", :declined, names: each(none, some(Names {
+    ..books_names,
+    style: "Moor",
+  })))
+
+  expect not is_allowed_in(declined, "bea", :buyer, db => decide(edit db, "bea", :declined))
 }
 
 test "an approval has to lock the standard and every lot, and no other lot" {
