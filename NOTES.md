@@ -2,7 +2,6 @@
 
 ## Open questions about the spec
 
-- **Should an approval freeze the names on its record?** It doesn't. The buyer can rename an approved "Harbor cardigan, Teal" to "Moor, Rust", and an admin can rename a dye house. The record then prints the new names over the old signatures. The alternative is to copy the names into the set.
 - **May one person both send and approve a set?** They can, if an admin makes the colorist a buyer and hands them the style. An admin can also invite a second address of their own in any role.
 
 ## Rules that always hold
@@ -31,12 +30,13 @@
 7. A decision is final, even an approval, and no set is ever removed.
 8. Once a lot is in an approved set, nobody can change or withdraw it. Nothing else locks a lot.
 9. Once a style has an approved set, nobody can change its target, tolerance or parts. Nothing else locks them.
+10. When a set is approved, declined or taken back, it keeps the style's name, the color's name and each lot's dye house's name as they are at that moment. Those never change.
 
 ### Dye houses
 
-10. A dye house sees only its own lots. It learns nothing about sets, since those hold other houses' readings, not even that one has no buyer.
-11. Only a dye house can enter or change its lots.
-12. A lot is entered for a style that exists, and stays with that style.
+11. A dye house sees only its own lots. It learns nothing about sets, since those hold other houses' readings, not even that one has no buyer.
+12. Only a dye house can enter or change its lots.
+13. A lot is entered for a style that exists, and stays with that style.
 
 ## Other rules that a user would notice
 
@@ -54,6 +54,8 @@
 - A buyer who declines a set has to say why. Any colorist can take back a set that's waiting.
 - Nine readings can be pasted at once, with decimal points or decimal commas. Any extra decimal places are then rounded off, and a table with headings is refused.
 - A waiting set is out of date once the standard changes, or one of its lots is withdrawn or has its readings, part or number corrected. A change that's been undone doesn't stop an approval. A set doesn't show a lot's note, so a change to that doesn't count.
+- A decided set's screen and print show the names that it kept. Where today's name differs at all, even in case or spacing, they add it in smaller type, as "now Moor, Rust".
+- A waiting set shows today's names. Renaming a style or a dye house is always allowed, and doesn't put a set out of date.
 - A style has no buyer while its buyer is disabled or has another role, or once their invitation has been withdrawn. Someone who is invited as a buyer and hasn't yet accepted counts as a buyer.
 - Each waiting set of a style with no buyer says "No buyer can decide this set. An admin has to hand the style over." It says so on its own screen, which then names no buyer, and in the first screen's list. A colorist can still send and take back its sets.
 - The first screen lists the set that has waited longest first. In an admin's list those with no buyer come before the rest, and each has "Change buyer…".

@@ -7,6 +7,8 @@ A color approval book for sweaters. It checks that the dyed parts match the buye
 - **A colorist** picks a lot for each part on the bench, which shows every distance, draws the sweater under each light, and can find the closest set.
 - **An admin** adds the dye houses and gives out the roles.
 
+A decided set keeps the names of its style, color and dye houses. One that was decided before the book began to keep them has none, and goes on showing today's names.
+
 NOTES.md has the rules, and the open questions about SPEC.md.
 
 ## Starting it
@@ -37,6 +39,7 @@ These stop at the functions' answers. What the page passes to them, and how it d
 - Lock a lot or a standard, other than by an approved set that has it.
 - Enter or change a lot, except for a dyer of its house, or move it to another style.
 - Send a set, except for a colorist and with the book's current numbers. Approve or decline it, except for the style's buyer. Change a decision.
+- Decide a set without keeping that moment's names of its style, color and dye houses, or change those names afterwards.
 - Change a style, except for its buyer, though an admin can hand it over. Say who works for which dye house, or set someone else's name, except for an admin.
 
 **What's accepted** (the claims on each mutation)
@@ -50,7 +53,7 @@ An edit is still refused if someone else changed the row first. These proofs lea
 **What's sent to the page** (the claims on the queries)
 
 - Someone with no role is refused the styles and their lots. Anyone else who asks for a style gets its saved standard.
-- Whoever is given a set gets its saved numbers and outcome, and each lot's dye house. It has a warning just when it's waiting and out of date.
+- Whoever is given a set gets its saved numbers and outcome, the names that it kept, and today's names. If it kept none, it gets today's in their place. It has a warning just when it's waiting and out of date.
 
 **What a dyer can learn** (src/privacy.stet)
 

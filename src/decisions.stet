@@ -25,10 +25,7 @@ export mutation approve(
       and set_at(old db, key) is some(sent)
       and is_current(old db, style_id, sent.standard, sent.picks))
   claim if succeeds {
-    was_decided(old db, db, key, Decision {
-      outcome: :approved,
-      stamp: Stamp { user_id: tx.user_id, at: tx.now, note },
-    })
+    was_decided(old db, db, key, :approved, Stamp { user_id: tx.user_id, at: tx.now, note })
   }
 
   var style = access.own_style(db, user, style_id)
@@ -37,10 +34,10 @@ export mutation approve(
     fail calls.invalid("{change} The colorist has to send the set again.")
   }
 
+  db.sets.put((style_id, number), decided(db, style_id, lot_set, :approved, tx, note))
   lock_lots(edit db.locks, lot_set.picks, Lock { style_id, number })
   style.is_locked = true
   db.styles.put(style_id, style)
-  db.sets.put((style_id, number), decided(lot_set, :approved, tx, note))
 }
 
 // A lot that an earlier set has locked keeps that lock.
@@ -71,31 +68,25 @@ export mutation decline(
   claim succeeds
     == (is_buyer_of(old db, user, style_id) and is_waiting(old db, key) and not note.is_blank())
   claim if succeeds {
-    was_decided(old db, db, key, Decision {
-      outcome: :declined,
-      stamp: Stamp { user_id: tx.user_id, at: tx.now, note },
-    })
+    was_decided(old db, db, key, :declined, Stamp { user_id: tx.user_id, at: tx.now, note })
   }
 
   _ = access.own_style(db, user, style_id)
   lot_set = waiting_set(db, user, style_id, number)
   if note.is_blank() { fail calls.invalid("Tell the colorist why.", field: "note") }
-  db.sets.put((style_id, number), decided(lot_set, :declined, tx, note))
+  db.sets.put((style_id, number), decided(db, style_id, lot_set, :declined, tx, note))
 }
 
 export mutation take_back(user: User, edit db: State, edit tx: Tx, style_id: Int, number: Int) {
   spec key = (style_id, number)
   claim succeeds == (has_role(user, :colorist) and is_waiting(old db, key))
   claim if succeeds {
-    was_decided(old db, db, key, Decision {
-      outcome: :taken_back,
-      stamp: Stamp { user_id: tx.user_id, at: tx.now, note: "" },
-    })
+    was_decided(old db, db, key, :taken_back, Stamp { user_id: tx.user_id, at: tx.now, note: "" })
   }
 
   access.permit(user, :send_sets)
   lot_set = waiting_set(db, user, style_id, number)
-  db.sets.put((style_id, number), decided(lot_set, :taken_back, tx, ""))
+  db.sets.put((style_id, number), decided(db, style_id, lot_set, :taken_back, tx, ""))
 }
 
 fn waiting_set(db: State, user: User, style_id: Int, number: Int) -> LotSet {
@@ -104,7 +95,15 @@ fn waiting_set(db: State, user: User, style_id: Int, number: Int) -> LotSet {
   fail calls.invalid("This set has already been {decision.outcome.label.lower_ascii()}.")
 }
 
-fn decided(lot_set: LotSet, outcome: Outcome, tx: Tx, note: Note) -> Private<LotSet> {
+fn decided(
+  db: State,
+  style_id: Int,
+  lot_set: LotSet,
+  outcome: Outcome,
+  tx: Tx,
+  note: Note,
+) -> Private<LotSet> {
   stamp = Stamp { user_id: tx.user_id, at: tx.now, note }
-  state.private_set(LotSet { ..lot_set, decision: Decision { outcome, stamp } })
+  names = sets.todays_names(db, style_id, lot_set.picks)
+  state.private_set(LotSet { ..lot_set, decision: Decision { outcome, stamp, names } })
 }

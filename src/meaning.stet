@@ -5,7 +5,7 @@ import server/private_rows { Private }
 import ../share/matching { Pick }
 import ../share/standard { Standard }
 import ./roles { Role }
-import ./state { Decision, Lot, LotSet, State }
+import ./state { Lot, LotSet, Names, Outcome, Stamp, State }
 
 pub spec fn has_role(user: User, role: Role) -> Bool { roles.with_rank(user.role) == role }
 
@@ -65,11 +65,33 @@ pub spec fn is_waiting(db: State, key: (Int, Int)) -> Bool {
   set_at(db, key) is some(lot_set) and lot_set.decision is none
 }
 
-// The set is as it was, but now has this decision, and no other set has changed.
-pub spec fn was_decided(before: State, after: State, key: (Int, Int), decision: Decision) -> Bool {
+// These are what the book now calls the style, its color and each lot's dye house.
+pub spec fn are_todays_names(db: State, style_id: Int, picks: [Pick], names: Names) -> Bool {
+  db.styles.row(style_id) is some(style)
+    and (names.style, names.color) == (style.name, style.color_name)
+    and names.houses.size == picks.size
+    and every i in 0..picks.size {
+      if db.lots.row(picks[i].lot_id) is some(lot) and db.houses.row(lot.owner) is some(name) {
+        names.houses[i] == name
+      }
+    }
+}
+
+// The set is as it was, but now has this decision and that moment's names. No other set has
+// changed.
+pub spec fn was_decided(
+  before: State,
+  after: State,
+  key: (Int, Int),
+  outcome: Outcome,
+  stamp: Stamp,
+) -> Bool {
   set_at(before, key) is some(sent)
     and set_at(after, key) is some(saved)
-    and saved.decision == decision
+    and saved.decision is some(decision)
+    and (decision.outcome, decision.stamp) == (outcome, stamp)
+    and decision.names is some(kept)
+    and are_todays_names(before, key.0, sent.picks, kept)
     and (saved.standard, saved.picks, saved.sent) == (sent.standard, sent.picks, sent.sent)
     and after.sets.differs_only_at(before.sets, key)
 }

@@ -85,12 +85,15 @@ pub fn decisions_keep_names(before: State, after: State) -> Bool {
     kept = decision.names else return false
     style = before.styles.get(style_id) else return false
     (kept.style, kept.color) == (style.name, style.color_name)
-      and kept.houses == lot_set.picks.map(pick => house_name(before, pick))
+      and kept.houses.size == lot_set.picks.size
+      and every i in 0..lot_set.picks.size { is_house_of(before, lot_set.picks[i], kept.houses[i]) }
   })
 }
 
-fn house_name(db: State, pick: Pick) -> Text {
-  db.houses.get(db.lots.get(pick.lot_id)?.owner else "") else ""
+// No lot or house is ever removed, so both are always found.
+fn is_house_of(db: State, pick: Pick, name: Str) -> Bool {
+  lot = db.lots.get(pick.lot_id) else return true
+  name == (db.houses.get(lot.owner) else return true)
 }
 
 // ## Locks

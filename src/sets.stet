@@ -6,9 +6,10 @@ import ../share/standard { Standard }
 import ./access
 import ./account
 import ./houses
-import ./meaning { has_role, is_current, is_standing, set_at }
+import ./meaning { are_todays_names, has_role, is_current, is_standing, set_at }
 import ./state { LotSet, Note, State }
 
+pub type Names = state.Names
 pub type Outcome = state.Outcome
 
 pub data Signature { name: Text, at: Moment, note: Text }
@@ -20,7 +21,8 @@ pub data ShownSet {
   number: Int,
   standard: Standard,
   picks: List<Pick>,
-  houses: List<Text>,  // The name of each pick's dye house.
+  names: Names,  // Those that its decision kept, or else today's.
+  todays_names: Names,
   sent: Signature,
   decision: Decision?,
   is_standing: Bool,  // It's waiting or approved, so the same lots can't be sent again.
@@ -28,8 +30,8 @@ pub data ShownSet {
   change: Text?,
 }
 
-// Whether this has what the buyer judges by: the numbers and the outcome that were saved, whose
-// each lot is, and a warning just when it's waiting and out of date.
+// Whether this has what the buyer judges by: the numbers, the outcome and any names that were
+// saved, today's names, and a warning just when it's waiting and out of date.
 spec fn ShownSet.is_true_to(self, db: State) -> Bool {
   set_at(db, (@style_id, @number)) is some(saved)
     and (@standard, @picks) == (saved.standard, saved.picks)
@@ -37,14 +39,8 @@ spec fn ShownSet.is_true_to(self, db: State) -> Bool {
     and @is_standing == (saved.decision is none or saved.decision?.outcome == :approved)
     and (@change is not none)
       == (saved.decision is none and not is_current(db, @style_id, saved.standard, saved.picks))
-    and @houses.size == @picks.size
-    and if saved.decision?.names is some(kept) { @houses == kept.houses } else {
-      every i in 0..@picks.size {
-        if db.lots.row(@picks[i].lot_id) is some(lot) and db.houses.row(lot.owner) is some(name) {
-          @houses[i] == name
-        }
-      }
-    }
+    and are_todays_names(db, @style_id, saved.picks, @todays_names)
+    and @names == (saved.decision?.names else @todays_names)
 }
 
 fn shown(db: State, user: User, style_id: Int, number: Int, saved: LotSet) -> ShownSet {
@@ -53,13 +49,15 @@ fn shown(db: State, user: User, style_id: Int, number: Int, saved: LotSet) -> Sh
   claim if set_at(db, (style_id, number)) == saved { result.is_true_to(db) }
 
   is_waiting = saved.decision is none
+  today = todays_names(db, style_id, saved.picks)
   ShownSet {
     id: "{style_id}-{number}",
     style_id,
     number,
     standard: saved.standard,
     picks: saved.picks,
-    houses: saved.picks.map(pick => houses.name_of(db, db.lots.get(pick.lot_id)?.owner else "")),
+    names: saved.decision?.names else today,
+    todays_names: today,
     sent: signature(db, saved.sent),
     decision: saved.decision.map(it => Decision {
       outcome: it.outcome,
@@ -71,6 +69,17 @@ fn shown(db: State, user: User, style_id: Int, number: Int, saved: LotSet) -> Sh
     } else {
       none
     },
+  }
+}
+
+pub fn todays_names(db: State, style_id: Int, picks: [Pick]) -> Names {
+  claim are_todays_names(db, style_id, picks, result)
+
+  style = db.styles.get(style_id) else panic("a set's style is never removed")
+  Names {
+    style: style.name,
+    color: style.color_name,
+    houses: picks.map(pick => houses.name_of(db, db.lots.get(pick.lot_id)?.owner else "")),
   }
 }
 

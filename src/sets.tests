@@ -49,7 +49,7 @@ test "only a colorist sends a set, and no dyer can see it" with scenarios {
 
     expect team.colorist.send(sending) == 1
     sent = team.buyer.send(Server.sets.one(1, 1))
-    expect sent.houses == ["Indigo Works", "Indigo Works", "Madder Mill"]
+    expect sent.names.houses == ["Indigo Works", "Indigo Works", "Madder Mill"]
     expect sent.sent.name == "Cole" and sent.sent.note == "Run 1" and sent.change is none
     expect team.indigo.send(Server.sets.of_style(1)) fails e and e.kind is :forbidden
     expect team.indigo.send(Server.sets.one(1, each(1, 2))) fails e and e.kind is :forbidden

@@ -3,23 +3,30 @@ import fields
 import extra/data_table
 import ../../share/color { Light, Readings }
 import ../../src/sets { ShownSet }
+import ./renamed { Renamed }
 import ./swatches { Swatch }
 
-data ReadingsRow { part: Text, code: Text, house: Text, readings: Readings }
+data ReadingsRow { part: Text, code: Text, house: Text, house_today: Text, readings: Readings }
 
 ReadingsRow is fields.Fields
 
 fn rows_of(lot_set: ShownSet) -> List<ReadingsRow> {
   var rows: List<ReadingsRow> = [
-    ReadingsRow { part: "Target", code: "", house: "", readings: lot_set.standard.target },
+    ReadingsRow {
+      part: "Target",
+      code: "",
+      house: "",
+      house_today: "",
+      readings: lot_set.standard.target,
+    },
   ]
 
   for i, pick in lot_set.picks {
-    house = lot_set.houses.get(i) else ""
     rows.push(ReadingsRow {
       part: pick.part.label,
       code: pick.code,
-      house,
+      house: lot_set.names.houses.get(i) else "",
+      house_today: lot_set.todays_names.houses.get(i) else "",
       readings: pick.readings,
     })
   }
@@ -45,7 +52,11 @@ pub view ReadingsTable(lot_set: ShownSet) {
         <span class="with-swatches number"><Swatch lab={lab}/>"{lab.l}, {lab.a}, {lab.b}"</span>
       } else if field == "code" {
         if not row.code.is_empty() {
-          <span class="two-lines"><strong>{row.code}</strong><small>{row.house}</small></span>
+          <span class="two-lines">
+            <strong>{row.code}</strong>
+            <small>{row.house}</small>
+            <Renamed kept={row.house} today={row.house_today}/>
+          </span>
         }
       } else {
         "{row.part}"

@@ -3,7 +3,7 @@ import icons { Icon }
 import locale
 import ../../share/comparisons { widest }
 import ../../src/account
-import ../../src/sets { ShownSet, Signature }
+import ../../src/sets { Names, ShownSet, Signature }
 import ../../src/styles
 import ./bench_screen { ids_of }
 import ./decision_buttons { BuyerButtons, TakeBackButton }
@@ -11,6 +11,7 @@ import ./distance_table { DistanceTable }
 import ./layout { Shell }
 import ./light_booth { LightBooth }
 import ./readings_table { ReadingsTable }
+import ./renamed { Renamed }
 import ./set_table { StatusBadge }
 
 view SetScreen(style_id: Int, number: Int) at "/styles/{style_id}/sets/{number}" in Shell {
@@ -19,11 +20,14 @@ view SetScreen(style_id: Int, number: Int) at "/styles/{style_id}/sets/{number}"
   live lot_set = await Server.sets.one(style_id, number)
   live is_waiting = @lot_set.decision is none
 
-  <title>"Set {number}, {@style.details.name}"</title>
+  <title>"Set {number}, {@lot_set.names.style}"</title>
   <header>
     <hgroup>
       <h1>"Set {number} " <StatusBadge lot_set={@lot_set}/></h1>
-      <p><a href="/styles/{style_id}">"{@style.details.name}, {@style.details.color_name}"</a></p>
+      <p>
+        <a href="/styles/{style_id}">{title_of(@lot_set.names)}</a>
+        <Renamed kept={title_of(@lot_set.names)} today={title_of(@lot_set.todays_names)}/>
+      </p>
     </hgroup>
     <div class="row screen-only">
       <button class="ghost wide-only" on.click={Window.print()}>
@@ -53,6 +57,8 @@ view SetScreen(style_id: Int, number: Int) at "/styles/{style_id}/sets/{number}"
     <ReadingsTable lot_set={@lot_set}/>
   </section>
 }
+
+fn title_of(names: Names) -> Text { "{names.style}, {names.color}" }
 
 view Summary(lot_set: ShownSet, buyer: Str) {
   <dl class="summary">

@@ -1,0 +1,1 @@
+.renamed { display: block; font-size: .6875rem; font-style: italic }
