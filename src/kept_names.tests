@@ -68,3 +68,22 @@ test "declined and taken back sets keep their names, even once another house has
       == ["A-1", "Indigo Works", "now Delta Dyers", "M-1", "Madder Mill", "now Indigo Works"]
   })
 }
+
+test "the screen and the print both have today's names in smaller type" with scenarios, test_tabs {
+  play(() => {
+    team = set_up_two_sets()
+    team.buyer.send(Server.decisions.approve(1, 1))
+    rename_style(team, "Moor", "Rust")
+    rename_house("H1", "Indigo Works", "Delta Dyers")
+    tab = team.buyer.open_tab("/styles/1/sets/1")
+    tab.set_printing(each(false, true))
+    expect tab.is_visible("Harbor cardigan, Teal") and tab.is_visible("now Moor, Rust")
+    expect tab.count(css(".readings-table small", text: "now Delta Dyers")) == 2
+    for (kept, today) in [
+      ("hgroup a", "hgroup small"),
+      (".two-lines strong + small", ".two-lines small + small"),
+    ] {
+      expect tab.bounding_boxes(css(today))[0].height < tab.bounding_boxes(css(kept))[0].height
+    }
+  })
+}

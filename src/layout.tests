@@ -5,33 +5,35 @@ import server/scenarios
 import ../share/color { Lab, Readings }
 import ../share/samples { teal_standard }
 import ../share/standard { Standard }
-import ./account { signed_in }
 import ./decisions
-import ./houses
 import ./lots { add_lot }
 import ./main { play }
 import ./sets { picks_of }
 import ./state { Label, Note }
 import ./styles { Details }
 import ./team { Team, cardigan, set_up }
+import ./two_sets { rename_house, rename_style }
 
 const widest_lab = Lab { l: 100, a: -128, b: -128 }
 const widest = Readings { daylight: widest_lab, shop: widest_lab, home: widest_lab }
 
-// Set 1 is approved and set 2 is waiting.
+// Set 1 is approved, and its style and house have been renamed since. Set 2 is waiting.
 fn fill_book(team: Team, word: Str) {
   name = Label.of(word.repeat(60 / word.size)) else panic("it fits")
   note = Note.of(word.repeat(500 / word.size)) else panic("it fits")
   standard = Standard { ..teal_standard, target: widest }
   details = Details { name, color_name: name, standard }
   _ = team.buyer.send(Server.styles.update(1, Edit.of(cardigan, details)))
-  _ = signed_in("admin").send(Server.houses.rename("H1", Edit.of("Indigo Works", name)))
+  rename_house("H1", "Indigo Works", name)
   for dyer in [copy team.indigo, copy team.madder] {
     ids = standard.parts.map(part => add_lot(dyer, name, part, widest))
     _ = team.colorist.send(Server.sets.send(1, standard, picks_of(team, ids), note))
   }
 
   team.buyer.send(Server.decisions.approve(1, 1, note))
+  new_name = Label.of(name.replace("W", "M")) else panic("it fits")
+  rename_style(team, new_name, new_name)
+  rename_house("H1", name, new_name)
 }
 
 table Medium | width: Int {

@@ -12,9 +12,10 @@ import ./lots { add_lot, correct_readings, lot_as_seen }
 import ./main { play }
 import ./people { Job }
 import ./sets { picks_of, set_tolerance }
-import ./state { Outcome }
+import ./state { Label, Names, Outcome }
 import ./styles
 import ./team { Team, set_up }
+import ./two_sets { rename_style }
 
 // Lots differ only in how red they are at home, so a distance is a subtraction.
 table Shade | redness: Hundredths {
@@ -28,6 +29,12 @@ type Which = Int where 0 <= it <= 3
 // Lots 0 and 1 are bodies, 2 is the cuffs and 3 the tape. The even ones are Indigo Works'.
 const lot_ids: List<Text> = ["H1-1", "H2-1", "H1-2", "H2-2"]
 
+type Word = harbor | moor
+
+fn Word.label(self) -> Label {
+  if self is :harbor { "Harbor" } else { "Moor" }
+}
+
 type Step =
   | correct(lot: Which, shade: Shade)
   | set_withdrawn(lot: Which, is_withdrawn: Bool)
@@ -36,6 +43,7 @@ type Step =
   | decide(age: Which, outcome: Outcome)
   | swap_dyers
   | rename_house
+  | rename_style(name: Word, color: Word)
   | restart
 
 data ModelLot { shade: Shade = :exact, is_withdrawn: Bool = false }
@@ -46,6 +54,12 @@ type Model {
   sets: List<ModelSet> = [],
   is_loose: Bool = false,
   are_dyers_swapped: Bool = false,
+  names: Names = Names {
+    style: "Harbor cardigan",
+    color: "Teal",
+    houses: ["Indigo Works", "Madder Mill"],
+  },
+  kept_names: Map<Int, Names> = Map(),  // by the set's place in `sets`
 }
 
 fn tolerance_of(is_loose: Bool) -> Tolerance {
@@ -64,6 +78,10 @@ fn Model.is_locked(self, lot: Int) -> Bool {
 fn Model.set_of(self, lots: List<Int>) -> ModelSet? {
   if lots.any(lot => @lots[lot].is_withdrawn) { return none }
   ModelSet { lots, shades: lots.map(lot => @lots[lot].shade), is_loose: @is_loose }
+}
+
+fn Model.names_of(self, lot_set: ModelSet) -> Names {
+  Names { ..@names, houses: lot_set.lots.map(lot => copy @names.houses[lot % 2]) }
 }
 
 // Returns whether the step is allowed, and makes it if it is.
@@ -87,9 +105,16 @@ fn Model.apply(edit self, step: Step) -> Bool {
       if at < 0 or @sets[at].outcome is not none { return false }
       if outcome is :approved and @set_of(@sets[at].lots) != @sets[at] { return false }
       @sets[at].outcome = outcome
+      @kept_names[at] = @names_of(@sets[at])
     }
     :swap_dyers => @are_dyers_swapped = not @are_dyers_swapped
-    :rename_house | :restart => {}
+    :rename_house => @names.houses[0] = if @names.houses[0] == "Alder" { "Birch" } else { "Alder" }
+    :rename_style(name, color) => @names = Names {
+      ..@names,
+      style: name.label(),
+      color: color.label(),
+    }
+    :restart => {}
   }
 
   true
@@ -135,6 +160,7 @@ fn send_step(team: Team, admin: TestClient, model: Model, step: Step) {
       name: houses.HouseName = if house.name == "Alder" { "Birch" } else { "Alder" }
       _ = admin.send(Server.houses.rename(house.id, Edit.of(house.name, name)))
     }
+    :rename_style(name, color) => rename_style(team, name.label(), color.label())
     :restart => {
       kill()
       start([])
@@ -160,8 +186,12 @@ fn expect_same_book(team: Team, model: Model) {
     expect (seen.is_withdrawn, seen.is_locked) == (wanted.is_withdrawn, model.is_locked(lot))
   }
 
-  expect team.buyer.send(Server.sets.of_style(1)).reversed().map(it => it.decision?.outcome)
-    == model.sets.map(it => it.outcome)
+  shown = team.buyer.send(Server.sets.of_style(1)).reversed()
+  expect shown.map(it => it.decision?.outcome) == model.sets.map(it => it.outcome)
+  for at, lot_set in model.sets {
+    today = model.names_of(lot_set)
+    expect (shown[at].names, shown[at].todays_names) == (model.kept_names.get(at) else today, today)
+  }
 }
 
 test "a series of changes is accepted and saved just as the model says" (steps: [Step; 24])

@@ -4,12 +4,15 @@ import tasks
 import test_tabs { css }
 import server/scenarios { anonymous, kill, start, wait }
 import ../share/samples { red_at_home, teal_standard }
+import ./account { signed_in }
 import ./decisions { outcome_of }
+import ./houses
 import ./lots { Entry, correct_readings, lot_as_seen }
 import ./main { play }
 import ./overview
 import ./sets { add_matching_lots, picks_of, send_set }
-import ./team { set_up }
+import ./styles { Details }
+import ./team { cardigan, set_up }
 
 test "of an approval and a correction that race, exactly one wins" with scenarios {
   set_time_limit(5m)
@@ -56,6 +59,27 @@ test "of an approval and a taking back that race, exactly one wins" with scenari
       expect replies.map(reply => reply.status())
         == if is_approved { [200, 400] } else { [400, 200] }
       expect lot_as_seen(team.indigo, ids[0]).is_locked == is_approved
+    })
+  })
+}
+
+test "a decision that races with renames keeps whole names, old or new" with scenarios {
+  set_time_limit(5m)
+  play(() => {
+    (team, admin) = (set_up(), signed_in("admin"))
+    _ = send_set(team, add_matching_lots(team))
+    moor = Details { ..cardigan, name: "Moor", color_name: "Rust" }
+    simulate(only: [], () => {
+      replies = tasks.map_index(3, i => match i {
+        0 => team.buyer.post_call(Server.decisions.approve(1, 1))
+        1 => team.buyer.post_call(Server.styles.update(1, Edit.of(cardigan, moor)))
+        else => admin.post_call(Server.houses.rename("H1", Edit.of("Indigo Works", "Delta Dyers")))
+      })
+
+      expect replies.map(reply => reply.status()) == [200, 200, 200]
+      kept = team.buyer.send(Server.sets.one(1, 1)).names
+      expect "{kept.style}, {kept.color}" is "Harbor cardigan, Teal" | "Moor, Rust"
+      expect kept.houses[0] is "Indigo Works" | "Delta Dyers" and kept.houses[1] == kept.houses[0]
     })
   })
 }
