@@ -26,6 +26,13 @@ pub fn id_of(staff: TestClient, name: Str) -> Text {
   copy (everyone.first_where(it => it.name == name) else panic("not listed")).id
 }
 
+pub fn change_job(name: Str, job: Job) {
+  admin = signed_in("admin")
+  everyone = admin.send(Server.people.list())
+  person = everyone.first_where(it => it.name == name) else panic("not listed")
+  _ = admin.send(Server.people.set_job(person.id, Edit.of(person.job, job)))
+}
+
 test "an admin adds a dye house, invites its dyer, moves them, and disables them"
     with scenarios, test_tabs {
   play(() => {

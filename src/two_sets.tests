@@ -5,6 +5,7 @@ import ../share/standard { Standard }
 import ./account { signed_in }
 import ./houses
 import ./lots { add_lot }
+import ./people { id_of }
 import ./sets { picks_of }
 import ./state { Label }
 import ./styles { Details }
@@ -48,4 +49,9 @@ pub fn rename_style(team: Team, name: Label, color_name: Label) {
 
 pub fn rename_house(id: Str, from: Label, to: Label) {
   _ = signed_in("admin").send(Server.houses.rename(id, Edit.of(from, to)))
+}
+
+pub fn hand_style_to(name: Str) {
+  admin = signed_in("admin")
+  admin.send(Server.styles.hand_over(1, id_of(admin, name)))
 }
