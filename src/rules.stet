@@ -78,6 +78,14 @@ pub fn sets_are_decided_once(before: State, after: State, user_id: Str, role: Ro
   })
 }
 
+pub fn approvals_are_second_opinions(before: State, after: State) -> Bool {
+  after.sets.all_changes(before.sets, (_, _, new_set) => {
+    lot_set = opened(new_set else return true)
+    decision = lot_set.decision else return true
+    decision.outcome != :approved or decision.stamp.user_id != lot_set.sent.user_id
+  })
+}
+
 pub fn decisions_keep_names(before: State, after: State) -> Bool {
   after.sets.all_changes(before.sets, ((style_id, _), _, new_set) => {
     lot_set = opened(new_set else return true)

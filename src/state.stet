@@ -162,12 +162,18 @@ pub State is saved_state.Stored {
     )
     proved require kept_deciding
 
-    // This isn't an invariant, since a decision that an earlier release saved would break it.
+    // These two aren't invariants, since a decision that an earlier release saved may break them.
     kept_naming = tx.keeps_rule(
       "a decision keeps the names that the book has at that moment",
       rules.decisions_keep_names(before, after),
     )
     proved require kept_naming
+
+    kept_second_opinion = tx.keeps_rule(
+      "an approved set is signed by two accounts",
+      rules.approvals_are_second_opinions(before, after),
+    )
+    proved require kept_second_opinion
   }
 
   // These hold of all the rows, so they're also tested when a new release starts.

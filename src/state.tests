@@ -162,6 +162,17 @@ test "a decision is final" {
   )
 }
 
+test "whoever sent a set can decline it as its buyer, but can't approve it" {
+  beas_set = LotSet { ..coles_set(), sent: stamp_of("bea") }
+  var own = book()
+  own.sets.put((1, 1), private_set(beas_set))
+  expect is_allowed_in(own, "bea", :buyer, db => decide(edit db, "bea", :declined, beas_set))
+  expect not is_allowed_in(own, "bea", :buyer, db => {
+    approve(edit db)
+    decide(edit db, "bea", :approved, beas_set)
+  })
+}
+
 test "a decision has to keep the book's names" {
   (user_id, role, outcome) =
     each(("bea", Role.buyer, Outcome.declined), ("cole", Role.colorist, Outcome.taken_back))
