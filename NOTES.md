@@ -2,7 +2,7 @@
 
 ## Open questions about the spec
 
-- **May one person both send and approve a set?** They can, if an admin makes the colorist a buyer and hands them the style. An admin can also invite a second address of their own in any role.
+- **Should an admin be prompted when a style's buyer is the one who sent its waiting set?** They aren't, since the style has a buyer. That buyer can't approve the set, but can decline it, and a colorist can take it back and send it again.
 
 ## Rules that always hold
 
@@ -31,12 +31,13 @@
 8. Once a lot is in an approved set, nobody can change or withdraw it. Nothing else locks a lot.
 9. Once a style has an approved set, nobody can change its target, tolerance or parts. Nothing else locks them.
 10. When a set is approved, declined or taken back, it keeps the style's name, the color's name and each lot's dye house's name as they are at that moment. Those never change.
+11. Nobody can approve a set that they sent, whatever their role is now. This goes by the account.
 
 ### Dye houses
 
-11. A dye house sees only its own lots. It learns nothing about sets, since those hold other houses' readings, not even that one has no buyer.
-12. Only a dye house can enter or change its lots.
-13. A lot is entered for a style that exists, and stays with that style.
+12. A dye house sees only its own lots. It learns nothing about sets, since those hold other houses' readings, not even that one has no buyer.
+13. Only a dye house can enter or change its lots.
+14. A lot is entered for a style that exists, and stays with that style.
 
 ## Other rules that a user would notice
 
@@ -56,6 +57,8 @@
 - A waiting set is out of date once the standard changes, or one of its lots is withdrawn or has its readings, part or number corrected. A change that's been undone doesn't stop an approval. A set doesn't show a lot's note, so a change to that doesn't count.
 - A decided set's screen and print show the names that it kept. Where today's name differs at all, even in case or spacing, they add it in smaller type, as "now Moor, Rust".
 - A waiting set shows today's names. Renaming a style or a dye house is always allowed, and doesn't put a set out of date.
+- Someone who tries to approve a waiting set that they sent is told "You sent this set, so someone else has to approve it." If they're now a dyer or have no role, they get that role's usual refusal, which says nothing about sets.
+- If a set's sender is now the style's buyer, their screen has those words in place of the Approve button, and they can still decline it.
 - A style has no buyer while its buyer is disabled or has another role, or once their invitation has been withdrawn. Someone who is invited as a buyer and hasn't yet accepted counts as a buyer.
 - Each waiting set of a style with no buyer says "No buyer can decide this set. An admin has to hand the style over." It says so on its own screen, which then names no buyer, and in the first screen's list. A colorist can still send and take back its sets.
 - The first screen lists the set that has waited longest first. In an admin's list those with no buyer come before the rest, and each has "Change buyer…".

@@ -9,6 +9,8 @@ A color approval book for sweaters. It checks that the dyed parts match the buye
 
 A decided set keeps the names of its style, color and dye houses. One that was decided before the book began to keep them has none, and goes on showing today's names.
 
+Whoever sent a set can't approve it. This goes by the account, so one person with two accounts isn't caught. An approval of one's own set from before this rule still stands.
+
 NOTES.md has the rules, and the open questions about SPEC.md.
 
 ## Starting it
@@ -38,13 +40,13 @@ These stop at the functions' answers. What the page passes to them, and how it d
 - Change a lot that's in an approved set, or the standard that it was approved against. So an approved set always still passes on the book's own readings.
 - Lock a lot or a standard, other than by an approved set that has it.
 - Enter or change a lot, except for a dyer of its house, or move it to another style.
-- Send a set, except for a colorist and with the book's current numbers. Approve or decline it, except for the style's buyer. Change a decision.
+- Send a set, except for a colorist and with the book's current numbers. Approve or decline it, except for the style's buyer. Approve it from the account that sent it. Change a decision.
 - Decide a set without keeping that moment's names of its style, color and dye houses, or change those names afterwards.
 - Change a style, except for its buyer, though an admin can hand it over. Say who works for which dye house, or set someone else's name, except for an admin.
 
 **What's accepted** (the claims on each mutation)
 
-- A colorist can send any current, passing set that isn't already waiting or approved. The style's buyer can approve any waiting set that's still current, and decline any waiting set with a reason. A colorist can take any waiting set back. What's saved is the set or the decision that was asked for.
+- A colorist can send any current, passing set that isn't already waiting or approved. The style's buyer can approve any waiting set that's still current and that they didn't send, and decline any waiting set with a reason. A colorist can take any waiting set back. What's saved is the set or the decision that was asked for.
 - A dyer who has a house can enter a lot for any part that a style needs, unless the house already has that number for it. They can correct an unlocked lot on the same terms, and withdraw or restore one. A buyer can add a style and change their own, apart from a locked standard. Each is saved as it was typed, and no other lot or style is overwritten.
 - An admin can hand a style to any buyer who isn't disabled, and to nobody else.
 

@@ -126,3 +126,15 @@ pub fn lot_set(db: State, user: User, style_id: Int, number: Int) -> LotSet {
   permit(user, :see_all_lots)  // This comes first, so that a dyer can't tell which sets exist.
   read_set(user, db.sets.get((style_id, number)) else fail calls.not_found("There's no such set."))
 }
+
+pub fn is_sender_of(user: User, saved: LotSet) -> Bool { saved.sent.user_id == user.id }
+
+// Refuses someone who would approve a waiting set that they sent. If they've since lost the right
+// to see sets, it leaves the refusal to the test of their role, which says nothing about this one.
+pub fn check_is_second_opinion(db: State, user: User, style_id: Int, number: Int) {
+  if not allows(user, :see_all_lots) { return }
+  saved = read_set(user, db.sets.get((style_id, number)) else return)
+  if saved.decision is none and is_sender_of(user, saved) {
+    fail calls.forbidden("You sent this set, so someone else has to approve it.")
+  }
+}

@@ -23,11 +23,13 @@ export mutation approve(
     == (is_buyer_of(old db, user, style_id)
       and is_waiting(old db, key)
       and set_at(old db, key) is some(sent)
+      and sent.sent.user_id != user.id
       and is_current(old db, style_id, sent.standard, sent.picks))
   claim if succeeds {
     was_decided(old db, db, key, :approved, Stamp { user_id: tx.user_id, at: tx.now, note })
   }
 
+  access.check_is_second_opinion(db, user, style_id, number)
   var style = access.own_style(db, user, style_id)
   lot_set = waiting_set(db, user, style_id, number)
   if sets.change_since(db, user, style_id, lot_set.standard, lot_set.picks) is some(change) {

@@ -1,12 +1,15 @@
 // Whoever sent a set can't approve it.
 import test_tabs { css }
-import server/scenarios
+import server/scenarios { anonymous, checkpoint }
+import ./account { mailed_code, signed_in }
 import ./decisions { outcome_of }
 import ./main { play }
 import ./people { Job, change_job }
+import ./roles { Role }
 import ./two_sets { hand_style_to, set_up_two_sets }
 import ./styles
 import ./lots
+import ./reset
 
 const refusal = "You sent this set, so someone else has to approve it."
 
@@ -25,6 +28,37 @@ test "a colorist who becomes the style's buyer can decline their own set, but no
     hand_style_to("Bea")
     team.buyer.send(Server.decisions.approve(1, 1))
     expect outcome_of(team, 1) == :approved and outcome_of(team, 2) == :declined
+  })
+}
+
+test "the sender is told so whatever their role, unless they may no longer see sets"
+    with scenarios {
+  role = each(Role.all)
+  play(() => {
+    cole = set_up_two_sets().colorist
+    change_job("Cole", Job { role, house_id: if role is :dyer { some("H1") } else { none } })
+    own_set = cole.post_call(Server.decisions.approve(1, 1))
+    expect own_set.status() == 403
+    if role is :dyer | :waiting {
+      expect own_set.body == cole.post_call(Server.decisions.approve(1, 9)).body
+    } else {
+      expect own_set.contains(refusal)
+    }
+  })
+}
+
+test "it goes by the account, so a buyer with the sender's name can approve"
+    with scenarios, test_tabs {
+  play(() => {
+    (team, admin, since) = (set_up_two_sets(), signed_in("admin"), checkpoint())
+    admin.send(Server.people.invite("Cole", "other@example.com", Job { role: :buyer }))
+    anonymous().send(Server.reset.set_password(mailed_code("other", since), "a-password"))
+    other_cole = admin.send(Server.people.list()).first_where(it => it.email == "other@example.com")
+    admin.send(Server.styles.hand_over(1, other_cole?.id else panic("not listed")))
+    tab = signed_in("other").open_tab("/styles/1/sets/1")
+    tab.click("Approve…")
+    tab.click("Approve and lock")
+    expect outcome_of(team, 1) == :approved
   })
 }
 

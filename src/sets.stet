@@ -24,6 +24,7 @@ pub data ShownSet {
   names: Names,  // Those that its decision kept, or else today's.
   todays_names: Names,
   sent: Signature,
+  is_sent_by_me: Bool,
   decision: Decision?,
   is_standing: Bool,  // It's waiting or approved, so the same lots can't be sent again.
   // What has changed under a set that's still waiting, so that it can't be approved.
@@ -59,6 +60,7 @@ fn shown(db: State, user: User, style_id: Int, number: Int, saved: LotSet) -> Sh
     names: saved.decision?.names else today,
     todays_names: today,
     sent: signature(db, saved.sent),
+    is_sent_by_me: access.is_sender_of(user, saved),
     decision: saved.decision.map(it => Decision {
       outcome: it.outcome,
       signature: signature(db, it.stamp),

@@ -10,7 +10,9 @@ pub view BuyerButtons(lot_set: ShownSet) {
   var question: Question? = none
 
   <button on.click={@question = :decline}>"Decline…"</button>
-  if lot_set.change is none {
+  if lot_set.change is none and lot_set.is_sent_by_me {
+    <p class="muted">"You sent this set, so someone else has to approve it."</p>
+  } else if lot_set.change is none {
     <button class="primary" on.click={@question = :approve}>
       <Icon name={icons.check}/>"Approve…"
     </button>
