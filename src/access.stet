@@ -2,6 +2,7 @@
 // test the user themselves.
 import calls
 import server/backend { User }
+import server/members { Member }
 import server/private_rows { Private }
 import server/store
 import ./meaning { lot_at, may_see_lot }
@@ -50,6 +51,11 @@ pub fn house_of(db: State, user: User) -> Text? {
 pub fn style(db: State, user: User, id: Int) -> Style {
   permit(user, :see_styles)
   db.styles.get(id) else fail calls.not_found("There's no such style.")
+}
+
+// Whether a style can be left with this account. Someone who has only been invited counts.
+pub fn is_buyer(account: Member?) -> Bool {
+  account is some(member) and member.role == Role.buyer.rank() and not member.disabled
 }
 
 pub fn is_buyer_of(user: User, saved: Style) -> Bool {

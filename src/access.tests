@@ -8,7 +8,7 @@ import ../share/samples { teal, teal_standard }
 import ./account { joined, signed_in }
 import ./lots { Entry, add_lot, lot_as_seen, withdraw_lot }
 import ./main { play }
-import ./people { Job, invited, invited_dyer }
+import ./people { Job, id_of, invited, invited_dyer }
 import ./team { Team, cardigan, set_up }
 import ./houses
 import ./sets { add_matching_lots, picks_of, send_set }
@@ -141,6 +141,34 @@ test "a dye house can't tell that a set with its own lot is waiting, declined or
         :taken_back => team.colorist.post_call(Server.decisions.take_back(1, 1))
       },
     )
+
+    pry(team, body, picks)
+    withdraw_lot(team.madder, ids[2])
+  })
+}
+
+test "a dye house can't tell that a set with its own lot has lost its buyer" with scenarios {
+  set_time_limit(5m)
+  is_disabled = each(false, true)
+
+  // two_worlds would have the dyer sign in with the buyer's own password, which tells anyone who
+  // has it that the account is disabled.
+  except: List<Str> = if is_disabled { ["POST /_calls/account/sign_in"] } else { [] }
+  two_worlds.run(play, except: except, worlds => {
+    (team, admin) = (set_up(), signed_in("admin"))
+    ids = add_matching_lots(team)
+    (picks, body) = (picks_of(team, ids), lot_as_seen(team.indigo, ids[0]))
+    _ = send_set(team, ids)
+    buyer_id = id_of(admin, "Bea")
+    _ = worlds.secretly(owner: admin, outsiders: [copy team.madder, anonymous()], () => {
+      if is_disabled {
+        admin.post_call(Server.people.set_disabled(buyer_id, true))
+      } else {
+        admin.post_call(
+          Server.people.set_job(buyer_id, Edit.of(Job { role: :buyer }, Job { role: :colorist }))
+        )
+      }
+    })
 
     pry(team, body, picks)
     withdraw_lot(team.madder, ids[2])

@@ -2,6 +2,7 @@
 // code. It makes each call in two books, which may differ in all that's hidden from the dyer.
 import calls { Edit, Seen }
 import server/backend { Tx, User }
+import server/members { Members }
 import server/private_rows { Private }
 import ../share/matching { Pick }
 import ../share/standard { Standard }
@@ -67,7 +68,7 @@ fn reply<T, E>(call: fn() -> T fails E) -> Reply<T, E> {
 
 // ## Queries
 
-// Every query that doesn't take `Staff`. Add a case for each new one.
+// Every query that takes `db` and not `Staff`. Add a case for each new one.
 pub type Query =
   | me
   | overview
@@ -110,6 +111,22 @@ pub fn queries_reveal_nothing(one: State, other: State, dyer: User, query: Query
     proof same_overview(one, other, dyer, mine, theirs)
   }
 
+  proof_only(identical(first, second))
+}
+
+// This is all that `styles.without_buyer` answers with. The accounts may differ too.
+pub fn missing_buyers_reveal_nothing(
+  one: State,
+  other: State,
+  accounts: Members,
+  other_accounts: Members,
+  dyer: User,
+) -> ProofOnly<Bool> fails nothing {
+  proved require look_alike(one, other, dyer)
+  claim result
+
+  first = reply(() => styles.ids_without_buyer(one, accounts, dyer))
+  second = reply(() => styles.ids_without_buyer(other, other_accounts, dyer))
   proof_only(identical(first, second))
 }
 

@@ -1,12 +1,13 @@
 // Styles, each with the standard that its parts have to match.
 import calls { Edit }
-import server/backend { Staff, Tx, User }
+import server/backend { Request, Staff, Tx, User }
+import server/members { Members }
 import ../share/standard { Part, Standard }
 import ./access
 import ./account
 import ./meaning { has_role, is_buyer_of }
 import ./roles { Role }
-import ./state { Label, State }
+import ./state { Label, State, database }
 
 // What a buyer enters.
 pub data Details { name: Label, color_name: Label, standard: Standard }
@@ -94,6 +95,35 @@ export mutation update(user: User, edit db: State, id: Int, change: Edit<Details
   Details(saved)
 }
 
+// The styles whose sets nobody can decide until they're handed over. This is a query of its own,
+// since one that takes `db` can't read the accounts.
+export query without_buyer(user: User, request: Request) -> List<Int> {
+  accounts = database.members()
+  database.read(request, db => ids_without_buyer(db, accounts, user))
+}
+
+pub fn ids_without_buyer(db: State, accounts: Members, user: User) -> List<Int> {
+  claim succeeds == not has_role(user, :waiting)
+  claim if succeeds and has_role(user, :dyer) { result.is_empty() }
+  claim if succeeds and not has_role(user, :dyer) {
+    every id: Int {
+      result.has(id) == (db.styles.row(id) is some(saved) and has_left(accounts, saved.buyer_id))
+    }
+  }
+
+  access.permit(user, :see_styles)
+  if not access.allows(user, :see_all_lots) { return [] }
+  db.styles.all().keys().filter(id => {
+    db.styles.get(id) is some(saved) and not access.is_buyer(accounts.get(saved.buyer_id))
+  })
+}
+
+// Withdrawing an invitation removes the account.
+spec fn has_left(accounts: Members, buyer_id: Str) -> Bool {
+  member = accounts.get(buyer_id) else return true
+  member.disabled or roles.with_rank(member.role) != :buyer
+}
+
 export mutation hand_over(_: Staff, edit db: State, edit tx: Tx, id: Int, buyer_id: Text) {
   claim succeeds
     == ((old db).styles.row(id) is not none
@@ -105,10 +135,7 @@ export mutation hand_over(_: Staff, edit db: State, edit tx: Tx, id: Int, buyer_
   }
 
   var saved = db.styles.get(id) else fail calls.not_found("There's no such style.")
-  is_buyer = tx.members.get(buyer_id) is some(member)
-    and member.role == Role.buyer.rank()
-    and not member.disabled
-  if not is_buyer {
+  if not access.is_buyer(tx.members.get(buyer_id)) {
     fail calls.invalid("Choose someone who is a buyer now.", field: "buyer_id")
   }
 

@@ -51,6 +51,7 @@ def calls(own_lot):
     return [
         ("overview/list", {}, 200),
         ("styles/one", {"id": 1}, 200),
+        ("styles/without_buyer", {}, 200),
         ("styles/add", {"details": DETAILS}, 403),
         ("styles/update", {"id": 1, "change": {"was": DETAILS, "now": DETAILS}}, 403),
         ("lots/of_style", {"style_id": 1}, 200),
