@@ -60,7 +60,7 @@
 - Someone who tries to approve a waiting set that they sent is told "You sent this set, so someone else has to approve it." If they're now a dyer or have no role, they get that role's usual refusal, which says nothing about sets.
 - If a set's sender is now the style's buyer, their screen has those words in place of the Approve button, and they can still decline it.
 - A style has no buyer while its buyer is disabled or has another role, or once their invitation has been withdrawn. Someone who is invited as a buyer and hasn't yet accepted counts as a buyer.
-- Each waiting set of a style with no buyer says "No buyer can decide this set. An admin has to hand the style over." It says so on its own screen, which then names no buyer, and in the first screen's list. A colorist can still send and take back its sets.
+- Each waiting set of a style with no buyer says "No buyer can decide this set. An admin has to hand the style over." It says so on its own screen, which then names no buyer, and in the first screen's list. A colorist can still send and take back its sets. After someone else's change, the notice can take 2 seconds to come or go on an open screen.
 - The first screen lists the set that has waited longest first. In an admin's list those with no buyer come before the rest, and each has "Change buyer…".
 - A style itself goes on naming a buyer who has left, or nobody if their invitation was withdrawn, until it's handed over.
 - If the buyer drops a part from a style, its lots stay in the book but can't be picked.

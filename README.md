@@ -5,7 +5,7 @@ A color approval book for sweaters. It checks that the dyed parts match the buye
 - **A buyer** enters a style's target and tolerance, and approves or declines its sets. An approved set prints as a record.
 - **A dye house** types or pastes its lots' readings, and sees at once how far off each is, and which way.
 - **A colorist** picks a lot for each part on the bench, which shows every distance, draws the sweater under each light, and can find the closest set.
-- **An admin** adds the dye houses and gives out the roles.
+- **An admin** adds the dye houses, gives out the roles, and hands over a style whose buyer has left.
 
 A decided set keeps the names of its style, color and dye houses. One that was decided before the book began to keep them has none, and goes on showing today's names.
 
@@ -56,6 +56,7 @@ An edit is still refused if someone else changed the row first. These proofs lea
 
 - Someone with no role is refused the styles and their lots. Anyone else who asks for a style gets its saved standard.
 - Whoever is given a set gets its saved numbers and outcome, the names that it kept, and today's names. If it kept none, it gets today's in their place. It has a warning just when it's waiting and out of date.
+- For colorists, buyers and admins, a style is counted as having no buyer just when that account is disabled, has another role or has been removed. For a dyer, none ever is. That the query goes by the current accounts, and the notices that the page draws from it, are only tested.
 
 **What a dyer can learn** (src/privacy.stet)
 
@@ -77,7 +78,7 @@ All of the server's proofs take the word of Stet's store and sign-in for what's 
 - Everything on the page, including the tables, the drawings, pasting, printing, and which lots the bench gives the search.
 - That the search finishes in time, on seven parts with forty lots each.
 - That an admin's proper requests are accepted, and that no request panics. The random search for a panic doesn't get every route to save a change, and `stet test` lists those that it misses. src/model.tests covers withdrawing a lot, renaming a house and moving a dyer, against a plain model.
-- That the running server tells a dyer nothing more, on any route, when another house enters, corrects or withdraws a lot, or a set is sent, approved, declined or taken back.
+- That the running server tells a dyer nothing more, on any route, when another house enters, corrects or withdraws a lot, or a set is sent, approved, declined or taken back, or its buyer is disabled or given another role.
 - That a dyer's calls don't slow down beside a rival's 4,000 lots and their sets (test/timing.py). That only finds a call that takes twice as long. Finer timing isn't ruled out, as when a guess at a rival's lot id takes under a microsecond longer if it's right, or a save waits behind a rival's.
 - Accounts, races between people, lost replies and restarts. test/season.py also runs 8,400 lots through the built server, and compares its verdicts with its own.
 

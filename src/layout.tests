@@ -5,9 +5,11 @@ import server/scenarios
 import ../share/color { Lab, Readings }
 import ../share/samples { teal_standard }
 import ../share/standard { Standard }
+import ./account { signed_in }
 import ./decisions
 import ./lots { add_lot }
 import ./main { play }
+import ./people { Job, change_job }
 import ./sets { picks_of }
 import ./state { Label, Note }
 import ./styles { Details }
@@ -58,5 +60,13 @@ test "no name makes a screen too wide, or breaks up a reading" with scenarios, t
       tab.visit(address)
       expect not tab.overflows_horizontally(css("html"))
     }
+
+    change_job("Bea", Job { role: :colorist })
+    office = signed_in("admin").open_tab("/")
+    office.resize(medium.width, 1000)
+    expect office.bounding_box(css(".waiting p")).width > 150.0
+    office.click("Change buyer…")
+    expect not office.overflows_horizontally(css("html"))
+    expect not office.overflows_horizontally(css("dialog"))
   })
 }

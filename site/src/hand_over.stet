@@ -3,6 +3,8 @@ import widgets/dialog { AlertDialog }
 import ../../src/people
 import ../../src/styles { Style }
 
+pub const no_buyer_notice = "No buyer can decide this set. An admin has to hand the style over."
+
 pub view HandOverButton(style: Style) {
   var is_open = false
 
@@ -16,15 +18,21 @@ view HandOverDialog(style: Style, on.close) {
   live everyone = Server.people.list()
   live buyers = (@everyone else []).filter(it => it.job.role is :buyer and not it.is_disabled)
 
+  // A buyer whose invitation was withdrawn no longer has a name.
+  live old_buyer = if style.buyer.is_empty() { "the last buyer" } else { style.buyer }
+
   <AlertDialog aria-label="Change buyer" on.close={on.close()}>
-    <h2>"Change buyer"</h2>
-    <p>"They'll take {style.buyer}'s place in editing this style and deciding on its sets."</p>
+    <hgroup>
+      <h2>"Change buyer"</h2>
+      <p>"{style.details.name}, {style.details.color_name}"</p>
+    </hgroup>
     <form
       on.submit={
         await Server.styles.hand_over(style.id, form)
         on.close()
       }
     >
+      <p>"They'll take {@old_buyer}'s place in editing this style and deciding on its sets."</p>
       <label>
         "New buyer"
         <select name="buyer_id" required>

@@ -8,6 +8,7 @@ import ../../src/styles
 import ./bench_screen { ids_of }
 import ./decision_buttons { BuyerButtons, TakeBackButton }
 import ./distance_table { DistanceTable }
+import ./hand_over { no_buyer_notice }
 import ./layout { Shell }
 import ./light_booth { LightBooth }
 import ./readings_table { ReadingsTable }
@@ -18,7 +19,9 @@ view SetScreen(style_id: Int, number: Int) at "/styles/{style_id}/sets/{number}"
   live me = await Server.account.me()
   live style = await Server.styles.one(style_id)
   live lot_set = await Server.sets.one(style_id, number)
+  live without_buyer = await Server.styles.without_buyer()
   live is_waiting = @lot_set.decision is none
+  live has_buyer = not @without_buyer.has(style_id)
 
   <title>"Set {number}, {@lot_set.names.style}"</title>
   <header>
@@ -41,12 +44,13 @@ view SetScreen(style_id: Int, number: Int) at "/styles/{style_id}/sets/{number}"
       if @is_waiting and @style.is_mine { <BuyerButtons lot_set={@lot_set}/> }
     </div>
   </header>
+  if @is_waiting and not @has_buyer { <p class="alert warning">{no_buyer_notice}</p> }
   if @lot_set.change is some(change) {
     <p class="alert warning">
       "{change} This set can't be approved, so the colorist has to send another."
     </p>
   }
-  <Summary lot_set={@lot_set} buyer={@style.buyer}/>
+  <Summary lot_set={@lot_set} buyer={if @has_buyer { some(@style.buyer) } else { none }}/>
   <section><LightBooth wanted={@lot_set.standard} picks={@lot_set.picks}/></section>
   <section>
     <h2>"Distances"</h2>
@@ -60,7 +64,7 @@ view SetScreen(style_id: Int, number: Int) at "/styles/{style_id}/sets/{number}"
 
 fn title_of(names: Names) -> Text { "{names.style}, {names.color}" }
 
-view Summary(lot_set: ShownSet, buyer: Str) {
+view Summary(lot_set: ShownSet, buyer: Text?) {
   <dl class="summary">
     if widest(lot_set.standard.target, lot_set.picks) is some(gap) {
       <div>
@@ -74,8 +78,8 @@ view Summary(lot_set: ShownSet, buyer: Str) {
     <Signed verb="Sent" signature={lot_set.sent}/>
     if lot_set.decision is some(decision) {
       <Signed verb={decision.outcome.label} signature={decision.signature}/>
-    } else {
-      <div><dt>"To be decided by"</dt><dd class="figure">{buyer}</dd></div>
+    } else if buyer is some(name) {
+      <div><dt>"To be decided by"</dt><dd class="figure">{name}</dd></div>
     }
   </dl>
 }

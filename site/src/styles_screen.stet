@@ -4,6 +4,7 @@ import text_search
 import ../../share/color { Light }
 import ../../src/account
 import ../../src/overview { Progress }
+import ../../src/styles
 import ./layout { Shell }
 import ./swatches { Swatch }
 import ./waiting_list { WaitingList }
@@ -11,6 +12,7 @@ import ./waiting_list { WaitingList }
 view StylesScreen(edit search: Text = "") at "/" in Shell {
   live me = await Server.account.me()
   live all_styles = await Server.overview.list()
+  live without_buyer = await Server.styles.without_buyer()
   live found = @all_styles.filter(progress => {
     style = progress.style
     text_search.contains("{style.details.name} {style.details.color_name} {style.buyer}", @search)
@@ -29,7 +31,12 @@ view StylesScreen(edit search: Text = "") at "/" in Shell {
     }
   </header>
   if @search.is_blank() {
-    <WaitingList overview={@all_styles} is_buyer={@me.allowed.has(:add_styles)}/>
+    <WaitingList
+      overview={@all_styles}
+      without_buyer={@without_buyer}
+      is_buyer={@me.allowed.has(:add_styles)}
+      is_admin={@me.allowed.has(:manage_people)}
+    />
   }
   if @all_styles.is_empty() {
     <div class="empty">
