@@ -10,12 +10,12 @@ import ./decisions
 import ./houses
 import ./lots { add_lot, correct_readings, lot_as_seen }
 import ./main { play }
-import ./people { Job }
+import ./people { Job, change_job }
 import ./sets { picks_of, set_tolerance }
 import ./state { Label, Names, Outcome }
 import ./styles
 import ./team { Team, set_up }
-import ./two_sets { rename_style }
+import ./two_sets { hand_style_to, rename_style }
 
 // Lots differ only in how red they are at home, so a distance is a subtraction.
 table Shade | redness: Hundredths {
@@ -42,6 +42,7 @@ type Step =
   | send(has_second_body: Bool)
   | decide(age: Which, outcome: Outcome)
   | swap_dyers
+  | swap_buyer_and_colorist
   | rename_house
   | rename_style(name: Word, color: Word)
   | restart
@@ -54,6 +55,9 @@ type Model {
   sets: List<ModelSet> = [],
   is_loose: Bool = false,
   are_dyers_swapped: Bool = false,
+  buyer: Text = "Bea",
+  colorist: Text = "Cole",
+  senders: List<Text> = [],  // one for each set
   names: Names = Names {
     style: "Harbor cardigan",
     color: "Teal",
@@ -99,14 +103,17 @@ fn Model.apply(edit self, step: Step) -> Bool {
       if sent.shades.has(:green) and sent.shades.has(:red) and not @is_loose { return false }
       if @sets.has(sent) or @sets.has(ModelSet { ..sent, outcome: :approved }) { return false }
       @sets.push(sent)
+      @senders.push(@colorist)
     }
     :decide(age, outcome) => {
       at = @sets.size - 1 - age
       if at < 0 or @sets[at].outcome is not none { return false }
       if outcome is :approved and @set_of(@sets[at].lots) != @sets[at] { return false }
+      if outcome is :approved and @senders[at] == @buyer { return false }
       @sets[at].outcome = outcome
       @kept_names[at] = @names_of(@sets[at])
     }
+    :swap_buyer_and_colorist => swap(edit @buyer, edit @colorist)
     :swap_dyers => @are_dyers_swapped = not @are_dyers_swapped
     :rename_house => @names.houses[0] = if @names.houses[0] == "Alder" { "Birch" } else { "Alder" }
     :rename_style(name, color) => @names = Names {
@@ -122,6 +129,11 @@ fn Model.apply(edit self, step: Step) -> Bool {
 
 fn Model.dyer_of(self, team: Team, lot: Int) -> TestClient {
   if (lot % 2 == 0) != @are_dyers_swapped { team.indigo } else { team.madder }
+}
+
+// The team, with Bea and Cole in the roles that they now have.
+fn Model.recast(self, team: Team) -> Team {
+  if @buyer == "Bea" { team } else { Team { ..team, buyer: team.colorist, colorist: team.buyer } }
 }
 
 // `model` is the book before the step.
@@ -155,6 +167,11 @@ fn send_step(team: Team, admin: TestClient, model: Model, step: Step) {
         house_id,
       })))
     }
+    :swap_buyer_and_colorist => {
+      change_job(model.buyer, Job { role: :colorist })
+      change_job(model.colorist, Job { role: :buyer })
+      hand_style_to(model.colorist)
+    }
     :rename_house => {
       house = copy admin.send(Server.houses.list())[0]
       name: houses.HouseName = if house.name == "Alder" { "Birch" } else { "Alder" }
@@ -169,8 +186,8 @@ fn send_step(team: Team, admin: TestClient, model: Model, step: Step) {
 }
 
 fn is_accepted(team: Team, admin: TestClient, model: Model, step: Step) -> Bool {
-  send_step(team, admin, model, step) catch calls.CallError(refusal) {
-    expect refusal.kind is :invalid | :not_found
+  send_step(model.recast(team), admin, model, step) catch calls.CallError(refusal) {
+    expect refusal.kind is :invalid | :not_found or refusal.message.starts_with("You sent this set")
     return false
   }
 
