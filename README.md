@@ -80,6 +80,7 @@ All of the server's proofs take the word of Stet's store and sign-in for what's 
 - That an admin's proper requests are accepted, and that no request panics. The random search for a panic doesn't get every route to save a change, and `stet test` lists those that it misses. src/model.tests covers withdrawing a lot, renaming a house and moving a dyer, against a plain model.
 - That the running server tells a dyer nothing more, on any route, when another house enters, corrects or withdraws a lot, or a set is sent, approved, declined or taken back, or its buyer is disabled or given another role.
 - That a dyer's calls don't slow down beside a rival's 4,000 lots and their sets (test/timing.py). That only finds a call that takes twice as long. Finer timing isn't ruled out, as when a guess at a rival's lot id takes under a microsecond longer if it's right, or a save waits behind a rival's.
+- That a book from before decisions kept names still starts, and keeps an approval by a set's own sender (test/earlier_book.py).
 - Accounts, races between people, lost replies and restarts. test/season.py also runs 8,400 lots through the built server, and compares its verdicts with its own.
 
 A screen can't show a dyed color exactly, so judge by the numbers and not by the swatches.
