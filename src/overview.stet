@@ -30,13 +30,18 @@ fn progress(db: State, user: User, id: Int, saved: state.Style) -> Progress {
   claim succeeds and result.style.id == id and result.is_true_to(db, user)
 
   style_lots = lots.visible(db, user, id)
-  style_sets = if access.allows(user, :see_all_lots) { sets.newest(db, user, id) } else { [] }
+  (waiting, approved_sets) = if access.allows(user, :see_all_lots) {
+    sets.waiting_and_approved(db, user, id)
+  } else {
+    ([], 0)
+  }
+
   Progress {
     style: styles.shown(db, user, id, saved),
     lots: style_lots.count(lot => not lot.is_withdrawn),
     approved_lots: style_lots.count(lot => lot.is_locked),
-    approved_sets: style_sets.count(it => it.decision?.outcome == :approved),
-    waiting: style_sets.filter(it => it.decision is none),
+    approved_sets,
+    waiting,
   }
 }
 

@@ -90,7 +90,7 @@ fn signature(db: State, stamp: state.Stamp) -> Signature {
 }
 
 // Gives the newest first.
-pub fn newest(db: State, user: User, style_id: Int) -> List<ShownSet> {
+fn newest(db: State, user: User, style_id: Int) -> List<ShownSet> {
   claim succeeds == access.allows(user, :see_all_lots)
   claim if succeeds {
     every it in result { it.style_id == style_id and it.is_true_to(db) }
@@ -116,6 +116,32 @@ pub fn newest(db: State, user: User, style_id: Int) -> List<ShownSet> {
   }
 
   found
+}
+
+// Gives the sets that are waiting, newest first, and how many are approved. Most sets have been
+// decided, and the first screen would be slower if it looked up their names only to count them.
+pub fn waiting_and_approved(db: State, user: User, style_id: Int) -> (List<ShownSet>, Int) {
+  proved require access.allows(user, :see_all_lots)
+  claim succeeds and every it in result.0 { it.style_id == style_id and it.is_true_to(db) }
+  claim succeeds and every key: (Int, Int) {
+    if key.0 == style_id and meaning.is_waiting(db, key) { result.0.any(it => it.number == key.1) }
+  }
+
+  var waiting = List<ShownSet>(), approved = 0
+  for row in db.sets.all().under(style_id).reversed() {
+    invariant every it in waiting { it.style_id == style_id and it.is_true_to(db) }
+    invariant every key: (Int, Int) {
+      if key.0 == style_id and meaning.is_waiting(db, key) and _rest.rows_left().get(key) is none {
+        waiting.any(it => it.number == key.1)
+      }
+    }
+
+    saved = access.read_set(user, row.value())
+    if saved.decision is none { waiting.push(shown(db, user, style_id, row.key().1, saved)) }
+    if saved.decision?.outcome == :approved { approved += 1 }
+  }
+
+  (waiting, approved)
 }
 
 export query of_style(user: User, db: State, style_id: Int) -> List<ShownSet> {
