@@ -64,7 +64,7 @@ An edit is still refused if someone else changed the row first. These proofs lea
 - The one function that opens a saved lot for a user gives it just to colorists, buyers, admins and that house's dyers. The one that opens a set refuses every dyer.
 - A dyer's list of lots is found without passing over any other house's.
 
-The first covers the exports that privacy.stet lists, which are all but those for admins and for signing in. It doesn't cover one that's added later, a panic, or how long a reply takes.
+The first covers the exports that privacy.stet lists, which are all but those for admins and for signing in. For `styles.without_buyer`, it covers the function that works out the answer, whatever the accounts are. It doesn't cover an export that's added later, a panic, or how long a reply takes.
 
 All of the server's proofs take the word of Stet's store and sign-in for what's saved and who is calling.
 
@@ -76,8 +76,9 @@ All of the server's proofs take the word of Stet's store and sign-in for what's 
 ## What's only tested
 
 - Everything on the page, including the tables, the drawings, pasting, printing, and which lots the bench gives the search.
+- That the first screen's count of approved sets is right, and that its list of waiting sets has no others.
 - That the search finishes in time, on seven parts with forty lots each.
-- That an admin's proper requests are accepted, and that no request panics. The random search for a panic doesn't get every route to save a change, and `stet test` lists those that it misses. src/model.tests covers withdrawing a lot, renaming a house and moving a dyer, against a plain model.
+- That an admin's proper requests are accepted, and that no request panics. The random search for a panic doesn't get every route to save a change, and `stet test` lists those that it misses. src/model.tests covers withdrawing a lot, renaming a house or a style, moving a dyer and changing roles, against a plain model.
 - That the running server tells a dyer nothing more, on any route, when another house enters, corrects or withdraws a lot, or a set is sent, approved, declined or taken back, or its buyer is disabled or given another role.
 - That a dyer's calls don't slow down beside a rival's 4,000 lots and their sets (test/timing.py). That only finds a call that takes twice as long. Finer timing isn't ruled out, as when a guess at a rival's lot id takes under a microsecond longer if it's right, or a save waits behind a rival's.
 - That a book from before decisions kept names still starts, and keeps an approval by a set's own sender (test/earlier_book.py).
