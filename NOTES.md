@@ -2,7 +2,7 @@
 
 ## Open questions about the spec
 
-- **Should an admin be prompted when a style's buyer is the one who sent its waiting set?** They aren't, since the style has a buyer. That buyer can't approve the set, but can decline it, and a colorist can take it back and send it again.
+- **Should a lot that was entered before a request count, once it's corrected to new readings?** It doesn't, since an answer has to be entered after the request. So a dye house has to enter a re-dyed lot under a new number.
 
 ## Rules that always hold
 
@@ -11,10 +11,10 @@
 | Person | Sees | Does |
 |-|-|-|
 | Someone who has just joined | Only their own account | Waits for an admin to give them a role |
-| A dyer, who works for one dye house | Every style's standard, and their own house's lots | Enters, corrects and withdraws their own house's lots |
-| A colorist | Every style, lot and set | Picks a lot for each part, sends the set to the buyer, and can take it back until it's decided |
-| A buyer | Every style, lot and set, including other buyers' | Adds styles. Changes their own styles, and approves or declines those styles' sets |
-| An admin | Every style, lot and set, and everyone's account | Adds dye houses, gives out roles, and hands a style to another buyer |
+| A dyer, who works for one dye house | Every style's standard, and their own house's lots and re-dye requests | Enters, corrects and withdraws their own house's lots |
+| A colorist | Every style, lot, set and request | Picks a lot for each part, sends the set to the buyer, and can take it back until it's decided. Asks for re-dyes, and closes requests |
+| A buyer | Every style, lot, set and request, including other buyers' | Adds styles. Changes their own styles, and approves or declines those styles' sets |
+| An admin | Every style, lot, set and request, and everyone's account | Adds dye houses, gives out roles, and hands a style to another buyer |
 
 ### Matching
 
@@ -39,6 +39,13 @@
 13. Only a dye house can enter or change its lots.
 14. A lot is entered for a style that exists, and stays with that style.
 
+### Re-dyes
+
+15. A lot that meets a request is within tolerance of the target, of every kept lot, and of any lot that meets another request with the same kept lots. That holds for as long as the standard and the kept lots are as they were when each was made.
+16. A dye house sees only its own requests. Beyond their aim and leeway as made, it learns nothing about kept lots, sets, or other houses' lots and requests.
+17. Only a colorist makes a request, with the book's current standard and lots, or closes one. Closing is final, and nothing else closes a request.
+18. A request is never edited or removed, and locks nothing.
+
 ## Other rules that a user would notice
 
 - A style has a target for each light, and a lot is compared with the one for the same light. A buyer who has only one color can copy it to all three.
@@ -58,7 +65,7 @@
 - A decided set's screen and print show the names that it kept. Where today's name differs at all, even in case or spacing, they add it in smaller type, as "now Moor, Rust".
 - A waiting set shows today's names. Renaming a style or a dye house is always allowed, and doesn't put a set out of date.
 - Someone who tries to approve a waiting set that they sent is told "You sent this set, so someone else has to approve it." If they're now a dyer or have no role, they get that role's usual refusal, which says nothing about sets.
-- If a set's sender is now the style's buyer, their screen has those words in place of the Approve button, and they can still decline it.
+- If a set's sender is now the style's buyer, their screen has those words in place of the Approve button, and they can still decline it. No admin is prompted, since the style has a buyer.
 - A style has no buyer while its buyer is disabled or has another role, or once their invitation has been withdrawn. Someone who is invited as a buyer and hasn't yet accepted counts as a buyer.
 - Each waiting set of a style with no buyer says "No buyer can decide this set. An admin has to hand the style over." It says so on its own screen, which then names no buyer, and in the first screen's list. A colorist can still send and take back its sets. After someone else's change, the notice can take 2 seconds to come or go on an open screen.
 - The first screen lists the set that has waited longest first. In an admin's list those with no buyer come before the rest, and each has "Change buyer…".
@@ -67,4 +74,25 @@
 - Lots belong to the dye house and not to the dyer, so colleagues share them, and a dyer who moves leaves them behind. A dyer is told when one of their lots is approved, and nothing else about any set.
 - An admin can't enter lots, send sets or approve them, and can't change their own role.
 - A click outside a form's dialog doesn't close it. Cancel and Escape do, and discard what was typed.
+- Where lots' markers in a plot would overlap, each lot is a dot, with a line to its label nearby.
 - The closest set is the one whose widest gap is smallest. If there are too many sets to try, the bench says so.
+
+### Asking for a re-dye
+
+- The lots that are picked on the bench for the other parts, if any, are the *kept lots*. The colorist chooses any dye house, and may add a note.
+- The dialog keeps the standard and the lots that it opened with. If one has changed since, the request is refused, as a set would be.
+- The *aim* is the target, moved by one step up, one down or none on each of L\*, a\* and b\*, alike under all three lights. A step is a quarter of the tolerance, rounded down to a hundredth.
+- Of those 27, any beyond a reading's range are left out. The aim is the one whose widest shown distance to the target or a kept lot, under any light, is smallest. Ties go to the fewest steps, and then the lowest L\*, a\* and b\*, in that order.
+- The *leeway* is the tolerance less that distance, rounded down to whole tenths of the tolerance, five at most, and then down to a hundredth.
+- A request is refused with the first of these that applies: "The kept lots have to match the target and each other.", "These lots leave no room for a re-dye." if the leeway is zero, and "This dye house already has a request for that part." if it has one for this style that isn't closed.
+
+### Answering a request
+
+- The house's dyers see its style, part, aim, direction, leeway, note, who asked when, and its answers. The direction is from the target as it was then.
+- While they enter a lot for the part of a request that isn't closed, or correct one of its answers, they also see the distances from its aim.
+- An *answer* is a lot of that house, style and part that was entered after the request, before any closing, and isn't withdrawn. That goes by the order in which they were saved, whatever the clock said, and by the lot's part and readings today.
+- An answer *meets* the request if it's within the leeway of the aim under all three lights, equal included. One that misses can still be picked and sent.
+- A request's status is the first of these that applies: **Closed**, **Out of date** while the standard or a kept lot differs as for a waiting set, **Met** while an answer meets it, and **Open**. For a dyer, only the standard puts it out of date.
+- A closed request still says what has changed since it was made, so that nobody relies on an answer that met it.
+- Colorists, buyers and admins also see a request's house and kept lots. Each answer opens on the bench with the kept lots.
+- A style's screen lists its requests, newest first. A dyer's or colorist's first screen lists those that aren't closed, oldest first.
