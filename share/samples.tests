@@ -16,6 +16,18 @@ pub const teal_standard = Standard {
   parts: [:body, :cuffs, :zipper_tape],
 }
 
+pub fn in_every_light(l: Lightness, a: Axis = -25, b: Axis = -10) -> Readings {
+  lab = Lab { l, a, b }
+  Readings { daylight: lab, shop: lab, home: lab }
+}
+
+// The standard of the cases about re-dyes.
+pub const flat_standard = Standard {
+  target: in_every_light(45),
+  tolerance: 1,
+  parts: [:body, :collar, :cuffs],
+}
+
 pub data Shift { l: Hundredths = 0, a: Hundredths = 0, b: Hundredths = 0 }
 
 pub fn shifted(lab: Lab, shift: Shift) -> Lab {
