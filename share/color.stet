@@ -54,6 +54,34 @@ pub proof fn rounding_is_fair(one: Lab, other: Lab, limit: Hundredths) {
   claim (distance(one, other) <= limit) == (gap_squared(one, other) <= limit.units * limit.units)
 }
 
+// No detour is shorter than the straight line.
+pub proof fn triangle(one: Lab, via: Lab, other: Lab, first: Hundredths, second: Hundredths) {
+  require first >= 0 and gap_squared(one, via) <= first.units * first.units
+  require second >= 0 and gap_squared(via, other) <= second.units * second.units
+  claim gap_squared(one, other) <= (first.units + second.units) * (first.units + second.units)
+
+  cauchy_schwarz(
+    (one.l.units - via.l.units, one.a.units - via.a.units, one.b.units - via.b.units),
+    (via.l.units - other.l.units, via.a.units - other.a.units, via.b.units - other.b.units),
+    first.units,
+    second.units,
+  )
+}
+
+spec fn dot(u: (Int, Int, Int), v: (Int, Int, Int)) -> Int { u.0 * v.0 + u.1 * v.1 + u.2 * v.2 }
+
+proof fn cauchy_schwarz(u: (Int, Int, Int), v: (Int, Int, Int), u_length: Int, v_length: Int) {
+  require u_length >= 0 and dot(u, u) <= u_length * u_length
+  require v_length >= 0 and dot(v, v) <= v_length * v_length
+  claim dot(u, v) <= u_length * v_length
+
+  cross = (u.1 * v.2 - u.2 * v.1, u.2 * v.0 - u.0 * v.2, u.0 * v.1 - u.1 * v.0)
+  prove dot(u, v) * dot(u, v) + dot(cross, cross) == dot(u, u) * dot(v, v)
+  prove dot(cross, cross) >= 0 and dot(u, u) >= 0 and dot(v, v) >= 0
+  prove dot(u, u) * dot(v, v) <= (u_length * u_length) * (v_length * v_length)
+  prove dot(u, v) * dot(u, v) <= (u_length * v_length) * (u_length * v_length)
+}
+
 // The distance under whichever light shows the two furthest apart.
 pub fn worst_distance(one: Readings, other: Readings) -> Hundredths {
   daylight = distance(one.daylight, other.daylight)

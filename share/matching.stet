@@ -38,13 +38,9 @@ pub fn passes(standard: Standard, picks: [Pick]) -> Bool {
         }
     })
 
-  is_complete(standard, picks) and go_together(standard, picks)
-}
-
-// Whether these lots match the target and each other, whichever parts they're for.
-pub fn go_together(standard: Standard, picks: [Pick]) -> Bool {
   Standard { target, tolerance, .. } = standard
-  picks.all(pick => matches(pick.readings, target, tolerance))
+  is_complete(standard, picks)
+    and picks.all(pick => matches(pick.readings, target, tolerance))
     and picks.all(pick => picks.all(other => matches(pick.readings, other.readings, tolerance)))
 }
 
