@@ -1,9 +1,9 @@
 // The tests behind `State.rules` and `State.invariants`. Each compares the State before a change
-// with the State after it. None lets a style, a lot or a set be removed.
+// with the State after it. None lets a style, a lot, a set or a request be removed.
 import server/private_rows { Private }
 import ../share/matching { Pick, passes }
 import ./roles { Role }
-import ./state { LotSet, State, Style }
+import ./state { Brief, LotSet, Milestone, State, Style }
 
 pub fn same_houses(before: State, after: State) -> Bool {
   after.houses.all_changes(before.houses, (_, _, _) => false)
@@ -102,6 +102,36 @@ pub fn decisions_keep_names(before: State, after: State) -> Bool {
 fn is_house_of(db: State, pick: Pick, name: Str) -> Bool {
   lot = db.lots.get(pick.lot_id) else return true
   name == (db.houses.get(lot.owner) else return true)
+}
+
+// ## Re-dyes
+
+pub fn redyes_are_asked_by_colorists(before: State, after: State, user_id: Str, role: Role) -> Bool {
+  after.redyes.all_changes(before.redyes, ((style_id, house_id, _), old_redye, new_redye) => {
+    if old_redye is not none { return true }
+    redye = opened(new_redye else return true)
+    role is :colorist
+      and is_now(before, redye.brief.asked, user_id, house_id)
+      and redye.brief.closed is none
+      and after.styles.get(style_id)?.standard == redye.brief.standard
+      and redye.kept.all(pick => has_pick(after, style_id, pick))
+  })
+}
+
+pub fn redyes_are_closed_once(before: State, after: State, user_id: Str, role: Role) -> Bool {
+  after.redyes.all_changes(before.redyes, ((_, house_id, _), old_redye, new_redye) => {
+    earlier = opened(old_redye else return true)
+    later = opened(new_redye else return false)
+    role is :colorist
+      and is_now(before, later.brief.closed else return false, user_id, house_id)
+      and earlier.brief == Brief { ..later.brief, closed: none }
+      and earlier.kept == later.kept
+  })
+}
+
+fn is_now(db: State, milestone: Milestone, user_id: Str, house_id: Str) -> Bool {
+  milestone.stamp.user_id == user_id
+    and milestone.lots_entered == db.lots.count_by(it => it.house, house_id)
 }
 
 // ## Locks

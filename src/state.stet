@@ -4,6 +4,7 @@ import server/members
 import server/private_rows { Private }
 import server/saved_state
 import server/store
+import ../share/aiming { Aim, advise }
 import ../share/color { Readings }
 import ../share/matching { Pick, passes }
 import ../share/standard { Part, Standard }
@@ -84,6 +85,31 @@ pub data Lock { style_id: Int, number: Int }
 // No dye house owns a set.
 pub fn private_set(take lot_set: LotSet) -> Private<LotSet> { Private("factory", lot_set) }
 
+// When a re-dye was asked for or closed, and how many lots its dye house had entered by then. The
+// count says which lots came later, where two times could be equal or the clock be set back.
+pub data Milestone { stamp: Stamp, lots_entered: Int }
+
+// All that a dye house may know of a request for a re-dye.
+pub data Brief {
+  part: Part,
+  standard: Standard,
+  aim: Aim,
+  asked: Milestone,
+  closed: Milestone? = none,
+}
+
+// A request for a re-dye, with its own copies of the kept lots. One with any other aim can't even
+// be built.
+pub data Redye { brief: Brief, kept: List<Pick> }
+  where advise(brief.standard, kept) == :aim(brief.aim)
+
+// The style, the dye house's id, and a number. Each house has its own count, so that a gap in the
+// numbers can't tell it of another's requests.
+pub type RedyeKey = (Int, Text, Int)
+
+// The kept lots may be a rival's, so the dye house doesn't own its request.
+pub fn private_redye(take redye: Redye) -> Private<Redye> { Private("factory", redye) }
+
 pub type State {
   // By user id. Show these to others, and not email addresses.
   pub names: store.Table<Text, UserName> = store.Table(),
@@ -93,6 +119,7 @@ pub type State {
   pub lots: store.Table<Text, Private<Lot>, store.InMemory, LotIndexes> = store.Table(),
   pub sets: store.Table<(Int, Int), Private<LotSet>> = store.Table(),  // by style and number
   pub locks: store.Table<Text, Lock> = store.Table(),                  // by lot id
+  pub redyes: store.Table<RedyeKey, Private<Redye>> = store.Table(),
 }
 
 pub State is store.Tables
@@ -118,7 +145,8 @@ pub State is saved_state.Stored {
   // This runs after every change, whichever mutation, job or sign-up made it. If a rule is broken,
   // nothing is saved.
   fn rules(before: State, after: State, edit tx: saved_state.Tx) {
-    State { names, houses: _, employers: _, styles: _, lots: _, sets: _, locks: _ } = after
+    State { names, houses: _, employers: _, styles: _, lots: _, sets: _, locks: _, redyes: _ } =
+      after
     role = roles.with_rank(tx.role)
 
     only_own_name = names.all_changes(before.names, (member_id, _, _) => member_id == tx.user_id)
@@ -174,6 +202,18 @@ pub State is saved_state.Stored {
       rules.approvals_are_second_opinions(before, after),
     )
     proved require kept_second_opinion
+
+    kept_asking = tx.keeps_rule(
+      "only a colorist asks for a re-dye, with the book's own standard and lots",
+      rules.redyes_are_asked_by_colorists(before, after, tx.user_id, role),
+    )
+    proved require kept_asking
+
+    kept_closing = tx.keeps_rule(
+      "a request only changes by being closed, once, by a colorist",
+      rules.redyes_are_closed_once(before, after, tx.user_id, role),
+    )
+    proved require kept_closing
   }
 
   // These hold of all the rows, so they're also tested when a new release starts.

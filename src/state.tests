@@ -269,3 +269,60 @@ test "the test at a start finds a saved approval that is no longer true" {
 
   expect not rules.check_approvals(saved)
 }
+
+// Madder has entered two lots, and Indigo one.
+fn milestone_of(user_id: Str, lots_entered: Int = 2) -> Milestone {
+  Milestone { stamp: stamp_of(user_id), lots_entered }
+}
+
+fn coles_redye(
+  body: Pick = lot_for(:body).as_pick("H1-1"),
+  tolerance: Tolerance = 1,
+  asked: Milestone = milestone_of("cole"),
+  closed: Milestone? = none,
+) -> Private<Redye> {
+  standard = Standard { ..teal_standard, tolerance }
+  kept: List<Pick> = [copy body]
+  :aim(aim) = advise(standard, kept) else panic("the body is on target")
+  private_redye(Redye { brief: Brief { part: :cuffs, standard, aim, asked, closed }, kept })
+}
+
+fn may_ask(user_id: Str, role: Role, redye: Private<Redye>) -> Bool {
+  is_allowed(user_id, role, db => db.redyes.put((1, "H2", 1), redye))
+}
+
+test "only a colorist asks for a re-dye, with the book's own standard and lots" {
+  role = each(Role.all)
+  expect may_ask("cole", role, coles_redye()) == (role == :colorist)
+  expect not may_ask("cora", role, coles_redye())
+  expect not may_ask("cole", role, coles_redye(tolerance: 2))
+  expect not may_ask("cole", role, coles_redye(body: lot_for(:body).as_pick("H2-1")))
+  expect not may_ask("cole", role, coles_redye(asked: milestone_of("cole", lots_entered: 1)))
+  expect not may_ask("cole", role, coles_redye(closed: milestone_of("cole")))
+}
+
+test "a request only changes by being closed, once, by any colorist" {
+  role = each(Role.all)
+  key: RedyeKey = (1, "H2", 1)
+  var asked = book()
+  asked.redyes.put(key, coles_redye())
+  closed = milestone_of("cora")
+  expect is_allowed_in(asked, "cora", role, db => db.redyes.put(key, coles_redye(closed: closed)))
+    == (role == :colorist)
+  expect not is_allowed_in(asked, "cora", role, db => db.redyes.remove(key))
+  for changed in [
+    coles_redye(tolerance: 2),
+    coles_redye(tolerance: 2, closed: closed),
+    coles_redye(body: lot_for(:body).as_pick("H2-1"), closed: closed),
+    coles_redye(closed: milestone_of("cole")),
+    coles_redye(closed: milestone_of("cora", lots_entered: 3)),
+  ] {
+    expect not is_allowed_in(asked, "cora", role, db => db.redyes.put(key, changed))
+  }
+
+  var done = book()
+  done.redyes.put(key, coles_redye(closed: milestone_of("cole")))
+  for changed in [coles_redye(), coles_redye(closed: closed)] {
+    expect not is_allowed_in(done, "cora", role, db => db.redyes.put(key, changed))
+  }
+}
