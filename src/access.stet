@@ -5,22 +5,31 @@ import server/backend { User }
 import server/members { Member }
 import server/private_rows { Private }
 import server/store
+import ../share/matching { Pick }
 import ./meaning { lot_at, may_see_lot }
 import ./roles { Role }
-import ./state { Lot, LotSet, State, Style }
+import ./state { Brief, Lot, LotSet, RedyeKey, State, Style }
 
-pub type Action = see_styles | add_styles | enter_lots | see_all_lots | send_sets | manage_people
+pub type Action =
+  | see_styles
+  | add_styles
+  | enter_lots
+  | see_all_lots
+  | send_sets
+  | ask_for_redyes
+  | manage_people
 
 // The first row that matches wins.
 pub table may(role: Role, action: Action) -> Bool {
-  :waiting                      | _              => false
-  _                             | :see_styles    => true
-  :colorist or :buyer or :admin | :see_all_lots  => true
-  :dyer                         | :enter_lots    => true
-  :colorist                     | :send_sets     => true
-  :buyer                        | :add_styles    => true
-  :admin                        | :manage_people => true
-  _                             | _              => false
+  :waiting                      | _               => false
+  _                             | :see_styles     => true
+  :colorist or :buyer or :admin | :see_all_lots   => true
+  :dyer                         | :enter_lots     => true
+  :colorist                     | :send_sets      => true
+  :colorist                     | :ask_for_redyes => true
+  :buyer                        | :add_styles     => true
+  :admin                        | :manage_people  => true
+  _                             | _               => false
 }
 
 pub fn allows(user: User, action: Action) -> Bool { may(roles.with_rank(user.role), action) }
@@ -38,6 +47,7 @@ table refusal(action: Action) -> Str {
   :enter_lots                   => "Only a dye house can enter or change its lots."
   :see_all_lots                 => "A dye house sees only its own lots."
   :send_sets                    => "Only a colorist can send a set or take it back."
+  :ask_for_redyes               => "Only a colorist can ask for a re-dye or close a request."
   :see_styles or :manage_people => "You aren't allowed to do that."
 }
 
@@ -143,4 +153,24 @@ pub fn check_is_second_opinion(db: State, user: User, style_id: Int, number: Int
   if saved.decision is none and is_sender_of(user, saved) {
     fail calls.forbidden("You sent this set, so someone else has to approve it.")
   }
+}
+
+// ## Re-dyes
+
+// The keys of just those of a style's requests that the user may see. As with lots, a dyer's are
+// found without passing over any other house's.
+pub fn redyes_of(db: State, user: User, style_id: Int) -> List<RedyeKey> {
+  if allows(user, :see_all_lots) { return db.redyes.all().under(style_id).keys() }
+  db.redyes.all().under((style_id, house_of(db, user) else return [])).keys()
+}
+
+// Returns a request's brief and its kept lots, or none if the user may not see it. A dyer is given
+// no kept lots, even their own. main.stet claims that there's no other way to a request.
+pub fn read_redye(db: State, user: User, key: RedyeKey) -> (Brief, List<Pick>)? {
+  sees_all = allows(user, :see_all_lots)
+  if not sees_all and house_of(db, user) != key.1 { return none }
+  stored = try db.redyes.get(key)
+  saved = stored.read(private_rows.read_as(stored.owner)) else never
+  kept: List<Pick> = if sees_all { saved.kept } else { [] }
+  (saved.brief, kept)
 }

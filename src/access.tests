@@ -11,6 +11,7 @@ import ./main { play }
 import ./people { Job, id_of, invited, invited_dyer }
 import ./team { Team, cardigan, set_up }
 import ./houses
+import ./redyes { Question }
 import ./sets { add_matching_lots, picks_of, send_set }
 import ./styles
 import ./decisions
@@ -28,6 +29,7 @@ test "each route keeps dye houses apart" with scenarios {
     :shared_reply("/_calls/overview/list"),
     :shared("/_calls/styles/one"),
     :shared_input("/_calls/lots/*", "style_id"),
+    :shared_input("/_calls/redyes/of_style", "style_id"),
   ])
 }
 
@@ -46,6 +48,8 @@ test "only an admin can tell what a member's email address is" with scenarios {
     _ = bo.post_call(Server.styles.add(cardigan))
     _ = bo.post_call(Server.styles.update(1, Edit.of(cardigan, cardigan)))
     _ = bo.post_call(Server.sets.send(1, teal_standard, []))
+    question = Question { part: :cuffs, standard: teal_standard, kept: [] }
+    _ = bo.post_call(Server.redyes.ask(1, question, "H1"))
   })
 }
 
@@ -96,6 +100,13 @@ fn try_others_work(team: Team, picks: List<Pick>) {
   _ = team.madder.post_call(Server.styles.add(cardigan))
   _ = team.madder.post_call(Server.styles.update(1, Edit.of(cardigan, cardigan)))
   _ = team.madder.post_call(Server.sets.send(1, teal_standard, picks))
+  question = Question {
+    part: :cuffs,
+    standard: teal_standard,
+    kept: picks.filter(it => it.part is :body),
+  }
+
+  _ = team.madder.post_call(Server.redyes.ask(1, question, "H1"))
 }
 
 test "a dye house can't tell that another has corrected or withdrawn a lot" with scenarios {
@@ -186,7 +197,9 @@ fn label(text: Str) -> state.Label { state.Label.of(Text(text)) else panic("it's
 const for_admins = "/_calls/people/* /_calls/houses/* /_calls/styles/hand_over"
 const for_dyers = "/_calls/lots/add /_calls/lots/correct /_calls/lots/set_withdrawn"
 const for_buyers = "/_calls/styles/add /_calls/decisions/approve /_calls/decisions/decline"
-const for_colorists = "/_calls/sets/send /_calls/decisions/take_back"
+
+const for_colorists =
+  "/_calls/sets/send /_calls/decisions/take_back /_calls/redyes/* except /_calls/redyes/of_style"
 
 // This is called for each of two dye houses, on one server.
 fn set_up_house(name: Str) -> Customer {
@@ -197,19 +210,22 @@ fn set_up_house(name: Str) -> Customer {
   (leaver, leaver_id) = invited_dyer("left-{name}", house_id)
   ((buyer, buyer_id), (colorist, _)) =
     (invited("buyer-{name}", :buyer), invited("colorist-{name}", :colorist))
-  admin.send(Server.styles.hand_over(work_on_a_style(name, dyer, colorist, buyer), buyer_id))
+  admin.send(
+    Server.styles.hand_over(work_on_a_style(name, house_id, dyer, colorist, buyer), buyer_id)
+  )
   Customer {
     people: [dyer],
     staff: [copy admin, copy buyer, copy colorist],  // They may see every house's data.
     staff_only: [
       "/_calls/people/*", "/_calls/houses/*", "/_calls/sets/*", "/_calls/decisions/*",
       "/_calls/styles/add", "/_calls/styles/update", "/_calls/styles/hand_over",
+      "/_calls/redyes/ask", "/_calls/redyes/houses_to_ask",
     ],
     refused: [
       (signed_out, "/_calls/account/me"),
       (
         waiting,
-        "{for_admins} /_calls/overview/* /_calls/styles/* /_calls/lots/* /_calls/sets/* /_calls/decisions/*",
+        "{for_admins} /_calls/overview/* /_calls/styles/* /_calls/lots/* /_calls/sets/* /_calls/decisions/* /_calls/redyes/*",
       ),
       (buyer, "{for_admins} {for_dyers} {for_colorists}"),
       (colorist, "{for_admins} {for_dyers} {for_buyers}"),
@@ -220,7 +236,13 @@ fn set_up_house(name: Str) -> Customer {
 }
 
 // Sends a request that works to each route, and leaves one lot unlocked. Returns the style's id.
-fn work_on_a_style(name: Str, dyer: TestClient, colorist: TestClient, buyer: TestClient) -> Int {
+fn work_on_a_style(
+  name: Str,
+  house_id: Str,
+  dyer: TestClient,
+  colorist: TestClient,
+  buyer: TestClient,
+) -> Int {
   style_id = buyer.send(Server.styles.add(cardigan))
   _ = buyer.send(Server.styles.update(style_id, Edit.of(cardigan, cardigan)))
   spare = Entry { code: label("{name} spare"), part: :body, readings: teal }
@@ -232,6 +254,9 @@ fn work_on_a_style(name: Str, dyer: TestClient, colorist: TestClient, buyer: Tes
     lot_id = dyer.send(Server.lots.add(style_id, Entry { code, part, readings: teal }))
     Pick { part, lot_id, code, readings: teal }
   })
+
+  question = Question { part: :cuffs, standard: teal_standard, kept: [copy picks[0]] }
+  _ = colorist.send(Server.redyes.ask(style_id, question, house_id, label("For {name}")))
 
   sending = Server.sets.send(style_id, teal_standard, picks)
   colorist.send(Server.decisions.take_back(style_id, colorist.send(sending)))

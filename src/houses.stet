@@ -9,7 +9,9 @@ pub data House { key id: Text, name: HouseName }
 
 pub fn name_of(db: State, house_id: Str) -> Text { db.houses.get(house_id) else "" }
 
-export query list(_: Staff, db: State) -> List<House> {
+export query list(_: Staff, db: State) -> List<House> { by_name(db) }
+
+pub fn by_name(db: State) -> List<House> {
   db.houses.all()
     .map(row => House { id: row.key(), name: row.value() })
     .sorted_by(it => it.name[..])

@@ -18,9 +18,10 @@ import ./privacy  // so that it's proved
 import ./routes
 import ./state { database }
 
-// Only these can look inside a saved lot or set.
+// Only these can look inside a saved lot, set or request.
 claim never uses private_rows.read_as except [
   access.read_lot,
+  access.read_redye,
   access.read_set,
   state.State.rules,
   state.State.invariants,

@@ -8,6 +8,7 @@ import ./houses
 import ./lots
 import ./overview
 import ./people
+import ./redyes
 import ./reset
 import ./sets
 import ./state { database }
@@ -28,6 +29,7 @@ pub fn add(edit router: backend.Router) {
   lots.add_routes(edit router)
   overview.add_routes(edit router)
   people.add_routes(edit router)
+  redyes.add_routes(edit router)
   reset.add_routes(edit router)
   sets.add_routes(edit router)
   styles.add_routes(edit router)

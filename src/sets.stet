@@ -85,7 +85,7 @@ pub fn todays_names(db: State, style_id: Int, picks: [Pick]) -> Names {
   }
 }
 
-fn signature(db: State, stamp: state.Stamp) -> Signature {
+pub fn signature(db: State, stamp: state.Stamp) -> Signature {
   Signature { name: account.name_of(db, stamp.user_id), at: stamp.at, note: stamp.note }
 }
 
