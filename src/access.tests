@@ -219,7 +219,7 @@ fn set_up_house(name: Str) -> Customer {
     staff_only: [
       "/_calls/people/*", "/_calls/houses/*", "/_calls/sets/*", "/_calls/decisions/*",
       "/_calls/styles/add", "/_calls/styles/update", "/_calls/styles/hand_over",
-      "/_calls/redyes/ask", "/_calls/redyes/houses_to_ask",
+      "/_calls/redyes/ask", "/_calls/redyes/close", "/_calls/redyes/houses_to_ask",
     ],
     refused: [
       (signed_out, "/_calls/account/me"),
@@ -256,7 +256,9 @@ fn work_on_a_style(
   })
 
   question = Question { part: :cuffs, standard: teal_standard, kept: [copy picks[0]] }
-  _ = colorist.send(Server.redyes.ask(style_id, question, house_id, label("For {name}")))
+  asking = Server.redyes.ask(style_id, question, house_id, label("For {name}"))
+  colorist.send(Server.redyes.close(style_id, house_id, colorist.send(asking)))
+  _ = colorist.send(asking)
 
   sending = Server.sets.send(style_id, teal_standard, picks)
   colorist.send(Server.decisions.take_back(style_id, colorist.send(sending)))

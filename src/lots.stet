@@ -16,6 +16,7 @@ pub data Entry { code: Label, part: Part, readings: Readings, note: Note = "" }
 pub data Lot {
   key id: Text,
   style_id: Int,
+  house_id: Text,
   house: Text,
   entry: Entry,
   is_withdrawn: Bool,
@@ -31,6 +32,7 @@ fn shown(db: State, id: Str, house_id: Str, saved: state.Lot) -> Lot {
   Lot {
     id,
     style_id: saved.style_id,
+    house_id,
     house: houses.name_of(db, house_id),
     entry: Entry(saved),
     is_withdrawn: saved.is_withdrawn,
@@ -46,6 +48,7 @@ pub spec fn as_listed(db: State, user: User, style_id: Int, id: Str) -> Lot? {
   Lot {
     id,
     style_id,
+    house_id: stored.owner,
     house: db.houses.row(stored.owner) else "",
     entry: Entry { code: saved.code, part: saved.part, readings: saved.readings, note: saved.note },
     is_withdrawn: saved.is_withdrawn,
@@ -167,6 +170,9 @@ export mutation add(user: User, edit db: State, edit tx: Tx, style_id: Int, entr
   db.lots.insert(id, Private(house_id, lot))
   id
 }
+
+// Where a lot comes among all that its house has entered, from 1. That's the end of its id.
+pub fn place_of(id: Str) -> Int? { id.cut_last('-').1?.to_int() }
 
 export mutation correct(user: User, edit db: State, id: Text, change: Edit<Entry>) -> Entry {
   claim if succeeds {

@@ -2,13 +2,24 @@
 import calls
 import server/backend { Tx, User }
 import ../share/aiming { Aim, advise }
-import ../share/color { Readings }
+import ../share/color { Hundredths, Readings, worst_distance }
 import ../share/matching { Pick }
 import ../share/standard { Part, Standard }
 import ./access
 import ./houses { House }
+import ./lots { Lot }
 import ./sets { Signature }
 import ./state { Brief, Milestone, Note, Redye, RedyeKey, Stamp, State }
+
+pub table Status | label: Str {
+  closed         | "Closed"
+  out_of_date    | "Out of date"
+  met            | "Met"
+  open           | "Open"
+}
+
+// `distance` is from the aim, in the worst light.
+pub data Answer { key lot_id: Text, code: Text, distance: Hundredths, meets: Bool }
 
 pub data ShownRedye {
   key id: Text,
@@ -22,11 +33,16 @@ pub data ShownRedye {
   asked: Signature,
   kept: List<Pick>,  // A dyer is given none, so only the standard can be their `change`.
   change: Text?,
+  answers: List<Answer>,
+  status: Status,
 }
 
-fn shown(db: State, user: User, key: RedyeKey) -> ShownRedye? {
+// `style_lots` are those that the user may see.
+fn shown(db: State, user: User, style_lots: [Lot], key: RedyeKey) -> ShownRedye? {
   (style_id, house_id, number) = key
   (brief, kept) = try access.read_redye(db, user, key)
+  change = sets.change_since(db, user, style_id, brief.standard, kept)
+  answers = style_lots.filter_map(lot => as_answer(brief, house_id, lot))
   ShownRedye {
     id: "{style_id}-{house_id}-{number}",
     style_id,
@@ -37,16 +53,39 @@ fn shown(db: State, user: User, key: RedyeKey) -> ShownRedye? {
     target: brief.standard.target,
     aim: brief.aim,
     asked: sets.signature(db, brief.asked.stamp),
-    change: sets.change_since(db, user, style_id, brief.standard, kept),
+    status: status_of(brief.closed is not none, change is not none, answers.any(it => it.meets)),
     kept,
+    change,
+    answers,
+  }
+}
+
+table status_of(is_closed: Bool, has_changed: Bool, is_met: Bool) -> Status {
+  true | _    | _    => :closed
+  _    | true | _    => :out_of_date
+  _    | _    | true => :met
+  _    | _    | _    => :open
+}
+
+fn as_answer(brief: Brief, house_id: Str, lot: Lot) -> Answer? {
+  if lot.entry.part != brief.part or lot.house_id != house_id or lot.is_withdrawn { return none }
+  place = try lots.place_of(lot.id)
+  if place <= brief.asked.lots_entered { return none }
+  if brief.closed is some(closed) and place > closed.lots_entered { return none }
+  Answer {
+    lot_id: lot.id,
+    code: lot.entry.code,
+    distance: worst_distance(brief.aim.readings, lot.entry.readings),
+    meets: brief.aim.is_met_by(lot.entry.readings),
   }
 }
 
 // Those of a style's requests that the user may see, newest first.
 export query of_style(user: User, db: State, style_id: Int) -> List<ShownRedye> {
   _ = access.style(db, user, style_id)
+  style_lots = lots.visible(db, user, style_id)
   access.redyes_of(db, user, style_id)
-    .filter_map(key => shown(db, user, key))
+    .filter_map(key => shown(db, user, style_lots, key))
     .sorted_by(it => it.asked.at)
     .reversed()
 }
@@ -114,6 +153,25 @@ fn check_house_is_free(db: State, user: User, style_id: Int, house_id: Str, part
   if is_taken {
     fail calls.invalid("This dye house already has a request for that part.")
   }
+}
+
+// A request never changes until it's closed, so its key is enough to say what the colorist saw.
+export mutation close(
+  user: User,
+  edit db: State,
+  edit tx: Tx,
+  style_id: Int,
+  house_id: Text,
+  number: Int,
+) {
+  access.permit(user, :ask_for_redyes)
+  (open, kept) = access.read_redye(db, user, (style_id, house_id, number))
+    else fail calls.not_found("There's no such request.")
+  if open.closed is not none { fail calls.invalid("This request has already been closed.") }
+  brief = Brief { ..open, closed: milestone(db, tx, house_id, "") }
+
+  // allow(slow-guard): as in `ask`.
+  db.redyes.put((style_id, house_id, number), state.private_redye(Redye { brief, kept }))
 }
 
 fn milestone(db: State, tx: Tx, house_id: Str, note: Note) -> Milestone {
