@@ -25,7 +25,10 @@ pub fn set_up_clash(body: Readings = in_every_light(45.8), has_collar: Bool = tr
   details = Details { ..cardigan, standard: flat_standard }
   _ = team.buyer.send(Server.styles.update(1, Edit.of(cardigan, details)))
   _ = add_lot(team.indigo, "A-1", :body, body)
-  if has_collar { _ = add_lot(team.indigo, "K-1", :collar, in_every_light(45.3)) }
+  if has_collar {
+    _ = add_lot(team.indigo, "K-1", :collar, in_every_light(45.3))
+  }
+
   _ = add_lot(team.madder, "M-1", :cuffs, in_every_light(44.4))
   team
 }

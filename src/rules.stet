@@ -106,7 +106,12 @@ fn is_house_of(db: State, pick: Pick, name: Str) -> Bool {
 
 // ## Re-dyes
 
-pub fn redyes_are_asked_by_colorists(before: State, after: State, user_id: Str, role: Role) -> Bool {
+pub fn redyes_are_asked_by_colorists(
+  before: State,
+  after: State,
+  user_id: Str,
+  role: Role,
+) -> Bool {
   after.redyes.all_changes(before.redyes, ((style_id, house_id, _), old_redye, new_redye) => {
     if old_redye is not none { return true }
     redye = opened(new_redye else return true)

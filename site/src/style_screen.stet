@@ -1,15 +1,17 @@
-// One style, with its standard, its sets and its lots.
+// One style, with its standard, its sets, its requests for re-dyes and its lots.
 import icons { Icon }
 import ../../share/color { Light }
 import ../../share/standard { Standard }
 import ../../src/account
 import ../../src/lots { Lot }
+import ../../src/redyes
 import ../../src/sets
 import ../../src/styles { Style }
 import ./hand_over { HandOverButton }
 import ./layout { Shell }
 import ./lot_dialog { NewLotDialog }
 import ./lot_table { LotTable }
+import ./redye_section { RedyeSection }
 import ./set_table { SetTable }
 import ./swatches { LabNumbers, Swatch }
 
@@ -17,6 +19,7 @@ view StyleScreen(id: Int) at "/styles/{id}" in Shell {
   live me = await Server.account.me()
   live style = await Server.styles.one(id)
   live style_lots = await Server.lots.of_style(id)
+  live all_redyes = await Server.redyes.of_style(id)
   live details = @style.details
 
   <title>"{@details.name}, {@details.color_name}"</title>
@@ -33,6 +36,9 @@ view StyleScreen(id: Int) at "/styles/{id}" in Shell {
   <StandardCard wanted={@details.standard} is_locked={@style.is_locked}/>
   if @me.allowed.has(:see_all_lots) {
     <SetsSection style_id={id} may_send={@me.allowed.has(:send_sets)}/>
+  }
+  if not @all_redyes.is_empty() {
+    <RedyeSection all={@all_redyes} style_lots={@style_lots} me={@me}/>
   }
   <LotsSection style={@style} style_lots={@style_lots} is_dyer={@me.allowed.has(:enter_lots)}/>
 }

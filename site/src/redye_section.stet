@@ -1,0 +1,94 @@
+// A style's requests for re-dyes, each with its aim and its answers.
+import locale
+import widgets/dialog
+import ../../src/account { Me }
+import ../../src/lots { Lot }
+import ../../src/redyes { Answer, ShownRedye, Status }
+import ./aim_card { AimCard }
+import ./gauge { Distance }
+
+table tone(status: Status) -> Literal {
+  :closed      => "muted"
+  :out_of_date => "warning"
+  :met         => "success"
+  :open        => "primary"
+}
+
+pub view RedyeBadge(status: Status) { <span class="badge {tone(status)}">{status.label}</span> }
+
+pub view RedyeSection(all: [ShownRedye], style_lots: [Lot], me: Me) {
+  <section>
+    <h2>"Re-dye requests"</h2>
+    for redye in all {
+      <RedyeCard redye={redye} style_lots={style_lots} me={me}/>
+    }
+  </section>
+}
+
+view RedyeCard(redye: ShownRedye, style_lots: [Lot], me: Me) {
+  live sees_all = me.allowed.has(:see_all_lots)
+  live kept = redye.kept.map(pick => "{pick.part.label.lower_ascii()} {pick.code}")
+
+  <article class="card redye">
+    <div class="row">
+      <h3>"{redye.part.label} from {redye.house}"</h3>
+      <RedyeBadge status={redye.status}/>
+      if me.allowed.has(:ask_for_redyes) and redye.status is not :closed {
+        <CloseButton redye={redye}/>
+      }
+    </div>
+    <p class="muted asked">"Asked by {redye.asked.name}, {locale.date_time(redye.asked.at)}"</p>
+    if not redye.asked.note.is_blank() { <p class="note">"“{redye.asked.note}”"</p> }
+    if redye.change is some(change) {
+      <p class="alert warning">"{change} A lot that meets this aim may no longer match."</p>
+    }
+    <AimCard aim={redye.aim} target={redye.target}/>
+    if @sees_all {
+      <p class="kept">"Kept lots: {if @kept.is_empty() { "none" } else { @kept.join(", ") }}"</p>
+    }
+    if redye.answers.is_empty() { <p class="muted">"No answers"</p> }
+    for answer in redye.answers {
+      <p class="row answer">
+        if @sees_all {
+          <a
+            href="/styles/{redye.style_id}/bench?picked={picked_with(answer, redye, style_lots)}"
+            aria-label="Open {answer.code} on the bench"
+          >
+            {answer.code}
+          </a>
+        } else {
+          <strong>{answer.code}</strong>
+        }
+        <Distance amount={answer.distance} tolerance={redye.aim.leeway}/>
+        <span class="muted">
+          if answer.meets { "Meets the aim" } else { "Misses the aim" }
+        </span>
+      </p>
+    }
+  </article>
+}
+
+// A kept lot that has since been corrected to the answer's part would take its place on the bench.
+fn picked_with(answer: Answer, redye: ShownRedye, style_lots: [Lot]) -> Text {
+  kept = redye.kept
+    .map(pick => copy pick.lot_id)
+    .filter(id => style_lots.first_where(lot => lot.id == id)?.entry.part != redye.part)
+  (kept + [copy answer.lot_id]).join(",")
+}
+
+view CloseButton(redye: ShownRedye) {
+  live name = "the request for {redye.part.label.lower_ascii()} from {redye.house}"
+
+  <button
+    class="small end"
+    aria-label="Close {@name}"
+    on.click={
+      detail = "Later lots won't answer it, and it can't be reopened."
+      if await dialog.confirm("Close {@name}?", detail: detail, accept: "Close request") {
+        await Server.redyes.close(redye.style_id, redye.house_id, redye.number)
+      }
+    }
+  >
+    "Close…"
+  </button>
+}

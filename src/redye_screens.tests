@@ -1,0 +1,86 @@
+// Requests for re-dyes, through the page.
+import calls { Edit }
+import test_tabs { BrowserTab, css, wait }
+import server/scenarios
+import ../share/color { Readings }
+import ../share/samples { in_every_light }
+import ./account { signed_in }
+import ./clash { a_1, ask_for_redye, indigo_works, set_up_clash }
+import ./lots { Entry, add_lot, correct_readings, lot_as_seen }
+import ./main { play }
+import ./people { invited }
+
+fn verdict(tab: BrowserTab) -> List<Text> { tab.texts(css(".verdict strong, .verdict p")) }
+
+fn titles(tab: BrowserTab) -> List<Text> { tab.texts(css(".redye h3, .redye .badge")) }
+
+test "a style's screen lists its requests, newest first, and a dyer's own without kept lots"
+    with scenarios, test_tabs {
+  play(() => {
+    team = set_up_clash()
+    (dyer, rival) = (team.madder.open_tab("/styles/1"), team.indigo.open_tab("/styles/1"))
+    before = rival.screen()
+    _ = ask_for_redye(team)
+    wait(15s)
+    expect rival.screen() == before and not rival.is_visible("Re-dye requests")
+    _ = ask_for_redye(team, indigo_works, :collar, [], "")
+    wait(15s)
+    expect titles(dyer) == ["Cuffs from Madder Mill", "Open"] and dyer.is_visible("“By Friday”")
+    expect dyer.texts(css(".aim p")) == ["Aim: lighter · Leeway: ΔE 0.40"]
+    expect dyer.texts(css(".aim .lab-numbers"))
+      == List.filled(3, Text("L* 45.25 a* -25.00 b* -10.00"))
+    expect dyer.has_text(css(".asked"), "Asked by Cole, ")
+      and dyer.count(css(".kept, .redye button")) == 0
+    for person in [copy team.buyer, signed_in("admin")] {
+      tab = person.open_tab("/styles/1")
+      expect titles(tab) == ["Collar from Indigo Works", "Open", "Cuffs from Madder Mill", "Open"]
+      expect tab.texts(css(".kept")) == ["Kept lots: none", "Kept lots: body A-1, collar K-1"]
+      expect tab.texts(css(".aim p"))[0] == "Aim: the target itself · Leeway: ΔE 0.50"
+      expect tab.count(css(".redye button")) == 0
+    }
+  })
+}
+
+test "an answer opens on the bench with the kept lots" with scenarios, test_tabs {
+  play(() => {
+    team = set_up_clash()
+    _ = ask_for_redye(team)
+    bluer = Readings { ..in_every_light(45.25), home: in_every_light(45.25, b: -10.41).home }
+    _ = add_lot(team.madder, "M-2", :cuffs, bluer)
+    _ = add_lot(team.madder, "M-3", :cuffs, in_every_light(44.85))
+    tab = team.colorist.open_tab("/styles/1")
+    expect titles(tab) == ["Cuffs from Madder Mill", "Met"]
+    expect tab.texts(css(".answer a, .answer .amount, .answer .muted"))
+      == ["M-2", "0.41", "Misses the aim", "M-3", "0.40", "Meets the aim"]
+    expect team.madder.open_tab("/styles/1").texts(css(".answer strong")) == ["M-2", "M-3"]
+    tab.click("Open M-3 on the bench")
+    expect tab.texts(css(".candidate:has(:checked) strong")) == ["A-1", "K-1", "M-3"]
+    expect verdict(tab) == ["This set passes", "The widest gap is cuffs to body, at ΔE 0.95."]
+
+    body = lot_as_seen(team.indigo, a_1).entry
+    _ = team.indigo.send(Server.lots.correct(a_1, Edit.of(body, Entry { ..body, part: :cuffs })))
+    tab.visit("/styles/1")
+    tab.click("Open M-3 on the bench")
+    expect tab.texts(css(".candidate:has(:checked) strong")) == ["K-1", "M-3"]
+  })
+}
+
+test "a second colorist is told why a request is out of date, and closes it"
+    with scenarios, test_tabs {
+  play(() => {
+    team = set_up_clash()
+    _ = ask_for_redye(team)
+    dyer = team.madder.open_tab("/styles/1")
+    before = dyer.screen()
+    correct_readings(team.indigo, a_1, in_every_light(45.9))
+    tab = invited("Cora", :colorist).0.open_tab("/styles/1")
+    wait(15s)
+    expect titles(tab)[1] == "Out of date" and dyer.screen() == before
+    expect tab.has_text(css(".redye .alert"), "Body lot A-1 has been corrected.")
+    tab.click("Close the request for cuffs from Madder Mill")
+    tab.click("Close request")
+    wait(15s)
+    expect (titles(tab)[1], titles(dyer)[1]) == ("Closed", "Closed")
+    expect tab.count(css(".redye button")) == 0
+  })
+}
