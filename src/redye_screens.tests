@@ -5,14 +5,80 @@ import server/scenarios
 import ../share/color { Readings }
 import ../share/samples { in_every_light }
 import ./account { signed_in }
-import ./clash { a_1, ask_for_redye, indigo_works, set_up_clash }
-import ./lots { Entry, add_lot, correct_readings, lot_as_seen }
+import ./clash {
+  a_1, ask_for_redye, indigo_works, k_1, m_1, madder_mill, redyes_seen_by, set_up_clash,
+}
+import ./lots { Entry, add_lot, correct_readings, lot_as_seen, withdraw_lot }
 import ./main { play }
 import ./people { invited }
+import ./sets { set_tolerance }
 
 fn verdict(tab: BrowserTab) -> List<Text> { tab.texts(css(".verdict strong, .verdict p")) }
 
 fn titles(tab: BrowserTab) -> List<Text> { tab.texts(css(".redye h3, .redye .badge")) }
+
+const bench = "/styles/1/bench?picked={a_1},{k_1},{m_1}"
+
+fn open_dialog(tab: BrowserTab) {
+  tab.click("Ask for a re-dye of the cuffs")
+  tab.type("Dye house", madder_mill)
+}
+
+test "a colorist sees the aim on the bench, and asks a dye house once" with scenarios, test_tabs {
+  play(() => {
+    team = set_up_clash()
+    tab = team.colorist.open_tab(bench)
+    expect tab.texts(css(".picker > button")) == List.filled(3, Text("Ask for a re-dye…"))
+    expect team.buyer.open_tab(bench).count(css(".picker > button")) == 0
+    open_dialog(tab)
+    expect tab.texts(css(".kept, .aim p"))
+      == ["Kept lots: body A-1, collar K-1", "Aim: lighter · Leeway: ΔE 0.40"]
+    tab.type("Note", "By Friday")
+    tab.set_network(each(:ok, :lost_request(1), :lost_reply(1), :repeat(5s)))
+    tab.click("Ask for the re-dye")
+    wait(45s)
+    expect tab.count(css("dialog")) == 0
+    expect redyes_seen_by(team.madder).map(it => copy it.asked.note) == ["By Friday"]
+
+    open_dialog(tab)
+    tab.click("Ask for the re-dye")
+    expect tab.is_visible("This dye house already has a request for that part.")
+  })
+}
+
+test "the dialog says why there's no aim, or which way it lies" with scenarios, test_tabs {
+  play(() => {
+    team = set_up_clash(body: in_every_light(45.3, a: -24.7))
+    _ = add_lot(team.indigo, "A-2", :body, in_every_light(45.8))
+    tab = team.colorist.open_tab("/styles/1/bench?picked={a_1}")
+    open_dialog(tab)
+    expect tab.texts(css(".aim p")) == ["Aim: redder · Leeway: ΔE 0.50"]
+    tab.click("Cancel")
+    tab.click("Body lot A-2 from Indigo Works")
+    tab.click("Cuffs lot M-1 from Madder Mill")
+    tab.click("Ask for a re-dye of the collar")
+    expect tab.is_visible("The kept lots have to match the target and each other.")
+    expect not tab.is_visible("Ask for the re-dye")
+  })
+}
+
+test "a change while the dialog is open doesn't slip into the request" with scenarios, test_tabs {
+  play(() => {
+    team = set_up_clash()
+    tab = team.colorist.open_tab(bench)
+    open_dialog(tab)
+    change = each("Collar lot K-1 has been withdrawn.", "The buyer has changed the standard.")
+    if change.contains("K-1") { withdraw_lot(team.indigo, k_1) } else { set_tolerance(team, 2) }
+    wait(15s)
+    tab.click("Ask for the re-dye")
+    expect tab.is_visible("{change} Check the lots again.")
+    expect redyes_seen_by(team.colorist).is_empty()
+    tab.click("Cancel")
+    open_dialog(tab)
+    tab.click("Ask for the re-dye")
+    expect redyes_seen_by(team.colorist).map(it => it.status) == [:open]
+  })
+}
 
 test "a style's screen lists its requests, newest first, and a dyer's own without kept lots"
     with scenarios, test_tabs {

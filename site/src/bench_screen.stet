@@ -1,5 +1,5 @@
-// The matching bench, where a colorist picks a lot for each part and sends the set to the buyer.
-// Buyers and admins can try lots here too, but can't send them.
+// The matching bench, where a colorist picks a lot for each part and sends the set to the buyer,
+// or asks for a re-dye. Buyers and admins can try lots here too, but can't do either.
 import icons { Icon }
 import router
 import widgets/toasts
@@ -7,15 +7,17 @@ import ../../share/comparisons { compare_all, widest }
 import ../../share/drift { worst_drift }
 import ../../share/matching { Pick, passes }
 import ../../share/search { suggest }
-import ../../share/standard { Standard }
+import ../../share/standard { Part, Standard }
 import ../../src/account
 import ../../src/lots { Lot }
+import ../../src/redyes { Question }
 import ../../src/sets { ShownSet }
 import ../../src/styles
 import ./distance_table { DistanceTable }
 import ./layout { Field, Shell }
 import ./light_booth { LightBooth }
 import ./lot_picker { LotPicker, as_pick }
+import ./redye_dialog { RedyeDialog }
 
 // `picked` has the lots' ids, separated by commas. It's in the address, so a set can be shared by a
 // link before it's sent.
@@ -29,9 +31,14 @@ view BenchScreen(id: Int, edit picked: Text = "") at "/styles/{id}/bench" in She
   live picks = picks_among(@available, @wanted, @picked)
   live is_partly_picked = 0 < @picks.size < @wanted.parts.size
   live earlier = earlier_set(@all_sets, @wanted, @picks)
+  var question: Question? = none
 
   fn choose(pick: Pick) {
     @picked = ids_of(@picks.filter(other => other.part != pick.part) + [copy pick])
+  }
+
+  fn ask_about(part: Part) {
+    @question = Question { part, standard: @wanted, kept: @picks.filter(it => it.part != part) }
   }
 
   // For a second run, a colorist picks the new body lot and lets the search find the rest.
@@ -82,7 +89,9 @@ view BenchScreen(id: Int, edit picked: Text = "") at "/styles/{id}/bench" in She
           available={@available}
           picks={@picks}
           wanted={@wanted}
+          may_ask={@me.allowed.has(:ask_for_redyes)}
           on.pick={choose(value)}
+          on.ask={ask_about(part)}
         />
       }
     </div>
@@ -96,6 +105,9 @@ view BenchScreen(id: Int, edit picked: Text = "") at "/styles/{id}/bench" in She
       <DistanceTable wanted={@wanted} picks={@picks}/>
     </div>
   </div>
+  if @question is some(question) {
+    <RedyeDialog style_id={id} question={question} on.close={@question = none}/>
+  }
 }
 
 pub fn ids_of(picks: [Pick]) -> Text { picks.map(pick => copy pick.lot_id).join(",") }

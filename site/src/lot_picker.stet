@@ -10,7 +10,15 @@ pub fn as_pick(lot: Lot) -> Pick {
   Pick { part: lot.entry.part, lot_id: lot.id, code: lot.entry.code, readings: lot.entry.readings }
 }
 
-pub view LotPicker(part: Part, available: [Lot], picks: [Pick], wanted: Standard, on.pick: Pick) {
+pub view LotPicker(
+  part: Part,
+  available: [Lot],
+  picks: [Pick],
+  wanted: Standard,
+  may_ask: Bool,
+  on.pick: Pick,
+  on.ask,
+) {
   live candidates = available
     .filter(lot => lot.entry.part == part)
     .sorted_by(lot => worst_distance(wanted.target, lot.entry.readings))
@@ -25,6 +33,15 @@ pub view LotPicker(part: Part, available: [Lot], picks: [Pick], wanted: Standard
         <Candidate lot={lot} picks={picks} wanted={wanted} on.pick={on.pick(as_pick(lot))}/>
       }
     </div>
+    if may_ask {
+      <button
+        class="ghost small"
+        aria-label="Ask for a re-dye of the {part.label.lower_ascii()}"
+        on.click={on.ask()}
+      >
+        "Ask for a re-dye…"
+      </button>
+    }
   </fieldset>
 }
 

@@ -6,6 +6,7 @@ import ../../src/lots { Lot }
 import ../../src/redyes { Answer, ShownRedye, Status }
 import ./aim_card { AimCard }
 import ./gauge { Distance }
+import ./redye_dialog { kept_lots }
 
 table tone(status: Status) -> Literal {
   :closed      => "muted"
@@ -27,7 +28,6 @@ pub view RedyeSection(all: [ShownRedye], style_lots: [Lot], me: Me) {
 
 view RedyeCard(redye: ShownRedye, style_lots: [Lot], me: Me) {
   live sees_all = me.allowed.has(:see_all_lots)
-  live kept = redye.kept.map(pick => "{pick.part.label.lower_ascii()} {pick.code}")
 
   <article class="card redye">
     <div class="row">
@@ -43,9 +43,7 @@ view RedyeCard(redye: ShownRedye, style_lots: [Lot], me: Me) {
       <p class="alert warning">"{change} A lot that meets this aim may no longer match."</p>
     }
     <AimCard aim={redye.aim} target={redye.target}/>
-    if @sees_all {
-      <p class="kept">"Kept lots: {if @kept.is_empty() { "none" } else { @kept.join(", ") }}"</p>
-    }
+    if @sees_all { <p class="kept">{kept_lots(redye.kept)}</p> }
     if redye.answers.is_empty() { <p class="muted">"No answers"</p> }
     for answer in redye.answers {
       <p class="row answer">

@@ -1,0 +1,56 @@
+// The form where a colorist asks a dye house for a re-dye.
+import widgets/dialog { AlertDialog }
+import widgets/toasts
+import ../../share/aiming { advise }
+import ../../share/matching { Pick }
+import ../../src/redyes { Question }
+import ./aim_card { AimCard }
+
+// `question` doesn't follow the book. If it did, a lot that was withdrawn while the colorist typed
+// would drop out of the request unnoticed.
+pub view RedyeDialog(style_id: Int, question: Question, on.close) {
+  live advice = advise(question.standard, question.kept)
+  live all_houses = Server.redyes.houses_to_ask()
+
+  <AlertDialog class="roomy" aria-label="Ask for a re-dye" on.close={on.close()}>
+    <hgroup>
+      <h2>"Ask for a re-dye of the {question.part.label.lower_ascii()}"</h2>
+      <p class="kept">{kept_lots(question.kept)}</p>
+    </hgroup>
+    match @advice {
+      :aim(aim) => <form
+        on.submit={
+          _ = await Server.redyes.ask(style_id, question, form)
+          toasts.show("The dye house has been asked.", kind: :success)
+          on.close()
+        }
+      >
+        <AimCard aim={aim} target={question.standard.target}/>
+        <label>
+          "Dye house"
+          <select name="house_id" required>
+            <option value="">"Choose one"</option>
+            for house in @all_houses else [] { <option value={house.id}>{house.name}</option> }
+          </select>
+        </label>
+        <label>"Note" <textarea name="note" placeholder="Optional"></textarea></label>
+        <p class="muted">
+          "The dye house will see the aim, the leeway and your note, but not the kept lots."
+        </p>
+        <footer>
+          <button type="button" on.click={on.close()}>"Cancel"</button>
+          <button class="primary">"Ask for the re-dye"</button>
+        </footer>
+      </form>
+      :refused(why) => {
+        <p class="alert warning">{why.message}</p>
+        <footer><button type="button" on.click={on.close()}>"Cancel"</button></footer>
+      }
+    }
+  </AlertDialog>
+}
+
+pub fn kept_lots(kept: [Pick]) -> Text {
+  names = kept.map(pick => "{pick.part.label.lower_ascii()} {pick.code}")
+  "Kept lots: {if names.is_empty() { "none" } else { names.join(", ") }}"
+}
