@@ -157,6 +157,11 @@ pub fn check_is_second_opinion(db: State, user: User, style_id: Int, number: Int
 
 // ## Re-dyes
 
+// Dyers answer requests and colorists close them, so only their first screens list any.
+pub fn acts_on_redyes(user: User) -> Bool {
+  allows(user, :enter_lots) or allows(user, :ask_for_redyes)
+}
+
 // The keys of just those of a style's requests that the user may see. As with lots, a dyer's are
 // found without passing over any other house's.
 pub fn redyes_of(db: State, user: User, style_id: Int) -> List<RedyeKey> {

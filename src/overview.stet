@@ -3,6 +3,7 @@ import server/backend { User }
 import ./access
 import ./lots
 import ./meaning { has_role }
+import ./redyes { ShownRedye }
 import ./sets { ShownSet }
 import ./state { State }
 import ./styles { Style }
@@ -14,6 +15,7 @@ pub data Progress {
   approved_lots: Int,
   approved_sets: Int,
   waiting: List<ShownSet>,
+  redyes: List<ShownRedye>,  // Those that aren't closed.
 }
 
 pub spec fn Progress.is_true_to(self, db: State, user: User) -> Bool {
@@ -42,6 +44,7 @@ fn progress(db: State, user: User, id: Int, saved: state.Style) -> Progress {
     approved_lots: style_lots.count(lot => lot.is_locked),
     approved_sets,
     waiting,
+    redyes: redyes.not_closed(db, user, id, style_lots),
   }
 }
 

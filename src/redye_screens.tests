@@ -1,9 +1,9 @@
 // Requests for re-dyes, through the page.
 import calls { Edit }
 import test_tabs { BrowserTab, css, wait }
-import server/scenarios
+import server/scenarios { kill, start }
 import ../share/color { Readings }
-import ../share/samples { in_every_light }
+import ../share/samples { in_every_light, teal_standard }
 import ./account { signed_in }
 import ./clash {
   a_1, ask_for_redye, indigo_works, k_1, m_1, madder_mill, redyes_seen_by, set_up_clash,
@@ -11,7 +11,10 @@ import ./clash {
 import ./lots { Entry, add_lot, correct_readings, lot_as_seen, withdraw_lot }
 import ./main { play }
 import ./people { invited }
+import ./redyes { Question }
 import ./sets { set_tolerance }
+import ./team { cardigan }
+import ./styles
 
 fn verdict(tab: BrowserTab) -> List<Text> { tab.texts(css(".verdict strong, .verdict p")) }
 
@@ -148,5 +151,45 @@ test "a second colorist is told why a request is out of date, and closes it"
     wait(15s)
     expect (titles(tab)[1], titles(dyer)[1]) == ("Closed", "Closed")
     expect tab.count(css(".redye button")) == 0
+  })
+}
+
+fn listed(tab: BrowserTab) -> List<Text> { tab.texts(css(".redyes a, .redyes .badge")) }
+
+test "a dyer's and a colorist's first screens list what isn't closed, oldest first"
+    with scenarios, test_tabs {
+  play(() => {
+    team = set_up_clash()
+    moor = team.buyer.send(Server.styles.add(styles.Details { ..cardigan, name: "Moor" }))
+    rival = team.indigo.open_tab("/")
+    before = rival.screen()
+    _ = ask_for_redye(team)
+    wait(15s)
+    expect rival.screen() == before
+    kill()
+    start([])
+    dyer = team.madder.open_tab("/")
+    cuffs = "Harbor cardigan, Teal: cuffs from Madder Mill"
+    expect listed(dyer) == [cuffs, "Open"] and dyer.is_visible("“By Friday”")
+    expect dyer.has_text(css(".redyes li"), "Aim: lighter · Leeway: ΔE 0.40 · Asked by Cole")
+
+    question = Question { part: :body, standard: teal_standard, kept: [] }
+    _ = team.colorist.send(Server.redyes.ask(moor, question, madder_mill))
+    wait(1m)
+    _ = (ask_for_redye(team, indigo_works), add_lot(team.madder, "M-2", :cuffs, in_every_light(45)))
+    colorist = team.colorist.open_tab("/")
+    wait(15s)
+    (body, rivals) =
+      ("Moor, Teal: body from Madder Mill", "Harbor cardigan, Teal: cuffs from Indigo Works")
+    expect listed(dyer) == [cuffs, "Met", body, "Open"]
+    expect listed(colorist) == [cuffs, "Met", body, "Open", rivals, "Open"]
+    expect listed(team.buyer.open_tab("/")).is_empty()
+      and listed(signed_in("admin").open_tab("/")).is_empty()
+
+    team.colorist.send(Server.redyes.close(1, madder_mill, 1))
+    withdraw_lot(team.indigo, k_1)
+    wait(15s)
+    expect listed(dyer) == [body, "Open"]
+    expect listed(colorist) == [body, "Open", rivals, "Out of date"]
   })
 }

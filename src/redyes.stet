@@ -90,6 +90,19 @@ export query of_style(user: User, db: State, style_id: Int) -> List<ShownRedye> 
     .reversed()
 }
 
+// For the first screen. The closed ones pile up, so their answers aren't looked for.
+pub fn not_closed(db: State, user: User, style_id: Int, style_lots: [Lot]) -> List<ShownRedye> {
+  if not access.acts_on_redyes(user) { return [] }
+  access.redyes_of(db, user, style_id)
+    .filter(key => open_brief(db, user, key) is not none)
+    .filter_map(key => shown(db, user, style_lots, key))
+}
+
+fn open_brief(db: State, user: User, key: RedyeKey) -> Brief? {
+  (brief, _) = try access.read_redye(db, user, key)
+  if brief.closed is none { brief } else { none }
+}
+
 export query houses_to_ask(user: User, db: State) -> List<House> {
   access.permit(user, :ask_for_redyes)
   houses.by_name(db)
@@ -144,13 +157,8 @@ fn keeps_other_parts(question: Question) -> Bool {
 
 fn check_house_is_free(db: State, user: User, style_id: Int, house_id: Str, part: Part) {
   if not db.houses.has(house_id) { fail calls.invalid("Choose a dye house.", field: "house_id") }
-  is_taken = db.redyes.all().under((style_id, house_id)).keys().any(key => {
-    access.read_redye(db, user, key) is some((brief, _))
-      and brief.part == part
-      and brief.closed is none
-  })
-
-  if is_taken {
+  keys = db.redyes.all().under((style_id, house_id)).keys()
+  if keys.any(key => open_brief(db, user, key)?.part == part) {
     fail calls.invalid("This dye house already has a request for that part.")
   }
 }

@@ -18,6 +18,7 @@ pub view RedyeDialog(style_id: Int, question: Question, on.close) {
       <p class="kept">{kept_lots(question.kept)}</p>
     </hgroup>
     match @advice {
+      // allow(unchecked-edit): the form only adds a request, and its fields start blank.
       :aim(aim) => <form
         on.submit={
           _ = await Server.redyes.ask(style_id, question, form)

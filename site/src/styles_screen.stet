@@ -6,6 +6,7 @@ import ../../src/account
 import ../../src/overview { Progress }
 import ../../src/styles
 import ./layout { Shell }
+import ./redye_list { RedyeList }
 import ./swatches { Swatch }
 import ./waiting_list { WaitingList }
 
@@ -37,6 +38,7 @@ view StylesScreen(edit search: Text = "") at "/" in Shell {
       is_buyer={@me.allowed.has(:add_styles)}
       is_admin={@me.allowed.has(:manage_people)}
     />
+    <RedyeList overview={@all_styles}/>
   }
   if @all_styles.is_empty() {
     <div class="empty">
