@@ -13,8 +13,8 @@ import ./main { play }
 import ./people { invited }
 import ./redyes { Question }
 import ./sets { set_tolerance }
+import ./styles { Details, type_lab }
 import ./team { cardigan }
-import ./styles
 
 fn verdict(tab: BrowserTab) -> List<Text> { tab.texts(css(".verdict strong, .verdict p")) }
 
@@ -160,7 +160,7 @@ test "a dyer's and a colorist's first screens list what isn't closed, oldest fir
     with scenarios, test_tabs {
   play(() => {
     team = set_up_clash()
-    moor = team.buyer.send(Server.styles.add(styles.Details { ..cardigan, name: "Moor" }))
+    moor = team.buyer.send(Server.styles.add(Details { ..cardigan, name: "Moor" }))
     rival = team.indigo.open_tab("/")
     before = rival.screen()
     _ = ask_for_redye(team)
@@ -191,5 +191,40 @@ test "a dyer's and a colorist's first screens list what isn't closed, oldest fir
     wait(15s)
     expect listed(dyer) == [body, "Open"]
     expect listed(colorist) == [body, "Open", rivals, "Out of date"]
+  })
+}
+
+fn from_aim(tab: BrowserTab) -> List<Text> {
+  tab.texts(css(`[aria-label="Distance from the aim"] dd`))
+}
+
+test "a dyer sees a lot's distances from the aim, while it would answer a request"
+    with scenarios, test_tabs {
+  play(() => {
+    team = set_up_clash()
+    _ = ask_for_redye(team)
+    tab = team.madder.open_tab("/styles/1")
+    tab.click("Enter a lot")
+    tab.type("Lot number", "M-2")
+    type_lab(tab, "Daylight", "45.25", "-25", "-10")
+    type_lab(tab, "Shop light", "44.85", "-25", "-10")
+    type_lab(tab, "Home light", "45.25", "-25", "-10.41")
+    expect from_aim(tab).is_empty()  // It's for the body so far.
+    tab.type("For part", "cuffs")
+    distances: List<Text> = ["0.00", "the same", "0.40", "darker", "0.41", "bluer"]
+    expect from_aim(tab) == distances and tab.texts(css(".against .over")) == ["0.41"]
+    expect tab.is_visible("The re-dye request allows ΔE 0.40 from its aim.")
+    tab.click("Save lot")
+
+    tab.click("Change Cuffs lot M-1")
+    tab.click("Correct")
+    expect from_aim(tab).is_empty()
+    tab.click("Cancel")
+    tab.click("Change Cuffs lot M-2")
+    tab.click("Correct")
+    expect from_aim(tab) == distances
+    team.colorist.send(Server.redyes.close(1, madder_mill, 1))
+    wait(15s)
+    expect from_aim(tab).is_empty()
   })
 }

@@ -4,13 +4,14 @@ import widgets/dialog { AlertDialog }
 import widgets/toasts
 import ../../share/color { Light, Readings, distance }
 import ../../share/drift { drift }
-import ../../share/standard { Part, Standard }
+import ../../share/standard { Part, Standard, Tolerance }
 import ../../src/lots { Entry, Lot }
+import ../../src/redyes { ShownRedye }
 import ./gauge { Distance }
 import ./layout { Field }
 import ./readings_fields { ReadingsFields }
 
-pub view NewLotDialog(style_id: Int, wanted: Standard, on.close) {
+pub view NewLotDialog(style_id: Int, wanted: Standard, all_redyes: [ShownRedye], on.close) {
   var draft =
     Draft<Entry>.blank().preset((edit new) => new.part.set(wanted.parts.first() else Part.body))
 
@@ -25,7 +26,11 @@ pub view NewLotDialog(style_id: Int, wanted: Standard, on.close) {
         on.close()
       }
     >
-      <LotFields entry={edit @draft} wanted={wanted}/>
+      <LotFields
+        entry={edit @draft}
+        wanted={wanted}
+        answering={all_redyes.filter(it => it.status is not :closed)}
+      />
       <footer>
         <button type="button" on.click={on.close()}>"Cancel"</button>
         <button class="primary">"Save lot"</button>
@@ -34,8 +39,11 @@ pub view NewLotDialog(style_id: Int, wanted: Standard, on.close) {
   </AlertDialog>
 }
 
-pub view CorrectLotDialog(lot: Lot, wanted: Standard, on.close) {
+pub view CorrectLotDialog(lot: Lot, wanted: Standard, all_redyes: [ShownRedye], on.close) {
   var draft = Draft.of(lot.entry)
+  live answering = all_redyes.filter(
+    it => it.status is not :closed and it.answers.any(answer => answer.lot_id == lot.id)
+  )
 
   <AlertDialog class="roomy" aria-label="Correct a lot" on.close={on.close()}>
     <h2>"Correct lot {lot.entry.code}"</h2>
@@ -47,7 +55,7 @@ pub view CorrectLotDialog(lot: Lot, wanted: Standard, on.close) {
         on.close()
       }
     >
-      <LotFields entry={edit @draft} wanted={wanted}/>
+      <LotFields entry={edit @draft} wanted={wanted} answering={@answering}/>
       <footer>
         <button type="button" on.click={on.close()}>"Cancel"</button>
         <button class="primary">"Save lot"</button>
@@ -56,7 +64,8 @@ pub view CorrectLotDialog(lot: Lot, wanted: Standard, on.close) {
   </AlertDialog>
 }
 
-view LotFields(edit entry: Draft<Entry>, wanted: Standard) {
+// `answering` has the requests that this lot answers, if it's for their part.
+view LotFields(edit entry: Draft<Entry>, wanted: Standard, answering: [ShownRedye]) {
   <div class="pair">
     <Field label="Lot number" value={edit @entry.code} required autofocus autocomplete="off"/>
     <label>
@@ -71,7 +80,19 @@ view LotFields(edit entry: Draft<Entry>, wanted: Standard) {
   </div>
   <ReadingsFields readings={edit @entry.readings}/>
   if @entry.readings.value() is some(readings) {
-    <AgainstTarget readings={readings} wanted={wanted}/>
+    <Against name="target" reference={wanted.target} limit={wanted.tolerance} readings={readings}/>
+    for redye in answering if @entry.part.value() == redye.part {
+      <Against
+        name="aim"
+        reference={redye.aim.readings}
+        limit={redye.aim.leeway}
+        readings={readings}
+      />
+      <p class="muted leeway">
+        "The re-dye request allows ΔE {redye.aim.leeway} from its aim."
+        if redye.change is some(change) { " It's out of date. {change}" }
+      </p>
+    }
   }
   <Field
     label="Note"
@@ -81,14 +102,14 @@ view LotFields(edit entry: Draft<Entry>, wanted: Standard) {
 }
 
 // Lets a dyer catch a typing mistake, or a lot that needs shading, before they save it.
-view AgainstTarget(readings: Readings, wanted: Standard) {
-  <dl class="against" aria-label="Distance from the target">
+view Against(name: Str, reference: Readings, limit: Tolerance, readings: Readings) {
+  <dl class="against" aria-label="Distance from the {name}">
     for light in Light.all {
-      (target, lab) = (wanted.target.under(light), readings.under(light))
+      (from, lab) = (reference.under(light), readings.under(light))
       <div>
-        <dt>"{light.label}, from target"</dt>
-        <dd><Distance amount={distance(target, lab)} tolerance={wanted.tolerance}/></dd>
-        <dd class="muted">{drift(target, lab)}</dd>
+        <dt>"{light.label}, from {name}"</dt>
+        <dd><Distance amount={distance(from, lab)} tolerance={limit}/></dd>
+        <dd class="muted">{drift(from, lab)}</dd>
       </div>
     }
   </dl>

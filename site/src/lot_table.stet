@@ -10,6 +10,7 @@ import ../../share/drift { worst_drift }
 import ../../share/matching { matches }
 import ../../share/standard { Standard }
 import ../../src/lots { Lot }
+import ../../src/redyes { ShownRedye }
 import ./gauge { Distance }
 import ./lot_dialog { CorrectLotDialog }
 import ./swatches { LabNumbers, Swatches }
@@ -82,7 +83,12 @@ fn columns_for(is_dyer: Bool) -> List<data_table.Column> {
   columns
 }
 
-pub view LotTable(style_lots: List<Lot>, wanted: Standard, is_dyer: Bool) {
+pub view LotTable(
+  style_lots: List<Lot>,
+  wanted: Standard,
+  all_redyes: [ShownRedye],
+  is_dyer: Bool,
+) {
   live by_id = Map.of(style_lots, lot => (copy lot.id, copy lot))
   live rows = style_lots.reversed().map(lot => LotRow(lot, wanted))
   live columns = columns_for(is_dyer)
@@ -104,7 +110,12 @@ pub view LotTable(style_lots: List<Lot>, wanted: Standard, is_dyer: Bool) {
     }
   </DataTable>
   if @by_id.get(@correcting_id) is some(lot) {
-    <CorrectLotDialog lot={lot} wanted={wanted} on.close={@correcting_id = ""}/>
+    <CorrectLotDialog
+      lot={lot}
+      wanted={wanted}
+      all_redyes={all_redyes}
+      on.close={@correcting_id = ""}
+    />
   }
 }
 

@@ -4,7 +4,7 @@ import ../../share/color { Light }
 import ../../share/standard { Standard }
 import ../../src/account
 import ../../src/lots { Lot }
-import ../../src/redyes
+import ../../src/redyes { ShownRedye }
 import ../../src/sets
 import ../../src/styles { Style }
 import ./hand_over { HandOverButton }
@@ -40,7 +40,12 @@ view StyleScreen(id: Int) at "/styles/{id}" in Shell {
   if not @all_redyes.is_empty() {
     <RedyeSection all={@all_redyes} style_lots={@style_lots} me={@me}/>
   }
-  <LotsSection style={@style} style_lots={@style_lots} is_dyer={@me.allowed.has(:enter_lots)}/>
+  <LotsSection
+    style={@style}
+    style_lots={@style_lots}
+    all_redyes={@all_redyes}
+    is_dyer={@me.allowed.has(:enter_lots)}
+  />
 }
 
 // The screen can't await this query, since it would be refused for a dyer.
@@ -64,7 +69,7 @@ view SetsSection(style_id: Int, may_send: Bool) {
   </section>
 }
 
-view LotsSection(style: Style, style_lots: List<Lot>, is_dyer: Bool) {
+view LotsSection(style: Style, style_lots: List<Lot>, all_redyes: [ShownRedye], is_dyer: Bool) {
   live wanted = style.details.standard
   var is_adding = false
 
@@ -80,7 +85,7 @@ view LotsSection(style: Style, style_lots: List<Lot>, is_dyer: Bool) {
       }
     </header>
     if not style_lots.is_empty() {
-      <LotTable style_lots={style_lots} wanted={@wanted} is_dyer={is_dyer}/>
+      <LotTable style_lots={style_lots} wanted={@wanted} all_redyes={all_redyes} is_dyer={is_dyer}/>
     } else if is_dyer {
       <p class="empty">
         "Enter a lot's readings to see how close it is. Other dye houses can't see it."
@@ -89,7 +94,12 @@ view LotsSection(style: Style, style_lots: List<Lot>, is_dyer: Bool) {
       <p class="empty">"No dye house has entered a lot yet."</p>
     }
     if @is_adding {
-      <NewLotDialog style_id={style.id} wanted={@wanted} on.close={@is_adding = false}/>
+      <NewLotDialog
+        style_id={style.id}
+        wanted={@wanted}
+        all_redyes={all_redyes}
+        on.close={@is_adding = false}
+      />
     }
   </section>
 }
