@@ -133,6 +133,28 @@ test "the plot puts a lot on the right side of the target, to scale" with scenar
   })
 }
 
+test "lots in the same place in a plot each have a label that can be read"
+    with scenarios, test_tabs {
+  play(() => {
+    team = set_up()
+
+    // The circle doesn't show L*, so the body and the cuffs are in one place.
+    body = add_lot(team.indigo, "B-1", :body, off_teal(home: Shift { a: 0.5 }))
+    cuffs = add_lot(team.indigo, "C-1", :cuffs, off_teal(home: Shift { a: 0.5, l: 0.3 }))
+    tape = add_lot(team.madder, "Z-1", :zipper_tape, red_at_home(-0.4))
+    tab = team.colorist.open_tab("/styles/1/bench?picked={body},{cuffs},{tape}")
+    expect tab.texts(css(".light-home .moved .mark")) == ["B", "Cu"]
+    expect tab.count(css(`.light-home .dot[cx="30"]`)) == 2
+    for light in ["daylight", "shop", "home"] {
+      discs = tab.bounding_boxes(css(".light-{light} circle.lot"))
+      expect discs.size == 3
+      for i, one in discs {
+        expect discs[..i].all(other => (one.x - other.x).hypot(one.y - other.y) >= one.width)
+      }
+    }
+  })
+}
+
 test "the bench finds the closest set, and never uses a withdrawn lot" with scenarios, test_tabs {
   play(() => {
     team = set_up()

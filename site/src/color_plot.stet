@@ -2,6 +2,7 @@
 // beside it shows L*. A distance takes in all three, so a lot can be inside both and still fail.
 import ../../share/color { Hundredths, Lab, Light }
 import ../../share/comparisons { compare_all }
+import ../../share/markers { Point, place_labels }
 import ../../share/matching { Pick }
 import ../../share/standard { Part, Standard }
 
@@ -16,7 +17,7 @@ pub table mark(part: Part) -> Str {
 }
 
 // How far from the middle of the drawing the furthest thing in it goes.
-const radius = 60.0
+const radius = F64(markers.extent)
 
 // The difference that's drawn at `radius`. It's the same for every light, so they can be compared.
 fn reach(wanted: Standard, picks: [Pick]) -> Hundredths {
@@ -31,6 +32,8 @@ fn reach(wanted: Standard, picks: [Pick]) -> Hundredths {
 // SVG's y runs down, and yellower and lighter are drawn up.
 data Spot { x: F64, y: F64, bar_y: F64 }
 
+fn Spot.point(self) -> Point { Point { x: @x, y: @y } }
+
 fn spot(lab: Lab, target: Lab, scale: F64) -> Spot {
   Spot {
     x: (F64(lab.a - target.a) * scale).round(),
@@ -43,6 +46,8 @@ pub view ColorPlot(wanted: Standard, picks: [Pick], light: Light) {
   live scale = radius / F64(reach(wanted, picks))
   live limit = (F64(wanted.tolerance) * @scale).round()
   live target = wanted.target.under(light)
+  live spots = picks.map(pick => spot(pick.readings.under(light), @target, @scale))
+  live labels = place_labels(@spots.map(it => it.point()))
   live by_lightness = picks.sorted_by(pick => pick.readings.under(light).l)
 
   <svg
@@ -62,11 +67,22 @@ pub view ColorPlot(wanted: Standard, picks: [Pick], light: Light) {
         <line class="gap" class.too-wide={is_over} x1={from.x} y1={from.y} x2={to.x} y2={to.y}/>
       }
     }
-    for pick in picks key pick.part {
-      at = spot(pick.readings.under(light), @target, @scale)
-      <circle class="lot" cx={at.x} cy={at.y} r="7"/>
-      <text class="mark" x={at.x} y={at.y}>{mark(pick.part)}</text>
+
+    // The labels come last, so that no line crosses one.
+    for i, at in @spots key i {
+      label = @labels[i]
+      if label != at.point() {
+        <line class="leader" x1={at.x} y1={at.y} x2={label.x} y2={label.y}/>
+        <circle class="dot" cx={at.x} cy={at.y} r="2.5"/>
+      }
       <line class="level" x1="112" x2="132" y1={at.bar_y} y2={at.bar_y}/>
+    }
+    for i, pick in picks key pick.part {
+      (at, label) = (@spots[i], @labels[i])
+      <g class.moved={label != at.point()}>
+        <circle class="lot" cx={label.x} cy={label.y} r="7"/>
+        <text class="mark" x={label.x} y={label.y}>{mark(pick.part)}</text>
+      </g>
     }
 
     // Marks on the bar would overlap, so only the lightest and the darkest lots are named.
