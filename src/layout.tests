@@ -10,6 +10,7 @@ import ./decisions
 import ./lots { add_lot }
 import ./main { play }
 import ./people { Job, change_job }
+import ./redyes { Question }
 import ./sets { picks_of }
 import ./state { Label, Note }
 import ./styles { Details }
@@ -68,5 +69,30 @@ test "no name makes a screen too wide, or breaks up a reading" with scenarios, t
     office.click("Change buyer…")
     expect not office.overflows_horizontally(css("html"))
     expect not office.overflows_horizontally(css("dialog"))
+  })
+}
+
+test "no name or note makes a request too wide, or is cut off" with scenarios, test_tabs {
+  set_time_limit(5m)
+  (word, medium) = (each("W", "Wool "), each(Medium.phone, Medium.desktop))
+  play(() => {
+    team = set_up()
+    fill_book(team, word)
+    standard = Standard { ..teal_standard, target: widest }
+    question = Question { part: :zipper_tape, standard, kept: picks_of(team, ["H2-1", "H2-2"]) }
+    note = Note.of(word.repeat(500 / word.size)) else panic("it fits")
+    _ = team.colorist.send(Server.redyes.ask(1, question, "H1", note))
+    _ = add_lot(team.indigo, Label.of("M".repeat(60)) else panic("it fits"), :zipper_tape, widest)
+
+    tab = team.colorist.open_tab("/")
+    tab.resize(medium.width, 1000)
+    expect not tab.overflows_horizontally(css("html"))
+    expect not tab.overflows_horizontally(css(".redyes .note"))
+    tab.visit("/styles/1")
+    expect not tab.overflows_horizontally(css("html"))
+    expect not tab.overflows_horizontally(css(".redye"))
+    tab.visit("/styles/1/bench?picked=H1-1,H1-2")
+    tab.click("Ask for a re-dye of the zipper tape")
+    expect not tab.overflows_horizontally(css("dialog"))
   })
 }

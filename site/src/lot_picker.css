@@ -1,7 +1,7 @@
 .picker { display: block; min-width: 0 }
 .picker legend { display: flex; justify-content: space-between; align-items: baseline; width: 100%; margin-bottom: .375rem }
 .picker legend small, .about small { font-weight: 400; color: var(--muted-foreground) }
-.picker > button { margin-top: .25rem }
+.picker > button { margin-top: .375rem }
 .candidates { display: grid; gap: .25rem }
 
 .candidate { display: grid; grid-template-columns: auto auto minmax(0, 1fr) auto; gap: 0 .5rem; align-items: center; padding: .375rem .625rem; border: 1px solid var(--border); border-radius: var(--radius); cursor: pointer }

@@ -35,7 +35,7 @@ pub view LotPicker(
     </div>
     if may_ask {
       <button
-        class="ghost small"
+        class="small"
         aria-label="Ask for a re-dye of the {part.label.lower_ascii()}"
         on.click={on.ask()}
       >
