@@ -3,13 +3,15 @@ import calls { Edit }
 import tasks
 import test_tabs { css }
 import server/scenarios { anonymous, kill, start, wait }
-import ../share/samples { red_at_home, teal_standard }
+import ../share/samples { in_every_light, red_at_home, teal_standard }
 import ./account { signed_in }
+import ./clash { a_1, ask_for_redye, madder_mill, question_for, redyes_seen_by, set_up_clash }
 import ./decisions { outcome_of }
 import ./houses
 import ./lots { Entry, correct_readings, lot_as_seen }
 import ./main { play }
 import ./overview
+import ./redyes
 import ./sets { add_matching_lots, picks_of, send_set }
 import ./styles { Details }
 import ./team { cardigan, set_up }
@@ -97,6 +99,68 @@ test "lots that are sent three times at once make one set" with scenarios {
   })
 }
 
+test "a re-dye that's asked for and closed three times at once is asked for and closed once"
+    with scenarios {
+  set_time_limit(5m)
+  play(() => {
+    team = set_up_clash()
+    asking = Server.redyes.ask(1, question_for(team), madder_mill)
+    simulate(only: [], () => {
+      asked = tasks.map_index(3, _ => team.colorist.post_call(asking).status())
+      closed = tasks.map_index(
+        3,
+        _ => team.colorist.post_call(Server.redyes.close(1, madder_mill, 1)).status(),
+      )
+      expect asked.sorted() == [200, 400, 400] and closed.sorted() == [200, 400, 400]
+      expect redyes_seen_by(team.madder).map(it => it.status) == [:closed]
+    })
+  })
+}
+
+test "a request that races with a correction is refused or out of date" with scenarios {
+  set_time_limit(5m)
+  play(() => {
+    team = set_up_clash()
+    asking = Server.redyes.ask(1, question_for(team), madder_mill)
+    body = lot_as_seen(team.indigo, a_1).entry
+    correcting =
+      Server.lots.correct(a_1, Edit.of(body, Entry { ..body, readings: in_every_light(44.3) }))
+    simulate(only: [], () => {
+      replies = tasks.map_index(2, i => {
+        if i == 0 { team.colorist.post_call(asking) } else { team.indigo.post_call(correcting) }
+      })
+
+      statuses = redyes_seen_by(team.colorist).map(it => it.status)
+      expect replies.map(reply => reply.status())
+        == if statuses.is_empty() { [400, 200] } else { [200, 200] }
+      expect statuses.all(it => it is :out_of_date)
+    })
+  })
+}
+
+test "a lot that races with a closing and a new request answers at most one of them"
+    with scenarios {
+  set_time_limit(5m)
+  play(() => {
+    team = set_up_clash()
+    closing = Server.redyes.close(1, madder_mill, ask_for_redye(team))
+    asking = Server.redyes.ask(1, question_for(team), madder_mill)
+    cuffs = Entry { code: "M-2", part: :cuffs, readings: in_every_light(45.25) }
+    simulate(only: [], () => {
+      replies = tasks.map_index(3, i => match i {
+        0 => team.colorist.post_call(closing)
+        1 => team.colorist.post_call(asking)
+        else => team.madder.post_call(Server.lots.add(1, cuffs))
+      })
+
+      all = redyes_seen_by(team.madder)
+      expect replies.map(reply => reply.status())
+        == [200, if all.size == 2 { 200 } else { 400 }, 200]
+      expect all.sum(it => it.answers.size) <= 1
+    })
+  })
+}
+
 test "an approval and its locks outlast a crash, and a retry isn't refused" with scenarios {
   play(() => {
     team = set_up()
@@ -139,6 +203,7 @@ test "a stranger who calls the server gets nothing" with scenarios {
     _ = send_set(team, add_matching_lots(team))
     expect anonymous().send(Server.overview.list()) fails e and e.kind is :signed_out
     expect anonymous().send(Server.lots.of_style(1)) fails e and e.kind is :signed_out
+    expect anonymous().send(Server.redyes.of_style(1)) fails e and e.kind is :signed_out
     expect anonymous().send(Server.sets.one(1, 1)) fails e and e.kind is :signed_out
     expect anonymous().send(Server.decisions.approve(1, 1)) fails e and e.kind is :signed_out
   })

@@ -1,0 +1,226 @@
+// Runs a series of changes against the server, and against a plain model of re-dyes that's written
+// from NOTES.md. Lots differ only in L*, in hundredths from the target, so a distance is a
+// subtraction.
+import calls { Edit, Seen }
+import server/scenarios { TestClient, kill, start }
+import ../share/color { Hundredths, Lightness, Readings }
+import ../share/samples { in_every_light }
+import ../share/standard { Part }
+import ./clash { ask_for_redye, redyes_seen_by, set_up_clash }
+import ./lots { Entry, add_lot, lot_as_seen }
+import ./main { play }
+import ./overview
+import ./redyes { ShownRedye }
+import ./sets { set_tolerance }
+import ./state { Label }
+import ./team { Team }
+
+table House | id: Str {
+  indigo    | "H1"
+  madder    | "H2"
+}
+
+table Shade | offset: Int {
+  dark      | -60
+  dusky     | -15
+  light     | 30
+  pale      | 80
+}
+
+table Piece | part: Part {
+  body      | :body
+  cuffs     | :cuffs
+}
+
+// Lots and requests are named by their place in the model's lists, wrapping round.
+type Which = Int where 0 <= it <= 7
+
+type Step =
+  | enter(house: House, piece: Piece, shade: Shade)
+  | correct(lot: Which, piece: Piece, shade: Shade)
+  | withdraw_or_restore(lot: Which)
+  | set_tolerance(is_tight: Bool)
+  | ask(house: House, piece: Piece, keeping: Which?)
+  | close(request: Which)
+  | restart
+
+data ModelLot { id: Text, house: House, part: Part, offset: Int, is_withdrawn: Bool = false }
+
+data ModelRequest {
+  house: House,
+  number: Int,
+  part: Part,
+  tolerance: Int,
+  kept: List<ModelLot>,
+  aim: Int,
+  leeway: Int,
+  later_lots: List<Text> = [],
+  is_closed: Bool = false,
+}
+
+type Model { lots: List<ModelLot>, requests: List<ModelRequest> = [], tolerance: Int = 100 }
+
+fn Model.kept_for(self, keeping: Which?) -> List<ModelLot> {
+  if keeping is some(lot) { [copy @lots[lot % @lots.size]] } else { [] }
+}
+
+// Returns whether the step is allowed, and makes it if it is.
+fn Model.apply(edit self, step: Step) -> Bool {
+  match step {
+    :enter(house, piece, shade) => {
+      id = "{house.id}-{@lots.count(it => it.house == house) + 1}"
+      for edit request in @requests {
+        if request.house == house and not request.is_closed { request.later_lots.push(id) }
+      }
+
+      @lots.push(ModelLot { id, house, part: piece.part, offset: shade.offset })
+    }
+    :correct(which, piece, shade) => {
+      edit lot = @lots[which % @lots.size]
+      (lot.part, lot.offset) = (piece.part, shade.offset)
+    }
+    :withdraw_or_restore(which) => {
+      edit lot = @lots[which % @lots.size]
+      lot.is_withdrawn = not lot.is_withdrawn
+    }
+    :set_tolerance(is_tight) => @tolerance = if is_tight { 62 } else { 100 }
+    :ask(house, piece, keeping) => return @ask(house, piece.part, @kept_for(keeping))
+    :close(which) => {
+      if @requests.is_empty() or @requests[which % @requests.size].is_closed { return false }
+      @requests[which % @requests.size].is_closed = true
+    }
+    :restart => {}
+  }
+
+  true
+}
+
+fn Model.ask(edit self, house: House, part: Part, take kept: List<ModelLot>) -> Bool {
+  tolerance = @tolerance
+  if kept.any(it => it.is_withdrawn or it.part == part or it.offset.abs() > tolerance) {
+    return false
+  }
+
+  if @requests.any(it => it.house == house and it.part == part and not it.is_closed) {
+    return false
+  }
+
+  (gap, _, aim) = [0, -tolerance / 4, tolerance / 4]
+    .map(it => (max(it.abs(), kept.sum(lot => (lot.offset - it).abs())), it.abs(), it))
+    .sorted()[0]
+  leeway = tolerance * min(5, (tolerance - gap) * 10 / tolerance) / 10
+  number = @requests.count(it => it.house == house) + 1
+  @requests.push(ModelRequest { house, number, part, tolerance, kept, aim, leeway })
+  true
+}
+
+// A line for each request that's seen by this house, or else by the colorist, newest first.
+fn Model.lines(self, viewer: House?) -> List<Text> {
+  @requests.reversed().filter(it => viewer is none or viewer == it.house).map(request => {
+    answers = @lots.filter(
+      it => request.later_lots.has(it.id) and it.part == request.part and not it.is_withdrawn
+    )
+    kept: List<ModelLot> = if viewer is none { request.kept } else { [] }
+    status = if request.is_closed {
+      "closed"
+    } else if request.tolerance != @tolerance or not kept.all(it => @lots.has(it)) {
+      "out_of_date"
+    } else if answers.any(it => (it.offset - request.aim).abs() <= request.leeway) {
+      "met"
+    } else {
+      "open"
+    }
+
+    lot_ids = kept.map(it => copy it.id) + ["|"] + answers.map(it => copy it.id)
+    "{request.house.id} {request.number} {request.aim} {request.leeway} {lot_ids.join(" ")} {status}"
+  })
+}
+
+fn line_of(redye: ShownRedye) -> Text {
+  aim = "{redye.aim.readings.shop.l.units - 4500} {redye.aim.leeway.units}"
+  lot_ids = redye.kept.map(it => copy it.lot_id) + ["|"] + redye.answers.map(it => copy it.lot_id)
+  "{redye.house_id} {redye.number} {aim} {lot_ids.join(" ")} {redye.status.name}"
+}
+
+fn readings_of(shade: Shade) -> Readings {
+  in_every_light(Lightness.of(Hundredths.units(4500 + shade.offset)) else panic("it's near 45"))
+}
+
+fn dyer_at(team: Team, house: House) -> TestClient {
+  if house is :indigo { team.indigo } else { team.madder }
+}
+
+// `model` is the book before the step.
+fn send_step(team: Team, model: Model, step: Step) {
+  match step {
+    :enter(house, piece, shade) => {
+      code = Label.of("L-{model.lots.size}") else panic("it fits")
+      _ = add_lot(dyer_at(team, house), code, piece.part, readings_of(shade))
+    }
+    :correct(which, piece, shade) => {
+      lot = model.lots[which % model.lots.size]
+      was = lot_as_seen(team.colorist, lot.id).entry
+      now = Entry { ..was, part: piece.part, readings: readings_of(shade) }
+      _ = dyer_at(team, lot.house).send(Server.lots.correct(lot.id, Edit.of(was, now)))
+    }
+    :withdraw_or_restore(which) => {
+      lot = model.lots[which % model.lots.size]
+      seen = Seen.of(lot_as_seen(team.colorist, lot.id))
+      dyer_at(team, lot.house).send(Server.lots.set_withdrawn(seen, not lot.is_withdrawn))
+    }
+    :set_tolerance(is_tight) => set_tolerance(team, if is_tight { 0.62 } else { 1 })
+    :ask(house, piece, keeping) => {
+      _ = ask_for_redye(team, house.id, piece.part, model.kept_for(keeping).map(it => copy it.id))
+    }
+    :close(which) => {
+      request = model.requests.get(which % max(model.requests.size, 1))
+      team.colorist.send(
+        Server.redyes.close(1, request?.house.id else "H1", request?.number else 1)
+      )
+    }
+    :restart => {
+      kill()
+      start([])
+    }
+  }
+}
+
+fn is_accepted(team: Team, model: Model, step: Step) -> Bool {
+  send_step(team, model, step) catch calls.CallError(refusal) {
+    expect refusal.kind is :invalid | :not_found
+    return false
+  }
+
+  true
+}
+
+fn expect_same_requests(person: TestClient, wanted: [Text]) {
+  expect redyes_seen_by(person).map(line_of) == wanted
+  first_screen = person.send(Server.overview.list())[0].redyes.map(line_of)
+  expect first_screen.sorted() == wanted.filter(it => not it.ends_with("closed")).sorted()
+}
+
+test "requests are accepted, answered and shown just as the model says" (steps: [Step; 24])
+    with scenarios {
+  set_time_limit(5m)
+  play(() => {
+    team = set_up_clash(has_collar: false)
+    var model = Model {
+      lots: [
+        ModelLot { id: "H1-1", house: :indigo, part: :body, offset: 80 },
+        ModelLot { id: "H2-1", house: :madder, part: :cuffs, offset: -60 },
+      ],
+    }
+
+    // Without requests to begin with, few series would get as far as an answer.
+    first: List<Step> = [:ask(:madder, :cuffs, 0), :ask(:indigo, :body, 1)]
+    for step in first + steps {
+      was_accepted = is_accepted(team, model, step)
+      expect was_accepted == model.apply(step)
+      expect_same_requests(team.colorist, model.lines(none))
+      for house in House.all {
+        expect_same_requests(dyer_at(team, house), model.lines(house))
+      }
+    }
+  })
+}
