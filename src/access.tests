@@ -4,9 +4,12 @@ import server/request_search
 import server/scenarios { TestClient, anonymous }
 import server/two_worlds
 import ../share/matching { Pick }
-import ../share/samples { teal, teal_standard }
+import ../share/samples { in_every_light, teal, teal_standard }
 import ./account { joined, signed_in }
-import ./lots { Entry, add_lot, lot_as_seen, withdraw_lot }
+import ./clash {
+  a_1, ask_for_redye, indigo_works, k_1, madder_mill, question_for, redyes_seen_by, set_up_clash,
+}
+import ./lots { Entry, add_lot, correct_readings, lot_as_seen, withdraw_lot }
 import ./main { play }
 import ./people { Job, id_of, invited, invited_dyer }
 import ./team { Team, cardigan, set_up }
@@ -184,6 +187,73 @@ test "a dye house can't tell that a set with its own lot has lost its buyer" wit
     pry(team, body, picks)
     withdraw_lot(team.madder, ids[2])
   })
+}
+
+test "a dye house can't tell apart two books that give it the same aim" with scenarios {
+  set_time_limit(5m)
+  two_worlds.run(play, worlds => {
+    team = set_up_clash(has_collar: false)
+    collar = Entry { code: "K-1", part: :collar, readings: in_every_light(45.3) }
+    _ = worlds.secretly_either(
+      owner: team.colorist,
+      outsiders: [copy team.madder, anonymous()],
+      () => team.indigo.post_call(Server.lots.add(1, collar)),
+      () => {
+        correct_readings(team.indigo, a_1, in_every_light(45.77, -24.96, -10.05))
+        _ = ask_for_redye(team, indigo_works, :collar, [a_1])
+        team.colorist.post_call(Server.redyes.ask(1, question_for(team, kept: []), indigo_works))
+      },
+    )
+
+    _ = ask_for_redye(team, kept: team.indigo.send(Server.lots.of_style(1)).map(it => copy it.id))
+    aim = redyes_seen_by(team.madder)[0].aim
+    expect (aim.readings, aim.leeway) == (in_every_light(45.25), 0.4)
+    pry_into_redyes(team)
+  })
+}
+
+type RedyeSecret = kept_lot_corrected | rival_asked | rival_closed | rival_approved
+
+test "a dye house can't tell what has become of its request's kept lots, or of a rival's request"
+    with scenarios {
+  set_time_limit(5m)
+  secret = each(RedyeSecret.all)
+  two_worlds.run(play, worlds => {
+    team = set_up_clash()
+    _ = (ask_for_redye(team), ask_for_redye(team, indigo_works))
+    body = lot_as_seen(team.indigo, a_1).entry
+    corrected = Entry { ..body, readings: in_every_light(45.9) }
+    _ = worlds.secretly(
+      owner: team.colorist,
+      outsiders: [copy team.madder, anonymous()],
+      () => match secret {
+        :kept_lot_corrected =>
+          team.indigo.post_call(Server.lots.correct(a_1, Edit.of(body, corrected)))
+        :rival_asked =>
+          team.colorist.post_call(Server.redyes.ask(1, question_for(team, :body, []), indigo_works))
+        :rival_closed => team.colorist.post_call(Server.redyes.close(1, indigo_works, 1))
+        :rival_approved => {
+          picks =
+            picks_of(team, [a_1, k_1, add_lot(team.indigo, "C-1", :cuffs, in_every_light(45.25))])
+          number = team.colorist.send(Server.sets.send(1, question_for(team).standard, picks))
+          team.buyer.post_call(Server.decisions.approve(1, number))
+        }
+      },
+    )
+
+    _ = ask_for_redye(team, part: :collar, kept: [])
+    pry_into_redyes(team)
+  })
+}
+
+fn pry_into_redyes(team: Team) {
+  _ = add_lot(team.madder, "M-2", :cuffs, in_every_light(45.25))
+  for house_id in [indigo_works, madder_mill] {
+    _ = team.madder.post_call(Server.redyes.close(1, house_id, 1))
+  }
+
+  _ = team.madder.post_call(Server.decisions.take_back(1, 1))
+  try_others_work(team, [])
 }
 
 // Now and then this restarts the server and moves its clock too.

@@ -13,6 +13,15 @@ OLD = {"style": "Harbor cardigan", "color": "Teal", "houses": ["Indigo Works"] *
 NEW = OLD | {"houses": ["Delta Dyers"] * 2}
 
 
+def ask_for_redye(server):
+    """Indigo Works has lots from before the request, and enters one after it."""
+    standard = server.admin.call("styles/one", id=1)["details"]["standard"]
+    question = {"part": "cuffs", "standard": standard, "kept": []}
+    server.invite("cora", "colorist").call("redyes/ask", style_id=1, question=question, house_id="H1")
+    entry = {"code": "Re-dyed", "part": "cuffs", "readings": standard["target"]}
+    Person(server.url, "ines@example.com").sign_in().call("lots/add", style_id=1, entry=entry)
+
+
 def main():
     with tarfile.open(pathlib.Path(__file__).with_suffix(".tar.gz")) as saved:
         saved.extractall()
@@ -20,6 +29,7 @@ def main():
     with Server() as server:
         cole = Person(server.url, "cole@example.com").sign_in()
         cole.call("decisions/decline", style_id=1, number=2, note="Too flat.")
+        ask_for_redye(server)
         server.admin.call("houses/rename", id="H1", change={"was": "Indigo Works", "now": "Delta Dyers"})
 
     with Server() as server:
@@ -29,6 +39,8 @@ def main():
         assert (approved["names"], approved["todays_names"]) == (NEW, NEW)
         assert (declined["names"], declined["todays_names"]) == (OLD, NEW)
         assert server.admin.call("styles/without_buyer") == [2]
+        [redye] = server.admin.call("redyes/of_style", style_id=1)
+        assert redye["status"] == "met" and [it["code"] for it in redye["answers"]] == ["Re-dyed"]
 
 
 main()

@@ -1,6 +1,6 @@
 #!/usr/bin/env python3
-"""Checks that a dyer can't count a rival's lots or sets with a stopwatch. Of two servers, one has
-a great many and the other has none, and each of the dyer's calls has to be about as quick on both."""
+"""Checks that a dyer can't count a rival's lots, sets or requests with a stopwatch. Of two servers, one has
+a great many and the other hardly any, and each of the dyer's calls has to be about as quick on both."""
 
 import time
 import urllib.error
@@ -12,6 +12,7 @@ MOST_SLOWDOWN = 2  # Passing over that many lots takes several times as long as 
 TEAL = readings([[4500, -2500, -1000]] * 3)
 STANDARD = {"target": TEAL, "tolerance": 1, "parts": PARTS}
 DETAILS = {"name": "Harbor", "color_name": "Teal", "standard": STANDARD}
+QUESTION = {"part": "body", "standard": STANDARD, "kept": []}
 
 
 def entry(code, part="body"):
@@ -19,7 +20,7 @@ def entry(code, part="body"):
 
 
 def set_up(server, rival_lots):
-    """Returns the dyer, who has two lots."""
+    """Returns the dyer, who has two lots, and a request that keeps one of the rival's."""
     buyer, colorist = server.invite("bea", "buyer"), server.invite("cole", "colorist")
     dyer, rival = server.invite("ines", "dyer", "Indigo"), server.invite("matt", "dyer", "Madder")
     buyer.call("styles/add", details=DETAILS)
@@ -28,8 +29,14 @@ def set_up(server, rival_lots):
     for batch in range(rival_lots // len(PARTS)):
         entries = [entry(f"M-{batch}", part) for part in PARTS]
         picks = [it | {"lot_id": rival.call("lots/add", style_id=1, entry=it)} for it in entries]
+        question = QUESTION | {"kept": picks[1:]}
+        asked = colorist.call("redyes/ask", style_id=1, question=question, house_id="H2")
+        colorist.call("redyes/close", style_id=1, house_id="H2", number=asked)
         number = colorist.call("sets/send", style_id=1, standard=STANDARD, picks=picks)
         buyer.call("decisions/approve", style_id=1, number=number)
+    kept = entry("M-kept", "cuffs")
+    kept["lot_id"] = rival.call("lots/add", style_id=1, entry=kept)
+    colorist.call("redyes/ask", style_id=1, question=QUESTION | {"kept": [kept]}, house_id="H1")
     return dyer
 
 
@@ -44,7 +51,7 @@ def time_of(dyer, export, arguments, expected_status):
 
 
 def calls(own_lot):
-    """Each export about styles, lots or sets that isn't only for admins. The writes are refused as
+    """Each export about styles, lots, sets or requests that isn't only for admins. The writes are refused as
     late as they can be, since saving one would add the disk's time."""
     a_set = {"style_id": 1, "number": 1}
     renumbering = {"was": entry("I-1"), "now": entry("I-2")}
@@ -64,6 +71,10 @@ def calls(own_lot):
         ("decisions/approve", a_set, 403),
         ("decisions/decline", a_set | {"note": "No."}, 403),
         ("decisions/take_back", a_set, 403),
+        ("redyes/of_style", {"style_id": 1}, 200),
+        ("redyes/houses_to_ask", {}, 403),
+        ("redyes/ask", {"style_id": 1, "question": QUESTION, "house_id": "H2"}, 403),
+        ("redyes/close", {"style_id": 1, "house_id": "H2", "number": 1}, 403),
     ]
 
 
