@@ -6,7 +6,7 @@ import server/members { Member }
 import server/private_rows { Private }
 import server/store
 import ../share/matching { Pick }
-import ./meaning { lot_at, may_see_lot }
+import ./meaning { lot_at, may_see_lot, may_see_redye, redye_at }
 import ./roles { Role }
 import ./state { Brief, Lot, LotSet, RedyeKey, State, Style }
 
@@ -165,6 +165,12 @@ pub fn acts_on_redyes(user: User) -> Bool {
 // The keys of just those of a style's requests that the user may see. As with lots, a dyer's are
 // found without passing over any other house's.
 pub fn redyes_of(db: State, user: User, style_id: Int) -> List<RedyeKey> {
+  claim result.strictly_sorted((one, other) => one < other)
+  claim every key: RedyeKey {
+    result.has(key)
+      == (key.0 == style_id and db.redyes.row(key) is not none and may_see_redye(db, user, key))
+  }
+
   if allows(user, :see_all_lots) { return db.redyes.all().under(style_id).keys() }
   db.redyes.all().under((style_id, house_of(db, user) else return [])).keys()
 }
@@ -172,6 +178,13 @@ pub fn redyes_of(db: State, user: User, style_id: Int) -> List<RedyeKey> {
 // Returns a request's brief and its kept lots, or none if the user may not see it. A dyer is given
 // no kept lots, even their own. main.stet claims that there's no other way to a request.
 pub fn read_redye(db: State, user: User, key: RedyeKey) -> (Brief, List<Pick>)? {
+  claim (result is not none) == (db.redyes.row(key) is not none and may_see_redye(db, user, key))
+  claim if result is some((brief, kept)) {
+    redye_at(db, key) is some(saved)
+      and brief == saved.brief
+      and if roles.with_rank(user.role) is :dyer { kept.is_empty() } else { kept == saved.kept }
+  }
+
   sees_all = allows(user, :see_all_lots)
   if not sees_all and house_of(db, user) != key.1 { return none }
   stored = try db.redyes.get(key)

@@ -160,6 +160,10 @@ export mutation add(user: User, edit db: State, edit tx: Tx, style_id: Int, entr
       and db.lots.differs_only_at((old db).lots, result)
   }
 
+  claim if succeeds and (old db).employers.row(user.id) is some(house_id) {
+    place_of(result) == (old db).lots.count_by(it => it.house, house_id) + 1
+  }
+
   house_id = access.own_house(db, user)
 
   // Each house has its own count, so that a gap in the ids can't tell it of another's lots.

@@ -3,9 +3,9 @@
 import server/backend { User }
 import server/private_rows { Private }
 import ../share/matching { Pick }
-import ../share/standard { Standard }
+import ../share/standard { Part, Standard }
 import ./roles { Role }
-import ./state { Lot, LotSet, Names, Outcome, Stamp, State }
+import ./state { Lot, LotSet, Names, Outcome, Redye, RedyeKey, Stamp, State }
 
 pub spec fn has_role(user: User, role: Role) -> Bool { roles.with_rank(user.role) == role }
 
@@ -94,4 +94,27 @@ pub spec fn was_decided(
     and are_todays_names(before, key.0, sent.picks, kept)
     and (saved.standard, saved.picks, saved.sent) == (sent.standard, sent.picks, sent.sent)
     and after.sets.differs_only_at(before.sets, key)
+}
+
+// ## Re-dyes
+
+pub spec fn redye_at(db: State, key: RedyeKey) -> Redye? {
+  stored = try db.redyes.row(key)
+  stored.read(private_rows.read_as(stored.owner))
+}
+
+pub spec fn may_see_redye(db: State, user: User, key: RedyeKey) -> Bool {
+  roles.with_rank(user.role) is :colorist | :buyer | :admin
+    or (has_role(user, :dyer) and db.employers.row(user.id) == key.1)
+}
+
+// The house has a request for this part of the style that isn't closed.
+pub spec fn has_request(db: State, style_id: Int, house_id: Str, part: Part) -> Bool {
+  any key: RedyeKey {
+    key.0 == style_id
+      and key.1 == house_id
+      and redye_at(db, key) is some(redye)
+      and redye.brief.part == part
+      and redye.brief.closed is none
+  }
 }

@@ -3,11 +3,12 @@ import calls
 import server/backend { Tx, User }
 import ../share/aiming { Aim, advise }
 import ../share/color { Hundredths, Readings, worst_distance }
-import ../share/matching { Pick }
+import ../share/matching { Pick, is_near_in_every_light }
 import ../share/standard { Part, Standard }
 import ./access
 import ./houses { House }
 import ./lots { Lot }
+import ./meaning { has_request, has_role, is_current, lot_at, may_see_redye, redye_at }
 import ./sets { Signature }
 import ./state { Brief, Milestone, Note, Redye, RedyeKey, Stamp, State }
 
@@ -37,12 +38,67 @@ pub data ShownRedye {
   status: Status,
 }
 
+spec fn is_answer(db: State, key: RedyeKey, brief: Brief, id: Str) -> Bool {
+  db.lots.row(id)?.owner == key.1
+    and lot_at(db, id) is some(lot)
+    and (lot.style_id, lot.part, lot.is_withdrawn) == (key.0, brief.part, false)
+    and lots.place_of(id) is some(place)
+    and place > brief.asked.lots_entered
+    and if brief.closed is some(closed) { place <= closed.lots_entered }
+}
+
+// Whether this is a request that the user may see, with its saved aim, all of its answers and no
+// others, and the status that NOTES.md gives.
+pub spec fn ShownRedye.is_true_to(self, db: State, user: User) -> Bool {
+  key = (@style_id, @house_id, @number)
+  may_see_redye(db, user, key)
+    and redye_at(db, key) is some(saved)
+    and (@part, @target, @aim) == (saved.brief.part, saved.brief.standard.target, saved.brief.aim)
+    and if has_role(user, :dyer) { @kept.is_empty() } else { @kept == saved.kept }
+    and (@change is none) == is_current(db, @style_id, saved.brief.standard, @kept)
+    and every answer in @answers {
+      is_answer(db, key, saved.brief, answer.lot_id)
+        and lot_at(db, answer.lot_id) is some(lot)
+        and answer.meets == is_near_in_every_light(lot.readings, @aim.readings, @aim.leeway)
+    }
+    and every id: Text {
+      if is_answer(db, key, saved.brief, id) { @answers.any(answer => answer.lot_id == id) }
+    }
+    and @status
+      == if saved.brief.closed is not none {
+        Status.closed
+      } else if @change is not none {
+        Status.out_of_date
+      } else if @answers.any(answer => answer.meets) {
+        Status.met
+      } else {
+        Status.open
+      }
+}
+
 // `style_lots` are those that the user may see.
 fn shown(db: State, user: User, style_lots: [Lot], key: RedyeKey) -> ShownRedye? {
+  proved require is_permutation(style_lots, lots.all_listed(db, user, key.0))
+  claim (result is not none) == (db.redyes.row(key) is not none and may_see_redye(db, user, key))
+  claim if result is some(it) {
+    (it.style_id, it.house_id, it.number) == key and it.is_true_to(db, user)
+  }
+
   (style_id, house_id, number) = key
   (brief, kept) = try access.read_redye(db, user, key)
   change = sets.change_since(db, user, style_id, brief.standard, kept)
   answers = style_lots.filter_map(lot => as_answer(brief, house_id, lot))
+  prove every lot in style_lots { lots.as_listed(db, user, style_id, lot.id) == lot }
+  prove every lot in style_lots {
+    (as_answer(brief, house_id, lot) is not none) == is_answer(db, key, brief, lot.id)
+  }
+
+  prove every id: Text {
+    if is_answer(db, key, brief, id) {
+      lots.as_listed(db, user, style_id, id) is some(lot) and style_lots.has(lot)
+    }
+  }
+
   ShownRedye {
     id: "{style_id}-{house_id}-{number}",
     style_id,
@@ -82,16 +138,47 @@ fn as_answer(brief: Brief, house_id: Str, lot: Lot) -> Answer? {
 
 // Those of a style's requests that the user may see, newest first.
 export query of_style(user: User, db: State, style_id: Int) -> List<ShownRedye> {
+  claim succeeds == (not has_role(user, :waiting) and db.styles.row(style_id) is not none)
+  claim if succeeds {
+    every it in result { it.style_id == style_id and it.is_true_to(db, user) }
+  }
+
+  claim if succeeds {
+    every key: RedyeKey {
+      if key.0 == style_id and db.redyes.row(key) is not none and may_see_redye(db, user, key) {
+        result.any(it => it.house_id == key.1 and it.number == key.2)
+      }
+    }
+  }
+
   _ = access.style(db, user, style_id)
   style_lots = lots.visible(db, user, style_id)
-  access.redyes_of(db, user, style_id)
-    .filter_map(key => shown(db, user, style_lots, key))
-    .sorted_by(it => it.asked.at)
-    .reversed()
+  newest_first(visible(db, user, style_id, style_lots))
+}
+
+pub fn visible(db: State, user: User, style_id: Int, style_lots: [Lot]) -> List<ShownRedye> {
+  proved require is_permutation(style_lots, lots.all_listed(db, user, style_id))
+  claim every it in result { it.style_id == style_id and it.is_true_to(db, user) }
+  claim every key: RedyeKey {
+    if key.0 == style_id and db.redyes.row(key) is not none and may_see_redye(db, user, key) {
+      result.any(it => it.house_id == key.1 and it.number == key.2)
+    }
+  }
+
+  access.redyes_of(db, user, style_id).filter_map(key => shown(db, user, style_lots, key))
+}
+
+fn newest_first(all: [ShownRedye]) -> List<ShownRedye> {
+  claim is_permutation(result, all)
+
+  all.sorted_by(it => it.asked.at).reversed()
 }
 
 // For the first screen. The closed ones pile up, so their answers aren't looked for.
 pub fn not_closed(db: State, user: User, style_id: Int, style_lots: [Lot]) -> List<ShownRedye> {
+  proved require is_permutation(style_lots, lots.all_listed(db, user, style_id))
+  claim every it in result { it.style_id == style_id and it.is_true_to(db, user) }
+
   if not access.acts_on_redyes(user) { return [] }
   access.redyes_of(db, user, style_id)
     .filter(key => open_brief(db, user, key) is not none)
@@ -121,6 +208,25 @@ export mutation ask(
   house_id: Text,
   note: Note = "",
 ) -> Int {
+  claim succeeds
+    == (has_role(user, :colorist)
+      and keeps_other_parts(question)
+      and is_current(old db, style_id, question.standard, question.kept)
+      and advise(question.standard, question.kept) is :aim(_)
+      and (old db).houses.row(house_id) is not none
+      and not has_request(old db, style_id, house_id, question.part))
+  claim if succeeds {
+    key = (style_id, house_id, result)
+    redye_at(db, key) is some(saved)
+      and Question { part: saved.brief.part, standard: saved.brief.standard, kept: saved.kept }
+        == question
+      and is_now(saved.brief.asked, old db, tx, house_id, note)
+      and saved.brief.closed is none
+      and (old db).redyes.row(key) is none
+      and identical(db, State { ..old db, redyes: db.redyes })
+      and db.redyes.differs_only_at((old db).redyes, key)
+  }
+
   access.permit(user, :ask_for_redyes)
   _ = access.style(db, user, style_id)
   Question { part, standard, kept } = question
@@ -156,8 +262,17 @@ fn keeps_other_parts(question: Question) -> Bool {
 }
 
 fn check_house_is_free(db: State, user: User, style_id: Int, house_id: Str, part: Part) {
+  claim if has_role(user, :colorist) {
+    succeeds
+      == (db.houses.row(house_id) is not none and not has_request(db, style_id, house_id, part))
+  }
+
   if not db.houses.has(house_id) { fail calls.invalid("Choose a dye house.", field: "house_id") }
   keys = db.redyes.all().under((style_id, house_id)).keys()
+  prove every key: RedyeKey {
+    keys.has(key) == (key.0 == style_id and key.1 == house_id and db.redyes.row(key) is not none)
+  }
+
   if keys.any(key => open_brief(db, user, key)?.part == part) {
     fail calls.invalid("This dye house already has a request for that part.")
   }
@@ -172,6 +287,21 @@ export mutation close(
   house_id: Text,
   number: Int,
 ) {
+  spec key = (style_id, house_id, number)
+  claim succeeds
+    == (has_role(user, :colorist)
+      and redye_at(old db, key) is some(was)
+      and was.brief.closed is none)
+  claim if succeeds {
+    redye_at(old db, key) is some(was)
+      and redye_at(db, key) is some(saved)
+      and saved.brief.closed is some(closed)
+      and is_now(closed, old db, tx, house_id, "")
+      and (Brief { ..saved.brief, closed: none }, saved.kept) == (was.brief, was.kept)
+      and identical(db, State { ..old db, redyes: db.redyes })
+      and db.redyes.differs_only_at((old db).redyes, key)
+  }
+
   access.permit(user, :ask_for_redyes)
   (open, kept) = access.read_redye(db, user, (style_id, house_id, number))
     else fail calls.not_found("There's no such request.")
@@ -179,7 +309,17 @@ export mutation close(
   brief = Brief { ..open, closed: milestone(db, tx, house_id, "") }
 
   // allow(slow-guard): as in `ask`.
-  db.redyes.put((style_id, house_id, number), state.private_redye(Redye { brief, kept }))
+  redye = Redye { brief, kept }
+  spec made = redye
+  prove made.brief.closed is not none
+  db.redyes.put((style_id, house_id, number), state.private_redye(redye))
+  prove db.redyes.row(key) == state.private_redye(made)
+  prove redye_at(db, key) == made
+}
+
+spec fn is_now(it: Milestone, db: State, tx: Tx, house_id: Str, note: Note) -> Bool {
+  it.stamp == Stamp { user_id: tx.user_id, at: tx.now, note }
+    and it.lots_entered == db.lots.count_by(index => index.house, house_id)
 }
 
 fn milestone(db: State, tx: Tx, house_id: Str, note: Note) -> Milestone {
@@ -187,4 +327,59 @@ fn milestone(db: State, tx: Tx, house_id: Str, note: Note) -> Milestone {
     stamp: Stamp { user_id: tx.user_id, at: tx.now, note },
     lots_entered: db.lots.count_by(it => it.house, house_id),
   }
+}
+
+// ## A lot that meets a request can be used
+
+// The answer is marked as meeting a request that isn't out of date for this colorist.
+spec fn is_relied_on(db: State, colorist: User, redye: ShownRedye, answer: Answer) -> Bool {
+  has_role(colorist, :colorist)
+    and redye.is_true_to(db, colorist)
+    and redye.change is none
+    and redye.answers.has(answer)
+    and answer.meets
+}
+
+spec fn are_near(db: State, style_id: Int, id: Str, other_id: Str) -> Bool {
+  db.styles.row(style_id) is some(style)
+    and lot_at(db, id) is some(lot)
+    and lot_at(db, other_id) is some(other)
+    and is_near_in_every_light(lot.readings, other.readings, style.standard.tolerance)
+}
+
+// This goes by the book's own standard and readings, and not by the request's copies.
+pub proof fn an_answer_goes_with_what_is_kept(
+  db: State,
+  colorist: User,
+  redye: ShownRedye,
+  answer: Answer,
+) {
+  require is_relied_on(db, colorist, redye, answer)
+  claim db.styles.row(redye.style_id) is some(style)
+    and lot_at(db, answer.lot_id) is some(lot)
+    and is_near_in_every_light(lot.readings, style.standard.target, style.standard.tolerance)
+  claim every pick in redye.kept { are_near(db, redye.style_id, answer.lot_id, pick.lot_id) }
+
+  saved = redye_at(db, (redye.style_id, redye.house_id, redye.number)) else return
+  lot = lot_at(db, answer.lot_id) else return
+  aiming.meeting_an_aim_is_enough(saved.brief.standard, saved.kept, redye.aim, lot.readings)
+}
+
+pub proof fn answers_go_with_each_other(
+  db: State,
+  colorist: User,
+  one: ShownRedye,
+  answer: Answer,
+  other: ShownRedye,
+  other_answer: Answer,
+) {
+  require is_relied_on(db, colorist, one, answer)
+    and is_relied_on(db, colorist, other, other_answer)
+  require one.style_id == other.style_id and one.kept == other.kept
+  claim are_near(db, one.style_id, answer.lot_id, other_answer.lot_id)
+
+  saved = redye_at(db, (one.style_id, one.house_id, one.number)) else return
+  lot = lot_at(db, answer.lot_id) else return
+  prove one.aim == other.aim
+  aiming.meeting_an_aim_is_enough(saved.brief.standard, saved.kept, one.aim, lot.readings)
 }

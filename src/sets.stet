@@ -168,7 +168,9 @@ pub fn change_since(
     (result is none) == is_current(db, style_id, wanted, picks)
   }
 
-  if db.styles.get(style_id)?.standard != wanted { return "The buyer has changed the standard." }
+  claim if picks.is_empty() { result == change_in_standard(db, style_id, wanted) }
+
+  if change_in_standard(db, style_id, wanted) is some(change) { return change }
   for pick in picks {
     name = "{pick.part.label} lot {pick.code}"
     stored = db.lots.get(pick.lot_id) else return "{name} isn't in the book."
@@ -179,6 +181,11 @@ pub fn change_since(
   }
 
   none
+}
+
+fn change_in_standard(db: State, style_id: Int, wanted: Standard) -> Text? {
+  if db.styles.get(style_id)?.standard == wanted { return none }
+  "The buyer has changed the standard."
 }
 
 // The standard and the picks are as the colorist saw them, and have to be what the book has now.
