@@ -24,6 +24,11 @@ pub spec fn Progress.is_true_to(self, db: State, user: User) -> Bool {
     and @style == styles.shown(db, user, @style.id, saved)
     and @lots == style_lots.count(lot => not lot.is_withdrawn)
     and @approved_lots == style_lots.count(lot => lot.is_locked)
+    and if has_role(user, :dyer) or has_role(user, :colorist) {
+      redyes.lists_each(db, user, @style.id, :not_closed, @redyes)
+    } else {
+      @redyes.is_empty()
+    }
     and if has_role(user, :dyer) { @approved_sets == 0 and @waiting.is_empty() }
 }
 
@@ -44,7 +49,11 @@ fn progress(db: State, user: User, id: Int, saved: state.Style) -> Progress {
     approved_lots: style_lots.count(lot => lot.is_locked),
     approved_sets,
     waiting,
-    redyes: redyes.not_closed(db, user, id, style_lots),
+    redyes: if access.acts_on_redyes(user) {
+      redyes.visible(db, user, id, style_lots, :not_closed)
+    } else {
+      []
+    },
   }
 }
 

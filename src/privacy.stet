@@ -1,5 +1,6 @@
-// Proves that no reply to a dyer depends on another house's lots, or on any set. Nothing calls this
-// code. It makes each call in two books, which may differ in all that's hidden from the dyer.
+// Proves that no reply to a dyer depends on another house's lots or requests, on any set, or on
+// what a request keeps. Nothing calls this code. It makes each call in two books, which may differ
+// in all that's hidden from the dyer.
 import calls { Edit, Seen }
 import server/backend { Tx, User }
 import server/members { Members }
@@ -8,15 +9,17 @@ import ../share/matching { Pick }
 import ../share/standard { Standard }
 import ./account
 import ./decisions
+import ./houses
 import ./lots { Entry }
-import ./meaning { has_role, is_own_lot, lot_at }
+import ./meaning { has_role, is_own_lot, lot_at, may_see_redye, redye_at }
 import ./overview
+import ./redyes { Question, ShownRedye }
 import ./sets
-import ./state { Lock, Lot, LotSet, Note, State, Style }
+import ./state { Lock, Lot, LotSet, Note, Redye, RedyeKey, State, Style }
 import ./styles { Details }
 
 // The two books agree on all that this dyer may know. That leaves out every set, whether a standard
-// is locked, and other houses' lots and their locks.
+// is locked, other houses' lots, locks and requests, and the lots that their own requests keep.
 pub spec fn look_alike(one: State, other: State, dyer: User) -> Bool {
   has_role(dyer, :dyer)
     and every id: Text { one.names.row(id) == other.names.row(id) }
@@ -31,6 +34,9 @@ pub spec fn look_alike(one: State, other: State, dyer: User) -> Bool {
         one.lots.row(id) == other.lots.row(id)
           and (one.locks.row(id) is none) == (other.locks.row(id) is none)
       }
+    }
+    and every key: RedyeKey {
+      if may_see_redye(one, dyer, key) { redye_at(one, key)?.brief == redye_at(other, key)?.brief }
     }
 }
 
@@ -60,6 +66,24 @@ pub fn secrets_are_left_out(
   proof_only(look_alike(old db, db, dyer))
 }
 
+// The same goes for another house's request, and for any kept lots that give their own the same
+// aim.
+pub fn secrets_of_redyes_are_left_out(
+  edit db: State,
+  dyer: User,
+  key: RedyeKey,
+  redye: Redye,
+) -> ProofOnly<Bool> fails nothing {
+  proved require has_role(dyer, :dyer)
+  proved require db.employers.row(dyer.id) != key.1 or redye_at(db, key)?.brief == redye.brief
+  claim result
+
+  db.redyes.put(key, state.private_redye(redye))
+  prove db.redyes.row(key) == state.private_redye(redye)
+  prove redye_at(db, key) == redye
+  proof_only(look_alike(old db, db, dyer))
+}
+
 type Reply<T, E> = answered(T) | refused(E)
 
 fn reply<T, E>(call: fn() -> T fails E) -> Reply<T, E> {
@@ -76,6 +100,8 @@ pub type Query =
   | lots(style_id: Int)
   | sets(style_id: Int)
   | set(style_id: Int, number: Int)
+  | redyes(style_id: Int)
+  | houses_to_ask
 
 type Answer =
   | me(account.Me)
@@ -84,6 +110,8 @@ type Answer =
   | lots(List<lots.Lot>)
   | sets(List<sets.ShownSet>)
   | set(sets.ShownSet)
+  | redyes(List<redyes.ShownRedye>)
+  | houses(List<houses.House>)
 
 fn ask(db: State, dyer: User, query: Query) -> Answer {
   match query {
@@ -93,6 +121,8 @@ fn ask(db: State, dyer: User, query: Query) -> Answer {
     :lots(style_id) => :lots(lots.of_style(dyer, db, style_id))
     :sets(style_id) => :sets(sets.of_style(dyer, db, style_id))
     :set(style_id, number) => :set(sets.one(dyer, db, style_id, number))
+    :redyes(style_id) => :redyes(redyes.of_style(dyer, db, style_id))
+    :houses_to_ask => :houses(redyes.houses_to_ask(dyer, db))
   }
 }
 
@@ -105,6 +135,22 @@ pub fn queries_reveal_nothing(one: State, other: State, dyer: User, query: Query
   second = reply(() => ask(other, dyer, query))
   if query is :lots(style_id) {
     proof same_lots(one, other, dyer, style_id)
+  }
+
+  if query is :redyes(style_id) {
+    prove every mine: List<ShownRedye> {
+      every theirs: List<ShownRedye> {
+        if redyes.lists_each(one, dyer, style_id, :all, mine)
+            and redyes.lists_each(other, dyer, style_id, :all, theirs) {
+          identical(mine, theirs)
+        }
+      }
+    } by {
+      same_redyes(one, other, dyer, style_id, :all, mine, theirs)
+    }
+
+    prove (first is :answered(_)) == (second is :answered(_))
+    prove identical(first, second)
   }
 
   if first is :answered(:overview(mine)) and second is :answered(:overview(theirs)) {
@@ -215,6 +261,8 @@ pub type NotForDyers =
   | approve(style_id: Int, number: Int, note: Note)
   | decline(style_id: Int, number: Int, note: Note)
   | take_back(style_id: Int, number: Int)
+  | ask(style_id: Int, question: Question, house_id: Text, note: Note)
+  | close(style_id: Int, house_id: Text, number: Int)
 
 pub fn refusals_reveal_nothing(
   edit one: State,
@@ -254,6 +302,18 @@ pub fn refusals_reveal_nothing(
       edit other,
       dyer,
       db => decisions.take_back(dyer, edit db, edit tx, style_id, number),
+    )
+    :ask(style_id, question, house_id, note) => is_same_in_both(
+      edit one,
+      edit other,
+      dyer,
+      db => redyes.ask(dyer, edit db, edit tx, style_id, question, house_id, note),
+    )
+    :close(style_id, house_id, number) => is_same_in_both(
+      edit one,
+      edit other,
+      dyer,
+      db => redyes.close(dyer, edit db, edit tx, style_id, house_id, number),
     )
   }
 }
@@ -299,6 +359,46 @@ proof fn same_count(one: State, other: State, dyer: User) {
   pigeonhole(second.keys(), id => id, first.keys())
 }
 
+proof fn same_redye(one: State, other: State, dyer: User, first: ShownRedye, second: ShownRedye) {
+  require look_alike(one, other, dyer) and first.key() == second.key()
+  require first.is_true_to(one, dyer) and second.is_true_to(other, dyer)
+  claim identical(first, second)
+
+  same_lots(one, other, dyer, first.style_id)
+}
+
+proof fn same_redyes(
+  one: State,
+  other: State,
+  dyer: User,
+  style_id: Int,
+  wanted: redyes.Wanted,
+  first: [ShownRedye],
+  second: [ShownRedye],
+) {
+  require look_alike(one, other, dyer)
+  require redyes.lists_each(one, dyer, style_id, wanted, first)
+    and redyes.lists_each(other, dyer, style_id, wanted, second)
+  claim identical(first, second)
+
+  prove every a in first {
+    every b in second {
+      if a.key() == b.key() { identical(a, b) }
+    }
+  } by {
+    same_redye(one, other, dyer, a, b)
+  }
+
+  prove every key: RedyeKey {
+    redyes.is_wanted(one, dyer, wanted, key) == redyes.is_wanted(other, dyer, wanted, key)
+  }
+
+  prove every a in first { second.any(b => b.key() == a.key()) }
+  prove every b in second { first.any(a => b.key() == a.key()) }
+
+  same_members_sorted(first, second, (a, b) => a.key() < b.key())
+}
+
 proof fn same_progress(
   one: State,
   other: State,
@@ -311,6 +411,7 @@ proof fn same_progress(
   claim identical(first, second)
 
   same_lots(one, other, dyer, first.style.id)
+  same_redyes(one, other, dyer, first.style.id, :not_closed, first.redyes, second.redyes)
 }
 
 proof fn same_overview(

@@ -1,4 +1,6 @@
 // Requests for a re-dye, which tell a dye house where to aim without showing it anyone else's lots.
+part redyes_proof
+
 import calls
 import server/backend { Tx, User }
 import ../share/aiming { Aim, advise }
@@ -38,51 +40,10 @@ pub data ShownRedye {
   status: Status,
 }
 
-spec fn is_answer(db: State, key: RedyeKey, brief: Brief, id: Str) -> Bool {
-  db.lots.row(id)?.owner == key.1
-    and lot_at(db, id) is some(lot)
-    and (lot.style_id, lot.part, lot.is_withdrawn) == (key.0, brief.part, false)
-    and lots.place_of(id) is some(place)
-    and place > brief.asked.lots_entered
-    and if brief.closed is some(closed) { place <= closed.lots_entered }
-}
-
-// Whether this is a request that the user may see, with its saved aim, all of its answers and no
-// others, and the status that NOTES.md gives.
-pub spec fn ShownRedye.is_true_to(self, db: State, user: User) -> Bool {
-  key = (@style_id, @house_id, @number)
-  may_see_redye(db, user, key)
-    and redye_at(db, key) is some(saved)
-    and (@part, @target, @aim) == (saved.brief.part, saved.brief.standard.target, saved.brief.aim)
-    and if has_role(user, :dyer) { @kept.is_empty() } else { @kept == saved.kept }
-    and (@change is none) == is_current(db, @style_id, saved.brief.standard, @kept)
-    and every answer in @answers {
-      is_answer(db, key, saved.brief, answer.lot_id)
-        and lot_at(db, answer.lot_id) is some(lot)
-        and answer.meets == is_near_in_every_light(lot.readings, @aim.readings, @aim.leeway)
-    }
-    and every id: Text {
-      if is_answer(db, key, saved.brief, id) { @answers.any(answer => answer.lot_id == id) }
-    }
-    and @status
-      == if saved.brief.closed is not none {
-        Status.closed
-      } else if @change is not none {
-        Status.out_of_date
-      } else if @answers.any(answer => answer.meets) {
-        Status.met
-      } else {
-        Status.open
-      }
-}
-
-// `style_lots` are those that the user may see.
 fn shown(db: State, user: User, style_lots: [Lot], key: RedyeKey) -> ShownRedye? {
-  proved require is_permutation(style_lots, lots.all_listed(db, user, key.0))
+  proved require are_listed(db, user, key.0, style_lots)
   claim (result is not none) == (db.redyes.row(key) is not none and may_see_redye(db, user, key))
-  claim if result is some(it) {
-    (it.style_id, it.house_id, it.number) == key and it.is_true_to(db, user)
-  }
+  claim if result is some(it) { it.key() == key and it.is_true_to(db, user) }
 
   (style_id, house_id, number) = key
   (brief, kept) = try access.read_redye(db, user, key)
@@ -136,53 +97,59 @@ fn as_answer(brief: Brief, house_id: Str, lot: Lot) -> Answer? {
   }
 }
 
-// Those of a style's requests that the user may see, newest first.
+pub type Wanted = all | not_closed
+
+// `style_lots` are those that the user may see, which the first screen has already found.
+pub fn visible(
+  db: State,
+  user: User,
+  style_id: Int,
+  style_lots: [Lot],
+  wanted: Wanted,
+) -> List<ShownRedye> {
+  proved require are_listed(db, user, style_id, style_lots)
+  claim lists_each(db, user, style_id, wanted, result)
+
+  keys = access.redyes_of(db, user, style_id)
+  var found = List<ShownRedye>()
+  for at, key in keys {
+    invariant found.strictly_sorted((one, other) => one.key() < other.key())
+    invariant every it in found {
+      every i in at..keys.size { it.key() < keys[i] }
+    }
+
+    invariant every it in found {
+      it.style_id == style_id and is_wanted(db, user, wanted, it.key()) and it.is_true_to(db, user)
+    }
+
+    invariant every i in 0..at {
+      if is_wanted(db, user, wanted, keys[i]) { found.any(it => it.key() == keys[i]) }
+    }
+
+    if wanted is :not_closed and open_brief(db, user, key) is none { continue }
+    found.push(shown(db, user, style_lots, key) else never)
+  }
+
+  found
+}
+
 export query of_style(user: User, db: State, style_id: Int) -> List<ShownRedye> {
   claim succeeds == (not has_role(user, :waiting) and db.styles.row(style_id) is not none)
   claim if succeeds {
-    every it in result { it.style_id == style_id and it.is_true_to(db, user) }
-  }
-
-  claim if succeeds {
-    every key: RedyeKey {
-      if key.0 == style_id and db.redyes.row(key) is not none and may_see_redye(db, user, key) {
-        result.any(it => it.house_id == key.1 and it.number == key.2)
-      }
+    any all: List<ShownRedye> {
+      lists_each(db, user, style_id, :all, all) and result == newest_first(all)
     }
   }
 
   _ = access.style(db, user, style_id)
-  style_lots = lots.visible(db, user, style_id)
-  newest_first(visible(db, user, style_id, style_lots))
+  newest_first(visible(db, user, style_id, lots.visible(db, user, style_id), :all))
 }
 
-pub fn visible(db: State, user: User, style_id: Int, style_lots: [Lot]) -> List<ShownRedye> {
-  proved require is_permutation(style_lots, lots.all_listed(db, user, style_id))
-  claim every it in result { it.style_id == style_id and it.is_true_to(db, user) }
-  claim every key: RedyeKey {
-    if key.0 == style_id and db.redyes.row(key) is not none and may_see_redye(db, user, key) {
-      result.any(it => it.house_id == key.1 and it.number == key.2)
-    }
-  }
-
-  access.redyes_of(db, user, style_id).filter_map(key => shown(db, user, style_lots, key))
-}
-
-fn newest_first(all: [ShownRedye]) -> List<ShownRedye> {
+pub fn newest_first(all: [ShownRedye]) -> List<ShownRedye> {
   claim is_permutation(result, all)
+  claim every i in 1..result.size { result[i - 1].asked.at >= result[i].asked.at }
 
   all.sorted_by(it => it.asked.at).reversed()
-}
-
-// For the first screen. The closed ones pile up, so their answers aren't looked for.
-pub fn not_closed(db: State, user: User, style_id: Int, style_lots: [Lot]) -> List<ShownRedye> {
-  proved require is_permutation(style_lots, lots.all_listed(db, user, style_id))
-  claim every it in result { it.style_id == style_id and it.is_true_to(db, user) }
-
-  if not access.acts_on_redyes(user) { return [] }
-  access.redyes_of(db, user, style_id)
-    .filter(key => open_brief(db, user, key) is not none)
-    .filter_map(key => shown(db, user, style_lots, key))
 }
 
 fn open_brief(db: State, user: User, key: RedyeKey) -> Brief? {
@@ -317,69 +284,9 @@ export mutation close(
   prove redye_at(db, key) == made
 }
 
-spec fn is_now(it: Milestone, db: State, tx: Tx, house_id: Str, note: Note) -> Bool {
-  it.stamp == Stamp { user_id: tx.user_id, at: tx.now, note }
-    and it.lots_entered == db.lots.count_by(index => index.house, house_id)
-}
-
 fn milestone(db: State, tx: Tx, house_id: Str, note: Note) -> Milestone {
   Milestone {
     stamp: Stamp { user_id: tx.user_id, at: tx.now, note },
     lots_entered: db.lots.count_by(it => it.house, house_id),
   }
-}
-
-// ## A lot that meets a request can be used
-
-// The answer is marked as meeting a request that isn't out of date for this colorist.
-spec fn is_relied_on(db: State, colorist: User, redye: ShownRedye, answer: Answer) -> Bool {
-  has_role(colorist, :colorist)
-    and redye.is_true_to(db, colorist)
-    and redye.change is none
-    and redye.answers.has(answer)
-    and answer.meets
-}
-
-spec fn are_near(db: State, style_id: Int, id: Str, other_id: Str) -> Bool {
-  db.styles.row(style_id) is some(style)
-    and lot_at(db, id) is some(lot)
-    and lot_at(db, other_id) is some(other)
-    and is_near_in_every_light(lot.readings, other.readings, style.standard.tolerance)
-}
-
-// This goes by the book's own standard and readings, and not by the request's copies.
-pub proof fn an_answer_goes_with_what_is_kept(
-  db: State,
-  colorist: User,
-  redye: ShownRedye,
-  answer: Answer,
-) {
-  require is_relied_on(db, colorist, redye, answer)
-  claim db.styles.row(redye.style_id) is some(style)
-    and lot_at(db, answer.lot_id) is some(lot)
-    and is_near_in_every_light(lot.readings, style.standard.target, style.standard.tolerance)
-  claim every pick in redye.kept { are_near(db, redye.style_id, answer.lot_id, pick.lot_id) }
-
-  saved = redye_at(db, (redye.style_id, redye.house_id, redye.number)) else return
-  lot = lot_at(db, answer.lot_id) else return
-  aiming.meeting_an_aim_is_enough(saved.brief.standard, saved.kept, redye.aim, lot.readings)
-}
-
-pub proof fn answers_go_with_each_other(
-  db: State,
-  colorist: User,
-  one: ShownRedye,
-  answer: Answer,
-  other: ShownRedye,
-  other_answer: Answer,
-) {
-  require is_relied_on(db, colorist, one, answer)
-    and is_relied_on(db, colorist, other, other_answer)
-  require one.style_id == other.style_id and one.kept == other.kept
-  claim are_near(db, one.style_id, answer.lot_id, other_answer.lot_id)
-
-  saved = redye_at(db, (one.style_id, one.house_id, one.number)) else return
-  lot = lot_at(db, answer.lot_id) else return
-  prove one.aim == other.aim
-  aiming.meeting_an_aim_is_enough(saved.brief.standard, saved.kept, one.aim, lot.readings)
 }

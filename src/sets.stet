@@ -183,7 +183,7 @@ pub fn change_since(
   none
 }
 
-fn change_in_standard(db: State, style_id: Int, wanted: Standard) -> Text? {
+pub fn change_in_standard(db: State, style_id: Int, wanted: Standard) -> Text? {
   if db.styles.get(style_id)?.standard == wanted { return none }
   "The buyer has changed the standard."
 }
