@@ -3,9 +3,11 @@
 A color approval book for sweaters. It checks that the dyed parts match the buyer's standard, and each other, under daylight, shop light and home light.
 
 - **A buyer** enters a style's target and tolerance, and approves or declines its sets. An approved set prints as a record.
-- **A dye house** types or pastes its lots' readings, and sees at once how far off each is, and which way.
-- **A colorist** picks a lot for each part on the bench, which shows every distance, draws the sweater under each light, and can find the closest set.
+- **A dye house** types or pastes its lots' readings, and sees at once how far off each is, and which way. When it's asked for a re-dye, it's told where to aim.
+- **A colorist** picks a lot for each part on the bench, which shows every distance, draws the sweater under each light, and can find the closest set. If lots clash, they ask a dye house for a re-dye.
 - **An admin** adds the dye houses, gives out the roles, and hands over a style whose buyer has left.
+
+A request for a re-dye gives a dye house an aim and a leeway, and not the lots that the colorist is keeping. **The aim and leeway still tell it roughly where the kept lots lie,** which may be a rival's: which way from the target, and about how far. Each further request can narrow that down. The colorist's note is passed on as it's typed.
 
 A decided set keeps the names of its style, color and dye houses. One that was decided before the book began to keep them has none, and goes on showing today's names.
 
@@ -32,6 +34,7 @@ Open http://127.0.0.1:8081 and sign in. Under People, add a dye house, and invit
 - A set passes exactly when it has one lot for each part, and each is within tolerance of the target and of every other under all three lights.
 - The list of distances compares each lot with the target, and each pair once, and has nothing else. A set with all its parts passes exactly when every listed distance is within tolerance, and exactly when the widest is. Rounding to hundredths never carries a distance across the tolerance.
 - For any number of parts, a set that the search finds is made of the lots that it was given, and passes. Unless it says that it was cut short, no set of those lots is closer, and if it finds none then none passes.
+- A re-dye is refused for a clash exactly when the kept lots don't all match the target and each other. Any aim is one of the 27, and any leeway is one of the five. A lot within the leeway is within tolerance of the target, of every kept lot, and of any other lot within it. That the aim is the best of the 27, that the leeway is the widest that fits, and when there's no room, are only tested.
 
 These stop at the functions' answers. What the page passes to them, and how it draws their answers, is only tested.
 
@@ -42,12 +45,14 @@ These stop at the functions' answers. What the page passes to them, and how it d
 - Enter or change a lot, except for a dyer of its house, or move it to another style.
 - Send a set, except for a colorist and with the book's current numbers. Approve or decline it, except for the style's buyer. Approve it from the account that sent it. Change a decision.
 - Decide a set without keeping that moment's names of its style, color and dye houses, or change those names afterwards.
+- Ask for a re-dye, except for a colorist and with the book's current numbers. Change a request, except for a colorist who closes it, once. Remove one.
 - Change a style, except for its buyer, though an admin can hand it over. Say who works for which dye house, or set someone else's name, except for an admin.
 
 **What's accepted** (the claims on each mutation)
 
 - A colorist can send any current, passing set that isn't already waiting or approved. The style's buyer can approve any waiting set that's still current and that they didn't send, and decline any waiting set with a reason. A colorist can take any waiting set back. What's saved is the set or the decision that was asked for.
 - A dyer who has a house can enter a lot for any part that a style needs, unless the house already has that number for it. They can correct an unlocked lot on the same terms, and withdraw or restore one. A buyer can add a style and change their own, apart from a locked standard. Each is saved as it was typed, and no other lot or style is overwritten.
+- A colorist can ask any dye house for a re-dye of one of a style's parts, with current kept lots that have an aim, unless that house has a request for the part that isn't closed. They can close any that isn't. What's saved is what was asked for, and nothing else in the book changes, so a request locks nothing. Which refusal comes first is only tested.
 - An admin can hand a style to any buyer who isn't disabled, and to nobody else.
 
 An edit is still refused if someone else changed the row first. These proofs leave out a call that panics. Whether two spellings of a lot number are the same is only tested.
@@ -56,13 +61,15 @@ An edit is still refused if someone else changed the row first. These proofs lea
 
 - Someone with no role is refused the styles and their lots. Anyone else who asks for a style gets its saved standard.
 - Whoever is given a set gets its saved numbers and outcome, the names that it kept, and today's names. If it kept none, it gets today's in their place. It has a warning just when it's waiting and out of date.
+- A style's list of requests has each one that the user may see and no others, newest first. A dyer's or colorist's first screen is sent just those that aren't closed. Each has its saved aim and leeway, all of its answers and no others, and the status that NOTES.md gives. Which lots came later goes by the count at the end of a lot's id. A new lot is proved to get its house's next count, but that every saved lot has an earlier one is only tested.
+- An answer that's marked as meeting a request, where the colorist is told of no change, is within today's tolerance of today's target and kept lots. It's also within tolerance of any such answer to another of that style's requests with the same kept lots.
 - For colorists, buyers and admins, a style is counted as having no buyer just when that account is disabled, has another role or has been removed. For a dyer, none ever is. That the query goes by the current accounts, and the notices that the page draws from it, are only tested.
 
 **What a dyer can learn** (src/privacy.stet)
 
-- Take two books that differ in any way in other houses' lots, in those lots' locks, in sets, and in which standards are locked. A dyer gets the same answer or refusal from both, for any series of calls about styles, lots and sets. So no count, id, order or message gives those away. A dyer is meant to learn that their own lot has been approved.
-- The one function that opens a saved lot for a user gives it just to colorists, buyers, admins and that house's dyers. The one that opens a set refuses every dyer.
-- A dyer's list of lots is found without passing over any other house's.
+- Take two books that differ in any way in other houses' lots, in those lots' locks, in sets, in which standards are locked, in other houses' requests, and in the lots that their own requests keep, so long as those give the same aim and leeway. A dyer gets the same answer or refusal from both, for any series of calls about styles, lots, sets and requests. So no count, id, order or message gives those away. A dyer is meant to learn that their own lot has been approved.
+- The one function that opens a saved lot for a user gives it just to colorists, buyers, admins and that house's dyers. The one that opens a set refuses every dyer. The one that opens a request gives a dyer only their own house's, with no kept lots.
+- A dyer's list of lots or of requests is found without passing over any other house's.
 
 The first covers the exports that privacy.stet lists, which are all but those for admins and for signing in. For `styles.without_buyer`, it covers the function that works out the answer, whatever the accounts are. It doesn't cover an export that's added later, a panic, or how long a reply takes.
 
@@ -71,28 +78,29 @@ All of the server's proofs take the word of Stet's store and sign-in for what's 
 ## What's checked as it runs
 
 - A set is tested against its standard whenever one is built, and so is the search's answer.
+- A request's aim and leeway are worked out again from its kept lots whenever one is built or loaded.
 - Rows that another release or a backup saved are tested when the server starts, and it won't start if an approval is no longer true or something is locked without one. Who saved those rows isn't checked.
 
 ## What's only tested
 
-- Everything on the page, including the tables, the drawings, pasting, printing, and which lots the bench gives the search.
+- Everything on the page, including the tables, the drawings, pasting, printing, the first screen's order of requests, that no label in a plot hides another, and which lots the bench gives the search or keeps for a re-dye.
 - That the first screen's count of approved sets is right, and that its list of waiting sets has no others.
 - That the search finishes in time, on seven parts with forty lots each.
-- That an admin's proper requests are accepted, and that no request panics. The random search for a panic doesn't get every route to save a change, and `stet test` lists those that it misses. src/model.tests covers withdrawing a lot, renaming a house or a style, moving a dyer and changing roles, against a plain model.
-- That the running server tells a dyer nothing more, on any route, when another house enters, corrects or withdraws a lot, or a set is sent, approved, declined or taken back, or its buyer is disabled or given another role.
-- That a dyer's calls don't slow down beside a rival's 4,000 lots and their sets (test/timing.py). That only finds a call that takes twice as long. Finer timing isn't ruled out, as when a guess at a rival's lot id takes under a microsecond longer if it's right, or a save waits behind a rival's.
-- That a book from before decisions kept names still starts, and keeps an approval by a set's own sender (test/earlier_book.py).
+- That an admin's proper requests are accepted, and that no request panics. The random search for a panic doesn't get every route to save a change, and `stet test` lists those that it misses. src/model.tests covers withdrawing a lot, renaming a house or a style, moving a dyer and changing roles, against a plain model. share/aiming.tests and src/redye_model.tests compare aims, answers and statuses with models of their own.
+- That the running server tells a dyer nothing more, on any route, when another house enters, corrects or withdraws a lot, or a set is sent, approved, declined or taken back, or its buyer is disabled or given another role, or a rival's request is made or closed.
+- That a dyer's calls don't slow down beside a rival's 4,000 lots and their sets and requests (test/timing.py). That only finds a call that takes twice as long. Finer timing isn't ruled out, as when a guess at a rival's lot id takes under a microsecond longer if it's right, or a save waits behind a rival's.
+- That a book from before decisions kept names still starts, keeps an approval by a set's own sender, and takes a request (test/earlier_book.py).
 - Accounts, races between people, lost replies and restarts. test/season.py also runs 8,400 lots through the built server, and compares its verdicts with its own.
 
 A screen can't show a dyed color exactly, so judge by the numbers and not by the swatches.
 
 ## The code
 
-- share/ has the color arithmetic, which both sides use. Start at matching.stet.
-- src/ is the server. state.stet and rules.stet have the data and its rules, and access.stet says who may see and do what. meaning.stet and privacy.stet are only for proofs.
+- share/ has the color arithmetic, which both sides use. Start at matching.stet, and for re-dyes at aiming.stet.
+- src/ is the server. state.stet and rules.stet have the data and its rules, and access.stet says who may see and do what. meaning.stet, privacy.stet and redyes_proof.stet are only for proofs.
 - site/ is the page, which starts in site/src/app.stet.
 
-The page uses Stet's look, data tables, dialogs, menus, toasts and icons. It leaves out three parts that might have fitted. The combobox would hide the lots that a colorist needs to compare side by side, and the lists of parts, houses and buyers are short. The data table's grid edits saved rows, while the nine readings are one form. The plots scale themselves to fit, so they aren't zoomable.
+The page uses Stet's look, data tables, dialogs, menus, toasts and icons. It leaves out three parts that might have fitted, and lists requests as cards and not in a data table, since each has its own readings and list of answers. The combobox would hide the lots that a colorist needs to compare side by side, and the lists of parts, houses and buyers are short. The data table's grid edits saved rows, while the nine readings are one form. The plots scale themselves to fit, so they aren't zoomable.
 
 ## Putting it online
 Stet's pages are experimental.
