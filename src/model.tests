@@ -137,7 +137,7 @@ fn Model.recast(self, team: Team) -> Team {
 }
 
 // `model` is the book before the step.
-fn send_step(team: Team, admin: TestClient, model: Model, step: Step) {
+fn send_step(team: Team, model: Model, step: Step) {
   match step {
     :correct(lot, shade) =>
       correct_readings(model.dyer_of(team, lot), lot_ids[lot], red_at_home(shade.redness))
@@ -159,13 +159,10 @@ fn send_step(team: Team, admin: TestClient, model: Model, step: Step) {
         :taken_back => team.colorist.send(Server.decisions.take_back(1, number))
       }
     }
-    :swap_dyers => for person in admin.send(Server.people.list()) {
+    :swap_dyers => for person in signed_in("admin").send(Server.people.list()) {
       if person.job.role is not :dyer { continue }
       house_id = if person.job.house_id == "H1" { "H2" } else { "H1" }
-      _ = admin.send(Server.people.set_job(person.id, Edit.of(person.job, Job {
-        role: :dyer,
-        house_id,
-      })))
+      change_job(person.name, Job { role: :dyer, house_id })
     }
     :swap_buyer_and_colorist => {
       change_job(model.buyer, Job { role: :colorist })
@@ -173,6 +170,7 @@ fn send_step(team: Team, admin: TestClient, model: Model, step: Step) {
       hand_style_to(model.colorist)
     }
     :rename_house => {
+      admin = signed_in("admin")
       house = copy admin.send(Server.houses.list())[0]
       name: houses.HouseName = if house.name == "Alder" { "Birch" } else { "Alder" }
       _ = admin.send(Server.houses.rename(house.id, Edit.of(house.name, name)))
@@ -185,8 +183,8 @@ fn send_step(team: Team, admin: TestClient, model: Model, step: Step) {
   }
 }
 
-fn is_accepted(team: Team, admin: TestClient, model: Model, step: Step) -> Bool {
-  send_step(model.recast(team), admin, model, step) catch calls.CallError(refusal) {
+fn is_accepted(team: Team, model: Model, step: Step) -> Bool {
+  send_step(model.recast(team), model, step) catch calls.CallError(refusal) {
     expect refusal.kind is :invalid | :not_found or refusal.message.starts_with("You sent this set")
     return false
   }
@@ -211,20 +209,31 @@ fn expect_same_book(team: Team, model: Model) {
   }
 }
 
-test "a series of changes is accepted and saved just as the model says" (steps: [Step; 24])
-    with scenarios {
-  set_time_limit(5m)
+fn expect_same_as_model(steps: [Step]) {
   play(() => {
-    (team, admin) = (set_up(), signed_in("admin"))
+    team = set_up()
     _ = (add_lot(team.indigo, "B-1", :body), add_lot(team.madder, "B-2", :body))
     _ = (add_lot(team.indigo, "C-1", :cuffs), add_lot(team.madder, "Z-1", :zipper_tape))
     var model = Model {}
 
     // Without a set to begin with, few series would get as far as an approval.
     for step in List<Step>() + [Step.send(false), Step.send(true)] + steps {
-      was_accepted = is_accepted(team, admin, model, step)
+      was_accepted = is_accepted(team, model, step)
       expect was_accepted == model.apply(step)
       expect_same_book(team, model)
     }
   })
+}
+
+test "a series of changes is accepted and saved just as the model says" (steps: [Step; 24])
+    with scenarios {
+  set_time_limit(5m)
+  expect_same_as_model(steps)
+}
+
+// Each swap signs the admin in three times, and an account keeps only its last 20 sessions.
+test "a series can outlast the admin's first session" with scenarios {
+  expect_same_as_model(
+    List.filled(7, Step.swap_buyer_and_colorist) + [Step.swap_dyers, Step.rename_house]
+  )
 }
