@@ -100,7 +100,7 @@ A screen can't show a dyed color exactly, so judge by the numbers and not by the
 - src/ is the server. state.stet and rules.stet have the data and its rules, and access.stet says who may see and do what. meaning.stet, privacy.stet and redyes_proof.stet are only for proofs.
 - site/ is the page, which starts in site/src/app.stet.
 
-The page uses Stet's look, data tables, dialogs, menus, toasts and icons. It leaves out three parts that might have fitted, and lists requests as cards and not in a data table, since each has its own readings and list of answers. The combobox would hide the lots that a colorist needs to compare side by side, and the lists of parts, houses and buyers are short. The data table's grid edits saved rows, while the nine readings are one form. The plots scale themselves to fit, so they aren't zoomable.
+The page uses Stet's look, data tables, dialogs, menus, toasts and icons. It leaves out three parts that might have fitted. The combobox would hide the lots that a colorist needs to compare side by side, and the lists of parts, houses and buyers are short. The data table's grid edits saved rows, while the nine readings are one form. The plots scale themselves to fit, so they aren't zoomable. Requests are cards and not rows of a data table, since each has its own readings and list of answers.
 
 ## Putting it online
 Stet's pages are experimental.
