@@ -34,7 +34,7 @@ Open http://127.0.0.1:8081 and sign in. Under People, add a dye house, and invit
 - A set passes exactly when it has one lot for each part, and each is within tolerance of the target and of every other under all three lights.
 - The list of distances compares each lot with the target, and each pair once, and has nothing else. A set with all its parts passes exactly when every listed distance is within tolerance, and exactly when the widest is. Rounding to hundredths never carries a distance across the tolerance.
 - For any number of parts, a set that the search finds is made of the lots that it was given, and passes. Unless it says that it was cut short, no set of those lots is closer, and if it finds none then none passes.
-- A re-dye is refused for a clash exactly when the kept lots don't all match the target and each other. Any aim is one of the 27, and any leeway is one of the five. A lot within the leeway is within tolerance of the target, of every kept lot, and of any other lot within it. That the aim is the best of the 27, that the leeway is the widest that fits, and when there's no room, are only tested.
+- A re-dye is refused for a clash exactly when the kept lots don't all match the target and each other. Whatever the kept lots are, a standard has at most 27 aims and five leeways. A lot within the leeway is within tolerance of the target, of every kept lot, and of any other lot within it. The size of a step, that the aim is the best of the 27, that the leeway is the widest that fits, and when there's no room, are only tested.
 
 These stop at the functions' answers. What the page passes to them, and how it draws their answers, is only tested.
 
@@ -52,7 +52,7 @@ These stop at the functions' answers. What the page passes to them, and how it d
 
 - A colorist can send any current, passing set that isn't already waiting or approved. The style's buyer can approve any waiting set that's still current and that they didn't send, and decline any waiting set with a reason. A colorist can take any waiting set back. What's saved is the set or the decision that was asked for.
 - A dyer who has a house can enter a lot for any part that a style needs, unless the house already has that number for it. They can correct an unlocked lot on the same terms, and withdraw or restore one. A buyer can add a style and change their own, apart from a locked standard. Each is saved as it was typed, and no other lot or style is overwritten.
-- A colorist can ask any dye house for a re-dye of one of a style's parts, with current kept lots that have an aim, unless that house has a request for the part that isn't closed. They can close any that isn't. What's saved is what was asked for, and nothing else in the book changes, so a request locks nothing. Which refusal comes first is only tested.
+- A colorist can ask any dye house for a re-dye of one of a style's parts, with current kept lots that have an aim, unless that house has a request for the part that isn't closed. They can close any that isn't. What's saved is what was asked for, and nothing else in the book changes, so a request locks nothing. Which refusal comes first, and that the kept lots are for different, other parts, are only tested.
 - An admin can hand a style to any buyer who isn't disabled, and to nobody else.
 
 An edit is still refused if someone else changed the row first. These proofs leave out a call that panics. Whether two spellings of a lot number are the same is only tested.
