@@ -2,7 +2,7 @@
 
 ## Open questions about the spec
 
-- **Should a lot that was entered before a request count, once it's corrected to new readings?** It doesn't, since an answer has to be entered after the request. So a dye house has to enter a re-dyed lot under a new number.
+- **Should a dye house be told that its request was filled by a set that has none of its answers?** It isn't, since rules 12 and 16 keep sets from it. So that request stays in the dye house's list, and may still be dyed, until a colorist closes it. For the same reason a dyer is never given a filling set's number.
 
 ## Rules that always hold
 
@@ -45,6 +45,8 @@
 16. A dye house sees only its own requests. Beyond their aim and leeway as made, it learns nothing about kept lots, sets, or other houses' lots and requests.
 17. Only a colorist makes a request, with the book's current standard and lots, or closes one. Closing is final, and nothing else closes a request.
 18. A request is never edited or removed, and locks nothing.
+19. No request leaves the first screen's list unless it's closed or filled.
+20. Being filled never closes a request, and changes neither its status nor its answers.
 
 ## Other rules that a user would notice
 
@@ -90,9 +92,17 @@
 
 - The house's dyers see its style, part, aim, direction, leeway, note, who asked when, and its answers. The direction is from the target as it was then.
 - While they enter a lot for the part of a request that isn't closed, or correct one of its answers, they also see the distances from its aim.
-- An *answer* is a lot of that house, style and part that was entered after the request, before any closing, and isn't withdrawn. That goes by the order in which they were saved, whatever the clock said, and by the lot's part and readings today.
-- An answer *meets* the request if it's within the leeway of the aim under all three lights, equal included. One that misses can still be picked and sent.
+- An *answer* is a lot of that house, style and part that was entered after the request, before any closing, and isn't withdrawn. That goes by the order in which they were saved, whatever the clock said, and by the lot's part and readings today. A lot that was entered before a request never becomes an answer by being corrected.
+- An answer *meets* the request if it's within the leeway of the aim under all three lights, equal included. One that misses can still be picked and sent, and says "Misses the aim, but may still match", with no red and no cross.
 - A request's status is the first of these that applies: **Closed**, **Out of date** while the standard or a kept lot differs as for a waiting set, **Met** while an answer meets it, and **Open**. For a dyer, only the standard puts it out of date.
 - A closed request still says what has changed since it was made, so that nobody relies on an answer that met it.
 - Colorists, buyers and admins also see a request's house and kept lots. Each answer opens on the bench with the kept lots.
-- A style's screen lists its requests, newest first. A dyer's or colorist's first screen lists those that aren't closed, oldest first.
+- A style's screen lists its requests, newest first. A dyer's or colorist's first screen lists those that aren't closed or filled, oldest first.
+
+### Filling a request
+
+- A request that isn't closed is *filled* by an approved set of its style that has one of its answers, even one that missed the aim.
+- A request with kept lots is also filled by a set that has them all, even if they've been corrected since, and that was approved at a later time than the request was made. That goes by the clock, so an equal time doesn't count, and it doesn't matter when the set was sent.
+- On the first screen, filled requests are in a group beneath the list, oldest first. It starts folded, is headed with its count, as "Filled (2)", and isn't there when it's empty. A colorist can close a request from it, with the usual confirmation.
+- In the group and on the style's screen, a filled request says "Filled by set 3", with a link to that set. If several fill it, that's the lowest number, whichever was approved first.
+- For a dyer, a request is only filled once one of its answers is approved, which they're told anyway. It then says "Filled by an approved lot of yours", with no number or link.
