@@ -120,7 +120,8 @@ test "an answer opens on the bench with the kept lots" with scenarios, test_tabs
     tab = team.colorist.open_tab("/styles/1")
     expect titles(tab) == ["Cuffs from Madder Mill", "Met"]
     expect tab.texts(css(".answer a, .answer .amount, .answer .muted"))
-      == ["M-2", "0.41", "Misses the aim", "M-3", "0.40", "Meets the aim"]
+      == ["M-2", "0.41", "Misses the aim, but may still match", "M-3", "0.40", "Meets the aim"]
+    expect tab.count(css(".answer .over, .answer svg")) == 0
     expect team.madder.open_tab("/styles/1").texts(css(".answer strong")) == ["M-2", "M-3"]
     tab.click("Open M-3 on the bench")
     expect tab.texts(css(".candidate:has(:checked) strong")) == ["A-1", "K-1", "M-3"]

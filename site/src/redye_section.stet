@@ -57,10 +57,14 @@ view RedyeCard(redye: ShownRedye, style_lots: [Lot], me: Me) {
         } else {
           <strong>{answer.code}</strong>
         }
-        <Distance amount={answer.distance} tolerance={redye.aim.leeway}/>
-        <span class="muted">
-          if answer.meets { "Meets the aim" } else { "Misses the aim" }
-        </span>
+        if answer.meets {
+          <Distance amount={answer.distance} tolerance={redye.aim.leeway}/>
+          <span class="muted">"Meets the aim"</span>
+        } else {
+          // `Distance` would mark this in red, which reads as a rejection.
+          <span class="amount number">"{answer.distance}"</span>
+          <span class="muted">"Misses the aim, but may still match"</span>
+        }
       </p>
     }
   </article>
