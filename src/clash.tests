@@ -4,6 +4,7 @@ import server/scenarios { TestClient }
 import ../share/color { Readings }
 import ../share/samples { flat_standard, in_every_light }
 import ../share/standard { Part }
+import ./decisions
 import ./lots { add_lot }
 import ./redyes { Question, ShownRedye }
 import ./sets { picks_of }
@@ -47,6 +48,16 @@ pub fn ask_for_redye(
   note: Note = "By Friday",
 ) -> Int {
   team.colorist.send(Server.redyes.ask(1, question_for(team, part, kept), house_id, note))
+}
+
+// Returns the set's number.
+pub fn send_lots(team: Team, lot_ids: [Text]) -> Int {
+  question = question_for(team, kept: lot_ids)
+  team.colorist.send(Server.sets.send(1, question.standard, question.kept))
+}
+
+pub fn approve_lots(team: Team, lot_ids: [Text]) {
+  team.buyer.send(Server.decisions.approve(1, send_lots(team, lot_ids)))
 }
 
 pub fn redyes_seen_by(person: TestClient) -> List<ShownRedye> {

@@ -12,7 +12,7 @@ import ./houses { House }
 import ./lots { Lot }
 import ./meaning { has_request, has_role, is_current, lot_at, may_see_redye, redye_at }
 import ./sets { Signature }
-import ./state { Brief, Milestone, Note, Redye, RedyeKey, Stamp, State }
+import ./state { Brief, LotSet, Milestone, Note, Redye, RedyeKey, Stamp, State }
 
 pub table Status | label: Str {
   closed         | "Closed"
@@ -23,6 +23,9 @@ pub table Status | label: Str {
 
 // `distance` is from the aim, in the worst light.
 pub data Answer { key lot_id: Text, code: Text, distance: Hundredths, meets: Bool }
+
+// A dyer may learn nothing about sets, except that a lot of their own has been approved.
+pub type Filled = by_set(number: Int) | by_own_lot
 
 pub data ShownRedye {
   key id: Text,
@@ -38,6 +41,7 @@ pub data ShownRedye {
   change: Text?,
   answers: List<Answer>,
   status: Status,
+  filled: Filled?,
 }
 
 fn shown(db: State, user: User, style_lots: [Lot], key: RedyeKey) -> ShownRedye? {
@@ -71,6 +75,7 @@ fn shown(db: State, user: User, style_lots: [Lot], key: RedyeKey) -> ShownRedye?
     aim: brief.aim,
     asked: sets.signature(db, brief.asked.stamp),
     status: status_of(brief.closed is not none, change is not none, answers.any(it => it.meets)),
+    filled: how_filled(db, user, style_id, brief, kept, answers),
     kept,
     change,
     answers,
@@ -95,6 +100,39 @@ fn as_answer(brief: Brief, house_id: Str, lot: Lot) -> Answer? {
     distance: worst_distance(brief.aim.readings, lot.entry.readings),
     meets: brief.aim.is_met_by(lot.entry.readings),
   }
+}
+
+fn how_filled(
+  db: State,
+  user: User,
+  style_id: Int,
+  brief: Brief,
+  kept: [Pick],
+  answers: [Answer],
+) -> Filled? {
+  if brief.closed is not none { return none }
+  if not access.allows(user, :see_all_lots) {
+    return if answers.any(it => db.locks.has(it.lot_id)) { :by_own_lot } else { none }
+  }
+
+  // A lock won't do here, since it names the set that was approved first, and not the lowest.
+  answer_ids = Set.of(answers.map(it => copy it.lot_id))
+  for row in db.sets.all().under(style_id) {
+    lot_set = access.read_set(user, row.value()) catch _ { never }
+    if fills(lot_set, brief, kept, answer_ids) { return :by_set(row.key().1) }
+  }
+
+  none
+}
+
+// Lots are compared by id, since a kept lot may have been corrected.
+fn fills(lot_set: LotSet, brief: Brief, kept: [Pick], answer_ids: Set<Text>) -> Bool {
+  decision = lot_set.decision else return false
+  if decision.outcome != :approved { return false }
+  if lot_set.picks.any(pick => answer_ids.has(pick.lot_id)) { return true }
+  not kept.is_empty()
+    and decision.stamp.at > brief.asked.stamp.at
+    and kept.all(lot => lot_set.picks.any(pick => pick.lot_id == lot.lot_id))
 }
 
 pub type Wanted = all | not_closed
