@@ -2,18 +2,20 @@
 // from NOTES.md. Lots differ only in L*, in hundredths from the target, so a distance is a
 // subtraction.
 import calls { Edit, Seen }
-import server/scenarios { TestClient, kill, start }
+import server/scenarios { TestClient, kill, start, wait }
 import ../share/color { Hundredths, Lightness, Readings }
-import ../share/samples { in_every_light }
-import ../share/standard { Part }
-import ./clash { ask_for_redye, redyes_seen_by, set_up_clash }
+import ../share/samples { flat_standard, in_every_light }
+import ../share/standard { Part, Standard }
+import ./clash { ask_for_redye, redyes_seen_by, send_lots, set_up_clash }
+import ./decisions
 import ./lots { Entry, add_lot, lot_as_seen }
 import ./main { play }
 import ./overview
 import ./redyes { ShownRedye }
 import ./sets { set_tolerance }
-import ./state { Label }
-import ./team { Team }
+import ./state { Label, Outcome }
+import ./styles { Details }
+import ./team { Team, cardigan }
 
 table House | id: Str {
   indigo    | "H1"
@@ -32,7 +34,7 @@ table Piece | part: Part {
   cuffs     | :cuffs
 }
 
-// Lots and requests are named by their place in the model's lists, wrapping round.
+// Lots, sets and requests are named by their place in the model's lists, wrapping round.
 type Which = Int where 0 <= it <= 7
 
 type Step =
@@ -42,6 +44,8 @@ type Step =
   | set_tolerance(is_tight: Bool)
   | ask(house: House, piece: Piece, keeping: Which?)
   | close(request: Which)
+  | send(body: Which, cuffs: Which, is_approved_at_once: Bool)
+  | decide(lot_set: Which, outcome: Outcome)
   | restart
 
 data ModelLot { id: Text, house: House, part: Part, offset: Int, is_withdrawn: Bool = false }
@@ -55,10 +59,34 @@ data ModelRequest {
   aim: Int,
   leeway: Int,
   later_lots: List<Text> = [],
+  later_approvals: List<Int> = [],
   is_closed: Bool = false,
 }
 
-type Model { lots: List<ModelLot>, requests: List<ModelRequest> = [], tolerance: Int = 100 }
+data ModelSet { number: Int, tolerance: Int, lots: List<ModelLot>, outcome: Outcome? = none }
+
+fn ModelSet.has(self, lot: ModelLot) -> Bool { @lots.any(it => it.id == lot.id) }
+
+type Model {
+  lots: List<ModelLot>,
+  sets: List<ModelSet> = [],
+  requests: List<ModelRequest> = [],
+  tolerance: Int = 100,
+}
+
+fn Model.approved(self) -> List<ModelSet> { @sets.filter(it => it.outcome == :approved) }
+
+fn Model.is_locked(self, which: Which) -> Bool {
+  @approved().any(it => it.has(@lots[which % @lots.size]))
+}
+
+// Each is counted back from its part's newest lot, which is the likeliest to be an answer.
+fn Model.picked(self, body: Which, cuffs: Which) -> List<ModelLot> {
+  [(Part.body, body), (Part.cuffs, cuffs)].filter_map(((part, which)) => {
+    choices = @lots.filter(it => it.part == part).reversed()
+    if choices.is_empty() { none } else { some(copy choices[which % choices.size]) }
+  })
+}
 
 fn Model.kept_for(self, keeping: Which?) -> List<ModelLot> {
   if keeping is some(lot) { [copy @lots[lot % @lots.size]] } else { [] }
@@ -76,20 +104,57 @@ fn Model.apply(edit self, step: Step) -> Bool {
       @lots.push(ModelLot { id, house, part: piece.part, offset: shade.offset })
     }
     :correct(which, piece, shade) => {
+      if @is_locked(which) { return false }
       edit lot = @lots[which % @lots.size]
       (lot.part, lot.offset) = (piece.part, shade.offset)
     }
     :withdraw_or_restore(which) => {
+      if @is_locked(which) { return false }
       edit lot = @lots[which % @lots.size]
       lot.is_withdrawn = not lot.is_withdrawn
     }
-    :set_tolerance(is_tight) => @tolerance = if is_tight { 62 } else { 100 }
+    :set_tolerance(is_tight) => {
+      tolerance = if is_tight { 62 } else { 100 }
+      if tolerance != @tolerance and not @approved().is_empty() { return false }
+      @tolerance = tolerance
+    }
     :ask(house, piece, keeping) => return @ask(house, piece.part, @kept_for(keeping))
     :close(which) => {
       if @requests.is_empty() or @requests[which % @requests.size].is_closed { return false }
       @requests[which % @requests.size].is_closed = true
     }
+    :send(body, cuffs, is_approved_at_once) => {
+      if not @send(@picked(body, cuffs)) { return false }
+      if is_approved_at_once { return @decide(@sets.size, :approved) }
+    }
+    :decide(which, outcome) => return @decide(which % max(@sets.size, 1) + 1, outcome)
     :restart => {}
+  }
+
+  true
+}
+
+fn Model.send(edit self, take picked: List<ModelLot>) -> Bool {
+  tolerance = @tolerance
+  passes = picked.size == 2
+    and picked.all(it => not it.is_withdrawn and it.offset.abs() <= tolerance)
+    and (picked[0].offset - picked[1].offset).abs() <= tolerance
+  standing = @sets.filter(it => it.outcome is none or it.outcome == :approved)
+  if not passes or standing.any(it => it.lots == picked and it.tolerance == tolerance) {
+    return false
+  }
+
+  @sets.push(ModelSet { number: @sets.size + 1, tolerance, lots: picked })
+  true
+}
+
+fn Model.decide(edit self, number: Int, outcome: Outcome) -> Bool {
+  sent = @sets.get(number - 1) else return false
+  is_current = sent.tolerance == @tolerance and sent.lots.all(it => @lots.has(it))
+  if sent.outcome is not none or (outcome is :approved and not is_current) { return false }
+  @sets[number - 1].outcome = outcome
+  if outcome is :approved {
+    for edit request in @requests { request.later_approvals.push(number) }
   }
 
   true
@@ -131,15 +196,34 @@ fn Model.lines(self, viewer: House?) -> List<Text> {
       "open"
     }
 
+    lowest = @approved()
+      .first_where(lot_set => {
+        has_kept = not kept.is_empty() and kept.all(it => lot_set.has(it))
+        answers.any(it => lot_set.has(it))
+          or (has_kept and request.later_approvals.has(lot_set.number))
+      })?.number
+
+    filled = if lowest is some(number) and not request.is_closed {
+      if viewer is none { " by set {number}" } else { Text(" by their own lot") }
+    } else {
+      ""
+    }
+
     lot_ids = kept.map(it => copy it.id) + ["|"] + answers.map(it => copy it.id)
-    "{request.house.id} {request.number} {request.aim} {request.leeway} {lot_ids.join(" ")} {status}"
+    "{request.house.id} {request.number} {request.aim} {request.leeway} {lot_ids.join(" ")} {status}{filled}"
   })
 }
 
 fn line_of(redye: ShownRedye) -> Text {
   aim = "{redye.aim.readings.shop.l.units - 4500} {redye.aim.leeway.units}"
   lot_ids = redye.kept.map(it => copy it.lot_id) + ["|"] + redye.answers.map(it => copy it.lot_id)
-  "{redye.house_id} {redye.number} {aim} {lot_ids.join(" ")} {redye.status.name}"
+  filled: Text = match redye.filled {
+    some(:by_set(number)) => " by set {number}"
+    some(:by_own_lot) => " by their own lot"
+    none => ""
+  }
+
+  "{redye.house_id} {redye.number} {aim} {lot_ids.join(" ")} {redye.status.name}{filled}"
 }
 
 fn readings_of(shade: Shade) -> Readings {
@@ -178,10 +262,23 @@ fn send_step(team: Team, model: Model, step: Step) {
         Server.redyes.close(1, request?.house.id else "H1", request?.number else 1)
       )
     }
+    :send(body, cuffs, is_approved_at_once) => {
+      number = send_lots(team, model.picked(body, cuffs).map(it => copy it.id))
+      if is_approved_at_once { decide(team, number, :approved) }
+    }
+    :decide(which, outcome) => decide(team, which % max(model.sets.size, 1) + 1, outcome)
     :restart => {
       kill()
       start([])
     }
+  }
+}
+
+fn decide(team: Team, number: Int, outcome: Outcome) {
+  match outcome {
+    :approved => team.buyer.send(Server.decisions.approve(1, number))
+    :declined => team.buyer.send(Server.decisions.decline(1, number, "Too flat."))
+    :taken_back => team.colorist.send(Server.decisions.take_back(1, number))
   }
 }
 
@@ -200,11 +297,14 @@ fn expect_same_requests(person: TestClient, wanted: [Text]) {
   expect first_screen.sorted() == wanted.filter(it => not it.ends_with("closed")).sorted()
 }
 
-test "requests are accepted, answered and shown just as the model says" (steps: [Step; 24])
+test "requests are accepted, answered, filled and shown just as the model says" (steps: [Step; 36])
     with scenarios {
   set_time_limit(5m)
   play(() => {
     team = set_up_clash(has_collar: false)
+    details = Details { ..cardigan, standard: flat_standard }
+    standard = Standard { ..flat_standard, parts: [:body, :cuffs] }
+    _ = team.buyer.send(Server.styles.update(1, Edit.of(details, Details { ..details, standard })))
     var model = Model {
       lots: [
         ModelLot { id: "H1-1", house: :indigo, part: :body, offset: 80 },
@@ -215,6 +315,7 @@ test "requests are accepted, answered and shown just as the model says" (steps: 
     // Without requests to begin with, few series would get as far as an answer.
     first: List<Step> = [:ask(:madder, :cuffs, 0), :ask(:indigo, :body, 1)]
     for step in first + steps {
+      wait(1s)
       was_accepted = is_accepted(team, model, step)
       expect was_accepted == model.apply(step)
       expect_same_requests(team.colorist, model.lines(none))
