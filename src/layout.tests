@@ -94,5 +94,11 @@ test "no name or note makes a request too wide, or is cut off" with scenarios, t
     tab.visit("/styles/1/bench?picked=H1-1,H1-2")
     tab.click("Ask for a re-dye of the zipper tape")
     expect not tab.overflows_horizontally(css("dialog"))
+
+    team.buyer.send(Server.decisions.approve(1, 2))
+    tab.visit("/")
+    tab.click("Filled (1)")
+    expect not tab.overflows_horizontally(css("html"))
+    expect not tab.overflows_horizontally(css(".redyes .note"))
   })
 }

@@ -3,7 +3,7 @@ import locale
 import widgets/dialog
 import ../../src/account { Me }
 import ../../src/lots { Lot }
-import ../../src/redyes { Answer, ShownRedye, Status }
+import ../../src/redyes { Answer, Filled, ShownRedye, Status }
 import ./aim_card { AimCard }
 import ./gauge { Distance }
 import ./redye_dialog { kept_lots }
@@ -16,6 +16,15 @@ table tone(status: Status) -> Literal {
 }
 
 pub view RedyeBadge(status: Status) { <span class="badge {tone(status)}">{status.label}</span> }
+
+pub view FilledBy(style_id: Int, filled: Filled) {
+  <p class="filled-by">
+    match filled {
+      :by_set(number) => <a href="/styles/{style_id}/sets/{number}">"Filled by set {number}"</a>
+      :by_own_lot => "Filled by an approved lot of yours"
+    }
+  </p>
+}
 
 pub view RedyeSection(all: [ShownRedye], style_lots: [Lot], me: Me) {
   <section>
@@ -38,6 +47,7 @@ view RedyeCard(redye: ShownRedye, style_lots: [Lot], me: Me) {
       }
     </div>
     <p class="muted asked">"Asked by {redye.asked.name}, {locale.date_time(redye.asked.at)}"</p>
+    if redye.filled is some(filled) { <FilledBy style_id={redye.style_id} filled={filled}/> }
     if not redye.asked.note.is_blank() { <p class="note">"“{redye.asked.note}”"</p> }
     if redye.change is some(change) {
       <p class="alert warning">"{change} A lot that meets this aim may no longer match."</p>
@@ -78,7 +88,7 @@ fn picked_with(answer: Answer, redye: ShownRedye, style_lots: [Lot]) -> Text {
   (kept + [copy answer.lot_id]).join(",")
 }
 
-view CloseButton(redye: ShownRedye) {
+pub view CloseButton(redye: ShownRedye) {
   live name = "the request for {redye.part.label.lower_ascii()} from {redye.house}"
 
   <button

@@ -38,7 +38,7 @@ view StylesScreen(edit search: Text = "") at "/" in Shell {
       is_buyer={@me.allowed.has(:add_styles)}
       is_admin={@me.allowed.has(:manage_people)}
     />
-    <RedyeList overview={@all_styles}/>
+    <RedyeList overview={@all_styles} may_close={@me.allowed.has(:ask_for_redyes)}/>
   }
   if @all_styles.is_empty() {
     <div class="empty">
