@@ -7,7 +7,8 @@ import ../share/matching { Pick }
 import ../share/samples { in_every_light, teal, teal_standard }
 import ./account { joined, signed_in }
 import ./clash {
-  a_1, ask_for_redye, indigo_works, k_1, madder_mill, question_for, redyes_seen_by, set_up_clash,
+  a_1, ask_for_redye, indigo_works, k_1, madder_mill, question_for, redyes_seen_by, send_lots,
+  set_up_clash,
 }
 import ./lots { Entry, add_lot, correct_readings, lot_as_seen, withdraw_lot }
 import ./main { play }
@@ -242,6 +243,27 @@ test "a dye house can't tell what has become of its request's kept lots, or of a
     )
 
     _ = ask_for_redye(team, part: :collar, kept: [])
+    pry_into_redyes(team)
+  })
+}
+
+test "a dye house can't tell which set has its answer, or that a lower one fills its request too"
+    with scenarios {
+  set_time_limit(5m)
+  two_worlds.run(play, worlds => {
+    team = set_up_clash()
+    _ = ask_for_redye(team)
+    for dyer in [copy team.indigo, copy team.madder] {
+      _ = send_lots(team, [a_1, k_1, add_lot(dyer, "C-1", :cuffs, in_every_light(45.25))])
+    }
+
+    team.buyer.send(Server.decisions.approve(1, 2))
+    _ = worlds.secretly(
+      owner: team.buyer,
+      outsiders: [copy team.madder, anonymous()],
+      () => team.buyer.post_call(Server.decisions.approve(1, 1)),
+    )
+    expect redyes_seen_by(team.madder)[0].filled == :by_own_lot
     pry_into_redyes(team)
   })
 }

@@ -1,14 +1,16 @@
 // What happens when people act at the same moment, or the server or the network fails.
-import calls { Edit }
+import calls { Edit, Seen }
 import tasks
 import test_tabs { css }
 import server/scenarios { anonymous, kill, start, wait }
 import ../share/samples { in_every_light, red_at_home, teal_standard }
 import ./account { signed_in }
-import ./clash { a_1, ask_for_redye, madder_mill, question_for, redyes_seen_by, set_up_clash }
+import ./clash {
+  a_1, ask_for_redye, k_1, madder_mill, question_for, redyes_seen_by, send_lots, set_up_clash,
+}
 import ./decisions { outcome_of }
 import ./houses
-import ./lots { Entry, correct_readings, lot_as_seen }
+import ./lots { Entry, add_lot, correct_readings, lot_as_seen }
 import ./main { play }
 import ./overview
 import ./redyes
@@ -157,6 +159,30 @@ test "a lot that races with a closing and a new request answers at most one of t
       expect replies.map(reply => reply.status())
         == [200, if all.size == 2 { 200 } else { 400 }, 200]
       expect all.sum(it => it.answers.size) <= 1
+    })
+  })
+}
+
+test "a request is filled just if its answer's approval wins a race with its withdrawal"
+    with scenarios {
+  set_time_limit(5m)
+  play(() => {
+    team = set_up_clash()
+    _ = ask_for_redye(team)
+    m_2 = add_lot(team.madder, "M-2", :cuffs, in_every_light(45.25))
+    approving = Server.decisions.approve(1, send_lots(team, [a_1, k_1, m_2]))
+    withdrawing = Server.lots.set_withdrawn(Seen.of(lot_as_seen(team.madder, m_2)), true)
+    simulate(only: [], () => {
+      replies = tasks.map_index(2, i => {
+        if i == 0 { team.buyer.post_call(approving) } else { team.madder.post_call(withdrawing) }
+      })
+
+      filled = (redyes_seen_by(team.colorist)[0].filled, redyes_seen_by(team.madder)[0].filled)
+      if replies[0].status() == 200 {
+        expect replies[1].status() == 400 and filled == (some(:by_set(1)), some(:by_own_lot))
+      } else {
+        expect replies.map(reply => reply.status()) == [400, 200] and filled == (none, none)
+      }
     })
   })
 }
