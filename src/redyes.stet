@@ -11,8 +11,8 @@ import ./access
 import ./houses { House }
 import ./lots { Lot }
 import ./meaning { has_request, has_role, is_current, lot_at, may_see_redye, redye_at }
-import ./sets { Signature }
-import ./state { Brief, LotSet, Milestone, Note, Redye, RedyeKey, Stamp, State }
+import ./sets { Approval, Signature }
+import ./state { Brief, Milestone, Note, Redye, RedyeKey, Stamp, State }
 
 pub table Status | label: Str {
   closed         | "Closed"
@@ -44,7 +44,13 @@ pub data ShownRedye {
   filled: Filled?,
 }
 
-fn shown(db: State, user: User, style_lots: [Lot], key: RedyeKey) -> ShownRedye? {
+fn shown(
+  db: State,
+  user: User,
+  style_lots: [Lot],
+  approvals: [Approval],
+  key: RedyeKey,
+) -> ShownRedye? {
   proved require are_listed(db, user, key.0, style_lots)
   claim (result is not none) == (db.redyes.row(key) is not none and may_see_redye(db, user, key))
   claim if result is some(it) { it.key() == key and it.is_true_to(db, user) }
@@ -75,7 +81,7 @@ fn shown(db: State, user: User, style_lots: [Lot], key: RedyeKey) -> ShownRedye?
     aim: brief.aim,
     asked: sets.signature(db, brief.asked.stamp),
     status: status_of(brief.closed is not none, change is not none, answers.any(it => it.meets)),
-    filled: how_filled(db, user, style_id, brief, kept, answers),
+    filled: how_filled(db, user, approvals, brief, kept, answers),
     kept,
     change,
     answers,
@@ -105,7 +111,7 @@ fn as_answer(brief: Brief, house_id: Str, lot: Lot) -> Answer? {
 fn how_filled(
   db: State,
   user: User,
-  style_id: Int,
+  approvals: [Approval],
   brief: Brief,
   kept: [Pick],
   answers: [Answer],
@@ -117,22 +123,17 @@ fn how_filled(
 
   // A lock won't do here, since it names the set that was approved first, and not the lowest.
   answer_ids = Set.of(answers.map(it => copy it.lot_id))
-  for row in db.sets.all().under(style_id) {
-    lot_set = access.read_set(user, row.value()) catch _ { never }
-    if fills(lot_set, brief, kept, answer_ids) { return :by_set(row.key().1) }
-  }
-
-  none
+  lowest = try approvals.first_where(it => fills(it, brief.asked.stamp.at, kept, answer_ids))
+  :by_set(lowest.number)
 }
 
 // Lots are compared by id, since a kept lot may have been corrected.
-fn fills(lot_set: LotSet, brief: Brief, kept: [Pick], answer_ids: Set<Text>) -> Bool {
-  decision = lot_set.decision else return false
-  if decision.outcome != :approved { return false }
-  if lot_set.picks.any(pick => answer_ids.has(pick.lot_id)) { return true }
+fn fills(approval: Approval, asked_at: Moment, kept: [Pick], answer_ids: Set<Text>) -> Bool {
+  picks = approval.picks
+  if picks.any(pick => answer_ids.has(pick.lot_id)) { return true }
   not kept.is_empty()
-    and decision.stamp.at > brief.asked.stamp.at
-    and kept.all(lot => lot_set.picks.any(pick => pick.lot_id == lot.lot_id))
+    and approval.at > asked_at
+    and kept.all(lot => picks.any(pick => pick.lot_id == lot.lot_id))
 }
 
 pub type Wanted = all | not_closed
@@ -149,6 +150,8 @@ pub fn visible(
   claim lists_each(db, user, style_id, wanted, result)
 
   keys = access.redyes_of(db, user, style_id)
+  if keys.is_empty() { return [] }
+  approvals = sets.approvals(db, user, style_id)
   var found = List<ShownRedye>()
   for at, key in keys {
     invariant found.strictly_sorted((one, other) => one.key() < other.key())
@@ -165,7 +168,7 @@ pub fn visible(
     }
 
     if wanted is :not_closed and open_brief(db, user, key) is none { continue }
-    found.push(shown(db, user, style_lots, key) else never)
+    found.push(shown(db, user, style_lots, approvals, key) else never)
   }
 
   found

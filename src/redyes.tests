@@ -120,18 +120,8 @@ test "a request is for a part that the style needs, and keeps only other parts" 
 }
 
 test "kept lots that are approved at the very time of the request don't fill it" {
-  stamp = Stamp { user_id: "bea", at: Clock.now(), note: "" }
-  picks = flat_standard.parts.map(part => Pick {
-    part,
-    lot_id: part.name,
-    code: "A-1",
-    readings: flat_standard.target,
-  })
-
-  asked = Milestone { stamp, lots_entered: 0 }
-  brief = Brief { part: :cuffs, standard: flat_standard, aim: usual_aim, asked }
-  delay = each(-1ms, 0ms, 1ms)
-  decision = state.Decision { outcome: :approved, stamp: Stamp { ..stamp, at: stamp.at + delay } }
-  lot_set = LotSet { standard: flat_standard, picks, sent: stamp, decision }
-  expect fills(lot_set, brief, picks[..2], Set<Text>()) == (delay == 1ms)
+  (asked_at, delay) = (Clock.now(), each(-1ms, 0ms, 1ms))
+  body = Pick { part: :body, lot_id: a_1, code: "A-1", readings: flat_standard.target }
+  approval = Approval { number: 1, at: asked_at + delay, picks: [copy body] }
+  expect fills(approval, asked_at, [body], Set<Text>()) == (delay == 1ms)
 }

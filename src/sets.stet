@@ -144,6 +144,23 @@ pub fn waiting_and_approved(db: State, user: User, style_id: Int) -> (List<Shown
   (waiting, approved)
 }
 
+pub data Approval { number: Int, at: Moment, picks: List<Pick> }
+
+// Those of a style's approved sets that the user may see, lowest number first. A dyer's are none,
+// and they're found without passing over any set.
+pub fn approvals(db: State, user: User, style_id: Int) -> List<Approval> {
+  if not access.allows(user, :see_all_lots) { return [] }
+  var found = List<Approval>()
+  for row in db.sets.all().under(style_id) {
+    saved = access.read_set(user, row.value()) catch _ { never }
+    if saved.decision is some(decision) and decision.outcome is :approved {
+      found.push(Approval { number: row.key().1, at: decision.stamp.at, picks: saved.picks })
+    }
+  }
+
+  found
+}
+
 export query of_style(user: User, db: State, style_id: Int) -> List<ShownSet> {
   newest(db, user, style_id)
 }
