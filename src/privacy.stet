@@ -365,6 +365,15 @@ proof fn same_redye(one: State, other: State, dyer: User, first: ShownRedye, sec
   claim identical(first, second)
 
   same_lots(one, other, dyer, first.style_id)
+
+  // What a dyer is told about being filled depends only on their own lots' locks.
+  prove every answer in first.answers { is_own_lot(one, dyer, answer.lot_id) }
+  prove every answer in first.answers {
+    (one.locks.row(answer.lot_id) is none) == (other.locks.row(answer.lot_id) is none)
+  }
+
+  prove first.answers == second.answers
+  prove first.filled == second.filled
 }
 
 proof fn same_redyes(

@@ -10,7 +10,8 @@ import ../share/standard { Part, Standard }
 import ./access
 import ./houses { House }
 import ./lots { Lot }
-import ./meaning { has_request, has_role, is_current, lot_at, may_see_redye, redye_at }
+import ./meaning { has_request, has_role, is_current, lot_at, may_see_redye, redye_at, set_at }
+import ./rules
 import ./sets { Approval, Signature }
 import ./state { Brief, Milestone, Note, Redye, RedyeKey, Stamp, State }
 
@@ -52,6 +53,10 @@ fn shown(
   key: RedyeKey,
 ) -> ShownRedye? {
   proved require are_listed(db, user, key.0, style_lots)
+  proved require if access.allows(user, :see_all_lots) {
+    sets.lists_approvals(db, key.0, approvals)
+  }
+
   claim (result is not none) == (db.redyes.row(key) is not none and may_see_redye(db, user, key))
   claim if result is some(it) { it.key() == key and it.is_true_to(db, user) }
 
@@ -81,7 +86,7 @@ fn shown(
     aim: brief.aim,
     asked: sets.signature(db, brief.asked.stamp),
     status: status_of(brief.closed is not none, change is not none, answers.any(it => it.meets)),
-    filled: how_filled(db, user, approvals, brief, kept, answers),
+    filled: how_filled(db, user, approvals, key, brief, kept, answers),
     kept,
     change,
     answers,
@@ -112,10 +117,23 @@ fn how_filled(
   db: State,
   user: User,
   approvals: [Approval],
+  key: RedyeKey,
   brief: Brief,
   kept: [Pick],
   answers: [Answer],
 ) -> Filled? {
+  proved require may_see_redye(db, user, key) and redye_at(db, key)?.brief == brief
+  proved require if not has_role(user, :dyer) {
+    sets.lists_approvals(db, key.0, approvals) and redye_at(db, key)?.kept == kept
+  }
+
+  proved require every it in answers { is_answer(db, key, brief, it.lot_id) }
+  proved require every id: Text {
+    if is_answer(db, key, brief, id) { answers.any(it => it.lot_id == id) }
+  }
+
+  claim tells_how_filled(db, user, key, brief, result)
+
   if brief.closed is not none { return none }
   if not access.allows(user, :see_all_lots) {
     return if answers.any(it => db.locks.has(it.lot_id)) { :by_own_lot } else { none }
@@ -123,6 +141,15 @@ fn how_filled(
 
   // A lock won't do here, since it names the set that was approved first, and not the lowest.
   answer_ids = Set.of(answers.map(it => copy it.lot_id))
+  prove every id: Text { answer_ids.has(id) == is_answer(db, key, brief, id) }
+  prove every it in approvals {
+    fills(it, brief.asked.stamp.at, kept, answer_ids) == is_filled_by(db, key, it.number)
+  }
+
+  prove every number: Int {
+    if is_filled_by(db, key, number) { approvals.any(it => it.number == number) }
+  }
+
   lowest = try approvals.first_where(it => fills(it, brief.asked.stamp.at, kept, answer_ids))
   :by_set(lowest.number)
 }

@@ -1,4 +1,4 @@
-// What the claims in redyes.stet mean, and the proof that meeting a request is enough.
+// What the claims in redyes.stet mean, and the proofs about meeting and filling a request.
 part of redyes
 
 pub spec fn ShownRedye.key(self) -> RedyeKey { (@style_id, @house_id, @number) }
@@ -12,8 +12,48 @@ spec fn is_answer(db: State, key: RedyeKey, brief: Brief, id: Str) -> Bool {
     and if brief.closed is some(closed) { place <= closed.lots_entered }
 }
 
+// Whether the style's set with this number fills the request, in the words of NOTES.md.
+spec fn is_filled_by(db: State, key: RedyeKey, number: Int) -> Bool {
+  redye = redye_at(db, key) else return false
+  lot_set = set_at(db, (key.0, number)) else return false
+  decision = lot_set.decision else return false
+  has_an_answer = any pick in lot_set.picks { is_answer(db, key, redye.brief, pick.lot_id) }
+  has_kept_lots = not redye.kept.is_empty() and every lot in redye.kept {
+    any pick in lot_set.picks { pick.lot_id == lot.lot_id }
+  }
+
+  redye.brief.closed is none
+    and decision.outcome == :approved
+    and (has_an_answer or (has_kept_lots and decision.stamp.at > redye.brief.asked.stamp.at))
+}
+
+// A dyer is told just whether an answer is locked, and anyone else the lowest set that fills it.
+spec fn tells_how_filled(
+  db: State,
+  user: User,
+  key: RedyeKey,
+  brief: Brief,
+  filled: Filled?,
+) -> Bool {
+  if has_role(user, :dyer) {
+    is_locked = any id: Text {
+      is_answer(db, key, brief, id) and db.locks.row(id) is not none
+    }
+
+    return filled == if is_locked and brief.closed is none { some(Filled.by_own_lot) } else { none }
+  }
+
+  match filled {
+    none => every number: Int { not is_filled_by(db, key, number) }
+    some(:by_set(lowest)) => is_filled_by(db, key, lowest) and every number: Int {
+      if is_filled_by(db, key, number) { lowest <= number }
+    }
+    some(:by_own_lot) => false
+  }
+}
+
 // Whether this is a request that the user may see, with its saved aim, all of its answers and no
-// others, and the status that NOTES.md gives.
+// others, the status that NOTES.md gives, and what has filled it.
 pub spec fn ShownRedye.is_true_to(self, db: State, user: User) -> Bool {
   key = @key()
   may_see_redye(db, user, key)
@@ -22,6 +62,7 @@ pub spec fn ShownRedye.is_true_to(self, db: State, user: User) -> Bool {
     and if has_role(user, :dyer) { @kept.is_empty() } else { @kept == saved.kept }
     and (@change is none) == is_current(db, @style_id, saved.brief.standard, @kept)
     and @has_details(db, user, saved.brief)
+    and tells_how_filled(db, user, key, saved.brief, @filled)
     and every answer in @answers {
       is_answer(db, key, saved.brief, answer.lot_id)
         and lot_at(db, answer.lot_id) is some(lot)
@@ -143,4 +184,44 @@ pub proof fn answers_go_with_each_other(
   lot = lot_at(db, answer.lot_id) else return
   prove one.aim == other.aim
   aiming.meeting_an_aim_is_enough(saved.brief.standard, saved.kept, one.aim, lot.readings)
+}
+
+// ## Being filled hides no work, and changes nothing else
+
+// Whoever is looking, a request is only marked as filled if an approved set has filled it.
+pub proof fn only_an_approved_set_fills(db: State, user: User, redye: ShownRedye) {
+  require rules.locks_are_true(db) and redye.is_true_to(db, user) and redye.filled is not none
+  claim any number: Int { is_filled_by(db, redye.key(), number) }
+}
+
+// The two books may differ in any way in their sets and locks.
+pub proof fn sets_change_no_status_or_answer(
+  one: State,
+  other: State,
+  user: User,
+  first: ShownRedye,
+  second: ShownRedye,
+) {
+  require first.is_true_to(one, user) and second.is_true_to(other, user)
+  require first.key() == second.key()
+    and redye_at(one, first.key()) == redye_at(other, first.key())
+    and one.styles.row(first.style_id)?.standard == other.styles.row(first.style_id)?.standard
+    and every id: Text { one.lots.row(id) == other.lots.row(id) }
+  claim first.status == second.status
+  claim every answer in first.answers {
+    second.answers.any(it => it.lot_id == answer.lot_id and it.meets == answer.meets)
+  }
+
+  saved = redye_at(one, first.key()) else return
+  prove every id: Text { lot_at(one, id) == lot_at(other, id) }
+  prove every id: Text {
+    is_answer(one, first.key(), saved.brief, id) == is_answer(other, first.key(), saved.brief, id)
+  }
+
+  prove every answer in first.answers { second.answers.any(it => it.lot_id == answer.lot_id) }
+  prove every answer in first.answers {
+    every it in second.answers {
+      if it.lot_id == answer.lot_id { it.meets == answer.meets }
+    }
+  }
 }

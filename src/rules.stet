@@ -229,7 +229,25 @@ fn check_approval(db: State, key: (Int, Int)) -> Bool {
   })
 }
 
-pub proof fn a_new_book_is_true() { claim approvals_are_true(State {}) }
+// Each locked lot is in an approved set of its own style. A dyer's filled requests rely on this,
+// since they go by locks. Every change is proved to keep it, and `State.invariants` tests the rows
+// that a start finds.
+pub spec fn locks_are_true(db: State) -> Bool {
+  every id: Text {
+    if db.locks.row(id) is some(lock) {
+      db.lots.row(id) is some(lot)
+        and opened(lot).style_id == lock.style_id
+        and db.sets.row((lock.style_id, lock.number)) is some(stored)
+        and is_approved(stored)
+        and opened(stored).picks.any(pick => pick.lot_id == id)
+    }
+  }
+}
+
+pub proof fn a_new_book_is_true() {
+  claim approvals_are_true(State {})
+  claim locks_are_true(State {})
+}
 
 // A rule has to see every row. main.stet lets only `State.rules` and `invariants` reach this.
 fn opened<T: Copy>(stored: Private<T>) -> T {

@@ -214,6 +214,11 @@ pub State is saved_state.Stored {
       rules.redyes_are_closed_once(before, after, tx.user_id, role),
     )
     proved require kept_closing
+
+    // This only leaves out the tests that break a rule on purpose.
+    if not tx.skips_proof {
+      proved require if rules.locks_are_true(before) { rules.locks_are_true(after) }
+    }
   }
 
   // These hold of all the rows, so they're also tested when a new release starts.
