@@ -24,6 +24,8 @@ def work_on_style(number, buyer, colorist, dyer):
     target = [[random.randint(500, 9500), random.randint(-9000, 9000), random.randint(-9000, 9000)] for _ in LIGHTS]
     standard = {"target": readings(target), "tolerance": TOLERANCE / 100, "parts": PARTS}
     style_id = buyer.call("styles/add", details={"name": f"Style {number}", "color_name": "Any", "standard": standard})
+    question = {"part": "cuffs", "standard": standard, "kept": []}
+    colorist.call("redyes/ask", style_id=style_id, question=question, house_id="H1")
     approved = 0
     for batch in range(LOTS_PER_PART):
         colors = [[[n + random.randint(-40, 40) for n in lab] for lab in target] for _ in PARTS]
@@ -52,6 +54,12 @@ def main():
         overview = buyer.call("overview/list")
         print(f"{approved} sets were approved, and the first screen took {time.monotonic() - began:.3f} s.")
         assert sum(style["approved_lots"] for style in overview) == approved * len(PARTS)
+
+        # Every set that was sent was approved, and has an answer to its style's request.
+        for person, filled in [(colorist, {"by_set": 1}), (dyer, "by_own_lot")]:
+            for style, seen in zip(overview, person.call("overview/list"), strict=True):
+                [redye] = seen["redyes"]
+                assert redye.get("filled") == (filled if style["approved_sets"] else None), redye
 
     with Server():
         assert buyer.call("overview/list") == overview
