@@ -4,10 +4,12 @@ A color approval book for sweaters. It checks that the dyed parts match the buye
 
 - **A buyer** enters a style's target and tolerance, and approves or declines its sets. An approved set prints as a record.
 - **A dye house** types or pastes its lots' readings, and sees at once how far off each is, and which way. When it's asked for a re-dye, it's told where to aim.
-- **A colorist** picks a lot for each part on the bench, which shows every distance, draws the sweater under each light, and can find the closest set. If lots clash, they ask a dye house for a re-dye.
+- **A colorist** picks a lot for each part on the bench, which shows every distance, draws the sweater under each light, and can find the closest set. If lots clash, they ask a dye house for a re-dye. Once an approved set has filled a request, it's folded away on the first screen, where they can close it.
 - **An admin** adds the dye houses, gives out the roles, and hands over a style whose buyer has left.
 
 A request for a re-dye gives a dye house an aim and a leeway, and not the lots that the colorist is keeping. **The aim and leeway still tell it roughly where the kept lots lie,** which may be a rival's: which way from the target, and about how far. Each further request can narrow that down. The colorist's note is passed on as it's typed.
+
+A dye house only sees that a request is filled if one of its own answers was approved. **Otherwise the request stays in its list until a colorist closes it,** since it may learn nothing about sets.
 
 A decided set keeps the names of its style, color and dye houses. One that was decided before the book began to keep them has none, and goes on showing today's names.
 
@@ -62,6 +64,8 @@ An edit is still refused if someone else changed the row first. These proofs lea
 - Someone with no role is refused the styles and their lots. Anyone else who asks for a style gets its saved standard.
 - Whoever is given a set gets its saved numbers and outcome, the names that it kept, and today's names. If it kept none, it gets today's in their place. It has a warning just when it's waiting and out of date.
 - A style's list of requests has each one that the user may see and no others, newest first. A dyer's or colorist's first screen is sent just those that aren't closed. Each has its saved aim and leeway, all of its answers and no others, and the status that NOTES.md gives. Which lots came later goes by the count at the end of a lot's id. A new lot is proved to get its house's next count, but that every saved lot has an earlier one is only tested.
+- A colorist, buyer or admin is told that a request is filled just when NOTES.md says that it is, and is given the lowest such set. A dyer is told so just when it isn't closed and one of its answers is locked. So a request is only ever marked as filled if an approved set has filled it. For a dyer, that relies on each locked lot being in an approved set of its style, which every change is proved to keep, and a start only tests. That the page folds away just the marked ones is only tested.
+- Whatever the sets and locks are, a request has the same status and answers. So being filled changes neither, and doesn't close it.
 - An answer that's marked as meeting a request, where the colorist is told of no change, is within today's tolerance of today's target and kept lots. It's also within tolerance of any such answer to another of that style's requests with the same kept lots.
 - For colorists, buyers and admins, a style is counted as having no buyer just when that account is disabled, has another role or has been removed. For a dyer, none ever is. That the query goes by the current accounts, and the notices that the page draws from it, are only tested.
 
@@ -86,11 +90,11 @@ All of the server's proofs take the word of Stet's store and sign-in for what's 
 - Everything on the page, including the tables, the drawings, pasting, printing, the first screen's order of requests, that no label in a plot hides another, and which lots the bench gives the search or keeps for a re-dye.
 - That the first screen's count of approved sets is right, and that its list of waiting sets has no others.
 - That the search finishes in time, on seven parts with forty lots each.
-- That an admin's proper requests are accepted, and that no request panics. The random search for a panic doesn't get every route to save a change, and `stet test` lists those that it misses. src/model.tests covers withdrawing a lot, renaming a house or a style, moving a dyer and changing roles, against a plain model. share/aiming.tests and src/redye_model.tests compare aims, answers and statuses with models of their own.
-- That the running server tells a dyer nothing more, on any route, when another house enters, corrects or withdraws a lot, or a set is sent, approved, declined or taken back, or its buyer is disabled or given another role, or a rival's request is made or closed.
+- That an admin's proper requests are accepted, and that no request panics. The random search for a panic doesn't get every route to save a change, and `stet test` lists those that it misses. src/model.tests covers withdrawing a lot, renaming a house or a style, moving a dyer and changing roles, against a plain model. share/aiming.tests and src/redye_model.tests compare aims, answers, statuses and filling sets with models of their own.
+- That the running server tells a dyer nothing more, on any route, when another house enters, corrects or withdraws a lot, or a set is sent, approved, declined or taken back, or its buyer is disabled or given another role, or a rival's request is made or closed, or a set without its answers fills its own request.
 - That a dyer's calls don't slow down beside a rival's 4,000 lots and their sets and requests (test/timing.py). That only finds a call that takes twice as long. Finer timing isn't ruled out, as when a guess at a rival's lot id takes under a microsecond longer if it's right, or a save waits behind a rival's.
 - That a book from before decisions kept names still starts, keeps an approval by a set's own sender, and takes a request (test/earlier_book.py).
-- Accounts, races between people, lost replies and restarts. test/season.py also runs 8,400 lots through the built server, and compares its verdicts with its own.
+- Accounts, races between people, lost replies and restarts. test/season.py also runs 8,400 lots and 300 requests through the built server, and compares its verdicts with its own.
 
 A screen can't show a dyed color exactly, so judge by the numbers and not by the swatches.
 
