@@ -31,14 +31,18 @@ Open http://127.0.0.1:8081 and sign in. Under People, add a dye house, and invit
 
 ## What's proved
 
+The proofs cover the color arithmetic and the server. What the page passes to them, and how it shows their answers, is only tested. They leave out a call that panics, and they trust Stet's store and sign-in for what's saved, who is calling, and that person's role.
+
+Below, a set or a request is *current* if its standard and lots are still as the book has them, and none of those lots is withdrawn.
+
 **Matching** (share/)
 
 - A set passes exactly when it has one lot for each part, and each is within tolerance of the target and of every other under all three lights.
 - The list of distances compares each lot with the target, and each pair once, and has nothing else. A set with all its parts passes exactly when every listed distance is within tolerance, and exactly when the widest is. Rounding to hundredths never carries a distance across the tolerance.
 - For any number of parts, a set that the search finds is made of the lots that it was given, and passes. Unless it says that it was cut short, no set of those lots is closer, and if it finds none then none passes.
-- A re-dye is refused for a clash exactly when the kept lots don't all match the target and each other. Whatever the kept lots are, a standard has at most 27 aims and five leeways. A lot within the leeway is within tolerance of the target, of every kept lot, and of any other lot within it. The size of a step, that the aim is the best of the 27, that the leeway is the widest that fits, and when there's no room, are only tested.
-
-These stop at the functions' answers. What the page passes to them, and how it draws their answers, is only tested.
+- A re-dye is refused for a clash exactly when the kept lots don't all match the target and each other.
+- A lot that's within the leeway of an aim is within tolerance of the target, of every kept lot, and of any other such lot.
+- Whatever the kept lots are, a standard has at most 27 aims and five leeways. That the best aim and the widest leeway are chosen, by the steps in NOTES.md, is only tested. So is the refusal when there's no room.
 
 **What no call can do** (src/state.stet), including any that's added later
 
@@ -57,42 +61,41 @@ These stop at the functions' answers. What the page passes to them, and how it d
 - A colorist can ask any dye house for a re-dye of one of a style's parts, with current kept lots that have an aim, unless that house has a request for the part that isn't closed. They can close any that isn't. What's saved is what was asked for, and nothing else in the book changes, so a request locks nothing. Which refusal comes first, and that the kept lots are for different, other parts, are only tested.
 - An admin can hand a style to any buyer who isn't disabled, and to nobody else.
 
-An edit is still refused if someone else changed the row first. These proofs leave out a call that panics. Whether two spellings of a lot number are the same is only tested.
+An edit is still refused if someone else changed the same thing first. Whether two spellings are the same lot number is only tested, and REVIEWS.md lists some that get through.
 
 **What's sent to the page** (the claims on the queries)
 
 - Someone with no role is refused the styles and their lots. Anyone else who asks for a style gets its saved standard.
-- Whoever is given a set gets its saved numbers and outcome, the names that it kept, and today's names. If it kept none, it gets today's in their place. It has a warning just when it's waiting and out of date.
-- A style's list of requests has each one that the user may see and no others, newest first. A dyer's or colorist's first screen is sent just those that aren't closed. Each has its saved aim and leeway, all of its answers and no others, and the status that NOTES.md gives. Which lots came later goes by the count at the end of a lot's id. A new lot is proved to get its house's next count, but that every saved lot has an earlier one is only tested.
-- A colorist, buyer or admin is told that a request is filled just when NOTES.md says that it is, and is given the lowest such set. A dyer is told so just when it isn't closed and one of its answers is locked. So a request is only ever marked as filled if an approved set has filled it. For a dyer, that relies on each locked lot being in an approved set of its style, which every change is proved to keep, and a start only tests. That the page folds away just the marked ones is only tested.
-- Whatever the sets and locks are, a request has the same status and answers. So being filled changes neither, and doesn't close it.
-- An answer that's marked as meeting a request, where the colorist is told of no change, is within today's tolerance of today's target and kept lots. It's also within tolerance of any such answer to another of that style's requests with the same kept lots.
-- For colorists, buyers and admins, a style is counted as having no buyer just when that account is disabled, has another role or has been removed. For a dyer, none ever is. That the query goes by the current accounts, and the notices that the page draws from it, are only tested.
+- A set's own screen is sent its saved readings, standard and outcome, and a warning just when it's waiting and out of date. It's also sent the style's, color's and dye houses' names, both as kept and as they are today. Who sent and decided it, when, and with what note, are proved to be saved, but **that the record shows them is only tested.** So are the lists of sets on a style's screen and the first screen.
+- A style's list of requests has each one that the user may see and no others, newest first. A dyer's or colorist's first screen is sent just those that aren't closed.
+- Each request has its saved aim and leeway, the status that NOTES.md gives, and all of its answers and no others. Each answer is rightly marked as meeting or missing the aim, but the distance beside it is only tested.
+- An answer has to have been entered after its request, which goes by a count of the house's lots. Each new lot is proved to get the next count. That the saved lots are counted in order is only tested.
+- If an answer meets a current request, it's within today's tolerance of today's target and kept lots. It's also within tolerance of any answer that meets another current request of that style with the same kept lots. A dyer's "Met" promises less, since they aren't told when a kept lot changes.
+- A request is only marked as filled if an approved set has filled it. A colorist, buyer or admin is always told, and is given the lowest such set. A dyer is told just when one of its answers is approved and it isn't closed. "Approved later" goes by the server's clock, so setting that back can fill a new request.
+- Being filled never closes a request, and changes neither its status nor its answers.
+- For colorists, buyers and admins, a style has no buyer just when that account is disabled, has another role or has been removed. A dyer is never told so. That this goes by today's accounts is only tested.
 
 **What a dyer can learn** (src/privacy.stet)
 
-- Take two books that differ in any way in other houses' lots, in those lots' locks, in sets, in which standards are locked, in other houses' requests, and in the lots that their own requests keep, so long as those give the same aim and leeway. A dyer gets the same answer or refusal from both, for any series of calls about styles, lots, sets and requests. So no count, id, order or message gives those away. A dyer is meant to learn that their own lot has been approved.
-- The one function that opens a saved lot for a user gives it just to colorists, buyers, admins and that house's dyers. The one that opens a set refuses every dyer. The one that opens a request gives a dyer only their own house's, with no kept lots.
-- A dyer's list of lots or of requests is found without passing over any other house's.
+- A dyer is meant to learn that a lot of their own has been approved, and their own requests' aims and leeways. Beyond that, no reply or refusal depends on another house's lots or requests, on a request's kept lots, on any set, or on whether a standard is locked. So no count, id, order or message gives those away, over any series of calls.
+- A saved lot can only be opened by colorists, buyers, admins and that house's dyers. No dyer can open a set. A dyer can open only their own house's requests, and gets no kept lots.
 
-The first covers the exports that privacy.stet lists, which are all but those for admins and for signing in. For `styles.without_buyer`, it covers the function that works out the answer, whatever the accounts are. It doesn't cover an export that's added later, a panic, or how long a reply takes.
-
-All of the server's proofs take the word of Stet's store and sign-in for what's saved and who is calling.
+The first covers the calls that privacy.stet lists, which today are all but those for admins and for signing in. It doesn't cover one that's added later, or how long a reply takes.
 
 ## What's checked as it runs
 
 - A set is tested against its standard whenever one is built, and so is the search's answer.
 - A request's aim and leeway are worked out again from its kept lots whenever one is built or loaded.
-- Rows that another release or a backup saved are tested when the server starts, and it won't start if an approval is no longer true or something is locked without one. Who saved those rows isn't checked.
+- Rows that another release or a backup saved are tested when the server starts, and it won't start if an approval is no longer true or something is locked without one. The proofs about locks rely on that test. Who saved those rows isn't checked.
 
 ## What's only tested
 
-- Everything on the page, including the tables, the drawings, pasting, printing, the first screen's order of requests, that no label in a plot hides another, and which lots the bench gives the search or keeps for a re-dye.
-- That the first screen's count of approved sets is right, and that its list of waiting sets has no others.
+- Everything on the page, including the tables, the drawings, pasting, printing, the first screen's order of requests and which it folds away, that no label in a plot hides another, and which lots the bench gives the search or keeps for a re-dye.
+- That the first screen's count of approved sets is right, and that it lists every waiting set and no others.
 - That the search finishes in time, on seven parts with forty lots each.
 - That an admin's proper requests are accepted, and that no request panics. The random search for a panic doesn't get every route to save a change, and `stet test` lists those that it misses. src/model.tests covers withdrawing a lot, renaming a house or a style, moving a dyer and changing roles, against a plain model. share/aiming.tests and src/redye_model.tests compare aims, answers, statuses and filling sets with models of their own.
 - That the running server tells a dyer nothing more, on any route, when another house enters, corrects or withdraws a lot, or a set is sent, approved, declined or taken back, or its buyer is disabled or given another role, or a rival's request is made or closed, or a set without its answers fills its own request.
-- That a dyer's calls don't slow down beside a rival's 4,000 lots and their sets and requests (test/timing.py). That only finds a call that takes twice as long. Finer timing isn't ruled out, as when a guess at a rival's lot id takes under a microsecond longer if it's right, or a save waits behind a rival's.
+- That a dyer's lists are found without passing over other houses' rows, so that their calls don't slow down beside a rival's 4,000 lots and their sets and requests (test/timing.py). That only finds a call that takes twice as long. Finer timing isn't ruled out, as when a guess at a rival's lot id takes under a microsecond longer if it's right, or a save waits behind a rival's.
 - That a book from before decisions kept names still starts, keeps an approval by a set's own sender, and takes a request (test/earlier_book.py).
 - Accounts, races between people, lost replies and restarts. test/season.py also runs 8,400 lots and 300 requests through the built server, and compares its verdicts with its own.
 
