@@ -41,3 +41,43 @@ I saw each of these. The first five are as NOTES.md or README.md says, but could
 - **What the claims permit:** in a scratch copy, `stet prove` passed with five mistakes planted together. They named the sender as the approver, dropped the outcomes from a style's list of sets, dropped a waiting set and the warnings from the first screen, measured an answer from the target, and walked rivals' requests to list a dyer's. The program has none of them, and README.md now says where those proofs stop.
 
 I didn't try fine timing, tampered rows, a real mail relay, or any browser but Chromium.
+
+## 2027-01-09, a second review, at f6ca7ea
+
+This one looked where the first didn't. I found one small bug, on the bench, and no wrong verdict, lost data or panic. The program hasn't changed since the first review, so its two bugs still stand.
+
+### Bug
+
+**1. The bench swaps a lot that the colorist picked for one that they didn't pick for that part.**
+
+- Input: in the ticket's book, Madder Mill enters cuffs M-2 at 45.25 and M-3 at 45.20, and then Indigo Works enters body A-2 at 45.10. The colorist picks A-2, K-1 and M-2. Madder Mill corrects M-2's part to Body. The bench says "Still to pick: cuffs", so the colorist picks M-3 and presses "Send to buyer".
+- Right answer: the set is A-2, K-1 and M-3. The colorist picked A-2 for the body, and nothing about A-2 changed.
+- What happened: set 1 was sent as body M-2, collar K-1 and cuffs M-3, so its body was another dye house's. The body's radio button had moved to M-2, with no message. The set did pass. Unlike the first review's point about the bench, the pick that's lost here is of a lot that nobody touched.
+
+### For the owner to decide
+
+I saw each of these, and the first matters most.
+
+- **Inviting a dyer again can make them a colorist, who sees every house's lots.** The only way to resend an invitation is "Invite someone", whose role starts as Colorist. I invited Pia as Indigo Works' dyer, and then gave that form just her name and address. She became a colorist, and the admin wasn't told that a role had been replaced. A dyer who was invited again in that way accepted, and could list Madder Mill's lots.
+- **The lot's dialog still marks a missed aim with red crosses.** Entering or correcting the ticket's case 5 lot, M-2 at 44.70, shows three, beside "The re-dye request allows ΔE 0.40 from its aim." It doesn't say "may still match". The ticket took the red off the style's screen because it read as a rejection, and here it comes before the dyer has saved the lot.
+- **Any search hides the first screen's requests,** even those of the style that it finds. Rule 19 says that none leaves the list unless it's closed or filled. Also, searching for "Harbor, Teal", as the links name it, says "No style matches that."
+- **An invitation that can't be delivered looks sent.** A relay refused one address, and couldn't take "şule@example.com". Both invitations were accepted, and stayed in the list as invited. Only the server's log said that their mail had been given up.
+- **A dyer who is moved while entering a lot saves it to their new house.** A lot and note that were typed at Indigo Works went into Madder Mill's list, with no question asked.
+- **Two styles can have the same name and color.** A second "Harbor, Teal" was accepted with a target of L\* 47 in place of 45. A dyer's two cards then have the same name, tolerance and buyer.
+- **A record's times have no time zone.** One approval read 4:17 PM in Dhaka and 2:17 AM in Los Angeles.
+- **Two corrections can merge into readings that nobody measured.** For M-1, one dyer pasted 44.40, -25.90, -10 while a colleague saved 45, -25, -10. The first was stopped once and shown the change. Pressing Save again stored 45, -25.90, -10.
+- **A paste's rows aren't checked.** Rows of three, two and four numbers were taken as nine readings, so the home light's L\* became the shop light's b\*.
+
+One more input for the first review's bug 2: "Ｃー１", with the long vowel mark that a Japanese keyboard gives for a dash, was accepted beside "C-1".
+
+### What I tried
+
+- **Mail, through a stand-in relay:** refused, deferred and hanging addresses among good ones, odd addresses, and a kill while the relay was down. None held up another, and all that could be delivered arrived after a restart.
+- **Storage:** a changed byte in the saved rows stopped the start. Writes that hit a limit on the file's size, or followed the folder being moved, were refused. All 625 lots that were saved before that limit outlasted a kill.
+- **Admins:** 60 races of two admins demoting each other always left one. ADMIN_EMAIL didn't promote a dyer's, an invited or a disabled address. A withdrawn buyer's style didn't pass to a new account at that address.
+- **Leaks:** a dyer's headers and live updates showed no count of others' changes. Over 12,000 calls, a right guess at a rival's lot id took about 0.2 µs longer than a wrong one, in a call of 41 µs. Nothing showed after signing out and going Back, or after a colorist became a dyer.
+- **Forms, in Chromium:** 20 ways to type a number in each of six locales, none misread. A session that ended under a dialog, a second account in another tab, and an approval pressed while offline for a few seconds and for over a minute.
+- **Tables and paper:** paging, sorting and searching with 60 sets and 65 lots, and a seven-part record printed to an A4 PDF in dark mode.
+- **Size:** a style with 140 requests and 1,400 answers opened in under two seconds.
+
+I didn't try a backup and restore, since this toolchain lacks what `stet deploy docker` needs to write out/backup. Nor did I try the table's filters, a relay with TLS or a login, or any browser but Chromium.
