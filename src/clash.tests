@@ -1,4 +1,4 @@
-// A book whose lots clash, for the scenes about re-dyes.
+// A book whose lots clash, for the scenes about re-dyes and picks.
 import calls { Edit }
 import server/scenarios { TestClient }
 import ../share/color { Readings }
@@ -31,6 +31,20 @@ pub fn set_up_clash(body: Readings = in_every_light(45.8), has_collar: Bool = tr
   }
 
   _ = add_lot(team.madder, "M-1", :cuffs, in_every_light(44.4))
+  team
+}
+
+// The ids of Madder Mill's cuffs M-2 and M-3, and of Indigo Works' body A-2.
+pub const m_2 = "H2-2"
+pub const m_3 = "H2-3"
+pub const a_2 = "H1-3"
+
+// The same book once it has lots that match. A-2 is the newest.
+pub fn set_up_choice() -> Team {
+  team = set_up_clash()
+  _ = add_lot(team.madder, "M-2", :cuffs, in_every_light(45.25))
+  _ = add_lot(team.madder, "M-3", :cuffs, in_every_light(45.2))
+  _ = add_lot(team.indigo, "A-2", :body, in_every_light(45.1))
   team
 }
 
