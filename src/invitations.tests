@@ -5,8 +5,10 @@ import ./account { mailed_code, signed_in }
 import ./clash { indigo_works, madder_mill, set_up_choice }
 import ./lots
 import ./main { play }
-import ./people { Job }
+import ./people { Job, change_job, id_of }
 import ./reset
+import ./roles { Role }
+import ./team { set_up }
 
 const already_invited =
   "That address is already invited with another role or dye house. Use Change role first."
@@ -91,5 +93,82 @@ test "a link is sent again for the job that they have now, and a withdrawal free
     invite_as(office, Job { role: :colorist })
     expect count_mails(since) == 4
     expect office.has_text(css("tbody tr", showing: "dyer@"), "Colorist")
+  })
+}
+
+// ## Against a plain model
+
+table Guest | spellings: [Str] {
+  dee       | ["dee@example.com", "Dee@example.com", "DEE@EXAMPLE.COM"]
+  eve       | ["eve@example.com", "eve@Example.com", "EVE@example.com"]
+}
+
+type Spelling = Int where 0 <= it <= 2
+
+// A dye house is sent with every role, as the form may.
+data Offer { role: Role, is_at_indigo: Bool }
+
+fn Offer.as_sent(self) -> Job {
+  Job { role: @role, house_id: if @is_at_indigo { indigo_works } else { madder_mill } }
+}
+
+fn Offer.as_listed(self) -> Job {
+  if @role is :dyer { @as_sent() } else { Job { role: @role } }
+}
+
+type Step = invite(Guest, Spelling, Offer) | change_role(Guest, Offer) | withdraw(Guest)
+
+// `jobs` has everyone who is invited.
+fn take_step(edit jobs: Map<Guest, Job>, step: Step) {
+  (admin, since) = (signed_in("admin"), checkpoint())
+  match step {
+    :invite(guest, spelling, offer) => {
+      inviting = Server.people.invite(guest.name, guest.spellings[spelling], offer.as_sent())
+      if jobs.get_or_insert(guest, offer.as_listed()) == offer.as_listed() {
+        admin.send(inviting)
+        expect count_mails(since) == 1
+      } else {
+        before = admin.send(Server.people.list())
+        expect admin.send(inviting) fails e and e.message == already_invited
+        expect count_mails(since) == 0 and admin.send(Server.people.list()) == before
+      }
+    }
+    :change_role(guest, offer) => if jobs.has(guest) {
+      change_job(guest.name, offer.as_sent())
+      jobs[guest] = offer.as_listed()
+    }
+    :withdraw(guest) => if jobs.swap_remove(guest) is not none {
+      admin.send(Server.people.withdraw(id_of(admin, guest.name)))
+    }
+  }
+
+  everyone = admin.send(Server.people.list())
+  for guest in Guest.all {
+    expect everyone.first_where(it => it.name == guest.name)?.job == jobs.get(guest)
+  }
+}
+
+test "only Change role changes the job of someone who is invited" (steps: [Step; 16])
+    with scenarios {
+  set_time_limit(5m)
+  play(() => {
+    _ = set_up()
+    var jobs = Map<Guest, Job>()
+    for step in steps { take_step(edit jobs, step) }
+  })
+}
+
+test "an invitation is resent just if it's for the same job, whichever that is" with scenarios {
+  set_time_limit(5m)
+  first = Offer { role: each(Role.all), is_at_indigo: true }
+  play(() => {
+    _ = set_up()
+    var jobs = Map<Guest, Job>()
+    take_step(edit jobs, :invite(:dee, 0, first))
+    for role in Role.all {
+      for is_at_indigo in [true, false] {
+        take_step(edit jobs, :invite(:dee, 1, Offer { role, is_at_indigo }))
+      }
+    }
   })
 }

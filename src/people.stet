@@ -68,6 +68,12 @@ data Invitation { name: UserName, email: Text, job: Job }
 
 Invitation is backend.Change {
   fn save(self, staff: Staff, edit db: State, edit tx: Tx) {
+    // Everyone who has an account has a name, and this changes nobody's role or house who had one.
+    claim before members.set_role(_, id, _, _, _) { (old db).names.row(id) is none }
+    claim every id: Text {
+      if (old db).names.row(id) is not none { db.employers.row(id) == (old db).employers.row(id) }
+    }
+
     member = password_reset.invite(edit tx, @email, members.as_staff(staff), database)
     _ = give_job(staff, edit db, edit tx, member.id, @job)
     db.names.put(member.id, @name)
