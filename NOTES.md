@@ -48,6 +48,10 @@
 19. No request leaves the first screen's list unless it's closed or filled.
 20. Being filled never closes a request, and changes neither its status nor its answers.
 
+### Invitations, picks and saving
+
+21. Inviting someone again never changes their role or dye house.
+
 ## Other rules that a user would notice
 
 - A style has a target for each light, and a lot is compared with the one for the same light. A buyer who has only one color can copy it to all three.
@@ -75,6 +79,7 @@
 - If the buyer drops a part from a style, its lots stay in the book but can't be picked.
 - Lots belong to the dye house and not to the dyer, so colleagues share them, and a dyer who moves leaves them behind. A dyer is told when one of their lots is approved, and nothing else about any set.
 - An admin can't enter lots, send sets or approve them, and can't change their own role.
+- "Invite someone" starts with no role chosen, and needs one. Inviting an invited address again, in capitals or not, sends a new link if the role and dye house are the ones that they have now. Otherwise nothing is changed or mailed: "That address is already invited with another role or dye house. Use Change role first."
 - A click outside a form's dialog doesn't close it. Cancel and Escape do, and discard what was typed.
 - Where lots' markers in a plot would overlap, each lot is a dot, with a line to its label nearby.
 - The closest set is the one whose widest gap is smallest. If there are too many sets to try, the bench says so.

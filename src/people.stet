@@ -29,6 +29,11 @@ pub fn add_first_admin() {
 // What someone does here. Only a dyer has a house.
 pub data Job { role: Role, house_id: Text? = none }
 
+// A form still sends the house that was chosen before its role was changed.
+fn Job.as_saved(self) -> Job {
+  if @role is :dyer { self } else { Job { role: @role } }
+}
+
 pub data Person {
   key id: Text,
   name: Text,
@@ -68,14 +73,22 @@ data Invitation { name: UserName, email: Text, job: Job }
 
 Invitation is backend.Change {
   fn save(self, staff: Staff, edit db: State, edit tx: Tx) {
-    // Everyone who has an account has a name, and this changes nobody's role or house who had one.
+    // Every account has a name, so these say that only a new one is given a role or a house.
     claim before members.set_role(_, id, _, _, _) { (old db).names.row(id) is none }
     claim every id: Text {
       if (old db).names.row(id) is not none { db.employers.row(id) == (old db).employers.row(id) }
     }
 
     member = password_reset.invite(edit tx, @email, members.as_staff(staff), database)
-    _ = give_job(staff, edit db, edit tx, member.id, @job)
+    if not db.names.has(member.id) {
+      _ = give_job(staff, edit db, edit tx, member.id, @job)
+    } else if job_of(db, member) != @job.as_saved() {
+      // This undoes the whole change, so their link still works and no other is mailed.
+      fail calls.invalid(
+        "That address is already invited with another role or dye house. Use Change role first."
+      )
+    }
+
     db.names.put(member.id, @name)
   }
 }
@@ -107,7 +120,7 @@ fn give_job(staff: Staff, edit db: State, edit tx: Tx, id: Str, job: Job) -> Job
   members.set_role(edit tx, id, job.role.rank(), members.as_staff(staff), database)
   if job.role is not :dyer {
     db.employers.remove(id)
-    return Job { role: job.role }
+    return job.as_saved()
   }
 
   house_id = job.house_id else ""

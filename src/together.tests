@@ -13,6 +13,7 @@ import ./houses
 import ./lots { Entry, add_lot, correct_readings, lot_as_seen }
 import ./main { play }
 import ./overview
+import ./people { Job }
 import ./redyes
 import ./sets { add_matching_lots, picks_of, send_set }
 import ./styles { Details }
@@ -183,6 +184,22 @@ test "a request is filled just if its answer's approval wins a race with its wit
       } else {
         expect replies.map(reply => reply.status()) == [400, 200] and filled == (none, none)
       }
+    })
+  })
+}
+
+test "of two invitations that race to give one address different jobs, exactly one wins"
+    with scenarios {
+  set_time_limit(5m)
+  play(() => {
+    admin = signed_in("admin")
+    jobs = [Job { role: :buyer }, Job { role: :colorist }]
+    simulate(only: [], () => {
+      replies =
+        tasks.map(jobs, job => admin.post_call(Server.people.invite("Dee", "dee@example.com", job)))
+      job = copy admin.send(Server.people.list()).first_where(it => it.name == "Dee")?.job
+      expect replies.map(reply => reply.status())
+        == if job == jobs[0] { [200, 400] } else { [400, 200] }
     })
   })
 }

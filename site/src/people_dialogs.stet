@@ -8,7 +8,7 @@ import ../../src/roles { Role }
 import ./layout { Field }
 
 pub view InviteDialog(all_houses: [House], on.close) {
-  var draft = Draft.of(Job { role: :colorist })
+  var draft = Draft<Job>.blank()
 
   <AlertDialog aria-label="Invite someone" on.close={on.close()}>
     <h2>"Invite someone"</h2>
@@ -55,16 +55,17 @@ pub view JobDialog(person: Person, all_houses: [House], on.close) {
 }
 
 view JobFields(edit job: Draft<Job>, all_houses: [House]) {
-  live role = @job.role.value() else Role.waiting
+  live role = @job.role.value()
 
   <label>
     "Role"
-    <select value={edit @job.role}>
+    <select value={edit @job.role} required>
+      if @role is none { <option value="">"Choose one"</option> }
       for choice in Role.all { <option value={choice.name}>{choice.label}</option> }
     </select>
   </label>
-  <p class="muted">{what_they_do(@role)}</p>
-  if @role is :dyer {
+  if @role is some(role) { <p class="muted">{what_they_do(role)}</p> }
+  if @role is some(:dyer) {
     <label>
       "Dye house"
       <select value={edit @job.house_id} required>
