@@ -4,8 +4,8 @@ import test_tabs { BrowserTab, css, wait }
 import server/scenarios { TestClient }
 import ../share/samples { in_every_light }
 import ../share/standard { Part }
-import ./clash { a_2, k_1, m_2, send_lots, set_up_choice }
-import ./lots { Entry, correct_readings, lot_as_seen }
+import ./clash { a_1, a_2, ask_for_redye, k_1, m_2, send_lots, set_up_choice }
+import ./lots { Entry, add_lot, correct_readings, lot_as_seen }
 import ./main { play }
 import ./sets
 import ./team { Team }
@@ -73,4 +73,96 @@ test "a set opens on the bench without a lot that's now for another part"
     tab.click("Open on the bench")
     expect picked(tab) == ["A-2", "K-1"] and tab.is_visible("Still to pick: cuffs.")
   })
+}
+
+// ## Against a plain model
+
+// Set 1 is A-2, K-1 and M-2. M-4 answers a request for the cuffs that keeps A-1 and K-1.
+table Lot | id: Str | code: Str | house: Str     | first_part: Part {
+  a_1     | a_1     | "A-1"     | "Indigo Works" | :body
+  a_2     | a_2     | "A-2"     | "Indigo Works" | :body
+  k_1     | k_1     | "K-1"     | "Indigo Works" | :collar
+  m_2     | m_2     | "M-2"     | "Madder Mill"  | :cuffs
+  m_4     | "H2-4"  | "M-4"     | "Madder Mill"  | :cuffs
+}
+
+const style_parts: [Part] = [:body, :collar, :cuffs]
+type WhichPart = Int where 0 <= it <= 2
+
+type Step =
+  | pick(Lot)
+  | correct(Lot, WhichPart)
+  | reload
+  | open_set
+  | open_answer
+  | open_earlier_link
+
+type Model { parts: Map<Lot, Part>, picks: Map<Part, Lot> = Map() }
+
+fn Model.picked(self) -> List<Lot> { style_parts.filter_map(part => copy @picks.get(part)) }
+
+fn Model.open(edit self, linked: [Lot]) {
+  @picks.clear()
+  for lot in linked {
+    if @parts.get(lot) == lot.first_part { @picks[lot.first_part] = lot }
+  }
+}
+
+fn take_step(edit model: Model, team: Team, tab: BrowserTab, step: Step) {
+  match step {
+    :pick(lot) => {
+      part = model.parts[lot]
+      tab.click("{part.label} lot {lot.code} from {lot.house}")
+      model.picks[part] = lot
+    }
+    :correct(lot, which) => {
+      part = style_parts[which]
+      correct_part(
+        if lot.house == "Indigo Works" { team.indigo } else { team.madder },
+        lot.id,
+        part,
+      )
+      model.parts[lot] = part
+      model.picks.retain((picked_for, it) => it != lot or picked_for == part)
+    }
+    :reload => tab.reload()
+    :open_set => {
+      tab.visit("/styles/1/sets/1")
+      tab.click("Open on the bench")
+      model.open([:a_2, :k_1, :m_2])
+    }
+    :open_answer => if model.parts[:m_4] is :cuffs {
+      tab.visit("/styles/1")
+      tab.click("Open M-4 on the bench")
+      model.open([:a_1, :k_1, :m_4])
+    }
+    :open_earlier_link =>
+      tab.visit("/styles/1/bench?picked={model.picked().map(lot => Text(lot.id)).join(",")}")
+  }
+}
+
+fn expect_same_as_model(steps: [Step]) {
+  play(() => {
+    team = set_up_choice()
+    _ = (send_lots(team, [a_2, k_1, m_2]), ask_for_redye(team))
+    _ = add_lot(team.madder, "M-4", :cuffs, in_every_light(45.25))
+    tab = team.colorist.open_tab("/styles/1/bench")
+    var model = Model { parts: Map.of(Lot.all, lot => (lot, lot.first_part)) }
+    for step in steps {
+      take_step(edit model, team, tab, step)
+      expect picked(tab) == model.picked().map(lot => Text(lot.code))
+    }
+  })
+}
+
+test "no correction picks a lot or unpicks another, however the bench was opened" (
+  steps: [Step; 16],
+) with scenarios, test_tabs {
+  set_time_limit(5m)
+  expect_same_as_model(List<Step>() + [Step.open_set] + steps)
+}
+
+test "a lot that's corrected back to its part isn't picked again" with scenarios, test_tabs {
+  opening = each(Step.reload, :open_set, :open_earlier_link)
+  expect_same_as_model([:pick(:m_2), opening, :correct(:m_2, 0), :correct(:m_2, 2), :reload])
 }
