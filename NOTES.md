@@ -51,6 +51,7 @@
 ### Invitations, picks and saving
 
 21. Inviting someone again never changes their role or dye house.
+22. No correction of a lot picks it on the bench, or unpicks another.
 
 ## Other rules that a user would notice
 
@@ -82,6 +83,8 @@
 - "Invite someone" starts with no role chosen, and needs one. Inviting an invited address again, in capitals or not, sends a new link if the role and dye house are the ones that they have now. Otherwise nothing is changed or mailed: "That address is already invited with another role or dye house. Use Change role first."
 - A click outside a form's dialog doesn't close it. Cancel and Escape do, and discard what was typed.
 - Where lots' markers in a plot would overlap, each lot is a dot, with a line to its label nearby.
+- A picked lot that's corrected to another part stops being picked, and every other part stays as it was. That also goes for a reload, and for links that open a set or an answer on the bench. Once the bench has shown that, correcting it back doesn't pick it again.
+- A link to the bench from before picks had parts takes each lot for the part that it has when the link is opened. If two are then for one part, neither is picked.
 - The closest set is the one whose widest gap is smallest. If there are too many sets to try, the bench says so.
 
 ### Asking for a re-dye

@@ -1,11 +1,11 @@
 // What's picked on the bench, once a dye house has corrected a lot's part.
-import calls { Edit }
+import calls { Edit, Seen }
 import test_tabs { BrowserTab, css, wait }
 import server/scenarios { TestClient }
 import ../share/samples { in_every_light }
 import ../share/standard { Part }
 import ./clash { a_1, a_2, ask_for_redye, k_1, m_2, send_lots, set_up_choice }
-import ./lots { Entry, add_lot, correct_readings, lot_as_seen }
+import ./lots { Entry, add_lot, correct_readings, lot_as_seen, withdraw_lot }
 import ./main { play }
 import ./sets
 import ./team { Team }
@@ -14,7 +14,7 @@ import ./team { Team }
 fn correct_part(dyer: TestClient, id: Str, part: Part) {
   entry = lot_as_seen(dyer, id).entry
   _ = dyer.send(Server.lots.correct(id, Edit.of(entry, Entry { ..entry, part })))
-  wait(15s)
+  wait(5s)
 }
 
 fn picked(tab: BrowserTab) -> List<Text> { tab.texts(css(".candidate:has(:checked) strong")) }
@@ -75,6 +75,65 @@ test "a set opens on the bench without a lot that's now for another part"
   })
 }
 
+test "a link from before picks had parts opens, and doesn't guess between two lots for one part"
+    with scenarios, test_tabs {
+  play(() => {
+    team = set_up_choice()
+    link = "/styles/1/bench?picked={a_2},{k_1},{m_2}"
+    tab = team.colorist.open_tab(link)
+    expect picked(tab) == ["A-2", "K-1", "M-2"]
+    correct_part(team.madder, m_2, :body)
+    tab.reload()
+    expect picked(tab) == ["A-2", "K-1"]
+    tab.visit(link)
+    expect picked(tab) == ["K-1"] and tab.is_visible("Still to pick: body, cuffs.")
+  })
+}
+
+test "a picked lot is back when it's restored, unless it was corrected to another part"
+    with scenarios, test_tabs {
+  play(() => {
+    team = set_up_choice()
+    tab = pick_on_bench(team, has_body: false)
+    part = each(Part.cuffs, :body)
+    withdraw_lot(team.madder, m_2)
+    correct_part(team.madder, m_2, part)
+    expect picked(tab) == ["K-1"]
+    team.madder.send(Server.lots.set_withdrawn(Seen.of(lot_as_seen(team.madder, m_2)), false))
+    wait(15s)
+    expect picked(tab) == if part is :cuffs { ["K-1", "M-2"] } else { ["K-1"] }
+  })
+}
+
+test "Back leaves the bench in one step, though its address has been rewritten"
+    with scenarios, test_tabs {
+  play(() => {
+    team = set_up_choice()
+    _ = send_lots(team, [a_2, k_1, m_2])
+    tab = team.colorist.open_tab("/styles/1/sets/1")
+    tab.click("Open on the bench")
+    correct_part(team.madder, m_2, :body)
+    tab.back()
+    expect tab.address() == "/styles/1/sets/1"
+    tab.forward()
+    expect picked(tab) == ["A-2", "K-1"]
+  })
+}
+
+test "a lot that's corrected while the colorist is on another screen isn't picked when they go back"
+    with scenarios, test_tabs {
+  play(() => {
+    team = set_up_choice()
+    tab = pick_on_bench(team)
+    tab.click("Harbor cardigan, Teal")
+    correct_part(team.madder, m_2, :body)
+    tab.back()
+    expect picked(tab) == ["A-2", "K-1"]
+    correct_part(team.madder, m_2, :cuffs)
+    expect picked(tab) == ["A-2", "K-1"]
+  })
+}
+
 // ## Against a plain model
 
 // Set 1 is A-2, K-1 and M-2. M-4 answers a request for the cuffs that keeps A-1 and K-1.
@@ -93,6 +152,7 @@ type Step =
   | pick(Lot)
   | correct(Lot, WhichPart)
   | reload
+  | leave_and_go_back
   | open_set
   | open_answer
   | open_earlier_link
@@ -126,6 +186,10 @@ fn take_step(edit model: Model, team: Team, tab: BrowserTab, step: Step) {
       model.picks.retain((picked_for, it) => it != lot or picked_for == part)
     }
     :reload => tab.reload()
+    :leave_and_go_back => {
+      tab.click("Harbor cardigan, Teal")
+      tab.back()
+    }
     :open_set => {
       tab.visit("/styles/1/sets/1")
       tab.click("Open on the bench")
@@ -163,6 +227,6 @@ test "no correction picks a lot or unpicks another, however the bench was opened
 }
 
 test "a lot that's corrected back to its part isn't picked again" with scenarios, test_tabs {
-  opening = each(Step.reload, :open_set, :open_earlier_link)
+  opening = each(Step.reload, :leave_and_go_back, :open_set, :open_earlier_link)
   expect_same_as_model([:pick(:m_2), opening, :correct(:m_2, 0), :correct(:m_2, 2), :reload])
 }

@@ -13,14 +13,14 @@ import ../../src/lots { Lot }
 import ../../src/redyes { Question }
 import ../../src/sets { ShownSet }
 import ../../src/styles
+import ./bench_address { lots_named, names_of }
 import ./distance_table { DistanceTable }
 import ./layout { Field, Shell }
 import ./light_booth { LightBooth }
 import ./lot_picker { LotPicker, as_pick }
 import ./redye_dialog { RedyeDialog }
 
-// `picked` has the lots' ids, separated by commas. It's in the address, so a set can be shared by a
-// link before it's sent.
+// `picked` is in the address, so a set can be shared by a link before it's sent.
 view BenchScreen(id: Int, edit picked: Text = "") at "/styles/{id}/bench" in Shell {
   live me = await Server.account.me()
   live style = await Server.styles.one(id)
@@ -28,13 +28,22 @@ view BenchScreen(id: Int, edit picked: Text = "") at "/styles/{id}/bench" in She
   live all_sets = await Server.sets.of_style(id)
   live wanted = @style.details.standard
   live available = @style_lots.filter(lot => not lot.is_withdrawn)
-  live picks = picks_among(@available, @wanted, @picked)
+  live named = lots_named(@picked, @style_lots)
+  live picks = picks_among(@named, @wanted)
   live is_partly_picked = 0 < @picks.size < @wanted.parts.size
   live earlier = earlier_set(@all_sets, @wanted, @picks)
   var question: Question? = none
 
+  // Once a lot has left the address, no later correction can bring it back. This also gives an
+  // earlier link's ids their parts.
+  task keep_address_current {
+    restart on @picked, @named
+
+    @picked = names_of(@named.map(lot => as_pick(lot)))
+  }
+
   fn choose(pick: Pick) {
-    @picked = ids_of(@picks.filter(other => other.part != pick.part) + [copy pick])
+    @picked = names_of(@picks.filter(other => other.part != pick.part) + [copy pick])
   }
 
   fn ask_about(part: Part) {
@@ -47,7 +56,7 @@ view BenchScreen(id: Int, edit picked: Text = "") at "/styles/{id}/bench" in She
     others =
       @available.map(lot => as_pick(lot)).filter(lot => not kept.any(it => it.part == lot.part))
     found = suggest(@wanted, kept + others)
-    if found.best is some(best) { @picked = ids_of(best) }
+    if found.best is some(best) { @picked = names_of(best) }
     if found.was_cut_short {
       toasts.show(
         "There were too many sets to try them all, so a better one may have been missed.",
@@ -110,15 +119,10 @@ view BenchScreen(id: Int, edit picked: Text = "") at "/styles/{id}/bench" in She
   }
 }
 
-pub fn ids_of(picks: [Pick]) -> Text { picks.map(pick => copy pick.lot_id).join(",") }
-
-// At most one lot for each part, in the standard's order. Ids that no longer fit are left out.
-fn picks_among(available: [Lot], wanted: Standard, picked: Str) -> List<Pick> {
-  ids = picked.split(',').list()
+// In the standard's order. A lot that's withdrawn, or whose part was dropped, is left out.
+fn picks_among(named: [Lot], wanted: Standard) -> List<Pick> {
   wanted.parts.filter_map(part => {
-    available
-      .first_where(lot => lot.entry.part == part and ids.has(lot.id))
-      .map(lot => as_pick(lot))
+    named.first_where(lot => lot.entry.part == part and not lot.is_withdrawn).map(lot => as_pick(lot))
   })
 }
 

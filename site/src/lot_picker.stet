@@ -23,13 +23,17 @@ pub view LotPicker(
     .filter(lot => lot.entry.part == part)
     .sorted_by(lot => worst_distance(wanted.target, lot.entry.readings))
 
+  // After Back or a reload, the page repeats a click on a row that it knows, even one that only
+  // appears later. That would pick a lot when it's corrected, so each visit has rows of its own.
+  var visit = Random.below(1 << 50)
+
   <fieldset class="picker">
     <legend><strong>{part.label}</strong><small>"ΔE to target, in the worst light"</small></legend>
     if @candidates.is_empty() {
       <p class="muted">"No dye house has a lot for this part yet."</p>
     }
     <div class="candidates">
-      for lot in @candidates {
+      for lot in @candidates key "{@visit} {lot.id}" {
         <Candidate lot={lot} picks={picks} wanted={wanted} on.pick={on.pick(as_pick(lot))}/>
       }
     </div>

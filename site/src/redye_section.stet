@@ -2,9 +2,9 @@
 import locale
 import widgets/dialog
 import ../../src/account { Me }
-import ../../src/lots { Lot }
 import ../../src/redyes { Answer, Filled, ShownRedye, Status }
 import ./aim_card { AimCard }
+import ./bench_address { name_of }
 import ./gauge { Distance }
 import ./redye_dialog { kept_lots }
 
@@ -26,16 +26,16 @@ pub view FilledBy(style_id: Int, filled: Filled) {
   </p>
 }
 
-pub view RedyeSection(all: [ShownRedye], style_lots: [Lot], me: Me) {
+pub view RedyeSection(all: [ShownRedye], me: Me) {
   <section>
     <h2>"Re-dye requests"</h2>
     for redye in all {
-      <RedyeCard redye={redye} style_lots={style_lots} me={me}/>
+      <RedyeCard redye={redye} me={me}/>
     }
   </section>
 }
 
-view RedyeCard(redye: ShownRedye, style_lots: [Lot], me: Me) {
+view RedyeCard(redye: ShownRedye, me: Me) {
   live sees_all = me.allowed.has(:see_all_lots)
 
   <article class="card redye">
@@ -59,7 +59,7 @@ view RedyeCard(redye: ShownRedye, style_lots: [Lot], me: Me) {
       <p class="row answer">
         if @sees_all {
           <a
-            href="/styles/{redye.style_id}/bench?picked={picked_with(answer, redye, style_lots)}"
+            href="/styles/{redye.style_id}/bench?picked={picked_with(answer, redye)}"
             aria-label="Open {answer.code} on the bench"
           >
             {answer.code}
@@ -80,12 +80,9 @@ view RedyeCard(redye: ShownRedye, style_lots: [Lot], me: Me) {
   </article>
 }
 
-// A kept lot that has since been corrected to the answer's part would take its place on the bench.
-fn picked_with(answer: Answer, redye: ShownRedye, style_lots: [Lot]) -> Text {
-  kept = redye.kept
-    .map(pick => copy pick.lot_id)
-    .filter(id => style_lots.first_where(lot => lot.id == id)?.entry.part != redye.part)
-  (kept + [copy answer.lot_id]).join(",")
+fn picked_with(answer: Answer, redye: ShownRedye) -> Text {
+  kept = redye.kept.map(pick => name_of(pick.part, pick.lot_id))
+  (kept + [name_of(redye.part, answer.lot_id)]).join(",")
 }
 
 pub view CloseButton(redye: ShownRedye) {

@@ -38,7 +38,7 @@ view StyleScreen(id: Int) at "/styles/{id}" in Shell {
     <SetsSection style_id={id} may_send={@me.allowed.has(:send_sets)}/>
   }
   if not @all_redyes.is_empty() {
-    <RedyeSection all={@all_redyes} style_lots={@style_lots} me={@me}/>
+    <RedyeSection all={@all_redyes} me={@me}/>
   }
   <LotsSection
     style={@style}
