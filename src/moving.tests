@@ -1,0 +1,65 @@
+// A dyer whom an admin moves to another dye house while they're typing a lot.
+import calls { Edit }
+import test_tabs { BrowserTab, wait }
+import server/scenarios
+import ../share/standard { Part }
+import ./account { signed_in }
+import ./clash { indigo_works, madder_mill, set_up_choice }
+import ./houses
+import ./lots
+import ./main { play }
+import ./people { Job, change_job }
+import ./styles { type_lab }
+import ./team { Team }
+
+const moved =
+  "You've been moved to another dye house since you opened this form. Nothing was saved."
+
+fn type_lot(tab: BrowserTab, code: Str, part: Part) {
+  tab.click("Enter a lot")
+  tab.type("Lot number", code)
+  tab.type("For part", part.name)
+  for light in ["Daylight", "Shop light", "Home light"] { type_lab(tab, light, "45", "-25", "-10") }
+  tab.type("Note", "Our own recipe")
+}
+
+fn move_dyer(house_id: Str) { change_job("Ines", Job { role: :dyer, house_id }) }
+
+// The lots that were entered after the six that the book starts with.
+fn new_lots(team: Team) -> List<Text> {
+  team.colorist.send(Server.lots.of_style(1))[6..].map(lot => "{lot.entry.code} at {lot.house}")
+}
+
+test "a lot that was typed before a move is saved to neither house" with scenarios, test_tabs {
+  is_offline = each(false, true)
+  play(() => {
+    team = set_up_choice()
+    tab = team.indigo.open_tab("/styles/1")
+    type_lot(tab, "A-3", :body)
+    if is_offline { tab.set_network(:offline) }
+    move_dyer(madder_mill)
+    wait(5s)
+    tab.set_network(:ok)
+    for _ in 0..2 {
+      tab.click("Save lot")
+      expect new_lots(team) == [] and tab.is_visible(moved)
+    }
+
+    tab.click("Cancel")
+    type_lot(tab, "M-4", :cuffs)
+    tab.click("Save lot")
+    expect new_lots(team) == ["M-4 at Madder Mill"]
+  })
+}
+
+test "a dye house that's only renamed still gets the lot" with scenarios, test_tabs {
+  play(() => {
+    team = set_up_choice()
+    tab = team.indigo.open_tab("/styles/1")
+    type_lot(tab, "A-3", :body)
+    _ = signed_in("admin").send(Server.houses.rename(indigo_works, Edit.of("Indigo Works", "Woad")))
+    wait(5s)
+    tab.click("Save lot")
+    expect new_lots(team) == ["A-3 at Woad"]
+  })
+}
