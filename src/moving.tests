@@ -17,6 +17,7 @@ const moved =
 
 fn type_lot(tab: BrowserTab, code: Str, part: Part) {
   tab.click("Enter a lot")
+  expect tab.value("Lot number") == "" and tab.value("Note") == ""
   tab.type("Lot number", code)
   tab.type("For part", part.name)
   for light in ["Daylight", "Shop light", "Home light"] { type_lab(tab, light, "45", "-25", "-10") }
@@ -62,4 +63,62 @@ test "a dye house that's only renamed still gets the lot" with scenarios, test_t
     tab.click("Save lot")
     expect new_lots(team) == ["A-3 at Woad"]
   })
+}
+
+// ## Against a plain model
+
+table House | id: Str      | label: Str {
+  indigo    | indigo_works | "Indigo Works"
+  madder    | madder_mill  | "Madder Mill"
+}
+
+// A lot is typed before each step, unless one is already in the form.
+type Step = move(House) | save | cancel | reload | go_back_and_forward
+
+fn expect_same_as_model(steps: [Step]) {
+  play(() => {
+    team = set_up_choice()
+    tab = team.indigo.open_tab("/")
+    tab.click("Harbor cardigan, Teal")
+    var house = House.indigo, typed: (Text, House)? = none, saved = List<Text>()
+    for number, step in steps {
+      if typed is none { type_lot(tab, "L-{number}", :body) }
+      (code, typed_for) = typed.take() else ("L-{number}", house)
+      match step {
+        :move(to) => {
+          move_dyer(to.id)
+          wait(5s)
+          (house, typed) = (to, (code, typed_for))
+        }
+        :save => {
+          tab.click("Save lot")
+          expect tab.is_visible(moved) == (house != typed_for)
+          if house == typed_for {
+            saved.push("{code} at {typed_for.label}")
+          } else {
+            typed = (code, typed_for)
+          }
+        }
+        :cancel => tab.click("Cancel")
+        :reload => tab.reload()
+        :go_back_and_forward => {
+          tab.back()
+          tab.forward()
+        }
+      }
+
+      expect new_lots(team) == saved
+    }
+  })
+}
+
+test "a lot is saved only to the house for which it was typed" (steps: [Step; 10])
+    with scenarios, test_tabs {
+  set_time_limit(5m)
+  expect_same_as_model(steps)
+}
+
+test "what was typed before a move doesn't come back in a later form" with scenarios, test_tabs {
+  leaving = each(Step.cancel, :reload, :go_back_and_forward, :move(:indigo))
+  expect_same_as_model([:move(:madder), :save, leaving, :save])
 }
