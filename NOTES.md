@@ -52,6 +52,7 @@
 
 21. Inviting someone again never changes their role or dye house.
 22. No correction of a lot picks it on the bench, or unpicks another.
+23. A lot is saved only to the dye house for which it was typed.
 
 ## Other rules that a user would notice
 
@@ -79,6 +80,7 @@
 - A style itself goes on naming a buyer who has left, or nobody if their invitation was withdrawn, until it's handed over.
 - If the buyer drops a part from a style, its lots stay in the book but can't be picked.
 - Lots belong to the dye house and not to the dyer, so colleagues share them, and a dyer who moves leaves them behind. A dyer is told when one of their lots is approved, and nothing else about any set.
+- If a dyer's house isn't the one that they had when they opened "Enter a lot", Save is refused however often it's pressed: "You've been moved to another dye house since you opened this form. Nothing was saved." Renaming their house isn't a move.
 - An admin can't enter lots, send sets or approve them, and can't change their own role.
 - "Invite someone" starts with no role chosen, and needs one. Inviting an invited address again, in capitals or not, sends a new link if the role and dye house are the ones that they have now. Otherwise nothing is changed or mailed: "That address is already invited with another role or dye house. Use Change role first."
 - A click outside a form's dialog doesn't close it. Cancel and Escape do, and discard what was typed.

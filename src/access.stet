@@ -113,6 +113,15 @@ pub fn own_house(db: State, user: User) -> Text {
   house_of(db, user) else fail calls.forbidden("Ask an admin to say which dye house you work for.")
 }
 
+// Refuses anyone but a dyer who still works for the house that they opened a form for.
+pub fn check_still_works_for(db: State, user: User, house_id: Str) {
+  if own_house(db, user) != house_id {
+    fail calls.forbidden(
+      "You've been moved to another dye house since you opened this form. Nothing was saved."
+    )
+  }
+}
+
 // Returns the user's house and one of its unlocked lots. Another house's gets the same refusal as
 // one that doesn't exist.
 pub fn lot_to_change(db: State, user: User, id: Str) -> (Text, Lot) {

@@ -65,9 +65,12 @@ test "a dye house can't tell that another has entered a lot" with scenarios {
     _ = worlds.secretly(
       owner: team.indigo,
       outsiders: [copy team.madder, anonymous()],
-      () => team.indigo.post_call(Server.lots.add(1, entry)),
+      () => team.indigo.post_call(Server.lots.add(1, indigo_works, entry)),
     )
-    _ = team.madder.post_call(Server.lots.add(1, entry))
+    for house_id in [madder_mill, indigo_works] {
+      _ = team.madder.post_call(Server.lots.add(1, house_id, entry))
+    }
+
     _ = team.madder.post_call(Server.lots.correct("H1-1", Edit.of(entry, entry)))
     try_others_work(team, [])
   })
@@ -198,7 +201,7 @@ test "a dye house can't tell apart two books that give it the same aim" with sce
     _ = worlds.secretly_either(
       owner: team.colorist,
       outsiders: [copy team.madder, anonymous()],
-      () => team.indigo.post_call(Server.lots.add(1, collar)),
+      () => team.indigo.post_call(Server.lots.add(1, indigo_works, collar)),
       () => {
         correct_readings(team.indigo, a_1, in_every_light(45.77, -24.96, -10.05))
         _ = ask_for_redye(team, indigo_works, :collar, [a_1])
@@ -338,12 +341,12 @@ fn work_on_a_style(
   style_id = buyer.send(Server.styles.add(cardigan))
   _ = buyer.send(Server.styles.update(style_id, Edit.of(cardigan, cardigan)))
   spare = Entry { code: label("{name} spare"), part: :body, readings: teal }
-  spare_id = dyer.send(Server.lots.add(style_id, spare))
+  spare_id = dyer.send(Server.lots.add(style_id, house_id, spare))
   _ = dyer.send(Server.lots.correct(spare_id, Edit.of(spare, Entry { ..spare, part: :cuffs })))
 
   code = label("{name} 1")
   picks = teal_standard.parts.map(part => {
-    lot_id = dyer.send(Server.lots.add(style_id, Entry { code, part, readings: teal }))
+    lot_id = dyer.send(Server.lots.add(style_id, house_id, Entry { code, part, readings: teal }))
     Pick { part, lot_id, code, readings: teal }
   })
 

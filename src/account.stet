@@ -13,13 +13,15 @@ pub type UserName = state.UserName
 pub fn name_of(db: State, user_id: Str) -> Text { db.names.get(user_id) else "" }
 
 // `title` is their role, or a dyer's house.
-pub data Me { name: Text, title: Text, allowed: List<Action> }
+pub data Me { name: Text, title: Text, house_id: Text?, allowed: List<Action> }
 
 export query me(user: User, db: State) -> Me {
-  house = access.house_of(db, user).map(id => houses.name_of(db, id))
+  house_id = access.house_of(db, user)
+  house = house_id.map(id => houses.name_of(db, id))
   Me {
     name: name_of(db, user.id),
     title: house else Text(roles.with_rank(user.role).label),
+    house_id,
     allowed: Action.all.filter(action => access.allows(user, action)),
   }
 }

@@ -62,7 +62,7 @@ test "only a later lot of that house, style and part is an answer" with scenario
     correct_readings(team.madder, m_1, at_the_aim)
     collar = add_lot(team.madder, "M-10", :collar, at_the_aim)
     cuffs = Entry { code: "M-10", part: :cuffs, readings: at_the_aim }
-    _ = team.madder.send(Server.lots.add(other_style, cuffs))
+    _ = team.madder.send(Server.lots.add(other_style, madder_mill, cuffs))
     expect statuses(team) == (:open, :open) and answers(team.colorist) == [[]]
 
     _ = team.madder.send(

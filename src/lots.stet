@@ -147,24 +147,33 @@ spec fn may_change(db: State, user: User, id: Str) -> Bool {
   is_own_lot(db, user, id) and db.locks.row(id) is none
 }
 
-export mutation add(user: User, edit db: State, edit tx: Tx, style_id: Int, entry: Entry) -> Text {
+// `house_id` is the house that the dyer had when they opened the form.
+export mutation add(
+  user: User,
+  edit db: State,
+  edit tx: Tx,
+  style_id: Int,
+  house_id: Text,
+  entry: Entry,
+) -> Text {
   claim succeeds
     == (has_role(user, :dyer)
-      and (old db).employers.row(user.id) is not none
+      and (old db).employers.row(user.id) == house_id
       and fits(old db, user, style_id, entry, none))
   claim if succeeds {
     as_listed(db, user, style_id, result) is some(listed)
+      and listed.house_id == house_id
       and listed.entry == entry
       and not listed.is_withdrawn
       and (old db).lots.row(result) is none
       and db.lots.differs_only_at((old db).lots, result)
   }
 
-  claim if succeeds and (old db).employers.row(user.id) is some(house_id) {
+  claim if succeeds {
     place_of(result) == (old db).lots.count_by(it => it.house, house_id) + 1
   }
 
-  house_id = access.own_house(db, user)
+  access.check_still_works_for(db, user, house_id)
 
   // Each house has its own count, so that a gap in the ids can't tell it of another's lots.
   id = "{house_id}-{db.lots.count_by(it => it.house, house_id) + 1}"

@@ -9,9 +9,10 @@ import ./sets { add_matching_lots, send_set }
 import ./styles { type_lab }
 import ./team { set_up }
 
-// Adds a lot to style 1, and returns its id.
+// Adds a lot to style 1 for the dyer's own house, and returns its id.
 pub fn add_lot(dyer: TestClient, code: Label, part: Part, readings: Readings = teal) -> Text {
-  dyer.send(Server.lots.add(1, Entry { code, part, readings }))
+  house_id = dyer.send(Server.account.me()).house_id else "H1"  // for a test of a refusal
+  dyer.send(Server.lots.add(1, house_id, Entry { code, part, readings }))
 }
 
 pub fn lot_as_seen(person: TestClient, id: Str) -> Lot {
@@ -103,7 +104,7 @@ test "a lot has to be for a style that exists, and one of its parts" with scenar
     dyer = set_up().indigo
     expect add_lot(dyer, "A-1", :collar) fails e and e.message.contains("doesn't need that part")
     entry = Entry { code: "A-1", part: :body, readings: teal }
-    expect dyer.send(Server.lots.add(2, entry)) fails e and e.kind is :not_found
+    expect dyer.send(Server.lots.add(2, "H1", entry)) fails e and e.kind is :not_found
   })
 }
 

@@ -9,7 +9,6 @@ import ./houses
 import ./lots
 import ./main { play }
 import ./people { Job, change_job }
-import ./styles { type_lab }
 import ./team { Team }
 
 const moved =
@@ -20,7 +19,7 @@ fn type_lot(tab: BrowserTab, code: Str, part: Part) {
   expect tab.value("Lot number") == "" and tab.value("Note") == ""
   tab.type("Lot number", code)
   tab.type("For part", part.name)
-  for light in ["Daylight", "Shop light", "Home light"] { type_lab(tab, light, "45", "-25", "-10") }
+  tab.paste("Daylight L*", "45 -25 -10\n".repeat(3))
   tab.type("Note", "Our own recipe")
 }
 
@@ -73,12 +72,12 @@ table House | id: Str      | label: Str {
 }
 
 // A lot is typed before each step, unless one is already in the form.
-type Step = move(House) | save | cancel | reload | go_back_and_forward
+type Step = move(House) | save | cancel | reload | go_back_and_forward | open_another_tab
 
 fn expect_same_as_model(steps: [Step]) {
   play(() => {
     team = set_up_choice()
-    tab = team.indigo.open_tab("/")
+    var tab = team.indigo.open_tab("/")
     tab.click("Harbor cardigan, Teal")
     var house = House.indigo, typed: (Text, House)? = none, saved = List<Text>()
     for number, step in steps {
@@ -105,6 +104,11 @@ fn expect_same_as_model(steps: [Step]) {
           tab.back()
           tab.forward()
         }
+        :open_another_tab => {
+          tab.close()
+          tab = team.indigo.open_tab("/")
+          tab.click("Harbor cardigan, Teal")
+        }
       }
 
       expect new_lots(team) == saved
@@ -118,7 +122,8 @@ test "a lot is saved only to the house for which it was typed" (steps: [Step; 10
   expect_same_as_model(steps)
 }
 
-test "what was typed before a move doesn't come back in a later form" with scenarios, test_tabs {
-  leaving = each(Step.cancel, :reload, :go_back_and_forward, :move(:indigo))
+test "what was refused isn't in a later form, and is only saved if its dyer is moved back"
+    with scenarios, test_tabs {
+  leaving = each(Step.cancel, :reload, :go_back_and_forward, :open_another_tab, :move(:indigo))
   expect_same_as_model([:move(:madder), :save, leaving, :save])
 }

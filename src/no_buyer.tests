@@ -89,7 +89,7 @@ fn send_set_to(buyer: TestClient, team: Team) {
   style_id = buyer.send(Server.styles.add(Details { ..cardigan, name: "Dock jumper" }))
   picks = teal_standard.parts.map(part => {
     lot_id =
-      team.indigo.send(Server.lots.add(style_id, Entry { code: "D-1", part, readings: teal }))
+      team.indigo.send(Server.lots.add(style_id, "H1", Entry { code: "D-1", part, readings: teal }))
     Pick { part, lot_id, code: "D-1", readings: teal }
   })
 

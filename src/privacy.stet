@@ -197,6 +197,7 @@ pub fn entering_reveals_nothing(
   edit tx: Tx,
   dyer: User,
   style_id: Int,
+  house_id: Text,
   entry: Entry,
 ) -> ProofOnly<Bool> fails nothing {
   proved require look_alike(one, other, dyer)
@@ -208,7 +209,7 @@ pub fn entering_reveals_nothing(
     edit one,
     edit other,
     dyer,
-    db => lots.add(dyer, edit db, edit tx, style_id, entry),
+    db => lots.add(dyer, edit db, edit tx, style_id, house_id, entry),
   )
 }
 

@@ -77,7 +77,7 @@ test "a colorist can't get a set through by making up its numbers or its lots" w
     picks = picks_of(team, add_matching_lots(team))
     _ = team.buyer.send(Server.styles.add(cardigan))
     entry = lots.Entry { code: "B-1", part: :body, readings: picks[0].readings }
-    other_styles = team.indigo.send(Server.lots.add(2, entry))
+    other_styles = team.indigo.send(Server.lots.add(2, "H1", entry))
     for (forged, reason) in [
       (Pick { ..picks[0], readings: teal }, "Body lot B-1 has been corrected."),
       (Pick { ..picks[1], part: :body }, "Body lot C-1 has been corrected."),

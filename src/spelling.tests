@@ -46,7 +46,7 @@ test "however a name is spelled, it can't be entered twice or given to another" 
 
     other = Entry { code: "Other", part: :body, readings: teal }
     renumbering = Edit.of(other, Entry { ..other, code: second })
-    other_id = dyer.send(Server.lots.add(1, other))
+    other_id = dyer.send(Server.lots.add(1, "H1", other))
     expect add_lot(dyer, second, :body) fails e and e.message.contains("already entered")
     expect dyer.send(Server.lots.correct(other_id, renumbering)) fails e
       and e.message.contains("already entered")

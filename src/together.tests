@@ -13,7 +13,7 @@ import ./houses
 import ./lots { Entry, add_lot, correct_readings, lot_as_seen }
 import ./main { play }
 import ./overview
-import ./people { Job }
+import ./people { Job, id_of }
 import ./redyes
 import ./sets { add_matching_lots, picks_of, send_set }
 import ./styles { Details }
@@ -153,7 +153,7 @@ test "a lot that races with a closing and a new request answers at most one of t
       replies = tasks.map_index(3, i => match i {
         0 => team.colorist.post_call(closing)
         1 => team.colorist.post_call(asking)
-        else => team.madder.post_call(Server.lots.add(1, cuffs))
+        else => team.madder.post_call(Server.lots.add(1, madder_mill, cuffs))
       })
 
       all = redyes_seen_by(team.madder)
@@ -200,6 +200,26 @@ test "of two invitations that race to give one address different jobs, exactly o
       job = copy admin.send(Server.people.list()).first_where(it => it.name == "Dee")?.job
       expect replies.map(reply => reply.status())
         == if job == jobs[0] { [200, 400] } else { [400, 200] }
+    })
+  })
+}
+
+test "a lot that races with its dyer's move goes to their old house or nowhere" with scenarios {
+  set_time_limit(5m)
+  play(() => {
+    (team, admin) = (set_up(), signed_in("admin"))
+    move = Edit.of(Job { role: :dyer, house_id: "H1" }, Job { role: :dyer, house_id: "H2" })
+    moving = Server.people.set_job(id_of(admin, "Ines"), move)
+    adding = Server.lots.add(1, "H1", Entry { code: "A-1", part: :body, readings: red_at_home(0) })
+    simulate(only: [], () => {
+      replies = tasks.map_index(2, i => {
+        if i == 0 { admin.post_call(moving) } else { team.indigo.post_call(adding) }
+      })
+
+      owners = team.colorist.send(Server.lots.of_style(1)).map(lot => copy lot.house_id)
+      expect replies.map(reply => reply.status())
+        == if owners.is_empty() { [200, 403] } else { [200, 200] }
+      expect owners.all(it => it == "H1")
     })
   })
 }

@@ -19,7 +19,7 @@ def ask_for_redye(server):
     question = {"part": "cuffs", "standard": standard, "kept": []}
     server.invite("cora", "colorist").call("redyes/ask", style_id=1, question=question, house_id="H1")
     entry = {"code": "Re-dyed", "part": "cuffs", "readings": standard["target"]}
-    Person(server.url, "ines@example.com").sign_in().call("lots/add", style_id=1, entry=entry)
+    Person(server.url, "ines@example.com").sign_in().call("lots/add", style_id=1, house_id="H1", entry=entry)
 
 
 def main():

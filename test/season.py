@@ -30,7 +30,7 @@ def work_on_style(number, buyer, colorist, dyer):
     for batch in range(LOTS_PER_PART):
         colors = [[[n + random.randint(-40, 40) for n in lab] for lab in target] for _ in PARTS]
         entries = [{"code": f"L-{batch}", "part": part, "readings": readings(color)} for part, color in zip(PARTS, colors)]
-        picks = [entry | {"lot_id": dyer.call("lots/add", style_id=style_id, entry=entry)} for entry in entries]
+        picks = [it | {"lot_id": dyer.call("lots/add", style_id=style_id, house_id="H1", entry=it)} for it in entries]
         try:
             sent = colorist.call("sets/send", style_id=style_id, standard=standard, picks=picks)
         except urllib.error.HTTPError as refusal:

@@ -25,17 +25,17 @@ def set_up(server, rival_lots):
     dyer, rival = server.invite("ines", "dyer", "Indigo"), server.invite("matt", "dyer", "Madder")
     buyer.call("styles/add", details=DETAILS)
     for code in ["I-1", "I-2"]:
-        dyer.call("lots/add", style_id=1, entry=entry(code))
+        dyer.call("lots/add", style_id=1, house_id="H1", entry=entry(code))
     for batch in range(rival_lots // len(PARTS)):
         entries = [entry(f"M-{batch}", part) for part in PARTS]
-        picks = [it | {"lot_id": rival.call("lots/add", style_id=1, entry=it)} for it in entries]
+        picks = [it | {"lot_id": rival.call("lots/add", style_id=1, house_id="H2", entry=it)} for it in entries]
         question = QUESTION | {"kept": picks[1:]}
         asked = colorist.call("redyes/ask", style_id=1, question=question, house_id="H2")
         colorist.call("redyes/close", style_id=1, house_id="H2", number=asked)
         number = colorist.call("sets/send", style_id=1, standard=STANDARD, picks=picks)
         buyer.call("decisions/approve", style_id=1, number=number)
     kept = entry("M-kept", "cuffs")
-    kept["lot_id"] = rival.call("lots/add", style_id=1, entry=kept)
+    kept["lot_id"] = rival.call("lots/add", style_id=1, house_id="H2", entry=kept)
     colorist.call("redyes/ask", style_id=1, question=QUESTION | {"kept": [kept]}, house_id="H1")
     return dyer
 
@@ -62,7 +62,8 @@ def calls(own_lot):
         ("styles/add", {"details": DETAILS}, 403),
         ("styles/update", {"id": 1, "change": {"was": DETAILS, "now": DETAILS}}, 403),
         ("lots/of_style", {"style_id": 1}, 200),
-        ("lots/add", {"style_id": 1, "entry": entry("I-1")}, 400),
+        ("lots/add", {"style_id": 1, "house_id": "H1", "entry": entry("I-1")}, 400),
+        ("lots/add", {"style_id": 1, "house_id": "H2", "entry": entry("M-0")}, 403),
         ("lots/correct", {"id": own_lot["id"], "change": renumbering}, 400),
         ("lots/set_withdrawn", {"seen": own_lot | {"house": "Old"}, "is_withdrawn": True}, 400),
         ("sets/of_style", {"style_id": 1}, 403),

@@ -11,7 +11,8 @@ import ./gauge { Distance }
 import ./layout { Field }
 import ./readings_fields { ReadingsFields }
 
-pub view NewLotDialog(style_id: Int, wanted: Standard, all_redyes: [ShownRedye], on.close) {
+// `house_id` is the dyer's house when this opened, and doesn't follow a move.
+pub view NewLotDialog(style_id: Int, house_id: Text, wanted: Standard, all_redyes: [ShownRedye], on.close) {
   var draft =
     Draft<Entry>.blank().preset((edit new) => new.part.set(wanted.parts.first() else Part.body))
 
@@ -21,7 +22,7 @@ pub view NewLotDialog(style_id: Int, wanted: Standard, all_redyes: [ShownRedye],
       edits={edit @draft}
       key={style_id}
       on.submit={
-        _ = await Server.lots.add(style_id, form)
+        _ = await Server.lots.add(style_id, house_id, form)
         toasts.show("The lot is in the book.", kind: :success)
         on.close()
       }

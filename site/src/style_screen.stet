@@ -44,7 +44,7 @@ view StyleScreen(id: Int) at "/styles/{id}" in Shell {
     style={@style}
     style_lots={@style_lots}
     all_redyes={@all_redyes}
-    is_dyer={@me.allowed.has(:enter_lots)}
+    own_house_id={@me.house_id}
   />
 }
 
@@ -69,36 +69,38 @@ view SetsSection(style_id: Int, may_send: Bool) {
   </section>
 }
 
-view LotsSection(style: Style, style_lots: List<Lot>, all_redyes: [ShownRedye], is_dyer: Bool) {
+view LotsSection(style: Style, style_lots: List<Lot>, all_redyes: [ShownRedye], own_house_id: Text?) {
   live wanted = style.details.standard
-  var is_adding = false
+  live is_dyer = own_house_id is not none
+  var adding_for: Text? = none
 
   <section>
     <header>
       <h2>
-        if is_dyer { "Your lots" } else { "Lots" }
+        if @is_dyer { "Your lots" } else { "Lots" }
       </h2>
-      if is_dyer {
-        <button class="primary" on.click={@is_adding = true}>
+      if @is_dyer {
+        <button class="primary" on.click={@adding_for = own_house_id}>
           <Icon name={icons.plus}/>"Enter a lot"
         </button>
       }
     </header>
     if not style_lots.is_empty() {
-      <LotTable style_lots={style_lots} wanted={@wanted} all_redyes={all_redyes} is_dyer={is_dyer}/>
-    } else if is_dyer {
+      <LotTable style_lots={style_lots} wanted={@wanted} all_redyes={all_redyes} is_dyer={@is_dyer}/>
+    } else if @is_dyer {
       <p class="empty">
         "Enter a lot's readings to see how close it is. Other dye houses can't see it."
       </p>
     } else {
       <p class="empty">"No dye house has entered a lot yet."</p>
     }
-    if @is_adding {
+    if @adding_for is some(house_id) {
       <NewLotDialog
         style_id={style.id}
+        house_id={house_id}
         wanted={@wanted}
         all_redyes={all_redyes}
-        on.close={@is_adding = false}
+        on.close={@adding_for = none}
       />
     }
   </section>
