@@ -3,6 +3,7 @@ import calls { Edit }
 import server/scenarios
 import ../share/samples { teal }
 import ./account { signed_in }
+import ./clash { madder_mill, set_up_choice }
 import ./houses
 import ./lots { Entry, add_lot }
 import ./main { play }
@@ -71,5 +72,26 @@ test "names that can be told apart are all accepted, and are kept as they were t
     codes = dyer.send(Server.lots.of_style(1)).map(lot => copy lot.entry.code)
     house_names = admin.send(Server.houses.list()).map(house => copy house.name)
     expect names.all(name => codes.has(name) and house_names.has(name))
+  })
+}
+
+const house_is_taken = "There's already a dye house with that name."
+const lot_is_taken = "You've already entered that lot for this part. Correct it instead."
+
+test "a Turkish name can't be entered again in capitals" with scenarios {
+  play(() => {
+    (team, admin) = (set_up_choice(), signed_in("admin"))
+    yildiz = admin.send(Server.houses.add("Yıldız Boya"))
+    _ = admin.send(Server.houses.add("Bursa İplik"))
+    name: Label = each("YILDIZ BOYA", "BURSA İPLİK", "bursa iplik")
+    expect admin.send(Server.houses.add(name)) fails e and e.message == house_is_taken
+    expect admin.send(Server.houses.rename(madder_mill, Edit.of("Madder Mill", name))) fails e
+      and e.message == house_is_taken
+    _ = admin.send(Server.houses.rename(yildiz, Edit.of("Yıldız Boya", "YILDIZ BOYA")))
+    _ = (admin.send(Server.houses.add("Gül")), admin.send(Server.houses.add("Gul")))
+
+    _ = add_lot(team.indigo, "Kırmızı-1", :body)
+    expect add_lot(team.indigo, "KIRMIZI-1", :body) fails e and e.message == lot_is_taken
+    _ = (add_lot(team.indigo, "KIRMIZI-1", :collar), add_lot(team.madder, "KIRMIZI-1", :body))
   })
 }
