@@ -1,5 +1,6 @@
 // Names that people have to tell apart, which are lot numbers and the dye houses' names.
 import calls { Edit }
+import unicode
 import server/scenarios
 import ../share/samples { teal }
 import ./account { signed_in }
@@ -10,13 +11,15 @@ import ./main { play }
 import ./state { Label }
 import ./team { set_up }
 
-type Symbol = letter | accented | digit | dash | space | nothing
+type Symbol = letter | accented | letter_i | accented_i | digit | dash | space | nothing
 
 // What a keyboard, a spreadsheet or a word processor may give for each.
 fn spellings(symbol: Symbol) -> List<Text> {
   match symbol {
     :letter => ["k", "K", "Ｋ"]
     :accented => ["é", "É", "e\u{301}"]
+    :letter_i => ["i", "I", "İ", "ı", "I\u{307}", "i\u{307}", "Ｉ"]
+    :accented_i => ["î", "Î", "ı\u{302}", "I\u{302}"]
     :digit => ["7", "７"]
     :dash => ["-", "\u{2010}", "\u{2011}", "–", "—", "−", "－"]
     :space => [" ", "  ", "\t", "\n", "\u{a0}", "\u{3000}", " \u{200b} "]
@@ -64,6 +67,7 @@ test "names that can be told apart are all accepted, and are kept as they were t
     (dyer, admin) = (set_up().indigo, signed_in("admin"))
     names: List<Label> = [
       "A-1", "A 1", "A1", "A--1", "A/1", "A-01", "Á-1", "Ａ－２", "靛蓝", "靛青", "か", "が",
+      "i", "î", "ï", "l", "z", "ż",
     ]
     for name in names {
       _ = (add_lot(dyer, name, :body), admin.send(Server.houses.add(name)))
@@ -73,6 +77,24 @@ test "names that can be told apart are all accepted, and are kept as they were t
     house_names = admin.send(Server.houses.list()).map(house => copy house.name)
     expect names.all(name => codes.has(name) and house_names.has(name))
   })
+}
+
+fn every_char() -> List<Char> {
+  var all = List<Char>()
+  for code in 0..=0x10ffff {
+    if Char.of(code) is some(char) { all.push(char) }
+  }
+
+  all
+}
+
+test "no letter of any alphabet differs from its capital or its small form" {
+  set_time_limit(2m)
+  for char in every_char().filter(unicode.is_letter) {
+    for other in [unicode.upper_char(char), unicode.lower_char(char)] {
+      if other != char { expect (char, key("{char}")) == (char, key("{other}")) }
+    }
+  }
 }
 
 const house_is_taken = "There's already a dye house with that name."
