@@ -64,7 +64,8 @@
 - A style can have several approved sets, as for several production runs, and they can share lots.
 - A lot is one part's readings for one style, since yarn reads differently when it's knitted differently. Its number may be used for another part or style, even once it's locked.
 - There's no limit on lots.
-- A dye house can't enter the same lot number twice for one part of a style, and two dye houses can't have the same name. Case, full-width letters, the kind of a dash, the kind or length of a space, and invisible characters make no difference. Letters of different alphabets do, even if they look alike.
+- A dye house can't enter the same lot number twice for one part of a style, and two dye houses can't have the same name. Case, full-width letters, the kind of a dash, the kind or length of a space, and invisible characters make no difference. I, i, İ and ı are one letter. Other accents do make a difference, and so do letters of different alphabets, even if they look alike.
+- A book keeps any names that it had before they'd have been refused. A lot's number is only checked again when it or the lot's part changes, and a dye house's name when it changes.
 - A lot is never deleted. Its dye house can withdraw it, so that it can't be picked, and restore it.
 - The same lots can't be sent again while their set is waiting or approved, but can be once it's declined or taken back.
 - A buyer who declines a set has to say why. Any colorist can take back a set that's waiting.

@@ -25,8 +25,11 @@ export mutation add(_: Staff, edit db: State, name: HouseName) -> Text {
 }
 
 export mutation rename(_: Staff, edit db: State, id: Text, change: Edit<HouseName>) -> HouseName {
-  name = change.over(db.houses.get(id) else fail calls.not_found("There's no such dye house."))
-  check_name_is_free(db, id, name)
+  saved = db.houses.get(id) else fail calls.not_found("There's no such dye house.")
+  name = change.over(saved)
+
+  // An earlier release may have saved a name that would now be refused.
+  if name != saved { check_name_is_free(db, id, name) }
   db.houses.put(id, name)
   name
 }

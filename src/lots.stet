@@ -132,15 +132,17 @@ export query of_style(user: User, db: State, style_id: Int) -> List<Lot> {
   visible(db, user, style_id)
 }
 
-// The style needs this part, and none of the user's lots for it has this number, apart from `id`.
-spec fn fits(db: State, user: User, style_id: Int, entry: Entry, id: Text?) -> Bool {
-  db.styles.row(style_id) is some(style)
-    and style.standard.parts.has(entry.part)
-    and every other in all_listed(db, user, style_id) {
-      other.id == id
-        or other.entry.part != entry.part
-        or spelling.key(other.entry.code) != spelling.key(entry.code)
-    }
+spec fn needs_part(db: State, style_id: Int, part: Part) -> Bool {
+  db.styles.row(style_id) is some(style) and style.standard.parts.has(part)
+}
+
+// None of the user's lots for this part has this number, apart from `id`.
+spec fn has_good_code(db: State, user: User, style_id: Int, entry: Entry, id: Text?) -> Bool {
+  every other in all_listed(db, user, style_id) {
+    other.id == id
+      or other.entry.part != entry.part
+      or spelling.key(other.entry.code) != spelling.key(entry.code)
+  }
 }
 
 spec fn may_change(db: State, user: User, id: Str) -> Bool {
@@ -159,7 +161,8 @@ export mutation add(
   claim succeeds
     == (has_role(user, :dyer)
       and (old db).employers.row(user.id) == house_id
-      and fits(old db, user, style_id, entry, none))
+      and needs_part(old db, style_id, entry.part)
+      and has_good_code(old db, user, style_id, entry, none))
   claim if succeeds {
     as_listed(db, user, style_id, result) is some(listed)
       and listed.house_id == house_id
@@ -177,7 +180,8 @@ export mutation add(
 
   // Each house has its own count, so that a gap in the ids can't tell it of another's lots.
   id = "{house_id}-{db.lots.count_by(it => it.house, house_id) + 1}"
-  check_entry(db, user, style_id, id, entry)
+  check_part(db, user, style_id, entry.part)
+  check_code(db, user, style_id, id, entry)
   Entry { code, part, readings, note } = entry
   lot = state.Lot { style_id, code, part, readings, note, entered_at: tx.now }
   db.lots.insert(id, Private(house_id, lot))
@@ -195,7 +199,11 @@ export mutation correct(user: User, edit db: State, id: Text, change: Edit<Entry
   }
 
   claim if lot_at(old db, id) is some(was) and change.over(Entry(was)) returns typed {
-    succeeds == (may_change(old db, user, id) and fits(old db, user, was.style_id, typed, id))
+    keeps_code = (typed.code, typed.part) == (was.code, was.part)
+    succeeds
+        == (may_change(old db, user, id)
+          and needs_part(old db, was.style_id, typed.part)
+          and (keeps_code or has_good_code(old db, user, was.style_id, typed, id)))
       and if succeeds {
         lot_at(db, id) == state.Lot {
           ..was,
@@ -209,7 +217,13 @@ export mutation correct(user: User, edit db: State, id: Text, change: Edit<Entry
 
   (house_id, saved) = access.lot_to_change(db, user, id)
   entry = change.over(Entry(saved))
-  check_entry(db, user, saved.style_id, id, entry)
+  check_part(db, user, saved.style_id, entry.part)
+
+  // An earlier release may have saved a number that would now be refused.
+  if entry.code != saved.code or entry.part != saved.part {
+    check_code(db, user, saved.style_id, id, entry)
+  }
+
   Entry { code, part, readings, note } = entry
   db.lots.put(id, Private(house_id, state.Lot { ..saved, code, part, readings, note }))
   entry
@@ -233,13 +247,15 @@ export mutation set_withdrawn(user: User, edit db: State, seen: Seen<Lot>, is_wi
   db.lots.put(id, Private(house_id, state.Lot { ..saved, is_withdrawn }))
 }
 
-// Only the user's own lots are compared, since a refusal would tell them of anyone else's.
-fn check_entry(db: State, user: User, style_id: Int, id: Str, entry: Entry) {
-  claim if has_role(user, :dyer) { succeeds == fits(db, user, style_id, entry, id) }
-
-  if not access.style(db, user, style_id).standard.parts.has(entry.part) {
+fn check_part(db: State, user: User, style_id: Int, part: Part) {
+  if not access.style(db, user, style_id).standard.parts.has(part) {
     fail calls.invalid("This style doesn't need that part. Choose another.")
   }
+}
+
+// Only the user's own lots are compared, since a refusal would tell them of anyone else's.
+fn check_code(db: State, user: User, style_id: Int, id: Str, entry: Entry) {
+  claim succeeds == has_good_code(db, user, style_id, entry, id)
 
   check_code_is_free(visible(db, user, style_id), id, entry)
 }

@@ -88,6 +88,17 @@ test "a house can't enter a lot twice for one part, but others can use its numbe
   })
 }
 
+test "a lot can't be corrected to a part that already has its number" with scenarios {
+  play(() => {
+    dyer = set_up().indigo
+    _ = add_lot(dyer, "A-1", :body)
+    cuffs = lot_as_seen(dyer, add_lot(dyer, "A-1", :cuffs))
+    moving = Edit.of(cuffs.entry, Entry { ..cuffs.entry, part: :body })
+    expect dyer.send(Server.lots.correct(cuffs.id, moving)) fails e
+      and e.message.ends_with("Correct it instead.")
+  })
+}
+
 test "an approved lot can't be entered again under a number that only looks the same"
     with scenarios {
   play(() => {

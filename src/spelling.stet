@@ -5,13 +5,18 @@ import unicode
 // kind of a dash, in the kind or length of a space, or in characters that can't be seen.
 pub fn key(name: Str) -> Text {
   var plain = ""
-  for char in unicode.nfkc(name).chars {
-    if not is_invisible(char) {
-      plain.push_char(if is_dash(char) { '-' } else { char })
-    }
+  for char in unicode.nfkd(name).chars {
+    // By now İ is an I and a separate dot.
+    is_dot_of_i = char == '\u{307}' and plain.ends_with("i")
+    if not is_invisible(char) and not is_dot_of_i { plain.push_char(plain_form(char)) }
   }
 
   unicode.name_key(unicode.words(plain).join(" "))
+}
+
+// In Turkish, I is the capital of ı and İ of i, so all four count as one letter.
+fn plain_form(char: Char) -> Char {
+  if char is 'I' | 'ı' { 'i' } else if is_dash(char) { '-' } else { char }
 }
 
 fn is_invisible(char: Char) -> Bool {
