@@ -1,12 +1,13 @@
 // Names that people have to tell apart, which are lot numbers and the dye houses' names.
 import calls { Edit }
+import test_tabs { BrowserTab, css }
 import unicode
 import server/scenarios
-import ../share/samples { teal }
+import ../share/samples { in_every_light, teal }
 import ./account { signed_in }
-import ./clash { madder_mill, set_up_choice }
+import ./clash { a_1, a_2, approve_lots, k_1, m_2, madder_mill, set_up_choice }
 import ./houses
-import ./lots { Entry, add_lot }
+import ./lots { Entry, add_lot, lot_as_seen }
 import ./main { play }
 import ./state { Label }
 import ./team { set_up }
@@ -115,5 +116,64 @@ test "a Turkish name can't be entered again in capitals" with scenarios {
     _ = add_lot(team.indigo, "Kırmızı-1", :body)
     expect add_lot(team.indigo, "KIRMIZI-1", :body) fails e and e.message == lot_is_taken
     _ = (add_lot(team.indigo, "KIRMIZI-1", :collar), add_lot(team.madder, "KIRMIZI-1", :body))
+  })
+}
+
+const is_hidden = "This has a hidden character. Please type it again."
+const is_blank = "Fill this in, with up to 60 characters."
+
+test "a locked lot's number can't be entered again, looking the same" with scenarios {
+  play(() => {
+    team = set_up_choice()
+    approve_lots(team, [a_1, k_1, m_2])
+    entry = lot_as_seen(team.indigo, a_2).entry
+    refusals: List<(Label, Str)> = [
+      ("A-1\u{2800}", lot_is_taken),
+      ("A-1\u{fff9}", lot_is_taken),
+      ("A\u{2d7}1", lot_is_taken),
+      ("A\u{2043}1", lot_is_taken),
+      ("A\u{30fc}1", lot_is_taken),
+      ("Ａー１", lot_is_taken),
+      ("\u{202e}1-A", is_hidden),
+      ("\u{2800}", is_blank),
+    ]
+    for (code, refusal) in refusals {
+      expect add_lot(team.indigo, code, :body, in_every_light(44.6)) fails e
+        and e.message == refusal
+      renumbering = Server.lots.correct(a_2, Edit.of(entry, Entry { ..entry, code }))
+      expect team.indigo.send(renumbering) fails e and e.message == refusal
+    }
+
+    _ = add_lot(team.indigo, "A1", :body, in_every_light(44.6))
+    expect signed_in("admin").send(Server.houses.add("Indigo Works\u{2800}")) fails e
+      and e.message == house_is_taken
+  })
+}
+
+fn expect_refusals_at(tab: BrowserTab, field: Str, button: Str) {
+  for (typed, refusal) in [("", is_blank), ("\u{2800}", is_blank), ("\u{202e}1-A", is_hidden)] {
+    tab.type(field, typed)
+    tab.click(button)
+    expect tab.texts(css(".field-error")) == [refusal] and tab.count(css(".form-error")) == 0
+    expect tab.attribute(field, "aria-invalid") == "true"
+  }
+}
+
+test "each form refuses an invisible name as it does an empty one, beside the field"
+    with scenarios, test_tabs {
+  play(() => {
+    dyer = set_up_choice().indigo.open_tab("/styles/1")
+    dyer.click("Enter a lot")
+    dyer.paste("Daylight L*", "44.6 -25 -10\n".repeat(3))
+    expect_refusals_at(dyer, "Lot number", "Save lot")
+    dyer.click("Cancel")
+    dyer.click("Change Body lot A-2")
+    dyer.click("Correct")
+    expect_refusals_at(dyer, "Lot number", "Save lot")
+
+    expect_refusals_at(signed_in("admin").open_tab("/people"), "New dye house", "Add")
+    office = signed_in("admin").open_tab("/people")
+    office.click("Rename Madder Mill")
+    expect_refusals_at(office, "New name", "Save")
   })
 }
