@@ -10,7 +10,7 @@ import ./houses
 import ./lots { Entry, add_lot, lot_as_seen }
 import ./main { play }
 import ./state { Label }
-import ./team { set_up }
+import ./team { Team, set_up }
 
 type Symbol = letter | accented | letter_i | accented_i | digit | dash | space | nothing
 
@@ -22,9 +22,19 @@ fn spellings(symbol: Symbol) -> List<Text> {
     :letter_i => ["i", "I", "İ", "ı", "I\u{307}", "i\u{307}", "Ｉ"]
     :accented_i => ["î", "Î", "ı\u{302}", "I\u{302}"]
     :digit => ["7", "７"]
-    :dash => ["-", "\u{2010}", "\u{2011}", "–", "—", "−", "－"]
+    :dash => ["-", "\u{2010}", "\u{2011}", "–", "—", "−", "－", "˗", "⁃", "ー", "ｰ"]
     :space => [" ", "  ", "\t", "\n", "\u{a0}", "\u{3000}", " \u{200b} "]
-    :nothing => ["", "\u{ad}", "\u{200b}", "\u{200e}", "\u{2060}", "\u{feff}", "\u{1}"]
+    :nothing => [
+      "",
+      "\u{ad}",
+      "\u{200b}",
+      "\u{200e}",
+      "\u{2060}",
+      "\u{feff}",
+      "\u{1}",
+      "\u{2800}",
+      "\u{fff9}",
+    ]
   }
 }
 
@@ -38,7 +48,11 @@ fn spelled(name: Name, choice: fn(Typed) -> u8) -> Label {
     copy all[Int(choice(typed)) % all.size]
   })
 
-  Label.of("{pieces.join("")}x") else panic("it's short, and isn't blank")
+  label("{pieces.join("")}x")
+}
+
+fn label(text: Str) -> Label {
+  Label.of(Text(text)) else panic("it's short, and isn't blank")
 }
 
 test "however a name is spelled, it can't be entered twice or given to another" (name: Name)
@@ -98,6 +112,17 @@ test "no letter of any alphabet differs from its capital or its small form" {
   }
 }
 
+test "no format character makes a difference, and nor does the kind of a dash" {
+  set_time_limit(2m)
+  for char in every_char() {
+    match unicode.category(char) {
+      :format => expect (char, key("A{char}-1{char}")) == (char, key("A-1"))
+      :dash_punctuation => expect (char, key("A{char}1")) == (char, key("A-1"))
+      else => {}
+    }
+  }
+}
+
 const house_is_taken = "There's already a dye house with that name."
 const lot_is_taken = "You've already entered that lot for this part. Correct it instead."
 
@@ -147,6 +172,34 @@ test "a locked lot's number can't be entered again, looking the same" with scena
     _ = add_lot(team.indigo, "A1", :body, in_every_light(44.6))
     expect signed_in("admin").send(Server.houses.add("Indigo Works\u{2800}")) fails e
       and e.message == house_is_taken
+  })
+}
+
+// Tries each of the four ways to save a name.
+fn expect_refused_everywhere(team: Team, name: Label, refusal: Str) {
+  (admin, entry) = (signed_in("admin"), lot_as_seen(team.indigo, a_2).entry)
+  renumbering = Server.lots.correct(a_2, Edit.of(entry, Entry { ..entry, code: name }))
+  expect add_lot(team.indigo, name, :body) fails e and e.message == refusal
+  expect team.indigo.send(renumbering) fails e and e.message == refusal
+  expect admin.send(Server.houses.add(name)) fails e and e.message == refusal
+  expect admin.send(Server.houses.rename(madder_mill, Edit.of("Madder Mill", name))) fails e
+    and e.message == refusal
+}
+
+const direction_setters = "\u{202a}\u{202b}\u{202c}\u{202d}\u{202e}\u{2066}\u{2067}\u{2068}\u{2069}"
+
+test "no name can set the direction of writing, or show as nothing" (name: Name) with scenarios {
+  set_time_limit(5m)
+  unseen = name.filter(it => it.symbol is :space | :nothing)
+  blank =
+    spelled(Name.of(unseen) else panic("it's shorter"), it => it.first).replace("x", "\u{2800}")
+  play(() => {
+    team = set_up_choice()
+    expect_refused_everywhere(team, label(blank), is_blank)
+    for setter in direction_setters.chars {
+      (start, end) = (spelled(name, it => it.first), if name.size % 2 == 0 { "" } else { "1" })
+      expect_refused_everywhere(team, label("{start}{setter}{end}"), is_hidden)
+    }
   })
 }
 
