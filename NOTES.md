@@ -65,6 +65,7 @@
 - A lot is one part's readings for one style, since yarn reads differently when it's knitted differently. Its number may be used for another part or style, even once it's locked.
 - There's no limit on lots.
 - A dye house can't enter the same lot number twice for one part of a style, and two dye houses can't have the same name. Case, full-width letters, the kind of a dash, the kind or length of a space, and invisible characters make no difference. I, i, İ and ı are one letter. Other accents do make a difference, and so do letters of different alphabets, even if they look alike.
+- In those numbers and names, U+2800 and all format characters count as invisible, and U+02D7, U+2043 and U+30FC as dashes. One that's all invisible is refused as blank. Any other with a character that sets the direction of writing (U+202A to U+202E, or U+2066 to U+2069) is refused with "This has a hidden character. Please type it again."
 - A book keeps any names that it had before they'd have been refused. A lot's number is only checked again when it or the lot's part changes, and a dye house's name when it changes.
 - A lot is never deleted. Its dye house can withdraw it, so that it can't be picked, and restore it.
 - The same lots can't be sent again while their set is waiting or approved, but can be once it's declined or taken back.

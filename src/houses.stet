@@ -19,7 +19,7 @@ pub fn by_name(db: State) -> List<House> {
 
 export mutation add(_: Staff, edit db: State, name: HouseName) -> Text {
   id = "H{db.houses.size() + 1}"
-  check_name_is_free(db, id, name)
+  check_name(db, id, name, field: "name")
   db.houses.insert(id, name)
   id
 }
@@ -29,13 +29,15 @@ export mutation rename(_: Staff, edit db: State, id: Text, change: Edit<HouseNam
   name = change.over(saved)
 
   // An earlier release may have saved a name that would now be refused.
-  if name != saved { check_name_is_free(db, id, name) }
+  if name != saved { check_name(db, id, name) }
   db.houses.put(id, name)
   name
 }
 
-// With two houses of one name, an admin could easily show a dyer a competitor's lots.
-fn check_name_is_free(db: State, id: Str, name: Label) {
+fn check_name(db: State, id: Str, name: Label, field: Str? = none) {
+  if spelling.flaw(name) is some(why) { fail calls.invalid(why, field: field) }
+
+  // With two houses of one name, an admin could easily show a dyer a competitor's lots.
   for row in db.houses.all() {
     if row.key() != id and spelling.key(row.value()) == spelling.key(name) {
       fail calls.invalid("There's already a dye house with that name.")

@@ -136,9 +136,9 @@ spec fn needs_part(db: State, style_id: Int, part: Part) -> Bool {
   db.styles.row(style_id) is some(style) and style.standard.parts.has(part)
 }
 
-// None of the user's lots for this part has this number, apart from `id`.
+// The number can be read, and none of the user's lots for this part has it, apart from `id`.
 spec fn has_good_code(db: State, user: User, style_id: Int, entry: Entry, id: Text?) -> Bool {
-  every other in all_listed(db, user, style_id) {
+  spelling.flaw(entry.code) is none and every other in all_listed(db, user, style_id) {
     other.id == id
       or other.entry.part != entry.part
       or spelling.key(other.entry.code) != spelling.key(entry.code)
@@ -257,6 +257,7 @@ fn check_part(db: State, user: User, style_id: Int, part: Part) {
 fn check_code(db: State, user: User, style_id: Int, id: Str, entry: Entry) {
   claim succeeds == has_good_code(db, user, style_id, entry, id)
 
+  if spelling.flaw(entry.code) is some(why) { fail calls.invalid(why, field: "code") }
   check_code_is_free(visible(db, user, style_id), id, entry)
 }
 

@@ -19,8 +19,30 @@ fn plain_form(char: Char) -> Char {
   if char is 'I' | 'ı' { 'i' } else if is_dash(char) { '-' } else { char }
 }
 
+// U+2800 is a blank braille cell.
 fn is_invisible(char: Char) -> Bool {
-  unicode.is_default_ignorable(char) or (unicode.category(char) is :control and not char.is_space())
+  match unicode.category(char) {
+    :format => true
+    :control => not char.is_space()
+    else => unicode.is_default_ignorable(char) or char == '\u{2800}'
+  }
 }
 
-fn is_dash(char: Char) -> Bool { unicode.category(char) is :dash_punctuation or char == '−' }
+// The others are two minus signs, a hyphen bullet, and what a Japanese keyboard gives for a dash.
+fn is_dash(char: Char) -> Bool {
+  unicode.category(char) is :dash_punctuation
+    or char is '\u{2212}' | '\u{2d7}' | '\u{2043}' | '\u{30fc}'
+}
+
+// Why a name can't be used, if it shows as nothing or its characters may show in another order.
+// This isn't in `Label`, since a book that already has such a name has to open.
+pub fn flaw(name: Str) -> Text? {
+  if key(name).is_empty() { return "Fill this in, with up to 60 characters." }
+  for char in name.chars {
+    if char is '\u{202a}'..='\u{202e}' | '\u{2066}'..='\u{2069}' {
+      return "This has a hidden character. Please type it again."
+    }
+  }
+
+  none
+}

@@ -33,6 +33,7 @@ def main():
         for code in BODY_LOTS:
             assert correct(ines, code, readings=CORRECTED, note="Read again.") is None, code
         assert correct(ines, "KIRMIZI-1", code="kirmizi-1").startswith("You've already entered that lot")
+        assert correct(ines, "\u202e1-A", part="collar").startswith("This has a hidden character")
         for house in server.admin.call("houses/list"):
             server.admin.call("houses/rename", id=house["id"], change={"was": house["name"], "now": house["name"]})
 
