@@ -1,4 +1,5 @@
 // The lots that could be picked for one part, closest to the target first.
+import page
 import ../../share/color { worst_distance }
 import ../../share/matching { Pick, matches }
 import ../../share/standard { Part, Standard }
@@ -25,7 +26,7 @@ pub view LotPicker(
 
   // After Back or a reload, the page repeats a click on a row that it knows, even one that only
   // appears later. That would pick a lot when it's corrected, so each visit has rows of its own.
-  var visit = Random.below(1 << 50)
+  var visit = page.uuid()
 
   <fieldset class="picker">
     <legend><strong>{part.label}</strong><small>"ΔE to target, in the worst light"</small></legend>
