@@ -2,7 +2,7 @@
 
 ## Open questions about the spec
 
-- **Should a dye house be told that its request was filled by a set that has none of its answers?** It isn't, since rules 12 and 16 keep sets from it. So that request stays in the dye house's list, and may still be dyed, until a colorist closes it. For the same reason a dyer is never given a filling set's number.
+- **What should an earlier link to the bench pick, if one of its lots was corrected to another part before it's opened?** Such a link doesn't name its lots' parts, so rule 22 only holds from when it opens. Each lot is taken for the part that it has then, and if two are for one part, neither is picked.
 
 ## Rules that always hold
 
@@ -45,7 +45,7 @@
 16. A dye house sees only its own requests. Beyond their aim and leeway as made, it learns nothing about kept lots, sets, or other houses' lots and requests.
 17. Only a colorist makes a request, with the book's current standard and lots, or closes one. Closing is final, and nothing else closes a request.
 18. A request is never edited or removed, and locks nothing.
-19. No request leaves the first screen's list unless it's closed or filled.
+19. No request leaves the first screen's list unless it's closed or filled. The first screen hides its lists while a search is typed.
 20. Being filled never closes a request, and changes neither its status nor its answers.
 
 ### Invitations, picks and saving
@@ -88,7 +88,6 @@
 - A click outside a form's dialog doesn't close it. Cancel and Escape do, and discard what was typed.
 - Where lots' markers in a plot would overlap, each lot is a dot, with a line to its label nearby.
 - A picked lot that's corrected to another part stops being picked, and every other part stays as it was. That also goes for a reload, and for links that open a set or an answer on the bench. Once the bench has shown that, correcting it back doesn't pick it again.
-- A link to the bench from before picks had parts takes each lot for the part that it has when the link is opened. If two are then for one part, neither is picked.
 - The closest set is the one whose widest gap is smallest. If there are too many sets to try, the bench says so.
 
 ### Asking for a re-dye
@@ -118,3 +117,4 @@
 - On the first screen, filled requests are in a group beneath the list, oldest first. It starts folded, is headed with its count, as "Filled (2)", and isn't there when it's empty. A colorist can close a request from it, with the usual confirmation.
 - In the group and on the style's screen, a filled request says "Filled by set 3", with a link to that set. If several fill it, that's the lowest number, whichever was approved first.
 - For a dyer, a request is only filled once one of its answers is approved, which they're told anyway. It then says "Filled by an approved lot of yours", with no number or link.
+- A dye house isn't told that a set without its answers has filled its request. A colorist tells it by closing the request.

@@ -15,6 +15,10 @@ A decided set keeps the names of its style, color and dye houses. One that was d
 
 Whoever sent a set can't approve it. This goes by the account, so one person with two accounts isn't caught. An approval of one's own set from before this rule still stands.
 
+Lot numbers and dye houses' names are compared without regard to case, spacing, invisible characters or the kind of a dash. **Other look-alikes still count as different,** such as a Cyrillic "а" and a Latin "a", or O and 0. A book keeps the names that it already has, even two that would now count as the same.
+
+A link to the bench names each lot's part, so a lot that's corrected to another part isn't picked. A link from an earlier release has no parts, and takes its lots for the parts that they have when it's opened.
+
 NOTES.md has the rules, and the open questions about SPEC.md.
 
 ## Starting it
@@ -57,11 +61,12 @@ Below, a set or a request is *current* if its standard and lots are still as the
 **What's accepted** (the claims on each mutation)
 
 - A colorist can send any current, passing set that isn't already waiting or approved. The style's buyer can approve any waiting set that's still current and that they didn't send, and decline any waiting set with a reason. A colorist can take any waiting set back. What's saved is the set or the decision that was asked for.
-- A dyer who has a house can enter a lot for any part that a style needs, unless the house already has that number for it. They can correct an unlocked lot on the same terms, and withdraw or restore one. A buyer can add a style and change their own, apart from a locked standard. Each is saved as it was typed, and no other lot or style is overwritten.
+- A dyer can enter a lot for any part that a style needs, unless its number is blank, has a hidden character or is one that the house already has for that part. It's saved to the house that the call names, and only if they still work for it. That the form names the house that it opened with is only tested. They can correct an unlocked lot on the same terms, though a number isn't checked again if it and the part stay the same. They can withdraw or restore one. A buyer can add a style and change their own, apart from a locked standard. Each is saved as it was typed, and no other lot or style is overwritten.
 - A colorist can ask any dye house for a re-dye of one of a style's parts, with current kept lots that have an aim, unless that house has a request for the part that isn't closed. They can close any that isn't. What's saved is what was asked for, and nothing else in the book changes, so a request locks nothing. Which refusal comes first, and that the kept lots are for different, other parts, are only tested.
 - An admin can hand a style to any buyer who isn't disabled, and to nobody else.
+- An invitation never sets the role or dye house of someone who already has a name in the book. That every account has one, and when an invitation is refused or mailed, are only tested.
 
-An edit is still refused if someone else changed the same thing first. Whether two spellings are the same lot number is only tested, and REVIEWS.md lists some that get through.
+An edit is still refused if someone else changed the same thing first. Whether two spellings are the same name, and which are blank or have a hidden character, is only tested.
 
 **What's sent to the page** (the claims on the queries)
 
@@ -90,13 +95,13 @@ The first covers the calls that privacy.stet lists, which today are all but thos
 
 ## What's only tested
 
-- Everything on the page, including the tables, the drawings, pasting, printing, the first screen's order of requests and which it folds away, that no label in a plot hides another, and which lots the bench gives the search or keeps for a re-dye.
+- Everything on the page, including the tables, the drawings, pasting, printing, the first screen's order of requests and which it folds away, that no label in a plot hides another, which lots stay picked on the bench after a correction, and which it gives the search or keeps for a re-dye.
 - That the first screen's count of approved sets is right, and that it lists every waiting set and no others.
 - That the search finishes in time, on seven parts with forty lots each.
-- That an admin's proper requests are accepted, and that no request panics. The random search for a panic doesn't get every route to save a change, and `stet test` lists those that it misses. src/model.tests covers withdrawing a lot, renaming a house or a style, moving a dyer and changing roles, against a plain model. share/aiming.tests and src/redye_model.tests compare aims, answers, statuses and filling sets with models of their own.
+- That an admin's proper requests are accepted, and that no request panics. The random search for a panic doesn't get every route to save a change, and `stet test` lists those that it misses. src/model.tests covers withdrawing a lot, renaming a house or a style, moving a dyer and changing roles, against a plain model. share/aiming.tests and src/redye_model.tests compare aims, answers, statuses and filling sets with models of their own, as src/invitations.tests, src/picks.tests and src/moving.tests do for invitations, picks and a dyer's open form.
 - That the running server tells a dyer nothing more, on any route, when another house enters, corrects or withdraws a lot, or a set is sent, approved, declined or taken back, or its buyer is disabled or given another role, or a rival's request is made or closed, or a set without its answers fills its own request.
 - That a dyer's lists are found without passing over other houses' rows, so that their calls don't slow down beside a rival's 4,000 lots and their sets and requests (test/timing.py). That only finds a call that takes twice as long. Finer timing isn't ruled out, as when a guess at a rival's lot id takes under a microsecond longer if it's right, or a save waits behind a rival's.
-- That a book from before decisions kept names still starts, keeps an approval by a set's own sender, and takes a request (test/earlier_book.py).
+- That a book from before decisions kept names still starts, keeps an approval by a set's own sender, and takes a request (test/earlier_book.py). That one with names that would now be refused starts too, and its lots can be corrected (test/earlier_names.py).
 - Accounts, races between people, lost replies and restarts. test/season.py also runs 8,400 lots and 300 requests through the built server, and compares its verdicts with its own.
 
 A screen can't show a dyed color exactly, so judge by the numbers and not by the swatches.

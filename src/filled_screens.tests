@@ -214,3 +214,14 @@ test "a dyer's request is only folded away for their own answer, and names no se
     expect cards(indigo) == ["Cuffs from Indigo Works", "Open"]
   })
 }
+
+test "the first screen hides its requests while a search is typed" with scenarios, test_tabs {
+  play(() => {
+    tab = ask_both_houses().colorist.open_tab("/")
+    before = listed(tab)
+    tab.type("Search", "Harbor")
+    expect listed(tab).is_empty() and not before.is_empty()
+    tab.type("Search", "")
+    expect listed(tab) == before
+  })
+}
