@@ -122,7 +122,9 @@ view BenchScreen(id: Int, edit picked: Text = "") at "/styles/{id}/bench" in She
 // In the standard's order. A lot that's withdrawn, or whose part was dropped, is left out.
 fn picks_among(named: [Lot], wanted: Standard) -> List<Pick> {
   wanted.parts.filter_map(part => {
-    named.first_where(lot => lot.entry.part == part and not lot.is_withdrawn).map(lot => as_pick(lot))
+    named
+      .first_where(lot => lot.entry.part == part and not lot.is_withdrawn)
+      .map(lot => as_pick(lot))
   })
 }
 

@@ -12,7 +12,13 @@ import ./layout { Field }
 import ./readings_fields { ReadingsFields }
 
 // `house_id` is the dyer's house when this opened, and doesn't follow a move.
-pub view NewLotDialog(style_id: Int, house_id: Text, wanted: Standard, all_redyes: [ShownRedye], on.close) {
+pub view NewLotDialog(
+  style_id: Int,
+  house_id: Text,
+  wanted: Standard,
+  all_redyes: [ShownRedye],
+  on.close,
+) {
   var draft =
     Draft<Entry>.blank().preset((edit new) => new.part.set(wanted.parts.first() else Part.body))
 

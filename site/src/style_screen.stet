@@ -69,7 +69,12 @@ view SetsSection(style_id: Int, may_send: Bool) {
   </section>
 }
 
-view LotsSection(style: Style, style_lots: List<Lot>, all_redyes: [ShownRedye], own_house_id: Text?) {
+view LotsSection(
+  style: Style,
+  style_lots: List<Lot>,
+  all_redyes: [ShownRedye],
+  own_house_id: Text?,
+) {
   live wanted = style.details.standard
   live is_dyer = own_house_id is not none
   var adding_for: Text? = none
@@ -86,7 +91,12 @@ view LotsSection(style: Style, style_lots: List<Lot>, all_redyes: [ShownRedye], 
       }
     </header>
     if not style_lots.is_empty() {
-      <LotTable style_lots={style_lots} wanted={@wanted} all_redyes={all_redyes} is_dyer={@is_dyer}/>
+      <LotTable
+        style_lots={style_lots}
+        wanted={@wanted}
+        all_redyes={all_redyes}
+        is_dyer={@is_dyer}
+      />
     } else if @is_dyer {
       <p class="empty">
         "Enter a lot's readings to see how close it is. Other dye houses can't see it."
