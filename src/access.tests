@@ -24,7 +24,7 @@ import ./decisions
 // finds each export by itself.
 test "each route keeps dye houses apart" with scenarios {
   set_time_limit(5m)
-  access_test.run(play, set_up_house, [
+  access_test.run(play_with_houses, set_up_house, [
     :shared("/_calls/account/join"),
     :shared("/_calls/reset/*"),
 
@@ -284,7 +284,7 @@ fn pry_into_redyes(team: Team) {
 // Now and then this restarts the server and moves its clock too.
 test "no request breaks a rule or panics" (seed: request_search.Seed) with scenarios {
   set_time_limit(10m)
-  request_search.run(play, seed, set_up_house)
+  request_search.run(play_with_houses, seed, set_up_house)
 }
 
 fn label(text: Str) -> state.Label { state.Label.of(Text(text)) else panic("it's too long") }
@@ -296,11 +296,21 @@ const for_buyers = "/_calls/styles/add /_calls/decisions/approve /_calls/decisio
 const for_colorists =
   "/_calls/sets/send /_calls/decisions/take_back /_calls/redyes/* except /_calls/redyes/of_style"
 
+// The houses aren't added in the set-up, since a replay of that would add another, and then have
+// every lot refused because the dyer doesn't work there.
+fn play_with_houses(scene: fn()) {
+  play(() => {
+    admin = signed_in("admin")
+    for name in access_test.names { _ = admin.send(Server.houses.add(label("{name} dyeworks"))) }
+    scene()
+  })
+}
+
 // This is called for each of two dye houses, on one server.
 fn set_up_house(name: Str) -> Customer {
   (admin, waiting, signed_out) = (signed_in("admin"), joined("new-{name}"), joined("old-{name}"))
   expect signed_out.post("/_calls/sign_out", "").status() == 204
-  house_id = admin.send(Server.houses.add(label("{name} dyeworks")))
+  house_id = "H{(access_test.names.find_where(it => it == name) else panic("not a customer")) + 1}"
   (dyer, _) = invited_dyer(name, house_id)
   (leaver, leaver_id) = invited_dyer("left-{name}", house_id)
   ((buyer, buyer_id), (colorist, _)) =
