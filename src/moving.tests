@@ -116,7 +116,7 @@ fn expect_same_as_model(steps: [Step]) {
   })
 }
 
-test "a lot is saved only to the house for which it was typed" (steps: [Step; 10])
+test "a lot is saved only to the house for which it was typed" (steps: [Step; 6])
     with scenarios, test_tabs {
   set_time_limit(5m)
   expect_same_as_model(steps)

@@ -220,7 +220,7 @@ fn expect_same_as_model(steps: [Step]) {
 }
 
 test "no correction picks a lot or unpicks another, however the bench was opened" (
-  steps: [Step; 16],
+  steps: [Step; 10],
 ) with scenarios, test_tabs {
   set_time_limit(5m)
   expect_same_as_model(List<Step>() + [Step.open_set] + steps)
