@@ -5,20 +5,22 @@ import server/scenarios { TestClient, anonymous }
 import server/two_worlds
 import ../share/matching { Pick }
 import ../share/samples { in_every_light, teal, teal_standard }
-import ./account { joined, signed_in }
-import ./clash {
-  a_1, ask_for_redye, indigo_works, k_1, madder_mill, question_for, redyes_seen_by, send_lots,
-  set_up_clash,
-}
-import ./lots { Entry, add_lot, correct_readings, lot_as_seen, withdraw_lot }
-import ./main { play }
-import ./people { Job, id_of, invited, invited_dyer }
-import ./team { Team, cardigan, set_up }
-import ./houses
-import ./redyes { Question }
-import ./sets { add_matching_lots, picks_of, send_set }
-import ./styles
 import ./decisions
+import ./helpers/accounts { id_of, invited, invited_dyer, joined, signed_in }
+import ./helpers/actions {
+  add_lot, ask_for_redye, correct_readings, lot_as_seen, picks_of, question_for, redyes_seen_by,
+  send_lots, send_set, withdraw_lot,
+}
+import ./helpers/books {
+  Team, a_1, add_matching_lots, cardigan, indigo_works, k_1, madder_mill, set_up, set_up_clash,
+}
+import ./houses
+import ./lots { Entry }
+import ./main { play }
+import ./people { Job }
+import ./redyes { Question }
+import ./sets
+import ./styles
 
 // This fails if a dye house can see or change what's another's, or use what isn't for dyers. It
 // finds each export by itself.

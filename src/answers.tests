@@ -1,20 +1,20 @@
 // What becomes of a request for a re-dye.
 import calls { Edit, Seen }
-import server/scenarios { TestClient, wait }
+import server/scenarios { TestClient }
 import ../share/color { Readings }
 import ../share/samples { flat_standard, in_every_light }
-import ./account { signed_in }
-import ./clash {
-  a_1, ask_for_redye, indigo_works, k_1, m_1, madder_mill, redyes_seen_by, set_up_clash,
-}
 import ./decisions
-import ./lots { Entry, add_lot, correct_readings, lot_as_seen, withdraw_lot }
+import ./helpers/accounts { invited, signed_in }
+import ./helpers/actions {
+  add_lot, ask_for_redye, correct_readings, lot_as_seen, picks_of, redyes_seen_by, set_tolerance,
+  withdraw_lot,
+}
+import ./helpers/books { Team, a_1, cardigan, indigo_works, k_1, m_1, madder_mill, set_up_clash }
+import ./lots { Entry }
 import ./main { play }
-import ./people { invited }
-import ./redyes { ShownRedye, Status }
-import ./sets { picks_of, set_tolerance }
+import ./redyes { Status }
+import ./sets
 import ./styles { Details }
-import ./team { Team, cardigan }
 
 const at_the_aim = in_every_light(45.25)
 

@@ -5,11 +5,10 @@ import server/scenarios
 import ../share/samples { Shift, off_teal, red_at_home, teal, teal_standard }
 import ../share/standard { Part, Parts, Standard }
 import ./decisions
-import ./lots { add_lot, correct_readings, withdraw_lot }
+import ./helpers/actions { add_lot, correct_readings, send_set, withdraw_lot }
+import ./helpers/books { add_matching_lots, cardigan, set_up }
 import ./main { play }
-import ./sets { add_matching_lots, send_set }
 import ./styles { Details }
-import ./team { cardigan, set_up }
 
 fn verdict(tab: BrowserTab) -> List<Text> { tab.texts(css(".verdict strong, .verdict p")) }
 

@@ -2,17 +2,15 @@ import calls { Edit }
 import test_tabs { css, wait }
 import server/scenarios
 import ../share/samples { Shift, off_teal, red_at_home, teal }
-import ./account { signed_in }
-import ./lots { add_lot, correct_readings, lot_as_seen, withdraw_lot }
-import ./main { play }
-import ./people { id_of, invited }
-import ./sets { add_matching_lots, send_set, set_tolerance }
-import ./styles { Details }
-import ./team { Team, cardigan, set_up }
-
-pub fn outcome_of(team: Team, number: Int) -> Outcome? {
-  team.buyer.send(Server.sets.one(1, number)).decision?.outcome
+import ./helpers/accounts { id_of, invited, signed_in }
+import ./helpers/actions {
+  add_lot, correct_readings, lot_as_seen, outcome_of, send_set, set_tolerance, withdraw_lot,
 }
+import ./helpers/books { add_matching_lots, cardigan, set_up }
+import ./lots
+import ./main { play }
+import ./sets
+import ./styles { Details }
 
 test "only the style's own buyer decides, and only a colorist takes a set back" with scenarios {
   play(() => {

@@ -4,16 +4,13 @@ import server/scenarios { TestClient, kill, start }
 import ../share/color { Lightness }
 import ../share/samples { in_every_light }
 import ../share/standard { Part }
-import ./account { signed_in }
-import ./clash {
-  a_1, approve_lots, ask_for_redye, indigo_works, k_1, m_1, madder_mill, send_lots, set_up_clash,
-}
 import ./decisions
-import ./lots { add_lot, correct_readings }
+import ./helpers/accounts { signed_in }
+import ./helpers/actions { add_lot, approve_lots, ask_for_redye, correct_readings, send_lots }
+import ./helpers/books { Team, a_1, cardigan, indigo_works, k_1, m_1, madder_mill, set_up_clash }
 import ./main { play }
-import ./state { Label }
-import ./team { Team }
 import ./redyes
+import ./state { Label }
 
 const madders = "Harbor cardigan, Teal: cuffs from Madder Mill"
 const indigos = "Harbor cardigan, Teal: cuffs from Indigo Works"

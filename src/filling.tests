@@ -2,16 +2,15 @@
 import calls { Edit }
 import server/scenarios { TestClient, move_clock, wait }
 import ../share/samples { flat_standard, in_every_light }
-import ./clash {
-  a_1, approve_lots, ask_for_redye, indigo_works, k_1, madder_mill, redyes_seen_by, send_lots,
-  set_up_clash,
-}
 import ./decisions
-import ./lots { Entry, add_lot, lot_as_seen }
+import ./helpers/actions {
+  add_lot, approve_lots, ask_for_redye, lot_as_seen, redyes_seen_by, send_lots,
+}
+import ./helpers/books { a_1, cardigan, indigo_works, k_1, madder_mill, set_up_clash }
+import ./lots { Entry }
 import ./main { play }
 import ./redyes { Filled, Question, ShownRedye }
 import ./styles { Details }
-import ./team { cardigan }
 
 const at_the_aim = in_every_light(45.25)
 

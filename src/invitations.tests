@@ -1,14 +1,13 @@
 // Inviting an address that's already invited, which is the only way to resend a link.
 import test_tabs { BrowserTab, css }
 import server/scenarios { Checkpoint, anonymous, checkpoint, wait }
-import ./account { mailed_code, signed_in }
-import ./clash { indigo_works, madder_mill, set_up_choice }
+import ./helpers/accounts { change_job, id_of, invited, mailed_code, signed_in }
+import ./helpers/books { indigo_works, madder_mill, set_up, set_up_choice }
 import ./lots
 import ./main { play }
-import ./people { Job, change_job, id_of }
+import ./people { Job }
 import ./reset
 import ./roles { Role }
-import ./team { set_up }
 
 const already_invited =
   "That address is already invited with another role or dye house. Use Change role first."

@@ -2,8 +2,9 @@
 import test_tabs { BrowserTab, css }
 import server/scenarios { kill, start }
 import ./decisions
+import ./helpers/actions { rename_house, rename_style }
+import ./helpers/books { cardigan, set_up_two_sets }
 import ./main { play }
-import ./two_sets { rename_house, rename_style, set_up_two_sets }
 
 // The style's name and then each lot's number and dye house, each followed by any "now".
 fn names_on(tab: BrowserTab) -> List<Text> {

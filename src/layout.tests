@@ -5,17 +5,16 @@ import server/scenarios
 import ../share/color { Lab, Readings }
 import ../share/samples { teal_standard }
 import ../share/standard { Standard }
-import ./account { signed_in }
 import ./decisions
-import ./lots { add_lot }
+import ./helpers/accounts { change_job, signed_in }
+import ./helpers/actions { add_lot, picks_of, rename_house, rename_style }
+import ./helpers/books { Team, cardigan, set_up }
 import ./main { play }
-import ./people { Job, change_job }
+import ./people { Job }
 import ./redyes { Question }
-import ./sets { picks_of }
+import ./sets
 import ./state { Label, Note }
 import ./styles { Details }
-import ./team { Team, cardigan, set_up }
-import ./two_sets { rename_house, rename_style }
 
 const widest_lab = Lab { l: 100, a: -128, b: -128 }
 const widest = Readings { daylight: widest_lab, shop: widest_lab, home: widest_lab }

@@ -1,33 +1,13 @@
 import test_tabs { BrowserTab, css }
 import server/scenarios { TestClient, wait }
 import ../share/samples { Shift, off_teal, red_at_home, teal }
-import ./account { signed_in }
 import ./decisions
+import ./helpers/accounts { id_of, invited_dyer, signed_in }
+import ./helpers/actions { add_lot, correct_readings, lot_as_seen, send_set, withdraw_lot }
+import ./helpers/books { add_matching_lots, set_up }
+import ./helpers/screens { type_lab }
 import ./main { play }
-import ./people { Job, id_of, invited_dyer }
-import ./sets { add_matching_lots, send_set }
-import ./styles { type_lab }
-import ./team { set_up }
-
-// Adds a lot to style 1 for the dyer's own house, and returns its id.
-pub fn add_lot(dyer: TestClient, code: Label, part: Part, readings: Readings = teal) -> Text {
-  house_id = dyer.send(Server.account.me()).house_id else "H1"  // for a test of a refusal
-  dyer.send(Server.lots.add(1, house_id, Entry { code, part, readings }))
-}
-
-pub fn lot_as_seen(person: TestClient, id: Str) -> Lot {
-  copy (person.send(Server.lots.of_style(1)).first_where(it => it.id == id)
-    else panic("not listed"))
-}
-
-pub fn correct_readings(dyer: TestClient, id: Str, readings: Readings) {
-  entry = lot_as_seen(dyer, id).entry
-  _ = dyer.send(Server.lots.correct(id, Edit.of(entry, Entry { ..entry, readings })))
-}
-
-pub fn withdraw_lot(dyer: TestClient, id: Str) {
-  dyer.send(Server.lots.set_withdrawn(Seen.of(lot_as_seen(dyer, id)), true))
-}
+import ./people { Job }
 
 fn codes_seen_by(person: TestClient) -> List<Text> {
   person.send(Server.lots.of_style(1)).map(lot => Text(lot.entry.code)).sorted()

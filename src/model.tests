@@ -5,17 +5,20 @@ import server/scenarios { TestClient, kill, start }
 import ../share/color { Hundredths }
 import ../share/samples { red_at_home }
 import ../share/standard { Tolerance }
-import ./account { signed_in }
 import ./decisions
+import ./helpers/accounts { change_job, signed_in }
+import ./helpers/actions {
+  add_lot, correct_readings, hand_style_to, lot_as_seen, picks_of, rename_house, rename_style,
+  set_tolerance,
+}
+import ./helpers/books { Team, cardigan, set_up }
 import ./houses
-import ./lots { add_lot, correct_readings, lot_as_seen }
+import ./lots
 import ./main { play }
-import ./people { Job, change_job }
-import ./sets { picks_of, set_tolerance }
+import ./people { Job }
+import ./sets
 import ./state { Label, Names, Outcome }
 import ./styles
-import ./team { Team, set_up }
-import ./two_sets { hand_style_to, rename_style }
 
 // Lots differ only in how red they are at home, so a distance is a subtraction.
 table Shade | redness: Hundredths {

@@ -3,13 +3,12 @@ import calls { Edit }
 import test_tabs { BrowserTab, wait }
 import server/scenarios
 import ../share/standard { Part }
-import ./account { signed_in }
-import ./clash { indigo_works, madder_mill, set_up_choice }
+import ./helpers/accounts { change_job, signed_in }
+import ./helpers/books { Team, cardigan, indigo_works, madder_mill, set_up_choice }
 import ./houses
 import ./lots
 import ./main { play }
-import ./people { Job, change_job }
-import ./team { Team }
+import ./people { Job }
 
 const moved =
   "You've been moved to another dye house since you opened this form. Nothing was saved."

@@ -3,17 +3,17 @@ import test_tabs { BrowserTab, becomes_true, css }
 import server/scenarios { TestClient, kill, start }
 import ../share/matching { Pick }
 import ../share/samples { teal, teal_standard }
-import ./account { signed_in }
 import ./decisions
+import ./helpers/accounts { change_job, id_of, invited, signed_in }
+import ./helpers/actions { hand_style_to }
+import ./helpers/books { Team, body_and_cuffs, cardigan, send_two_sets, set_up, set_up_two_sets }
 import ./lots { Entry }
 import ./main { play }
 import ./overview
-import ./people { Job, change_job, id_of, invited }
+import ./people { Job }
 import ./roles { Role }
 import ./sets
 import ./styles { Details }
-import ./team { Team, cardigan, set_up }
-import ./two_sets { body_and_cuffs, hand_style_to, send_two_sets, set_up_two_sets }
 
 fn invite_buyer(admin: TestClient, name: Str) {
   admin.send(Server.people.invite(name, "{name.lower_ascii()}@example.com", Job { role: :buyer }))

@@ -1,11 +1,10 @@
 import test_tabs { BrowserTab, css, wait }
 import server/scenarios
 import ./decisions
-import ./lots { add_lot, withdraw_lot }
+import ./helpers/accounts { invited }
+import ./helpers/actions { add_lot, send_set, withdraw_lot }
+import ./helpers/books { add_matching_lots, cardigan, set_up }
 import ./main { play }
-import ./people { invited }
-import ./sets { add_matching_lots, send_set }
-import ./team { set_up }
 
 fn badges(tab: BrowserTab) -> List<Text> { tab.texts(css(".style-cards .badge")) }
 

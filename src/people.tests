@@ -1,37 +1,12 @@
 import test_tabs { css, open_tab }
-import server/scenarios { TestClient, anonymous, checkpoint }
-import ./account { join_by_form, mailed_code, signed_in }
+import server/scenarios { anonymous, checkpoint }
+import ./account
+import ./helpers/accounts { id_of, invited, joined, mailed_code, signed_in }
+import ./helpers/screens { join_by_form }
+import ./houses
 import ./main { play }
 import ./people
 import ./reset
-import ./roles { Role }
-import ./houses
-
-// Returns someone whom the admin has invited, and their account's id.
-pub fn invited(name: Str, role: Role) -> (TestClient, Text) { invited_as(name, Job { role }) }
-
-pub fn invited_dyer(name: Str, house_id: Str) -> (TestClient, Text) {
-  invited_as(name, Job { role: :dyer, house_id })
-}
-
-fn invited_as(name: Str, job: Job) -> (TestClient, Text) {
-  (admin, since) = (signed_in("admin"), checkpoint())
-  admin.send(Server.people.invite(name, "{name.lower_ascii()}@example.com", job))
-  anonymous().send(Server.reset.set_password(mailed_code(name, since), "a-password"))
-  (signed_in(name), id_of(admin, name))
-}
-
-pub fn id_of(staff: TestClient, name: Str) -> Text {
-  everyone = staff.send(Server.people.list())
-  copy (everyone.first_where(it => it.name == name) else panic("not listed")).id
-}
-
-pub fn change_job(name: Str, job: Job) {
-  admin = signed_in("admin")
-  everyone = admin.send(Server.people.list())
-  person = everyone.first_where(it => it.name == name) else panic("not listed")
-  _ = admin.send(Server.people.set_job(person.id, Edit.of(person.job, job)))
-}
 
 test "an admin adds a dye house, invites its dyer, moves them, and disables them"
     with scenarios, test_tabs {

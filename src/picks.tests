@@ -4,11 +4,13 @@ import test_tabs { BrowserTab, css, wait }
 import server/scenarios { TestClient }
 import ../share/samples { in_every_light }
 import ../share/standard { Part }
-import ./clash { a_1, a_2, ask_for_redye, k_1, m_2, send_lots, set_up_choice }
-import ./lots { Entry, add_lot, correct_readings, lot_as_seen, withdraw_lot }
+import ./helpers/actions {
+  add_lot, ask_for_redye, correct_readings, lot_as_seen, send_lots, withdraw_lot,
+}
+import ./helpers/books { Team, a_1, a_2, cardigan, k_1, m_2, set_up_choice }
+import ./lots { Entry }
 import ./main { play }
 import ./sets
-import ./team { Team }
 
 // This waits until an open page has followed the change.
 fn correct_part(dyer: TestClient, id: Str, part: Part) {

@@ -6,16 +6,17 @@ import server/scenarios { TestClient, kill, start, wait }
 import ../share/color { Hundredths, Lightness, Readings }
 import ../share/samples { flat_standard, in_every_light }
 import ../share/standard { Part, Standard }
-import ./clash { ask_for_redye, redyes_seen_by, send_lots, set_up_clash }
 import ./decisions
-import ./lots { Entry, add_lot, lot_as_seen }
+import ./helpers/actions {
+  add_lot, ask_for_redye, lot_as_seen, redyes_seen_by, send_lots, set_tolerance,
+}
+import ./helpers/books { Team, cardigan, set_up_clash }
+import ./lots { Entry }
 import ./main { play }
 import ./overview
 import ./redyes { ShownRedye }
-import ./sets { set_tolerance }
 import ./state { Label, Outcome }
 import ./styles { Details }
-import ./team { Team, cardigan }
 
 table House | id: Str {
   indigo    | "H1"

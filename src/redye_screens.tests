@@ -4,17 +4,17 @@ import test_tabs { BrowserTab, css, wait }
 import server/scenarios { kill, start }
 import ../share/color { Readings }
 import ../share/samples { in_every_light, teal_standard }
-import ./account { signed_in }
-import ./clash {
-  a_1, ask_for_redye, indigo_works, k_1, m_1, madder_mill, redyes_seen_by, set_up_clash,
+import ./helpers/accounts { invited, signed_in }
+import ./helpers/actions {
+  add_lot, ask_for_redye, correct_readings, lot_as_seen, redyes_seen_by, set_tolerance,
+  withdraw_lot,
 }
-import ./lots { Entry, add_lot, correct_readings, lot_as_seen, withdraw_lot }
+import ./helpers/books { a_1, cardigan, indigo_works, k_1, m_1, madder_mill, set_up_clash }
+import ./helpers/screens { type_lab }
+import ./lots { Entry }
 import ./main { play }
-import ./people { invited }
 import ./redyes { Question }
-import ./sets { set_tolerance }
-import ./styles { Details, type_lab }
-import ./team { cardigan }
+import ./styles { Details }
 
 fn verdict(tab: BrowserTab) -> List<Text> { tab.texts(css(".verdict strong, .verdict p")) }
 

@@ -1,15 +1,13 @@
 import server/scenarios { kill, start, wait }
 import ../share/color { Lab }
 import ../share/samples { flat_standard, in_every_light }
-import ./account { joined, signed_in }
-import ./clash {
-  a_1, ask_for_redye, indigo_works, k_1, m_1, madder_mill, question_for, redyes_seen_by,
-  set_up_clash,
+import ./helpers/accounts { joined, signed_in }
+import ./helpers/actions {
+  add_lot, ask_for_redye, correct_readings, question_for, redyes_seen_by, set_tolerance,
+  withdraw_lot,
 }
-import ./lots { add_lot, correct_readings, withdraw_lot }
+import ./helpers/books { Team, a_1, indigo_works, k_1, m_1, madder_mill, set_up_clash }
 import ./main { play }
-import ./sets { set_tolerance }
-import ./team { Team }
 
 const usual_aim = Aim { readings: in_every_light(45.25), leeway: 0.4 }
 

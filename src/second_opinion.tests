@@ -1,15 +1,16 @@
 // Whoever sent a set can't approve it.
 import test_tabs { css }
 import server/scenarios { anonymous, checkpoint }
-import ./account { mailed_code, signed_in }
-import ./decisions { outcome_of }
-import ./main { play }
-import ./people { Job, change_job }
-import ./roles { Role }
-import ./two_sets { hand_style_to, set_up_two_sets }
-import ./styles
+import ./decisions
+import ./helpers/accounts { change_job, mailed_code, signed_in }
+import ./helpers/actions { hand_style_to, outcome_of }
+import ./helpers/books { set_up_two_sets }
 import ./lots
+import ./main { play }
+import ./people { Job }
 import ./reset
+import ./roles { Role }
+import ./styles
 
 const refusal = "You sent this set, so someone else has to approve it."
 

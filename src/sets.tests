@@ -1,38 +1,11 @@
-import calls { Edit }
-import server/scenarios { TestClient }
+import server/scenarios
 import ../share/samples { red_at_home, teal, teal_standard }
-import ./account { signed_in }
-import ./lots { add_lot, correct_readings, lot_as_seen, withdraw_lot }
+import ./helpers/accounts { signed_in }
+import ./helpers/actions { correct_readings, picks_of, send_set, set_tolerance, withdraw_lot }
+import ./helpers/books { Team, add_matching_lots, cardigan, set_up }
+import ./lots
 import ./main { play }
-import ./styles { Details }
-import ./team { Team, cardigan, set_up }
-
-// Adds a body and cuffs from Indigo Works and a tape from Madder Mill, which pass together. Under
-// home light they're 0.30 and 0.10 redder and 0.40 greener than the target.
-pub fn add_matching_lots(team: Team) -> List<Text> {
-  [
-    add_lot(team.indigo, "B-1", :body, red_at_home(0.3)),
-    add_lot(team.indigo, "C-1", :cuffs, red_at_home(0.1)),
-    add_lot(team.madder, "Z-1", :zipper_tape, red_at_home(-0.4)),
-  ]
-}
-
-pub fn picks_of(team: Team, lot_ids: [Text]) -> List<Pick> {
-  lot_ids.map(id => {
-    entry = lot_as_seen(team.colorist, id).entry
-    Pick { part: entry.part, lot_id: id, code: entry.code, readings: entry.readings }
-  })
-}
-
-pub fn send_set(team: Team, lot_ids: [Text]) -> Int {
-  team.colorist.send(Server.sets.send(1, teal_standard, picks_of(team, lot_ids)))
-}
-
-pub fn set_tolerance(team: Team, tolerance: standard.Tolerance) {
-  seen = team.buyer.send(Server.styles.one(1)).details
-  changed = Details { ..seen, standard: Standard { ..seen.standard, tolerance } }
-  _ = team.buyer.send(Server.styles.update(1, Edit.of(seen, changed)))
-}
+import ./styles
 
 fn refusal_of(team: Team, picks: List<Pick>, wanted: Standard = teal_standard) -> Text {
   _ = team.colorist.send(Server.sets.send(1, wanted, picks)) catch e { return e.message }

@@ -4,13 +4,13 @@ import test_tabs { BrowserTab, css }
 import unicode
 import server/scenarios
 import ../share/samples { in_every_light, teal }
-import ./account { signed_in }
-import ./clash { a_1, a_2, approve_lots, k_1, m_2, madder_mill, set_up_choice }
+import ./helpers/accounts { signed_in }
+import ./helpers/actions { add_lot, approve_lots, lot_as_seen }
+import ./helpers/books { Team, a_1, a_2, k_1, m_2, madder_mill, set_up, set_up_choice }
 import ./houses
-import ./lots { Entry, add_lot, lot_as_seen }
+import ./lots { Entry }
 import ./main { play }
 import ./state { Label }
-import ./team { Team, set_up }
 
 type Symbol = letter | accented | letter_i | accented_i | digit | dash | space | nothing
 

@@ -1,10 +1,10 @@
-import test_tabs { BrowserTab, css, open_tab }
+import test_tabs { css, open_tab }
 import server/scenarios { anonymous }
-import ./account { sign_in_by_form, signed_in }
+import ./helpers/accounts { invited, signed_in }
+import ./helpers/books { cardigan, set_up }
+import ./helpers/screens { sign_in_by_form, type_lab }
 import ./main { play }
 import ./overview
-import ./people { invited }
-import ./team { cardigan, set_up }
 
 test "a new book has no styles, and a sign-out clears every tab" with scenarios, test_tabs {
   play(() => {
@@ -15,12 +15,6 @@ test "a new book has no styles, and a sign-out clears every tab" with scenarios,
     expect tab.is_visible("Sign in") and not tab.is_visible("No styles yet")
     expect anonymous().send(Server.overview.list()) fails e and e.kind is :signed_out
   })
-}
-
-pub fn type_lab(tab: BrowserTab, light: Str, l: Str, a: Str, b: Str) {
-  tab.type("{light} L*", l)
-  tab.type("{light} a*", a)
-  tab.type("{light} b*", b)
 }
 
 test "a buyer adds a style, and a dyer reads back its standard" with scenarios, test_tabs {

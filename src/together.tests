@@ -4,20 +4,21 @@ import tasks
 import test_tabs { css }
 import server/scenarios { anonymous, kill, start, wait }
 import ../share/samples { in_every_light, red_at_home, teal_standard }
-import ./account { signed_in }
-import ./clash {
-  a_1, ask_for_redye, k_1, madder_mill, question_for, redyes_seen_by, send_lots, set_up_clash,
+import ./decisions
+import ./helpers/accounts { id_of, signed_in }
+import ./helpers/actions {
+  add_lot, ask_for_redye, correct_readings, lot_as_seen, outcome_of, picks_of, question_for,
+  redyes_seen_by, send_lots, send_set,
 }
-import ./decisions { outcome_of }
+import ./helpers/books { a_1, add_matching_lots, cardigan, k_1, madder_mill, set_up, set_up_clash }
 import ./houses
-import ./lots { Entry, add_lot, correct_readings, lot_as_seen }
+import ./lots { Entry }
 import ./main { play }
 import ./overview
-import ./people { Job, id_of }
+import ./people { Job }
 import ./redyes
-import ./sets { add_matching_lots, picks_of, send_set }
+import ./sets
 import ./styles { Details }
-import ./team { cardigan, set_up }
 
 test "of an approval and a correction that race, exactly one wins" with scenarios {
   set_time_limit(5m)

@@ -1,0 +1,33 @@
+// Fills in the page's forms, and reads what it shows.
+import test_tabs { BrowserTab }
+import server/scenarios { checkpoint }
+import ../../share/joining { anyone_may_join }
+import ./accounts { invited, mailed_code }
+
+pub fn join_by_form(tab: BrowserTab, name: Str) {
+  if not anyone_may_join {
+    _ = invited(name, :waiting)
+    return sign_in_by_form(tab, name, "a-password")
+  }
+
+  tab.click("Create an account")
+  tab.type("Email", "{name}@example.com")
+  tab.type("Name", name)
+  tab.type("Password", "a-password")
+  since = checkpoint()
+  tab.click("Join")
+  tab.type("Code", mailed_code(name, since))
+  tab.click("Join")
+}
+
+pub fn sign_in_by_form(tab: BrowserTab, name: Str, password: Str) {
+  tab.type("Email", "{name}@example.com")
+  tab.type("Password", password)
+  tab.click("Sign in")
+}
+
+pub fn type_lab(tab: BrowserTab, light: Str, l: Str, a: Str, b: Str) {
+  tab.type("{light} L*", l)
+  tab.type("{light} a*", a)
+  tab.type("{light} b*", b)
+}
