@@ -8,11 +8,12 @@ import ../share/samples { in_every_light, teal, teal_standard }
 import ./decisions
 import ./helpers/accounts { id_of, invited, invited_dyer, joined, signed_in }
 import ./helpers/actions {
-  add_lot, ask_for_redye, correct_readings, lot_as_seen, picks_of, question_for, redyes_seen_by,
-  send_lots, send_set, withdraw_lot,
+  add_lot, ask_for_redye, correct_readings, label, lot_as_seen, picks_of, question_for,
+  redyes_seen_by, send_set, withdraw_lot,
 }
 import ./helpers/books {
-  Team, a_1, add_matching_lots, cardigan, indigo_works, k_1, madder_mill, set_up, set_up_clash,
+  Team, a_1, add_matching_lots, at_the_aim, cardigan, indigo_works, k_1, madder_mill, set_up,
+  set_up_clash,
 }
 import ./houses
 import ./lots { Entry }
@@ -239,9 +240,7 @@ test "a dye house can't tell what has become of its request's kept lots, or of a
           team.colorist.post_call(Server.redyes.ask(1, question_for(team, :body, []), indigo_works))
         :rival_closed => team.colorist.post_call(Server.redyes.close(1, indigo_works, 1))
         :rival_approved => {
-          picks =
-            picks_of(team, [a_1, k_1, add_lot(team.indigo, "C-1", :cuffs, in_every_light(45.25))])
-          number = team.colorist.send(Server.sets.send(1, question_for(team).standard, picks))
+          number = send_set(team, [a_1, k_1, add_lot(team.indigo, "C-1", :cuffs, at_the_aim)])
           team.buyer.post_call(Server.decisions.approve(1, number))
         }
       },
@@ -259,7 +258,7 @@ test "a dye house can't tell which set has its answer, or that a lower one fills
     team = set_up_clash()
     _ = ask_for_redye(team)
     for dyer in [copy team.indigo, copy team.madder] {
-      _ = send_lots(team, [a_1, k_1, add_lot(dyer, "C-1", :cuffs, in_every_light(45.25))])
+      _ = send_set(team, [a_1, k_1, add_lot(dyer, "C-1", :cuffs, in_every_light(45.25))])
     }
 
     team.buyer.send(Server.decisions.approve(1, 2))
@@ -288,8 +287,6 @@ test "no request breaks a rule or panics" (seed: request_search.Seed) with scena
   set_time_limit(10m)
   request_search.run(play_with_houses, seed, set_up_house)
 }
-
-fn label(text: Str) -> state.Label { state.Label.of(Text(text)) else panic("it's too long") }
 
 const for_admins = "/_calls/people/* /_calls/houses/* /_calls/styles/hand_over"
 const for_dyers = "/_calls/lots/add /_calls/lots/correct /_calls/lots/set_withdrawn"

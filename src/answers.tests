@@ -3,20 +3,18 @@ import calls { Edit, Seen }
 import server/scenarios { TestClient }
 import ../share/color { Readings }
 import ../share/samples { flat_standard, in_every_light }
-import ./decisions
 import ./helpers/accounts { invited, signed_in }
 import ./helpers/actions {
-  add_lot, ask_for_redye, correct_readings, lot_as_seen, picks_of, redyes_seen_by, set_tolerance,
-  withdraw_lot,
+  add_lot, approve_set, ask_for_redye, correct_readings, lot_as_seen, redyes_seen_by, send_set,
+  set_tolerance, withdraw_lot,
 }
-import ./helpers/books { Team, a_1, cardigan, indigo_works, k_1, m_1, madder_mill, set_up_clash }
+import ./helpers/books {
+  Team, a_1, at_the_aim, cardigan, indigo_works, k_1, m_1, madder_mill, set_up_clash,
+}
 import ./lots { Entry }
 import ./main { play }
 import ./redyes { Status }
-import ./sets
 import ./styles { Details }
-
-const at_the_aim = in_every_light(45.25)
 
 // The colorist's and Madder Mill's, for the newest request.
 fn statuses(team: Team) -> (Status, Status) {
@@ -27,10 +25,6 @@ fn answers(person: TestClient) -> List<List<Text>> {
   redyes_seen_by(person).map(it => it.answers.map(answer => "{answer.code} {answer.distance}"))
 }
 
-fn send_with(team: Team, cuffs: Str) -> Int {
-  team.colorist.send(Server.sets.send(1, flat_standard, picks_of(team, [a_1, k_1, cuffs])))
-}
-
 test "a request is met while a later lot is within its leeway" with scenarios {
   play(() => {
     team = set_up_clash()
@@ -38,7 +32,7 @@ test "a request is met while a later lot is within its leeway" with scenarios {
     expect statuses(team) == (:open, :open) and answers(team.colorist) == [[]]
 
     bluer = Readings { ..at_the_aim, home: in_every_light(45.25, b: -10.41).home }
-    expect send_with(team, add_lot(team.madder, "M-2", :cuffs, bluer)) == 1
+    expect send_set(team, [a_1, k_1, add_lot(team.madder, "M-2", :cuffs, bluer)]) == 1
     expect statuses(team) == (:open, :open) and answers(team.colorist) == [["M-2 0.41"]]
 
     m_3 = add_lot(team.madder, "M-3", :cuffs, in_every_light(44.85))
@@ -97,7 +91,7 @@ test "only a colorist closes a request, which is final and lets another be made"
     closing = Server.redyes.close(1, madder_mill, ask_for_redye(team))
     before = redyes_seen_by(team.madder)
     c_1 = add_lot(team.indigo, "C-1", :cuffs, at_the_aim)
-    team.buyer.send(Server.decisions.approve(1, send_with(team, c_1)))
+    approve_set(team, [a_1, k_1, c_1])
     expect statuses(team) == (:open, :open) and answers(team.buyer) == [[]]
     expect redyes_seen_by(team.madder) == before
     for person in [copy team.buyer, signed_in("admin"), copy team.madder] {

@@ -1,16 +1,15 @@
 // The colorist's matching bench, through the page.
 import calls { Edit }
-import test_tabs { BrowserTab, css, wait }
+import test_tabs { css, wait }
 import server/scenarios
 import ../share/samples { Shift, off_teal, red_at_home, teal, teal_standard }
 import ../share/standard { Part, Parts, Standard }
 import ./decisions
-import ./helpers/actions { add_lot, correct_readings, send_set, withdraw_lot }
+import ./helpers/actions { add_lot, correct_readings, label, send_set, withdraw_lot }
 import ./helpers/books { add_matching_lots, cardigan, set_up }
+import ./helpers/screens { picked, verdict }
 import ./main { play }
 import ./styles { Details }
-
-fn verdict(tab: BrowserTab) -> List<Text> { tab.texts(css(".verdict strong, .verdict p")) }
 
 test "a colorist finds that two good lots clash, picks another, and sends the set"
     with scenarios, test_tabs {

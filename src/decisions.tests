@@ -4,7 +4,8 @@ import server/scenarios
 import ../share/samples { Shift, off_teal, red_at_home, teal }
 import ./helpers/accounts { id_of, invited, signed_in }
 import ./helpers/actions {
-  add_lot, correct_readings, lot_as_seen, outcome_of, send_set, set_tolerance, withdraw_lot,
+  add_lot, approve_set, correct_readings, lot_as_seen, outcome_of, send_set, set_tolerance,
+  withdraw_lot,
 }
 import ./helpers/books { add_matching_lots, cardigan, set_up }
 import ./lots
@@ -33,7 +34,7 @@ test "approving a set locks its lots and the standard, and nothing else" with sc
   play(() => {
     team = set_up()
     (ids, spare) = (add_matching_lots(team), add_lot(team.indigo, "B-2", :body))
-    team.buyer.send(Server.decisions.approve(1, send_set(team, ids)))
+    approve_set(team, ids)
     for (dyer, id) in [
       (copy team.indigo, copy ids[0]),
       (copy team.indigo, copy ids[1]),
@@ -57,10 +58,10 @@ test "a locked lot can be approved again, in another set" with scenarios {
   play(() => {
     team = set_up()
     var ids = add_matching_lots(team)
-    team.buyer.send(Server.decisions.approve(1, send_set(team, ids)))
+    approve_set(team, ids)
     expect send_set(team, ids) fails e and e.message.contains("already been sent")
     ids[0] = add_lot(team.indigo, "B-2", :body)
-    team.buyer.send(Server.decisions.approve(1, send_set(team, ids)))
+    approve_set(team, ids)
     expect outcome_of(team, 2) == :approved and lot_as_seen(team.indigo, ids[0]).is_locked
   })
 }
@@ -104,7 +105,7 @@ test "a decision is final, and only an approval locks anything" with scenarios {
     team.buyer.send(Server.decisions.decline(1, 1, "The tape looks flat."))
     team.colorist.send(Server.decisions.take_back(1, send_set(team, ids)))
     expect not lot_as_seen(team.indigo, ids[0]).is_locked
-    team.buyer.send(Server.decisions.approve(1, send_set(team, ids)))
+    approve_set(team, ids)
 
     for (number, word) in [(1, "declined"), (2, "taken back"), (3, "approved")] {
       refusal = "This set has already been {word}."
@@ -181,7 +182,7 @@ test "a long lot number doesn't break up the readings on the printed record"
     var ids = add_matching_lots(team)
     ids[0] =
       add_lot(team.indigo, "INDIGOWORKS_2027_SPRING_HARBORCARDIGAN_TEAL_BODY_BATCH_00417", :body)
-    team.buyer.send(Server.decisions.approve(1, send_set(team, ids)))
+    approve_set(team, ids)
     tab = team.buyer.open_tab("/styles/1/sets/1")
     tab.resize(700, 1000)  // This is about what A4 leaves between its margins.
     tab.set_printing(true)
@@ -235,7 +236,7 @@ test "a dyer who is correcting a lot as it's approved is told that it's locked"
     tab.click("Change Zipper tape lot Z-1")
     tab.click("Correct")
     tab.type("Home light a*", "-20")
-    team.buyer.send(Server.decisions.approve(1, send_set(team, ids)))
+    approve_set(team, ids)
     tab.click("Save lot")
     expect tab.is_visible("This lot is locked, since it's in an approved set.")
     tab.click("Cancel")
@@ -252,7 +253,7 @@ test "a buyer who is editing a style as it locks can still rename it" with scena
     tab = team.buyer.open_tab("/styles/1/edit")
     tab.type("Style", "Dock cardigan")
     tab.type("Tolerance", "3")
-    team.buyer.send(Server.decisions.approve(1, send_set(team, add_matching_lots(team))))
+    approve_set(team, add_matching_lots(team))
     wait(15s)
     expect tab.is_visible("The standard is locked, since a set has been approved against it.")
     tab.click("Save")

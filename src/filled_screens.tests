@@ -6,7 +6,7 @@ import ../share/samples { in_every_light }
 import ../share/standard { Part }
 import ./decisions
 import ./helpers/accounts { signed_in }
-import ./helpers/actions { add_lot, approve_lots, ask_for_redye, correct_readings, send_lots }
+import ./helpers/actions { add_lot, approve_set, ask_for_redye, correct_readings, send_set }
 import ./helpers/books { Team, a_1, cardigan, indigo_works, k_1, m_1, madder_mill, set_up_clash }
 import ./main { play }
 import ./redyes
@@ -32,7 +32,7 @@ fn enter(dyer: TestClient, code: Label, part: Part, lightness: Lightness) -> Tex
 
 // Madder Mill meets the aim with M-2, which is approved with the kept lots as set 1.
 fn fill_both(team: Team) {
-  approve_lots(team, [a_1, k_1, enter(team.madder, "M-2", :cuffs, 45.25)])
+  approve_set(team, [a_1, k_1, enter(team.madder, "M-2", :cuffs, 45.25)])
   wait(1m)
 }
 
@@ -54,7 +54,7 @@ fn cards(tab: BrowserTab) -> List<Text> {
 test "requests are folded away once a set is approved, and link to it" with scenarios, test_tabs {
   play(() => {
     team = ask_both_houses()
-    number = send_lots(team, [a_1, k_1, enter(team.madder, "M-2", :cuffs, 45.25)])
+    number = send_set(team, [a_1, k_1, enter(team.madder, "M-2", :cuffs, 45.25)])
     tab = team.colorist.open_tab("/")
     expect listed(tab) == [madders, "Met", indigos, "Open"] and heading(tab).is_empty()
     team.buyer.send(Server.decisions.approve(1, number))
@@ -92,7 +92,7 @@ test "a set that's waiting, declined or taken back fills nothing" with scenarios
       match step {
         2 => team.buyer.send(Server.decisions.decline(1, 1, "Too flat."))
         4 => team.colorist.send(Server.decisions.take_back(1, 2))
-        else => { _ = send_lots(team, lot_ids) }
+        else => { _ = send_set(team, lot_ids) }
       }
 
       wait(1m)
@@ -134,7 +134,7 @@ test "a request that's made again isn't filled by an earlier approval" with scen
     wait(1m)
     tab = team.colorist.open_tab("/")
     expect listed(tab) == [madders, "Open"] and heading(tab) == ["Filled (1)"]
-    approve_lots(team, [a_1, k_1, enter(team.madder, "M-3", :cuffs, 45.2)])
+    approve_set(team, [a_1, k_1, enter(team.madder, "M-3", :cuffs, 45.2)])
     wait(1m)
     expect listed(tab).is_empty()
     expect group(tab) == [indigos, "Filled by set 1", "Open", madders, "Filled by set 2", "Met"]
@@ -151,7 +151,7 @@ test "an answer that misses the aim can fill a request, but one of two kept lots
         == ["0.55", "Misses the aim, but may still match"]
     }
 
-    approve_lots(team, [a_2, k_1, m_2])
+    approve_set(team, [a_2, k_1, m_2])
     tab = team.colorist.open_tab("/")
     expect listed(tab) == [indigos, "Open"] and group(tab) == [madders, "Filled by set 1", "Open"]
   })
@@ -188,7 +188,7 @@ test "an earlier lot that's corrected to the aim fills nothing" with scenarios, 
     tab = team.colorist.open_tab("/")
     expect listed(tab) == [madders, "Open", indigos, "Open"]
     expect team.colorist.open_tab("/styles/1").count(css(".answer")) == 0
-    approve_lots(team, [a_1, enter(team.indigo, "K-2", :collar, 45.4), m_1])
+    approve_set(team, [a_1, enter(team.indigo, "K-2", :collar, 45.4), m_1])
     wait(1m)
     expect listed(tab) == [madders, "Open", indigos, "Open"] and heading(tab).is_empty()
   })

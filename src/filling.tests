@@ -4,15 +4,13 @@ import server/scenarios { TestClient, move_clock, wait }
 import ../share/samples { flat_standard, in_every_light }
 import ./decisions
 import ./helpers/actions {
-  add_lot, approve_lots, ask_for_redye, lot_as_seen, redyes_seen_by, send_lots,
+  add_lot, approve_set, ask_for_redye, lot_as_seen, redyes_seen_by, send_set,
 }
-import ./helpers/books { a_1, cardigan, indigo_works, k_1, madder_mill, set_up_clash }
+import ./helpers/books { a_1, at_the_aim, cardigan, indigo_works, k_1, madder_mill, set_up_clash }
 import ./lots { Entry }
 import ./main { play }
 import ./redyes { Filled, Question, ShownRedye }
 import ./styles { Details }
-
-const at_the_aim = in_every_light(45.25)
 
 // For the newest request.
 fn filled(person: TestClient) -> Filled? { redyes_seen_by(person)[0].filled }
@@ -23,7 +21,7 @@ test "the lowest set that fills a request is named, whichever was approved first
     _ = ask_for_redye(team)
     m_2 = add_lot(team.madder, "M-2", :cuffs, at_the_aim)
     for code in ["A-2", "A-3", "A-4"] {
-      _ = send_lots(team, [add_lot(team.indigo, code, :body, at_the_aim), k_1, m_2])
+      _ = send_set(team, [add_lot(team.indigo, code, :body, at_the_aim), k_1, m_2])
     }
 
     team.buyer.send(Server.decisions.decline(1, 1, "Too flat."))
@@ -38,7 +36,7 @@ test "the lowest set that fills a request is named, whichever was approved first
 test "kept lots fill a request by when they're approved, and not when they're sent" with scenarios {
   play(() => {
     team = set_up_clash()
-    number = send_lots(team, [a_1, k_1, add_lot(team.madder, "M-2", :cuffs, at_the_aim)])
+    number = send_set(team, [a_1, k_1, add_lot(team.madder, "M-2", :cuffs, at_the_aim)])
     wait(1m)
     _ = ask_for_redye(team)
     wait(1m)
@@ -55,7 +53,7 @@ test "an answer fills a request even if the clock was set back, but kept lots do
     team = set_up_clash()
     _ = (ask_for_redye(team), ask_for_redye(team, indigo_works))
     move_clock(-1h)
-    approve_lots(team, [a_1, k_1, add_lot(team.madder, "M-2", :cuffs, at_the_aim)])
+    approve_set(team, [a_1, k_1, add_lot(team.madder, "M-2", :cuffs, at_the_aim)])
     for redye in redyes_seen_by(team.colorist) {
       expect redye.filled == if redye.house_id == madder_mill { some(:by_set(1)) } else { none }
     }
@@ -69,7 +67,7 @@ test "a kept lot still counts once it's been corrected to another part" with sce
     body = lot_as_seen(team.indigo, a_1).entry
     _ = team.indigo.send(Server.lots.correct(a_1, Edit.of(body, Entry { ..body, part: :cuffs })))
     wait(1m)
-    approve_lots(team, [add_lot(team.indigo, "A-2", :body, at_the_aim), k_1, a_1])
+    approve_set(team, [add_lot(team.indigo, "A-2", :body, at_the_aim), k_1, a_1])
     expect filled(team.colorist) == :by_set(1)
   })
 }
@@ -81,7 +79,7 @@ test "a set fills no request of another style" with scenarios {
     question = Question { part: :cuffs, standard: flat_standard, kept: [] }
     _ = team.colorist.send(Server.redyes.ask(other, question, madder_mill))
     wait(1m)
-    approve_lots(team, [a_1, k_1, add_lot(team.madder, "M-2", :cuffs, at_the_aim)])
+    approve_set(team, [a_1, k_1, add_lot(team.madder, "M-2", :cuffs, at_the_aim)])
     for person in [copy team.colorist, copy team.madder] {
       expect person.send(Server.redyes.of_style(other))[0].filled is none
     }
@@ -94,7 +92,7 @@ test "being filled changes nothing else about a request, which still takes answe
     _ = ask_for_redye(team)
     m_2 = add_lot(team.madder, "M-2", :cuffs, in_every_light(44.82))
     before = redyes_seen_by(team.colorist)[0]
-    approve_lots(team, [a_1, k_1, m_2])
+    approve_set(team, [a_1, k_1, m_2])
     expect redyes_seen_by(team.colorist) == [ShownRedye { ..before, filled: :by_set(1) }]
     _ = add_lot(team.madder, "M-3", :cuffs, at_the_aim)
     after = redyes_seen_by(team.colorist)[0]

@@ -7,13 +7,13 @@ import ../share/samples { teal_standard }
 import ../share/standard { Standard }
 import ./decisions
 import ./helpers/accounts { change_job, signed_in }
-import ./helpers/actions { add_lot, picks_of, rename_house, rename_style }
+import ./helpers/actions { add_lot, label, picks_of, rename_house, rename_style }
 import ./helpers/books { Team, cardigan, set_up }
 import ./main { play }
 import ./people { Job }
 import ./redyes { Question }
 import ./sets
-import ./state { Label, Note }
+import ./state { Note }
 import ./styles { Details }
 
 const widest_lab = Lab { l: 100, a: -128, b: -128 }
@@ -21,7 +21,7 @@ const widest = Readings { daylight: widest_lab, shop: widest_lab, home: widest_l
 
 // Set 1 is approved, and its style and house have been renamed since. Set 2 is waiting.
 fn fill_book(team: Team, word: Str) {
-  name = Label.of(word.repeat(60 / word.size)) else panic("it fits")
+  name = label(word.repeat(60 / word.size))
   note = Note.of(word.repeat(500 / word.size)) else panic("it fits")
   standard = Standard { ..teal_standard, target: widest }
   details = Details { name, color_name: name, standard }
@@ -33,7 +33,7 @@ fn fill_book(team: Team, word: Str) {
   }
 
   team.buyer.send(Server.decisions.approve(1, 1, note))
-  new_name = Label.of(name.replace("W", "M")) else panic("it fits")
+  new_name = label(name.replace("W", "M"))
   rename_style(team, new_name, new_name)
   rename_house("H1", name, new_name)
 }
@@ -81,7 +81,7 @@ test "no name or note makes a request too wide, or is cut off" with scenarios, t
     question = Question { part: :zipper_tape, standard, kept: picks_of(team, ["H2-1", "H2-2"]) }
     note = Note.of(word.repeat(500 / word.size)) else panic("it fits")
     _ = team.colorist.send(Server.redyes.ask(1, question, "H1", note))
-    _ = add_lot(team.indigo, Label.of("M".repeat(60)) else panic("it fits"), :zipper_tape, widest)
+    _ = add_lot(team.indigo, label("M".repeat(60)), :zipper_tape, widest)
 
     tab = team.colorist.open_tab("/")
     tab.resize(medium.width, 1000)

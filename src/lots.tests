@@ -1,11 +1,10 @@
-import test_tabs { BrowserTab, css }
+import test_tabs { css }
 import server/scenarios { TestClient, wait }
 import ../share/samples { Shift, off_teal, red_at_home, teal }
-import ./decisions
 import ./helpers/accounts { id_of, invited_dyer, signed_in }
-import ./helpers/actions { add_lot, correct_readings, lot_as_seen, send_set, withdraw_lot }
+import ./helpers/actions { add_lot, approve_set, correct_readings, lot_as_seen, withdraw_lot }
 import ./helpers/books { add_matching_lots, set_up }
-import ./helpers/screens { type_lab }
+import ./helpers/screens { type_lab, type_lot }
 import ./main { play }
 import ./people { Job }
 
@@ -83,7 +82,7 @@ test "an approved lot can't be entered again under a number that only looks the 
     with scenarios {
   play(() => {
     team = set_up()
-    team.buyer.send(Server.decisions.approve(1, send_set(team, add_matching_lots(team))))
+    approve_set(team, add_matching_lots(team))
     code: Label = each("B-1\u{200b}", "B\u{2011}1", "Ｂ－１")
     expect add_lot(team.indigo, code, :body, red_at_home(4)) fails e
       and e.message.starts_with("You've already entered that lot")
@@ -101,20 +100,13 @@ test "a lot has to be for a style that exists, and one of its parts" with scenar
 
 // ## Through the page
 
-// These are 0.50, 1.00 and 1.30 from the target.
-fn type_lot(tab: BrowserTab, code: Str) {
-  tab.click("Enter a lot")
-  tab.type("Lot number", code)
-  tab.type("For part", "cuffs")
-  type_lab(tab, "Daylight", "45.3", "-25.4", "-10")
-  type_lab(tab, "Shop light", "44", "-22", "-14")
-  type_lab(tab, "Home light", "41.5", "-25.8", "-17")
-}
-
 test "a dyer sees how far off a lot is, before and after saving it" with scenarios, test_tabs {
   play(() => {
     tab = set_up().indigo.open_tab("/styles/1")
-    type_lot(tab, "I-7")
+    type_lot(tab, "I-7", :cuffs)
+    type_lab(tab, "Daylight", "45.3", "-25.4", "-10")
+    type_lab(tab, "Shop light", "44", "-22", "-14")
+    type_lab(tab, "Home light", "41.5", "-25.8", "-17")
     expect tab.texts(css(".against dd"))
       == ["0.50", "greener and lighter", "1.00", "bluer", "1.30", "redder"]
     tab.click("Save lot")
@@ -166,7 +158,7 @@ test "a lot is saved once, whatever the network does" with scenarios, test_tabs 
   play(() => {
     dyer = set_up().indigo
     tab = dyer.open_tab("/styles/1")
-    type_lot(tab, "I-7")
+    type_lot(tab, "I-7", :cuffs)
     tab.set_network(each(:lost_request(1), :lost_reply(1), :repeat(5s)))
     tab.click("Save lot")
     wait(45s)

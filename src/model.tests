@@ -8,7 +8,7 @@ import ../share/standard { Tolerance }
 import ./decisions
 import ./helpers/accounts { change_job, signed_in }
 import ./helpers/actions {
-  add_lot, correct_readings, hand_style_to, lot_as_seen, picks_of, rename_house, rename_style,
+  add_lot, correct_readings, hand_style_to, lot_as_seen, rename_house, rename_style, send_set,
   set_tolerance,
 }
 import ./helpers/books { Team, cardigan, set_up }
@@ -18,7 +18,6 @@ import ./main { play }
 import ./people { Job }
 import ./sets
 import ./state { Label, Names, Outcome }
-import ./styles
 
 // Lots differ only in how red they are at home, so a distance is a subtraction.
 table Shade | redness: Hundredths {
@@ -150,9 +149,7 @@ fn send_step(team: Team, model: Model, step: Step) {
     }
     :set_tolerance(is_loose) => set_tolerance(team, tolerance_of(is_loose))
     :send(has_second_body) => {
-      picks = picks_of(team, lots_with(has_second_body).map(lot => copy lot_ids[lot]))
-      standard = team.colorist.send(Server.styles.one(1)).details.standard
-      _ = team.colorist.send(Server.sets.send(1, standard, picks))
+      _ = send_set(team, lots_with(has_second_body).map(lot => copy lot_ids[lot]))
     }
     :decide(age, outcome) => {
       number = model.sets.size - age

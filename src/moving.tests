@@ -1,10 +1,10 @@
 // A dyer whom an admin moves to another dye house while they're typing a lot.
 import calls { Edit }
-import test_tabs { BrowserTab, wait }
+import test_tabs { wait }
 import server/scenarios
-import ../share/standard { Part }
 import ./helpers/accounts { change_job, signed_in }
 import ./helpers/books { Team, cardigan, indigo_works, madder_mill, set_up_choice }
+import ./helpers/screens { type_lot }
 import ./houses
 import ./lots
 import ./main { play }
@@ -12,15 +12,6 @@ import ./people { Job }
 
 const moved =
   "You've been moved to another dye house since you opened this form. Nothing was saved."
-
-fn type_lot(tab: BrowserTab, code: Str, part: Part) {
-  tab.click("Enter a lot")
-  expect tab.value("Lot number") == "" and tab.value("Note") == ""
-  tab.type("Lot number", code)
-  tab.type("For part", part.name)
-  tab.paste("Daylight L*", "45 -25 -10\n".repeat(3))
-  tab.type("Note", "Our own recipe")
-}
 
 fn move_dyer(house_id: Str) { change_job("Ines", Job { role: :dyer, house_id }) }
 

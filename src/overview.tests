@@ -2,7 +2,7 @@ import test_tabs { BrowserTab, css, wait }
 import server/scenarios
 import ./decisions
 import ./helpers/accounts { invited }
-import ./helpers/actions { add_lot, send_set, withdraw_lot }
+import ./helpers/actions { add_lot, approve_set, send_set, withdraw_lot }
 import ./helpers/books { add_matching_lots, cardigan, set_up }
 import ./main { play }
 
@@ -16,7 +16,7 @@ test "the first screen shows each person how far a style has got" with scenarios
 
     var ids = add_matching_lots(team)
     team.buyer.send(Server.decisions.decline(1, send_set(team, ids), "No."))
-    team.buyer.send(Server.decisions.approve(1, send_set(team, ids)))
+    approve_set(team, ids)
     for code in ["B-2", "B-3"] {
       wait(1h)
       ids[0] = add_lot(team.indigo, code, :body)

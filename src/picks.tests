@@ -5,9 +5,10 @@ import server/scenarios { TestClient }
 import ../share/samples { in_every_light }
 import ../share/standard { Part }
 import ./helpers/actions {
-  add_lot, ask_for_redye, correct_readings, lot_as_seen, send_lots, withdraw_lot,
+  add_lot, ask_for_redye, correct_readings, lot_as_seen, send_set, withdraw_lot,
 }
 import ./helpers/books { Team, a_1, a_2, cardigan, k_1, m_2, set_up_choice }
+import ./helpers/screens { picked }
 import ./lots { Entry }
 import ./main { play }
 import ./sets
@@ -18,8 +19,6 @@ fn correct_part(dyer: TestClient, id: Str, part: Part) {
   _ = dyer.send(Server.lots.correct(id, Edit.of(entry, Entry { ..entry, part })))
   wait(5s)
 }
-
-fn picked(tab: BrowserTab) -> List<Text> { tab.texts(css(".candidate:has(:checked) strong")) }
 
 fn pick_on_bench(team: Team, has_body: Bool = true) -> BrowserTab {
   tab = team.colorist.open_tab("/styles/1/bench")
@@ -69,7 +68,7 @@ test "a set opens on the bench without a lot that's now for another part"
     with scenarios, test_tabs {
   play(() => {
     team = set_up_choice()
-    _ = send_lots(team, [a_2, k_1, m_2])
+    _ = send_set(team, [a_2, k_1, m_2])
     correct_part(team.madder, m_2, :body)
     tab = team.colorist.open_tab("/styles/1/sets/1")
     tab.click("Open on the bench")
@@ -111,7 +110,7 @@ test "Back leaves the bench in one step, though its address has been rewritten"
     with scenarios, test_tabs {
   play(() => {
     team = set_up_choice()
-    _ = send_lots(team, [a_2, k_1, m_2])
+    _ = send_set(team, [a_2, k_1, m_2])
     tab = team.colorist.open_tab("/styles/1/sets/1")
     tab.click("Open on the bench")
     correct_part(team.madder, m_2, :body)
@@ -210,7 +209,7 @@ fn take_step(edit model: Model, team: Team, tab: BrowserTab, step: Step) {
 fn expect_same_as_model(steps: [Step]) {
   play(() => {
     team = set_up_choice()
-    _ = (send_lots(team, [a_2, k_1, m_2]), ask_for_redye(team))
+    _ = (send_set(team, [a_2, k_1, m_2]), ask_for_redye(team))
     _ = add_lot(team.madder, "M-4", :cuffs, in_every_light(45.25))
     tab = team.colorist.open_tab("/styles/1/bench")
     var model = Model { parts: Map.of(Lot.all, lot => (lot, lot.first_part)) }

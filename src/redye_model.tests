@@ -8,14 +8,14 @@ import ../share/samples { flat_standard, in_every_light }
 import ../share/standard { Part, Standard }
 import ./decisions
 import ./helpers/actions {
-  add_lot, ask_for_redye, lot_as_seen, redyes_seen_by, send_lots, set_tolerance,
+  add_lot, ask_for_redye, label, lot_as_seen, redyes_seen_by, send_set, set_tolerance,
 }
 import ./helpers/books { Team, cardigan, set_up_clash }
 import ./lots { Entry }
 import ./main { play }
 import ./overview
 import ./redyes { ShownRedye }
-import ./state { Label, Outcome }
+import ./state { Outcome }
 import ./styles { Details }
 
 table House | id: Str {
@@ -239,7 +239,7 @@ fn dyer_at(team: Team, house: House) -> TestClient {
 fn send_step(team: Team, model: Model, step: Step) {
   match step {
     :enter(house, piece, shade) => {
-      code = Label.of("L-{model.lots.size}") else panic("it fits")
+      code = label("L-{model.lots.size}")
       _ = add_lot(dyer_at(team, house), code, piece.part, readings_of(shade))
     }
     :correct(which, piece, shade) => {
@@ -264,7 +264,7 @@ fn send_step(team: Team, model: Model, step: Step) {
       )
     }
     :send(body, cuffs, is_approved_at_once) => {
-      number = send_lots(team, model.picked(body, cuffs).map(it => copy it.id))
+      number = send_set(team, model.picked(body, cuffs).map(it => copy it.id))
       if is_approved_at_once { decide(team, number, :approved) }
     }
     :decide(which, outcome) => decide(team, which % max(model.sets.size, 1) + 1, outcome)

@@ -6,17 +6,15 @@ import ../share/color { Readings }
 import ../share/samples { in_every_light, teal_standard }
 import ./helpers/accounts { invited, signed_in }
 import ./helpers/actions {
-  add_lot, ask_for_redye, correct_readings, lot_as_seen, redyes_seen_by, set_tolerance,
+  add_lot, ask_for_redye, correct_readings, label, lot_as_seen, redyes_seen_by, set_tolerance,
   withdraw_lot,
 }
 import ./helpers/books { a_1, cardigan, indigo_works, k_1, m_1, madder_mill, set_up_clash }
-import ./helpers/screens { type_lab }
+import ./helpers/screens { picked, type_lab, verdict }
 import ./lots { Entry }
 import ./main { play }
 import ./redyes { Question }
 import ./styles { Details }
-
-fn verdict(tab: BrowserTab) -> List<Text> { tab.texts(css(".verdict strong, .verdict p")) }
 
 fn titles(tab: BrowserTab) -> List<Text> { tab.texts(css(".redye h3, .redye .badge")) }
 
@@ -124,14 +122,14 @@ test "an answer opens on the bench with the kept lots" with scenarios, test_tabs
     expect tab.count(css(".answer .over, .answer svg")) == 0
     expect team.madder.open_tab("/styles/1").texts(css(".answer strong")) == ["M-2", "M-3"]
     tab.click("Open M-3 on the bench")
-    expect tab.texts(css(".candidate:has(:checked) strong")) == ["A-1", "K-1", "M-3"]
+    expect picked(tab) == ["A-1", "K-1", "M-3"]
     expect verdict(tab) == ["This set passes", "The widest gap is cuffs to body, at ΔE 0.95."]
 
     body = lot_as_seen(team.indigo, a_1).entry
     _ = team.indigo.send(Server.lots.correct(a_1, Edit.of(body, Entry { ..body, part: :cuffs })))
     tab.visit("/styles/1")
     tab.click("Open M-3 on the bench")
-    expect tab.texts(css(".candidate:has(:checked) strong")) == ["K-1", "M-3"]
+    expect picked(tab) == ["K-1", "M-3"]
   })
 }
 

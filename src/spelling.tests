@@ -5,7 +5,7 @@ import unicode
 import server/scenarios
 import ../share/samples { in_every_light, teal }
 import ./helpers/accounts { signed_in }
-import ./helpers/actions { add_lot, approve_lots, lot_as_seen }
+import ./helpers/actions { add_lot, approve_set, label, lot_as_seen }
 import ./helpers/books { Team, a_1, a_2, k_1, m_2, madder_mill, set_up, set_up_choice }
 import ./houses
 import ./lots { Entry }
@@ -49,10 +49,6 @@ fn spelled(name: Name, choice: fn(Typed) -> u8) -> Label {
   })
 
   label("{pieces.join("")}x")
-}
-
-fn label(text: Str) -> Label {
-  Label.of(Text(text)) else panic("it's short, and isn't blank")
 }
 
 test "however a name is spelled, it can't be entered twice or given to another" (name: Name)
@@ -150,7 +146,7 @@ const is_blank = "Fill this in, with up to 60 characters."
 test "a locked lot's number can't be entered again, looking the same" with scenarios {
   play(() => {
     team = set_up_choice()
-    approve_lots(team, [a_1, k_1, m_2])
+    approve_set(team, [a_1, k_1, m_2])
     entry = lot_as_seen(team.indigo, a_2).entry
     refusals: List<(Label, Str)> = [
       ("A-1\u{2800}", lot_is_taken),

@@ -8,7 +8,7 @@ import ./decisions
 import ./helpers/accounts { id_of, signed_in }
 import ./helpers/actions {
   add_lot, ask_for_redye, correct_readings, lot_as_seen, outcome_of, picks_of, question_for,
-  redyes_seen_by, send_lots, send_set,
+  redyes_seen_by, send_set,
 }
 import ./helpers/books { a_1, add_matching_lots, cardigan, k_1, madder_mill, set_up, set_up_clash }
 import ./houses
@@ -172,7 +172,7 @@ test "a request is filled just if its answer's approval wins a race with its wit
     team = set_up_clash()
     _ = ask_for_redye(team)
     m_2 = add_lot(team.madder, "M-2", :cuffs, in_every_light(45.25))
-    approving = Server.decisions.approve(1, send_lots(team, [a_1, k_1, m_2]))
+    approving = Server.decisions.approve(1, send_set(team, [a_1, k_1, m_2]))
     withdrawing = Server.lots.set_withdrawn(Seen.of(lot_as_seen(team.madder, m_2)), true)
     simulate(only: [], () => {
       replies = tasks.map_index(2, i => {

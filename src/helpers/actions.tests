@@ -3,7 +3,7 @@ import calls { Edit, Seen }
 import server/scenarios { TestClient }
 import ../../share/color { Readings }
 import ../../share/matching { Pick }
-import ../../share/samples { teal, teal_standard }
+import ../../share/samples { teal }
 import ../../share/standard { Part, Standard, Tolerance }
 import ../account
 import ../decisions
@@ -16,7 +16,13 @@ import ../styles { Details }
 import ./accounts { id_of, signed_in }
 import ./books { Team, a_1, k_1, madder_mill }
 
+pub fn label(text: Str) -> Label {
+  Label.of(Text(text)) else panic("it's short, and isn't blank")
+}
+
 // ## Styles and dye houses
+
+fn standard_of(team: Team) -> Standard { team.colorist.send(Server.styles.one(1)).details.standard }
 
 pub fn set_tolerance(team: Team, tolerance: Tolerance) {
   seen = team.buyer.send(Server.styles.one(1)).details
@@ -69,18 +75,13 @@ pub fn picks_of(team: Team, lot_ids: [Text]) -> List<Pick> {
   })
 }
 
-pub fn send_set(team: Team, lot_ids: [Text]) -> Int {
-  team.colorist.send(Server.sets.send(1, teal_standard, picks_of(team, lot_ids)))
-}
-
 // Returns the set's number.
-pub fn send_lots(team: Team, lot_ids: [Text]) -> Int {
-  question = question_for(team, kept: lot_ids)
-  team.colorist.send(Server.sets.send(1, question.standard, question.kept))
+pub fn send_set(team: Team, lot_ids: [Text]) -> Int {
+  team.colorist.send(Server.sets.send(1, standard_of(team), picks_of(team, lot_ids)))
 }
 
-pub fn approve_lots(team: Team, lot_ids: [Text]) {
-  team.buyer.send(Server.decisions.approve(1, send_lots(team, lot_ids)))
+pub fn approve_set(team: Team, lot_ids: [Text]) {
+  team.buyer.send(Server.decisions.approve(1, send_set(team, lot_ids)))
 }
 
 pub fn outcome_of(team: Team, number: Int) -> Outcome? {
@@ -90,8 +91,7 @@ pub fn outcome_of(team: Team, number: Int) -> Outcome? {
 // ## Re-dyes
 
 pub fn question_for(team: Team, part: Part = :cuffs, kept: [Text] = [a_1, k_1]) -> Question {
-  standard = team.colorist.send(Server.styles.one(1)).details.standard
-  Question { part, standard, kept: picks_of(team, kept) }
+  Question { part, standard: standard_of(team), kept: picks_of(team, kept) }
 }
 
 // With no other arguments, this makes the usual request, whose aim is L* 45.25, give or take 0.40.

@@ -1,14 +1,13 @@
 // The books that scenes start from. Each has the same team, and the cardigan as style 1.
 import calls { Edit }
 import server/scenarios { TestClient }
-import ../../share/color { Lab, Lightness, Readings }
+import ../../share/color { Readings }
 import ../../share/samples { flat_standard, in_every_light, red_at_home, teal_standard }
 import ../../share/standard { Standard }
 import ../houses
-import ../sets
 import ../styles { Details }
 import ./accounts { invited, invited_dyer, signed_in }
-import ./actions { add_lot, picks_of }
+import ./actions { add_lot, send_set }
 
 pub const indigo_works = "H1"
 pub const madder_mill = "H2"
@@ -53,6 +52,9 @@ pub const a_1 = "H1-1"
 pub const k_1 = "H1-2"
 pub const m_1 = "H2-1"
 
+// The aim of a request for the cuffs that keeps A-1 and K-1.
+pub const at_the_aim = in_every_light(45.25)
+
 // M-1 is 1.40 from the usual A-1.
 pub fn set_up_clash(body: Readings = in_every_light(45.8), has_collar: Bool = true) -> Team {
   team = set_up()
@@ -83,13 +85,8 @@ pub fn set_up_choice() -> Team {
 
 // ## Two sets that are waiting
 
-fn teal_in_every_light(l: Lightness) -> Readings {
-  lab = Lab { l, a: -25, b: -10 }
-  Readings { daylight: lab, shop: lab, home: lab }
-}
-
 pub const body_and_cuffs = Standard {
-  target: teal_in_every_light(45),
+  target: in_every_light(45),
   tolerance: 1,
   parts: [:body, :cuffs],
 }
@@ -98,13 +95,12 @@ pub const body_and_cuffs = Standard {
 pub fn send_two_sets(team: Team) {
   details = Details { ..cardigan, standard: body_and_cuffs }
   _ = team.buyer.send(Server.styles.update(1, Edit.of(cardigan, details)))
-  body = add_lot(team.indigo, "A-1", :body, teal_in_every_light(45.2))
+  body = add_lot(team.indigo, "A-1", :body, in_every_light(45.2))
   for cuffs in [
-    add_lot(team.indigo, "C-1", :cuffs, teal_in_every_light(45)),
-    add_lot(team.madder, "M-1", :cuffs, teal_in_every_light(45.1)),
+    add_lot(team.indigo, "C-1", :cuffs, in_every_light(45)),
+    add_lot(team.madder, "M-1", :cuffs, in_every_light(45.1)),
   ] {
-    picks = picks_of(team, [copy body, copy cuffs])
-    _ = team.colorist.send(Server.sets.send(1, body_and_cuffs, picks))
+    _ = send_set(team, [copy body, copy cuffs])
   }
 }
 

@@ -1,7 +1,8 @@
 // Fills in the page's forms, and reads what it shows.
-import test_tabs { BrowserTab }
+import test_tabs { BrowserTab, css }
 import server/scenarios { checkpoint }
 import ../../share/joining { anyone_may_join }
+import ../../share/standard { Part }
 import ./accounts { invited, mailed_code }
 
 pub fn join_by_form(tab: BrowserTab, name: Str) {
@@ -31,3 +32,19 @@ pub fn type_lab(tab: BrowserTab, light: Str, l: Str, a: Str, b: Str) {
   tab.type("{light} a*", a)
   tab.type("{light} b*", b)
 }
+
+// Opens "Enter a lot" and fills it in, without saving it.
+pub fn type_lot(tab: BrowserTab, code: Str, part: Part) {
+  tab.click("Enter a lot")
+  expect tab.value("Lot number") == "" and tab.value("Note") == ""
+  tab.type("Lot number", code)
+  tab.type("For part", part.name)
+  tab.paste("Daylight L*", "45 -25 -10\n".repeat(3))
+  tab.type("Note", "Our own recipe")
+}
+
+// The bench's heading about its picks, and the line beneath.
+pub fn verdict(tab: BrowserTab) -> List<Text> { tab.texts(css(".verdict strong, .verdict p")) }
+
+// The numbers of the lots that are picked on the bench.
+pub fn picked(tab: BrowserTab) -> List<Text> { tab.texts(css(".candidate:has(:checked) strong")) }
