@@ -1,16 +1,18 @@
-// What becomes of a request for a re-dye.
+// What becomes of a request for a re-dye: its answers, its status and its closing.
 import calls { Edit, Seen }
-import server/scenarios { TestClient }
+import test_tabs { BrowserTab, css }
+import server/scenarios { TestClient, wait }
 import ../share/color { Readings }
 import ../share/samples { flat_standard, in_every_light }
 import ./helpers/accounts { invited, signed_in }
 import ./helpers/actions {
-  add_lot, approve_set, ask_for_redye, correct_readings, lot_as_seen, redyes_seen_by, send_set,
-  set_tolerance, withdraw_lot,
+  add_lot, approve_set, ask_for_redye, correct_readings, label, lot_as_seen, redyes_seen_by,
+  send_set, set_tolerance, withdraw_lot,
 }
 import ./helpers/books {
   Team, a_1, at_the_aim, cardigan, indigo_works, k_1, m_1, madder_mill, set_up_clash,
 }
+import ./helpers/screens { picked, request_titles, type_lab, verdict }
 import ./lots { Entry }
 import ./main { play }
 import ./redyes { Status }
@@ -121,5 +123,87 @@ test "a closed request keeps its answers, and still says what has changed" with 
     expect answers(team.colorist) == [["M-3 0.25"], ["M-2 0.00"]]
     expect redyes_seen_by(team.colorist)[1].change == "Body lot A-1 has been corrected."
     expect redyes_seen_by(team.madder)[1].change is none
+  })
+}
+
+// ## Through the page
+
+test "an answer opens on the bench with the kept lots" with scenarios, test_tabs {
+  play(() => {
+    team = set_up_clash()
+    _ = ask_for_redye(team)
+    bluer = Readings { ..in_every_light(45.25), home: in_every_light(45.25, b: -10.41).home }
+    _ = add_lot(team.madder, "M-2", :cuffs, bluer)
+    _ = add_lot(team.madder, "M-3", :cuffs, in_every_light(44.85))
+    tab = team.colorist.open_tab("/styles/1")
+    expect request_titles(tab) == ["Cuffs from Madder Mill", "Met"]
+    expect tab.texts(css(".answer a, .answer .amount, .answer .muted"))
+      == ["M-2", "0.41", "Misses the aim, but may still match", "M-3", "0.40", "Meets the aim"]
+    expect tab.count(css(".answer .over, .answer svg")) == 0
+    expect team.madder.open_tab("/styles/1").texts(css(".answer strong")) == ["M-2", "M-3"]
+    tab.click("Open M-3 on the bench")
+    expect picked(tab) == ["A-1", "K-1", "M-3"]
+    expect verdict(tab) == ["This set passes", "The widest gap is cuffs to body, at ΔE 0.95."]
+
+    body = lot_as_seen(team.indigo, a_1).entry
+    _ = team.indigo.send(Server.lots.correct(a_1, Edit.of(body, Entry { ..body, part: :cuffs })))
+    tab.visit("/styles/1")
+    tab.click("Open M-3 on the bench")
+    expect picked(tab) == ["K-1", "M-3"]
+  })
+}
+
+test "a second colorist is told why a request is out of date, and closes it"
+    with scenarios, test_tabs {
+  play(() => {
+    team = set_up_clash()
+    _ = ask_for_redye(team)
+    dyer = team.madder.open_tab("/styles/1")
+    before = dyer.screen()
+    correct_readings(team.indigo, a_1, in_every_light(45.9))
+    tab = invited("Cora", :colorist).0.open_tab("/styles/1")
+    wait(15s)
+    expect request_titles(tab)[1] == "Out of date" and dyer.screen() == before
+    expect tab.has_text(css(".redye .alert"), "Body lot A-1 has been corrected.")
+    tab.click("Close the request for cuffs from Madder Mill")
+    tab.click("Close request")
+    wait(15s)
+    expect (request_titles(tab)[1], request_titles(dyer)[1]) == ("Closed", "Closed")
+    expect tab.count(css(".redye button")) == 0
+  })
+}
+
+fn from_aim(tab: BrowserTab) -> List<Text> {
+  tab.texts(css(`[aria-label="Distance from the aim"] dd`))
+}
+
+test "a dyer sees a lot's distances from the aim, while it would answer a request"
+    with scenarios, test_tabs {
+  play(() => {
+    team = set_up_clash()
+    _ = ask_for_redye(team)
+    tab = team.madder.open_tab("/styles/1")
+    tab.click("Enter a lot")
+    tab.type("Lot number", "M-2")
+    type_lab(tab, "Daylight", "45.25", "-25", "-10")
+    type_lab(tab, "Shop light", "44.85", "-25", "-10")
+    type_lab(tab, "Home light", "45.25", "-25", "-10.41")
+    expect from_aim(tab).is_empty()  // It's for the body so far.
+    tab.type("For part", "cuffs")
+    distances: List<Text> = ["0.00", "the same", "0.40", "darker", "0.41", "bluer"]
+    expect from_aim(tab) == distances and tab.texts(css(".against .over")) == ["0.41"]
+    expect tab.is_visible("The re-dye request allows ΔE 0.40 from its aim.")
+    tab.click("Save lot")
+
+    tab.click("Change Cuffs lot M-1")
+    tab.click("Correct")
+    expect from_aim(tab).is_empty()
+    tab.click("Cancel")
+    tab.click("Change Cuffs lot M-2")
+    tab.click("Correct")
+    expect from_aim(tab) == distances
+    team.colorist.send(Server.redyes.close(1, madder_mill, 1))
+    wait(15s)
+    expect from_aim(tab).is_empty()
   })
 }

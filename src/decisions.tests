@@ -1,8 +1,9 @@
+// Approving, declining and taking back a set, and what an approval locks.
 import calls { Edit }
 import test_tabs { css, wait }
 import server/scenarios
 import ../share/samples { Shift, off_teal, red_at_home, teal }
-import ./helpers/accounts { id_of, invited, signed_in }
+import ./helpers/accounts { invited, signed_in }
 import ./helpers/actions {
   add_lot, approve_set, correct_readings, lot_as_seen, outcome_of, send_set, set_tolerance,
   withdraw_lot,
@@ -175,22 +176,6 @@ test "the colorist sees why a set was declined, and takes another back" with sce
   })
 }
 
-test "a long lot number doesn't break up the readings on the printed record"
-    with scenarios, test_tabs {
-  play(() => {
-    team = set_up()
-    var ids = add_matching_lots(team)
-    ids[0] =
-      add_lot(team.indigo, "INDIGOWORKS_2027_SPRING_HARBORCARDIGAN_TEAL_BODY_BATCH_00417", :body)
-    approve_set(team, ids)
-    tab = team.buyer.open_tab("/styles/1/sets/1")
-    tab.resize(700, 1000)  // This is about what A4 leaves between its margins.
-    tab.set_printing(true)
-    expect not tab.overflows_horizontally(css("html"))
-    expect tab.bounding_boxes(css(".readings-table .number")).all(box => box.height < 30.0)
-  })
-}
-
 test "a stray click outside the dialog doesn't lose the buyer's reason" with scenarios, test_tabs {
   play(() => {
     team = set_up()
@@ -259,25 +244,6 @@ test "a buyer who is editing a style as it locks can still rename it" with scena
     tab.click("Save")
     expect tab.texts(css("h1")) == ["Dock cardigan"] and tab.is_visible("ΔE 1.00")
     expect tab.is_visible("Locked by an approved set")
-  })
-}
-
-test "an admin hands a style to another buyer, who then decides on its sets"
-    with scenarios, test_tabs {
-  play(() => {
-    (team, admin, (bob, bob_id)) = (set_up(), signed_in("admin"), invited("Bob", :buyer))
-    _ = send_set(team, add_matching_lots(team))
-    expect bob.send(Server.styles.hand_over(1, bob_id)) fails e and e.kind is :forbidden
-    expect admin.send(Server.styles.hand_over(1, id_of(admin, "Cole"))) fails e
-      and e.message == "Choose someone who is a buyer now."
-
-    tab = admin.open_tab("/styles/1")
-    tab.click("Change buyer…")
-    tab.type("New buyer", bob_id)
-    tab.click("Hand over")
-    expect tab.is_visible("Teal · Buyer: Bob")
-    expect team.buyer.send(Server.decisions.approve(1, 1)) fails e and e.kind is :forbidden
-    bob.send(Server.decisions.approve(1, 1))
   })
 }
 

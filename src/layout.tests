@@ -7,8 +7,8 @@ import ../share/samples { teal_standard }
 import ../share/standard { Standard }
 import ./decisions
 import ./helpers/accounts { change_job, signed_in }
-import ./helpers/actions { add_lot, label, picks_of, rename_house, rename_style }
-import ./helpers/books { Team, cardigan, set_up }
+import ./helpers/actions { add_lot, approve_set, label, picks_of, rename_house, rename_style }
+import ./helpers/books { Team, add_matching_lots, cardigan, set_up }
 import ./main { play }
 import ./people { Job }
 import ./redyes { Question }
@@ -99,5 +99,21 @@ test "no name or note makes a request too wide, or is cut off" with scenarios, t
     tab.click("Filled (1)")
     expect not tab.overflows_horizontally(css("html"))
     expect not tab.overflows_horizontally(css(".redyes .note"))
+  })
+}
+
+test "a long lot number doesn't break up the readings on the printed record"
+    with scenarios, test_tabs {
+  play(() => {
+    team = set_up()
+    var ids = add_matching_lots(team)
+    ids[0] =
+      add_lot(team.indigo, "INDIGOWORKS_2027_SPRING_HARBORCARDIGAN_TEAL_BODY_BATCH_00417", :body)
+    approve_set(team, ids)
+    tab = team.buyer.open_tab("/styles/1/sets/1")
+    tab.resize(700, 1000)  // This is about what A4 leaves between its margins.
+    tab.set_printing(true)
+    expect not tab.overflows_horizontally(css("html"))
+    expect tab.bounding_boxes(css(".readings-table .number")).all(box => box.height < 30.0)
   })
 }

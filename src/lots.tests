@@ -1,16 +1,12 @@
+// Entering, correcting and withdrawing lots. spelling.tests has the rules for their numbers.
 import test_tabs { css }
-import server/scenarios { TestClient, wait }
+import server/scenarios { wait }
 import ../share/samples { Shift, off_teal, red_at_home, teal }
-import ./helpers/accounts { id_of, invited_dyer, signed_in }
-import ./helpers/actions { add_lot, approve_set, correct_readings, lot_as_seen, withdraw_lot }
-import ./helpers/books { add_matching_lots, set_up }
+import ./helpers/accounts { invited_dyer, signed_in }
+import ./helpers/actions { add_lot, codes_seen_by, correct_readings, lot_as_seen }
+import ./helpers/books { set_up }
 import ./helpers/screens { type_lab, type_lot }
 import ./main { play }
-import ./people { Job }
-
-fn codes_seen_by(person: TestClient) -> List<Text> {
-  person.send(Server.lots.of_style(1)).map(lot => Text(lot.entry.code)).sorted()
-}
 
 test "a dye house sees only its own lots, and the colorist and buyer see them all" with scenarios {
   play(() => {
@@ -21,16 +17,6 @@ test "a dye house sees only its own lots, and the colorist and buyer see them al
     expect codes_seen_by(team.madder) == ["M-1"]
     expect codes_seen_by(team.colorist) == ["I-1", "M-1"]
     expect codes_seen_by(team.buyer) == ["I-1", "M-1"]
-  })
-}
-
-test "a dyer who moves to another house leaves their lots behind" with scenarios {
-  play(() => {
-    (team, admin) = (set_up(), signed_in("admin"))
-    _ = (add_lot(team.indigo, "I-1", :body), add_lot(team.madder, "M-1", :cuffs))
-    move = Edit.of(Job { role: :dyer, house_id: "H1" }, Job { role: :dyer, house_id: "H2" })
-    _ = admin.send(Server.people.set_job(id_of(admin, "Ines"), move))
-    expect codes_seen_by(team.indigo) == ["M-1"]
   })
 }
 
@@ -52,40 +38,6 @@ test "nobody but its own dye house can change a lot" with scenarios {
     correct_readings(team.indigo, lot.id, teal)
     expect lot_as_seen(team.colorist, lot.id).entry.readings == teal
     expect team.indigo.send(withdrawing) fails e and e.code == "changed_elsewhere"
-  })
-}
-
-test "a house can't enter a lot twice for one part, but others can use its number" with scenarios {
-  play(() => {
-    team = set_up()
-    id = add_lot(team.indigo, "A-1", :body)
-    _ = (add_lot(team.indigo, "A-1", :cuffs), add_lot(team.madder, "A-1", :body))
-    expect add_lot(team.indigo, " a-1 ", :body) fails e
-      and e.message.ends_with("Correct it instead.")
-    withdraw_lot(team.indigo, id)
-    expect add_lot(team.indigo, "A-1", :body) fails e and e.message.ends_with("Restore it instead.")
-  })
-}
-
-test "a lot can't be corrected to a part that already has its number" with scenarios {
-  play(() => {
-    dyer = set_up().indigo
-    _ = add_lot(dyer, "A-1", :body)
-    cuffs = lot_as_seen(dyer, add_lot(dyer, "A-1", :cuffs))
-    moving = Edit.of(cuffs.entry, Entry { ..cuffs.entry, part: :body })
-    expect dyer.send(Server.lots.correct(cuffs.id, moving)) fails e
-      and e.message.ends_with("Correct it instead.")
-  })
-}
-
-test "an approved lot can't be entered again under a number that only looks the same"
-    with scenarios {
-  play(() => {
-    team = set_up()
-    approve_set(team, add_matching_lots(team))
-    code: Label = each("B-1\u{200b}", "B\u{2011}1", "Ｂ－１")
-    expect add_lot(team.indigo, code, :body, red_at_home(4)) fails e
-      and e.message.starts_with("You've already entered that lot")
   })
 }
 

@@ -1,9 +1,10 @@
-// A dyer whom an admin moves to another dye house while they're typing a lot.
+// A dyer whom an admin moves to another dye house, perhaps while they're typing a lot.
 import calls { Edit }
 import test_tabs { wait }
 import server/scenarios
-import ./helpers/accounts { change_job, signed_in }
-import ./helpers/books { Team, cardigan, indigo_works, madder_mill, set_up_choice }
+import ./helpers/accounts { change_job, id_of, signed_in }
+import ./helpers/actions { add_lot, codes_seen_by, label }
+import ./helpers/books { Team, cardigan, indigo_works, madder_mill, set_up, set_up_choice }
 import ./helpers/screens { type_lot }
 import ./houses
 import ./lots
@@ -18,6 +19,16 @@ fn move_dyer(house_id: Str) { change_job("Ines", Job { role: :dyer, house_id }) 
 // The lots that were entered after the six that the book starts with.
 fn new_lots(team: Team) -> List<Text> {
   team.colorist.send(Server.lots.of_style(1))[6..].map(lot => "{lot.entry.code} at {lot.house}")
+}
+
+test "a dyer who moves to another house leaves their lots behind" with scenarios {
+  play(() => {
+    (team, admin) = (set_up(), signed_in("admin"))
+    _ = (add_lot(team.indigo, "I-1", :body), add_lot(team.madder, "M-1", :cuffs))
+    move = Edit.of(Job { role: :dyer, house_id: "H1" }, Job { role: :dyer, house_id: "H2" })
+    _ = admin.send(Server.people.set_job(id_of(admin, "Ines"), move))
+    expect codes_seen_by(team.indigo) == ["M-1"]
+  })
 }
 
 test "a lot that was typed before a move is saved to neither house" with scenarios, test_tabs {

@@ -1,12 +1,14 @@
-// A style whose buyer has left, and the sets that are waiting for them.
+// Handing a style over, and the sets that are waiting for a buyer who has left.
 import test_tabs { BrowserTab, becomes_true, css }
 import server/scenarios { TestClient, kill, start }
 import ../share/matching { Pick }
 import ../share/samples { teal, teal_standard }
 import ./decisions
 import ./helpers/accounts { change_job, id_of, invited, signed_in }
-import ./helpers/actions { hand_style_to }
-import ./helpers/books { Team, body_and_cuffs, cardigan, send_two_sets, set_up, set_up_two_sets }
+import ./helpers/actions { hand_style_to, send_set }
+import ./helpers/books {
+  Team, add_matching_lots, body_and_cuffs, cardigan, send_two_sets, set_up, set_up_two_sets,
+}
 import ./lots { Entry }
 import ./main { play }
 import ./overview
@@ -94,6 +96,25 @@ fn send_set_to(buyer: TestClient, team: Team) {
   })
 
   _ = team.colorist.send(Server.sets.send(style_id, teal_standard, picks))
+}
+
+test "an admin hands a style to another buyer, who then decides on its sets"
+    with scenarios, test_tabs {
+  play(() => {
+    (team, admin, (bob, bob_id)) = (set_up(), signed_in("admin"), invited("Bob", :buyer))
+    _ = send_set(team, add_matching_lots(team))
+    expect bob.send(Server.styles.hand_over(1, bob_id)) fails e and e.kind is :forbidden
+    expect admin.send(Server.styles.hand_over(1, id_of(admin, "Cole"))) fails e
+      and e.message == "Choose someone who is a buyer now."
+
+    tab = admin.open_tab("/styles/1")
+    tab.click("Change buyer…")
+    tab.type("New buyer", bob_id)
+    tab.click("Hand over")
+    expect tab.is_visible("Teal · Buyer: Bob")
+    expect team.buyer.send(Server.decisions.approve(1, 1)) fails e and e.kind is :forbidden
+    bob.send(Server.decisions.approve(1, 1))
+  })
 }
 
 test "an admin's list begins with the sets that have no buyer, and hands their style over"

@@ -1,3 +1,4 @@
+// The first screen's counts, and its list of waiting sets.
 import test_tabs { BrowserTab, css, wait }
 import server/scenarios
 import ./decisions

@@ -1,9 +1,9 @@
+// Accounts and roles, as an admin manages them.
 import test_tabs { css, open_tab }
 import server/scenarios { anonymous, checkpoint }
 import ./account
 import ./helpers/accounts { id_of, invited, joined, mailed_code, signed_in }
 import ./helpers/screens { join_by_form }
-import ./houses
 import ./main { play }
 import ./people
 import ./reset
@@ -56,30 +56,6 @@ test "a dyer has to work for a dye house that exists" with scenarios {
     job = Job { role: :dyer, house_id: each(none, some("H9")) }
     expect signed_in("admin").send(Server.people.invite("Ann", "ann@example.com", job)) fails e
       and e.message == "Choose the dye house that they work for."
-  })
-}
-
-test "a dye house can be renamed, but not to another's name" with scenarios, test_tabs {
-  play(() => {
-    admin = signed_in("admin")
-    _ = (admin.send(Server.houses.add("Indigo")), admin.send(Server.houses.add("Madder")))
-    office = admin.open_tab("/people")
-    office.click("Rename Madder")
-    office.type("New name", "INDIGO")
-    office.click("Save")
-    expect office.is_visible("There's already a dye house with that name.")
-    office.type("New name", "Cochineal")
-    office.click("Save")
-    expect admin.send(Server.houses.list()).map(house => house.name) == ["Cochineal", "Indigo"]
-  })
-}
-
-test "a second dye house can't have a name that only looks the same" with scenarios {
-  play(() => {
-    admin = signed_in("admin")
-    _ = admin.send(Server.houses.add("Indigo Works"))
-    expect admin.send(Server.houses.add(each("Indigo  Works", "Indigo\u{a0}Works"))) fails e
-      and e.message == "There's already a dye house with that name."
   })
 }
 

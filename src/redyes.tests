@@ -1,13 +1,17 @@
+// Asking for a re-dye, and who is shown the request.
+import test_tabs { BrowserTab, css }
 import server/scenarios { kill, start, wait }
-import ../share/color { Lab }
-import ../share/samples { flat_standard, in_every_light }
+import ../share/color { Lab, Readings }
+import ../share/samples { flat_standard, in_every_light, teal_standard }
 import ./helpers/accounts { joined, signed_in }
 import ./helpers/actions {
   add_lot, ask_for_redye, correct_readings, question_for, redyes_seen_by, set_tolerance,
   withdraw_lot,
 }
-import ./helpers/books { Team, a_1, indigo_works, k_1, m_1, madder_mill, set_up_clash }
+import ./helpers/books { Team, a_1, cardigan, indigo_works, k_1, m_1, madder_mill, set_up_clash }
+import ./helpers/screens { picked, request_titles }
 import ./main { play }
+import ./styles { Details }
 
 const usual_aim = Aim { readings: in_every_light(45.25), leeway: 0.4 }
 
@@ -122,4 +126,151 @@ test "kept lots that are approved at the very time of the request don't fill it"
   body = Pick { part: :body, lot_id: a_1, code: "A-1", readings: flat_standard.target }
   approval = Approval { number: 1, at: asked_at + delay, picks: [copy body] }
   expect fills(approval, asked_at, [body], Set<Text>()) == (delay == 1ms)
+}
+
+// ## Through the page
+
+const bench = "/styles/1/bench?picked={a_1},{k_1},{m_1}"
+
+fn open_dialog(tab: BrowserTab) {
+  tab.click("Ask for a re-dye of the cuffs")
+  tab.type("Dye house", madder_mill)
+}
+
+test "a colorist sees the aim on the bench, and asks a dye house once" with scenarios, test_tabs {
+  play(() => {
+    team = set_up_clash()
+    tab = team.colorist.open_tab(bench)
+    expect tab.texts(css(".picker > button")) == List.filled(3, Text("Ask for a re-dye…"))
+    expect team.buyer.open_tab(bench).count(css(".picker > button")) == 0
+    open_dialog(tab)
+    expect tab.texts(css(".kept, .aim p"))
+      == ["Kept lots: body A-1, collar K-1", "Aim: lighter · Leeway: ΔE 0.40"]
+    tab.type("Note", "By Friday")
+    tab.set_network(each(:ok, :lost_request(1), :lost_reply(1), :repeat(5s)))
+    tab.click("Ask for the re-dye")
+    wait(45s)
+    expect tab.count(css("dialog")) == 0
+    expect redyes_seen_by(team.madder).map(it => copy it.asked.note) == ["By Friday"]
+
+    open_dialog(tab)
+    tab.click("Ask for the re-dye")
+    expect tab.is_visible("This dye house already has a request for that part.")
+  })
+}
+
+test "the dialog says why there's no aim, or which way it lies" with scenarios, test_tabs {
+  play(() => {
+    team = set_up_clash(body: in_every_light(45.3, a: -24.7))
+    _ = add_lot(team.indigo, "A-2", :body, in_every_light(45.8))
+    tab = team.colorist.open_tab("/styles/1/bench?picked={a_1}")
+    open_dialog(tab)
+    expect tab.texts(css(".aim p")) == ["Aim: redder · Leeway: ΔE 0.50"]
+    tab.click("Cancel")
+    tab.click("Body lot A-2 from Indigo Works")
+    tab.click("Cuffs lot M-1 from Madder Mill")
+    tab.click("Ask for a re-dye of the collar")
+    expect tab.is_visible("The kept lots have to match the target and each other.")
+    expect not tab.is_visible("Ask for the re-dye")
+  })
+}
+
+test "a change while the dialog is open doesn't slip into the request" with scenarios, test_tabs {
+  play(() => {
+    team = set_up_clash()
+    tab = team.colorist.open_tab(bench)
+    open_dialog(tab)
+    change = each("Collar lot K-1 has been withdrawn.", "The buyer has changed the standard.")
+    if change.contains("K-1") { withdraw_lot(team.indigo, k_1) } else { set_tolerance(team, 2) }
+    wait(15s)
+    tab.click("Ask for the re-dye")
+    expect tab.is_visible("{change} Check the lots again.")
+    expect redyes_seen_by(team.colorist).is_empty()
+    tab.click("Cancel")
+    open_dialog(tab)
+    tab.click("Ask for the re-dye")
+    expect redyes_seen_by(team.colorist).map(it => it.status) == [:open]
+  })
+}
+
+test "a style's screen lists its requests, newest first, and a dyer's own without kept lots"
+    with scenarios, test_tabs {
+  play(() => {
+    team = set_up_clash()
+    (dyer, rival) = (team.madder.open_tab("/styles/1"), team.indigo.open_tab("/styles/1"))
+    before = rival.screen()
+    _ = ask_for_redye(team)
+    wait(15s)
+    expect rival.screen() == before and not rival.is_visible("Re-dye requests")
+    _ = ask_for_redye(team, indigo_works, :collar, [], "")
+    wait(15s)
+    expect request_titles(dyer) == ["Cuffs from Madder Mill", "Open"]
+      and dyer.is_visible("“By Friday”")
+    expect dyer.texts(css(".aim p")) == ["Aim: lighter · Leeway: ΔE 0.40"]
+    expect dyer.texts(css(".aim .lab-numbers"))
+      == List.filled(3, Text("L* 45.25 a* -25.00 b* -10.00"))
+    expect dyer.has_text(css(".asked"), "Asked by Cole, ")
+      and dyer.count(css(".kept, .redye button")) == 0
+    for person in [copy team.buyer, signed_in("admin")] {
+      tab = person.open_tab("/styles/1")
+      expect request_titles(tab)
+        == ["Collar from Indigo Works", "Open", "Cuffs from Madder Mill", "Open"]
+      expect tab.texts(css(".kept")) == ["Kept lots: none", "Kept lots: body A-1, collar K-1"]
+      expect tab.texts(css(".aim p"))[0] == "Aim: the target itself · Leeway: ΔE 0.50"
+      expect tab.count(css(".redye button")) == 0
+    }
+  })
+}
+
+fn listed(tab: BrowserTab) -> List<Text> { tab.texts(css(".redyes a, .redyes .badge")) }
+
+test "a dyer's and a colorist's first screens list what isn't closed, oldest first"
+    with scenarios, test_tabs {
+  play(() => {
+    team = set_up_clash()
+    moor = team.buyer.send(Server.styles.add(Details { ..cardigan, name: "Moor" }))
+    rival = team.indigo.open_tab("/")
+    before = rival.screen()
+    _ = ask_for_redye(team)
+    wait(15s)
+    expect rival.screen() == before
+    kill()
+    start([])
+    dyer = team.madder.open_tab("/")
+    cuffs = "Harbor cardigan, Teal: cuffs from Madder Mill"
+    expect listed(dyer) == [cuffs, "Open"] and dyer.is_visible("“By Friday”")
+    expect dyer.has_text(css(".redyes li"), "Aim: lighter · Leeway: ΔE 0.40 · Asked by Cole")
+
+    question = Question { part: :body, standard: teal_standard, kept: [] }
+    _ = team.colorist.send(Server.redyes.ask(moor, question, madder_mill))
+    wait(1m)
+    _ = (ask_for_redye(team, indigo_works), add_lot(team.madder, "M-2", :cuffs, in_every_light(45)))
+    colorist = team.colorist.open_tab("/")
+    wait(15s)
+    (body, rivals) =
+      ("Moor, Teal: body from Madder Mill", "Harbor cardigan, Teal: cuffs from Indigo Works")
+    expect listed(dyer) == [cuffs, "Met", body, "Open"]
+    expect listed(colorist) == [cuffs, "Met", body, "Open", rivals, "Open"]
+    expect listed(team.buyer.open_tab("/")).is_empty()
+      and listed(signed_in("admin").open_tab("/")).is_empty()
+
+    team.colorist.send(Server.redyes.close(1, madder_mill, 1))
+    withdraw_lot(team.indigo, k_1)
+    wait(15s)
+    expect listed(dyer) == [body, "Open"]
+    expect listed(colorist) == [body, "Open", rivals, "Out of date"]
+  })
+}
+
+test "the first screen hides its requests while a search is typed" with scenarios, test_tabs {
+  play(() => {
+    team = set_up_clash()
+    _ = (ask_for_redye(team), ask_for_redye(team, indigo_works))
+    tab = team.colorist.open_tab("/")
+    before = listed(tab)
+    tab.type("Search", "Harbor")
+    expect listed(tab).is_empty() and not before.is_empty()
+    tab.type("Search", "")
+    expect listed(tab) == before
+  })
 }

@@ -1,3 +1,4 @@
+// Sending a set, and when one is out of date.
 import server/scenarios
 import ../share/samples { red_at_home, teal, teal_standard }
 import ./helpers/accounts { signed_in }

@@ -1,16 +1,78 @@
-// Names that people have to tell apart, which are lot numbers and the dye houses' names.
+// Lot numbers and the dye houses' names, which can't be repeated, even in another spelling.
 import calls { Edit }
 import test_tabs { BrowserTab, css }
 import unicode
 import server/scenarios
-import ../share/samples { in_every_light, teal }
+import ../share/samples { in_every_light, red_at_home, teal }
 import ./helpers/accounts { signed_in }
-import ./helpers/actions { add_lot, approve_set, label, lot_as_seen }
-import ./helpers/books { Team, a_1, a_2, k_1, m_2, madder_mill, set_up, set_up_choice }
+import ./helpers/actions { add_lot, approve_set, label, lot_as_seen, withdraw_lot }
+import ./helpers/books {
+  Team, a_1, a_2, add_matching_lots, k_1, m_2, madder_mill, set_up, set_up_choice,
+}
 import ./houses
 import ./lots { Entry }
 import ./main { play }
 import ./state { Label }
+
+test "a house can't enter a lot twice for one part, but others can use its number" with scenarios {
+  play(() => {
+    team = set_up()
+    id = add_lot(team.indigo, "A-1", :body)
+    _ = (add_lot(team.indigo, "A-1", :cuffs), add_lot(team.madder, "A-1", :body))
+    expect add_lot(team.indigo, " a-1 ", :body) fails e
+      and e.message.ends_with("Correct it instead.")
+    withdraw_lot(team.indigo, id)
+    expect add_lot(team.indigo, "A-1", :body) fails e and e.message.ends_with("Restore it instead.")
+  })
+}
+
+test "a lot can't be corrected to a part that already has its number" with scenarios {
+  play(() => {
+    dyer = set_up().indigo
+    _ = add_lot(dyer, "A-1", :body)
+    cuffs = lot_as_seen(dyer, add_lot(dyer, "A-1", :cuffs))
+    moving = Edit.of(cuffs.entry, Entry { ..cuffs.entry, part: :body })
+    expect dyer.send(Server.lots.correct(cuffs.id, moving)) fails e
+      and e.message.ends_with("Correct it instead.")
+  })
+}
+
+test "an approved lot can't be entered again under a number that only looks the same"
+    with scenarios {
+  play(() => {
+    team = set_up()
+    approve_set(team, add_matching_lots(team))
+    code: Label = each("B-1\u{200b}", "B\u{2011}1", "Ｂ－１")
+    expect add_lot(team.indigo, code, :body, red_at_home(4)) fails e
+      and e.message.starts_with("You've already entered that lot")
+  })
+}
+
+test "a dye house can be renamed, but not to another's name" with scenarios, test_tabs {
+  play(() => {
+    admin = signed_in("admin")
+    _ = (admin.send(Server.houses.add("Indigo")), admin.send(Server.houses.add("Madder")))
+    office = admin.open_tab("/people")
+    office.click("Rename Madder")
+    office.type("New name", "INDIGO")
+    office.click("Save")
+    expect office.is_visible("There's already a dye house with that name.")
+    office.type("New name", "Cochineal")
+    office.click("Save")
+    expect admin.send(Server.houses.list()).map(house => house.name) == ["Cochineal", "Indigo"]
+  })
+}
+
+test "a second dye house can't have a name that only looks the same" with scenarios {
+  play(() => {
+    admin = signed_in("admin")
+    _ = admin.send(Server.houses.add("Indigo Works"))
+    expect admin.send(Server.houses.add(each("Indigo  Works", "Indigo\u{a0}Works"))) fails e
+      and e.message == "There's already a dye house with that name."
+  })
+}
+
+// ## Every spelling
 
 type Symbol = letter | accented | letter_i | accented_i | digit | dash | space | nothing
 

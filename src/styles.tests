@@ -1,3 +1,4 @@
+// Adding and changing a style, and finding one.
 import test_tabs { css, open_tab }
 import server/scenarios { anonymous }
 import ./helpers/accounts { invited, signed_in }

@@ -57,6 +57,10 @@ pub fn lot_as_seen(person: TestClient, id: Str) -> Lot {
     else panic("not listed"))
 }
 
+pub fn codes_seen_by(person: TestClient) -> List<Text> {
+  person.send(Server.lots.of_style(1)).map(lot => Text(lot.entry.code)).sorted()
+}
+
 pub fn correct_readings(dyer: TestClient, id: Str, readings: Readings) {
   entry = lot_as_seen(dyer, id).entry
   _ = dyer.send(Server.lots.correct(id, Edit.of(entry, Entry { ..entry, readings })))

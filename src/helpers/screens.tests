@@ -48,3 +48,6 @@ pub fn verdict(tab: BrowserTab) -> List<Text> { tab.texts(css(".verdict strong, 
 
 // The numbers of the lots that are picked on the bench.
 pub fn picked(tab: BrowserTab) -> List<Text> { tab.texts(css(".candidate:has(:checked) strong")) }
+
+// Each request's title and status, on a style's screen.
+pub fn request_titles(tab: BrowserTab) -> List<Text> { tab.texts(css(".redye h3, .redye .badge")) }
