@@ -8,7 +8,7 @@ import ./helpers/actions {
   add_lot, approve_set, correct_readings, lot_as_seen, outcome_of, send_set, set_tolerance,
   withdraw_lot,
 }
-import ./helpers/books { add_matching_lots, cardigan, set_up }
+import ./helpers/books { a_2, add_matching_lots, cardigan, k_1, m_2, set_up, set_up_choice }
 import ./lots
 import ./main { play }
 import ./sets
@@ -152,6 +152,28 @@ test "the buyer reads every distance and reading of a set, and approves it"
     tab.click("Approve and lock")
     expect tab.texts(css("h1")) == ["Set 1 Approved"] and tab.is_visible("“Go ahead.”")
     expect not tab.is_visible("Decline…") and not tab.is_visible("Approve and lock")
+  })
+}
+
+test "an approval's dialog says what it locks, limits its note, and forgets it on Escape"
+    with scenarios, test_tabs {
+  play(() => {
+    team = set_up_choice()
+    tab = team.buyer.open_tab("/styles/1/sets/{send_set(team, [a_2, k_1, m_2])}")
+    tab.click("Approve…")
+    expect tab.texts(css("dialog h2, dialog > p"))
+      == ["Approve set 1?", "This locks its 3 lots and the style's standard. It can't be undone."]
+    tab.type("Note", "n".repeat(501))
+    tab.click("Approve and lock")
+    expect tab.is_visible("Keep the note to 500 characters.")
+    tab.press_in("Note", "escape")
+    expect tab.count(css("dialog")) == 0 and outcome_of(team, 1) is none
+
+    tab.click("Approve…")
+    expect tab.value("Note") == ""
+    tab.type("Note", "n".repeat(500))
+    tab.click("Approve and lock")
+    expect outcome_of(team, 1) == :approved
   })
 }
 

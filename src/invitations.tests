@@ -14,9 +14,9 @@ const already_invited =
 
 const at_indigo = Job { role: :dyer, house_id: indigo_works }
 
-fn open_form(office: BrowserTab) {
+fn open_form(office: BrowserTab, name: Str = "Dee") {
   office.click("Invite someone")
-  office.type("Their name", "Dee")
+  office.type("Their name", name)
   office.type("Their email", "dyer@example.com")
 }
 
@@ -92,6 +92,23 @@ test "a link is sent again for the job that they have now, and a withdrawal free
     invite_as(office, Job { role: :colorist })
     expect count_mails(since) == 4
     expect office.has_text(css("tbody tr", showing: "dyer@"), "Colorist")
+  })
+}
+
+test "someone who is invited again for the same job takes the new name" with scenarios, test_tabs {
+  play(() => {
+    _ = set_up_choice()
+    office = signed_in("admin").open_tab("/people")
+    for name in ["Dyer", "Night dyer"] {
+      open_form(office, name)
+      invite_as(office, at_indigo)
+    }
+
+    row = css("tbody tr", showing: "dyer@example.com")
+    expect office.count(row) == 1
+    for shown in ["Night dyer", "Dyer at Indigo Works", "Invited"] {
+      expect office.has_text(row, shown)
+    }
   })
 }
 

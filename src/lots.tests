@@ -1,10 +1,11 @@
 // Entering, correcting and withdrawing lots. spelling.tests has the rules for their numbers.
 import test_tabs { css }
 import server/scenarios { wait }
-import ../share/samples { Shift, off_teal, red_at_home, teal }
+import ../share/color { Lab }
+import ../share/samples { Shift, in_every_light, off_teal, red_at_home, teal }
 import ./helpers/accounts { invited_dyer, signed_in }
-import ./helpers/actions { add_lot, codes_seen_by, correct_readings, lot_as_seen }
-import ./helpers/books { set_up }
+import ./helpers/actions { add_lot, codes_seen_by, correct_readings, lot_as_seen, set_parts }
+import ./helpers/books { k_1, m_1, madder_mill, set_up, set_up_choice }
 import ./helpers/screens { type_lab, type_lot }
 import ./main { play }
 
@@ -141,5 +142,49 @@ test "a lot says so when the buyer has dropped its part" with scenarios, test_ta
     buyer.click("Save")
     expect team.indigo.open_tab("/styles/1").texts(css(".lots .status"))
       == ["On target", "Part dropped"]
+  })
+}
+
+test "a lot whose part was dropped can only be corrected to a part that's needed"
+    with scenarios, test_tabs {
+  play(() => {
+    team = set_up_choice()
+    set_parts(team, [:body, :cuffs])
+    tab = team.indigo.open_tab("/styles/1")
+    tab.click("Change Collar lot K-1")
+    tab.click("Correct")
+    tab.type("Daylight L*", "45.20")
+    tab.click("Save lot")
+    expect tab.is_visible("This style doesn't need that part. Choose another.")
+    tab.type("For part", "cuffs")
+    tab.click("Save lot")
+    expect lot_as_seen(team.indigo, k_1).entry.part == :cuffs
+    expect tab.texts(css(".lots tbody tr:last-child :is(strong, .amount, .status)"))
+      == ["K-1", "0.20", "0.30", "0.30", "On target"]
+  })
+}
+
+test "two people's corrections of one lot are merged, after a warning" with scenarios, test_tabs {
+  // The page stops the first Save if it has heard of the other correction, and else the server
+  // does.
+  (delay, warning) = each(
+    (5s, "That wasn't saved, because this has changed since you opened it."),
+    (0s, "That didn't go through, because this has changed since you saw it."),
+  )
+  play(() => {
+    (team, (colleague, _)) = (set_up_choice(), invited_dyer("Mia", madder_mill))
+    tab = team.madder.open_tab("/styles/1")
+    tab.click("Change Cuffs lot M-1")
+    tab.click("Correct")
+    tab.type("Daylight a*", "-25.90")
+    correct_readings(colleague, m_1, in_every_light(45))
+    wait(delay)
+    tab.click("Save lot")
+    expect tab.is_visible("{warning} Please check it and try again.")
+    expect lot_as_seen(colleague, m_1).entry.readings == in_every_light(45)
+
+    tab.click("Save lot")
+    expect lot_as_seen(colleague, m_1).entry.readings
+      == Readings { ..in_every_light(45), daylight: Lab { l: 45, a: -25.9, b: -10 } }
   })
 }

@@ -4,7 +4,7 @@ import server/scenarios
 import ./decisions
 import ./helpers/accounts { invited }
 import ./helpers/actions { add_lot, approve_set, send_set, withdraw_lot }
-import ./helpers/books { add_matching_lots, cardigan, set_up }
+import ./helpers/books { a_2, add_matching_lots, cardigan, k_1, m_2, set_up, set_up_choice }
 import ./main { play }
 
 fn badges(tab: BrowserTab) -> List<Text> { tab.texts(css(".style-cards .badge")) }
@@ -35,5 +35,21 @@ test "the first screen shows each person how far a style has got" with scenarios
 
     dyer = team.indigo.open_tab("/")
     expect badges(dyer) == ["3 lots of yours", "2 approved"] and dyer.count(css(".waiting")) == 0
+  })
+}
+
+test "a search finds a style by its buyer, and hides the waiting sets until it's cleared"
+    with scenarios, test_tabs {
+  play(() => {
+    team = set_up_choice()
+    _ = send_set(team, [a_2, k_1, m_2])
+    tab = team.buyer.open_tab("/")
+    expect tab.is_visible("Waiting for your decision")
+    tab.type("Search", "bea")
+    expect tab.texts(css("main h2")) == ["Harbor cardigan"]
+    tab.type("Search", "moor")
+    expect tab.is_visible("No style matches that.") and tab.count(css("main h2")) == 0
+    tab.type("Search", "")
+    expect tab.texts(css("main h2")) == ["Waiting for your decision", "Harbor cardigan"]
   })
 }

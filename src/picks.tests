@@ -1,14 +1,14 @@
-// What's picked on the bench, once a dye house has corrected a lot's part.
+// What stays picked on the bench as the book changes, and what a link to it picks.
 import calls { Edit, Seen }
 import test_tabs { BrowserTab, css, wait }
 import server/scenarios { TestClient }
 import ../share/samples { in_every_light }
 import ../share/standard { Part }
 import ./helpers/actions {
-  add_lot, ask_for_redye, correct_readings, lot_as_seen, send_set, withdraw_lot,
+  add_lot, ask_for_redye, correct_readings, lot_as_seen, send_set, set_parts, withdraw_lot,
 }
 import ./helpers/books { Team, a_1, a_2, cardigan, k_1, m_2, set_up_choice }
-import ./helpers/screens { picked }
+import ./helpers/screens { picked, verdict }
 import ./lots { Entry }
 import ./main { play }
 import ./sets
@@ -61,6 +61,56 @@ test "a lot whose readings are corrected stays picked" with scenarios, test_tabs
     wait(15s)
     expect picked(tab) == ["A-2", "K-1", "M-2"]
     expect tab.texts(css(".candidate:has(:checked) .amount")) == ["0.10", "0.30", "0.15"]
+  })
+}
+
+test "a picked lot is sent with its corrected number, without being picked again"
+    with scenarios, test_tabs {
+  play(() => {
+    team = set_up_choice()
+    tab = pick_on_bench(team)
+    entry = lot_as_seen(team.madder, m_2).entry
+    _ = team.madder.send(Server.lots.correct(m_2, Edit.of(entry, Entry { ..entry, code: "M-77" })))
+    wait(5s)
+    expect picked(tab) == ["A-2", "K-1", "M-77"]
+    tab.click("Send to buyer")
+    expect team.buyer.send(Server.sets.one(1, 1)).picks.map(it => copy it.code)
+      == ["A-2", "K-1", "M-77"]
+  })
+}
+
+test "a dropped part's pick is back when the part is, unless a lot was picked meanwhile"
+    with scenarios, test_tabs {
+  picks_meanwhile = each(false, true)
+  play(() => {
+    team = set_up_choice()
+    tab = pick_on_bench(team)
+    set_parts(team, [:body, :cuffs])
+    wait(5s)
+    expect picked(tab) == ["A-2", "M-2"]
+    expect verdict(tab) == ["This set passes", "The widest gap is cuffs to target, at ΔE 0.25."]
+
+    if picks_meanwhile { tab.click("Cuffs lot M-3 from Madder Mill") }
+    set_parts(team, [:body, :collar, :cuffs])
+    wait(5s)
+    if picks_meanwhile {
+      expect picked(tab) == ["A-2", "M-3"] and verdict(tab)[1] == "Still to pick: collar."
+    } else {
+      expect picked(tab) == ["A-2", "K-1", "M-2"]
+      expect verdict(tab) == ["This set passes", "The widest gap is collar to target, at ΔE 0.30."]
+    }
+  })
+}
+
+test "a link picks no lot that's missing, is for another part, or shares its part with another"
+    with scenarios, test_tabs {
+  play(() => {
+    colorist = set_up_choice().colorist
+    tab = colorist.open_tab("/styles/1/bench?picked=cuffs:H1-3,H1-2,cuffs:H2-2,body:H9-9")
+    expect picked(tab) == ["K-1", "M-2"] and tab.is_visible("Still to pick: body.")
+    expect tab.address() == "/styles/1/bench?picked=collar%3AH1-2%2Ccuffs%3AH2-2"
+    tab.visit("/styles/1/bench?picked=body:H1-1,body:H1-3,collar:H1-2")
+    expect picked(tab) == ["K-1"] and tab.is_visible("Still to pick: body, cuffs.")
   })
 }
 

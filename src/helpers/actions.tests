@@ -4,7 +4,7 @@ import server/scenarios { TestClient }
 import ../../share/color { Readings }
 import ../../share/matching { Pick }
 import ../../share/samples { teal }
-import ../../share/standard { Part, Standard, Tolerance }
+import ../../share/standard { Part, Parts, Standard, Tolerance }
 import ../account
 import ../decisions
 import ../houses
@@ -27,6 +27,12 @@ fn standard_of(team: Team) -> Standard { team.colorist.send(Server.styles.one(1)
 pub fn set_tolerance(team: Team, tolerance: Tolerance) {
   seen = team.buyer.send(Server.styles.one(1)).details
   changed = Details { ..seen, standard: Standard { ..seen.standard, tolerance } }
+  _ = team.buyer.send(Server.styles.update(1, Edit.of(seen, changed)))
+}
+
+pub fn set_parts(team: Team, parts: Parts) {
+  seen = team.buyer.send(Server.styles.one(1)).details
+  changed = Details { ..seen, standard: Standard { ..seen.standard, parts } }
   _ = team.buyer.send(Server.styles.update(1, Edit.of(seen, changed)))
 }
 
