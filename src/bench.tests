@@ -7,7 +7,7 @@ import ../share/standard { Part, Parts, Standard }
 import ./decisions
 import ./helpers/actions { add_lot, correct_readings, label, send_set, withdraw_lot }
 import ./helpers/books { add_matching_lots, cardigan, set_up }
-import ./helpers/screens { picked, verdict }
+import ./helpers/screens { bench_link, picked, verdict }
 import ./main { play }
 import ./styles { Details }
 
@@ -58,7 +58,7 @@ test "all 28 distances of a seven-part set are shown, even if only the last one 
       else => teal
     }))
 
-    tab = team.colorist.open_tab("/styles/1/bench?picked={ids.join(",")}")
+    tab = team.colorist.open_tab(bench_link(team, ids))
     rows = tab.texts(css(".distances tbody td")).chunks(5).map(cells => cells[..4].join(" | "))
     expect rows.size == 28 and rows.last() == "Zipper tape to pockets | 0.00 | 1.01 | 0.00"
     expect tab.texts(css(".distances .over")) == ["1.01"]
@@ -71,7 +71,7 @@ test "the bench follows a lot that's corrected or withdrawn" with scenarios, tes
   play(() => {
     team = set_up()
     ids = add_matching_lots(team)
-    tab = team.colorist.open_tab("/styles/1/bench?picked={ids.join(",")},nonsense")
+    tab = team.colorist.open_tab("{bench_link(team, ids)},nonsense")
     correct_readings(team.madder, ids[2], red_at_home(-1.5))
     wait(15s)
     expect verdict(tab)[0] == "3 comparisons are out of tolerance"
@@ -104,7 +104,7 @@ test "the booth draws each part in its own color, under each light" with scenari
     team = set_up()
     body = add_lot(team.indigo, "B-1", :body, off_teal(shop: Shift { l: 0.5, b: -0.25 }))
     tape = add_lot(team.madder, "Z-1", :zipper_tape, red_at_home(0.5))
-    tab = team.colorist.open_tab("/styles/1/bench?picked={body},{tape}")
+    tab = team.colorist.open_tab(bench_link(team, [body, tape]))
     expect tab.texts(css("figcaption .amount")) == ["0.00", "0.56", "0.50"]
     expect tab.attribute(css(".light-shop .part-body"), "fill") == "lab(44.5 -22 -13.25)"
     expect tab.attribute(css(".light-shop .part-sleeves"), "fill") == "lab(44.5 -22 -13.25)"
@@ -122,7 +122,7 @@ test "the plot puts a lot on the right side of the target, to scale" with scenar
 
     // This is 3.00 from the target, which is drawn as 60, so the tolerance is drawn as 20.
     body = add_lot(team.indigo, "B-1", :body, off_teal(home: Shift { l: -2, a: 1, b: 2 }))
-    tab = team.colorist.open_tab("/styles/1/bench?picked={body}")
+    tab = team.colorist.open_tab(bench_link(team, [body]))
     expect tab.attribute(css(".light-home circle.limit"), "r") == "20"
     expect tab.attribute(css(".light-home circle.lot"), "cx") == "20"
     expect tab.attribute(css(".light-home circle.lot"), "cy") == "-40"
@@ -140,7 +140,7 @@ test "lots in the same place in a plot each have a label that can be read"
     body = add_lot(team.indigo, "B-1", :body, off_teal(home: Shift { a: 0.5 }))
     cuffs = add_lot(team.indigo, "C-1", :cuffs, off_teal(home: Shift { a: 0.5, l: 0.3 }))
     tape = add_lot(team.madder, "Z-1", :zipper_tape, red_at_home(-0.4))
-    tab = team.colorist.open_tab("/styles/1/bench?picked={body},{cuffs},{tape}")
+    tab = team.colorist.open_tab(bench_link(team, [body, cuffs, tape]))
     expect tab.texts(css(".light-home .moved .mark")) == ["B", "Cu"]
     expect tab.count(css(`.light-home .dot[cx="30"]`)) == 2
     for light in ["daylight", "shop", "home"] {

@@ -9,6 +9,7 @@ import ./decisions
 import ./helpers/accounts { change_job, signed_in }
 import ./helpers/actions { add_lot, approve_set, label, picks_of, rename_house, rename_style }
 import ./helpers/books { Team, add_matching_lots, cardigan, set_up }
+import ./helpers/screens { bench_link }
 import ./main { play }
 import ./people { Job }
 import ./redyes { Question }
@@ -56,7 +57,8 @@ test "no name makes a screen too wide, or breaks up a reading" with scenarios, t
     expect tab.bounding_boxes(css(".readings-table .number")).all(box => box.height < 30.0)
     expect not tab.overflows_horizontally(css("html"))
     if medium is :paper { return }  // Only a set's record is made to be printed.
-    for address in ["/styles/1", "/styles/1/bench?picked=H1-1,H1-2,H1-3", "/"] {
+    addresses: List<Text> = ["/styles/1", bench_link(team, ["H1-1", "H1-2", "H1-3"]), "/"]
+    for address in addresses {
       tab.visit(address)
       expect not tab.overflows_horizontally(css("html"))
     }
@@ -90,7 +92,7 @@ test "no name or note makes a request too wide, or is cut off" with scenarios, t
     tab.visit("/styles/1")
     expect not tab.overflows_horizontally(css("html"))
     expect not tab.overflows_horizontally(css(".redye"))
-    tab.visit("/styles/1/bench?picked=H1-1,H1-2")
+    tab.visit(bench_link(team, ["H1-1", "H1-2"]))
     tab.click("Ask for a re-dye of the zipper tape")
     expect not tab.overflows_horizontally(css("dialog"))
 

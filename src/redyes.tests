@@ -9,7 +9,7 @@ import ./helpers/actions {
   withdraw_lot,
 }
 import ./helpers/books { Team, a_1, cardigan, indigo_works, k_1, m_1, madder_mill, set_up_clash }
-import ./helpers/screens { picked, request_titles }
+import ./helpers/screens { bench_link, request_titles }
 import ./main { play }
 import ./styles { Details }
 
@@ -130,8 +130,6 @@ test "kept lots that are approved at the very time of the request don't fill it"
 
 // ## Through the page
 
-const bench = "/styles/1/bench?picked={a_1},{k_1},{m_1}"
-
 fn open_dialog(tab: BrowserTab) {
   tab.click("Ask for a re-dye of the cuffs")
   tab.type("Dye house", madder_mill)
@@ -140,9 +138,10 @@ fn open_dialog(tab: BrowserTab) {
 test "a colorist sees the aim on the bench, and asks a dye house once" with scenarios, test_tabs {
   play(() => {
     team = set_up_clash()
-    tab = team.colorist.open_tab(bench)
+    tab = team.colorist.open_tab(bench_link(team, [a_1, k_1, m_1]))
     expect tab.texts(css(".picker > button")) == List.filled(3, Text("Ask for a re-dye…"))
-    expect team.buyer.open_tab(bench).count(css(".picker > button")) == 0
+    expect team.buyer.open_tab(bench_link(team, [a_1, k_1, m_1])).count(css(".picker > button"))
+      == 0
     open_dialog(tab)
     expect tab.texts(css(".kept, .aim p"))
       == ["Kept lots: body A-1, collar K-1", "Aim: lighter · Leeway: ΔE 0.40"]
@@ -163,7 +162,7 @@ test "the dialog says why there's no aim, or which way it lies" with scenarios, 
   play(() => {
     team = set_up_clash(body: in_every_light(45.3, a: -24.7))
     _ = add_lot(team.indigo, "A-2", :body, in_every_light(45.8))
-    tab = team.colorist.open_tab("/styles/1/bench?picked={a_1}")
+    tab = team.colorist.open_tab(bench_link(team, [a_1]))
     open_dialog(tab)
     expect tab.texts(css(".aim p")) == ["Aim: redder · Leeway: ΔE 0.50"]
     tab.click("Cancel")
@@ -178,7 +177,7 @@ test "the dialog says why there's no aim, or which way it lies" with scenarios, 
 test "a change while the dialog is open doesn't slip into the request" with scenarios, test_tabs {
   play(() => {
     team = set_up_clash()
-    tab = team.colorist.open_tab(bench)
+    tab = team.colorist.open_tab(bench_link(team, [a_1, k_1, m_1]))
     open_dialog(tab)
     change = each("Collar lot K-1 has been withdrawn.", "The buyer has changed the standard.")
     if change.contains("K-1") { withdraw_lot(team.indigo, k_1) } else { set_tolerance(team, 2) }

@@ -11,6 +11,7 @@ import ./helpers/actions {
   redyes_seen_by, send_set,
 }
 import ./helpers/books { a_1, add_matching_lots, cardigan, k_1, madder_mill, set_up, set_up_clash }
+import ./helpers/screens { bench_link }
 import ./houses
 import ./lots { Entry }
 import ./main { play }
@@ -244,7 +245,7 @@ test "an approval and its locks outlast a crash, and a retry isn't refused" with
 test "a set is sent once and approved once, whatever the network does" with scenarios, test_tabs {
   play(() => {
     team = set_up()
-    colorist = team.colorist.open_tab("/styles/1/bench?picked={add_matching_lots(team).join(",")}")
+    colorist = team.colorist.open_tab(bench_link(team, add_matching_lots(team)))
     colorist.set_network(each(:lost_request(1), :lost_reply(1), :repeat(5s)))
     colorist.click("Send to buyer")
     wait(45s)

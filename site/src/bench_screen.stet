@@ -9,18 +9,19 @@ import ../../share/matching { Pick, passes }
 import ../../share/search { suggest }
 import ../../share/standard { Part, Standard }
 import ../../src/account
-import ../../src/lots { Lot }
+import ../../src/lots
 import ../../src/redyes { Question }
 import ../../src/sets { ShownSet }
 import ../../src/styles
-import ./bench_address { lots_named, names_of }
+import ./bench_address { as_pick, brought_up_to_date, names_of, picks_in }
 import ./distance_table { DistanceTable }
 import ./layout { Field, Shell }
 import ./light_booth { LightBooth }
-import ./lot_picker { LotPicker, as_pick }
+import ./lot_picker { LotPicker }
 import ./redye_dialog { RedyeDialog }
 
-// `picked` is in the address, so a set can be shared by a link before it's sent.
+// `picked` is in the address, so a set can be shared by a link before it's sent. bench_address.stet
+// says how it's written, and what a change to the book does to it.
 view BenchScreen(id: Int, edit picked: Text = "") at "/styles/{id}/bench" in Shell {
   live me = await Server.account.me()
   live style = await Server.styles.one(id)
@@ -28,18 +29,15 @@ view BenchScreen(id: Int, edit picked: Text = "") at "/styles/{id}/bench" in She
   live all_sets = await Server.sets.of_style(id)
   live wanted = @style.details.standard
   live available = @style_lots.filter(lot => not lot.is_withdrawn)
-  live named = lots_named(@picked, @style_lots)
-  live picks = picks_among(@named, @wanted)
+  live picks = picks_in(@picked, @style_lots, @wanted)
   live is_partly_picked = 0 < @picks.size < @wanted.parts.size
   live earlier = earlier_set(@all_sets, @wanted, @picks)
   var question: Question? = none
 
-  // Once a lot has left the address, no later correction can bring it back. This also gives an
-  // earlier link's ids their parts.
-  task keep_address_current {
-    restart on @picked, @named
+  task follow_corrections {
+    restart on @picked, @style_lots
 
-    @picked = names_of(@named.map(lot => as_pick(lot)))
+    @picked = brought_up_to_date(@picked, @style_lots)
   }
 
   fn choose(pick: Pick) {
@@ -117,15 +115,6 @@ view BenchScreen(id: Int, edit picked: Text = "") at "/styles/{id}/bench" in She
   if @question is some(question) {
     <RedyeDialog style_id={id} question={question} on.close={@question = none}/>
   }
-}
-
-// In the standard's order. A lot that's withdrawn, or whose part was dropped, is left out.
-fn picks_among(named: [Lot], wanted: Standard) -> List<Pick> {
-  wanted.parts.filter_map(part => {
-    named
-      .first_where(lot => lot.entry.part == part and not lot.is_withdrawn)
-      .map(lot => as_pick(lot))
-  })
 }
 
 fn earlier_set(all_sets: [ShownSet], wanted: Standard, picks: List<Pick>) -> ShownSet? {

@@ -4,12 +4,9 @@ import ../../share/color { worst_distance }
 import ../../share/matching { Pick, matches }
 import ../../share/standard { Part, Standard }
 import ../../src/lots { Lot }
+import ./bench_address { as_pick }
 import ./gauge { Distance }
 import ./swatches { Swatch }
-
-pub fn as_pick(lot: Lot) -> Pick {
-  Pick { part: lot.entry.part, lot_id: lot.id, code: lot.entry.code, readings: lot.entry.readings }
-}
 
 pub view LotPicker(
   part: Part,

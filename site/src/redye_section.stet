@@ -2,9 +2,9 @@
 import locale
 import widgets/dialog
 import ../../src/account { Me }
-import ../../src/redyes { Answer, Filled, ShownRedye, Status }
+import ../../src/redyes { Filled, ShownRedye, Status }
 import ./aim_card { AimCard }
-import ./bench_address { name_of }
+import ./bench_address { link_to_answer }
 import ./gauge { Distance }
 import ./redye_dialog { kept_lots }
 
@@ -58,10 +58,7 @@ view RedyeCard(redye: ShownRedye, me: Me) {
     for answer in redye.answers {
       <p class="row answer">
         if @sees_all {
-          <a
-            href="/styles/{redye.style_id}/bench?picked={picked_with(answer, redye)}"
-            aria-label="Open {answer.code} on the bench"
-          >
+          <a href={link_to_answer(redye, answer)} aria-label="Open {answer.code} on the bench">
             {answer.code}
           </a>
         } else {
@@ -78,11 +75,6 @@ view RedyeCard(redye: ShownRedye, me: Me) {
       </p>
     }
   </article>
-}
-
-fn picked_with(answer: Answer, redye: ShownRedye) -> Text {
-  kept = redye.kept.map(pick => name_of(pick.part, pick.lot_id))
-  (kept + [name_of(redye.part, answer.lot_id)]).join(",")
 }
 
 pub view CloseButton(redye: ShownRedye) {

@@ -5,7 +5,7 @@ import ../../share/comparisons { widest }
 import ../../src/account
 import ../../src/sets { Names, ShownSet, Signature }
 import ../../src/styles
-import ./bench_address { names_of }
+import ./bench_address { link_to_set }
 import ./decision_buttons { BuyerButtons, TakeBackButton }
 import ./distance_table { DistanceTable }
 import ./hand_over { no_buyer_notice }
@@ -36,7 +36,7 @@ view SetScreen(style_id: Int, number: Int) at "/styles/{style_id}/sets/{number}"
       <button class="ghost wide-only" on.click={Window.print()}>
         <Icon name={icons.printer}/>"Print"
       </button>
-      <a class="button ghost" href="/styles/{style_id}/bench?picked={names_of(@lot_set.picks)}">
+      <a class="button ghost" href={link_to_set(@lot_set)}>
         <Icon name={icons.pipette}/>
         "Open on the bench"
       </a>

@@ -4,6 +4,8 @@ import server/scenarios { checkpoint }
 import ../../share/joining { anyone_may_join }
 import ../../share/standard { Part }
 import ./accounts { invited, mailed_code }
+import ./actions { picks_of }
+import ./books { Team }
 
 pub fn join_by_form(tab: BrowserTab, name: Str) {
   if not anyone_may_join {
@@ -41,6 +43,12 @@ pub fn type_lot(tab: BrowserTab, code: Str, part: Part) {
   tab.type("For part", part.name)
   tab.paste("Daylight L*", "45 -25 -10\n".repeat(3))
   tab.type("Note", "Our own recipe")
+}
+
+// A link to style 1's bench, as the page would write it for these lots.
+pub fn bench_link(team: Team, lot_ids: [Text]) -> Text {
+  names = picks_of(team, lot_ids).map(pick => "{pick.part.name}:{pick.lot_id}")
+  "/styles/1/bench?picked={names.join(",")}"
 }
 
 // The bench's heading about its picks, and the line beneath.
