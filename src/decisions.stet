@@ -9,6 +9,7 @@ import ./access
 import ./meaning { has_role, is_buyer_of, is_current, is_waiting, set_at, was_decided }
 import ./sets
 import ./state { Decision, Lock, LotSet, Note, Outcome, Stamp, State }
+import ./out_of_date { change_since }
 
 export mutation approve(
   user: User,
@@ -32,7 +33,7 @@ export mutation approve(
   access.check_is_second_opinion(db, user, style_id, number)
   var style = access.own_style(db, user, style_id)
   lot_set = waiting_set(db, user, style_id, number)
-  if sets.change_since(db, user, style_id, lot_set.standard, lot_set.picks) is some(change) {
+  if change_since(db, user, style_id, lot_set.standard, lot_set.picks) is some(change) {
     fail calls.invalid("{change} The colorist has to send the set again.")
   }
 

@@ -12,8 +12,10 @@ import ./houses { House }
 import ./lots { Lot }
 import ./meaning { has_request, has_role, is_current, lot_at, may_see_redye, redye_at, set_at }
 import ./rules
-import ./sets { Approval, Signature }
+import ./sets { Approval }
 import ./state { Brief, Milestone, Note, Redye, RedyeKey, Stamp, State }
+import ./out_of_date { change_since }
+import ./signatures { Signature, signature }
 
 pub table Status | label: Str {
   closed         | "Closed"
@@ -62,7 +64,7 @@ fn shown(
 
   (style_id, house_id, number) = key
   (brief, kept) = try access.read_redye(db, user, key)
-  change = sets.change_since(db, user, style_id, brief.standard, kept)
+  change = change_since(db, user, style_id, brief.standard, kept)
   answers = style_lots.filter_map(lot => as_answer(brief, house_id, lot))
   prove every lot in style_lots { lots.as_listed(db, user, style_id, lot.id) == lot }
   prove every lot in style_lots {
@@ -84,7 +86,7 @@ fn shown(
     part: brief.part,
     target: brief.standard.target,
     aim: brief.aim,
-    asked: sets.signature(db, brief.asked.stamp),
+    asked: signature(db, brief.asked.stamp),
     status: status_of(brief.closed is not none, change is not none, answers.any(it => it.meets)),
     filled: how_filled(db, user, approvals, key, brief, kept, answers),
     kept,
@@ -269,7 +271,7 @@ export mutation ask(
     fail calls.invalid("Ask for one of the style's parts, and keep at most one lot for each other.")
   }
 
-  if sets.change_since(db, user, style_id, standard, kept) is some(change) {
+  if change_since(db, user, style_id, standard, kept) is some(change) {
     fail calls.invalid("{change} Check the lots again.")
   }
 

@@ -1,6 +1,9 @@
 // What the claims in redyes.stet mean, and the proofs about meeting and filling a request.
 part of redyes
 
+import ./out_of_date { change_since }
+import ./signatures { Signature, signature }
+
 pub spec fn ShownRedye.key(self) -> RedyeKey { (@style_id, @house_id, @number) }
 
 spec fn is_answer(db: State, key: RedyeKey, brief: Brief, id: Str) -> Bool {
@@ -93,12 +96,12 @@ spec fn ShownRedye.has_details(self, db: State, user: User, brief: Brief) -> Boo
   style_lots = lots.all_listed(db, user, @style_id)
   @id == "{@style_id}-{@house_id}-{@number}"
     and @house == (db.houses.row(@house_id) else "")
-    and @asked == sets.signature(db, brief.asked.stamp)
+    and @asked == signature(db, brief.asked.stamp)
     and style_lots.size <= Size.max_items()
     and @answers
       == lots.oldest_first(style_lots).filter_map(lot => as_answer(brief, @house_id, lot))
     and if @kept.is_empty() {
-      @change == sets.change_in_standard(db, @style_id, brief.standard)
+      @change == out_of_date.change_in_standard(db, @style_id, brief.standard)
     }
 }
 

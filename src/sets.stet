@@ -8,11 +8,12 @@ import ./account
 import ./houses
 import ./meaning { are_todays_names, has_role, is_current, is_standing, set_at }
 import ./state { LotSet, Note, State }
+import ./out_of_date { change_since }
+import ./signatures { Signature, signature }
 
 pub type Names = state.Names
 pub type Outcome = state.Outcome
 
-pub data Signature { name: Text, at: Moment, note: Text }
 pub data Decision { outcome: Outcome, signature: Signature }
 
 pub data ShownSet {
@@ -83,10 +84,6 @@ pub fn todays_names(db: State, style_id: Int, picks: [Pick]) -> Names {
     color: style.color_name,
     houses: picks.map(pick => houses.name_of(db, db.lots.get(pick.lot_id)?.owner else "")),
   }
-}
-
-pub fn signature(db: State, stamp: state.Stamp) -> Signature {
-  Signature { name: account.name_of(db, stamp.user_id), at: stamp.at, note: stamp.note }
 }
 
 // Gives the newest first.
@@ -211,38 +208,6 @@ export query one(user: User, db: State, style_id: Int, number: Int) -> ShownSet 
   }
 
   shown(db, user, style_id, number, access.lot_set(db, user, style_id, number))
-}
-
-// Says how the book differs from these copies of a standard and of lots, or none if it doesn't.
-pub fn change_since(
-  db: State,
-  user: User,
-  style_id: Int,
-  wanted: Standard,
-  picks: [Pick],
-) -> Text? {
-  claim if access.allows(user, :see_all_lots) {
-    (result is none) == is_current(db, style_id, wanted, picks)
-  }
-
-  claim if picks.is_empty() { result == change_in_standard(db, style_id, wanted) }
-
-  if change_in_standard(db, style_id, wanted) is some(change) { return change }
-  for pick in picks {
-    name = "{pick.part.label} lot {pick.code}"
-    stored = db.lots.get(pick.lot_id) else return "{name} isn't in the book."
-    lot = access.read_lot(db, user, stored) else return "{name} isn't in the book."
-    if lot.style_id != style_id { return "{name} is for another style." }
-    if lot.is_withdrawn { return "{name} has been withdrawn." }
-    if lot.as_pick(pick.lot_id) != pick { return "{name} has been corrected." }
-  }
-
-  none
-}
-
-pub fn change_in_standard(db: State, style_id: Int, wanted: Standard) -> Text? {
-  if db.styles.get(style_id)?.standard == wanted { return none }
-  "The buyer has changed the standard."
 }
 
 // The standard and the picks are as the colorist saw them, and have to be what the book has now.

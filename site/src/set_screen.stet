@@ -3,7 +3,7 @@ import icons { Icon }
 import locale
 import ../../share/comparisons { widest }
 import ../../src/account
-import ../../src/sets { Names, ShownSet, Signature }
+import ../../src/sets { Names, ShownSet }
 import ../../src/styles
 import ./bench_address { link_to_set }
 import ./decision_buttons { BuyerButtons, TakeBackButton }
@@ -14,6 +14,7 @@ import ./light_booth { LightBooth }
 import ./readings_table { ReadingsTable }
 import ./renamed { Renamed }
 import ./set_table { StatusBadge }
+import ../../src/signatures { Signature }
 
 view SetScreen(style_id: Int, number: Int) at "/styles/{style_id}/sets/{number}" in Shell {
   live me = await Server.account.me()
