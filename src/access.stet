@@ -6,7 +6,7 @@ import server/members { Member }
 import server/private_rows { Private }
 import server/store
 import ../share/matching { Pick }
-import ./meaning { lot_at, may_see_lot, may_see_redye, redye_at }
+import ./meaning { lists_sets, lot_at, may_see_lot, may_see_redye, redye_at, set_at }
 import ./roles { Role }
 import ./state { Brief, Lot, LotSet, RedyeKey, State, Style }
 
@@ -145,6 +145,38 @@ pub fn read_set(user: User, stored: Private<LotSet>) -> LotSet {
 
   permit(user, :see_all_lots)
   stored.read(private_rows.read_as(stored.owner)) else never
+}
+
+// Those of a style's sets that the user may see, each with its number, lowest first. A dyer's are
+// none, and they're found without passing over any set.
+pub fn sets_of(db: State, user: User, style_id: Int) -> List<(Int, LotSet)> {
+  claim if roles.with_rank(user.role) is :colorist | :buyer | :admin {
+    lists_sets(db, style_id, result)
+  } else {
+    result.is_empty()
+  }
+
+  if not allows(user, :see_all_lots) { return [] }
+  var found = List<(Int, LotSet)>()
+  for row in db.sets.all().under(style_id) {
+    invariant found.strictly_sorted((one, other) => one.0 < other.0)
+    invariant every it in found {
+      every number: Int {
+        if _rest.rows_left().get((style_id, number)) is not none { it.0 < number }
+      }
+    }
+
+    invariant every it in found { set_at(db, (style_id, it.0)) == it.1 }
+    invariant every key: (Int, Int) {
+      if key.0 == style_id and db.sets.row(key) is not none and _rest.rows_left().get(key) is none {
+        found.any(it => it.0 == key.1)
+      }
+    }
+
+    found.push((row.key().1, read_set(user, row.value()) catch _ { never }))
+  }
+
+  found
 }
 
 pub fn lot_set(db: State, user: User, style_id: Int, number: Int) -> LotSet {

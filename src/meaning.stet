@@ -38,6 +38,15 @@ pub spec fn may_see_lot(db: State, user: User, id: Str) -> Bool {
 
 // ## Sets
 
+// Whether this has each of the style's sets with its number, lowest first, and nothing else.
+pub spec fn lists_sets(db: State, style_id: Int, all: [(Int, LotSet)]) -> Bool {
+  all.strictly_sorted((one, other) => one.0 < other.0)
+    and every it in all { set_at(db, (style_id, it.0)) == it.1 }
+    and every key: (Int, Int) {
+      if key.0 == style_id and db.sets.row(key) is not none { all.any(it => it.0 == key.1) }
+    }
+}
+
 // The book has this standard for the style, and these lots with just these readings.
 pub spec fn is_current(db: State, style_id: Int, standard: Standard, picks: [Pick]) -> Bool {
   db.styles.row(style_id)?.standard == standard and every pick in picks {

@@ -37,12 +37,7 @@ fn progress(db: State, user: User, id: Int, saved: state.Style) -> Progress {
   claim succeeds and result.style.id == id and result.is_true_to(db, user)
 
   style_lots = lots.visible(db, user, id)
-  (waiting, approved_sets) = if access.allows(user, :see_all_lots) {
-    sets.waiting_and_approved(db, user, id)
-  } else {
-    ([], 0)
-  }
-
+  (waiting, approved_sets) = sets.waiting_and_approved(db, user, id)
   Progress {
     style: styles.shown(db, user, id, saved),
     lots: style_lots.count(lot => not lot.is_withdrawn),

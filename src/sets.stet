@@ -66,7 +66,7 @@ fn shown(db: State, user: User, style_id: Int, number: Int, saved: LotSet) -> Sh
       outcome: it.outcome,
       signature: signature(db, it.stamp),
     }),
-    is_standing: is_waiting or saved.decision?.outcome == :approved,
+    is_standing: is_waiting_or_approved(saved),
     change: if is_waiting {
       change_since(db, user, style_id, saved.standard, saved.picks)
     } else {
@@ -84,61 +84,6 @@ pub fn todays_names(db: State, style_id: Int, picks: [Pick]) -> Names {
     color: style.color_name,
     houses: picks.map(pick => houses.name_of(db, db.lots.get(pick.lot_id)?.owner else "")),
   }
-}
-
-// Gives the newest first.
-fn newest(db: State, user: User, style_id: Int) -> List<ShownSet> {
-  claim succeeds == access.allows(user, :see_all_lots)
-  claim if succeeds {
-    every it in result { it.style_id == style_id and it.is_true_to(db) }
-  }
-
-  claim if succeeds {
-    every key: (Int, Int) {
-      if key.0 == style_id and db.sets.row(key) is not none { result.any(it => it.number == key.1) }
-    }
-  }
-
-  access.permit(user, :see_all_lots)
-  var found = List<ShownSet>()
-  for row in db.sets.all().under(style_id).reversed() {
-    invariant every it in found { it.style_id == style_id and it.is_true_to(db) }
-    invariant every key: (Int, Int) {
-      if key.0 == style_id and db.sets.row(key) is not none and _rest.rows_left().get(key) is none {
-        found.any(it => it.number == key.1)
-      }
-    }
-
-    found.push(shown(db, user, style_id, row.key().1, access.read_set(user, row.value())))
-  }
-
-  found
-}
-
-// Gives the sets that are waiting, newest first, and how many are approved. Most sets have been
-// decided, and the first screen would be slower if it looked up their names only to count them.
-pub fn waiting_and_approved(db: State, user: User, style_id: Int) -> (List<ShownSet>, Int) {
-  proved require access.allows(user, :see_all_lots)
-  claim succeeds and every it in result.0 { it.style_id == style_id and it.is_true_to(db) }
-  claim succeeds and every key: (Int, Int) {
-    if key.0 == style_id and meaning.is_waiting(db, key) { result.0.any(it => it.number == key.1) }
-  }
-
-  var waiting = List<ShownSet>(), approved = 0
-  for row in db.sets.all().under(style_id).reversed() {
-    invariant every it in waiting { it.style_id == style_id and it.is_true_to(db) }
-    invariant every key: (Int, Int) {
-      if key.0 == style_id and meaning.is_waiting(db, key) and _rest.rows_left().get(key) is none {
-        waiting.any(it => it.number == key.1)
-      }
-    }
-
-    saved = access.read_set(user, row.value())
-    if saved.decision is none { waiting.push(shown(db, user, style_id, row.key().1, saved)) }
-    if saved.decision?.outcome == :approved { approved += 1 }
-  }
-
-  (waiting, approved)
 }
 
 pub data Approval { number: Int, at: Moment, picks: List<Pick> }
@@ -170,36 +115,50 @@ pub fn approvals(db: State, user: User, style_id: Int) -> List<Approval> {
     result.is_empty()
   }
 
-  if not access.allows(user, :see_all_lots) { return [] }
-  var found = List<Approval>()
-  for row in db.sets.all().under(style_id) {
-    invariant found.strictly_sorted((one, other) => one.number < other.number)
-    invariant every it in found {
-      every number: Int {
-        if _rest.rows_left().get((style_id, number)) is not none { it.number < number }
-      }
-    }
+  access.sets_of(db, user, style_id).filter_map(((number, saved)) => {
+    decision = try saved.decision
+    if decision.outcome is not :approved { return none }
+    Approval { number, at: decision.stamp.at, picks: saved.picks }
+  })
+}
 
-    invariant every it in found { approval_at(db, (style_id, it.number)) == it }
-    invariant every key: (Int, Int) {
-      if key.0 == style_id
-          and approval_at(db, key) is not none
-          and _rest.rows_left().get(key) is none {
-        found.any(it => it.number == key.1)
-      }
-    }
+// Gives the newest first.
+export query of_style(user: User, db: State, style_id: Int) -> List<ShownSet> {
+  claim succeeds == access.allows(user, :see_all_lots)
+  claim if succeeds {
+    every it in result { it.style_id == style_id and it.is_true_to(db) }
+  }
 
-    saved = access.read_set(user, row.value()) catch _ { never }
-    if saved.decision is some(decision) and decision.outcome is :approved {
-      found.push(Approval { number: row.key().1, at: decision.stamp.at, picks: saved.picks })
+  claim if succeeds {
+    every key: (Int, Int) {
+      if key.0 == style_id and db.sets.row(key) is not none { result.any(it => it.number == key.1) }
     }
   }
 
-  found
+  access.permit(user, :see_all_lots)
+  var all = access.sets_of(db, user, style_id).map(it => shown(db, user, style_id, it.0, it.1))
+  all.reverse()
+  all
 }
 
-export query of_style(user: User, db: State, style_id: Int) -> List<ShownSet> {
-  newest(db, user, style_id)
+// Gives the sets that are waiting, newest first, and how many are approved. Most sets have been
+// decided, and the first screen would be slower if it looked up their names only to count them.
+pub fn waiting_and_approved(db: State, user: User, style_id: Int) -> (List<ShownSet>, Int) {
+  claim succeeds and every it in result.0 { it.style_id == style_id and it.is_true_to(db) }
+  claim if access.allows(user, :see_all_lots) {
+    every key: (Int, Int) {
+      if key.0 == style_id and meaning.is_waiting(db, key) {
+        result.0.any(it => it.number == key.1)
+      }
+    }
+  } else {
+    result.0.is_empty() and result.1 == 0
+  }
+
+  all = access.sets_of(db, user, style_id)
+  waiting = all.filter(it => it.1.decision is none).reversed()
+  approved = all.count(it => it.1.decision?.outcome == :approved)
+  (waiting.map(it => shown(db, user, style_id, it.0, it.1)), approved)
 }
 
 export query one(user: User, db: State, style_id: Int, number: Int) -> ShownSet {
@@ -257,9 +216,13 @@ export mutation send(
 fn check_is_new(db: State, user: User, style_id: Int, standard: Standard, picks: List<Pick>) {
   claim if has_role(user, :colorist) { fails == is_standing(db, style_id, standard, picks) }
 
-  for other in newest(db, user, style_id) {
-    if other.is_standing and other.standard == standard and other.picks == picks {
-      fail calls.invalid("These lots have already been sent, as set {other.number}.")
+  for (number, other) in reverse access.sets_of(db, user, style_id) {
+    if is_waiting_or_approved(other) and other.standard == standard and other.picks == picks {
+      fail calls.invalid("These lots have already been sent, as set {number}.")
     }
   }
+}
+
+fn is_waiting_or_approved(saved: LotSet) -> Bool {
+  saved.decision is none or saved.decision?.outcome == :approved
 }
