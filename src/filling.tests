@@ -15,8 +15,8 @@ import ./helpers/books {
 }
 import ./lots { Entry }
 import ./main { play }
-import ./redyes { Filled, Question, ShownRedye }
-import ./state { Label }
+import ./redyes { Question, ShownRedye }
+import ./state { Decision, Label, Stamp }
 import ./styles { Details }
 
 // For the newest request.
@@ -52,6 +52,18 @@ test "kept lots fill a request by when they're approved, and not when they're se
     // All three lots are now locked, but none is an answer, and a dyer isn't told what's kept.
     expect filled(team.colorist) == :by_set(1) and filled(team.madder) is none
   })
+}
+
+test "kept lots that are approved at the very time of the request don't fill it" {
+  (asked_at, delay) = (Clock.now(), each(-1ms, 0ms, 1ms))
+  picks = flat_standard.parts.map(part => {
+    Pick { part, lot_id: part.name, code: "A-1", readings: flat_standard.target }
+  })
+
+  stamp = Stamp { user_id: "bea", at: asked_at + delay, note: "" }
+  decision = Decision { outcome: :approved, stamp }
+  approved = LotSet { standard: flat_standard, picks, sent: stamp, decision }
+  expect fills(approved, asked_at, picks[..1], Set<Text>()) == (delay == 1ms)
 }
 
 test "an answer fills a request even if the clock was set back, but kept lots don't"

@@ -8,12 +8,12 @@ import ../share/color { Hundredths, Readings, worst_distance }
 import ../share/matching { Pick, is_near_in_every_light }
 import ../share/standard { Part, Standard }
 import ./access
+import ./filling { Filled, how_filled, is_filled_by, tells_how_filled }
 import ./houses { House }
 import ./lots { Lot }
-import ./meaning { has_request, has_role, is_current, lot_at, may_see_redye, redye_at, set_at }
+import ./meaning { has_request, has_role, is_current, lists_sets, lot_at, may_see_redye, redye_at }
 import ./rules
-import ./sets { Approval }
-import ./state { Brief, Milestone, Note, Redye, RedyeKey, Stamp, State }
+import ./state { Brief, LotSet, Milestone, Note, Redye, RedyeKey, Stamp, State }
 import ./out_of_date { change_since }
 import ./signatures { Signature, signature }
 
@@ -26,9 +26,6 @@ pub table Status | label: Str {
 
 // `distance` is from the aim, in the worst light.
 pub data Answer { key lot_id: Text, code: Text, distance: Hundredths, meets: Bool }
-
-// A dyer may learn nothing about sets, except that a lot of their own has been approved.
-pub type Filled = by_set(number: Int) | by_own_lot
 
 pub data ShownRedye {
   key id: Text,
@@ -51,13 +48,11 @@ fn shown(
   db: State,
   user: User,
   style_lots: [Lot],
-  approvals: [Approval],
+  style_sets: [(Int, LotSet)],
   key: RedyeKey,
 ) -> ShownRedye? {
   proved require are_listed(db, user, key.0, style_lots)
-  proved require if access.allows(user, :see_all_lots) {
-    sets.lists_approvals(db, key.0, approvals)
-  }
+  proved require if access.allows(user, :see_all_lots) { lists_sets(db, key.0, style_sets) }
 
   claim (result is not none) == (db.redyes.row(key) is not none and may_see_redye(db, user, key))
   claim if result is some(it) { it.key() == key and it.is_true_to(db, user) }
@@ -88,7 +83,7 @@ fn shown(
     aim: brief.aim,
     asked: signature(db, brief.asked.stamp),
     status: status_of(brief.closed is not none, change is not none, answers.any(it => it.meets)),
-    filled: how_filled(db, user, approvals, key, brief, kept, answers),
+    filled: how_filled(db, user, style_sets, key, brief, kept, answers),
     kept,
     change,
     answers,
@@ -115,56 +110,6 @@ fn as_answer(brief: Brief, house_id: Str, lot: Lot) -> Answer? {
   }
 }
 
-fn how_filled(
-  db: State,
-  user: User,
-  approvals: [Approval],
-  key: RedyeKey,
-  brief: Brief,
-  kept: [Pick],
-  answers: [Answer],
-) -> Filled? {
-  proved require may_see_redye(db, user, key) and redye_at(db, key)?.brief == brief
-  proved require if not has_role(user, :dyer) {
-    sets.lists_approvals(db, key.0, approvals) and redye_at(db, key)?.kept == kept
-  }
-
-  proved require every it in answers { is_answer(db, key, brief, it.lot_id) }
-  proved require every id: Text {
-    if is_answer(db, key, brief, id) { answers.any(it => it.lot_id == id) }
-  }
-
-  claim tells_how_filled(db, user, key, brief, result)
-
-  if brief.closed is not none { return none }
-  if not access.allows(user, :see_all_lots) {
-    return if answers.any(it => db.locks.has(it.lot_id)) { :by_own_lot } else { none }
-  }
-
-  // A lock won't do here, since it names the set that was approved first, and not the lowest.
-  answer_ids = Set.of(answers.map(it => copy it.lot_id))
-  prove every id: Text { answer_ids.has(id) == is_answer(db, key, brief, id) }
-  prove every it in approvals {
-    fills(it, brief.asked.stamp.at, kept, answer_ids) == is_filled_by(db, key, it.number)
-  }
-
-  prove every number: Int {
-    if is_filled_by(db, key, number) { approvals.any(it => it.number == number) }
-  }
-
-  lowest = try approvals.first_where(it => fills(it, brief.asked.stamp.at, kept, answer_ids))
-  :by_set(lowest.number)
-}
-
-// Lots are compared by id, since a kept lot may have been corrected.
-fn fills(approval: Approval, asked_at: Moment, kept: [Pick], answer_ids: Set<Text>) -> Bool {
-  picks = approval.picks
-  if picks.any(pick => answer_ids.has(pick.lot_id)) { return true }
-  not kept.is_empty()
-    and approval.at > asked_at
-    and kept.all(lot => picks.any(pick => pick.lot_id == lot.lot_id))
-}
-
 pub type Wanted = all | not_closed
 
 // `style_lots` are those that the user may see, which the first screen has already found.
@@ -180,7 +125,7 @@ pub fn visible(
 
   keys = access.redyes_of(db, user, style_id)
   if keys.is_empty() { return [] }
-  approvals = sets.approvals(db, user, style_id)
+  style_sets = access.sets_of(db, user, style_id)
   var found = List<ShownRedye>()
   for at, key in keys {
     invariant found.strictly_sorted((one, other) => one.key() < other.key())
@@ -197,7 +142,7 @@ pub fn visible(
     }
 
     if wanted is :not_closed and open_brief(db, user, key) is none { continue }
-    found.push(shown(db, user, style_lots, approvals, key) else never)
+    found.push(shown(db, user, style_lots, style_sets, key) else never)
   }
 
   found

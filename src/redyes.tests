@@ -121,13 +121,6 @@ test "a request is for a part that the style needs, and keeps only other parts" 
   })
 }
 
-test "kept lots that are approved at the very time of the request don't fill it" {
-  (asked_at, delay) = (Clock.now(), each(-1ms, 0ms, 1ms))
-  body = Pick { part: :body, lot_id: a_1, code: "A-1", readings: flat_standard.target }
-  approval = Approval { number: 1, at: asked_at + delay, picks: [copy body] }
-  expect fills(approval, asked_at, [body], Set<Text>()) == (delay == 1ms)
-}
-
 // ## Through the page
 
 fn open_dialog(tab: BrowserTab) {

@@ -86,42 +86,6 @@ pub fn todays_names(db: State, style_id: Int, picks: [Pick]) -> Names {
   }
 }
 
-pub data Approval { number: Int, at: Moment, picks: List<Pick> }
-
-pub spec fn approval_at(db: State, key: (Int, Int)) -> Approval? {
-  saved = try set_at(db, key)
-  decision = try saved.decision
-  if decision.outcome != :approved { return none }
-  Approval { number: key.1, at: decision.stamp.at, picks: saved.picks }
-}
-
-// Whether this has each of the style's approved sets, lowest number first, and nothing else.
-pub spec fn lists_approvals(db: State, style_id: Int, all: [Approval]) -> Bool {
-  all.strictly_sorted((one, other) => one.number < other.number)
-    and every it in all { approval_at(db, (style_id, it.number)) == it }
-    and every key: (Int, Int) {
-      if key.0 == style_id and approval_at(db, key) is not none {
-        all.any(it => it.number == key.1)
-      }
-    }
-}
-
-// Those of a style's approved sets that the user may see, lowest number first. A dyer's are none,
-// and they're found without passing over any set.
-pub fn approvals(db: State, user: User, style_id: Int) -> List<Approval> {
-  claim if access.allows(user, :see_all_lots) {
-    lists_approvals(db, style_id, result)
-  } else {
-    result.is_empty()
-  }
-
-  access.sets_of(db, user, style_id).filter_map(((number, saved)) => {
-    decision = try saved.decision
-    if decision.outcome is not :approved { return none }
-    Approval { number, at: decision.stamp.at, picks: saved.picks }
-  })
-}
-
 // Gives the newest first.
 export query of_style(user: User, db: State, style_id: Int) -> List<ShownSet> {
   claim succeeds == access.allows(user, :see_all_lots)

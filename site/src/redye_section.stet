@@ -2,7 +2,8 @@
 import locale
 import widgets/dialog
 import ../../src/account { Me }
-import ../../src/redyes { Filled, ShownRedye, Status }
+import ../../src/filling { Filled }
+import ../../src/redyes { ShownRedye, Status }
 import ./aim_card { AimCard }
 import ./bench_address { link_to_answer }
 import ./gauge { Distance }
