@@ -1,4 +1,6 @@
 // Dyed lots. A dye house enters its own, and access.stet keeps them from other houses.
+part lots_proof
+
 import calls { Edit, Seen }
 import server/backend { Tx, User }
 import server/private_rows { Private }
@@ -24,129 +26,12 @@ pub data Lot {
   entered_at: Moment,
 }
 
-fn Entry.new(saved: state.Lot) -> Entry {
-  Entry { code: saved.code, part: saved.part, readings: saved.readings, note: saved.note }
-}
-
-fn shown(db: State, id: Str, house_id: Str, saved: state.Lot) -> Lot {
-  Lot {
-    id,
-    style_id: saved.style_id,
-    house_id,
-    house: houses.name_of(db, house_id),
-    entry: Entry(saved),
-    is_withdrawn: saved.is_withdrawn,
-    is_locked: db.locks.has(id),
-    entered_at: saved.entered_at,
-  }
-}
-
-// A lot as it belongs in the user's list for a style, or none if it doesn't.
-pub spec fn as_listed(db: State, user: User, style_id: Int, id: Str) -> Lot? {
-  (stored, saved) = (try db.lots.row(id), try lot_at(db, id))
-  if saved.style_id != style_id or not may_see_lot(db, user, id) { return none }
-  Lot {
-    id,
-    style_id,
-    house_id: stored.owner,
-    house: db.houses.row(stored.owner) else "",
-    entry: Entry { code: saved.code, part: saved.part, readings: saved.readings, note: saved.note },
-    is_withdrawn: saved.is_withdrawn,
-    is_locked: db.locks.row(id) is not none,
-    entered_at: saved.entered_at,
-  }
-}
-
-// All of them, in the order of their ids.
-pub spec fn all_listed(db: State, user: User, style_id: Int) -> [Lot] {
-  claim are_listed_in_order(db, user, style_id, result)
-
-  rows = db.lots.entries()
-  prove rows.strictly_sorted((one, other) => one.0 < other.0)
-  proof listed_in_order(db, user, style_id, rows)
-  rows.filter_map(row => as_listed(db, user, style_id, row.0))
-}
-
-proof fn listed_in_order(db: State, user: User, style_id: Int, rows: [(Text, Private<state.Lot>)]) {
-  require rows.strictly_sorted((one, other) => one.0 < other.0)
-  claim rows
-    .filter_map(row => as_listed(db, user, style_id, row.0))
-    .strictly_sorted((one, other) => one.id < other.id)
-
-  if rows.size > 0 { listed_in_order(db, user, style_id, rows[..rows.size - 1]) }
-}
-
-pub spec fn are_listed_in_order(db: State, user: User, style_id: Int, all: [Lot]) -> Bool {
-  all.strictly_sorted((one, other) => one.id < other.id)
-    and every lot in all { as_listed(db, user, style_id, lot.id) == lot }
-    and every id: Text {
-      if as_listed(db, user, style_id, id) is some(lot) { all.has(lot) }
-    }
-}
-
-// Those of a style's lots that the user may see, oldest first.
-pub fn visible(db: State, user: User, style_id: Int) -> List<Lot> {
-  claim result == oldest_first(all_listed(db, user, style_id))
-  claim is_permutation(result, all_listed(db, user, style_id))
-
-  rows = access.lots_of(db, user, style_id) else return []
-  var found = List<Lot>()
-  for row in rows {
-    invariant found.strictly_sorted((one, other) => one.id < other.id)
-    invariant every it in found {
-      every id: Text {
-        if _rest.rows_left().get(id) is not none { it.id < id }
-      }
-    }
-
-    invariant every it in found { as_listed(db, user, style_id, it.id) == it }
-    invariant every id: Text {
-      if as_listed(db, user, style_id, id) is some(it) and _rest.rows_left().get(id) is none {
-        found.has(it)
-      }
-    }
-
-    stored = row.value()
-    saved = access.read_lot(db, user, stored) else never
-    lot = shown(db, row.key(), stored.owner, saved)
-    prove as_listed(db, user, style_id, lot.id) == lot  // This saves the prover a long search.
-    found.push(lot)
-  }
-
-  prove are_listed_in_order(db, user, style_id, found)
-  proof same_members_sorted(
-    found,
-    all_listed(db, user, style_id),
-    (one, other) => one.id < other.id,
-  )
-  oldest_first(found)
-}
-
-pub fn oldest_first(all: [Lot]) -> List<Lot> { all.sorted_by(lot => lot.entered_at) }
-
 export query of_style(user: User, db: State, style_id: Int) -> List<Lot> {
   claim succeeds == (not has_role(user, :waiting) and db.styles.row(style_id) is not none)
   claim if succeeds { is_permutation(result, all_listed(db, user, style_id)) }
 
   _ = access.style(db, user, style_id)
   visible(db, user, style_id)
-}
-
-spec fn needs_part(db: State, style_id: Int, part: Part) -> Bool {
-  db.styles.row(style_id) is some(style) and style.standard.parts.has(part)
-}
-
-// The number can be read, and none of the user's lots for this part has it, apart from `id`.
-spec fn has_good_code(db: State, user: User, style_id: Int, entry: Entry, id: Text?) -> Bool {
-  spelling.flaw(entry.code) is none and every other in all_listed(db, user, style_id) {
-    other.id == id
-      or other.entry.part != entry.part
-      or spelling.key(other.entry.code) != spelling.key(entry.code)
-  }
-}
-
-spec fn may_change(db: State, user: User, id: Str) -> Bool {
-  is_own_lot(db, user, id) and db.locks.row(id) is none
 }
 
 // `house_id` is the house that the dyer had when they opened the form.
@@ -178,8 +63,8 @@ export mutation add(
 
   access.check_still_works_for(db, user, house_id)
 
-  // Each house has its own count, so that a gap in the ids can't tell it of another's lots.
-  id = "{house_id}-{db.lots.count_by(it => it.house, house_id) + 1}"
+  // A request's answers are found from the place in this id, so its form can't change.
+  id = id_of(house_id, db.lots.count_by(it => it.house, house_id) + 1)
   check_part(db, user, style_id, entry.part)
   check_code(db, user, style_id, id, entry)
   Entry { code, part, readings, note } = entry
@@ -187,9 +72,6 @@ export mutation add(
   db.lots.insert(id, Private(house_id, lot))
   id
 }
-
-// Where a lot comes among all that its house has entered, from 1. That's the end of its id.
-pub fn place_of(id: Str) -> Int? { id.cut_last('-').1?.to_int() }
 
 export mutation correct(user: User, edit db: State, id: Text, change: Edit<Entry>) -> Entry {
   claim if succeeds {
@@ -246,6 +128,64 @@ export mutation set_withdrawn(user: User, edit db: State, seen: Seen<Lot>, is_wi
   seen.check_unchanged(shown(db, id, house_id, saved))
   db.lots.put(id, Private(house_id, state.Lot { ..saved, is_withdrawn }))
 }
+
+// ## Ids
+
+// A lot's id is its house's and then its place among all that the house has entered, from 1, as in
+// "H2-14". Each house has its own count, so that a gap in the ids can't tell it of another's lots.
+// The place is saved nowhere else, and says whether a lot came after a request for a re-dye.
+fn id_of(house_id: Str, place: Int) -> Text { "{house_id}-{place}" }
+
+pub fn place_of(id: Str) -> Int? { id.cut_last('-').1?.to_int() }
+
+// ## Lists
+
+// Those of a style's lots that the user may see, oldest first.
+pub fn visible(db: State, user: User, style_id: Int) -> List<Lot> {
+  claim result == oldest_first(all_listed(db, user, style_id))
+  claim is_permutation(result, all_listed(db, user, style_id))
+
+  rows = access.lots_of(db, user, style_id) else return []
+  var found = List<Lot>()
+  for row in rows {
+    invariant are_listed_so_far(db, user, style_id, found, _rest)
+
+    stored = row.value()
+    saved = access.read_lot(db, user, stored) else never
+    lot = shown(db, row.key(), stored.owner, saved)
+    prove as_listed(db, user, style_id, lot.id) == lot  // This saves the prover a long search.
+    found.push(lot)
+  }
+
+  prove are_listed_in_order(db, user, style_id, found)
+  proof same_members_sorted(
+    found,
+    all_listed(db, user, style_id),
+    (one, other) => one.id < other.id,
+  )
+  oldest_first(found)
+}
+
+pub fn oldest_first(all: [Lot]) -> List<Lot> { all.sorted_by(lot => lot.entered_at) }
+
+fn shown(db: State, id: Str, house_id: Str, saved: state.Lot) -> Lot {
+  Lot {
+    id,
+    style_id: saved.style_id,
+    house_id,
+    house: houses.name_of(db, house_id),
+    entry: Entry(saved),
+    is_withdrawn: saved.is_withdrawn,
+    is_locked: db.locks.has(id),
+    entered_at: saved.entered_at,
+  }
+}
+
+fn Entry.new(saved: state.Lot) -> Entry {
+  Entry { code: saved.code, part: saved.part, readings: saved.readings, note: saved.note }
+}
+
+// ## Refusals
 
 fn check_part(db: State, user: User, style_id: Int, part: Part) {
   if not access.style(db, user, style_id).standard.parts.has(part) {
