@@ -1,6 +1,7 @@
-// Who may see and do what. Queries and mutations get their rows from these functions, and don't
-// test the user themselves.
+// Who may see and do what. Queries and mutations get their rows from these functions, and refuse a
+// call by `permit`. Where a reply differs by role, they ask a question that's answered here.
 import calls
+import json { Json }
 import server/backend { User }
 import server/members { Member }
 import server/private_rows { Private }
@@ -14,16 +15,19 @@ pub type Action =
   | see_styles
   | add_styles
   | enter_lots
-  | see_all_lots
+  | see_whole_book  // Every house's lots and requests, the sets, and what those would give away.
   | send_sets
   | ask_for_redyes
   | manage_people
+
+// `account.me` has always sent this name, which a page that's open across a deploy still expects.
+pub Action is Json { see_whole_book as "see_all_lots" }
 
 // The first row that matches wins.
 pub table may(role: Role, action: Action) -> Bool {
   :waiting                      | _               => false
   _                             | :see_styles     => true
-  :colorist or :buyer or :admin | :see_all_lots   => true
+  :colorist or :buyer or :admin | :see_whole_book => true
   :dyer                         | :enter_lots     => true
   :colorist                     | :send_sets      => true
   :colorist                     | :ask_for_redyes => true
@@ -45,7 +49,7 @@ pub fn permit(user: User, action: Action) {
 table refusal(action: Action) -> Str {
   :add_styles                   => "Only a buyer can add a style."
   :enter_lots                   => "Only a dye house can enter or change its lots."
-  :see_all_lots                 => "A dye house sees only its own lots."
+  :see_whole_book               => "A dye house sees only its own lots."
   :send_sets                    => "Only a colorist can send a set or take it back."
   :ask_for_redyes               => "Only a colorist can ask for a re-dye or close a request."
   :see_styles or :manage_people => "You aren't allowed to do that."
@@ -62,6 +66,14 @@ pub fn style(db: State, user: User, id: Int) -> Style {
   permit(user, :see_styles)
   db.styles.get(id) else fail calls.not_found("There's no such style.")
 }
+
+// A dyer isn't told of a lock, which would reveal that other houses' lots had been approved.
+pub fn is_shown_as_locked(user: User, saved: Style) -> Bool {
+  saved.is_locked and allows(user, :see_whole_book)
+}
+
+// That a style has no buyer only matters to its sets, of which a dyer learns nothing.
+pub fn is_told_of_missing_buyers(user: User) -> Bool { allows(user, :see_whole_book) }
 
 // Whether a style can be left with this account. Someone who has only been invited counts.
 pub fn is_buyer(account: Member?) -> Bool {
@@ -88,7 +100,7 @@ pub fn read_lot(db: State, user: User, stored: Private<Lot>) -> Lot? {
     == (role is :colorist | :buyer | :admin
       or (role is :dyer and db.employers.row(user.id) == stored.owner))
 
-  if not allows(user, :see_all_lots) and house_of(db, user) != stored.owner { return none }
+  if not allows(user, :see_whole_book) and house_of(db, user) != stored.owner { return none }
   stored.read(private_rows.read_as(stored.owner))
 }
 
@@ -104,7 +116,7 @@ pub fn lots_of(db: State, user: User, style_id: Int) -> LotWalk? {
       == (lot_at(db, id)?.style_id == style_id and may_see_lot(db, user, id))
   }
 
-  if allows(user, :see_all_lots) { return db.lots.all_with_key(it => it.style, style_id) }
+  if allows(user, :see_whole_book) { return db.lots.all_with_key(it => it.style, style_id) }
   db.lots.all_with_key(it => it.house_and_style, (try house_of(db, user), style_id))
 }
 
@@ -143,7 +155,7 @@ pub fn lot_to_change(db: State, user: User, id: Str) -> (Text, Lot) {
 pub fn read_set(user: User, stored: Private<LotSet>) -> LotSet {
   claim succeeds == (roles.with_rank(user.role) is :colorist | :buyer | :admin)
 
-  permit(user, :see_all_lots)
+  permit(user, :see_whole_book)
   stored.read(private_rows.read_as(stored.owner)) else never
 }
 
@@ -156,7 +168,7 @@ pub fn sets_of(db: State, user: User, style_id: Int) -> List<(Int, LotSet)> {
     result.is_empty()
   }
 
-  if not allows(user, :see_all_lots) { return [] }
+  if not allows(user, :see_whole_book) { return [] }
   var found = List<(Int, LotSet)>()
   for row in db.sets.all().under(style_id) {
     invariant found.strictly_sorted((one, other) => one.0 < other.0)
@@ -180,7 +192,7 @@ pub fn sets_of(db: State, user: User, style_id: Int) -> List<(Int, LotSet)> {
 }
 
 pub fn lot_set(db: State, user: User, style_id: Int, number: Int) -> LotSet {
-  permit(user, :see_all_lots)  // This comes first, so that a dyer can't tell which sets exist.
+  permit(user, :see_whole_book)  // This comes first, so that a dyer can't tell which sets exist.
   read_set(user, db.sets.get((style_id, number)) else fail calls.not_found("There's no such set."))
 }
 
@@ -189,7 +201,7 @@ pub fn is_sender_of(user: User, saved: LotSet) -> Bool { saved.sent.user_id == u
 // Refuses someone who would approve a waiting set that they sent. If they've since lost the right
 // to see sets, it leaves the refusal to the test of their role, which says nothing about this one.
 pub fn check_is_second_opinion(db: State, user: User, style_id: Int, number: Int) {
-  if not allows(user, :see_all_lots) { return }
+  if not allows(user, :see_whole_book) { return }
   saved = read_set(user, db.sets.get((style_id, number)) else return)
   if saved.decision is none and is_sender_of(user, saved) {
     fail calls.forbidden("You sent this set, so someone else has to approve it.")
@@ -203,6 +215,8 @@ pub fn acts_on_redyes(user: User) -> Bool {
   allows(user, :enter_lots) or allows(user, :ask_for_redyes)
 }
 
+pub fn is_told_which_set_fills(user: User) -> Bool { allows(user, :see_whole_book) }
+
 // The keys of just those of a style's requests that the user may see. As with lots, a dyer's are
 // found without passing over any other house's.
 pub fn redyes_of(db: State, user: User, style_id: Int) -> List<RedyeKey> {
@@ -212,7 +226,7 @@ pub fn redyes_of(db: State, user: User, style_id: Int) -> List<RedyeKey> {
       == (key.0 == style_id and db.redyes.row(key) is not none and may_see_redye(db, user, key))
   }
 
-  if allows(user, :see_all_lots) { return db.redyes.all().under(style_id).keys() }
+  if allows(user, :see_whole_book) { return db.redyes.all().under(style_id).keys() }
   db.redyes.all().under((style_id, house_of(db, user) else return [])).keys()
 }
 
@@ -226,7 +240,7 @@ pub fn read_redye(db: State, user: User, key: RedyeKey) -> (Brief, List<Pick>)? 
       and if roles.with_rank(user.role) is :dyer { kept.is_empty() } else { kept == saved.kept }
   }
 
-  sees_all = allows(user, :see_all_lots)
+  sees_all = allows(user, :see_whole_book)
   if not sees_all and house_of(db, user) != key.1 { return none }
   stored = try db.redyes.get(key)
   saved = stored.read(private_rows.read_as(stored.owner)) else never

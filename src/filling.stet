@@ -34,7 +34,7 @@ pub fn how_filled(
   claim tells_how_filled(db, user, key, brief, result)
 
   if brief.closed is not none { return none }
-  if not access.allows(user, :see_all_lots) {
+  if not access.is_told_which_set_fills(user) {
     return if answers.any(it => db.locks.has(it.lot_id)) { :by_own_lot } else { none }
   }
 

@@ -15,7 +15,7 @@ pub fn change_since(
   wanted: Standard,
   picks: [Pick],
 ) -> Text? {
-  claim if access.allows(user, :see_all_lots) {
+  claim if access.allows(user, :see_whole_book) {
     (result is none) == is_current(db, style_id, wanted, picks)
   }
 

@@ -51,6 +51,13 @@ test "someone who joins sees nothing until they're given a role" with scenarios,
   })
 }
 
+test "the permission to see the whole book is sent by the name that earlier pages know"
+    with scenarios {
+  play(() => {
+    expect signed_in("admin").post_call(Server.account.me()).contains(`"see_all_lots"`)
+  })
+}
+
 test "a dyer has to work for a dye house that exists" with scenarios {
   play(() => {
     job = Job { role: :dyer, house_id: each(none, some("H9")) }

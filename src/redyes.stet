@@ -52,7 +52,7 @@ fn shown(
   key: RedyeKey,
 ) -> ShownRedye? {
   proved require are_listed(db, user, key.0, style_lots)
-  proved require if access.allows(user, :see_all_lots) { lists_sets(db, key.0, style_sets) }
+  proved require if access.allows(user, :see_whole_book) { lists_sets(db, key.0, style_sets) }
 
   claim (result is not none) == (db.redyes.row(key) is not none and may_see_redye(db, user, key))
   claim if result is some(it) { it.key() == key and it.is_true_to(db, user) }

@@ -46,7 +46,7 @@ spec fn ShownSet.is_true_to(self, db: State) -> Bool {
 }
 
 fn shown(db: State, user: User, style_id: Int, number: Int, saved: LotSet) -> ShownSet {
-  proved require access.allows(user, :see_all_lots)
+  proved require access.allows(user, :see_whole_book)
   claim (result.style_id, result.number) == (style_id, number)
   claim if set_at(db, (style_id, number)) == saved { result.is_true_to(db) }
 
@@ -88,7 +88,7 @@ pub fn todays_names(db: State, style_id: Int, picks: [Pick]) -> Names {
 
 // Gives the newest first.
 export query of_style(user: User, db: State, style_id: Int) -> List<ShownSet> {
-  claim succeeds == access.allows(user, :see_all_lots)
+  claim succeeds == access.allows(user, :see_whole_book)
   claim if succeeds {
     every it in result { it.style_id == style_id and it.is_true_to(db) }
   }
@@ -99,7 +99,7 @@ export query of_style(user: User, db: State, style_id: Int) -> List<ShownSet> {
     }
   }
 
-  access.permit(user, :see_all_lots)
+  access.permit(user, :see_whole_book)
   var all = access.sets_of(db, user, style_id).map(it => shown(db, user, style_id, it.0, it.1))
   all.reverse()
   all
@@ -109,7 +109,7 @@ export query of_style(user: User, db: State, style_id: Int) -> List<ShownSet> {
 // decided, and the first screen would be slower if it looked up their names only to count them.
 pub fn waiting_and_approved(db: State, user: User, style_id: Int) -> (List<ShownSet>, Int) {
   claim succeeds and every it in result.0 { it.style_id == style_id and it.is_true_to(db) }
-  claim if access.allows(user, :see_all_lots) {
+  claim if access.allows(user, :see_whole_book) {
     every key: (Int, Int) {
       if key.0 == style_id and meaning.is_waiting(db, key) {
         result.0.any(it => it.number == key.1)

@@ -12,7 +12,7 @@ import ./state { Label, State, database }
 // What a buyer enters.
 pub data Details { name: Label, color_name: Label, standard: Standard }
 
-// A dyer isn't told of a lock, which would reveal that other houses' lots had been approved.
+// `is_locked` is always false for a dyer.
 pub data Style { key id: Int, details: Details, buyer: Text, is_mine: Bool, is_locked: Bool }
 
 fn Details.new(saved: state.Style) -> Details {
@@ -25,7 +25,7 @@ pub fn shown(db: State, user: User, id: Int, saved: state.Style) -> Style {
     details: Details(saved),
     buyer: account.name_of(db, saved.buyer_id),
     is_mine: access.is_buyer_of(user, saved),
-    is_locked: saved.is_locked and access.allows(user, :see_all_lots),
+    is_locked: access.is_shown_as_locked(user, saved),
   }
 }
 
@@ -112,7 +112,7 @@ pub fn ids_without_buyer(db: State, accounts: Members, user: User) -> List<Int> 
   }
 
   access.permit(user, :see_styles)
-  if not access.allows(user, :see_all_lots) { return [] }
+  if not access.is_told_of_missing_buyers(user) { return [] }
   db.styles.all().keys().filter(id => {
     db.styles.get(id) is some(saved) and not access.is_buyer(accounts.get(saved.buyer_id))
   })

@@ -37,7 +37,7 @@ pub view RedyeSection(all: [ShownRedye], me: Me) {
 }
 
 view RedyeCard(redye: ShownRedye, me: Me) {
-  live sees_all = me.allowed.has(:see_all_lots)
+  live sees_all = me.allowed.has(:see_whole_book)
 
   <article class="card redye">
     <div class="row">

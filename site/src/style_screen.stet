@@ -34,7 +34,7 @@ view StyleScreen(id: Int) at "/styles/{id}" in Shell {
     }
   </header>
   <StandardCard wanted={@details.standard} is_locked={@style.is_locked}/>
-  if @me.allowed.has(:see_all_lots) {
+  if @me.allowed.has(:see_whole_book) {
     <SetsSection style_id={id} may_send={@me.allowed.has(:send_sets)}/>
   }
   if not @all_redyes.is_empty() {
