@@ -193,12 +193,12 @@ fn is_accepted(team: Team, model: Model, step: Step) -> Bool {
 }
 
 fn expect_same_book(team: Team, model: Model) {
-  for lot, wanted in model.lots {
+  for lot, expected in model.lots {
     own_lots = model.dyer_of(team, lot).send(Server.lots.of_style(1))
     expect own_lots.map(it => copy it.id) == [copy lot_ids[lot % 2], copy lot_ids[lot % 2 + 2]]
     seen = own_lots[lot / 2]
-    expect seen.entry.readings == red_at_home(wanted.shade.redness)
-    expect (seen.is_withdrawn, seen.is_locked) == (wanted.is_withdrawn, model.is_locked(lot))
+    expect seen.entry.readings == red_at_home(expected.shade.redness)
+    expect (seen.is_withdrawn, seen.is_locked) == (expected.is_withdrawn, model.is_locked(lot))
   }
 
   shown = team.buyer.send(Server.sets.of_style(1)).reversed()

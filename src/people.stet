@@ -80,7 +80,10 @@ Invitation is backend.Change {
     }
 
     member = password_reset.invite(edit tx, @email, members.as_staff(staff), database)
-    if not db.names.has(member.id) {
+
+    // That refuses anyone who has accepted, and a new account only gets its name below.
+    was_already_invited = db.names.has(member.id)
+    if not was_already_invited {
       _ = give_job(staff, edit db, edit tx, member.id, @job)
     } else if job_of(db, member) != @job.as_saved() {
       // This undoes the whole change, so their link still works and no other is mailed.

@@ -382,13 +382,13 @@ proof fn same_redyes(
   other: State,
   dyer: User,
   style_id: Int,
-  wanted: redyes.Wanted,
+  scope: redyes.Scope,
   first: [ShownRedye],
   second: [ShownRedye],
 ) {
   require look_alike(one, other, dyer)
-  require redyes.lists_each(one, dyer, style_id, wanted, first)
-    and redyes.lists_each(other, dyer, style_id, wanted, second)
+  require redyes.lists_each(one, dyer, style_id, scope, first)
+    and redyes.lists_each(other, dyer, style_id, scope, second)
   claim identical(first, second)
 
   prove every a in first {
@@ -400,7 +400,7 @@ proof fn same_redyes(
   }
 
   prove every key: RedyeKey {
-    redyes.is_wanted(one, dyer, wanted, key) == redyes.is_wanted(other, dyer, wanted, key)
+    redyes.is_in_scope(one, dyer, scope, key) == redyes.is_in_scope(other, dyer, scope, key)
   }
 
   prove every a in first { second.any(b => b.key() == a.key()) }

@@ -292,10 +292,10 @@ fn is_accepted(team: Team, model: Model, step: Step) -> Bool {
   true
 }
 
-fn expect_same_requests(person: TestClient, wanted: [Text]) {
-  expect redyes_seen_by(person).map(line_of) == wanted
+fn expect_same_requests(person: TestClient, expected: [Text]) {
+  expect redyes_seen_by(person).map(line_of) == expected
   first_screen = person.send(Server.overview.list())[0].redyes.map(line_of)
-  expect first_screen.sorted() == wanted.filter(it => not it.ends_with("closed")).sorted()
+  expect first_screen.sorted() == expected.filter(it => not it.ends_with("closed")).sorted()
 }
 
 test "requests are accepted, answered, filled and shown just as the model says" (steps: [Step; 36])

@@ -110,7 +110,8 @@ fn as_answer(brief: Brief, house_id: Str, lot: Lot) -> Answer? {
   }
 }
 
-pub type Wanted = all | not_closed
+// Which of the requests that the user may see are listed.
+pub type Scope = all | not_closed
 
 // `style_lots` are those that the user may see, which the first screen has already found.
 pub fn visible(
@@ -118,10 +119,10 @@ pub fn visible(
   user: User,
   style_id: Int,
   style_lots: [Lot],
-  wanted: Wanted,
+  scope: Scope,
 ) -> List<ShownRedye> {
   proved require are_listed(db, user, style_id, style_lots)
-  claim lists_each(db, user, style_id, wanted, result)
+  claim lists_each(db, user, style_id, scope, result)
 
   keys = access.redyes_of(db, user, style_id)
   if keys.is_empty() { return [] }
@@ -134,14 +135,14 @@ pub fn visible(
     }
 
     invariant every it in found {
-      it.style_id == style_id and is_wanted(db, user, wanted, it.key()) and it.is_true_to(db, user)
+      it.style_id == style_id and is_in_scope(db, user, scope, it.key()) and it.is_true_to(db, user)
     }
 
     invariant every i in 0..at {
-      if is_wanted(db, user, wanted, keys[i]) { found.any(it => it.key() == keys[i]) }
+      if is_in_scope(db, user, scope, keys[i]) { found.any(it => it.key() == keys[i]) }
     }
 
-    if wanted is :not_closed and open_brief(db, user, key) is none { continue }
+    if scope is :not_closed and brief_unless_closed(db, user, key) is none { continue }
     found.push(shown(db, user, style_lots, style_sets, key) else never)
   }
 
@@ -167,7 +168,7 @@ pub fn newest_first(all: [ShownRedye]) -> List<ShownRedye> {
   all.sorted_by(it => it.asked.at).reversed()
 }
 
-fn open_brief(db: State, user: User, key: RedyeKey) -> Brief? {
+fn brief_unless_closed(db: State, user: User, key: RedyeKey) -> Brief? {
   (brief, _) = try access.read_redye(db, user, key)
   if brief.closed is none { brief } else { none }
 }
@@ -255,7 +256,7 @@ fn check_house_is_free(db: State, user: User, style_id: Int, house_id: Str, part
     keys.has(key) == (key.0 == style_id and key.1 == house_id and db.redyes.row(key) is not none)
   }
 
-  if keys.any(key => open_brief(db, user, key)?.part == part) {
+  if keys.any(key => brief_unless_closed(db, user, key)?.part == part) {
     fail calls.invalid("This dye house already has a request for that part.")
   }
 }
@@ -285,18 +286,19 @@ export mutation close(
   }
 
   access.permit(user, :ask_for_redyes)
-  (open, kept) = access.read_redye(db, user, (style_id, house_id, number))
+  (earlier, kept) = access.read_redye(db, user, (style_id, house_id, number))
     else fail calls.not_found("There's no such request.")
-  if open.closed is not none { fail calls.invalid("This request has already been closed.") }
-  brief = Brief { ..open, closed: milestone(db, tx, house_id, "") }
+  if earlier.closed is not none { fail calls.invalid("This request has already been closed.") }
+  brief = Brief { ..earlier, closed: milestone(db, tx, house_id, "") }
 
   // allow(slow-guard): as in `ask`.
   redye = Redye { brief, kept }
-  spec made = redye
-  prove made.brief.closed is not none
+  spec as_saved = redye  // Saving moves `redye`, and the steps below still have to name it.
   db.redyes.put((style_id, house_id, number), state.private_redye(redye))
-  prove db.redyes.row(key) == state.private_redye(made)
-  prove redye_at(db, key) == made
+
+  // Without these, the prover doesn't find that the private row reads back as it was saved.
+  prove db.redyes.row(key) == state.private_redye(as_saved)
+  prove redye_at(db, key) == as_saved
 }
 
 fn milestone(db: State, tx: Tx, house_id: Str, note: Note) -> Milestone {

@@ -65,27 +65,27 @@ spec fn ShownRedye.has_details(self, db: State, user: User, brief: Brief) -> Boo
     }
 }
 
-pub spec fn is_wanted(db: State, user: User, wanted: Wanted, key: RedyeKey) -> Bool {
+pub spec fn is_in_scope(db: State, user: User, scope: Scope, key: RedyeKey) -> Bool {
   may_see_redye(db, user, key)
     and redye_at(db, key) is some(saved)
-    and (wanted is :all or saved.brief.closed is none)
+    and (scope is :all or saved.brief.closed is none)
 }
 
-// Whether this has each of the style's requests that's wanted, in the order of their keys, and
+// Whether this has each of the style's requests that's in scope, in the order of their keys, and
 // nothing else.
 pub spec fn lists_each(
   db: State,
   user: User,
   style_id: Int,
-  wanted: Wanted,
+  scope: Scope,
   all: [ShownRedye],
 ) -> Bool {
   all.strictly_sorted((one, other) => one.key() < other.key())
     and every it in all {
-      it.style_id == style_id and is_wanted(db, user, wanted, it.key()) and it.is_true_to(db, user)
+      it.style_id == style_id and is_in_scope(db, user, scope, it.key()) and it.is_true_to(db, user)
     }
     and every key: RedyeKey {
-      if key.0 == style_id and is_wanted(db, user, wanted, key) { all.any(it => it.key() == key) }
+      if key.0 == style_id and is_in_scope(db, user, scope, key) { all.any(it => it.key() == key) }
     }
 }
 
