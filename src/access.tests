@@ -27,7 +27,7 @@ import ./styles
 // finds each export by itself.
 test "each route keeps dye houses apart" with scenarios {
   set_time_limit(5m)
-  access_test.run(play_with_houses, set_up_house, [
+  access_test.run(play_with_houses, name => set_up_house(name), [
     :shared("/_calls/account/join"),
     :shared("/_calls/reset/*"),
 
@@ -285,7 +285,17 @@ fn pry_into_redyes(team: Team) {
 // Now and then this restarts the server and moves its clock too.
 test "no request breaks a rule or panics" (seed: request_search.Seed) with scenarios {
   set_time_limit(10m)
-  request_search.run(play_with_houses, seed, set_up_house)
+  request_search.run(play_with_houses, seed, set_up_for_search)
+}
+
+// The search copies the set-up's requests, and only looks for one of its own if a route has none.
+// It never finds one that disables an account, so this sends one. A copy of a take-back is refused,
+// since that only works once, so this sends none and leaves the set waiting.
+fn set_up_for_search(name: Str) -> Customer {
+  customer = set_up_house(name, takes_back: false)
+  (admin, (_, id)) = (signed_in("admin"), invited("spare-{name}", :colorist))
+  for is_disabled in [true, false] { admin.send(Server.people.set_disabled(id, is_disabled)) }
+  customer
 }
 
 const for_admins = "/_calls/people/* /_calls/houses/* /_calls/styles/hand_over"
@@ -306,7 +316,7 @@ fn play_with_houses(scene: fn()) {
 }
 
 // This is called for each of two dye houses, on one server.
-fn set_up_house(name: Str) -> Customer {
+fn set_up_house(name: Str, takes_back: Bool = true) -> Customer {
   (admin, waiting, signed_out) = (signed_in("admin"), joined("new-{name}"), joined("old-{name}"))
   expect signed_out.post("/_calls/sign_out", "").status() == 204
   house_id = "H{(access_test.names.find_where(it => it == name) else panic("not a customer")) + 1}"
@@ -314,9 +324,12 @@ fn set_up_house(name: Str) -> Customer {
   (leaver, leaver_id) = invited_dyer("left-{name}", house_id)
   ((buyer, buyer_id), (colorist, _)) =
     (invited("buyer-{name}", :buyer), invited("colorist-{name}", :colorist))
-  admin.send(
-    Server.styles.hand_over(work_on_a_style(name, house_id, dyer, colorist, buyer), buyer_id)
-  )
+  (style_id, waiting_set) = work_on_a_style(name, house_id, dyer, colorist, buyer)
+  if takes_back {
+    colorist.send(Server.decisions.take_back(style_id, waiting_set))
+  }
+
+  admin.send(Server.styles.hand_over(style_id, buyer_id))
   Customer {
     people: [dyer],
     staff: [copy admin, copy buyer, copy colorist],  // They may see every house's data.
@@ -339,14 +352,15 @@ fn set_up_house(name: Str) -> Customer {
   }
 }
 
-// Sends a request that works to each route, and leaves one lot unlocked. Returns the style's id.
+// Sends a request that works to most routes, and leaves one lot unlocked. Returns the style's id,
+// and the number of a set that's still waiting.
 fn work_on_a_style(
   name: Str,
   house_id: Str,
   dyer: TestClient,
   colorist: TestClient,
   buyer: TestClient,
-) -> Int {
+) -> (Int, Int) {
   style_id = buyer.send(Server.styles.add(cardigan))
   _ = buyer.send(Server.styles.update(style_id, Edit.of(cardigan, cardigan)))
   spare = Entry { code: label("{name} spare"), part: :body, readings: teal }
@@ -365,8 +379,10 @@ fn work_on_a_style(
   _ = colorist.send(asking)
 
   sending = Server.sets.send(style_id, teal_standard, picks)
-  colorist.send(Server.decisions.take_back(style_id, colorist.send(sending)))
   buyer.send(Server.decisions.decline(style_id, colorist.send(sending), "Too flat."))
   buyer.send(Server.decisions.approve(style_id, colorist.send(sending)))
-  style_id
+
+  var with_spare = picks
+  with_spare[1] = Pick { part: :cuffs, lot_id: spare_id, code: spare.code, readings: teal }
+  (style_id, colorist.send(Server.sets.send(style_id, teal_standard, with_spare)))
 }
