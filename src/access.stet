@@ -7,6 +7,7 @@ import server/members { Member }
 import server/private_rows { Private }
 import server/store
 import ../share/matching { Pick }
+import ../share/messages
 import ./meaning { lists_sets, lot_at, may_see_lot, may_see_redye, redye_at, set_at }
 import ./roles { Role }
 import ./state { Brief, Lot, LotSet, RedyeKey, State, Style }
@@ -204,7 +205,7 @@ pub fn check_is_second_opinion(db: State, user: User, style_id: Int, number: Int
   if not allows(user, :see_whole_book) { return }
   saved = read_set(user, db.sets.get((style_id, number)) else return)
   if saved.decision is none and is_sender_of(user, saved) {
-    fail calls.forbidden("You sent this set, so someone else has to approve it.")
+    fail calls.forbidden(messages.sent_by_you)
   }
 }
 

@@ -1,5 +1,6 @@
 // Compares names by how they read, since one that's pasted often has characters that nobody typed.
 import unicode
+import ./state { blank_label_message }
 
 // Two names have the same key if they differ only in case, in the width of their letters, in the
 // kind of a dash, in the kind or length of a space, or in characters that can't be seen.
@@ -37,7 +38,7 @@ fn is_dash(char: Char) -> Bool {
 // Why a name can't be used, if it shows as nothing or its characters may show in another order.
 // This isn't in `Label`, since a book that already has such a name has to open.
 pub fn flaw(name: Str) -> Text? {
-  if key(name).is_empty() { return "Fill this in, with up to 60 characters." }
+  if key(name).is_empty() { return blank_label_message }
   for char in name.chars {
     if char is '\u{202a}'..='\u{202e}' | '\u{2066}'..='\u{2069}' {
       return "This has a hidden character. Please type it again."

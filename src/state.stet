@@ -18,6 +18,10 @@ pub type UserName = Text
 pub type Label = Text
   where not it.is_blank() and it.char_count() <= 60, "Fill this in, with up to 60 characters."
 
+// The same words, for a label that only shows as blank. A `where` can't name a constant, so
+// spelling.tests checks that the two agree.
+pub const blank_label_message = "Fill this in, with up to 60 characters."
+
 pub type Note = Text where it.char_count() <= 500, "Keep the note to 500 characters."
 
 // One sweater in one color. Its standard locks when its first set is approved.

@@ -2,6 +2,7 @@
 import calls { Edit }
 import server/backend { Request, Staff, Tx, User }
 import server/members { Members }
+import ../share/messages
 import ../share/standard { Part, Standard }
 import ./access
 import ./account
@@ -85,7 +86,7 @@ export mutation update(user: User, edit db: State, id: Int, change: Edit<Details
   details = change.over(Details(saved))
   standard = details.standard.with_parts_in_order()
   if saved.is_locked and standard != saved.standard {
-    fail calls.invalid("The standard is locked, since a set has been approved against it.")
+    fail calls.invalid(messages.standard_is_locked)
   }
 
   saved.name = details.name

@@ -19,6 +19,7 @@ import ./layout { Field, Shell }
 import ./light_booth { LightBooth }
 import ./lot_picker { LotPicker }
 import ./redye_dialog { RedyeDialog }
+import ./style_title { style_title }
 
 // `picked` is in the address, so a set can be shared by a link before it's sent. bench_address.stet
 // says how it's written, and what a change to the book does to it.
@@ -76,7 +77,7 @@ view BenchScreen(id: Int, edit picked: Text = "") at "/styles/{id}/bench" in She
     <hgroup>
       <h1>"Match lots"</h1>
       <p>
-        <a href="/styles/{id}">"{@style.details.name}, {@style.details.color_name}"</a>
+        <a href="/styles/{id}">{style_title(@style)}</a>
         " · Tolerance ΔE {@wanted.tolerance}"
       </p>
     </hgroup>

@@ -1,6 +1,7 @@
 // What the buyer and the colorist can do to a set that's waiting.
 import icons { Icon }
 import widgets/dialog { AlertDialog }
+import ../../share/messages
 import ../../src/decisions
 import ../../src/sets { ShownSet }
 
@@ -11,7 +12,7 @@ pub view BuyerButtons(lot_set: ShownSet) {
 
   <button on.click={@question = :decline}>"Decline…"</button>
   if lot_set.change is none and lot_set.is_sent_by_me {
-    <p class="muted">"You sent this set, so someone else has to approve it."</p>
+    <p class="muted">{messages.sent_by_you}</p>
   } else if lot_set.change is none {
     <button class="primary" on.click={@question = :approve}>
       <Icon name={icons.check}/>"Approve…"

@@ -2,6 +2,7 @@
 import widgets/dialog { AlertDialog }
 import ../../src/people
 import ../../src/styles { Style }
+import ./style_title { style_title }
 
 pub const no_buyer_notice = "No buyer can decide this set. An admin has to hand the style over."
 
@@ -24,7 +25,7 @@ view HandOverDialog(style: Style, on.close) {
   <AlertDialog aria-label="Change buyer" on.close={on.close()}>
     <hgroup>
       <h2>"Change buyer"</h2>
-      <p>"{style.details.name}, {style.details.color_name}"</p>
+      <p>{style_title(style)}</p>
     </hgroup>
     <form
       on.submit={

@@ -6,6 +6,7 @@ import ../../src/redyes { ShownRedye }
 import ../../src/styles { Style }
 import ./aim_card { direction }
 import ./redye_section { CloseButton, FilledBy, RedyeBadge }
+import ./style_title { style_title }
 import ./swatches { Swatches }
 
 data Listed { style: Style, redye: ShownRedye }
@@ -44,7 +45,7 @@ view RedyeRow(style: Style, redye: ShownRedye, may_close: Bool = false) {
     <Swatches readings={redye.aim.readings}/>
     <div>
       <a href="/styles/{style.id}">
-        "{style.details.name}, {style.details.color_name}: {redye.part.label.lower_ascii()} from {redye.house}"
+        "{style_title(style)}: {redye.part.label.lower_ascii()} from {redye.house}"
       </a>
       <small>
         "Aim: {direction(redye.aim, redye.target)} · Leeway: ΔE {redye.aim.leeway} · Asked by {redye.asked.name} "

@@ -3,7 +3,8 @@ import icons { Icon }
 import locale
 import ../../share/comparisons { widest }
 import ../../src/account
-import ../../src/sets { Names, ShownSet }
+import ../../src/sets { ShownSet }
+import ../../src/signatures { Signature }
 import ../../src/styles
 import ./bench_address { link_to_set }
 import ./decision_buttons { BuyerButtons, TakeBackButton }
@@ -14,7 +15,7 @@ import ./light_booth { LightBooth }
 import ./readings_table { ReadingsTable }
 import ./renamed { Renamed }
 import ./set_table { StatusBadge }
-import ../../src/signatures { Signature }
+import ./style_title { title_from }
 
 view SetScreen(style_id: Int, number: Int) at "/styles/{style_id}/sets/{number}" in Shell {
   live me = await Server.account.me()
@@ -29,8 +30,8 @@ view SetScreen(style_id: Int, number: Int) at "/styles/{style_id}/sets/{number}"
     <hgroup>
       <h1>"Set {number} " <StatusBadge lot_set={@lot_set}/></h1>
       <p>
-        <a href="/styles/{style_id}">{title_of(@lot_set.names)}</a>
-        <Renamed kept={title_of(@lot_set.names)} today={title_of(@lot_set.todays_names)}/>
+        <a href="/styles/{style_id}">{title_from(@lot_set.names)}</a>
+        <Renamed kept={title_from(@lot_set.names)} today={title_from(@lot_set.todays_names)}/>
       </p>
     </hgroup>
     <div class="row screen-only">
@@ -62,8 +63,6 @@ view SetScreen(style_id: Int, number: Int) at "/styles/{style_id}/sets/{number}"
     <ReadingsTable lot_set={@lot_set}/>
   </section>
 }
-
-fn title_of(names: Names) -> Text { "{names.style}, {names.color}" }
 
 view Summary(lot_set: ShownSet, buyer: Text?) {
   <dl class="summary">

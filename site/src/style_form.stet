@@ -1,6 +1,7 @@
 // The screens where a buyer adds a style or changes one.
 import editing { Draft }
 import router
+import ../../share/messages
 import ../../share/standard { Part, Standard }
 import ../../src/styles { Details }
 import ./layout { Field, Shell }
@@ -57,7 +58,7 @@ view EditStyleScreen(id: Int) at "/styles/{id}/edit" in Shell {
     <h1>"Edit style"</h1>
     <NameFields details={edit @draft}/>
     if @style.is_locked {
-      <p class="alert">"The standard is locked, since a set has been approved against it."</p>
+      <p class="alert">{messages.standard_is_locked}</p>
     } else {
       <StandardFields wanted={edit @draft.standard}/>
       <p class="muted">

@@ -13,6 +13,7 @@ import ./lot_dialog { NewLotDialog }
 import ./lot_table { LotTable }
 import ./redye_section { RedyeSection }
 import ./set_table { SetTable }
+import ./style_title { style_title }
 import ./swatches { LabNumbers, Swatch }
 
 view StyleScreen(id: Int) at "/styles/{id}" in Shell {
@@ -22,7 +23,7 @@ view StyleScreen(id: Int) at "/styles/{id}" in Shell {
   live all_redyes = await Server.redyes.of_style(id)
   live details = @style.details
 
-  <title>"{@details.name}, {@details.color_name}"</title>
+  <title>{style_title(@style)}</title>
   <header>
     <hgroup>
       <h1>{@details.name}</h1>

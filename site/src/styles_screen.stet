@@ -7,6 +7,7 @@ import ../../src/overview { Progress }
 import ../../src/styles
 import ./layout { Shell }
 import ./redye_list { RedyeList }
+import ./style_title { style_title }
 import ./swatches { Swatch }
 import ./waiting_list { WaitingList }
 
@@ -60,7 +61,7 @@ view StyleCard(progress: Progress, is_dyer: Bool) {
   live details = progress.style.details
 
   <li>
-    <a href="/styles/{progress.style.id}" aria-label="{@details.name}, {@details.color_name}">
+    <a href="/styles/{progress.style.id}" aria-label={style_title(progress.style)}>
       <span class="bands">
         for light in Light.all { <Swatch lab={@details.standard.target.under(light)}/> }
       </span>

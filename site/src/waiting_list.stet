@@ -5,6 +5,7 @@ import ../../src/sets { ShownSet }
 import ../../src/styles { Style }
 import ./hand_over { HandOverButton, no_buyer_notice }
 import ./set_table { StatusBadge }
+import ./style_title { style_title }
 import ./swatches { Swatches }
 
 data Waiting { style: Style, lot_set: ShownSet, has_buyer: Bool }
@@ -44,7 +45,7 @@ view WaitingRow(style: Style, lot_set: ShownSet, has_buyer: Bool, is_admin: Bool
     <Swatches readings={lot_set.standard.target}/>
     <div>
       <a href="/styles/{style.id}/sets/{lot_set.number}">
-        "{style.details.name}, {style.details.color_name}: set {lot_set.number}"
+        "{style_title(style)}: set {lot_set.number}"
       </a>
       <small>
         "Sent by {lot_set.sent.name} "
