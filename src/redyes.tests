@@ -136,7 +136,7 @@ test "a colorist sees the aim on the bench, and asks a dye house once" with scen
     expect team.buyer.open_tab(bench_link(team, [a_1, k_1, m_1])).count(css(".picker > button"))
       == 0
     open_dialog(tab)
-    expect tab.texts(css(".kept, .aim p"))
+    expect tab.texts(css("dialog hgroup p, .aim p"))
       == ["Kept lots: body A-1, collar K-1", "Aim: lighter · Leeway: ΔE 0.40"]
     tab.type("Note", "By Friday")
     tab.set_network(each(:ok, :lost_request(1), :lost_reply(1), :repeat(5s)))

@@ -1,9 +1,10 @@
 // What the buyer and the colorist can do to a set that's waiting.
 import icons { Icon }
-import widgets/dialog { AlertDialog }
+import widgets/dialog
 import ../../share/messages
 import ../../src/decisions
 import ../../src/sets { ShownSet }
+import ./form_dialog { DialogFooter, FormDialog }
 
 type Question = approve | decline
 
@@ -26,30 +27,22 @@ pub view BuyerButtons(lot_set: ShownSet) {
 }
 
 view ApproveDialog(lot_set: ShownSet, on.close) {
-  <AlertDialog aria-label="Approve this set?" on.close={on.close()}>
-    <h2>"Approve set {lot_set.number}?"</h2>
+  <FormDialog title="Approve set {lot_set.number}?" label="Approve this set?" on.close={on.close()}>
     <p>"This locks its {lot_set.picks.size} lots and the style's standard. It can't be undone."</p>
     <form on.submit={await Server.decisions.approve(lot_set.style_id, lot_set.number, form)}>
       <label>"Note" <textarea name="note" placeholder="Optional"></textarea></label>
-      <footer>
-        <button type="button" on.click={on.close()}>"Cancel"</button>
-        <button class="primary">"Approve and lock"</button>
-      </footer>
+      <DialogFooter submit="Approve and lock" on.cancel={on.close()}/>
     </form>
-  </AlertDialog>
+  </FormDialog>
 }
 
 view DeclineDialog(lot_set: ShownSet, on.close) {
-  <AlertDialog aria-label="Decline this set?" on.close={on.close()}>
-    <h2>"Decline set {lot_set.number}?"</h2>
+  <FormDialog title="Decline set {lot_set.number}?" label="Decline this set?" on.close={on.close()}>
     <form on.submit={await Server.decisions.decline(lot_set.style_id, lot_set.number, form)}>
       <div><label>"Tell the colorist why" <textarea name="note" required></textarea></label></div>
-      <footer>
-        <button type="button" on.click={on.close()}>"Cancel"</button>
-        <button class="danger">"Decline set"</button>
-      </footer>
+      <DialogFooter submit="Decline set" is_destructive={true} on.cancel={on.close()}/>
     </form>
-  </AlertDialog>
+  </FormDialog>
 }
 
 pub view TakeBackButton(lot_set: ShownSet) {

@@ -1,7 +1,7 @@
 // How an admin gives a style to another buyer, as when its own has left.
-import widgets/dialog { AlertDialog }
 import ../../src/people
 import ../../src/styles { Style }
+import ./form_dialog { DialogFooter, FormDialog }
 import ./style_title { style_title }
 
 pub const no_buyer_notice = "No buyer can decide this set. An admin has to hand the style over."
@@ -22,11 +22,7 @@ view HandOverDialog(style: Style, on.close) {
   // A buyer whose invitation was withdrawn no longer has a name.
   live old_buyer = if style.buyer.is_empty() { "the last buyer" } else { style.buyer }
 
-  <AlertDialog aria-label="Change buyer" on.close={on.close()}>
-    <hgroup>
-      <h2>"Change buyer"</h2>
-      <p>{style_title(style)}</p>
-    </hgroup>
+  <FormDialog title="Change buyer" subtitle={style_title(style)} on.close={on.close()}>
     <form
       on.submit={
         await Server.styles.hand_over(style.id, form)
@@ -43,10 +39,7 @@ view HandOverDialog(style: Style, on.close) {
           }
         </select>
       </label>
-      <footer>
-        <button type="button" on.click={on.close()}>"Cancel"</button>
-        <button class="primary">"Hand over"</button>
-      </footer>
+      <DialogFooter submit="Hand over" on.cancel={on.close()}/>
     </form>
-  </AlertDialog>
+  </FormDialog>
 }

@@ -1,12 +1,12 @@
 // The form where a dyer enters a lot or corrects one.
 import editing { Draft }
-import widgets/dialog { AlertDialog }
 import widgets/toasts
 import ../../share/color { Light, Readings, distance }
 import ../../share/drift { drift }
 import ../../share/standard { Part, Standard, Tolerance }
 import ../../src/lots { Entry, Lot }
 import ../../src/redyes { ShownRedye }
+import ./form_dialog { DialogFooter, FormDialog }
 import ./gauge { Distance }
 import ./layout { Field }
 import ./readings_fields { ReadingsFields }
@@ -22,8 +22,7 @@ pub view NewLotDialog(
   var draft =
     Draft<Entry>.blank().preset((edit new) => new.part.set(wanted.parts.first() else Part.body))
 
-  <AlertDialog class="roomy" aria-label="Enter a lot" on.close={on.close()}>
-    <h2>"Enter a lot"</h2>
+  <FormDialog title="Enter a lot" is_roomy={true} on.close={on.close()}>
     <form
       edits={edit @draft}
       key={style_id}
@@ -38,12 +37,9 @@ pub view NewLotDialog(
         wanted={wanted}
         answering={all_redyes.filter(it => it.status is not :closed)}
       />
-      <footer>
-        <button type="button" on.click={on.close()}>"Cancel"</button>
-        <button class="primary">"Save lot"</button>
-      </footer>
+      <DialogFooter submit="Save lot" on.cancel={on.close()}/>
     </form>
-  </AlertDialog>
+  </FormDialog>
 }
 
 pub view CorrectLotDialog(lot: Lot, wanted: Standard, all_redyes: [ShownRedye], on.close) {
@@ -52,8 +48,12 @@ pub view CorrectLotDialog(lot: Lot, wanted: Standard, all_redyes: [ShownRedye], 
     it => it.status is not :closed and it.answers.any(answer => answer.lot_id == lot.id)
   )
 
-  <AlertDialog class="roomy" aria-label="Correct a lot" on.close={on.close()}>
-    <h2>"Correct lot {lot.entry.code}"</h2>
+  <FormDialog
+    title="Correct lot {lot.entry.code}"
+    label="Correct a lot"
+    is_roomy={true}
+    on.close={on.close()}
+  >
     <form
       edits={edit @draft}
       key={lot.id}
@@ -63,12 +63,9 @@ pub view CorrectLotDialog(lot: Lot, wanted: Standard, all_redyes: [ShownRedye], 
       }
     >
       <LotFields entry={edit @draft} wanted={wanted} answering={@answering}/>
-      <footer>
-        <button type="button" on.click={on.close()}>"Cancel"</button>
-        <button class="primary">"Save lot"</button>
-      </footer>
+      <DialogFooter submit="Save lot" on.cancel={on.close()}/>
     </form>
-  </AlertDialog>
+  </FormDialog>
 }
 
 // `answering` has the requests that this lot answers, if it's for their part.

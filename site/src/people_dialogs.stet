@@ -1,17 +1,16 @@
 // Inviting someone, and changing what they do.
 import editing { Draft }
-import widgets/dialog { AlertDialog }
 import widgets/toasts
 import ../../src/houses { House }
 import ../../src/people { Job, Person }
 import ../../src/roles { Role }
+import ./form_dialog { DialogFooter, FormDialog }
 import ./layout { Field }
 
 pub view InviteDialog(all_houses: [House], on.close) {
   var draft = Draft<Job>.blank()
 
-  <AlertDialog aria-label="Invite someone" on.close={on.close()}>
-    <h2>"Invite someone"</h2>
+  <FormDialog title="Invite someone" on.close={on.close()}>
     <form
       edits={edit @draft}
       key={1}
@@ -24,19 +23,15 @@ pub view InviteDialog(all_houses: [House], on.close) {
       <Field label="Their name" name="name" required autocomplete="off"/>
       <Field label="Their email" name="email" type="email" required autocomplete="off"/>
       <JobFields job={edit @draft} all_houses={all_houses}/>
-      <footer>
-        <button type="button" on.click={on.close()}>"Cancel"</button>
-        <button class="primary">"Invite"</button>
-      </footer>
+      <DialogFooter submit="Invite" on.cancel={on.close()}/>
     </form>
-  </AlertDialog>
+  </FormDialog>
 }
 
 pub view JobDialog(person: Person, all_houses: [House], on.close) {
   var draft = Draft.of(person.job)
 
-  <AlertDialog aria-label="Change role" on.close={on.close()}>
-    <h2>"{person.name}'s role"</h2>
+  <FormDialog title="{person.name}'s role" label="Change role" on.close={on.close()}>
     <form
       edits={edit @draft}
       key={person.id}
@@ -46,12 +41,9 @@ pub view JobDialog(person: Person, all_houses: [House], on.close) {
       }
     >
       <JobFields job={edit @draft} all_houses={all_houses}/>
-      <footer>
-        <button type="button" on.click={on.close()}>"Cancel"</button>
-        <button class="primary">"Save"</button>
-      </footer>
+      <DialogFooter submit="Save" on.cancel={on.close()}/>
     </form>
-  </AlertDialog>
+  </FormDialog>
 }
 
 view JobFields(edit job: Draft<Job>, all_houses: [House]) {

@@ -1,10 +1,10 @@
 // The form where a colorist asks a dye house for a re-dye.
-import widgets/dialog { AlertDialog }
 import widgets/toasts
 import ../../share/aiming { advise }
 import ../../share/matching { Pick }
 import ../../src/redyes { Question }
 import ./aim_card { AimCard }
+import ./form_dialog { DialogFooter, FormDialog }
 
 // `question` doesn't follow the book. If it did, a lot that was withdrawn while the colorist typed
 // would drop out of the request unnoticed.
@@ -12,11 +12,13 @@ pub view RedyeDialog(style_id: Int, question: Question, on.close) {
   live advice = advise(question.standard, question.kept)
   live all_houses = Server.redyes.houses_to_ask()
 
-  <AlertDialog class="roomy" aria-label="Ask for a re-dye" on.close={on.close()}>
-    <hgroup>
-      <h2>"Ask for a re-dye of the {question.part.label.lower_ascii()}"</h2>
-      <p class="kept">{kept_lots(question.kept)}</p>
-    </hgroup>
+  <FormDialog
+    title="Ask for a re-dye of the {question.part.label.lower_ascii()}"
+    label="Ask for a re-dye"
+    subtitle={kept_lots(question.kept)}
+    is_roomy={true}
+    on.close={on.close()}
+  >
     match @advice {
       // allow(unchecked-edit): the form only adds a request, and its fields start blank.
       :aim(aim) => <form
@@ -38,17 +40,14 @@ pub view RedyeDialog(style_id: Int, question: Question, on.close) {
         <p class="muted">
           "The dye house will see the aim, the leeway and your note, but not the kept lots."
         </p>
-        <footer>
-          <button type="button" on.click={on.close()}>"Cancel"</button>
-          <button class="primary">"Ask for the re-dye"</button>
-        </footer>
+        <DialogFooter submit="Ask for the re-dye" on.cancel={on.close()}/>
       </form>
       :refused(why) => {
         <p class="alert warning">{why.message}</p>
-        <footer><button type="button" on.click={on.close()}>"Cancel"</button></footer>
+        <DialogFooter submit={none} on.cancel={on.close()}/>
       }
     }
-  </AlertDialog>
+  </FormDialog>
 }
 
 pub fn kept_lots(kept: [Pick]) -> Text {
