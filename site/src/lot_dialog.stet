@@ -1,4 +1,6 @@
-// The form where a dyer enters a lot or corrects one.
+// The form where a dyer enters a lot or corrects one. Each has a view for its own draft and call,
+// and `LotForm` has the rest. One draft of an optional could serve both, but it would refuse an
+// empty lot number in other words.
 import editing { Draft }
 import widgets/toasts
 import ../../share/color { Light, Readings, distance }
@@ -32,21 +34,14 @@ pub view NewLotDialog(
         on.close()
       }
     >
-      <LotFields
-        entry={edit @draft}
-        wanted={wanted}
-        answering={all_redyes.filter(it => it.status is not :closed)}
-      />
-      <DialogFooter submit="Save lot" on.cancel={on.close()}/>
+      <LotForm entry={edit @draft} wanted={wanted} requests={all_redyes} on.cancel={on.close()}/>
     </form>
   </FormDialog>
 }
 
 pub view CorrectLotDialog(lot: Lot, wanted: Standard, all_redyes: [ShownRedye], on.close) {
   var draft = Draft.of(lot.entry)
-  live answering = all_redyes.filter(
-    it => it.status is not :closed and it.answers.any(answer => answer.lot_id == lot.id)
-  )
+  live answered = all_redyes.filter(it => it.answers.any(answer => answer.lot_id == lot.id))
 
   <FormDialog
     title="Correct lot {lot.entry.code}"
@@ -62,14 +57,13 @@ pub view CorrectLotDialog(lot: Lot, wanted: Standard, all_redyes: [ShownRedye], 
         on.close()
       }
     >
-      <LotFields entry={edit @draft} wanted={wanted} answering={@answering}/>
-      <DialogFooter submit="Save lot" on.cancel={on.close()}/>
+      <LotForm entry={edit @draft} wanted={wanted} requests={@answered} on.cancel={on.close()}/>
     </form>
   </FormDialog>
 }
 
-// `answering` has the requests that this lot answers, if it's for their part.
-view LotFields(edit entry: Draft<Entry>, wanted: Standard, answering: [ShownRedye]) {
+// This also measures the lot against each of `requests` that's for its part and isn't closed.
+view LotForm(edit entry: Draft<Entry>, wanted: Standard, requests: [ShownRedye], on.cancel) {
   <div class="pair">
     <Field label="Lot number" value={edit @entry.code} required autofocus autocomplete="off"/>
     <label>
@@ -85,7 +79,7 @@ view LotFields(edit entry: Draft<Entry>, wanted: Standard, answering: [ShownRedy
   <ReadingsFields readings={edit @entry.readings}/>
   if @entry.readings.value() is some(readings) {
     <Against name="target" reference={wanted.target} limit={wanted.tolerance} readings={readings}/>
-    for redye in answering if @entry.part.value() == redye.part {
+    for redye in requests if redye.status is not :closed and @entry.part.value() == redye.part {
       <Against
         name="aim"
         reference={redye.aim.readings}
@@ -103,6 +97,7 @@ view LotFields(edit entry: Draft<Entry>, wanted: Standard, answering: [ShownRedy
     placeholder="Optional, such as the fiber or the weight"
     value={edit @entry.note}
   />
+  <DialogFooter submit="Save lot" on.cancel={on.cancel()}/>
 }
 
 // Lets a dyer catch a typing mistake, or a lot that needs shading, before they save it.
