@@ -4,8 +4,6 @@ import ../../src/styles { Style }
 import ./form_dialog { DialogFooter, FormDialog }
 import ./style_title { style_title }
 
-pub const no_buyer_notice = "No buyer can decide this set. An admin has to hand the style over."
-
 pub view HandOverButton(style: Style) {
   var is_open = false
 

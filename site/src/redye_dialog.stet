@@ -1,10 +1,10 @@
 // The form where a colorist asks a dye house for a re-dye.
 import widgets/toasts
 import ../../share/aiming { advise }
-import ../../share/matching { Pick }
 import ../../src/redyes { Question }
 import ./aim_card { AimCard }
 import ./form_dialog { DialogFooter, FormDialog }
+import ./redye_parts { kept_lots }
 
 // `question` doesn't follow the book. If it did, a lot that was withdrawn while the colorist typed
 // would drop out of the request unnoticed.
@@ -48,9 +48,4 @@ pub view RedyeDialog(style_id: Int, question: Question, on.close) {
       }
     }
   </FormDialog>
-}
-
-pub fn kept_lots(kept: [Pick]) -> Text {
-  names = kept.map(pick => "{pick.part.label.lower_ascii()} {pick.code}")
-  "Kept lots: {if names.is_empty() { "none" } else { names.join(", ") }}"
 }

@@ -5,7 +5,7 @@ import ../../src/overview { Progress }
 import ../../src/redyes { ShownRedye }
 import ../../src/styles { Style }
 import ./aim_card { direction }
-import ./redye_section { CloseButton, FilledBy, RedyeBadge }
+import ./redye_parts { CloseButton, FilledBy, RedyeBadge }
 import ./style_title { style_title }
 import ./swatches { Swatches }
 

@@ -1,31 +1,11 @@
 // A style's requests for re-dyes, each with its aim and its answers.
 import locale
-import widgets/dialog
 import ../../src/account { Me }
-import ../../src/filling { Filled }
-import ../../src/redyes { ShownRedye, Status }
+import ../../src/redyes { ShownRedye }
 import ./aim_card { AimCard }
 import ./bench_address { link_to_answer }
 import ./gauge { Distance }
-import ./redye_dialog { kept_lots }
-
-table tone(status: Status) -> Literal {
-  :closed      => "muted"
-  :out_of_date => "warning"
-  :met         => "success"
-  :open        => "primary"
-}
-
-pub view RedyeBadge(status: Status) { <span class="badge {tone(status)}">{status.label}</span> }
-
-pub view FilledBy(style_id: Int, filled: Filled) {
-  <p class="filled-by">
-    match filled {
-      :by_set(number) => <a href="/styles/{style_id}/sets/{number}">"Filled by set {number}"</a>
-      :by_own_lot => "Filled by an approved lot of yours"
-    }
-  </p>
-}
+import ./redye_parts { CloseButton, FilledBy, RedyeBadge, kept_lots }
 
 pub view RedyeSection(all: [ShownRedye], me: Me) {
   <section>
@@ -76,21 +56,4 @@ view RedyeCard(redye: ShownRedye, me: Me) {
       </p>
     }
   </article>
-}
-
-pub view CloseButton(redye: ShownRedye) {
-  live name = "the request for {redye.part.label.lower_ascii()} from {redye.house}"
-
-  <button
-    class="small end"
-    aria-label="Close {@name}"
-    on.click={
-      detail = "Later lots won't answer it, and it can't be reopened."
-      if await dialog.confirm("Close {@name}?", detail: detail, accept: "Close request") {
-        await Server.redyes.close(redye.style_id, redye.house_id, redye.number)
-      }
-    }
-  >
-    "Close…"
-  </button>
 }

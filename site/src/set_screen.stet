@@ -9,12 +9,11 @@ import ../../src/styles
 import ./bench_address { link_to_set }
 import ./decision_buttons { BuyerButtons, TakeBackButton }
 import ./distance_table { DistanceTable }
-import ./hand_over { no_buyer_notice }
 import ./layout { Shell }
 import ./light_booth { LightBooth }
 import ./readings_table { ReadingsTable }
 import ./renamed { Renamed }
-import ./set_table { StatusBadge }
+import ./set_status { SetBadge, no_buyer_notice }
 import ./style_title { title_from }
 
 view SetScreen(style_id: Int, number: Int) at "/styles/{style_id}/sets/{number}" in Shell {
@@ -28,7 +27,7 @@ view SetScreen(style_id: Int, number: Int) at "/styles/{style_id}/sets/{number}"
   <title>"Set {number}, {@lot_set.names.style}"</title>
   <header>
     <hgroup>
-      <h1>"Set {number} " <StatusBadge lot_set={@lot_set}/></h1>
+      <h1>"Set {number} " <SetBadge lot_set={@lot_set}/></h1>
       <p>
         <a href="/styles/{style_id}">{title_from(@lot_set.names)}</a>
         <Renamed kept={title_from(@lot_set.names)} today={title_from(@lot_set.todays_names)}/>

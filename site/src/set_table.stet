@@ -6,29 +6,7 @@ import ../../share/color { Hundredths }
 import ../../share/comparisons { widest }
 import ../../src/sets { ShownSet }
 import ./gauge { Distance }
-
-table SetStatus | label: Str    | tone: Literal {
-  waiting       | "Waiting"     | "primary"
-  out_of_date   | "Out of date" | "warning"
-  approved      | "Approved"    | "success"
-  declined      | "Declined"    | "danger"
-  taken_back    | "Taken back"  | "muted"
-}
-
-fn status_of(lot_set: ShownSet) -> SetStatus {
-  match lot_set.decision?.outcome {
-    none => if lot_set.change is none { :waiting } else { :out_of_date }
-    some(:approved) => :approved
-    some(:declined) => :declined
-    some(:taken_back) => :taken_back
-  }
-}
-
-pub view StatusBadge(lot_set: ShownSet) {
-  live status = status_of(lot_set)
-
-  <span class="badge {@status.tone}">{@status.label}</span>
-}
+import ./set_status { SetBadge, status_of }
 
 data SetRow { id: Text, number: Int, lots: Text, widest: Hundredths, sent_at: Moment, status: Text }
 
@@ -66,7 +44,7 @@ pub view SetTable(all_sets: List<ShownSet>) {
         </a>
         "widest" => <Distance amount={row.widest} tolerance={lot_set.standard.tolerance}/>
         "sent_at" => <RelativeTime at={row.sent_at} is_past={true}/>
-        "status" => <StatusBadge lot_set={lot_set}/>
+        "status" => <SetBadge lot_set={lot_set}/>
         else => "{row.lots}"
       }
     }

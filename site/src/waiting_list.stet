@@ -3,8 +3,8 @@ import widgets/relative_time { RelativeTime }
 import ../../src/overview { Progress }
 import ../../src/sets { ShownSet }
 import ../../src/styles { Style }
-import ./hand_over { HandOverButton, no_buyer_notice }
-import ./set_table { StatusBadge }
+import ./hand_over { HandOverButton }
+import ./set_status { SetBadge, no_buyer_notice }
 import ./style_title { style_title }
 import ./swatches { Swatches }
 
@@ -59,6 +59,6 @@ view WaitingRow(style: Style, lot_set: ShownSet, has_buyer: Bool, is_admin: Bool
         </div>
       }
     </div>
-    <StatusBadge lot_set={lot_set}/>
+    <SetBadge lot_set={lot_set}/>
   </li>
 }
