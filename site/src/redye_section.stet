@@ -6,6 +6,7 @@ import ./aim_card { AimCard }
 import ./bench_address { link_to_answer }
 import ./gauge { Distance }
 import ./redye_parts { CloseButton, FilledBy, RedyeBadge, kept_lots }
+import ./viewer
 
 pub view RedyeSection(all: [ShownRedye], me: Me) {
   <section>
@@ -17,7 +18,7 @@ pub view RedyeSection(all: [ShownRedye], me: Me) {
 }
 
 view RedyeCard(redye: ShownRedye, me: Me) {
-  live sees_all = me.allowed.has(:see_whole_book)
+  live is_dyer = viewer.is_dyer(me)
 
   <article class="card redye">
     <div class="row">
@@ -34,16 +35,16 @@ view RedyeCard(redye: ShownRedye, me: Me) {
       <p class="alert warning">"{change} A lot that meets this aim may no longer match."</p>
     }
     <AimCard aim={redye.aim} target={redye.target}/>
-    if @sees_all { <p class="kept">{kept_lots(redye.kept)}</p> }
+    if not @is_dyer { <p class="kept">{kept_lots(redye.kept)}</p> }
     if redye.answers.is_empty() { <p class="muted">"No answers"</p> }
     for answer in redye.answers {
       <p class="row answer">
-        if @sees_all {
+        if @is_dyer {
+          <strong>{answer.code}</strong>
+        } else {
           <a href={link_to_answer(redye, answer)} aria-label="Open {answer.code} on the bench">
             {answer.code}
           </a>
-        } else {
-          <strong>{answer.code}</strong>
         }
         if answer.meets {
           <Distance amount={answer.distance} tolerance={redye.aim.leeway}/>

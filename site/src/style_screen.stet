@@ -2,7 +2,7 @@
 import icons { Icon }
 import ../../share/color { Light }
 import ../../share/standard { Standard }
-import ../../src/account
+import ../../src/account { Me }
 import ../../src/lots { Lot }
 import ../../src/redyes { ShownRedye }
 import ../../src/sets
@@ -15,6 +15,7 @@ import ./redye_section { RedyeSection }
 import ./set_table { SetTable }
 import ./style_title { style_title }
 import ./swatches { LabNumbers, Swatch }
+import ./viewer
 
 view StyleScreen(id: Int) at "/styles/{id}" in Shell {
   live me = await Server.account.me()
@@ -41,12 +42,7 @@ view StyleScreen(id: Int) at "/styles/{id}" in Shell {
   if not @all_redyes.is_empty() {
     <RedyeSection all={@all_redyes} me={@me}/>
   }
-  <LotsSection
-    style={@style}
-    style_lots={@style_lots}
-    all_redyes={@all_redyes}
-    own_house_id={@me.house_id}
-  />
+  <LotsSection style={@style} style_lots={@style_lots} all_redyes={@all_redyes} me={@me}/>
 }
 
 // The screen can't await this query, since it would be refused for a dyer.
@@ -70,14 +66,9 @@ view SetsSection(style_id: Int, may_send: Bool) {
   </section>
 }
 
-view LotsSection(
-  style: Style,
-  style_lots: List<Lot>,
-  all_redyes: [ShownRedye],
-  own_house_id: Text?,
-) {
+view LotsSection(style: Style, style_lots: List<Lot>, all_redyes: [ShownRedye], me: Me) {
   live wanted = style.details.standard
-  live is_dyer = own_house_id is not none
+  live is_dyer = viewer.is_dyer(me)
   var adding_for: Text? = none
 
   <section>
@@ -86,7 +77,7 @@ view LotsSection(
         if @is_dyer { "Your lots" } else { "Lots" }
       </h2>
       if @is_dyer {
-        <button class="primary" on.click={@adding_for = own_house_id}>
+        <button class="primary" on.click={@adding_for = me.house_id}>
           <Icon name={icons.plus}/>"Enter a lot"
         </button>
       }

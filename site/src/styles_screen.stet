@@ -9,6 +9,7 @@ import ./layout { Shell }
 import ./redye_list { RedyeList }
 import ./style_title { style_title }
 import ./swatches { Swatch }
+import ./viewer
 import ./waiting_list { WaitingList }
 
 view StylesScreen(edit search: Text = "") at "/" in Shell {
@@ -52,7 +53,7 @@ view StylesScreen(edit search: Text = "") at "/" in Shell {
   }
   <ul class="style-cards">
     for progress in @found key progress.style.id {
-      <StyleCard progress={progress} is_dyer={@me.allowed.has(:enter_lots)}/>
+      <StyleCard progress={progress} is_dyer={viewer.is_dyer(@me)}/>
     }
   </ul>
 }
