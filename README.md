@@ -1,116 +1,107 @@
 # Yarn Color Approval
 
-A color approval book for sweaters. It checks that the dyed parts match the buyer's standard, and each other, under daylight, shop light and home light.
+This is a color approval book for sweaters. A sweater's body, cuffs and zipper tape can each be close to the right color, and still look wrong together. So the book checks that the dyed parts match the buyer's standard, and each other, under daylight, shop light and home light.
 
-- **A buyer** enters a style's target and tolerance, and approves or declines its sets. An approved set prints as a record.
-- **A dye house** types or pastes its lots' readings, and sees at once how far off each is, and which way. When it's asked for a re-dye, it's told where to aim.
-- **A colorist** picks a lot for each part on the bench, which shows every distance, draws the sweater under each light, and can find the closest set. If lots clash, they ask a dye house for a re-dye. Once an approved set has filled a request, it's folded away on the first screen, where they can close it.
+It's a web app that four kinds of people sign in to:
+
+- **A buyer** enters a style's target color and tolerance, and approves or declines its sets. An approved set prints as a record.
+- **A dyer** enters the readings of each lot that their dye house has dyed, and sees at once how far off it is. They never see another house's lots.
+- **A colorist** picks one lot for each part on the *bench*, which shows every distance and can find the closest set. They send a set that passes to the buyer. If the lots clash, they keep some and ask a dye house to re-dye another part, and the book tells that house where to aim.
 - **An admin** adds the dye houses, gives out the roles, and hands over a style whose buyer has left.
 
-A request for a re-dye gives a dye house an aim and a leeway, and not the lots that the colorist is keeping. **The aim and leeway still tell it roughly where the kept lots lie,** which may be a rival's: which way from the target, and about how far. Each further request can narrow that down. The colorist's note is passed on as it's typed.
+NOTES.md has the rules in full.
 
-A dye house only sees that a request is filled if one of its own answers was approved. **Otherwise the request stays in its list until a colorist closes it,** since it may learn nothing about sets.
+## From an empty book to an approved set
 
-A decided set keeps the names of its style, color and dye houses. One that was decided before the book began to keep them has none, and goes on showing today's names.
-
-Whoever sent a set can't approve it. This goes by the account, so one person with two accounts isn't caught. An approval of one's own set from before this rule still stands.
-
-Lot numbers and dye houses' names are compared without regard to case, spacing, invisible characters or the kind of a dash. **Other look-alikes still count as different,** such as a Cyrillic "а" and a Latin "a", or O and 0. A book keeps the names that it already has, even two that would now count as the same.
-
-A link to the bench names each lot's part, so a lot that's corrected to another part isn't picked. A link from an earlier release has no parts, and takes its lots for the parts that they have when it's opened.
-
-NOTES.md has the rules, and the open questions about SPEC.md.
-
-## Starting it
-
-It's written in Stet. Its tests and `stet run --watch` need Node 22.15 or later, and some tests need Chromium or Python 3.
+The book is written in Stet, and also needs Node 22.15 or later. Start it from this folder:
 
     ADMIN_EMAIL=you@example.com ADMIN_PASSWORD=a-long-password stet run --watch
 
-Open http://127.0.0.1:8081 and sign in. Under People, add a dye house, and invite a buyer, a colorist and a dyer. `stet run` prints the links that it would mail them. People can also join by themselves, and see nothing until they're given a role.
+A color is three numbers, L\*, a\* and b\*, and ΔE is the straight-line distance between two colors. You'll play four people, so sign out between the steps.
+
+1. Open http://127.0.0.1:8081, and sign in with that address and password. Under People, add the dye house Indigo Works. Use "Invite someone" to invite bea@example.com as a buyer, cole@example.com as a colorist, and ines@example.com as a dyer at Indigo Works. The terminal prints the link that it would mail to each. Open each link and choose a password.
+2. As Bea, press "New style", and call it Harbor cardigan in the color Teal. Type 45, -25 and -10 for daylight, and press "Use daylight for all three". Leave the tolerance at 1.00, untick Zipper tape so that just Body and Cuffs are ticked, and press "Add style".
+3. As Ines, open the style, and use "Enter a lot" for each of these. You can paste a lot's nine readings into any of the nine boxes. All three lots are "On target".
+
+   | Lot number | Part | Readings in daylight, shop light and home light |
+   |-|-|-|
+   | A-1 | Body | `45.8 -25 -10 45.8 -25 -10 45.8 -25 -10` |
+   | C-1 | Cuffs | `45.2 -25 -10 45.2 -25 -10 44.4 -25 -10` |
+   | C-2 | Cuffs | `45.3 -25 -10 45.3 -25 -10 45.3 -25 -10` |
+
+4. As Cole, open the style, press "Match lots", and pick A-1 and C-1. They can't be sent, and the bench says "The widest gap is cuffs to body, at ΔE 1.40: darker in home light." Pick C-2 instead. It now says "This set passes" and "The widest gap is body to target, at ΔE 0.80." Press "Send to buyer".
+5. As Bea, open "Harbor cardigan, Teal: set 1" from the first screen. Press "Approve…" and then "Approve and lock". Set 1 is now approved, and nobody can change A-1, C-2 or the style's standard.
+
+People can also join by themselves, and see nothing until an admin gives them a role.
+
+## Limits
+
+**Colors and lots**
+
+- A screen can't show a dyed color exactly, so judge by the numbers and not by the swatches.
+- A paste's rows aren't checked. Any nine numbers are taken in order, even from rows of three, two and four.
+- Two people's corrections of one lot are merged, after a warning. The result can be readings that nobody measured.
+- Lot numbers and dye houses' names that only look alike can still count as different, such as a Cyrillic "а" and a Latin "a", or O and 0. A book also keeps the names that it already has, even two that would now count as the same.
+- Two styles can share a name and color. A search for "Harbor cardigan, Teal" finds nothing, so leave out the comma.
+
+**The bench and the record**
+
+- The bench follows a picked lot's corrected readings and number without asking, so look at them again before you send a set.
+- A link to the bench from an earlier release doesn't name its lots' parts. Each lot is taken for the part that it has when the link is opened, and if two are for one part, neither is picked.
+- A record's times have no time zone. Each reader sees them in their own.
+- A set that was decided before the book began to keep names goes on showing today's.
+- One person with two accounts can send a set from one and approve it from the other. An approval of one's own set from before that was refused still stands.
+
+**Re-dyes**
+
+- A request doesn't show a dye house the lots that the colorist is keeping, but **its aim and leeway tell it roughly where they lie,** and they may be a rival's. Each further request can narrow that down. The colorist's note is passed on as it's typed.
+- A dye house isn't told that a kept lot has changed, or that a set without its lots has filled its request. **The request stays in its list until a colorist closes it.**
+- The lot's form marks a missed aim in red, though the lot may still match.
+- Setting the server's clock back can make a new request look filled by an earlier set.
+
+**Accounts**
+
+- An invitation whose mail is refused looks sent. Only the server's log says that it wasn't.
+
+## What's proved, and what's only tested
 
     stet prove              # proves the claims
-    stet test --scripts     # runs the tests, and then the built server
-    stet accept             # records the stored types, after they change
+    stet test --scripts     # runs the tests, some of which need Chromium or Python 3
 
-## What's proved
+The proofs cover the color arithmetic and the server, for every input. They leave out a call that panics, and they trust Stet's store and sign-in for what's saved, who is calling, and that person's role.
 
-The proofs cover the color arithmetic and the server. What the page passes to them, and how it shows their answers, is only tested. They leave out a call that panics, and they trust Stet's store and sign-in for what's saved, who is calling, and that person's role.
+### Proved
 
-Below, a set or a request is *current* if its standard and lots are still as the book has them, and none of those lots is withdrawn.
+- **Matching.** A set passes exactly when it has one lot for each part, and each is within tolerance of the target and of every other under all three lights. The list of distances agrees with that verdict, even after rounding. A set that the search finds passes. Unless the search says that it was cut short, no set is closer, and it only finds none if none passes.
+- **Approvals stay true.** No call, including any that's added later, can change an approved set's lots or standard, lock anything else, or change a decision or the names that it kept. Only a colorist can send a set, with the book's current numbers. Only the style's buyer can approve it, and never from the account that sent it.
+- **People change only what's theirs.** Only its dye house can change a lot. Only its buyer can change a style, though an admin can hand it over. Only a colorist can make or close a request, and only an admin can say who works for which house. An invitation never changes the role or house of someone who has a name in the book.
+- **Proper work is accepted.** A call that enters or changes a style or a lot, sends or decides a set, or makes or closes a request succeeds when the rules allow it, and saves what was asked for. An edit is still refused if someone else changed the same thing first.
+- **Screens are sent the truth.** A style's screen gets its saved standard and lots. A set's screen gets its saved readings, outcome and names, and a warning just when it's waiting and out of date. A request has its saved aim and the right status and answers, and is only marked as filled if an approved set has filled it.
+- **A re-dye that meets its aim will match.** It's within tolerance of the target, of the kept lots, and of any other such re-dye with the same kept lots, for as long as the standard and those lots don't change.
+- **A dyer learns nothing of rivals.** They're told that a lot of their own is approved, and their own requests' aims and leeways. Beyond that, no reply depends on another house's lots or requests, on kept lots, on any set, or on whether a standard is locked. This covers the calls that src/privacy.stet lists, which today are all but those for admins and for signing in, and not one that's added later.
 
-**Matching** (share/)
+### Checked as it runs
 
-- A set passes exactly when it has one lot for each part, and each is within tolerance of the target and of every other under all three lights.
-- The list of distances compares each lot with the target, and each pair once, and has nothing else. A set with all its parts passes exactly when every listed distance is within tolerance, and exactly when the widest is. Rounding to hundredths never carries a distance across the tolerance.
-- For any number of parts, a set that the search finds is made of the lots that it was given, and passes. Unless it says that it was cut short, no set of those lots is closer, and if it finds none then none passes.
-- A re-dye is refused for a clash exactly when the kept lots don't all match the target and each other.
-- A lot that's within the leeway of an aim is within tolerance of the target, of every kept lot, and of any other such lot.
-- Whatever the kept lots are, a standard has at most 27 aims and five leeways. That the best aim and the widest leeway are chosen, by the steps in NOTES.md, is only tested. So is the refusal when there's no room.
+- A set is tested against its standard whenever one is built, and so is the search's answer. A request's aim and leeway are worked out again whenever one is built or loaded.
+- The server won't start on saved rows in which an approval is no longer true, or something is locked without one. The proofs about locks rely on that test. Who saved those rows isn't checked.
 
-**What no call can do** (src/state.stet), including any that's added later
+### Only tested
 
-- Change a lot that's in an approved set, or the standard that it was approved against. So an approved set always still passes on the book's own readings.
-- Lock a lot or a standard, other than by an approved set that has it.
-- Enter or change a lot, except for a dyer of its house, or move it to another style.
-- Send a set, except for a colorist and with the book's current numbers. Approve or decline it, except for the style's buyer. Approve it from the account that sent it. Change a decision.
-- Decide a set without keeping that moment's names of its style, color and dye houses, or change those names afterwards.
-- Ask for a re-dye, except for a colorist and with the book's current numbers. Change a request, except for a colorist who closes it, once. Remove one.
-- Change a style, except for its buyer, though an admin can hand it over. Say who works for which dye house, or set someone else's name, except for an admin.
-
-**What's accepted** (the claims on each mutation)
-
-- A colorist can send any current, passing set that isn't already waiting or approved. The style's buyer can approve any waiting set that's still current and that they didn't send, and decline any waiting set with a reason. A colorist can take any waiting set back. What's saved is the set or the decision that was asked for.
-- A dyer can enter a lot for any part that a style needs, unless its number is blank, has a hidden character or is one that the house already has for that part. It's saved to the house that the call names, and only if they still work for it. That the form names the house that it opened with is only tested. They can correct an unlocked lot on the same terms, though a number isn't checked again if it and the part stay the same. They can withdraw or restore one. A buyer can add a style and change their own, apart from a locked standard. Each is saved as it was typed, and no other lot or style is overwritten.
-- A colorist can ask any dye house for a re-dye of one of a style's parts, with current kept lots that have an aim, unless that house has a request for the part that isn't closed. They can close any that isn't. What's saved is what was asked for, and nothing else in the book changes, so a request locks nothing. Which refusal comes first, and that the kept lots are for different, other parts, are only tested.
-- An admin can hand a style to any buyer who isn't disabled, and to nobody else.
-- An invitation never sets the role or dye house of someone who already has a name in the book. That every account has one, and when an invitation is refused or mailed, are only tested.
-
-An edit is still refused if someone else changed the same thing first. Whether two spellings are the same name, and which are blank or have a hidden character, is only tested.
-
-**What's sent to the page** (the claims on the queries)
-
-- Someone with no role is refused the styles and their lots. Anyone else who asks for a style gets its saved standard.
-- A set's own screen is sent its saved readings, standard and outcome, and a warning just when it's waiting and out of date. It's also sent the style's, color's and dye houses' names, both as kept and as they are today. Who sent and decided it, when, and with what note, are proved to be saved, but **that the record shows them is only tested.** So are the lists of sets on a style's screen and the first screen.
-- A style's list of requests has each one that the user may see and no others, newest first. A dyer's or colorist's first screen is sent just those that aren't closed.
-- Each request has its saved aim and leeway, the status that NOTES.md gives, and all of its answers and no others. Each answer is rightly marked as meeting or missing the aim, but the distance beside it is only tested.
-- An answer has to have been entered after its request, which goes by a count of the house's lots. Each new lot is proved to get the next count. That the saved lots are counted in order is only tested.
-- If an answer meets a current request, it's within today's tolerance of today's target and kept lots. It's also within tolerance of any answer that meets another current request of that style with the same kept lots. A dyer's "Met" promises less, since they aren't told when a kept lot changes.
-- A request is only marked as filled if an approved set has filled it. A colorist, buyer or admin is always told, and is given the lowest such set. A dyer is told just when one of its answers is approved and it isn't closed. "Approved later" goes by the server's clock, so setting that back can fill a new request.
-- Being filled never closes a request, and changes neither its status nor its answers.
-- For colorists, buyers and admins, a style has no buyer just when that account is disabled, has another role or has been removed. A dyer is never told so. That this goes by today's accounts is only tested.
-
-**What a dyer can learn** (src/privacy.stet)
-
-- A dyer is meant to learn that a lot of their own has been approved, and their own requests' aims and leeways. Beyond that, no reply or refusal depends on another house's lots or requests, on a request's kept lots, on any set, or on whether a standard is locked. So no count, id, order or message gives those away, over any series of calls.
-- A saved lot can only be opened by colorists, buyers, admins and that house's dyers. No dyer can open a set. A dyer can open only their own house's requests, and gets no kept lots.
-
-The first covers the calls that privacy.stet lists, which today are all but those for admins and for signing in. It doesn't cover one that's added later, or how long a reply takes.
-
-## What's checked as it runs
-
-- A set is tested against its standard whenever one is built, and so is the search's answer.
-- A request's aim and leeway are worked out again from its kept lots whenever one is built or loaded.
-- Rows that another release or a backup saved are tested when the server starts, and it won't start if an approval is no longer true or something is locked without one. The proofs about locks rely on that test. Who saved those rows isn't checked.
-
-## What's only tested
-
-- Everything on the page, including the tables, the drawings, pasting, printing, the first screen's order of requests and which it folds away, that no label in a plot hides another, which lots stay picked on the bench after a correction, and which it gives the search or keeps for a re-dye.
-- That the first screen's count of approved sets is right, and that it lists every waiting set and no others.
-- That the search finishes in time, on seven parts with forty lots each.
-- That an admin's proper requests are accepted, and that no request panics. The random search for a panic doesn't get every route to save a change, and `stet test` lists those that it misses. src/model.tests covers withdrawing a lot, renaming a house or a style, moving a dyer and changing roles, against a plain model. share/aiming.tests and src/redye_model.tests compare aims, answers, statuses and filling sets with models of their own, as src/invitations.tests, src/picks.tests and src/moving.tests do for invitations, picks and a dyer's open form.
-- That the running server tells a dyer nothing more, on any route, when another house enters, corrects or withdraws a lot, or a set is sent, approved, declined or taken back, or its buyer is disabled or given another role, or a rival's request is made or closed, or a set without its answers fills its own request.
-- That a dyer's lists are found without passing over other houses' rows, so that their calls don't slow down beside a rival's 4,000 lots and their sets and requests (test/timing.py). That only finds a call that takes twice as long. Finer timing isn't ruled out, as when a guess at a rival's lot id takes under a microsecond longer if it's right, or a save waits behind a rival's.
-- That a book from before decisions kept names still starts, keeps an approval by a set's own sender, and takes a request (test/earlier_book.py). That one with names that would now be refused starts too, and its lots can be corrected (test/earlier_names.py).
-- Accounts, races between people, lost replies and restarts. test/season.py also runs 8,400 lots and 300 requests through the built server, and compares its verdicts with its own.
-
-A screen can't show a dyed color exactly, so judge by the numbers and not by the swatches.
+- Everything on the page is only tested, including what it passes to the proved code and how it shows the answers. That takes in pasting, printing, which lots stay picked, and that a lot's form names the house that it opened with.
+- So are the record's signatures, which say who sent and decided a set, when, and with what note. So are the order of a style's sets, and the first screen's list of waiting sets and count of approved ones.
+- For re-dyes, the tests cover that the best aim and the widest leeway are chosen, the refusal when there's no room, and which refusal comes first. They also cover that the kept lots are for other parts, the distance beside an answer, and that lots are counted in the order that they were saved.
+- Whether two spellings are the same name, and which are blank or have a hidden character, is only tested.
+- So are accounts and invitations: that each account has a name, when an invitation is refused or mailed, that an admin's proper calls about people and dye houses are accepted, and that a missing buyer is judged by today's accounts.
+- Races, lost replies, restarts and books that earlier releases saved are tested. So is size, with 8,400 lots in the built server, and with a search of seven parts that have forty lots each.
+- A search by random requests looks for panics. It doesn't get every route to save a change, and `stet test` lists those that it misses.
+- How long a reply takes isn't proved to hide anything. test/timing.py only finds a dyer's call that takes twice as long beside a rival's 4,000 lots, so finer timing isn't ruled out.
 
 ## The code
 
 - share/ has the color arithmetic, which both sides use. Start at matching.stet, and for re-dyes at aiming.stet.
-- src/ is the server. state.stet and rules.stet have the data and its rules, and access.stet says who may see and do what. meaning.stet, privacy.stet and redyes_proof.stet are only for proofs.
+- src/ is the server. state.stet and rules.stet have the data and its rules, and access.stet says who may see and do what. meaning.stet, privacy.stet and the files that end in _proof are only for proofs. Run `stet accept` after you change a stored type.
 - site/ is the page, which starts in site/src/app.stet.
+- AGENTS.md says how to work on it, and where each rule's tests are.
 
 The page uses Stet's look, data tables, dialogs, menus, toasts and icons. It leaves out three parts that might have fitted. The combobox would hide the lots that a colorist needs to compare side by side, and the lists of parts, houses and buyers are short. The data table's grid edits saved rows, while the nine readings are one form. The plots scale themselves to fit, so they aren't zoomable. Requests are cards and not rows of a data table, since each has its own readings and list of answers.
 
