@@ -13,13 +13,13 @@ NOTES.md has the rules in full.
 
 ## From an empty book to an approved set
 
-The book is written in Stet, and also needs Node 22.15 or later. Start it from this folder:
+The book is written in Stet. Start it from this folder:
 
-    ADMIN_EMAIL=you@example.com ADMIN_PASSWORD=a-long-password stet run --watch
+    ADMIN_EMAIL=you@example.com ADMIN_PASSWORD=a-long-password stet run
 
 A color is three numbers, L\*, a\* and b\*, and ΔE is the straight-line distance between two colors. You'll play four people, so sign out between the steps.
 
-1. Open http://127.0.0.1:8081, and sign in with that address and password. Under People, add the dye house Indigo Works. Use "Invite someone" to invite bea@example.com as a buyer, cole@example.com as a colorist, and ines@example.com as a dyer at Indigo Works. The terminal prints the link that it would mail to each. Open each link and choose a password.
+1. Open http://127.0.0.1:8080, and sign in with that address and password. Under People, add the dye house Indigo Works. Use "Invite someone" to invite bea@example.com as a buyer, cole@example.com as a colorist, and ines@example.com as a dyer at Indigo Works. The terminal prints the link that it would mail to each. Open each link and choose a password.
 2. As Bea, press "New style", and call it Harbor cardigan in the color Teal. Type 45, -25 and -10 for daylight, and press "Use daylight for all three". Leave the tolerance at 1.00, untick Zipper tape so that just Body and Cuffs are ticked, and press "Add style".
 3. As Ines, open the style, and use "Enter a lot" for each of these. You can paste a lot's nine readings into any of the nine boxes. All three lots are "On target".
 
@@ -66,7 +66,7 @@ People can also join by themselves, and see nothing until an admin gives them a 
 ## What's proved, and what's only tested
 
     stet prove              # proves the claims
-    stet test --scripts     # runs the tests, some of which need Chromium or Python 3
+    stet test --scripts     # runs the tests, which need Node 22.15 or later, Chromium and Python 3
 
 The proofs cover the color arithmetic and the server, for every input. They leave out a call that panics, and they trust Stet's store and sign-in for what's saved, who is calling, and that person's role.
 
@@ -100,7 +100,7 @@ The proofs cover the color arithmetic and the server, for every input. They leav
 
 - share/ has the color arithmetic, which both sides use. Start at matching.stet, and for re-dyes at aiming.stet.
 - src/ is the server. state.stet and rules.stet have the data and its rules, and access.stet says who may see and do what. meaning.stet, privacy.stet and the files that end in _proof are only for proofs. Run `stet accept` after you change a stored type.
-- site/ is the page, which starts in site/src/app.stet.
+- site/ is the page, which starts in site/src/app.stet. `stet run --watch` follows your edits at http://127.0.0.1:8081, and a link that it prints only opens once you've changed its port to that.
 - AGENTS.md says how to work on it, and where each rule's tests are.
 
 The page uses Stet's look, data tables, dialogs, menus, toasts and icons. It leaves out three parts that might have fitted. The combobox would hide the lots that a colorist needs to compare side by side, and the lists of parts, houses and buyers are short. The data table's grid edits saved rows, while the nine readings are one form. The plots scale themselves to fit, so they aren't zoomable. Requests are cards and not rows of a data table, since each has its own readings and list of answers.
