@@ -166,7 +166,11 @@ pub fn visible(db: State, user: User, style_id: Int) -> List<Lot> {
   oldest_first(found)
 }
 
-pub fn oldest_first(all: [Lot]) -> List<Lot> { all.sorted_by(lot => lot.entered_at) }
+// This sorts in place, since a copy of every lot would slow the first screen.
+pub fn oldest_first(take all: List<Lot>) -> List<Lot> {
+  all.sort_by(lot => lot.entered_at)
+  all
+}
 
 fn shown(db: State, id: Str, house_id: Str, saved: state.Lot) -> Lot {
   Lot {
