@@ -7,9 +7,9 @@ import server/store
 import ../share/matching { Pick }
 import ./access
 import ./meaning { has_role, is_buyer_of, is_current, is_waiting, set_at, was_decided }
+import ./out_of_date { change_since }
 import ./sets
 import ./state { Decision, Lock, LotSet, Note, Outcome, Stamp, State }
-import ./out_of_date { change_since }
 
 export mutation approve(
   user: User,

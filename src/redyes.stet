@@ -12,10 +12,10 @@ import ./filling { Filled, how_filled, is_filled_by, tells_how_filled }
 import ./houses { House }
 import ./lots { Lot }
 import ./meaning { has_request, has_role, is_current, lists_sets, lot_at, may_see_redye, redye_at }
-import ./rules
-import ./state { Brief, LotSet, Milestone, Note, Redye, RedyeKey, Stamp, State }
 import ./out_of_date { change_since }
+import ./rules
 import ./signatures { Signature, signature }
+import ./state { Brief, LotSet, Milestone, Note, Redye, RedyeKey, Stamp, State }
 
 pub table Status | label: Str {
   closed         | "Closed"

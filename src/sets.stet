@@ -4,12 +4,11 @@ import server/backend { Tx, User }
 import ../share/matching { Pick }
 import ../share/standard { Standard }
 import ./access
-import ./account
 import ./houses
 import ./meaning { are_todays_names, has_role, is_current, is_standing, set_at }
-import ./state { LotSet, Note, State }
 import ./out_of_date { change_since }
 import ./signatures { Signature, signature }
+import ./state { LotSet, Note, State }
 
 pub type Names = state.Names
 pub type Outcome = state.Outcome
